@@ -1,0 +1,18 @@
+# Notes
+
+## Open questions about the spec
+- **May a game add to its world after a collection?** The spec doesn't say. Here it may, but the
+  collector can't see a chapter that hasn't been added yet. So a game pins or promises what a later
+  chapter will need, and an edit that would undo a collection is refused.
+- **What is "visible"?** Here it's where the player is, what they hold, those things' names and
+  data, the exits on offer, whether each is open, and how each move ends. Which key a locked door
+  wants isn't visible, since that key may have been freed.
+- **How long is a long game?** The spec gives no size. We time a world of a million things.
+
+## Rules that must always hold
+1. Nothing that the player could still reach is freed. When in doubt, it's kept.
+2. The same moves show the player the same things, with or without collection.
+3. A key locked behind its own door opens nothing, so both the key and the room are freed.
+4. Everything that's freed has one explanation, and that explanation is true.
+5. A saved game loads as the game that was saved, and a damaged one is refused.
+6. A move or an edit that's refused changes nothing.
