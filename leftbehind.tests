@@ -1,0 +1,25 @@
+test "a thing keeps its name and its data" {
+  var world = World.new()
+  hall = world.add("Great hall", "dusty")
+  cafe = world.add("Café")
+  expect world.size() == 3 and world.name(player) == "player"
+  expect world.name(hall) == "Great hall" and world.data(hall) == "dusty".bytes
+  expect world.name(cafe) == "Café" and world.data(cafe) == "".bytes
+
+  world.set_data(hall, "swept")
+  expect world.data(hall) == "swept".bytes
+}
+
+test "an id that the world never gave out finds nothing" {
+  var world = World.new()
+  expect not world.has(Id(1)) and world.name(Id(1)) is none and world.data(Id(1)) is none
+  expect world.set_data(Id(1), "x") fails :unknown(Id(1))
+}
+
+test "the last id is given out once" {
+  var world = World.new()
+  world.heap.next_id = Id(max_things - 1)
+  last = world.add("last")
+  expect world.name(last) == "last"
+  expect world.add("one more") fails :full
+}
