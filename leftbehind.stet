@@ -3,12 +3,17 @@
 
 pub module
 
-import ./core/heap { Heap, Slot }
+import ./core/heap { Heap, Link, LinkIndex, Slot, Term, no_link }
 import ./core/ids
+import ./core/play
 
 pub type Id = ids.Id
+pub type LinkId = ids.LinkId
+pub type Fact = ids.Fact
+pub type Refusal = play.Refusal
 
-// The player is a thing too, and is never freed.
+// The player is a thing too, and is never freed. A link from it can be followed anywhere, and a
+// link to it leaves the player where they are.
 pub const player: ids.Id = ids.player
 
 // A thing's slot has to fit in 31 bits.
@@ -17,16 +22,21 @@ const max_things: u32 = 1 << 31
 // Why an edit was refused. The world is then as it was.
 pub type EditError =
   | unknown(Id)  // This world never had such a thing.
-  | full         // The world has used up its ids.
+  | unknown_link(LinkId)
+  | full  // The world has used up its ids.
 
 EditError is Shown {
   fn text(self) -> Text {
     match self {
       :unknown(id) => "this world has no thing {id}"
+      :unknown_link(id) => "this world has no link {id}"
       :full => "the world has no ids left"
     }
   }
 }
+
+// A link that the player is offered. It's open if they have all that it needs.
+pub data Exit { id: LinkId, label: Text, is_open: Bool }
 
 pub type World { heap: Heap }
 
@@ -63,6 +73,106 @@ pub fn World.set_data(edit self, id: Id, data: [u8]) fails EditError {
 
   slot = @slot_for_edit(id)
   @heap.data[slot] = copy data
+}
+
+// Adds a door, an action or a line of dialogue. The player can follow it while they're at `from` or
+// hold it, if all its needs are true. That moves them to `to`, and makes each effect true in turn.
+//
+// A link that's once only is gone after its first use. A hidden one is never listed as an exit. It
+// stands for something that the game's own code may decide to do, such as a cutscene.
+pub fn World.link(
+  edit self,
+  from: Id,
+  label: Str,
+  to: Id = player,
+  needs: [Fact] = [],
+  effects: [Fact] = [],
+  is_once: Bool = false,
+  is_hidden: Bool = false,
+) -> LinkId fails EditError {
+  claim if fails { identical(self, old self) }
+
+  from_slot = @slot_for_edit(from)
+  to_slot = @slot_for_edit(to)
+  need_terms = needs.map(fact => @term_for_edit(fact))
+  effect_terms = effects.map(fact => @term_for_edit(fact))
+
+  id = @heap.next_link_id
+  if u32(id) == no_link { fail :full }
+  end = u32.of(@heap.terms.size + need_terms.size + effect_terms.size) else fail :full
+  link = Link {
+    from: from_slot,
+    to: to_slot,
+    older: no_link,
+    start: u32(@heap.terms.size),
+    middle: u32(@heap.terms.size + need_terms.size),
+    end,
+    status: :usable,
+    is_once,
+    is_hidden,
+  }
+
+  @heap.terms.extend(need_terms)
+  @heap.terms.extend(effect_terms)
+  @heap.push_link(id, label, link)
+  @heap.next_link_id += 1
+  id
+}
+
+// Removes a link for good, as when a tunnel caves in. It does nothing if the link is gone already.
+pub fn World.unlink(edit self, id: LinkId) fails EditError {
+  claim if fails { identical(self, old self) }
+
+  if id >= @heap.next_link_id { fail :unknown_link(id) }
+  index = @heap.index_of(id) else return
+  if @heap.links[index].exists() { @heap.links[index].status = :removed }
+}
+
+// Puts the player somewhere without following a link, as at the start of the story.
+pub fn World.move_to(edit self, id: Id) fails EditError {
+  claim if fails { identical(self, old self) }
+
+  slot = @slot_for_edit(id)
+  play.move_to(edit @heap, slot)
+}
+
+// Makes a fact true without following a link.
+pub fn World.make(edit self, fact: Fact) fails EditError {
+  claim if fails { identical(self, old self) }
+
+  term = @term_for_edit(fact)
+  play.make_true(edit @heap.held, term)
+}
+
+// Returns where the player is, which is `player` until they've been put somewhere.
+pub fn World.here(self) -> Id { @heap.ids[@heap.here] }
+
+pub fn World.holds(self, id: Id) -> Bool {
+  @heap.slot_of(id) is some(slot) and @heap.held.has(slot)
+}
+
+// Returns the player's keys and the flags that are set, oldest id first.
+pub fn World.inventory(self) -> List<Id> { @heap.held.list().map(slot => @heap.ids[slot]) }
+
+// Returns the links that leave this place, the player or something that they hold, oldest first.
+pub fn World.exits(self) -> List<Exit> {
+  play.offered(@heap).map(index => Exit {
+    id: @heap.link_ids[index],
+    label: @heap.labels.at(index),
+    is_open: play.is_open(@heap, @heap.links[index]),
+  })
+}
+
+// Makes a move.
+pub fn World.follow(edit self, id: LinkId) fails Refusal {
+  claim if fails { identical(self, old self) }
+
+  index = @heap.index_of(id) else fail :not_here
+  play.follow(edit @heap, index)
+}
+
+fn World.term_for_edit(self, fact: Fact) -> Term fails EditError {
+  Term.about(@slot_for_edit(fact.thing()), fact is :has(_))
 }
 
 fn World.slot_for_edit(self, id: Id) -> Slot fails EditError {

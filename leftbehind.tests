@@ -23,3 +23,10 @@ test "the last id is given out once" {
   expect world.name(last) == "last"
   expect world.add("one more") fails :full
 }
+
+test "the last link id is given out once" {
+  var world = World.new()
+  world.heap.next_link_id = LinkId(no_link - 1)
+  world.follow(world.link(player, "last"))
+  expect world.link(player, "one more") fails :full
+}
