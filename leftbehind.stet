@@ -5,6 +5,7 @@ pub module
 
 import ./core/heap { Heap, Link, LinkIndex, Slot, Term, no_link }
 import ./core/ids
+import ./core/mark
 import ./core/play
 
 pub type Id = ids.Id
@@ -119,6 +120,18 @@ pub fn World.link(
   id
 }
 
+// Keeps a thing, and all that it leads to, until the returned link is removed. Pin any place that
+// the game's own code may send the player to, or that a later chapter will link to.
+pub fn World.pin(edit self, id: Id) -> LinkId fails EditError {
+  @link(player, "pin", to: id, is_hidden: true)
+}
+
+// Says that the game's own code or a later chapter may make a fact true, so that whatever needs it
+// is kept until the returned link is removed.
+pub fn World.promise(edit self, fact: Fact) -> LinkId fails EditError {
+  @link(player, "promise", effects: [fact], is_hidden: true)
+}
+
 // Removes a link for good, as when a tunnel caves in. It does nothing if the link is gone already.
 pub fn World.unlink(edit self, id: LinkId) fails EditError {
   claim if fails { identical(self, old self) }
@@ -169,6 +182,12 @@ pub fn World.follow(edit self, id: LinkId) fails Refusal {
 
   index = @heap.index_of(id) else fail :not_here
   play.follow(edit @heap, index)
+}
+
+// Returns the things that the player can never reach again, oldest first, without freeing them.
+pub fn World.unreachable(self) -> List<Id> {
+  lost = mark.mark(@heap).kept.complement(@size())
+  lost.list().map(slot => @heap.ids[slot])
 }
 
 fn World.term_for_edit(self, fact: Fact) -> Term fails EditError {
