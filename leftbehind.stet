@@ -3,15 +3,18 @@
 
 pub module
 
-import ./core/heap { Heap, Link, LinkIndex, Slot, Term, no_link }
+import ./core/heap { Heap, Link, LinkIndex, Slot, Term, no_link, player_slot }
 import ./core/ids
 import ./core/mark
 import ./core/play
+import ./core/report
+import ./core/sweep
 
 pub type Id = ids.Id
 pub type LinkId = ids.LinkId
 pub type Fact = ids.Fact
 pub type Refusal = play.Refusal
+pub type Report = report.Report
 
 // The player is a thing too, and is never freed. A link from it can be followed anywhere, and a
 // link to it leaves the player where they are.
@@ -24,13 +27,18 @@ const max_things: u32 = 1 << 31
 pub type EditError =
   | unknown(Id)  // This world never had such a thing.
   | unknown_link(LinkId)
-  | full  // The world has used up its ids.
+  | freed(Id)        // A collection freed this thing, since nothing had pinned it.
+  | ruled_out(Fact)  // A collection relied on this never being true, since nothing had promised it.
+  | full             // The world has used up its ids.
 
 EditError is Shown {
   fn text(self) -> Text {
     match self {
       :unknown(id) => "this world has no thing {id}"
       :unknown_link(id) => "this world has no link {id}"
+      :freed(id) => "thing {id} was freed: pin it or promise it before collecting"
+      :ruled_out(:has(id)) => "gaining thing {id} was ruled out: promise it before collecting"
+      :ruled_out(:lacks(id)) => "losing thing {id} was ruled out: promise it before collecting"
       :full => "the world has no ids left"
     }
   }
@@ -63,6 +71,7 @@ pub fn World.add(edit self, name: Str, data: [u8] = []) -> Id fails EditError {
 // Returns how many things the world has now, including the player.
 pub fn World.size(self) -> Size { @heap.ids.size }
 
+// Returns false if the thing was freed, or never existed. Its name and data are then none.
 pub fn World.has(self, id: Id) -> Bool { @heap.slot_of(id) is not none }
 
 pub fn World.name(self, id: Id) -> Str? { @heap.names.at(try @heap.slot_of(id)) }
@@ -95,20 +104,27 @@ pub fn World.link(
 
   from_slot = @slot_for_edit(from)
   to_slot = @slot_for_edit(to)
-  need_terms = needs.map(fact => @term_for_edit(fact))
-  effect_terms = effects.map(fact => @term_for_edit(fact))
+  var need_terms = needs.filter_map(fact => @term_for(fact))
+  var effect_terms = effects.filter_map(fact => @effect_for(fact))
+
+  // A need for a freed thing is never true, and has no term.
+  is_sealed = needs.any(fact => fact is :has(id) and not @has(id))
+  if is_sealed {
+    need_terms.clear()
+    effect_terms.clear()
+  }
 
   id = @heap.next_link_id
   if u32(id) == no_link { fail :full }
   end = u32.of(@heap.terms.size + need_terms.size + effect_terms.size) else fail :full
   link = Link {
     from: from_slot,
-    to: to_slot,
+    to: if is_sealed { player_slot } else { to_slot },
     older: no_link,
     start: u32(@heap.terms.size),
     middle: u32(@heap.terms.size + need_terms.size),
     end,
-    status: :usable,
+    status: if is_sealed { :sealed } else { :usable },
     is_once,
     is_hidden,
   }
@@ -153,8 +169,7 @@ pub fn World.move_to(edit self, id: Id) fails EditError {
 pub fn World.make(edit self, fact: Fact) fails EditError {
   claim if fails { identical(self, old self) }
 
-  term = @term_for_edit(fact)
-  play.make_true(edit @heap.held, term)
+  if @effect_for(fact) is some(term) { play.make_true(edit @heap.held, term) }
 }
 
 // Returns where the player is, which is `player` until they've been put somewhere.
@@ -190,10 +205,33 @@ pub fn World.unreachable(self) -> List<Id> {
   lost.list().map(slot => @heap.ids[slot])
 }
 
-fn World.term_for_edit(self, fact: Fact) -> Term fails EditError {
-  Term.about(@slot_for_edit(fact.thing()), fact is :has(_))
+// Frees all that the player can never reach again. Call it at the end of a chapter, or at any other
+// time.
+pub fn World.collect(edit self) -> Report {
+  marks = mark.mark(@heap)
+  after = sweep.sweep(edit @heap, marks)
+  report.new(replace(edit @heap, after), marks)
+}
+
+// Returns none if the fact is about a thing that was freed.
+fn World.term_for(self, fact: Fact) -> Term? fails EditError {
+  id = fact.thing()
+  if id >= @heap.next_id { fail :unknown(id) }
+  Term.about(try @heap.slot_of(id), fact is :has(_))
+}
+
+// Returns none if the effect is to lose a thing that was freed, which changes nothing.
+fn World.effect_for(self, fact: Fact) -> Term? fails EditError {
+  term = @term_for(fact) else {
+    if fact is :has(id) { fail :freed(id) }
+    return none
+  }
+
+  if @heap.settled.has(term.slot()) and not play.is_true(@heap.held, term) { fail :ruled_out(fact) }
+  term
 }
 
 fn World.slot_for_edit(self, id: Id) -> Slot fails EditError {
-  @heap.slot_of(id) else fail :unknown(id)
+  if id >= @heap.next_id { fail :unknown(id) }
+  @heap.slot_of(id) else fail :freed(id)
 }

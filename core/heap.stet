@@ -27,7 +27,11 @@ pub fn Term.slot(self) -> Slot { u32(self) / 2 }
 
 pub fn Term.is_held(self) -> Bool { u32(self) % 2 == 1 }
 
-pub type Status = usable | used_up | removed
+pub type Status =
+  | usable
+  | sealed  // It can never open, so only its label is left.
+  | used_up
+  | removed
 
 pub data Link {
   from: Slot,
@@ -63,6 +67,10 @@ pub data Heap {
 
   here: Slot = player_slot,
   held: BitSet = BitSet.new(),
+
+  // A link was sealed because the player will always hold these things, or always lack them. So no
+  // edit may change that.
+  settled: BitSet = BitSet.new(),
 
   next_id: Id = player,
   next_link_id: LinkId = LinkId(0),
