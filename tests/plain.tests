@@ -1,0 +1,106 @@
+// A slow and obvious world that never frees anything. It shares only the public types with the
+// package.
+
+import leftbehind { Exit, Fact, Id, LinkId, Refusal, player }
+
+pub data Thing { name: Text, data: List<u8> }
+
+pub data Way {
+  from: Id,
+  label: Text,
+  to: Id,
+  needs: List<Fact>,
+  effects: List<Fact>,
+  is_once: Bool,
+  is_hidden: Bool,
+}
+
+// All that a move can change.
+pub data State { here: Id = player, held: List<Id> = [], gone: List<LinkId> = [] }
+
+// A thing's or a link's id is its position.
+pub data Plain {
+  things: List<Thing> = [Thing { name: "player", data: [] }],
+  ways: List<Way> = [],
+  state: State = State {},
+}
+
+pub fn Plain.ids(self) -> List<Id> { List.filled_by(@things.size, n => Id(n)) }
+
+pub fn Plain.link_ids(self) -> List<LinkId> { List.filled_by(@ways.size, n => LinkId(n)) }
+
+pub fn Plain.way(self, id: LinkId) -> Way { @ways[Int(id)] }
+
+pub fn Plain.at_hand(self) -> List<Id> { @state.held + [player, @state.here] }
+
+pub fn Plain.is_true(self, fact: Fact) -> Bool {
+  match fact {
+    :has(id) => @state.held.has(id)
+    :lacks(id) => not @state.held.has(id)
+  }
+}
+
+pub fn Plain.make(edit self, fact: Fact) {
+  match fact {
+    :has(id) => @state.held.push_unique(id)
+    :lacks(id) => @state.held.retain(other => other != id)
+  }
+
+  @state.held.sort()
+}
+
+pub fn Plain.move_to(edit self, id: Id) {
+  if id != player { @state.here = id }
+}
+
+pub fn Plain.unlink(edit self, id: LinkId) {
+  @state.gone.push_unique(id)
+  @state.gone.sort()
+}
+
+fn Plain.refusal(self, id: LinkId) -> Refusal? {
+  way = @way(id)
+  if @state.gone.has(id) or not @at_hand().has(way.from) { return :not_here }
+  if way.needs.all(need => @is_true(need)) { none } else { :locked }
+}
+
+pub fn Plain.follow(edit self, id: LinkId) -> Refusal? {
+  if @refusal(id) is some(refusal) { return refusal }
+  way = @way(id)
+  for effect in way.effects { @make(effect) }
+  @move_to(way.to)
+  if way.is_once { @unlink(id) }
+  none
+}
+
+pub fn Plain.exits(self) -> List<Exit> {
+  @link_ids()
+    .filter(id => not @way(id).is_hidden and @refusal(id) != :not_here)
+    .map(id => Exit { id, label: @way(id).label, is_open: @refusal(id) is none })
+}
+
+// What might happen, if no fact ever had to be given up for another.
+pub data Outlook { things: Set<Id>, facts: Set<Fact> }
+
+// Tries every link again and again, until nothing more opens.
+pub fn Plain.outlook(self) -> Outlook {
+  var things = Set.of(@at_hand()), facts = Set<Fact>()
+  for id in @ids() {
+    facts.add(if @state.held.has(id) { :has(id) } else { :lacks(id) })
+  }
+
+  loop {
+    known = things.size + facts.size
+    for n, way in @ways {
+      if @state.gone.has(LinkId(n)) or not things.has(way.from) { continue }
+      if not way.needs.all(need => facts.has(need)) { continue }
+      things.add(way.to)
+      for effect in way.effects {
+        facts.add(effect)
+        if effect is :has(id) { things.add(id) }
+      }
+    }
+
+    if things.size + facts.size == known { return Outlook { things, facts } }
+  }
+}

@@ -1,0 +1,40 @@
+import random
+import ./twins { Twins, random_story }
+
+test "the same moves and edits look the same, however often the world is collected" (seed: u32) {
+  var rng = random.new(seed)
+  things = rng.between(1, 12)
+  links = rng.between(things, 4 * things)
+  var twins = random_story(edit rng, things, links)
+  for _ in 0..60 {
+    if rng.chance(0.15) { _ = twins.collect() } else { twins.step(edit rng) }
+    twins.expect_same_view()
+  }
+}
+
+test "so they do in worlds of a few hundred things" {
+  var rng = random.new(each(0..6))
+  var twins = random_story(edit rng, 200, 600)
+  for _ in 0..4 {
+    for _ in 0..15 { twins.step(edit rng) }
+    _ = twins.collect()
+    twins.expect_same_view()
+  }
+}
+
+// This knows nothing of marking. It tries every move in every state that the player can get into.
+test "no way of playing on ever meets something that was freed" (seed: u32) {
+  var rng = random.new(seed)
+  var start = random_story(edit rng, 6, 12)
+  _ = start.world.collect()
+
+  var seen = Set.of([start.plain.state]), waiting: List<Twins> = [start]
+  while waiting.pop() is some(twins) {
+    twins.expect_same_view()
+    for id in twins.plain.link_ids() {
+      var next = copy twins
+      next.follow(id)
+      if seen.add(next.plain.state) { waiting.push(next) } else { next.expect_same_view() }
+    }
+  }
+}

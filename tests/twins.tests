@@ -1,0 +1,131 @@
+// Builds and plays a random story in a real world and a plain one, side by side.
+
+import leftbehind { EditError, Fact, Id, LinkId, Refusal, Report, World, player }
+import random { Rng }
+import ./plain { Plain, Thing, Way }
+
+pub data Twins {
+  world: World = World.new(),
+  plain: Plain = Plain {},
+
+  // The facts that were out of reach at some collection, by the plain world's reckoning.
+  lost_facts: Set<Fact> = Set(),
+}
+
+pub fn random_story(edit rng: Rng, things: Int, links: Int) -> Twins {
+  var twins = Twins {}
+  for _ in 0..things { twins.add_thing() }
+  for _ in 0..links { twins.add_link(edit rng) }
+  twins.move_to(twins.any_id(edit rng))
+  for _ in 0..rng.below(4) { twins.make(:has(twins.any_id(edit rng))) }
+  twins
+}
+
+// Makes a move, or now and then an edit such as a game's own code would make.
+pub fn Twins.step(edit self, edit rng: Rng) {
+  match rng.below(16) {
+    0 => @add_thing()
+    1..=3 => @add_link(edit rng)
+    4 => @make(@any_fact(edit rng))
+    5 => @move_to(@any_id(edit rng))
+    6 => @set_data(@any_id(edit rng), rng.bytes(3))
+    7 => if rng.choice(@plain.link_ids()) is some(id) {
+      @world.unlink(id)
+      @plain.unlink(id)
+    }
+    8..=10 => if rng.choice(@plain.link_ids()) is some(id) { @follow(id) }
+    else => if rng.choice(@plain.exits()) is some(exit) { @follow(exit.id) }
+  }
+}
+
+pub fn Twins.expect_same_view(self) {
+  expect @world.here() == @plain.state.here and @world.inventory() == @plain.state.held
+  expect @world.exits() == @plain.exits()
+  for id in @plain.ids() { expect @world.holds(id) == @plain.state.held.has(id) }
+  for id in @plain.at_hand() {
+    thing = @plain.things[Int(id)]
+    expect @world.name(id) == thing.name[..] and @world.data(id) == thing.data[..]
+  }
+}
+
+// Collects the real world, which must keep just what the plain one says is in reach.
+pub fn Twins.collect(edit self) -> Report {
+  outlook = @plain.outlook()
+  doomed = @plain.ids().filter(id => @world.has(id) and not outlook.things.has(id))
+  expect @world.unreachable() == doomed
+
+  report = @world.collect()
+  expect report.freed() == doomed
+  for id in @plain.ids() {
+    expect @world.has(id) == outlook.things.has(id)
+    for fact in [Fact.has(id), Fact.lacks(id)] {
+      if not outlook.facts.has(fact) { @lost_facts.add(fact) }
+    }
+  }
+
+  report
+}
+
+pub fn Twins.follow(edit self, id: LinkId) {
+  var refusal: Refusal? = none
+  @world.follow(id) catch e { refusal = e }
+  expect refusal == @plain.follow(id)
+}
+
+fn Twins.add_thing(edit self) {
+  thing = Thing { name: "thing {@plain.things.size}", data: [u8.wrap(@plain.things.size)] }
+  expect @world.add(thing.name, thing.data) == Id(@plain.things.size)
+  @plain.things.push(thing)
+}
+
+fn Twins.add_link(edit self, edit rng: Rng) {
+  way = Way {
+    from: @any_id(edit rng),
+    label: "link {@plain.ways.size}",
+    to: if rng.chance(0.2) { player } else { @any_id(edit rng) },
+    needs: List.filled_by(rng.weighted([5.0, 3.0, 2.0, 1.0]) else 0, _ => @any_fact(edit rng)),
+    effects: List.filled_by(rng.below(3), _ => @any_fact(edit rng)),
+    is_once: rng.chance(0.2),
+    is_hidden: rng.chance(0.1),
+  }
+
+  id = @world.link(
+    way.from, way.label, way.to, way.needs, way.effects, way.is_once, way.is_hidden,
+  ) catch e {
+    return @expect_fair(e, [way.from, way.to], way.effects)
+  }
+
+  expect id == LinkId(@plain.ways.size)
+  @plain.ways.push(way)
+}
+
+fn Twins.make(edit self, fact: Fact) {
+  @world.make(fact) catch e { return @expect_fair(e, [], [fact]) }
+  @plain.make(fact)
+}
+
+fn Twins.move_to(edit self, id: Id) {
+  @world.move_to(id) catch e { return @expect_fair(e, [id], []) }
+  @plain.move_to(id)
+}
+
+fn Twins.set_data(edit self, id: Id, data: [u8]) {
+  @world.set_data(id, data) catch e { return @expect_fair(e, [id], []) }
+  @plain.things[Int(id)].data = copy data
+}
+
+// An edit may be refused only for a thing or an effect of its own that a collection gave up on.
+fn Twins.expect_fair(self, error: EditError, things: [Id], effects: [Fact]) {
+  expect match error {
+    :freed(id) => not @world.has(id) and (things.has(id) or effects.has(:has(id)))
+    :ruled_out(fact) => @lost_facts.has(fact) and effects.has(fact)
+    :unknown(_) | :unknown_link(_) | :full => false
+  }
+}
+
+fn Twins.any_id(self, edit rng: Rng) -> Id { Id(rng.below(@plain.things.size)) }
+
+fn Twins.any_fact(self, edit rng: Rng) -> Fact {
+  id = @any_id(edit rng)
+  if rng.chance(0.6) { :has(id) } else { :lacks(id) }
+}
