@@ -3,6 +3,7 @@
 
 pub module
 
+import ./core/explain
 import ./core/heap { Heap, Link, LinkIndex, Slot, Term, no_link, player_slot }
 import ./core/ids
 import ./core/mark
@@ -15,6 +16,13 @@ pub type LinkId = ids.LinkId
 pub type Fact = ids.Fact
 pub type Refusal = play.Refusal
 pub type Report = report.Report
+pub type Region = explain.Region
+pub type Cause = explain.Cause
+pub type Barrier = explain.Barrier
+pub type Obstacle = explain.Obstacle
+pub type Missing = explain.Missing
+pub type Source = explain.Source
+pub type Way = explain.Way
 
 // The player is a thing too, and is never freed. A link from it can be followed anywhere, and a
 // link to it leaves the player where they are.

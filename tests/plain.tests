@@ -15,6 +15,11 @@ pub data Way {
   is_hidden: Bool,
 }
 
+// The things that a link moves the player to, or gives them.
+pub fn Way.targets(self) -> List<Id> {
+  @effects.filter_map(effect => if effect is :has(id) { id } else { none }) + [@to]
+}
+
 // All that a move can change.
 pub data State { here: Id = player, held: List<Id> = [], gone: List<LinkId> = [] }
 
