@@ -1,0 +1,68 @@
+import leftbehind { World, player }
+
+test "a key behind its own door is named as the cause" {
+  var world = World.new()
+  hall = world.add("hall")
+  vault = world.add("vault")
+  alcove = world.add("alcove")
+  key = world.add("key")
+  _ = world.link(hall, "iron door", to: vault, needs: [:has(key)])
+  _ = world.link(vault, "curtain", to: alcove)
+  _ = world.link(alcove, "take key", effects: [:has(key)])
+  world.move_to(hall)
+  expect world.collect().text() == """
+    Freed 3 of 5 things.
+    - "vault", "alcove", "key"
+      [iron door] at "hall" is locked for good.
+        It needs "key", but [take key] at "alcove" is behind that same lock.
+
+    """
+}
+
+test "every way into a region is explained, and so is every need that's missing" {
+  var world = World.new()
+  tower = world.add("tower")
+  coin = world.add("coin")
+  curse = world.add("curse")
+  shop = world.add("shop")
+  rope = world.add("rope")
+  world.follow(world.link(player, "find coin", effects: [:has(coin), :has(curse)], is_once: true))
+  world.make(:lacks(coin))
+  _ = world.link(shop, "buy rope", effects: [:has(rope)])
+  _ = world.link(player, "gate", to: tower, needs: [:has(coin), :has(curse), :lacks(curse)])
+  _ = world.link(player, "wall", to: tower, needs: [:has(rope)])
+  world.unlink(world.link(player, "tunnel", to: tower))
+  expect world.collect().text() == """
+    Freed 4 of 6 things.
+    - "coin"
+      [find coin] was used up.
+    - "tower"
+      [gate] is locked for good.
+        It needs "coin", but [find coin] is gone.
+        It needs the player to be rid of "curse", and nothing can bring that about.
+      [wall] is locked for good.
+        It needs "rope", but [buy rope] at "shop" is out of reach.
+      [tunnel] was removed.
+    - "shop", "rope"
+      Nothing leads there.
+
+    """
+}
+
+test "rooms left by a one-way passage are one region, and a long one is summed up" {
+  var world = World.new()
+  rooms = List.filled_by(8, n => world.add("room {n}"))
+  for n in 0..7 { _ = world.link(rooms[n], "slide", to: rooms[n + 1]) }
+  world.move_to(rooms[7])
+  expect world.collect().text() == """
+    Freed 7 of 9 things.
+    - "room 0", "room 1", "room 2", "room 3", "room 4" and 2 more
+      The way out was [slide] at "room 6", and nothing leads back.
+
+    """
+}
+
+test "a collection that frees nothing says so" {
+  var world = World.new()
+  expect world.collect().text() == "Freed 0 of 1 thing.\n"
+}
