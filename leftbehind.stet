@@ -4,17 +4,19 @@
 pub module
 
 import ./core/explain
-import ./core/heap { Heap, Link, LinkIndex, Slot, Term, no_link, player_slot }
+import ./core/heap { Heap, Link, LinkIndex, Slot, Term, max_things, no_link, player_slot }
 import ./core/ids
 import ./core/mark
 import ./core/play
 import ./core/report
+import ./core/save
 import ./core/sweep
 
 pub type Id = ids.Id
 pub type LinkId = ids.LinkId
 pub type Fact = ids.Fact
 pub type Refusal = play.Refusal
+pub type LoadError = save.LoadError
 pub type Report = report.Report
 pub type Region = explain.Region
 pub type Cause = explain.Cause
@@ -27,9 +29,6 @@ pub type Way = explain.Way
 // The player is a thing too, and is never freed. A link from it can be followed anywhere, and a
 // link to it leaves the player where they are.
 pub const player: ids.Id = ids.player
-
-// A thing's slot has to fit in 31 bits.
-const max_things: u32 = 1 << 31
 
 // Why an edit was refused. The world is then as it was.
 pub type EditError =
@@ -220,6 +219,11 @@ pub fn World.collect(edit self) -> Report {
   after = sweep.sweep(edit @heap, marks)
   report.new(replace(edit @heap, after), marks)
 }
+
+// Returns the whole world as bytes. Collect first to keep them few.
+pub fn World.save(self) -> List<u8> { save.encode(@heap) }
+
+pub fn World.load(saved: [u8]) -> World fails LoadError { World { heap: save.decode(saved) } }
 
 // Returns none if the fact is about a thing that was freed.
 fn World.term_for(self, fact: Fact) -> Term? fails EditError {

@@ -10,6 +10,9 @@ import ./strings { Strings }
 
 pub type Slot = u32
 
+// A slot has to fit in a Term.
+pub const max_things: u32 = 1 << 31
+
 // The player has the lowest id and is never freed.
 pub const player_slot: Slot = 0
 

@@ -75,3 +75,17 @@ test "things keep their links as they move across many words of mark bits" {
     expect world.name(world.here()) == "room {n}"
   }
 }
+
+test "a save doesn't grow with the chapters that are behind the player" {
+  var world = World.new(), sizes = List<Int>()
+  for _ in 0..50 {
+    rooms = List.filled_by(20, _ => world.add("room", "a long description"))
+    for n in 1..20 { _ = world.link(rooms[n - 1], "on", to: rooms[n]) }
+    world.move_to(rooms[0])
+    _ = world.collect()
+    sizes.push(world.save().size)
+  }
+
+  // Each of four numbers takes a second byte: the next ids, and the first ids that were kept.
+  expect sizes[49] == sizes[0] + 4
+}

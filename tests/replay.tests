@@ -1,3 +1,4 @@
+import leftbehind { World }
 import random
 import ./twins { Twins, random_story }
 
@@ -19,6 +20,18 @@ test "so they do in worlds of a few hundred things" {
     for _ in 0..15 { twins.step(edit rng) }
     _ = twins.collect()
     twins.expect_same_view()
+  }
+}
+
+test "saving and loading at any moment changes nothing" (seed: u32) {
+  var rng = random.new(seed)
+  var twins = random_story(edit rng, 8, 20)
+  for _ in 0..40 {
+    if rng.chance(0.15) { _ = twins.collect() } else { twins.step(edit rng) }
+    saved = twins.world.save()
+    twins.world = World.load(saved)
+    twins.expect_same_view()
+    expect twins.world.save() == saved
   }
 }
 

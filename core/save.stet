@@ -1,0 +1,159 @@
+// The format of a saved game. Numbers are LEB128, and text and data come after their size.
+//
+//     "LEFT", and the version in one byte
+//     the next id, the next link id, the number of things, the number of links, the player's place
+//     each thing: the ids skipped before it, its flags, its name, its data
+//     each link:  the ids skipped before it, its flags, `from`, `to`, its label, its needs, its effects
+//     the CRC-32 of all that, in four bytes with the lowest first
+//
+// Places are slots. Needs and effects are a count and then that many Terms.
+
+import crc
+import cursor { Cursor }
+import leb128
+import ./heap { Heap, Link, Slot, Status, Term, max_things, no_link, player_slot }
+import ./ids { Id, LinkId, player }
+
+pub type LoadError =
+  | not_a_save
+  | unknown_version(u8)  // A later release of this package may have written it.
+  | damaged
+
+LoadError is Shown {
+  fn text(self) -> Text {
+    match self {
+      :not_a_save => "that isn't a saved game"
+      :unknown_version(number) => "the saved game has version {number}, and only {version} is known"
+      :damaged => "the saved game is damaged"
+    }
+  }
+}
+
+const magic = "LEFT"
+const version: u8 = 1
+
+// A thing's flags.
+const held_flag: u8 = 1
+const settled_flag: u8 = 2
+
+// A link's flags. Its status is its position in `statuses`, times status_unit.
+const once_flag: u8 = 1
+const hidden_flag: u8 = 2
+const status_unit: u8 = 4
+const statuses: [Status; 4] = [:usable, :sealed, :used_up, :removed]
+
+pub fn encode(heap: Heap) -> List<u8> {
+  var out = copy magic.bytes
+  out.push(version)
+  leb128.put(edit out, u64(heap.next_id))
+  leb128.put(edit out, u64(heap.next_link_id))
+  leb128.put(edit out, u64(heap.ids.size))
+  leb128.put(edit out, u64(heap.links.size))
+  leb128.put(edit out, heap.here)
+  put_things(heap, edit out)
+  put_links(heap, edit out)
+  out.put_le32(crc.crc32(0, out))
+  out
+}
+
+fn put_things(heap: Heap, edit out: List<u8>) {
+  var expected = player
+  for slot, id in heap.ids {
+    leb128.put(edit out, u64(id - expected))
+    out.push(u8(heap.held.has(slot)) * held_flag + u8(heap.settled.has(slot)) * settled_flag)
+    cursor.put_length_prefixed(edit out, heap.names.at(slot))
+    cursor.put_length_prefixed(edit out, heap.data[slot])
+    expected = id + 1
+  }
+}
+
+fn put_links(heap: Heap, edit out: List<u8>) {
+  var expected = LinkId(0)
+  for index, link in heap.links {
+    id = heap.link_ids[index]
+    status = u8(statuses.find(link.status) else panic("`statuses` has every Status"))
+    leb128.put(edit out, u64(id - expected))
+    out.push(u8(link.is_once) * once_flag + u8(link.is_hidden) * hidden_flag + status * status_unit)
+    leb128.put(edit out, link.from)
+    leb128.put(edit out, link.to)
+    cursor.put_length_prefixed(edit out, heap.labels.at(index))
+    put_terms(heap.needs(link), edit out)
+    put_terms(heap.effects(link), edit out)
+    expected = id + 1
+  }
+}
+
+fn put_terms(terms: [Term], edit out: List<u8>) {
+  leb128.put(edit out, u64(terms.size))
+  for term in terms { leb128.put(edit out, u64(term)) }
+}
+
+// The checksum only catches accidents, so every number is checked as well. Nothing is allocated for
+// a count before its items have been read.
+pub fn decode(saved: [u8]) -> Heap fails LoadError {
+  rest = saved.strip_prefix(magic.bytes) else fail :not_a_save
+  found = rest.first() else fail :damaged
+  if found != version { fail :unknown_version(found) }
+  body = rest.slice(1, rest.size - 4) else fail :damaged
+  if saved.le32(saved.size - 4) != crc.crc32(0, saved[..saved.size - 4]) { fail :damaged }
+  read_heap(body) catch cursor.Error(_) { fail :damaged }
+}
+
+fn read_heap(body: [u8]) -> Heap {
+  var input = cursor.new(body), heap = Heap {}
+  heap.next_id = Id(read_below(edit input, Int(max_things) + 1))
+  heap.next_link_id = LinkId(read_below(edit input, Int(no_link) + 1))
+  thing_count = input.varint_size()
+  link_count = input.varint_size()
+  heap.here = read_below(edit input, thing_count)
+  for _ in 0..thing_count { read_thing(edit input, edit heap) }
+  for _ in 0..link_count { read_link(edit input, edit heap) }
+  if heap.ids.first() != player or not input.is_at_end() { fail LoadError.damaged }
+  heap
+}
+
+fn read_thing(edit input: Cursor, edit heap: Heap) {
+  expected = if heap.ids.last() is some(last) { Int(last) + 1 } else { 0 }
+  id = Id(expected + read_below(edit input, Int(heap.next_id) - expected))
+  flags = input.u8()
+  if flags > held_flag + settled_flag { fail LoadError.damaged }
+  if flags & held_flag != 0 { heap.held.add(heap.ids.size) }
+  if flags & settled_flag != 0 { heap.settled.add(heap.ids.size) }
+  name = input.length_prefixed().utf8() else fail LoadError.damaged
+  heap.push_thing(id, name, copy input.length_prefixed())
+}
+
+fn read_link(edit input: Cursor, edit heap: Heap) {
+  expected = if heap.link_ids.last() is some(last) { Int(last) + 1 } else { 0 }
+  id = LinkId(expected + read_below(edit input, Int(heap.next_link_id) - expected))
+  flags = input.u8()
+  status = statuses.get(flags / status_unit) else fail LoadError.damaged
+  from = read_below(edit input, heap.ids.size)
+  to = read_below(edit input, heap.ids.size)
+  label = input.length_prefixed().utf8() else fail LoadError.damaged
+  start = u32(heap.terms.size)
+  middle = read_terms(edit input, edit heap)
+  end = read_terms(edit input, edit heap)
+  if status is :sealed and (to != player_slot or end != start) { fail LoadError.damaged }
+
+  is_once = flags & once_flag != 0
+  is_hidden = flags & hidden_flag != 0
+  link = Link { from, to, older: no_link, start, middle, end, status, is_once, is_hidden }
+  heap.push_link(id, label, link)
+}
+
+// Returns where the terms end in the heap.
+fn read_terms(edit input: Cursor, edit heap: Heap) -> u32 {
+  count = input.varint_size()
+  for _ in 0..count {
+    heap.terms.push(Term(read_below(edit input, 2 * heap.ids.size)))
+  }
+
+  u32.of(heap.terms.size) else fail LoadError.damaged
+}
+
+inline fn read_below(edit input: Cursor, limit: Int) -> u32 {
+  number = u32.of(input.varint()) else fail LoadError.damaged
+  if number >= limit { fail LoadError.damaged }
+  number
+}

@@ -1,0 +1,96 @@
+import ./mark
+import ./report
+import ./sweep
+
+// Written out by hand, so that a change to the format can't go unnoticed.
+fn sample_body() -> List<u8> {
+  concat([
+    "LEFT",
+    [1, 9, 6, 3, 3, 1],
+    [0, 0, 6],
+    "player",
+    [0],
+    [2, 0, 4],
+    "hall",
+    [2, 7, 8],
+    [0, 3, 3],
+    "key",
+    [0],
+    [1, 4, 1, 0, 4],
+    "door",
+    [0, 0],
+    [0, 3, 1, 2, 4],
+    "peer",
+    [1, 5, 2, 2, 3],
+    [2, 12, 0, 1, 0, 0, 0],
+  ])
+}
+
+fn with_checksum(body: [u8]) -> List<u8> {
+  var saved = copy body
+  saved.put_le32(crc.crc32(0, body))
+  saved
+}
+
+test "a save of version 1 is read, and written back as it was" {
+  saved = with_checksum(sample_body())
+  heap = decode(saved)
+  expect heap.ids == [Id(0), Id(3), Id(4)] and heap.next_id == Id(9) and heap.here == 1
+  expect heap.link_ids == [LinkId(1), LinkId(2), LinkId(5)] and heap.next_link_id == LinkId(6)
+  expect heap.names.at(1) == "hall" and heap.data[1] == [7, 8] and heap.labels.at(1) == "peer"
+  expect heap.held.list() == [2] and heap.settled.list() == [2]
+  expect heap.links.map(link => link.status) == [:sealed, :usable, :removed]
+
+  peer = heap.links[1]
+  expect peer.from == 1 and peer.to == 2 and peer.is_once and peer.is_hidden
+  expect heap.needs(peer) == [Term.about(2, true)]
+  expect heap.effects(peer) == [Term.about(1, false), Term.about(1, true)]
+  expect encode(heap) == saved
+}
+
+test "a save that's cut short, made longer or has a flipped bit is refused" {
+  saved = with_checksum(sample_body())
+  for size in 0..4 { expect decode(saved[..size]) fails :not_a_save }
+  for size in 4..saved.size { expect decode(saved[..size]) fails :damaged }
+  expect decode(saved + [0]) fails :damaged
+  expect decode(with_checksum(sample_body() + [0])) fails :damaged
+  for at in 0..saved.size {
+    for bit in 0..8 {
+      var flipped = copy saved
+      flipped[at] ^= 1 << bit
+      expected: LoadError = match at {
+        0..=3 => :not_a_save
+        4 => :unknown_version(flipped[4])
+        else => :damaged
+      }
+
+      _ = decode(flipped) catch e {
+        expect e == expected
+        continue
+      }
+
+      panic("bit {bit} of byte {at} was flipped, and the save was accepted")
+    }
+  }
+}
+
+test "a forged save with a good checksum is refused, or is a heap that can be collected" {
+  body = sample_body()
+  for at in 5..body.size {
+    for byte in 0..256 {
+      var forged = copy body
+      forged[at] = u8(byte)
+      var heap = decode(with_checksum(forged)) catch :damaged { continue }
+      marks = mark.mark(heap)
+      after = sweep.sweep(edit heap, marks)
+      expect decode(encode(after)).ids == after.ids
+      expect report.new(heap, marks).text().starts_with("Freed")
+    }
+  }
+}
+
+test "a count that's far more than the save holds is refused" {
+  var forged = concat(["LEFT", [1, 1, 0]])
+  leb128.put(edit forged, 1 << 40)
+  expect decode(with_checksum(forged + [0, 0, 0, 0, 0, 0])) fails :damaged
+}
