@@ -98,12 +98,19 @@ pub fn Heap.push_link(edit self, id: LinkId, label: Str, link: Link) {
 
 // Returns none if the thing isn't in the heap.
 pub fn Heap.slot_of(self, id: Id) -> Slot? {
+  // The things that were added since the last collection have no gaps, so they need no search.
+  guess = @ids.size - (Int(@next_id) - Int(id))
+  if @ids.get(guess) == id { return Slot(guess) }
+
   slot = @ids.partition_point(other => other < id)
   if @ids.get(slot) == id { Slot(slot) } else { none }
 }
 
 // Returns none if the link isn't in the heap.
 pub fn Heap.index_of(self, id: LinkId) -> LinkIndex? {
+  guess = @link_ids.size - (Int(@next_link_id) - Int(id))
+  if @link_ids.get(guess) == id { return LinkIndex(guess) }
+
   index = @link_ids.partition_point(other => other < id)
   if @link_ids.get(index) == id { LinkIndex(index) } else { none }
 }

@@ -37,6 +37,7 @@ pub fn mark(heap: Heap) -> Marks {
     if marker.changed.pop() is some(slot) {
       marker.resume_links_parked_on(heap, slot)
     } else if marker.queue.get(scanned) is some(slot) {
+      prefetch(heap, marker.queue[scanned..])
       scanned += 1
       heap.each_link_from(slot, index => {
         link = heap.links[index]
@@ -46,6 +47,17 @@ pub fn mark(heap: Heap) -> Marks {
       return marker.marks
     }
   }
+}
+
+// To scan a thing takes three reads, each of which needs the one before and may miss the cache. So
+// each is started a few things ahead.
+fn prefetch(heap: Heap, upcoming: [Slot]) {
+  if upcoming.size <= 12 { return }
+  heap.newest_link.prefetch(upcoming[12])
+  index = heap.newest_link[upcoming[8]]
+  heap.links.prefetch(index)
+  heap.links.prefetch(Int(index) - 2)  // A thing's links were usually added together.
+  if heap.links.get(heap.newest_link[upcoming[4]]) is some(link) { heap.terms.prefetch(link.start) }
 }
 
 // Ends a chain of parked links.
