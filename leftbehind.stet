@@ -3,10 +3,10 @@
 
 pub module
 
+import ./core/audit
 import ./core/explain
 import ./core/heap { Heap, Link, LinkIndex, Slot, Term, max_things, no_link, player_slot }
 import ./core/ids
-import ./core/mark
 import ./core/play
 import ./core/report
 import ./core/save
@@ -208,14 +208,14 @@ pub fn World.follow(edit self, id: LinkId) fails Refusal {
 
 // Returns the things that the player can never reach again, oldest first, without freeing them.
 pub fn World.unreachable(self) -> List<Id> {
-  lost = mark.mark(@heap).kept.complement(@size())
+  lost = audit.checked_marks(@heap).kept.complement(@size())
   lost.list().map(slot => @heap.ids[slot])
 }
 
 // Frees all that the player can never reach again. Call it at the end of a chapter, or at any other
 // time.
 pub fn World.collect(edit self) -> Report {
-  marks = mark.mark(@heap)
+  marks = audit.checked_marks(@heap)
   after = sweep.sweep(edit @heap, marks)
   report.new(replace(edit @heap, after), marks)
 }

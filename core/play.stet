@@ -58,11 +58,44 @@ pub fn offered(heap: Heap) -> List<LinkIndex> {
 }
 
 pub fn follow(edit heap: Heap, index: LinkIndex) fails Refusal {
+  require index < heap.links.size
+
+  spec before = old heap
+  spec taken = before.links[index]
+  claim succeeds == (is_at_hand(before, taken.from) and is_open(before, taken))
+  claim if fails { identical(heap, before) }
+  claim heap.here == before.here or heap.here == taken.to
+  claim only_effects_changed(before.held, heap.held, before.terms, taken.middle, taken.end)
+  claim heap.terms == before.terms and heap.links.size == before.links.size
+  claim every at, link in before.links {
+    heap.links[at] == link or heap.links[at] == Link { ..link, status: :used_up }
+  }
+
   link = heap.links[index]
   if not link.exists() or not is_at_hand(heap, link.from) { fail :not_here }
   if not is_open(heap, link) { fail :locked }
 
-  for at in link.middle..link.end { make_true(edit heap.held, heap.terms[at]) }
+  for at in link.middle..link.end {
+    invariant only_effects_changed(before.held, heap.held, before.terms, link.middle, link.end)
+
+    make_true(edit heap.held, heap.terms[at])
+  }
+
   move_to(edit heap, link.to)
   if link.is_once { heap.links[index].status = :used_up }
+}
+
+// Whatever the player gained or lost, one of terms[start..end] says so.
+pub spec fn only_effects_changed(
+  before: BitSet,
+  after: BitSet,
+  terms: [Term],
+  start: Int,
+  end: Int,
+) -> Bool {
+  every slot: Int {
+    after.has(slot) == before.has(slot) or any at, term in terms {
+      start <= at < end and term.slot() == slot and is_true(after, term)
+    }
+  }
 }

@@ -1,0 +1,42 @@
+// This file is only here for its proofs, and the package's users can't import it.
+
+import ./core/audit { are_closed, checked_marks }
+import ./core/heap { Heap, LinkIndex }
+import ./core/mark { Marks }
+import ./core/play
+
+// Marks a world as a collection would, frees nothing, and plays on. Whatever moves are tried, the
+// player is never at a thing that would have been freed, and never holds one.
+pub fn mark_then_play(edit heap: Heap, moves: [LinkIndex]) -> Marks {
+  claim result.kept.has(heap.here)
+  claim every slot: Int {
+    if heap.held.has(slot) { result.kept.has(slot) }
+  }
+
+  // Nor does a lock that was given up on ever open.
+  claim every slot: Int {
+    result.changeable.has(slot) or heap.held.has(slot) == (old heap).held.has(slot)
+  }
+
+  marks = checked_marks(heap)
+  for index in moves {
+    invariant are_closed(heap, marks)
+    invariant every slot: Int {
+      marks.changeable.has(slot) or heap.held.has(slot) == (old heap).held.has(slot)
+    }
+
+    try_move(edit heap, marks, index)
+  }
+
+  marks
+}
+
+fn try_move(edit heap: Heap, marks: Marks, index: LinkIndex) {
+  proved require are_closed(heap, marks)
+  claim are_closed(heap, marks)
+  claim every slot: Int {
+    marks.changeable.has(slot) or heap.held.has(slot) == (old heap).held.has(slot)
+  }
+
+  play.follow(edit heap, index) catch _ {}
+}
