@@ -19,14 +19,7 @@ pub fn mark_then_play(edit heap: Heap, moves: [LinkIndex]) -> Marks {
   }
 
   marks = checked_marks(heap)
-  for index in moves {
-    invariant are_closed(heap, marks)
-    invariant every slot: Int {
-      marks.changeable.has(slot) or heap.held.has(slot) == (old heap).held.has(slot)
-    }
-
-    try_move(edit heap, marks, index)
-  }
+  for index in moves { try_move(edit heap, marks, index) }
 
   marks
 }

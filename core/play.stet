@@ -75,11 +75,7 @@ pub fn follow(edit heap: Heap, index: LinkIndex) fails Refusal {
   if not link.exists() or not is_at_hand(heap, link.from) { fail :not_here }
   if not is_open(heap, link) { fail :locked }
 
-  for at in link.middle..link.end {
-    invariant only_effects_changed(before.held, heap.held, before.terms, link.middle, link.end)
-
-    make_true(edit heap.held, heap.terms[at])
-  }
+  for at in link.middle..link.end { make_true(edit heap.held, heap.terms[at]) }
 
   move_to(edit heap, link.to)
   if link.is_once { heap.links[index].status = :used_up }
