@@ -19,7 +19,12 @@ pub fn mark_then_play(edit heap: Heap, moves: [LinkIndex]) -> Marks {
   }
 
   marks = checked_marks(heap)
-  for index in moves { try_move(edit heap, marks, index) }
+  for index in moves {
+    // The marks were made once, and are still closed after each move.
+    invariant are_closed(heap, marks)
+
+    try_move(edit heap, marks, index)
+  }
 
   marks
 }
