@@ -40,7 +40,7 @@ fn move_link(before: Heap, link: Link, marks: Marks, moves: Moves, edit after: H
     after.settled.add(moves.new_slot(need.slot()))
   }
 
-  if blocker is not none or link.status is :sealed {
+  if blocker is not none {
     return Link { ..link, from, to: player_slot, start, middle: start, end: start, status: :sealed }
   }
 
