@@ -44,7 +44,7 @@ test "every way into a region is explained, and so is every need that's missing"
         It needs "rope", but [buy rope] at "shop" is out of reach.
       [tunnel] was removed.
     - "shop", "rope"
-      Nothing leads there.
+      Nothing that's left leads to this.
 
     """
 }
