@@ -16,3 +16,16 @@
 4. Everything that's freed has one explanation, and that explanation is true.
 5. A saved game loads as the game that was saved, and a damaged one is refused.
 6. A move or an edit that's refused changes nothing.
+
+## Other rules that a user would notice
+- Exits and the inventory are listed oldest first. A link's effects happen in the order given.
+- Following a link that's elsewhere, used up, removed or freed is refused in one way, `:not_here`.
+- Whatever the player holds is kept, including a flag that nothing reads any more.
+- A later chapter may ask about a freed thing, or take it away: the player lacks it. It can't give
+  the thing, or link to it or from it.
+- A sealed door rules out only the first of its needs that can never be true.
+- A thing behind several barriers is put down to the nearest, and to the oldest if there's a tie.
+- A report names only links that still led somewhere when that collection began. A door that an
+  earlier collection sealed, or a used-up link that it dropped, isn't named again.
+- A report's text names five things of each region, and counts the rest. `regions` has them all.
+- A save's checksum catches accidents. It doesn't stop a player from editing their save.
