@@ -1,0 +1,227 @@
+// Asks the package and its untuned original the same things, and expects the same answers.
+
+import leftbehind { EditError, Fact, Id, LinkId, Refusal, World, player }
+import random { Rng }
+import ./original/world as original
+
+data Pair {
+  tuned: World = World.new(),
+  plain: original.World = original.World.new(),
+
+  // How many ids have been given out.
+  things: Int = 1,
+  links: Int = 0,
+}
+
+test "small worlds give the original's answers, whatever is done to them" (seed: u32) {
+  var rng = random.new(seed), pair = Pair {}
+  for _ in 0..rng.between(1, 30) { _ = pair.add(edit rng) }
+  for _ in 0..rng.below(90) { pair.link_any(edit rng) }
+  for _ in 0..80 {
+    match rng.below(12) {
+      0 => pair.collect()
+      1 => pair.reload(edit rng)
+      else => pair.step(edit rng)
+    }
+
+    pair.expect_same_view()
+  }
+
+  pair.expect_same_things()
+}
+
+// The collector's speed depends on the order of the links, and its answers mustn't.
+type Order = gates_first | gates_after_each | gates_last | backward | shuffled
+
+test "so do adventures of thousands of things, in whatever order they were linked" {
+  set_time_limit(120s)
+  order = each(Order.all)
+  var rng = random.new(7), pair = Pair {}
+  chapters =
+    List.filled_by(4, _ => List.filled_by(rng.between(1500, 4500), _ => pair.add(edit rng)))
+  for plan in plans(chapters, order, edit rng) { pair.link(plan) }
+  for rooms in chapters {
+    pair.move_to(rooms[0])
+    for _ in 0..40 {
+      pair.step(edit rng)
+      pair.expect_same_view()
+    }
+
+    pair.collect()
+    pair.expect_same_view()
+    for _ in 0..10 { pair.step(edit rng) }
+    pair.reload(edit rng)
+    pair.expect_same_things()
+  }
+}
+
+data Plan {
+  from: Id,
+  label: Text,
+  to: Id = player,
+  needs: List<Fact> = [],
+  effects: List<Fact> = [],
+  is_once: Bool = false,
+  is_hidden: Bool = false,
+}
+
+fn plans(chapters: [List<Id>], order: Order, edit rng: Rng) -> List<Plan> {
+  var all = List<Plan>(), last_gates = List<Plan>()
+  for n, things in chapters {
+    var gate = List<Plan>()
+    if n > 0 {
+      gate.push(Plan { from: chapters[n - 1][999], label: "gate", to: things[0] })
+    }
+
+    if order is :gates_first { all.append(gate.take()) }
+    all.append(chapter_plans(things, edit rng))
+    if order is :gates_after_each { all.append(gate) } else { last_gates.append(gate) }
+  }
+
+  all.append(last_gates)
+  if order is :backward { all.reverse() }
+  if order is :shuffled { rng.shuffle(edit all) }
+  all
+}
+
+// Two thirds of the things are rooms that are joined both ways, and the rest are linked by chance.
+fn chapter_plans(things: [Id], edit rng: Rng) -> List<Plan> {
+  var all = List<Plan>()
+  room_count = things.size * 2 / 3
+  for n in 1..room_count {
+    nearby = things[n - 1 - rng.below(min(n, 5))]
+    all.push(Plan { from: nearby, label: "onward", to: things[n] })
+    all.push(Plan { from: things[n], label: "back", to: nearby })
+  }
+
+  for _ in 0..things.size / 2 {
+    from = things[rng.below(things.size)]
+    all.push(random_plan(from, things[room_count], things.size - room_count, edit rng))
+  }
+
+  all
+}
+
+// Returns a link that's about the `count` things from `first` on.
+fn random_plan(from: Id, first: Id, count: Int, edit rng: Rng) -> Plan {
+  Plan {
+    from,
+    label: if rng.chance(0.5) { "door {rng.below(3)}" } else { random_text(edit rng) },
+    to: if rng.chance(0.3) { player } else { Id(Int(first) + rng.below(count)) },
+    needs: List.filled_by(rng.below(5) / 2, _ => random_fact(first, count, edit rng)),
+    effects: List.filled_by(rng.below(3), _ => random_fact(first, count, edit rng)),
+    is_once: rng.chance(0.2),
+    is_hidden: rng.chance(0.1),
+  }
+}
+
+fn random_fact(first: Id, count: Int, edit rng: Rng) -> Fact {
+  id = Id(Int(first) + rng.below(count))
+  if rng.chance(0.7) { :has(id) } else { :lacks(id) }
+}
+
+// It's usually short, and now and then empty or thousands of bytes long.
+fn random_text(edit rng: Rng) -> Text {
+  match rng.below(100) {
+    0 => "long é".repeat(rng.between(500, 700))
+    1..=10 => ""
+    11..=20 => "café {rng.below(1000)}"
+    else => "word {rng.below(1000)}"
+  }
+}
+
+// Some of the ids that it tries have been freed, and one was never given out.
+fn Pair.step(edit self, edit rng: Rng) {
+  id = if rng.chance(0.3) { @plain.here() } else { Id(rng.below(@things + 1)) }
+  link = LinkId(rng.below(@links + 1))
+  match rng.below(16) {
+    0 => _ = @add(edit rng)
+    1 => @link_any(edit rng)
+    2 => @link(random_plan(id, player, @things, edit rng))
+    3..=4 => {
+      fact = random_fact(player, @things + 1, edit rng)
+      expect error_of(() => @tuned.make(fact)) == error_of(() => @plain.make(fact))
+    }
+    5 => if @things < 1000 { @move_to(id) }  // In an adventure, that would skip its chapters.
+    6..=7 => {
+      data = random_text(edit rng)
+      expect error_of(() => @tuned.set_data(id, data)) == error_of(() => @plain.set_data(id, data))
+    }
+    8 => expect error_of(() => @tuned.unlink(link)) == error_of(() => @plain.unlink(link))
+    9 => @follow(link)
+    else => if rng.choice(@plain.exits()) is some(exit) { @follow(exit.id) }
+  }
+}
+
+fn error_of(change: fn() fails EditError) -> EditError? {
+  change() catch e { return e }
+  none
+}
+
+fn Pair.add(edit self, edit rng: Rng) -> Id {
+  (name, data) = (random_text(edit rng), random_text(edit rng))
+  id = @tuned.add(name, data)
+  expect id == @plain.add(name, data)
+  @things += 1
+  id
+}
+
+fn Pair.link_any(edit self, edit rng: Rng) {
+  from = Id(rng.below(@things))
+  @link(random_plan(from, player, @things + Int(rng.chance(0.1)), edit rng))
+}
+
+fn Pair.link(edit self, plan: Plan) {
+  Plan { from, label, to, needs, effects, is_once, is_hidden } = plan
+  next = LinkId(@links)
+  error = error_of(() => {
+    id = @plain.link(from, label, to, needs, effects, is_once, is_hidden)
+    expect id == next
+  })
+
+  expect error == error_of(() => {
+    id = @tuned.link(from, label, to, needs, effects, is_once, is_hidden)
+    expect id == next
+  })
+
+  if error is none { @links += 1 }
+}
+
+fn Pair.move_to(edit self, id: Id) {
+  expect error_of(() => @tuned.move_to(id)) == error_of(() => @plain.move_to(id))
+}
+
+fn Pair.follow(edit self, id: LinkId) {
+  var tuned: Refusal? = none, plain: Refusal? = none
+  @tuned.follow(id) catch e { tuned = e }
+  @plain.follow(id) catch e { plain = e }
+  expect tuned == plain
+}
+
+fn Pair.collect(edit self) {
+  expect @tuned.unreachable() == @plain.unreachable()
+  (tuned, plain) = (@tuned.collect(), @plain.collect())
+  expect tuned.freed() == plain.freed() and tuned.kept_count() == plain.kept_count()
+  expect tuned.regions() == plain.regions() and tuned.text() == plain.text()
+  for n in 0..=@things { expect tuned.name(Id(n)) == plain.name(Id(n)) }
+}
+
+// Goes on from a save that either of the two wrote.
+fn Pair.reload(edit self, edit rng: Rng) {
+  saved = if rng.chance(0.7) { @tuned.save() } else { @plain.save() }
+  @tuned = World.load(saved)
+}
+
+fn Pair.expect_same_view(self) {
+  expect @tuned.here() == @plain.here() and @tuned.inventory() == @plain.inventory()
+  expect @tuned.exits() == @plain.exits() and @tuned.size() == @plain.size()
+  expect @tuned.data(@tuned.here()) == @plain.data(@plain.here())
+}
+
+fn Pair.expect_same_things(self) {
+  for n in 0..=@things {
+    id = Id(n)
+    expect @tuned.name(id) == @plain.name(id) and @tuned.data(id) == @plain.data(id)
+    expect @tuned.has(id) == @plain.has(id) and @tuned.holds(id) == @plain.holds(id)
+  }
+}
