@@ -1,0 +1,131 @@
+// A list of numbers that takes little room if they're close together.
+//
+// Packing stores the lowest number once, and each number's offset from it in 0, 1, 2 or 4 bytes.
+// A save holds those same bytes, and moving every number by one amount doesn't touch them.
+
+pub type Width = Int where 0 <= it <= 4
+
+pub type Column {
+  // These are about the numbers that were there when it was last packed.
+  packed_size: Size = 0,
+  low: u32 = 0,
+  high: u32 = 0,
+  width: Width = 0,
+  offsets: List<u8> = [],
+
+  // The numbers that have been pushed since.
+  loose: List<u32> = [],
+}
+
+pub fn Column.new() -> Column { Column {} }
+
+// With a width of 0, a few bytes of a save stand for any count of numbers. So a column that nothing
+// else limits asks for a width of at least 1.
+pub simd fn Column.of(numbers: [u32], least_width: Width = 0) -> Column {
+  if numbers.is_empty() { return Column {} }
+  (low, high) = bounds_of(numbers)
+  width = max(width_for(high - low), least_width)
+  var offsets = List.filled(numbers.size * width, u8(0))
+  match width {
+    0 => {}
+    1 => for i, number in numbers { offsets[i] = u8(number - low) }
+    2 => for i, number in numbers { offsets.store_le16(2 * i, u16(number - low)) }
+    else => for i, number in numbers { offsets.store_le32(4 * i, number - low) }
+  }
+
+  Column { packed_size: numbers.size, low, high, width, offsets }
+}
+
+table width_for(offset: u32) -> Width {
+  0              => 0
+  1..=0xff       => 1
+  0x100..=0xffff => 2
+  else           => 4
+}
+
+inline fn bounds_of(numbers: [u32]) -> (u32, u32) {
+  var low = u32.max_value(), high: u32 = 0
+  for number in numbers {
+    low = min(low, number)
+    high = max(high, number)
+  }
+
+  (low, high)
+}
+
+pub inline fn Column.size(self) -> Size { @packed_size + @loose.size }
+
+pub inline fn Column.at(self, index: Int) -> u32 {
+  if index >= @packed_size { return @loose[index - @packed_size] }
+  @low + offset_at(@offsets, @width, index)
+}
+
+// Returns all the numbers, which is much faster than asking for each.
+pub simd fn Column.list(self) -> List<u32> {
+  var numbers = List.filled(@packed_size, u32(0))
+  unpack(@offsets, @width, @low, edit numbers)
+  numbers.extend(@loose)
+  numbers
+}
+
+inline fn unpack(offsets: [u8], width: Width, low: u32, edit numbers: [u32]) {
+  size = numbers.size
+
+  // The narrow loops need no guard as long as no offset could overflow.
+  if width == 0 {
+    numbers.fill(low)
+  } else if width == 1 and low <= 0xffff_0000 {
+    for i, offset in offsets[..size] { numbers[i] = low + offset }
+  } else if width == 2 and low <= 0xffff_0000 {
+    bytes = offsets[..2 * size]
+    for i in 0..size { numbers[i] = low + bytes.load_le16(2 * i) }
+  } else if width == 4 {
+    bytes = offsets[..4 * size]
+    for i in 0..size { numbers[i] = bytes.load_le32(4 * i) }
+    for edit number in numbers { number += low }
+  } else {
+    for i in 0..size { numbers[i] = low + offset_at(offsets, width, i) }
+  }
+}
+
+inline fn offset_at(offsets: [u8], width: Width, index: Int) -> u32 {
+  match width {
+    2 => offsets.load_le16(2 * index)
+    1 => offsets[index]
+    0 => 0
+    else => offsets.load_le32(4 * index)
+  }
+}
+
+// Returns the lowest number and the highest, or none if it's empty.
+pub fn Column.bounds(self) -> (u32, u32)? {
+  if @loose.is_empty() {
+    return if @packed_size == 0 { none } else { (@low, @high) }
+  }
+
+  (low, high) = bounds_of(@loose)
+  if @packed_size == 0 { (low, high) } else { (min(low, @low), max(high, @high)) }
+}
+
+pub inline fn Column.push(edit self, number: u32) { @loose.push(number) }
+
+pub fn Column.is_packed(self) -> Bool { @loose.is_empty() }
+
+pub fn Column.pack(edit self, least_width: Width = 0) {
+  if @is_packed() { return }
+  self = if @packed_size == 0 {
+    Column.of(@loose, least_width)
+  } else {
+    Column.of(@list(), least_width)
+  }
+}
+
+// Subtracts an amount from every number.
+pub fn Column.lower_by(edit self, amount: u32) {
+  if @packed_size > 0 {
+    @low -= amount
+    @high -= amount
+  }
+
+  for edit number in @loose { number -= amount }
+}
