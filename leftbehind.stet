@@ -5,12 +5,13 @@ pub module
 
 import ./core/audit
 import ./core/explain
-import ./core/heap { Heap, Link, LinkIndex, Slot, Term, max_things, no_link, player_slot }
+import ./core/heap { Heap, Link, LinkIndex, Term, no_link }
 import ./core/ids
 import ./core/play
 import ./core/report
 import ./core/save
 import ./core/sweep
+import ./core/things { Slot, max_things, player_slot }
 
 pub type Id = ids.Id
 pub type LinkId = ids.LinkId
@@ -70,26 +71,26 @@ pub fn World.add(edit self, name: Str, data: [u8] = []) -> Id fails EditError {
 
   id = @heap.next_id
   if u32(id) >= max_things { fail :full }
-  @heap.push_thing(id, name, copy data)
+  @heap.push_thing(id, name, data)
   @heap.next_id += 1
   id
 }
 
 // Returns how many things the world has now, including the player.
-pub fn World.size(self) -> Size { @heap.ids.size }
+pub fn World.size(self) -> Size { @heap.things.size() }
 
 // Returns false if the thing was freed, or never existed. Its name and data are then none.
 pub fn World.has(self, id: Id) -> Bool { @heap.slot_of(id) is not none }
 
-pub fn World.name(self, id: Id) -> Str? { @heap.names.at(try @heap.slot_of(id)) }
+pub fn World.name(self, id: Id) -> Str? { @heap.things.roster.name(id) }
 
-pub fn World.data(self, id: Id) -> [u8]? { @heap.data[try @heap.slot_of(id)][..] }
+pub fn World.data(self, id: Id) -> [u8]? { @heap.things.data_of(id) }
 
 pub fn World.set_data(edit self, id: Id, data: [u8]) fails EditError {
   claim if fails { identical(self, old self) }
 
   slot = @slot_for_edit(id)
-  @heap.data[slot] = copy data
+  @heap.things.set_data(slot, data)
 }
 
 // Adds a door, an action or a line of dialogue. The player can follow it while they're at `from` or
@@ -180,20 +181,20 @@ pub fn World.make(edit self, fact: Fact) fails EditError {
 }
 
 // Returns where the player is, which is `player` until they've been put somewhere.
-pub fn World.here(self) -> Id { @heap.ids[@heap.here] }
+pub fn World.here(self) -> Id { @heap.id_at(@heap.here) }
 
 pub fn World.holds(self, id: Id) -> Bool {
   @heap.slot_of(id) is some(slot) and @heap.held.has(slot)
 }
 
 // Returns the player's keys and the flags that are set, oldest id first.
-pub fn World.inventory(self) -> List<Id> { @heap.held.list().map(slot => @heap.ids[slot]) }
+pub fn World.inventory(self) -> List<Id> { @heap.things.roster.ids_at(@heap.held.list()) }
 
 // Returns the links that leave this place, the player or something that they hold, oldest first.
 pub fn World.exits(self) -> List<Exit> {
   play.offered(@heap).map(index => Exit {
     id: @heap.link_ids[index],
-    label: @heap.labels.at(index),
+    label: @heap.labels[index],
     is_open: play.is_open(@heap, @heap.links[index]),
   })
 }
@@ -209,15 +210,16 @@ pub fn World.follow(edit self, id: LinkId) fails Refusal {
 // Returns the things that the player can never reach again, oldest first, without freeing them.
 pub fn World.unreachable(self) -> List<Id> {
   lost = audit.checked_marks(@heap).kept.complement(@size())
-  lost.list().map(slot => @heap.ids[slot])
+  @heap.things.roster.ids_at(lost.list())
 }
 
 // Frees all that the player can never reach again. Call it at the end of a chapter, or at any other
 // time.
 pub fn World.collect(edit self) -> Report {
   marks = audit.checked_marks(@heap)
+  roster = copy @heap.things.roster
   after = sweep.sweep(edit @heap, marks)
-  report.new(replace(edit @heap, after), marks)
+  report.new(roster, replace(edit @heap, after), marks)
 }
 
 // Returns the whole world as bytes. Collect first to keep them few.

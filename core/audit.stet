@@ -1,8 +1,9 @@
 // Checks marks before anything is freed. Marking is tuned for speed and isn't proved, but
 // proved.stet shows that no play can leave marks that pass this check.
 
-import ./heap { Heap, Link, Term, player_slot }
+import ./heap { Heap, Link, Term }
 import ./mark { Marks }
+import ./things { player_slot }
 
 // Returns the marks that a collection may rely on.
 pub fn checked_marks(heap: Heap) -> Marks {

@@ -1,9 +1,10 @@
 // Works out what sealed off each thing that a collection freed.
 
 import graph { UnionFind }
-import ./heap { Heap, Link, LinkIndex, Slot, Term, player_slot }
+import ./heap { Heap, Link, LinkIndex, Term }
 import ./ids { Fact, Id, LinkId }
 import ./mark { Marks }
+import ./things { Roster, Slot, player_slot }
 
 // Freed things that have one explanation, oldest first.
 pub data Region { things: List<Id>, cause: Cause }
@@ -34,10 +35,11 @@ pub type Source =
   | nothing
 
 // Returns regions that have each freed thing once. Those behind barriers come first.
-pub fn regions(heap: Heap, marks: Marks) -> List<Region> {
+pub fn regions(heap: Heap, roster: Roster, marks: Marks) -> List<Region> {
   barriers = find_barriers(heap, marks)
   behind = nearest_barriers(heap, marks, barriers)
-  barred_regions(heap, marks, barriers, behind) + stranded_regions(heap, marks, behind)
+  barred_regions(heap, roster, marks, barriers, behind)
+    + stranded_regions(heap, roster, marks, behind)
 }
 
 // Calls visit with each freed thing that a link moves the player to, or gives them.
@@ -63,7 +65,7 @@ fn find_barriers(heap: Heap, marks: Marks) -> List<LinkIndex> {
 
 // For each freed thing, returns the barrier that it's the fewest links behind, if there is one.
 fn nearest_barriers(heap: Heap, marks: Marks, barriers: [LinkIndex]) -> List<LinkIndex?> {
-  var behind = List<LinkIndex?>.filled(heap.ids.size, none)
+  var behind = List<LinkIndex?>.filled(heap.newest_link.size, none)
   var waiting = Deque<(LinkIndex, LinkIndex)>()
   for barrier in barriers { waiting.push_back((barrier, barrier)) }
   while waiting.pop_front() is some((index, barrier)) {
@@ -80,13 +82,16 @@ fn nearest_barriers(heap: Heap, marks: Marks, barriers: [LinkIndex]) -> List<Lin
 
 fn barred_regions(
   heap: Heap,
+  roster: Roster,
   marks: Marks,
   barriers: [LinkIndex],
   behind: [LinkIndex?],
 ) -> List<Region> {
   var things = Map<LinkIndex, List<Id>>()
   for slot, nearest in behind {
-    if nearest is some(barrier) { things.get_or_insert(barrier, []).push(heap.ids[slot]) }
+    if nearest is some(barrier) {
+      things.get_or_insert(barrier, []).push(roster.id_at(Slot(slot)))
+    }
   }
 
   // A region's own barrier is the oldest that leads straight into it, so it comes first.
@@ -98,16 +103,17 @@ fn barred_regions(
     })
   }
 
-  sources = find_sources(heap, marks, barriers, behind)
+  sources = find_sources(heap, roster, marks, barriers, behind)
   entrances.map((nearest, all) => Region {
     things: things.swap_remove(nearest) else panic("a barrier has its targets behind it"),
-    cause: :barred(all.map(index => barrier_at(heap, sources, index))),
+    cause: :barred(all.map(index => barrier_at(heap, roster, sources, index))),
   })
 }
 
 // Returns a source for each need of a barrier that can never be true.
 fn find_sources(
   heap: Heap,
+  roster: Roster,
   marks: Marks,
   barriers: [LinkIndex],
   behind: [LinkIndex?],
@@ -131,7 +137,7 @@ fn find_sources(
         behind[link.from]
       }
 
-      way = way_at(heap, index)
+      way = way_at(heap, roster, index)
       source: Source = if not link.exists() {
         :gone(way)
       } else if nearest is some(barrier) and locks.has((barrier, effect)) {
@@ -154,11 +160,11 @@ table rank(source: Source) -> Int {
   :nothing            => 3
 }
 
-fn barrier_at(heap: Heap, sources: Map<Term, Source>, index: LinkIndex) -> Barrier {
+fn barrier_at(heap: Heap, roster: Roster, sources: Map<Term, Source>, index: LinkIndex) -> Barrier {
   link = heap.links[index]
   obstacle: Obstacle = match link.status {
     :usable | :sealed => :locked(heap.needs(link).filter_map(need => {
-      id = heap.ids[need.slot()]
+      id = roster.id_at(need.slot())
       fact: Fact = if need.is_held() { :has(id) } else { :lacks(id) }
       Missing { fact, source: try sources.get(need) }
     }))
@@ -166,20 +172,25 @@ fn barrier_at(heap: Heap, sources: Map<Term, Source>, index: LinkIndex) -> Barri
     :removed => :removed
   }
 
-  Barrier { way: way_at(heap, index), obstacle }
+  Barrier { way: way_at(heap, roster, index), obstacle }
 }
 
-fn way_at(heap: Heap, index: Int) -> Way {
+fn way_at(heap: Heap, roster: Roster, index: Int) -> Way {
   Way {
     id: heap.link_ids[index],
-    label: heap.labels.at(index),
-    from: heap.ids[heap.links[index].from],
+    label: heap.labels[index],
+    from: roster.id_at(heap.links[index].from),
   }
 }
 
 // Groups the freed things that are behind no barrier, by the links that join them in either
 // direction.
-fn stranded_regions(heap: Heap, marks: Marks, behind: [LinkIndex?]) -> List<Region> {
+fn stranded_regions(
+  heap: Heap,
+  roster: Roster,
+  marks: Marks,
+  behind: [LinkIndex?],
+) -> List<Region> {
   is_stranded =
     List.filled_by(behind.size, slot => behind[slot] is none and not marks.kept.has(slot))
   var groups = UnionFind.new()
@@ -191,13 +202,15 @@ fn stranded_regions(heap: Heap, marks: Marks, behind: [LinkIndex?]) -> List<Regi
   }
 
   var found = Map<Int, Region>()
-  for slot, id in heap.ids {
+  for slot in 0..roster.size {
     if not is_stranded[slot] { continue }
     edit region = found.get_or_insert(groups.find(slot), Region { things: [], cause: :unlinked })
-    region.things.push(id)
+    region.things.push(roster.id_at(Slot(slot)))
     heap.each_link_from(Slot(slot), index => {
       to = heap.links[index].to
-      if to != player_slot and marks.kept.has(to) { region.cause = :one_way(way_at(heap, index)) }
+      if to != player_slot and marks.kept.has(to) {
+        region.cause = :one_way(way_at(heap, roster, index))
+      }
     })
   }
 

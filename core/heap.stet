@@ -1,20 +1,11 @@
 // How a world is laid out in memory.
 //
-// Things are stored in columns, in the order of their ids and with no gaps. Inside the package a
-// thing goes by its slot, which is its position in those columns, and which a collection changes.
-// Links are stored in the same way, and go by their index.
+// Links are stored in columns, in the order of their ids and with no gaps. Inside the package a
+// link goes by its index, which a collection changes.
 
 import bitset { BitSet }
 import ./ids { Id, LinkId, player }
-import ./strings { Strings }
-
-pub type Slot = u32
-
-// A slot has to fit in a Term.
-pub const max_things: u32 = 1 << 31
-
-// The player has the lowest id and is never freed.
-pub const player_slot: Slot = 0
+import ./things { Slot, Things, player_slot }
 
 pub type LinkIndex = u32
 
@@ -54,16 +45,14 @@ pub data Link {
 pub fn Link.exists(self) -> Bool { @status is not (:used_up | :removed) }
 
 pub data Heap {
-  // These have an item for each thing. Each thing's data has its own allocation, so that a
-  // collection moves it without copying it.
-  ids: List<Id> = [],
-  names: Strings = Strings.new(),
-  data: List<List<u8>> = [],
+  things: Things = Things.new(),
+
+  // This has an item for each thing.
   newest_link: List<LinkIndex> = [],
 
   // These have an item for each link.
   link_ids: List<LinkId> = [],
-  labels: Strings = Strings.new(),
+  labels: List<Text> = [],
   links: List<Link> = [],
 
   terms: List<Term> = [],
@@ -80,10 +69,8 @@ pub data Heap {
 }
 
 // The id has to be greater than those that the heap has.
-pub fn Heap.push_thing(edit self, id: Id, name: Str, take data: List<u8>) {
-  @ids.push(id)
-  @names.push(name)
-  @data.push(data)
+pub fn Heap.push_thing(edit self, id: Id, name: Str, data: [u8]) {
+  @things.push(id, name, data)
   @newest_link.push(no_link)
 }
 
@@ -97,14 +84,9 @@ pub fn Heap.push_link(edit self, id: LinkId, label: Str, link: Link) {
 }
 
 // Returns none if the thing isn't in the heap.
-pub fn Heap.slot_of(self, id: Id) -> Slot? {
-  // The things that were added since the last collection have no gaps, so they need no search.
-  guess = @ids.size - (Int(@next_id) - Int(id))
-  if @ids.get(guess) == id { return Slot(guess) }
+pub inline fn Heap.slot_of(self, id: Id) -> Slot? { @things.roster.slot_of(id) }
 
-  slot = @ids.partition_point(other => other < id)
-  if @ids.get(slot) == id { Slot(slot) } else { none }
-}
+pub fn Heap.id_at(self, slot: Slot) -> Id { @things.roster.id_at(slot) }
 
 // Returns none if the link isn't in the heap.
 pub fn Heap.index_of(self, id: LinkId) -> LinkIndex? {

@@ -6,8 +6,9 @@
 // key behind its own door opens nothing.
 
 import bitset { BitSet }
-import ./heap { Heap, Link, LinkIndex, Slot, Term }
+import ./heap { Heap, Link, LinkIndex, Term }
 import ./play
+import ./things { Slot }
 
 pub data Marks {
   // The things that the player might be at or hold.
@@ -29,7 +30,7 @@ pub fn Marks.blocker(self, heap: Heap, link: Link) -> Term? {
 // Takes time in proportion to the things, links and terms that it meets. A blocked link is parked
 // on the one need that stopped it, and carries on from there, so no need is tested twice.
 pub fn mark(heap: Heap) -> Marks {
-  var marker = Marker { newest_parked: List.filled(heap.ids.size, none_parked) }
+  var marker = Marker { newest_parked: List.filled(heap.things.size(), none_parked) }
   play.each_at_hand(heap, slot => marker.keep(slot))
 
   var scanned = 0

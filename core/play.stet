@@ -1,7 +1,8 @@
 // The rules of a move. The collector has to allow for all that these functions can do.
 
 import bitset { BitSet }
-import ./heap { Heap, Link, LinkIndex, Slot, Term, player_slot }
+import ./heap { Heap, Link, LinkIndex, Term }
+import ./things { Slot, player_slot }
 
 // Why a move was refused. The world is then as it was.
 pub type Refusal =

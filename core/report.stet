@@ -4,38 +4,38 @@ import ./explain { Barrier, Missing, Region, Way }
 import ./heap { Heap }
 import ./ids { Id, player }
 import ./mark { Marks }
+import ./things { Roster }
 
 // A report holds the names and links of the world as it was, though none of its data. Dropping the
 // report frees those too.
-pub type Report { heap: Heap, marks: Marks }
+pub type Report { roster: Roster, heap: Heap, marks: Marks }
 
-pub fn new(take heap: Heap, take marks: Marks) -> Report {
-  heap.data = []
-  Report { heap, marks }
+pub fn new(take roster: Roster, take heap: Heap, take marks: Marks) -> Report {
+  Report { roster, heap, marks }
 }
 
 pub fn Report.kept_count(self) -> Size { @marks.kept.count() }
 
-pub fn Report.freed_count(self) -> Size { @heap.ids.size - @kept_count() }
+pub fn Report.freed_count(self) -> Size { @roster.size - @kept_count() }
 
 // Returns the things that were freed, oldest first.
 pub fn Report.freed(self) -> List<Id> {
-  @marks.kept.complement(@heap.ids.size).list().map(slot => @heap.ids[slot])
+  @roster.ids_at(@marks.kept.complement(@roster.size).list())
 }
 
 // Says what sealed off each freed thing. This is worked out on each call, so that a game that never
 // asks doesn't pay for it.
-pub fn Report.regions(self) -> List<Region> { explain.regions(@heap, @marks) }
+pub fn Report.regions(self) -> List<Region> { explain.regions(@heap, @roster, @marks) }
 
 // Returns the name of a thing that was in the world before the collection, freed or not.
-pub fn Report.name(self, id: Id) -> Str? { @heap.names.at(try @heap.slot_of(id)) }
+pub fn Report.name(self, id: Id) -> Str? { @roster.name(id) }
 
 // How many of a region's things `text` names.
 const names_shown = 5
 
 // Explains the collection in words, for the game's authors.
 pub fn Report.text(self) -> Text {
-  var out = "Freed {@freed_count()} of {@heap.ids.size.with_noun("thing", "things")}.\n"
+  var out = "Freed {@freed_count()} of {@roster.size.with_noun("thing", "things")}.\n"
   for region in @regions() {
     out.add("- {region.things.first_items(names_shown).map(id => @quoted(id)).join(", ")}")
     if region.things.size > names_shown { out.add(" and {region.things.size - names_shown} more") }

@@ -11,8 +11,9 @@
 import crc
 import cursor { Cursor }
 import leb128
-import ./heap { Heap, Link, Slot, Status, Term, max_things, no_link, player_slot }
+import ./heap { Heap, Link, Status, Term, no_link }
 import ./ids { Id, LinkId, player }
+import ./things { Slot, max_things, player_slot }
 
 pub type LoadError =
   | not_a_save
@@ -47,7 +48,7 @@ pub fn encode(heap: Heap) -> List<u8> {
   out.push(version)
   leb128.put(edit out, u64(heap.next_id))
   leb128.put(edit out, u64(heap.next_link_id))
-  leb128.put(edit out, u64(heap.ids.size))
+  leb128.put(edit out, u64(heap.things.size()))
   leb128.put(edit out, u64(heap.links.size))
   leb128.put(edit out, heap.here)
   put_things(heap, edit out)
@@ -58,11 +59,12 @@ pub fn encode(heap: Heap) -> List<u8> {
 
 fn put_things(heap: Heap, edit out: List<u8>) {
   var expected = player
-  for slot, id in heap.ids {
+  for slot in 0..heap.things.size() {
+    id = heap.id_at(Slot(slot))
     leb128.put(edit out, u64(id - expected))
     out.push(u8(heap.held.has(slot)) * held_flag + u8(heap.settled.has(slot)) * settled_flag)
-    cursor.put_length_prefixed(edit out, heap.names.at(slot))
-    cursor.put_length_prefixed(edit out, heap.data[slot])
+    cursor.put_length_prefixed(edit out, heap.things.roster.name(id) else "")
+    cursor.put_length_prefixed(edit out, heap.things.data_of(id) else [])
     expected = id + 1
   }
 }
@@ -76,7 +78,7 @@ fn put_links(heap: Heap, edit out: List<u8>) {
     out.push(u8(link.is_once) * once_flag + u8(link.is_hidden) * hidden_flag + status * status_unit)
     leb128.put(edit out, link.from)
     leb128.put(edit out, link.to)
-    cursor.put_length_prefixed(edit out, heap.labels.at(index))
+    cursor.put_length_prefixed(edit out, heap.labels[index])
     put_terms(heap.needs(link), edit out)
     put_terms(heap.effects(link), edit out)
     expected = id + 1
@@ -108,19 +110,24 @@ fn read_heap(body: [u8]) -> Heap {
   heap.here = read_below(edit input, thing_count)
   for _ in 0..thing_count { read_thing(edit input, edit heap) }
   for _ in 0..link_count { read_link(edit input, edit heap) }
-  if heap.ids.first() != player or not input.is_at_end() { fail LoadError.damaged }
+  if heap.id_at(player_slot) != player or not input.is_at_end() { fail LoadError.damaged }
   heap
 }
 
 fn read_thing(edit input: Cursor, edit heap: Heap) {
-  expected = if heap.ids.last() is some(last) { Int(last) + 1 } else { 0 }
+  expected = if heap.things.size() == 0 {
+    0
+  } else {
+    Int(heap.id_at(Slot(heap.things.size() - 1))) + 1
+  }
+
   id = Id(expected + read_below(edit input, Int(heap.next_id) - expected))
   flags = input.u8()
   if flags > held_flag + settled_flag { fail LoadError.damaged }
-  if flags & held_flag != 0 { heap.held.add(heap.ids.size) }
-  if flags & settled_flag != 0 { heap.settled.add(heap.ids.size) }
+  if flags & held_flag != 0 { heap.held.add(heap.things.size()) }
+  if flags & settled_flag != 0 { heap.settled.add(heap.things.size()) }
   name = input.length_prefixed().utf8() else fail LoadError.damaged
-  heap.push_thing(id, name, copy input.length_prefixed())
+  heap.push_thing(id, name, input.length_prefixed())
 }
 
 fn read_link(edit input: Cursor, edit heap: Heap) {
@@ -128,8 +135,8 @@ fn read_link(edit input: Cursor, edit heap: Heap) {
   id = LinkId(expected + read_below(edit input, Int(heap.next_link_id) - expected))
   flags = input.u8()
   status = statuses.get(flags / status_unit) else fail LoadError.damaged
-  from = read_below(edit input, heap.ids.size)
-  to = read_below(edit input, heap.ids.size)
+  from = read_below(edit input, heap.things.size())
+  to = read_below(edit input, heap.things.size())
   label = input.length_prefixed().utf8() else fail LoadError.damaged
   start = u32(heap.terms.size)
   middle = read_terms(edit input, edit heap)
@@ -146,7 +153,7 @@ fn read_link(edit input: Cursor, edit heap: Heap) {
 fn read_terms(edit input: Cursor, edit heap: Heap) -> u32 {
   count = input.varint_size()
   for _ in 0..count {
-    heap.terms.push(Term(read_below(edit input, 2 * heap.ids.size)))
+    heap.terms.push(Term(read_below(edit input, 2 * heap.things.size())))
   }
 
   u32.of(heap.terms.size) else fail LoadError.damaged

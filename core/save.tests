@@ -35,9 +35,13 @@ fn with_checksum(body: [u8]) -> List<u8> {
 test "a save of version 1 is read, and written back as it was" {
   saved = with_checksum(sample_body())
   heap = decode(saved)
-  expect heap.ids == [Id(0), Id(3), Id(4)] and heap.next_id == Id(9) and heap.here == 1
+  expect heap.things.roster.ids_at([0, 1, 2]) == [Id(0), Id(3), Id(4)]
+    and heap.next_id == Id(9)
+    and heap.here == 1
   expect heap.link_ids == [LinkId(1), LinkId(2), LinkId(5)] and heap.next_link_id == LinkId(6)
-  expect heap.names.at(1) == "hall" and heap.data[1] == [7, 8] and heap.labels.at(1) == "peer"
+  expect heap.things.roster.name(Id(3)) == "hall"
+    and heap.things.data_of(Id(3)) is some([7, 8])
+    and heap.labels[1] == "peer"
   expect heap.held.list() == [2] and heap.settled.list() == [2]
   expect heap.links.map(link => link.status) == [:sealed, :usable, :removed]
 
@@ -82,9 +86,10 @@ test "a forged save with a good checksum is refused, or is a heap that can be co
       forged[at] = u8(byte)
       var heap = decode(with_checksum(forged)) catch :damaged { continue }
       marks = mark.mark(heap)
+      roster = copy heap.things.roster
       after = sweep.sweep(edit heap, marks)
-      expect decode(encode(after)).ids == after.ids
-      expect report.new(heap, marks).text().starts_with("Freed")
+      expect encode(decode(encode(after))) == encode(after)
+      expect report.new(roster, heap, marks).text().starts_with("Freed")
     }
   }
 }

@@ -1,29 +1,28 @@
 // Builds a heap of just the things that were marked, in the same order and with no gaps.
 
-import bitset { BitSet }
-import ./heap { Heap, Link, Slot, Term, player_slot }
+import ./heap { Heap, Link, Term, no_link }
 import ./mark { Marks }
+import ./moves { Moves }
+import ./things { Things, player_slot }
 
-// The kept things' data is moved out of `before`, which is otherwise left as it was.
+// The things are moved out of `before`, which is otherwise left as it was.
 pub fn sweep(edit before: Heap, marks: Marks) -> Heap {
-  moves = Moves.new(marks.kept)
+  moves = Moves.new(marks.kept, before.things.size())
   var after = Heap {
+    things: replace(edit before.things, Things.new()),
+    held: moves.new_set(before.held),
+    settled: moves.new_set(before.settled),
     here: moves.new_slot(before.here),
     next_id: before.next_id,
     next_link_id: before.next_link_id,
   }
 
-  for slot in marks.kept.iter() {
-    if before.held.has(slot) { after.held.add(after.ids.size) }
-    if before.settled.has(slot) { after.settled.add(after.ids.size) }
-    data = before.data[slot].take()
-    after.push_thing(before.ids[slot], before.names.at(slot), data)
-  }
-
+  after.things.sweep(moves)
+  after.newest_link = List.filled(after.things.size(), no_link)
   for index, link in before.links {
     if marks.kept.has(link.from) and link.exists() {
       moved = move_link(before, link, marks, moves, edit after)
-      after.push_link(before.link_ids[index], before.labels.at(index), moved)
+      after.push_link(before.link_ids[index], before.labels[index], moved)
     }
   }
 
@@ -44,42 +43,17 @@ fn move_link(before: Heap, link: Link, marks: Marks, moves: Moves, edit after: H
     return Link { ..link, from, to: player_slot, start, middle: start, end: start, status: :sealed }
   }
 
-  moves.copy_terms(before.needs(link), edit after.terms)
+  copy_terms(moves, before.needs(link), edit after.terms)
   middle = u32(after.terms.size)
-  moves.copy_terms(before.effects(link), edit after.terms)
+  copy_terms(moves, before.effects(link), edit after.terms)
   Link { ..link, from, to: moves.new_slot(link.to), start, middle, end: u32(after.terms.size) }
 }
 
-// A kept thing's new slot is the number of kept things before it. Counting them in the mark bits
-// takes a twentieth of the memory of a forwarding table, and so stays in the cache.
-type Moves { words: [u64], kept_before_word: List<u32> }
-
-fn Moves.new(kept: BitSet) -> Moves {
-  var kept_before_word = List<u32>(), total: u32 = 0
-  for word in kept.key() {
-    kept_before_word.push(total)
-    total += u32(word.count_ones())
-  }
-
-  Moves { words: kept.key(), kept_before_word }
-}
-
-fn Moves.is_kept(self, slot: Slot) -> Bool {
-  @words.get(slot / 64) is some(word) and (word >> (slot % 64)) & 1 == 1
-}
-
-fn Moves.new_slot(self, slot: Slot) -> Slot {
-  require @is_kept(slot)
-
-  earlier = @words[slot / 64] & ((u64(1) << (slot % 64)) - 1)
-  @kept_before_word[slot / 64] + u32(earlier.count_ones())
-}
-
 // The player will always lack a freed thing, so a term that says so is left out.
-fn Moves.copy_terms(self, terms: [Term], edit out: List<Term>) {
+fn copy_terms(moves: Moves, terms: [Term], edit out: List<Term>) {
   for term in terms {
-    if term.is_held() or @is_kept(term.slot()) {
-      out.push(Term.about(@new_slot(term.slot()), term.is_held()))
+    if term.is_held() or moves.is_kept(term.slot()) {
+      out.push(Term.about(moves.new_slot(term.slot()), term.is_held()))
     }
   }
 }

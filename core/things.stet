@@ -1,0 +1,180 @@
+// How things are laid out in memory.
+//
+// They're stored in the order of their ids, in pages, so that a collection only touches the pages
+// that lose something. Inside the package a thing goes by its slot, which is the number of things
+// before it, and which a collection changes.
+
+import parallel
+import ./ids { Id }
+import ./moves { Moves }
+import ./page { PageIds, page_of, page_size }
+import ./strings { Strings }
+
+pub type Slot = u32
+
+// A slot has to fit in a Term.
+pub const max_things: u32 = 1 << 31
+
+// The player has the lowest id and is never freed.
+pub const player_slot: Slot = 0
+
+pub data NamePage { ids: PageIds = PageIds.new(), names: Strings = Strings.new() }
+
+// The things' ids and names. A copy shares its pages, so a report can keep one at little cost.
+pub type Roster {
+  pages: List<Frozen<NamePage>> = [],
+  first_ids: List<u32> = [],
+  first_slots: List<Slot> = [],
+  pub readonly size: Size = 0,
+
+  // These ids belong to the last slots, with no gaps, so they need no search.
+  recent_start: u32 = 0,
+  recent_end: u32 = 0,
+}
+
+// Returns none if the thing isn't here.
+pub inline fn Roster.slot_of(self, id: Id) -> Slot? {
+  if @recent_start <= u32(id) < @recent_end { return Slot(@size - (@recent_end - u32(id))) }
+  (page, index) = try @find(id)
+  @first_slots[page] + Slot(index)
+}
+
+pub fn Roster.id_at(self, slot: Slot) -> Id {
+  (page, index) = @place_of(slot)
+  Id(@pages[page].ids.at(index))
+}
+
+pub fn Roster.name(self, id: Id) -> Str? {
+  (page, index) = try @find(id)
+  @pages[page].names.text_at(index)
+}
+
+// Returns the ids of the things whose slots are in order in a list.
+pub fn Roster.ids_at(self, slots: [Size]) -> List<Id> {
+  var page = 0
+  slots.map(slot => {
+    while @first_slots.get(page + 1) is some(next) and next <= slot { page += 1 }
+    Id(@pages[page].ids.at(slot - @first_slots[page]))
+  })
+}
+
+// Returns a thing's page, and its index there.
+fn Roster.find(self, id: Id) -> (Int, Int)? {
+  page = page_of(@first_ids, u32(id))
+  (page, try @pages[page].ids.find(u32(id)))
+}
+
+fn Roster.place_of(self, slot: Slot) -> (Int, Int) {
+  page = page_of(@first_slots, slot)
+  (page, slot - @first_slots[page])
+}
+
+pub type Things {
+  pub readonly roster: Roster = Roster {},
+
+  // This has an item for each of the roster's pages.
+  data: List<Strings> = [],
+}
+
+pub fn Things.new() -> Things { Things {} }
+
+pub inline fn Things.size(self) -> Size { @roster.size }
+
+// The id has to be greater than those that are here.
+pub fn Things.push(edit self, id: Id, name: Str, data: [u8]) {
+  if @data.is_empty() or @data[@data.size - 1].size() == page_size {
+    if not @data.is_empty() { @pack_page(@data.size - 1) }
+    @start_page(id, Frozen.of(NamePage {}), Strings.new())
+  }
+
+  last = @data.size - 1
+  @data[last].push(data)
+  @roster.pages[last].edit_value(page => {
+    page.ids.push(u32(id))
+    page.names.push(name)
+  })
+
+  @roster.size += 1
+  if u32(id) != @roster.recent_end { @roster.recent_start = u32(id) }
+  @roster.recent_end = u32(id) + 1
+}
+
+pub fn Things.data_of(self, id: Id) -> [u8]? {
+  (page, index) = try @roster.find(id)
+  @data[page].at(index)
+}
+
+pub fn Things.set_data(edit self, slot: Slot, data: [u8]) {
+  (page, index) = @roster.place_of(slot)
+  @data[page].set(index, data)
+}
+
+// Frees the things that aren't kept, and closes the gaps.
+pub fn Things.sweep(edit self, moves: Moves) {
+  Things { roster, data } = replace(edit self, Things {})
+  var pages = roster.pages, bytes = data
+  parallel.each_index(pages.size, n => {
+    sweep_page(edit pages[n], edit bytes[n], roster.first_slots[n], moves)
+  })
+
+  for n, page in take pages { @add_page(page, replace(edit bytes[n], Strings.new())) }
+  for n in 0..@data.size { @pack_page(n) }
+}
+
+fn sweep_page(edit page: Frozen<NamePage>, edit data: Strings, first: Slot, moves: Moves) {
+  size = Slot(data.size())
+  kept_count = moves.kept_in(first, first + size)
+  if kept_count == size { return data.pack() }
+  if kept_count == 0 {
+    data = Strings.new()
+    return
+  }
+
+  var kept = List<u16>()
+  for index in 0..size {
+    if moves.is_kept(first + index) { kept.push(u16(index)) }
+  }
+
+  data.keep_only(kept)
+  page.edit_value(names => {
+    names.ids.keep_only(kept)
+    names.names.keep_only(kept)
+  })
+}
+
+// Adds a page after the others, and joins it to the last if there's room. So pages stay at least
+// half full on average.
+fn Things.add_page(edit self, take page: Frozen<NamePage>, take data: Strings) {
+  size = data.size()
+  if size == 0 { return }
+  last = @data.size - 1
+  if last >= 0 and @data[last].size() + size <= page_size {
+    @data[last].append(data)
+    @roster.pages[last].edit_value(names => {
+      names.ids.append(page.ids)
+      names.names.append(page.names)
+    })
+  } else {
+    @start_page(Id(page.ids.at(0)), page, data)
+  }
+
+  @roster.size += size
+}
+
+fn Things.start_page(edit self, first: Id, take page: Frozen<NamePage>, take data: Strings) {
+  @roster.first_ids.push(u32(first))
+  @roster.first_slots.push(Slot(@roster.size))
+  @roster.pages.push(page)
+  @data.push(data)
+}
+
+fn Things.pack_page(edit self, number: Int) {
+  @data[number].pack()
+
+  // A page that a report shares would be copied to be edited.
+  if @roster.pages[number].ids.is_packed() { return }
+  @roster.pages[number].edit_value(page => {
+    page.ids.pack()
+    page.names.pack()
+  })
+}
