@@ -1,0 +1,186 @@
+// How links are laid out in memory.
+//
+// They're stored in the order of their ids, in pages of columns. Links that were added together
+// are mostly about things that were too, so their slots pack into two bytes.
+
+import ./column { Column }
+import ./ids { LinkId }
+import ./page { PageIds, page_of, page_size }
+import ./strings { Strings }
+import ./term { TermLists }
+import ./things { Slot }
+
+// Where a link is stored, which a collection changes.
+pub data Place { page: u32, index: u16 }
+
+// A link has one byte of flags. It's usable if it has none of the first three.
+pub const sealed_flag: u8 = 1  // It can never open, so only its label is left.
+pub const used_up_flag: u8 = 2
+pub const removed_flag: u8 = 4
+pub const once_flag: u8 = 8
+pub const hidden_flag: u8 = 16
+pub const moves_flag: u8 = 32
+
+pub const gone_flags = used_up_flag | removed_flag
+pub const unusable_flags = sealed_flag | gone_flags
+
+pub data LinkPage {
+  ids: PageIds = PageIds.new(),
+  flags: List<u8> = [],
+  from: Column = Column.new(),
+
+  // This is the same as `from` if the link doesn't move the player. Marking then needs no test for
+  // that, and the column stays narrow.
+  to: Column = Column.new(),
+
+  // Links with the same label usually share it.
+  label_numbers: Column = Column.new(),
+  labels: Strings = Strings.new(),
+
+  needs: TermLists = TermLists {},
+  effects: TermLists = TermLists {},
+}
+
+pub inline fn LinkPage.size(self) -> Size { @flags.size }
+
+pub inline fn LinkPage.exists(self, index: Int) -> Bool { @flags[index] & gone_flags == 0 }
+
+pub inline fn LinkPage.is_usable(self, index: Int) -> Bool { @flags[index] & unusable_flags == 0 }
+
+pub fn LinkPage.label(self, index: Int) -> Str { @labels.text_at(@label_numbers.at(index)) }
+
+// Adds a link, whose needs and effects have just been pushed. The id has to be greater than those
+// that the page has.
+pub inline fn LinkPage.push(
+  edit self,
+  id: u32,
+  flags: u8,
+  from: Slot,
+  to: Slot,
+  label_number: u32,
+) {
+  @ids.push(id)
+  @flags.push(flags)
+  @from.push(from)
+  @to.push(to)
+  @label_numbers.push(label_number)
+  @needs.end_list()
+  @effects.end_list()
+}
+
+pub fn LinkPage.pack(edit self) {
+  @ids.pack()
+  @from.pack()
+  @to.pack()
+  @label_numbers.pack()
+  @labels.pack()
+  @needs.pack()
+  @effects.pack()
+}
+
+fn LinkPage.append(edit self, more: LinkPage) {
+  var numbers = LabelNumbers {}
+  for number in 0..@labels.size() { numbers.remember(@labels.at(number), number) }
+  for index in 0..more.size() {
+    for need in more.needs.of(index) { @needs.push(need) }
+    for effect in more.effects.of(index) { @effects.push(effect) }
+    number = numbers.find_or_add(more.label(index), edit @labels)
+    @push(more.ids.at(index), more.flags[index], more.from.at(index), more.to.at(index), number)
+  }
+}
+
+// Remembers where some of a page's labels are. One that it has forgotten is just stored again.
+type LabelNumbers { by_hash: [u16; 256] = [0; 256] }
+
+inline fn hash(label: [u8]) -> u8 {
+  ends = if label.size >= 8 {
+    label.load_le64(0) ^ label.load_le64(label.size - 8).rotate_left(29)
+  } else {
+    label.load_le64_padded()
+  }
+
+  u8((ends *% 0x9e37_79b9_7f4a_7c15) >> 56)
+}
+
+fn LabelNumbers.remember(edit self, label: [u8], number: Int) {
+  @by_hash[hash(label)] = u16(number)
+}
+
+inline fn LabelNumbers.find_or_add(edit self, label: [u8], edit labels: Strings) -> u32 {
+  edit number = @by_hash[hash(label)]
+  if number >= labels.size() or labels.at(number) != label {
+    number = u16(labels.size())
+    labels.push(label)
+  }
+
+  number
+}
+
+pub data Links {
+  pages: List<LinkPage> = [],
+  first_ids: List<u32> = [],
+  size: Size = 0,
+  term_count: Size = 0,
+
+  // This is about the last page.
+  label_numbers: LabelNumbers = LabelNumbers {},
+}
+
+// Returns none if the link isn't here.
+pub fn Links.place_of(self, id: LinkId) -> Place? {
+  if @pages.is_empty() { return none }
+  page = page_of(@first_ids, u32(id))
+  Place { page: u32(page), index: u16(try @pages[page].ids.find(u32(id))) }
+}
+
+// Adds a link, and calls push_terms to push its needs and its effects. The id has to be greater
+// than those that are here.
+pub inline fn Links.push(
+  edit self,
+  id: LinkId,
+  flags: u8,
+  from: Slot,
+  to: Slot,
+  label: Str,
+  push_terms: fn(edit TermLists, edit TermLists),
+) -> Place {
+  if @pages.is_empty() or @pages[@pages.size - 1].size() == page_size { @start_page(id) }
+  last = @pages.size - 1
+  edit page = @pages[last]
+  terms_before = page.term_count()
+  push_terms(edit page.needs, edit page.effects)
+  page.push(u32(id), flags, from, to, @label_numbers.find_or_add(label, edit page.labels))
+  @term_count += page.term_count() - terms_before
+  @size += 1
+  Place { page: u32(last), index: u16(page.size() - 1) }
+}
+
+pub inline fn LinkPage.term_count(self) -> Size { @needs.terms.size() + @effects.terms.size() }
+
+fn Links.start_page(edit self, first: LinkId) {
+  if not @pages.is_empty() { @pages[@pages.size - 1].pack() }
+  @pages.push(LinkPage {})
+  @first_ids.push(u32(first))
+}
+
+// Makes one list of some pages, and joins each to the last if there's room. So pages stay at least
+// half full on average.
+pub fn Links.of(take pages: List<LinkPage>) -> Links {
+  var links = Links {}
+  links.pages.reserve(pages.size)
+  for page in take pages {
+    if page.size() == 0 { continue }
+    links.size += page.size()
+    links.term_count += page.term_count()
+    last = links.pages.size - 1
+    if last >= 0 and links.pages[last].size() + page.size() <= page_size {
+      links.pages[last].append(page)
+    } else {
+      links.first_ids.push(page.ids.at(0))
+      links.pages.push(page)
+    }
+  }
+
+  for edit page in links.pages { page.pack() }
+  links
+}

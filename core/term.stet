@@ -1,0 +1,50 @@
+// How a link's needs and effects are stored.
+
+import ./column { Column }
+import ./things { Slot }
+
+// A Fact in four bytes: twice the thing's slot, plus 1 if it says that the player has the thing.
+pub type Term = distinct u32
+
+pub inline fn Term.about(slot: Slot, is_held: Bool) -> Term { Term(slot * 2 + u32(is_held)) }
+
+pub inline fn Term.slot(self) -> Slot { u32(self) / 2 }
+
+pub inline fn Term.is_held(self) -> Bool { u32(self) % 2 == 1 }
+
+// A list of terms for each of a page's links.
+pub data TermLists { ends: Column = Column.new(), terms: Column = Column.new() }
+
+pub inline fn TermLists.start(self, link: Int) -> u32 {
+  if link == 0 { 0 } else { @ends.at(link - 1) }
+}
+
+pub inline fn TermLists.end(self, link: Int) -> u32 { @ends.at(link) }
+
+pub inline fn TermLists.term(self, at: Int) -> Term { Term(@terms.at(at)) }
+
+pub fn TermLists.of(self, link: Int) -> List<Term> {
+  start = @start(link)
+  List.filled_by(@end(link) - start, n => @term(start + n))
+}
+
+// Adds a term to the list of the link that's being added.
+pub inline fn TermLists.push(edit self, term: Term) { @terms.push(u32(term)) }
+
+pub inline fn TermLists.end_list(edit self) { @ends.push(u32(@terms.size())) }
+
+pub fn TermLists.pack(edit self) {
+  @ends.pack()
+  @terms.pack(least_width: 1)
+}
+
+// The same lists, in the form that's fastest to read.
+pub data UnpackedTerms { ends: List<u32>, terms: List<u32> }
+
+pub fn TermLists.unpacked(self) -> UnpackedTerms {
+  UnpackedTerms { ends: @ends.list(), terms: @terms.list() }
+}
+
+pub inline fn UnpackedTerms.of(self, link: Int) -> [u32] {
+  @terms[if link == 0 { 0 } else { @ends[link - 1] }..@ends[link]]
+}
