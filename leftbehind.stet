@@ -5,13 +5,15 @@ pub module
 
 import ./core/audit
 import ./core/explain
-import ./core/heap { Heap, Link, LinkIndex, Term, no_link }
+import ./core/heap { Heap, max_links }
 import ./core/ids
+import ./core/links { hidden_flag, once_flag, removed_flag, sealed_flag }
 import ./core/play
 import ./core/report
 import ./core/save
 import ./core/sweep
-import ./core/things { Slot, max_things, player_slot }
+import ./core/term { Term }
+import ./core/things { Slot, Things, max_things, player_slot }
 
 pub type Id = ids.Id
 pub type LinkId = ids.LinkId
@@ -59,9 +61,9 @@ pub type World { heap: Heap }
 
 // Returns a world that has only the player.
 pub fn World.new() -> World {
-  var heap = Heap { next_id: player + 1 }
-  heap.push_thing(player, "player", [])
-  World { heap }
+  var things = Things.new()
+  things.push(player, "player", [])
+  World { heap: Heap { things } }
 }
 
 // Adds a room, a character, a key or a story flag. The name is for explanations, and needn't be
@@ -71,7 +73,7 @@ pub fn World.add(edit self, name: Str, data: [u8] = []) -> Id fails EditError {
 
   id = @heap.next_id
   if u32(id) >= max_things { fail :full }
-  @heap.push_thing(id, name, data)
+  @heap.things.push(id, name, data)
   @heap.next_id += 1
   id
 }
@@ -112,34 +114,37 @@ pub fn World.link(
 
   from_slot = @slot_for_edit(from)
   to_slot = @slot_for_edit(to)
-  var need_terms = needs.filter_map(fact => @term_for(fact))
-  var effect_terms = effects.filter_map(fact => @effect_for(fact))
 
-  // A need for a freed thing is never true, and has no term.
-  is_sealed = needs.any(fact => fact is :has(id) and not @has(id))
-  if is_sealed {
-    need_terms.clear()
-    effect_terms.clear()
+  // The facts are all checked before any is stored. One that's about a freed thing has no term, and
+  // a need to have one is never true.
+  var term_count = 0, is_sealed = false
+  for fact in needs {
+    if @term_for(fact) is not none { term_count += 1 } else if fact is :has(_) { is_sealed = true }
   }
+
+  for fact in effects { term_count += Int(@effect_for(fact) is not none) }
 
   id = @heap.next_link_id
-  if u32(id) == no_link { fail :full }
-  end = u32.of(@heap.terms.size + need_terms.size + effect_terms.size) else fail :full
-  link = Link {
-    from: from_slot,
-    to: if is_sealed { player_slot } else { to_slot },
-    older: no_link,
-    start: u32(@heap.terms.size),
-    middle: u32(@heap.terms.size + need_terms.size),
-    end,
-    status: if is_sealed { :sealed } else { :usable },
-    is_once,
-    is_hidden,
-  }
+  if u32(id) == max_links { fail :full }
+  if not is_sealed and @heap.links.term_count + term_count > u32.max_value() { fail :full }
 
-  @heap.terms.extend(need_terms)
-  @heap.terms.extend(effect_terms)
-  @heap.push_link(id, label, link)
+  flags = u8(is_sealed) * sealed_flag + u8(is_once) * once_flag + u8(is_hidden) * hidden_flag
+  target = if is_sealed { player_slot } else { to_slot }
+  roster = @heap.things.roster
+  place = @heap.links.push(
+    id,
+    flags,
+    from_slot,
+    target,
+    label,
+    (edit all_needs, edit all_effects) => {
+      if is_sealed { return }
+      all_needs.push_facts(needs, roster)
+      all_effects.push_facts(effects, roster)
+    },
+  )
+
+  if not is_hidden { @heap.outlets.add(from_slot, place, @heap.held) }
   @heap.next_link_id += 1
   id
 }
@@ -161,8 +166,9 @@ pub fn World.unlink(edit self, id: LinkId) fails EditError {
   claim if fails { identical(self, old self) }
 
   if id >= @heap.next_link_id { fail :unknown_link(id) }
-  index = @heap.index_of(id) else return
-  if @heap.links[index].exists() { @heap.links[index].status = :removed }
+  place = @heap.links.place_of(id) else return
+  edit page = @heap.links.pages[place.page]
+  if page.exists(place.index) { page.flags[place.index] |= removed_flag }
 }
 
 // Puts the player somewhere without following a link, as at the start of the story.
@@ -177,11 +183,11 @@ pub fn World.move_to(edit self, id: Id) fails EditError {
 pub fn World.make(edit self, fact: Fact) fails EditError {
   claim if fails { identical(self, old self) }
 
-  if @effect_for(fact) is some(term) { play.make_true(edit @heap.held, term) }
+  if @effect_for(fact) is some(term) { play.make_true(edit @heap, term) }
 }
 
 // Returns where the player is, which is `player` until they've been put somewhere.
-pub fn World.here(self) -> Id { @heap.id_at(@heap.here) }
+pub fn World.here(self) -> Id { @heap.things.roster.id_at(@heap.here) }
 
 pub fn World.holds(self, id: Id) -> Bool {
   @heap.slot_of(id) is some(slot) and @heap.held.has(slot)
@@ -192,19 +198,25 @@ pub fn World.inventory(self) -> List<Id> { @heap.things.roster.ids_at(@heap.held
 
 // Returns the links that leave this place, the player or something that they hold, oldest first.
 pub fn World.exits(self) -> List<Exit> {
-  play.offered(@heap).map(index => Exit {
-    id: @heap.link_ids[index],
-    label: @heap.labels[index],
-    is_open: play.is_open(@heap, @heap.links[index]),
-  })
+  var exits = List<Exit>()
+  play.each_offered(@heap, (page, index) => exits.push(Exit {
+    id: LinkId(page.ids.at(index)),
+    label: page.label(index),
+    is_open: play.is_open(@heap.held, page, index),
+  }))
+
+  // Each thing's links came newest first.
+  exits.reverse()
+  if not exits.is_sorted_by(exit => exit.id) { exits.sort_by(exit => exit.id) }
+  exits
 }
 
 // Makes a move.
 pub fn World.follow(edit self, id: LinkId) fails Refusal {
   claim if fails { identical(self, old self) }
 
-  index = @heap.index_of(id) else fail :not_here
-  play.follow(edit @heap, index)
+  place = @heap.links.place_of(id) else fail :not_here
+  play.follow(edit @heap, place)
 }
 
 // Returns the things that the player can never reach again, oldest first, without freeing them.
@@ -217,9 +229,9 @@ pub fn World.unreachable(self) -> List<Id> {
 // time.
 pub fn World.collect(edit self) -> Report {
   marks = audit.checked_marks(@heap)
-  roster = copy @heap.things.roster
-  after = sweep.sweep(edit @heap, marks)
-  report.new(roster, replace(edit @heap, after), marks)
+  (roster, held) = (copy @heap.things.roster, copy @heap.held)
+  pages = sweep.sweep(edit @heap, marks)
+  report.new(explain.Remains { roster, held, marks, pages })
 }
 
 // Returns the whole world as bytes. Collect first to keep them few.
@@ -228,7 +240,7 @@ pub fn World.save(self) -> List<u8> { save.encode(@heap) }
 pub fn World.load(saved: [u8]) -> World fails LoadError { World { heap: save.decode(saved) } }
 
 // Returns none if the fact is about a thing that was freed.
-fn World.term_for(self, fact: Fact) -> Term? fails EditError {
+inline fn World.term_for(self, fact: Fact) -> Term? fails EditError {
   id = fact.thing()
   if id >= @heap.next_id { fail :unknown(id) }
   Term.about(try @heap.slot_of(id), fact is :has(_))
@@ -245,7 +257,7 @@ fn World.effect_for(self, fact: Fact) -> Term? fails EditError {
   term
 }
 
-fn World.slot_for_edit(self, id: Id) -> Slot fails EditError {
+inline fn World.slot_for_edit(self, id: Id) -> Slot fails EditError {
   if id >= @heap.next_id { fail :unknown(id) }
   @heap.slot_of(id) else fail :freed(id)
 }

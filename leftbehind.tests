@@ -26,7 +26,7 @@ test "the last id is given out once" {
 
 test "the last link id is given out once" {
   var world = World.new()
-  world.heap.next_link_id = LinkId(no_link - 1)
+  world.heap.next_link_id = LinkId(max_links - 1)
   world.follow(world.link(player, "last"))
   expect world.link(player, "one more") fails :full
 }

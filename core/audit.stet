@@ -1,8 +1,12 @@
 // Checks marks before anything is freed. Marking is tuned for speed and isn't proved, but
 // proved.stet shows that no play can leave marks that pass this check.
 
-import ./heap { Heap, Link, Term }
+import bitset { BitSet }
+import parallel
+import ./heap { Heap }
+import ./links { LinkPage }
 import ./mark { Marks }
+import ./term { Term, TermLists }
 import ./things { player_slot }
 
 // Returns the marks that a collection may rely on.
@@ -21,15 +25,30 @@ fn passes(heap: Heap, marks: Marks) -> Bool {
     and marks.kept.has(heap.here)
     and marks.kept.has_all(heap.held)
     and marks.kept.has_all(marks.changeable)
-    and heap.links.all(link => link_passes(heap, marks, link))
+    and parallel.map(heap.links.pages, page => page_passes(heap.held, marks, page)).all(ok => ok)
 }
 
-fn link_passes(heap: Heap, marks: Marks, link: Link) -> Bool {
-  claim if result { stays_inside(heap, marks, link) }
+fn page_passes(held: BitSet, marks: Marks, page: LinkPage) -> Bool {
+  // Most pages couldn't lead out of the marks even if all their links opened.
+  if page.to.list().all(slot => marks.kept.has(slot))
+      and page.effects.terms.list().all(effect => marks.is_obtainable(held, Term(effect))) {
+    return true
+  }
 
-  if link.status is not :usable or not marks.kept.has(link.from) { return true }
-  if not heap.needs(link).all(need => marks.is_obtainable(heap, need)) { return true }
-  marks.kept.has(link.to) and heap.effects(link).all(effect => marks.is_obtainable(heap, effect))
+  for index in 0..page.size() {
+    if not link_passes(held, marks, page, index) { return false }
+  }
+
+  true
+}
+
+fn link_passes(held: BitSet, marks: Marks, page: LinkPage, index: Int) -> Bool {
+  claim if result { stays_inside(held, marks, page, index) }
+
+  if not page.is_usable(index) or not marks.kept.has(page.from.at(index)) { return true }
+  if not page.needs.all(index, need => marks.is_obtainable(held, need)) { return true }
+  marks.kept.has(page.to.at(index))
+    and page.effects.all(index, effect => marks.is_obtainable(held, effect))
 }
 
 // The marks have all that's at hand, and no link that might open leads out of them.
@@ -39,19 +58,19 @@ pub spec fn are_closed(heap: Heap, marks: Marks) -> Bool {
     and (every slot: Int {
       if heap.held.has(slot) or marks.changeable.has(slot) { marks.kept.has(slot) }
     })
-    and every link in heap.links { stays_inside(heap, marks, link) }
+    and every page in heap.links.pages {
+      every index in 0..page.size() { stays_inside(heap.held, marks, page, index) }
+    }
 }
 
-pub spec fn stays_inside(heap: Heap, marks: Marks, link: Link) -> Bool {
-  if link.status is :usable
-      and marks.kept.has(link.from)
-      and all_obtainable(heap, marks, link.start, link.middle) {
-    marks.kept.has(link.to) and all_obtainable(heap, marks, link.middle, link.end)
+pub spec fn stays_inside(held: BitSet, marks: Marks, page: LinkPage, index: Int) -> Bool {
+  if page.is_usable(index)
+      and marks.kept.has(page.from.at(index))
+      and all_obtainable(held, marks, page.needs, index) {
+    marks.kept.has(page.to.at(index)) and all_obtainable(held, marks, page.effects, index)
   }
 }
 
-pub spec fn all_obtainable(heap: Heap, marks: Marks, start: Int, end: Int) -> Bool {
-  every at, term in heap.terms {
-    if start <= at < end { marks.is_obtainable(heap, term) }
-  }
+pub spec fn all_obtainable(held: BitSet, marks: Marks, lists: TermLists, link: Int) -> Bool {
+  every at in lists.start(link)..lists.end(link) { marks.is_obtainable(held, lists.term(at)) }
 }

@@ -1,28 +1,16 @@
 import bitset { BitSet }
 import ./ids { Id, LinkId }
+import ./things { Things }
 
 // The player is in room 1 and holds key 2. With it they can go to room 3, which gives them key 4.
 fn sample_heap() -> Heap {
-  var heap = Heap {
-    here: 1,
-    held: BitSet.of([2]),
-    terms: [Term.about(2, true), Term.about(4, true)],
-  }
+  var heap = Heap { things: Things.new(), here: 1, held: BitSet.of([2]) }
+  for n in 0..6 { heap.things.push(Id(n), "", []) }
+  _ = heap.links.push(LinkId(0), 0, 1, 3, "", (edit needs, edit effects) => {
+    needs.push(Term.about(2, true))
+    effects.push(Term.about(4, true))
+  })
 
-  for n in 0..6 { heap.push_thing(Id(n), "", []) }
-  door = Link {
-    from: 1,
-    to: 3,
-    older: 0,
-    start: 0,
-    middle: 1,
-    end: 2,
-    status: :usable,
-    is_once: false,
-    is_hidden: false,
-  }
-
-  heap.push_link(LinkId(0), "", door)
   heap
 }
 

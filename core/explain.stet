@@ -1,9 +1,10 @@
 // Works out what sealed off each thing that a collection freed.
 
-import graph { UnionFind }
-import ./heap { Heap, Link, LinkIndex, Term }
+import bitset { BitSet }
 import ./ids { Fact, Id, LinkId }
+import ./links { LinkPage, Place, gone_flags, moves_flag, removed_flag }
 import ./mark { Marks }
+import ./term { Term }
 import ./things { Roster, Slot, player_slot }
 
 // Freed things that have one explanation, oldest first.
@@ -34,119 +35,182 @@ pub type Source =
   | gone(Way)             // This link was used up or removed.
   | nothing
 
+// As much of a world as it takes to explain its collection, from just before it.
+pub data Remains {
+  roster: Roster,
+  held: BitSet,
+  marks: Marks,
+
+  // These have every link that couldn't open, and a Place here means one of them.
+  pages: List<LinkPage>,
+}
+
+pub fn Remains.freed(self) -> List<Size> { @marks.kept.complement(@roster.size).list() }
+
 // Returns regions that have each freed thing once. Those behind barriers come first.
-pub fn regions(heap: Heap, roster: Roster, marks: Marks) -> List<Region> {
-  barriers = find_barriers(heap, marks)
-  behind = nearest_barriers(heap, marks, barriers)
-  barred_regions(heap, roster, marks, barriers, behind)
-    + stranded_regions(heap, roster, marks, behind)
+pub fn Remains.regions(self) -> List<Region> {
+  slots = @freed()
+  if slots.is_empty() { return [] }
+  ids = @roster.ids_at(slots)
+  survey = @survey()
+  behind = nearest_barriers(survey, @roster.size)
+  var found = @barred_regions(survey, behind, slots, ids)
+  found.append(@stranded_regions(survey, behind, slots, ids))
+  found
 }
 
-// Calls visit with each freed thing that a link moves the player to, or gives them.
-inline fn each_freed_target(heap: Heap, marks: Marks, link: Link, visit: fn(Slot)) {
-  if not marks.kept.has(link.to) { visit(link.to) }
-  for effect in heap.effects(link) {
-    if effect.is_held() and not marks.kept.has(effect.slot()) { visit(effect.slot()) }
+// A link from a kept thing, and a freed thing that it moves the player to or gives them. Barriers
+// are numbered from 1, oldest first.
+data Entrance { barrier: u32, to: Slot }
+
+// The same for a link from a freed thing.
+data Passage { from: Slot, to: Slot, exists: Bool }
+
+// The links that have to do with freed things, oldest first.
+data Survey {
+  barriers: List<Place> = [],
+  entrances: List<Entrance> = [],
+  passages: List<Passage> = [],
+
+  // The links that move the player from a freed thing to a kept one.
+  ways_out: List<Place> = [],
+}
+
+fn Remains.survey(self) -> Survey {
+  var survey = Survey {}
+  kept = @marks.kept
+  for number, page in @pages {
+    (tos, effects) = (page.to.list(), page.effects.unpacked())
+    for index, from in page.from.list() {
+      place = Place { page: u32(number), index: u16(index) }
+      to = tos[index]
+      if kept.has(from) {
+        each_freed_target(kept, to, effects.of(index), slot => {
+          if survey.barriers.last() != place { survey.barriers.push(place) }
+          survey.entrances.push(Entrance { barrier: u32(survey.barriers.size), to: slot })
+        })
+      } else {
+        if kept.has(to) { survey.ways_out.push(place) }
+        each_freed_target(kept, to, effects.of(index), slot => {
+          survey.passages.push(Passage { from, to: slot, exists: page.exists(index) })
+        })
+      }
+    }
+  }
+
+  survey
+}
+
+inline fn each_freed_target(kept: BitSet, to: Slot, effects: [u32], visit: fn(Slot)) {
+  if not kept.has(to) { visit(to) }
+  for number in effects {
+    effect = Term(number)
+    if effect.is_held() and not kept.has(effect.slot()) { visit(effect.slot()) }
   }
 }
 
-// Returns the links from a kept thing to a freed one.
-fn find_barriers(heap: Heap, marks: Marks) -> List<LinkIndex> {
-  var barriers = List<LinkIndex>()
-  for index, link in heap.links {
-    if not marks.kept.has(link.from) { continue }
-    var is_barrier = false
-    each_freed_target(heap, marks, link, _ => { is_barrier = true })
-    if is_barrier { barriers.push(LinkIndex(index)) }
+const no_barrier: u32 = 0
+
+// For each freed thing, returns the barrier that it's the fewest links behind.
+fn nearest_barriers(survey: Survey, thing_count: Size) -> List<u32> {
+  var behind = List.filled(thing_count, no_barrier)
+  if survey.barriers.is_empty() { return behind }
+
+  // Each thing has a chain of its passages, by their index plus 1.
+  var newest = List.filled(thing_count, 0), older = List.filled(survey.passages.size, 0)
+  for n, passage in survey.passages {
+    if passage.exists { older[n] = replace(edit newest[passage.from], n + 1) }
   }
 
-  barriers
-}
+  var waiting = Deque<Slot>()
+  for entrance in survey.entrances {
+    if behind[entrance.to] != no_barrier { continue }
+    behind[entrance.to] = entrance.barrier
+    waiting.push_back(entrance.to)
+  }
 
-// For each freed thing, returns the barrier that it's the fewest links behind, if there is one.
-fn nearest_barriers(heap: Heap, marks: Marks, barriers: [LinkIndex]) -> List<LinkIndex?> {
-  var behind = List<LinkIndex?>.filled(heap.newest_link.size, none)
-  var waiting = Deque<(LinkIndex, LinkIndex)>()
-  for barrier in barriers { waiting.push_back((barrier, barrier)) }
-  while waiting.pop_front() is some((index, barrier)) {
-    each_freed_target(heap, marks, heap.links[index], slot => if behind[slot] is none {
-      behind[slot] = barrier
-      heap.each_link_from(slot, next => if heap.links[next].exists() {
-        waiting.push_back((next, barrier))
-      })
-    })
+  while waiting.pop_front() is some(slot) {
+    var next = newest[slot]
+    while next != 0 {
+      to = survey.passages[next - 1].to
+      next = older[next - 1]
+      if behind[to] != no_barrier { continue }
+      behind[to] = behind[slot]
+      waiting.push_back(to)
+    }
   }
 
   behind
 }
 
-fn barred_regions(
-  heap: Heap,
-  roster: Roster,
-  marks: Marks,
-  barriers: [LinkIndex],
-  behind: [LinkIndex?],
+fn Remains.barred_regions(
+  self,
+  survey: Survey,
+  behind: [u32],
+  slots: [Size],
+  ids: [Id],
 ) -> List<Region> {
-  var things = Map<LinkIndex, List<Id>>()
-  for slot, nearest in behind {
-    if nearest is some(barrier) {
-      things.get_or_insert(barrier, []).push(roster.id_at(Slot(slot)))
-    }
+  if survey.barriers.is_empty() { return [] }
+  var things = List.filled(survey.barriers.size + 1, List<Id>())
+  for n, slot in slots {
+    if behind[slot] != no_barrier { things[behind[slot]].push(ids[n]) }
   }
 
   // A region's own barrier is the oldest that leads straight into it, so it comes first.
-  var entrances = Map<LinkIndex, List<LinkIndex>>()
-  for barrier in barriers {
-    each_freed_target(heap, marks, heap.links[barrier], slot => {
-      edit found = entrances.get_or_insert(behind[slot] else panic("it's behind this barrier"), [])
-      if found.last() != barrier { found.push(barrier) }
-    })
+  var entrances = Map<u32, List<Place>>()
+  for entrance in survey.entrances {
+    edit found = entrances.get_or_insert(behind[entrance.to], [])
+    place = survey.barriers[entrance.barrier - 1]
+    if found.last() != place { found.push(place) }
   }
 
-  sources = find_sources(heap, roster, marks, barriers, behind)
+  sources = @find_sources(survey.barriers, behind)
   entrances.map((nearest, all) => Region {
-    things: things.swap_remove(nearest) else panic("a barrier has its targets behind it"),
-    cause: :barred(all.map(index => barrier_at(heap, roster, sources, index))),
+    things: things[nearest].take(),
+    cause: :barred(all.map(place => @barrier_at(sources, place))),
   })
 }
 
 // Returns a source for each need of a barrier that can never be true.
-fn find_sources(
-  heap: Heap,
-  roster: Roster,
-  marks: Marks,
-  barriers: [LinkIndex],
-  behind: [LinkIndex?],
-) -> Map<Term, Source> {
-  var sources = Map<Term, Source>(), locks = Set<(LinkIndex, Term)>()
+fn Remains.find_sources(self, barriers: [Place], behind: [u32]) -> Map<Term, Source> {
+  var sources = Map<Term, Source>(), locks = Set<(Place, Term)>(), wanted = BitSet.new()
   for barrier in barriers {
-    if not heap.links[barrier].exists() { continue }
-    for need in heap.needs(heap.links[barrier]) {
-      if marks.is_obtainable(heap, need) { continue }
+    page = @pages[barrier.page]
+    if not page.exists(barrier.index) { continue }
+    for need in page.needs.of(barrier.index) {
+      if @marks.is_obtainable(@held, need) { continue }
       sources[need] = :nothing
       locks.add((barrier, need))
+      wanted.add(u32(need))
     }
   }
 
-  for index, link in heap.links {
-    for effect in heap.effects(link) {
-      edit best = sources.get(effect) else continue
-      nearest: LinkIndex? = if marks.kept.has(link.from) {
-        LinkIndex(index)
-      } else {
-        behind[link.from]
-      }
+  for number, page in @pages {
+    if not page.effects.terms.list().any(effect => wanted.has(effect)) { continue }
+    effects = page.effects.unpacked()
+    for index in 0..page.size() {
+      for effect in effects.of(index) {
+        if not wanted.has(effect) { continue }
+        place = Place { page: u32(number), index: u16(index) }
+        from = page.from.at(index)
+        nearest: Place? = if @marks.kept.has(from) {
+          place
+        } else {
+          barriers.get(Int(behind[from]) - 1)
+        }
 
-      way = way_at(heap, roster, index)
-      source: Source = if not link.exists() {
-        :gone(way)
-      } else if nearest is some(barrier) and locks.has((barrier, effect)) {
-        :behind_own_lock(way)
-      } else {
-        :out_of_reach(way)
-      }
+        way = @way_at(place)
+        source: Source = if not page.exists(index) {
+          :gone(way)
+        } else if nearest is some(barrier) and locks.has((barrier, Term(effect))) {
+          :behind_own_lock(way)
+        } else {
+          :out_of_reach(way)
+        }
 
-      if rank(source) < rank(best) { best = source }
+        edit best = sources[Term(effect)]
+        if rank(source) < rank(best) { best = source }
+      }
     }
   }
 
@@ -160,59 +224,85 @@ table rank(source: Source) -> Int {
   :nothing            => 3
 }
 
-fn barrier_at(heap: Heap, roster: Roster, sources: Map<Term, Source>, index: LinkIndex) -> Barrier {
-  link = heap.links[index]
-  obstacle: Obstacle = match link.status {
-    :usable | :sealed => :locked(heap.needs(link).filter_map(need => {
-      id = roster.id_at(need.slot())
+fn Remains.barrier_at(self, sources: Map<Term, Source>, place: Place) -> Barrier {
+  page = @pages[place.page]
+  obstacle: Obstacle = if page.exists(place.index) {
+    :locked(page.needs.of(place.index).filter_map(need => {
+      id = @roster.id_at(need.slot())
       fact: Fact = if need.is_held() { :has(id) } else { :lacks(id) }
       Missing { fact, source: try sources.get(need) }
     }))
-    :used_up => :used_up
-    :removed => :removed
+  } else if page.flags[place.index] & removed_flag != 0 {
+    :removed
+  } else {
+    :used_up
   }
 
-  Barrier { way: way_at(heap, roster, index), obstacle }
+  Barrier { way: @way_at(place), obstacle }
 }
 
-fn way_at(heap: Heap, roster: Roster, index: Int) -> Way {
+fn Remains.way_at(self, place: Place) -> Way {
+  page = @pages[place.page]
   Way {
-    id: heap.link_ids[index],
-    label: heap.labels[index],
-    from: roster.id_at(heap.links[index].from),
+    id: LinkId(page.ids.at(place.index)),
+    label: page.label(place.index),
+    from: @roster.id_at(page.from.at(place.index)),
   }
 }
 
 // Groups the freed things that are behind no barrier, by the links that join them in either
 // direction.
-fn stranded_regions(
-  heap: Heap,
-  roster: Roster,
-  marks: Marks,
-  behind: [LinkIndex?],
+fn Remains.stranded_regions(
+  self,
+  survey: Survey,
+  behind: [u32],
+  slots: [Size],
+  ids: [Id],
 ) -> List<Region> {
-  is_stranded =
-    List.filled_by(behind.size, slot => behind[slot] is none and not marks.kept.has(slot))
-  var groups = UnionFind.new()
-  for link in heap.links {
-    if not is_stranded[link.from] { continue }
-    each_freed_target(heap, marks, link, slot => if is_stranded[slot] {
-      _ = groups.union(link.from, slot)
-    })
+  // Each thing points to an older one in its group, and the oldest to the player.
+  var older = List.filled(behind.size, player_slot)
+  for passage in survey.passages {
+    if behind[passage.from] != no_barrier or behind[passage.to] != no_barrier { continue }
+    (one, other) =
+      (oldest_in_group(edit older, passage.from), oldest_in_group(edit older, passage.to))
+    if one != other { older[max(one, other)] = min(one, other) }
   }
 
-  var found = Map<Int, Region>()
-  for slot in 0..roster.size {
-    if not is_stranded[slot] { continue }
-    edit region = found.get_or_insert(groups.find(slot), Region { things: [], cause: :unlinked })
-    region.things.push(roster.id_at(Slot(slot)))
-    heap.each_link_from(Slot(slot), index => {
-      to = heap.links[index].to
-      if to != player_slot and marks.kept.has(to) {
-        region.cause = :one_way(way_at(heap, roster, index))
-      }
-    })
+  // Going from the oldest on, each of those pointers can be replaced by its region's index.
+  var found = List<Region>()
+  edit region_of = older
+  for n, slot in slots {
+    if behind[slot] != no_barrier { continue }
+    if region_of[slot] == player_slot {
+      region_of[slot] = u32(found.size)
+      found.push(Region { things: [], cause: :unlinked })
+    } else {
+      region_of[slot] = region_of[region_of[slot]]
+    }
+
+    found[region_of[slot]].things.push(ids[n])
   }
 
-  found.values()
+  // A region's way out is the oldest one from the newest thing that has any.
+  var best = Map<u32, (Slot, Place)>()
+  for place in survey.ways_out {
+    from = @pages[place.page].from.at(place.index)
+    if behind[from] != no_barrier { continue }
+    edit way = best.get_or_insert(region_of[from], (from, place))
+    if from > way.0 { way = (from, place) }
+  }
+
+  for region, (_, place) in best { found[region].cause = :one_way(@way_at(place)) }
+  found
+}
+
+inline fn oldest_in_group(edit older: [Slot], start: Slot) -> Slot {
+  var slot = start
+  while older[slot] != player_slot {
+    next = older[slot]
+    if older[next] != player_slot { older[slot] = older[next] }  // This halves the path.
+    slot = older[slot]
+  }
+
+  slot
 }

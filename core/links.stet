@@ -8,7 +8,7 @@ import ./ids { LinkId }
 import ./page { PageIds, page_of, page_size }
 import ./strings { Strings }
 import ./term { TermLists }
-import ./things { Slot }
+import ./things { Slot, player_slot }
 
 // Where a link is stored, which a collection changes.
 pub data Place { page: u32, index: u16 }
@@ -134,7 +134,7 @@ pub fn Links.place_of(self, id: LinkId) -> Place? {
 }
 
 // Adds a link, and calls push_terms to push its needs and its effects. The id has to be greater
-// than those that are here.
+// than those that are here. A link to the player leaves them where they are.
 pub inline fn Links.push(
   edit self,
   id: LinkId,
@@ -149,7 +149,15 @@ pub inline fn Links.push(
   edit page = @pages[last]
   terms_before = page.term_count()
   push_terms(edit page.needs, edit page.effects)
-  page.push(u32(id), flags, from, to, @label_numbers.find_or_add(label, edit page.labels))
+  label_number = @label_numbers.find_or_add(label, edit page.labels)
+  moves = to != player_slot
+  page.push(
+    u32(id),
+    flags | (u8(moves) * moves_flag),
+    from,
+    if moves { to } else { from },
+    label_number,
+  )
   @term_count += page.term_count() - terms_before
   @size += 1
   Place { page: u32(last), index: u16(page.size() - 1) }

@@ -1,7 +1,9 @@
 // The rules of a move. The collector has to allow for all that these functions can do.
 
 import bitset { BitSet }
-import ./heap { Heap, Link, LinkIndex, Term }
+import ./heap { Heap }
+import ./links { LinkPage, Place, moves_flag, once_flag, used_up_flag }
+import ./term { Term, TermLists }
 import ./things { Slot, player_slot }
 
 // Why a move was refused. The world is then as it was.
@@ -18,14 +20,20 @@ Refusal is Shown {
   }
 }
 
-pub fn is_true(held: BitSet, term: Term) -> Bool { held.has(term.slot()) == term.is_held() }
+pub inline fn is_true(held: BitSet, term: Term) -> Bool { held.has(term.slot()) == term.is_held() }
 
-pub fn make_true(edit held: BitSet, term: Term) {
-  if term.is_held() { held.add(term.slot()) } else { held.remove(term.slot()) }
+pub fn make_true(edit heap: Heap, term: Term) {
+  if term.is_held() {
+    if heap.held.add(term.slot()) { heap.outlets.hold(heap.links, term.slot()) }
+  } else if heap.held.remove(term.slot()) {
+    heap.outlets.let_go(term.slot())
+  }
 }
 
 pub fn move_to(edit heap: Heap, slot: Slot) {
-  if slot != player_slot { heap.here = slot }
+  if slot == player_slot { return }
+  heap.outlets.cover(heap.links, slot)
+  heap.here = slot
 }
 
 // Whether the player can use a thing's links from where they are.
@@ -33,66 +41,76 @@ fn is_at_hand(heap: Heap, slot: Slot) -> Bool {
   slot == player_slot or slot == heap.here or heap.held.has(slot)
 }
 
-pub fn is_open(heap: Heap, link: Link) -> Bool {
-  link.status is :usable and heap.needs(link).all(term => is_true(heap.held, term))
+pub fn is_open(held: BitSet, page: LinkPage, index: Int) -> Bool {
+  page.is_usable(index) and page.needs.all(index, need => is_true(held, need))
 }
 
-// Calls visit once with each thing that's at hand.
-pub inline fn each_at_hand(heap: Heap, visit: fn(Slot)) {
-  visit(player_slot)
-  if heap.here != player_slot { visit(heap.here) }
-  for slot in heap.held.iter() {
-    if slot != player_slot and slot != heap.here { visit(Slot(slot)) }
+// Calls visit with the page and the index of each link that the player is shown, in no set order.
+pub inline fn each_offered(heap: Heap, visit: fn(LinkPage, Int)) {
+  each_offered_at(heap, player_slot, visit)
+  if heap.here != player_slot { each_offered_at(heap, heap.here, visit) }
+  for slot in heap.outlets.carriers {
+    if slot != player_slot and slot != heap.here { each_offered_at(heap, slot, visit) }
   }
 }
 
-// Returns the links that the player is shown, oldest first.
-pub fn offered(heap: Heap) -> List<LinkIndex> {
-  var found = List<LinkIndex>()
-  each_at_hand(heap, slot => heap.each_link_from(slot, index => {
-    link = heap.links[index]
-    if link.exists() and not link.is_hidden { found.push(index) }
-  }))
-
-  found.sort()
-  found
+inline fn each_offered_at(heap: Heap, slot: Slot, visit: fn(LinkPage, Int)) {
+  heap.outlets.each_from(slot, place => {
+    page = heap.links.pages[place.page]
+    if page.exists(place.index) { visit(page, place.index) }
+  })
 }
 
-pub fn follow(edit heap: Heap, index: LinkIndex) fails Refusal {
-  require index < heap.links.size
+pub fn follow(edit heap: Heap, place: Place) fails Refusal {
+  require place.page < heap.links.pages.size
+  require place.index < heap.links.pages[place.page].size()
 
   spec before = old heap
-  spec taken = before.links[index]
-  claim succeeds == (is_at_hand(before, taken.from) and is_open(before, taken))
+  spec taken = before.links.pages[place.page]
+  claim succeeds
+    == (is_at_hand(before, taken.from.at(place.index)) and is_open(before.held, taken, place.index))
   claim if fails { identical(heap, before) }
-  claim heap.here == before.here or heap.here == taken.to
-  claim only_effects_changed(before.held, heap.held, before.terms, taken.middle, taken.end)
-  claim heap.terms == before.terms and heap.links.size == before.links.size
-  claim every at, link in before.links {
-    heap.links[at] == link or heap.links[at] == Link { ..link, status: :used_up }
+  claim heap.here == before.here or heap.here == taken.to.at(place.index)
+  claim only_effects_changed(before.held, heap.held, taken.effects, place.index)
+  claim heap.links.pages.size == before.links.pages.size
+  claim every at, page in before.links.pages { at_most_used_up(page, heap.links.pages[at]) }
+
+  index = place.index
+  page = heap.links.pages[place.page]
+  if not page.exists(index) or not is_at_hand(heap, page.from.at(index)) { fail :not_here }
+  if not is_open(heap.held, page, index) { fail :locked }
+
+  // Nothing is read from `page` after this, since it would have to be a copy.
+  (flags, to) = (page.flags[index], page.to.at(index))
+  for at in page.effects.start(index)..page.effects.end(index) {
+    make_true(edit heap, heap.links.pages[place.page].effects.term(at))
   }
 
-  link = heap.links[index]
-  if not link.exists() or not is_at_hand(heap, link.from) { fail :not_here }
-  if not is_open(heap, link) { fail :locked }
-
-  for at in link.middle..link.end { make_true(edit heap.held, heap.terms[at]) }
-
-  move_to(edit heap, link.to)
-  if link.is_once { heap.links[index].status = :used_up }
+  if flags & moves_flag != 0 { move_to(edit heap, to) }
+  if flags & once_flag != 0 {
+    heap.links.pages[place.page].flags[index] = flags | used_up_flag
+  }
 }
 
-// Whatever the player gained or lost, one of terms[start..end] says so.
+// Whatever the player gained or lost, one of a link's effects says so.
 pub spec fn only_effects_changed(
   before: BitSet,
   after: BitSet,
-  terms: [Term],
-  start: Int,
-  end: Int,
+  effects: TermLists,
+  link: Int,
 ) -> Bool {
   every slot: Int {
-    after.has(slot) == before.has(slot) or any at, term in terms {
-      start <= at < end and term.slot() == slot and is_true(after, term)
+    after.has(slot) == before.has(slot) or any at in effects.start(link)..effects.end(link) {
+      effects.term(at).slot() == slot and is_true(after, effects.term(at))
     }
   }
+}
+
+// A page is the same, except that some of its links may have been used up.
+pub spec fn at_most_used_up(before: LinkPage, after: LinkPage) -> Bool {
+  identical(after, LinkPage { ..before, flags: after.flags })
+    and after.flags.size == before.flags.size
+    and every at, flags in before.flags {
+      after.flags[at] == flags or after.flags[at] == flags | used_up_flag
+    }
 }

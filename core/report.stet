@@ -1,41 +1,34 @@
 // What a collection freed, and why.
 
-import ./explain { Barrier, Missing, Region, Way }
-import ./heap { Heap }
+import ./explain { Barrier, Missing, Region, Remains, Way }
 import ./ids { Id, player }
-import ./mark { Marks }
-import ./things { Roster }
 
-// A report holds the names and links of the world as it was, though none of its data. Dropping the
-// report frees those too.
-pub type Report { roster: Roster, heap: Heap, marks: Marks }
+// A report holds the names of the world as it was, and the links that couldn't open, though none of
+// its data. Dropping the report frees those too.
+pub type Report { remains: Remains }
 
-pub fn new(take roster: Roster, take heap: Heap, take marks: Marks) -> Report {
-  Report { roster, heap, marks }
-}
+pub fn new(take remains: Remains) -> Report { Report { remains } }
 
-pub fn Report.kept_count(self) -> Size { @marks.kept.count() }
+pub fn Report.kept_count(self) -> Size { @remains.marks.kept.count() }
 
-pub fn Report.freed_count(self) -> Size { @roster.size - @kept_count() }
+pub fn Report.freed_count(self) -> Size { @remains.roster.size - @kept_count() }
 
 // Returns the things that were freed, oldest first.
-pub fn Report.freed(self) -> List<Id> {
-  @roster.ids_at(@marks.kept.complement(@roster.size).list())
-}
+pub fn Report.freed(self) -> List<Id> { @remains.roster.ids_at(@remains.freed()) }
 
 // Says what sealed off each freed thing. This is worked out on each call, so that a game that never
 // asks doesn't pay for it.
-pub fn Report.regions(self) -> List<Region> { explain.regions(@heap, @roster, @marks) }
+pub fn Report.regions(self) -> List<Region> { @remains.regions() }
 
 // Returns the name of a thing that was in the world before the collection, freed or not.
-pub fn Report.name(self, id: Id) -> Str? { @roster.name(id) }
+pub fn Report.name(self, id: Id) -> Str? { @remains.roster.name(id) }
 
 // How many of a region's things `text` names.
 const names_shown = 5
 
 // Explains the collection in words, for the game's authors.
 pub fn Report.text(self) -> Text {
-  var out = "Freed {@freed_count()} of {@roster.size.with_noun("thing", "things")}.\n"
+  var out = "Freed {@freed_count()} of {@remains.roster.size.with_noun("thing", "things")}.\n"
   for region in @regions() {
     out.add("- {region.things.first_items(names_shown).map(id => @quoted(id)).join(", ")}")
     if region.things.size > names_shown { out.add(" and {region.things.size - names_shown} more") }

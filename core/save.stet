@@ -11,9 +11,11 @@
 import crc
 import cursor { Cursor }
 import leb128
-import ./heap { Heap, Link, Status, Term, no_link }
+import ./heap { Heap, max_links }
+import ./links
+import ./term { Term }
 import ./ids { Id, LinkId, player }
-import ./things { Slot, max_things, player_slot }
+import ./things { Slot, Things, max_things, player_slot }
 
 pub type LoadError =
   | not_a_save
@@ -41,7 +43,7 @@ const settled_flag: u8 = 2
 const once_flag: u8 = 1
 const hidden_flag: u8 = 2
 const status_unit: u8 = 4
-const statuses: [Status; 4] = [:usable, :sealed, :used_up, :removed]
+const statuses: [u8; 4] = [0, links.sealed_flag, links.used_up_flag, links.removed_flag]
 
 pub fn encode(heap: Heap) -> List<u8> {
   var out = copy magic.bytes
@@ -60,7 +62,7 @@ pub fn encode(heap: Heap) -> List<u8> {
 fn put_things(heap: Heap, edit out: List<u8>) {
   var expected = player
   for slot in 0..heap.things.size() {
-    id = heap.id_at(Slot(slot))
+    id = heap.things.roster.id_at(Slot(slot))
     leb128.put(edit out, u64(id - expected))
     out.push(u8(heap.held.has(slot)) * held_flag + u8(heap.settled.has(slot)) * settled_flag)
     cursor.put_length_prefixed(edit out, heap.things.roster.name(id) else "")
@@ -71,17 +73,26 @@ fn put_things(heap: Heap, edit out: List<u8>) {
 
 fn put_links(heap: Heap, edit out: List<u8>) {
   var expected = LinkId(0)
-  for index, link in heap.links {
-    id = heap.link_ids[index]
-    status = u8(statuses.find(link.status) else panic("`statuses` has every Status"))
-    leb128.put(edit out, u64(id - expected))
-    out.push(u8(link.is_once) * once_flag + u8(link.is_hidden) * hidden_flag + status * status_unit)
-    leb128.put(edit out, link.from)
-    leb128.put(edit out, link.to)
-    cursor.put_length_prefixed(edit out, heap.labels[index])
-    put_terms(heap.needs(link), edit out)
-    put_terms(heap.effects(link), edit out)
-    expected = id + 1
+  for page in heap.links.pages {
+    for index, flags in page.flags {
+      id = LinkId(page.ids.at(index))
+      status = u8(statuses.find_last_where(flag => flags & flag != 0) else 0)
+      leb128.put(edit out, u64(id - expected))
+      out.push(
+        u8(flags & links.once_flag != 0) * once_flag
+          + u8(flags & links.hidden_flag != 0) * hidden_flag
+          + status * status_unit
+      )
+      leb128.put(edit out, page.from.at(index))
+      leb128.put(
+        edit out,
+        if flags & links.moves_flag != 0 { page.to.at(index) } else { player_slot },
+      )
+      cursor.put_length_prefixed(edit out, page.label(index))
+      put_terms(page.needs.of(index), edit out)
+      put_terms(page.effects.of(index), edit out)
+      expected = id + 1
+    }
   }
 }
 
@@ -102,15 +113,23 @@ pub fn decode(saved: [u8]) -> Heap fails LoadError {
 }
 
 fn read_heap(body: [u8]) -> Heap {
-  var input = cursor.new(body), heap = Heap {}
+  var input = cursor.new(body), heap = Heap { things: Things.new() }
   heap.next_id = Id(read_below(edit input, Int(max_things) + 1))
-  heap.next_link_id = LinkId(read_below(edit input, Int(no_link) + 1))
+  heap.next_link_id = LinkId(read_below(edit input, Int(max_links) + 1))
   thing_count = input.varint_size()
   link_count = input.varint_size()
   heap.here = read_below(edit input, thing_count)
   for _ in 0..thing_count { read_thing(edit input, edit heap) }
-  for _ in 0..link_count { read_link(edit input, edit heap) }
-  if heap.id_at(player_slot) != player or not input.is_at_end() { fail LoadError.damaged }
+  var expected = 0
+  for _ in 0..link_count {
+    expected = Int(read_link(edit input, expected, edit heap)) + 1
+  }
+
+  if heap.things.roster.id_at(player_slot) != player or not input.is_at_end() {
+    fail LoadError.damaged
+  }
+
+  heap.reindex()
   heap
 }
 
@@ -118,7 +137,7 @@ fn read_thing(edit input: Cursor, edit heap: Heap) {
   expected = if heap.things.size() == 0 {
     0
   } else {
-    Int(heap.id_at(Slot(heap.things.size() - 1))) + 1
+    Int(heap.things.roster.id_at(Slot(heap.things.size() - 1))) + 1
   }
 
   id = Id(expected + read_below(edit input, Int(heap.next_id) - expected))
@@ -127,36 +146,36 @@ fn read_thing(edit input: Cursor, edit heap: Heap) {
   if flags & held_flag != 0 { heap.held.add(heap.things.size()) }
   if flags & settled_flag != 0 { heap.settled.add(heap.things.size()) }
   name = input.length_prefixed().utf8() else fail LoadError.damaged
-  heap.push_thing(id, name, input.length_prefixed())
+  heap.things.push(id, name, input.length_prefixed())
 }
 
-fn read_link(edit input: Cursor, edit heap: Heap) {
-  expected = if heap.link_ids.last() is some(last) { Int(last) + 1 } else { 0 }
+fn read_link(edit input: Cursor, expected: Int, edit heap: Heap) -> LinkId {
   id = LinkId(expected + read_below(edit input, Int(heap.next_link_id) - expected))
-  flags = input.u8()
-  status = statuses.get(flags / status_unit) else fail LoadError.damaged
+  saved_flags = input.u8()
+  var flags = statuses.get(saved_flags / status_unit) else fail LoadError.damaged
   from = read_below(edit input, heap.things.size())
   to = read_below(edit input, heap.things.size())
   label = input.length_prefixed().utf8() else fail LoadError.damaged
-  start = u32(heap.terms.size)
-  middle = read_terms(edit input, edit heap)
-  end = read_terms(edit input, edit heap)
-  if status is :sealed and (to != player_slot or end != start) { fail LoadError.damaged }
+  needs = read_terms(edit input, heap.things.size())
+  effects = read_terms(edit input, heap.things.size())
+  is_stub = to == player_slot and needs.is_empty() and effects.is_empty()
+  if flags == links.sealed_flag and not is_stub { fail LoadError.damaged }
+  if heap.links.term_count + needs.size + effects.size > u32.max_value() { fail LoadError.damaged }
 
-  is_once = flags & once_flag != 0
-  is_hidden = flags & hidden_flag != 0
-  link = Link { from, to, older: no_link, start, middle, end, status, is_once, is_hidden }
-  heap.push_link(id, label, link)
+  if saved_flags & once_flag != 0 { flags |= links.once_flag }
+  if saved_flags & hidden_flag != 0 { flags |= links.hidden_flag }
+  _ = heap.links.push(id, flags, from, to, label, (edit all_needs, edit all_effects) => {
+    for need in needs { all_needs.push(need) }
+    for effect in effects { all_effects.push(effect) }
+  })
+
+  id
 }
 
-// Returns where the terms end in the heap.
-fn read_terms(edit input: Cursor, edit heap: Heap) -> u32 {
-  count = input.varint_size()
-  for _ in 0..count {
-    heap.terms.push(Term(read_below(edit input, 2 * heap.things.size())))
-  }
-
-  u32.of(heap.terms.size) else fail LoadError.damaged
+fn read_terms(edit input: Cursor, thing_count: Size) -> List<Term> {
+  var terms = List<Term>()
+  for _ in 0..input.varint_size() { terms.push(Term(read_below(edit input, 2 * thing_count))) }
+  terms
 }
 
 inline fn read_below(edit input: Cursor, limit: Int) -> u32 {

@@ -1,3 +1,4 @@
+import ./explain { Remains }
 import ./mark
 import ./report
 import ./sweep
@@ -38,17 +39,20 @@ test "a save of version 1 is read, and written back as it was" {
   expect heap.things.roster.ids_at([0, 1, 2]) == [Id(0), Id(3), Id(4)]
     and heap.next_id == Id(9)
     and heap.here == 1
-  expect heap.link_ids == [LinkId(1), LinkId(2), LinkId(5)] and heap.next_link_id == LinkId(6)
-  expect heap.things.roster.name(Id(3)) == "hall"
-    and heap.things.data_of(Id(3)) is some([7, 8])
-    and heap.labels[1] == "peer"
+  page = heap.links.pages[0]
+  expect List.filled_by(heap.links.size, n => page.ids.at(n)) == [1, 2, 5]
+  expect heap.next_link_id == LinkId(6) and page.label(1) == "peer"
+  expect heap.things.roster.name(Id(3)) == "hall" and heap.things.data_of(Id(3)) is some([7, 8])
   expect heap.held.list() == [2] and heap.settled.list() == [2]
-  expect heap.links.map(link => link.status) == [:sealed, :usable, :removed]
+  expect page.flags == [
+    links.sealed_flag,
+    links.once_flag | links.hidden_flag | links.moves_flag,
+    links.removed_flag | links.moves_flag,
+  ]
 
-  peer = heap.links[1]
-  expect peer.from == 1 and peer.to == 2 and peer.is_once and peer.is_hidden
-  expect heap.needs(peer) == [Term.about(2, true)]
-  expect heap.effects(peer) == [Term.about(1, false), Term.about(1, true)]
+  expect page.from.at(1) == 1 and page.to.at(1) == 2
+  expect page.needs.of(1) == [Term.about(2, true)]
+  expect page.effects.of(1) == [Term.about(1, false), Term.about(1, true)]
   expect encode(heap) == saved
 }
 
@@ -86,10 +90,10 @@ test "a forged save with a good checksum is refused, or is a heap that can be co
       forged[at] = u8(byte)
       var heap = decode(with_checksum(forged)) catch :damaged { continue }
       marks = mark.mark(heap)
-      roster = copy heap.things.roster
-      after = sweep.sweep(edit heap, marks)
-      expect encode(decode(encode(after))) == encode(after)
-      expect report.new(roster, heap, marks).text().starts_with("Freed")
+      (roster, held) = (copy heap.things.roster, copy heap.held)
+      pages = sweep.sweep(edit heap, marks)
+      expect encode(decode(encode(heap))) == encode(heap)
+      expect report.new(Remains { roster, held, marks, pages }).text().starts_with("Freed")
     }
   }
 }

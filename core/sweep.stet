@@ -1,57 +1,144 @@
-// Builds a heap of just the things that were marked, in the same order and with no gaps.
+// Frees the things that weren't marked and the links that can't matter any more, and closes the
+// gaps. What's left stays in the same order.
 
-import ./heap { Heap, Link, Term, no_link }
+import bitset { BitSet }
+import parallel
+import ./column { Column }
+import ./heap { Heap }
+import ./links { LinkPage, Links, gone_flags, moves_flag, sealed_flag }
 import ./mark { Marks }
 import ./moves { Moves }
-import ./things { Things, player_slot }
+import ./term { Term, TermLists }
+import ./things { Slot }
 
-// The things are moved out of `before`, which is otherwise left as it was.
-pub fn sweep(edit before: Heap, marks: Marks) -> Heap {
-  moves = Moves.new(marks.kept, before.things.size())
-  var after = Heap {
-    things: replace(edit before.things, Things.new()),
-    held: moves.new_set(before.held),
-    settled: moves.new_set(before.settled),
-    here: moves.new_slot(before.here),
-    next_id: before.next_id,
-    next_link_id: before.next_link_id,
+// What it took to rebuild a page of links.
+data Rebuilt {
+  before: LinkPage,
+
+  // The new slots of the things that a link was sealed on account of.
+  settled: List<Slot>,
+}
+
+// Returns the pages that lost something, as they were. They have every link that couldn't open.
+pub fn sweep(edit heap: Heap, marks: Marks) -> List<LinkPage> {
+  moves = Moves.new(marks.kept, heap.things.size())
+  heap.things.sweep(moves)
+
+  var pages = heap.links.pages.take(), rebuilt = List<Rebuilt?>.filled(pages.size, none)
+  held = heap.held
+  parallel.each_index(pages.size, n => {
+    rebuilt[n] = sweep_page(edit pages[n], held, marks, moves)
+  })
+
+  heap.links = Links.of(pages)
+  heap.here = moves.new_slot(heap.here)
+  heap.held = moves.new_set(heap.held)
+  heap.settled = moves.new_set(heap.settled)
+  var old_pages = List<LinkPage>()
+  for outcome in take rebuilt {
+    Rebuilt { before, settled } = outcome else continue
+    for slot in settled { heap.settled.add(slot) }
+    old_pages.push(before)
   }
 
-  after.things.sweep(moves)
-  after.newest_link = List.filled(after.things.size(), no_link)
-  for index, link in before.links {
-    if marks.kept.has(link.from) and link.exists() {
-      moved = move_link(before, link, marks, moves, edit after)
-      after.push_link(before.link_ids[index], before.labels[index], moved)
+  heap.reindex()
+  old_pages
+}
+
+fn sweep_page(edit page: LinkPage, held: BitSet, marks: Marks, moves: Moves) -> Rebuilt? {
+  if is_intact(page, held, marks, moves) {
+    renumber(edit page.from, 1, moves)
+    renumber(edit page.to, 1, moves)
+    renumber(edit page.needs.terms, 2, moves)
+    renumber(edit page.effects.terms, 2, moves)
+    return none
+  }
+
+  before = replace(edit page, LinkPage {})
+  settled = copy_survivors(before, held, marks, moves, edit page)
+  Rebuilt { before, settled }
+}
+
+// Whether every link of a page stays as it is, apart from its slots.
+simd fn is_intact(page: LinkPage, held: BitSet, marks: Marks, moves: Moves) -> Bool {
+  not page.flags.any(flags => flags & gone_flags != 0)
+    and is_all_kept(page.from, 1, moves)
+    and is_all_kept(page.needs.terms, 2, moves)
+    and is_all_kept(page.effects.terms, 2, moves)
+    and page.needs.terms.list().all(need => marks.is_obtainable(held, Term(need)))
+}
+
+// In these three, each number is a slot times `scale`, plus a remainder. So they suit terms too.
+inline fn spans_no_gap(column: Column, scale: u32, moves: Moves) -> Bool {
+  (low, high) = column.bounds() else return true
+  moves.kept_in(low / scale, high / scale + 1) == high / scale + 1 - low / scale
+}
+
+inline fn is_all_kept(column: Column, scale: u32, moves: Moves) -> Bool {
+  spans_no_gap(column, scale, moves) or column.list().all(number => moves.is_kept(number / scale))
+}
+
+inline fn renumber(edit column: Column, scale: u32, moves: Moves) {
+  (low, _) = column.bounds() else return
+  if spans_no_gap(column, scale, moves) {
+    return column.lower_by((low / scale - moves.new_slot(low / scale)) * scale)
+  }
+
+  var numbers = column.list()
+  for edit number in numbers {
+    number = moves.new_slot(number / scale) * scale + number % scale
+  }
+
+  column = Column.of(numbers, least_width: 1)
+}
+
+// Returns the things that are now settled. A link that can never open is cut down to a stub, since
+// the player can still see it and try it.
+simd fn copy_survivors(
+  before: LinkPage,
+  held: BitSet,
+  marks: Marks,
+  moves: Moves,
+  edit after: LinkPage,
+) -> List<Slot> {
+  var settled = List<Slot>()
+  (low, high) = before.from.bounds() else return settled
+  if moves.kept_in(low, high + 1) == 0 { return settled }
+
+  (to, label_numbers) = (before.to.list(), before.label_numbers.list())
+  (needs, effects) = (before.needs.unpacked(), before.effects.unpacked())
+  var new_labels = List<u32?>.filled(before.labels.size(), none)
+  for index, old_from in before.from.list() {
+    if not moves.is_kept(old_from) or not before.exists(index) { continue }
+    from = moves.new_slot(old_from)
+    id = before.ids.at(index)
+    flags = before.flags[index]
+    label = new_labels[label_numbers[index]] else {
+      new_labels[label_numbers[index]] = u32(after.labels.size())
+      after.labels.push(before.labels.at(label_numbers[index]))
+      u32(after.labels.size() - 1)
+    }
+
+    if needs.of(index).first_where(need => not marks.is_obtainable(held, Term(need)))
+        is some(need) {
+      blocker = Term(need).slot()
+      if moves.is_kept(blocker) { settled.push(moves.new_slot(blocker)) }
+      after.push(id, (flags & ~moves_flag) | sealed_flag, from, from, label)
+    } else {
+      copy_terms(needs.of(index), moves, edit after.needs)
+      copy_terms(effects.of(index), moves, edit after.effects)
+      after.push(id, flags, from, moves.new_slot(to[index]), label)
     }
   }
 
-  after
-}
-
-// Returns a link as it will be in the new heap, and adds its terms there. One that can never open
-// is cut down to a stub, since the player can still see it and try it.
-fn move_link(before: Heap, link: Link, marks: Marks, moves: Moves, edit after: Heap) -> Link {
-  from = moves.new_slot(link.from)
-  start = u32(after.terms.size)
-  blocker = marks.blocker(before, link)
-  if blocker is some(need) and marks.kept.has(need.slot()) {
-    after.settled.add(moves.new_slot(need.slot()))
-  }
-
-  if blocker is not none {
-    return Link { ..link, from, to: player_slot, start, middle: start, end: start, status: :sealed }
-  }
-
-  copy_terms(moves, before.needs(link), edit after.terms)
-  middle = u32(after.terms.size)
-  copy_terms(moves, before.effects(link), edit after.terms)
-  Link { ..link, from, to: moves.new_slot(link.to), start, middle, end: u32(after.terms.size) }
+  after.pack()
+  settled
 }
 
 // The player will always lack a freed thing, so a term that says so is left out.
-fn copy_terms(moves: Moves, terms: [Term], edit out: List<Term>) {
-  for term in terms {
+inline fn copy_terms(terms: [u32], moves: Moves, edit out: TermLists) {
+  for number in terms {
+    term = Term(number)
     if term.is_held() or moves.is_kept(term.slot()) {
       out.push(Term.about(moves.new_slot(term.slot()), term.is_held()))
     }

@@ -1,7 +1,8 @@
 // How a link's needs and effects are stored.
 
 import ./column { Column }
-import ./things { Slot }
+import ./ids { Fact }
+import ./things { Roster, Slot }
 
 // A Fact in four bytes: twice the thing's slot, plus 1 if it says that the player has the thing.
 pub type Term = distinct u32
@@ -28,8 +29,23 @@ pub fn TermLists.of(self, link: Int) -> List<Term> {
   List.filled_by(@end(link) - start, n => @term(start + n))
 }
 
+pub inline fn TermLists.all(self, link: Int, test: fn(Term) -> Bool) -> Bool {
+  for at in @start(link)..@end(link) {
+    if not test(@term(at)) { return false }
+  }
+
+  true
+}
+
 // Adds a term to the list of the link that's being added.
 pub inline fn TermLists.push(edit self, term: Term) { @terms.push(u32(term)) }
+
+// Leaves out the facts about things that were freed.
+pub inline fn TermLists.push_facts(edit self, facts: [Fact], roster: Roster) {
+  for fact in facts {
+    if roster.slot_of(fact.thing()) is some(slot) { @push(Term.about(slot, fact is :has(_))) }
+  }
+}
 
 pub inline fn TermLists.end_list(edit self) { @ends.push(u32(@terms.size())) }
 
