@@ -69,7 +69,6 @@ pub inline fn LinkPage.push(
 }
 
 pub fn LinkPage.pack(edit self) {
-  @ids.pack()
   @from.pack()
   @to.pack()
   @label_numbers.pack()

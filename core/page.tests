@@ -1,4 +1,4 @@
-test "a page finds each of its ids, and no other" (first: u8, gaps: List<u8>, is_packed: Bool) {
+test "a page finds each of its ids, and no other" (first: u8, gaps: List<u8>) {
   var ids = PageIds.new(), plain = List<u32>(), next = u32(first)
   for gap in gaps {
     if gap % 3 == 0 { next += gap / 16 }
@@ -7,7 +7,7 @@ test "a page finds each of its ids, and no other" (first: u8, gaps: List<u8>, is
     next += 1
   }
 
-  if is_packed { ids.pack() }
+  expect ids.list() == plain and List.filled_by(ids.size, index => ids.at(index)) == plain
   for id in 0..next + 2 {
     expect ids.find(id) == plain.find(id)
     expect page_of(plain, id) == (plain.find_last_where(other => other <= id) else 0)

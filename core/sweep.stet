@@ -105,13 +105,13 @@ simd fn copy_survivors(
   (low, high) = before.from.bounds() else return settled
   if moves.kept_in(low, high + 1) == 0 { return settled }
 
-  (to, label_numbers) = (before.to.list(), before.label_numbers.list())
+  (ids, to, label_numbers) = (before.ids.list(), before.to.list(), before.label_numbers.list())
   (needs, effects) = (before.needs.unpacked(), before.effects.unpacked())
   var new_labels = List<u32?>.filled(before.labels.size(), none)
   for index, old_from in before.from.list() {
     if not moves.is_kept(old_from) or not before.exists(index) { continue }
     from = moves.new_slot(old_from)
-    id = before.ids.at(index)
+    id = ids[index]
     flags = before.flags[index]
     label = new_labels[label_numbers[index]] else {
       new_labels[label_numbers[index]] = u32(after.labels.size())

@@ -51,11 +51,23 @@ pub fn Roster.name(self, id: Id) -> Str? {
 
 // Returns the ids of the things whose slots are in order in a list.
 pub fn Roster.ids_at(self, slots: [Size]) -> List<Id> {
-  var page = 0
-  slots.map(slot => {
-    while @first_slots.get(page + 1) is some(next) and next <= slot { page += 1 }
-    Id(@pages[page].ids.at(slot - @first_slots[page]))
-  })
+  var ids = List<Id>(), done = 0
+  ids.reserve_exact(slots.size)
+  while done < slots.size {
+    (page, _) = @place_of(Slot(slots[done]))
+    (first, page_ids) = (@first_slots[page], @pages[page].ids)
+    count = slots[done..].partition_point(slot => slot < first + page_ids.size)
+    if count < page_ids.size / 16 {
+      for slot in slots[done..done + count] { ids.push(Id(page_ids.at(slot - first))) }
+    } else {
+      all = page_ids.list()
+      for slot in slots[done..done + count] { ids.push(Id(all[slot - first])) }
+    }
+
+    done += count
+  }
+
+  ids
 }
 
 // Returns a thing's page, and its index there.
@@ -172,9 +184,6 @@ fn Things.pack_page(edit self, number: Int) {
   @data[number].pack()
 
   // A page that a report shares would be copied to be edited.
-  if @roster.pages[number].ids.is_packed() { return }
-  @roster.pages[number].edit_value(page => {
-    page.ids.pack()
-    page.names.pack()
-  })
+  if @roster.pages[number].names.is_packed() { return }
+  @roster.pages[number].edit_value(page => page.names.pack())
 }
