@@ -3,6 +3,9 @@
 // Packing stores the lowest number once, and each number's offset from it in 0, 1, 2 or 4 bytes.
 // A save holds those same bytes, and moving every number by one amount doesn't touch them.
 
+import cursor { Cursor }
+import ./sections { Damaged, put_number, read_below }
+
 pub type Width = Int where 0 <= it <= 4
 
 pub type Column {
@@ -128,4 +131,52 @@ pub fn Column.lower_by(edit self, amount: u32) {
   }
 
   for edit number in @loose { number -= amount }
+}
+
+// Writes 8 times the lowest number plus the width, and then the offsets, or nothing at all if the
+// column is empty. The reader has to know its size.
+pub fn Column.write(self, put: fn([u8]), least_width: Width = 0) {
+  if @is_packed() { @write_packed(put) } else { Column.of(@list(), least_width).write_packed(put) }
+}
+
+fn Column.write_packed(self, put: fn([u8])) {
+  if @packed_size == 0 { return }
+  put_number(8 * Int(@low) + @width, put)
+  put(@offsets)
+}
+
+pub fn Column.read(edit input: Cursor, size: u32, least_width: Width = 0) -> Column {
+  if size == 0 { return Column {} }
+  head = read_below(edit input, 8 << 32)
+  (low, width) = (u32(head / 8), head % 8)
+  if width < least_width or width is not (0..=2 | 4) { fail Damaged {} }
+  offsets = input.bytes(Int(size) * width)
+  high = low.checked_add(highest_offset(offsets, width)) else fail Damaged {}
+  Column { packed_size: size, low, high, width, offsets: copy offsets }
+}
+
+simd fn highest_offset(offsets: [u8], width: Width) -> u32 {
+  var byte: u8 = 0, short: u16 = 0, long: u32 = 0
+  match width {
+    0 => {}
+    1 => for offset in offsets { byte = max(byte, offset) }
+    2 => for i in 0..offsets.size / 2 { short = max(short, offsets.load_le16(2 * i)) }
+    else => for i in 0..offsets.size / 4 { long = max(long, offsets.load_le32(4 * i)) }
+  }
+
+  max(long, max(u32(short), u32(byte)))
+}
+
+// Reads where each of some lists ends, and returns those too as a list.
+pub simd fn Column.read_ends(
+  edit input: Cursor,
+  size: u32,
+  least_width: Width = 0,
+) -> (Column, List<u32>) {
+  column = Column.read(edit input, size, least_width)
+  ends = column.list()
+  var falls: u32 = 0
+  for i in 1..ends.size { falls |= u32(ends[i - 1] > ends[i]) }
+  if falls != 0 { fail Damaged {} }
+  (column, ends)
 }

@@ -3,11 +3,13 @@
 // They're stored in the order of their ids, in pages of columns. Links that were added together
 // are mostly about things that were too, so their slots pack into two bytes.
 
+import cursor { Cursor }
 import ./column { Column }
 import ./ids { LinkId }
 import ./page { PageIds, page_of, page_size }
+import ./sections { Damaged, put_number, read_below }
 import ./strings { Strings }
-import ./term { TermLists }
+import ./term { Term, TermLists }
 import ./things { Slot, player_slot }
 
 // Where a link is stored, which a collection changes.
@@ -23,6 +25,7 @@ pub const moves_flag: u8 = 32
 
 pub const gone_flags = used_up_flag | removed_flag
 pub const unusable_flags = sealed_flag | gone_flags
+const known_flags = unusable_flags | once_flag | hidden_flag | moves_flag
 
 pub data LinkPage {
   ids: PageIds = PageIds.new(),
@@ -75,6 +78,76 @@ pub fn LinkPage.pack(edit self) {
   @labels.pack()
   @needs.pack()
   @effects.pack()
+}
+
+pub fn LinkPage.write(self, put: fn([u8])) {
+  @ids.write(put)
+  put(@flags)
+  @from.write(put)
+  @to.write(put)
+  @label_numbers.write(put)
+  put_number(@labels.size(), put)
+  @labels.write(put)
+  @needs.write(put)
+  @effects.write(put)
+}
+
+// The caller has to check its ids and its highest slot against the rest of the world.
+pub fn LinkPage.read(edit input: Cursor) -> LinkPage {
+  ids = PageIds.read(edit input)
+  size = u32(ids.size)
+  flags = copy input.bytes(size)
+  from = Column.read(edit input, size)
+  to = Column.read(edit input, size)
+  label_numbers = Column.read(edit input, size)
+  label_count = u32(read_below(edit input, size + 1))
+  labels = Strings.read(edit input, label_count, is_text: true)
+  (needs, need_ends) = TermLists.read(edit input, size)
+  (effects, effect_ends) = TermLists.read(edit input, size)
+  if highest(label_numbers) >= label_count
+      or not flags_fit_places(flags, from.list(), to.list())
+      or not stubs_have_no_terms(flags, need_ends)
+      or not stubs_have_no_terms(flags, effect_ends) {
+    fail Damaged {}
+  }
+
+  LinkPage { ids, flags, from, to, label_numbers, labels, needs, effects }
+}
+
+simd fn flags_fit_places(all_flags: [u8], from: [Slot], to: [Slot]) -> Bool {
+  require from.size == all_flags.size, to.size == all_flags.size
+
+  var faults: u32 = 0
+  for i, flags in all_flags {
+    faults |= u32(flags) & ~u32(known_flags)
+    faults |= if flags & moves_flag == 0 {
+      from[i] ^ to[i]
+    } else {
+      u32(flags & sealed_flag) | u32(to[i] == player_slot)
+    }
+  }
+
+  faults == 0
+}
+
+simd fn stubs_have_no_terms(flags: [u8], ends: [u32]) -> Bool {
+  require ends.size == flags.size, flags.size > 0
+
+  var faults = if flags[0] & sealed_flag != 0 { ends[0] } else { 0 }
+  for i in 1..flags.size {
+    faults |= if flags[i] & sealed_flag != 0 { ends[i] ^ ends[i - 1] } else { 0 }
+  }
+
+  faults == 0
+}
+
+pub fn LinkPage.highest_slot(self) -> Slot {
+  highest_term = max(highest(@needs.terms), highest(@effects.terms))
+  max(max(highest(@from), highest(@to)), Term(highest_term).slot())
+}
+
+fn highest(column: Column) -> u32 {
+  if column.bounds() is some((_, high)) { high } else { 0 }
 }
 
 fn LinkPage.append(edit self, more: LinkPage) {

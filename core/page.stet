@@ -1,5 +1,9 @@
 // What pages of things and pages of links have in common.
 
+import cursor { Cursor }
+import ./column { Column }
+import ./sections { Damaged, put_number, read_below }
+
 // The most things or links that a page has.
 pub const page_size = 4096
 
@@ -64,6 +68,39 @@ pub fn PageIds.keep_only(edit self, indexes: [u16]) {
 
 pub fn PageIds.append(edit self, more: PageIds) {
   for id in more.list() { @push(id) }
+}
+
+// Writes the number of ids and the number of runs, and then a column of where the runs start and
+// one of their first ids.
+pub fn PageIds.write(self, put: fn([u8])) {
+  put_number(@size, put)
+  put_number(@starts.size, put)
+  Column.of(@starts).write(put)
+  Column.of(@firsts).write(put)
+}
+
+// Refuses an empty page.
+pub fn PageIds.read(edit input: Cursor) -> PageIds {
+  size = read_below(edit input, page_size + 1)
+  runs = u32(read_below(edit input, size + 1))
+  starts = Column.read(edit input, runs).list()
+  firsts = Column.read(edit input, runs).list()
+  if starts.first() != 0 { fail Damaged {} }
+
+  var ids = PageIds { starts, firsts, size }
+  for run, first in ids.firsts {
+    length = ids.end_of(run) - ids.starts[run]
+    if length <= 0 or first < ids.end { fail Damaged {} }
+    ids.end = u32.of(first + length) else fail Damaged {}
+  }
+
+  ids
+}
+
+// Returns the end of the ids that were read, and fails unless they're all in start..end.
+pub fn PageIds.end_between(self, start: u32, end: u32) -> u32 {
+  if @at(0) < start or @end > end { fail Damaged {} }
+  @end
 }
 
 // Returns the last of some rising numbers that isn't over the one that's wanted, or the first if

@@ -1,9 +1,15 @@
+import crc
+import leb128
 import ./explain { Remains }
+import ./links { Place }
 import ./mark
 import ./report
 import ./sweep
+import ./play
+import ./term { Term }
 
-// Written out by hand, so that a change to the format can't go unnoticed.
+// The samples are written out by hand, so that a change to a format can't go unnoticed. This is a
+// save of version 1, less its checksum.
 fn sample_body() -> List<u8> {
   concat([
     "LEFT",
@@ -33,9 +39,47 @@ fn with_checksum(body: [u8]) -> List<u8> {
   saved
 }
 
-test "a save of version 1 is read, and written back as it was" {
-  saved = with_checksum(sample_body())
-  heap = decode(saved)
+// The same world in version 2.
+fn sample_sections() -> List<List<u8>> {
+  state: List<u8> = [9, 6, 1, 1, 1, 2, 1, 2]
+  things = concat([
+    [3, 2, 1, 0, 1, 1, 0, 3],  // ids
+    [49, 0, 4, 7],
+    "playerhallkey",
+    [0],
+    [1, 0, 2, 2, 7, 8, 0],  // data
+  ])
+
+  links = concat([
+    [3, 2, 1, 0, 2, 9, 0, 4],  // ids
+    [1, 56, 36],               // flags
+    [1, 1, 1, 0, 9, 0, 1, 0],  // from and to
+    [1, 0, 1, 2, 3, 33, 0, 4, 4],
+    "doorpeer",
+    [0],
+    [1, 0, 1, 1, 41, 0],     // needs
+    [1, 0, 2, 2, 17, 0, 1],  // effects
+  ])
+
+  [state, things, links]
+}
+
+fn framed(all: [List<u8>]) -> List<u8> {
+  var header = concat(["LEFT", [2, u8(all.size)]])
+  for section in all {
+    leb128.put(edit header, u64(section.size))
+    header.put_le32(crc.crc32(0, section))
+  }
+
+  with_checksum(header) + all.flatten()
+}
+
+fn each_sample() -> List<u8> {
+  each(with_checksum(sample_body()), framed(sample_sections()))
+}
+
+test "a save of either version is read, and written as version 2" {
+  heap = decode(each_sample())
   expect heap.things.roster.ids_at([0, 1, 2]) == [Id(0), Id(3), Id(4)]
     and heap.next_id == Id(9)
     and heap.here == 1
@@ -53,11 +97,11 @@ test "a save of version 1 is read, and written back as it was" {
   expect page.from.at(1) == 1 and page.to.at(1) == 2
   expect page.needs.of(1) == [Term.about(2, true)]
   expect page.effects.of(1) == [Term.about(1, false), Term.about(1, true)]
-  expect encode(heap) == saved
+  expect encode(heap) == framed(sample_sections())
 }
 
 test "a save that's cut short, made longer or has a flipped bit is refused" {
-  saved = with_checksum(sample_body())
+  saved = each_sample()
   for size in 0..4 { expect decode(saved[..size]) fails :not_a_save }
   for size in 4..saved.size { expect decode(saved[..size]) fails :damaged }
   expect decode(saved + [0]) fails :damaged
@@ -88,18 +132,77 @@ test "a forged save with a good checksum is refused, or is a heap that can be co
     for byte in 0..256 {
       var forged = copy body
       forged[at] = u8(byte)
-      var heap = decode(with_checksum(forged)) catch :damaged { continue }
-      marks = mark.mark(heap)
-      (roster, held) = (copy heap.things.roster, copy heap.held)
-      pages = sweep.sweep(edit heap, marks)
-      expect encode(decode(encode(heap))) == encode(heap)
-      expect report.new(Remains { roster, held, marks, pages }).text().starts_with("Freed")
+      expect_harmless(with_checksum(forged))
     }
   }
+}
+
+test "so is one of version 2" {
+  var forged = sample_sections()
+  number = each(0..forged.size)
+  for at, original in copy forged[number] {
+    for byte in 0..256 {
+      forged[number][at] = u8(byte)
+      expect_harmless(framed(forged))
+    }
+
+    forged[number][at] = original
+  }
+}
+
+fn expect_harmless(forged: [u8]) {
+  var heap = decode(forged) catch :damaged { return }
+  for number, page in copy heap.links.pages {
+    for index in 0..page.size() {
+      _ = page.label(index)
+      play.follow(edit heap, Place { page: u32(number), index: u16(index) }) catch _ {}
+      play.each_offered(heap, (offering, at) => { _ = play.is_open(heap.held, offering, at) })
+    }
+  }
+
+  marks = mark.mark(heap)
+  (roster, held) = (copy heap.things.roster, copy heap.held)
+  for id in roster.ids_at(List.filled_by(roster.size, slot => Size(slot))) {
+    expect roster.name(id) is not none and heap.things.data_of(id) is not none
+  }
+
+  pages = sweep.sweep(edit heap, marks)
+  expect encode(decode(encode(heap))) == encode(heap)
+  expect report.new(Remains { roster, held, marks, pages }).text().starts_with("Freed")
+}
+
+test "sections that are missing, repeated, out of order or too long are refused" {
+  [state, things, links] = sample_sections() else panic("there are three")
+  two_pages_of_things: List<u8> = [9, 6, 2, 1, 1, 2, 1, 2]
+  forged: List<List<u8>> = each(
+    [],
+    [state],
+    [state, links, things],
+    [state, things, links, links],
+    [two_pages_of_things, things, things, links],
+    [state + [0], things, links],
+    [state, things + [0], links],
+    [state, things, links + [0]],
+  )
+
+  expect decode(framed(forged)) fails :damaged
+}
+
+test "a name that ends inside a character is refused" {
+  var forged = sample_sections()
+  at = forged[1].find_bytes("rh") else panic("\"hall\" follows \"player\"")
+  forged[1][at..at + 2].copy_from("é")
+  expect decode(framed(forged)) fails :damaged
 }
 
 test "a count that's far more than the save holds is refused" {
   var forged = concat(["LEFT", [1, 1, 0]])
   leb128.put(edit forged, 1 << 40)
   expect decode(with_checksum(forged + [0, 0, 0, 0, 0, 0])) fails :damaged
+
+  // The last link has a billion effects, which are all the same, and so would take no bytes.
+  var all = sample_sections()
+  all[2].truncate(all[2].size - 7)
+  all[2].extend([4, 0, 0, 0, 0, 0, 0, 0, 0, 0, 0, 0, 0x40, 16])
+  expect decode(framed(all)) fails :damaged
 }

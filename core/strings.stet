@@ -1,6 +1,8 @@
 // A page's names, labels or data, which share one buffer.
 
+import cursor { Cursor }
 import ./column { Column }
+import ./sections { Damaged, put_number, read_below }
 
 // A longer string gets an allocation of its own. So a collection never moves it, and a page's
 // buffer stays far below what a Column can count.
@@ -97,4 +99,45 @@ pub fn Strings.pack(edit self) {
   if @has_replacements { @append(replace(edit self, Strings {})) }
   @ends.pack(least_width: 1)
   @bytes.shrink_to_fit()
+}
+
+// Writes the ends, the buffer, the number of long strings, and each one's index, size and bytes.
+// The reader has to know how many strings there are.
+pub fn Strings.write(self, put: fn([u8])) {
+  if not @has_replacements { return @write_in_place(put) }
+  var packed = copy self
+  packed.pack()
+  packed.write_in_place(put)
+}
+
+fn Strings.write_in_place(self, put: fn([u8])) {
+  @ends.write(put, least_width: 1)
+  put(@bytes)
+  put_number(@apart.size, put)
+  for index, item in @apart {
+    put_number(index, put)
+    put_number(item.size, put)
+    put(item)
+  }
+}
+
+pub fn Strings.read(edit input: Cursor, size: u32, is_text: Bool) -> Strings {
+  (ends, end_list) = Column.read_ends(edit input, size, least_width: 1)
+  total = end_list.last() else 0
+  if total > Int(size) * longest_shared { fail Damaged {} }
+  bytes = input.bytes(total)
+  if is_text and not bytes.is_ascii() {
+    text = bytes.utf8() else fail Damaged {}
+    if not end_list.all(end => text.is_boundary(end)) { fail Damaged {} }
+  }
+
+  var apart = Map<Int, List<u8>>()
+  for _ in 0..input.varint_size() {
+    index = read_below(edit input, size)
+    item = input.length_prefixed()
+    if apart.has(index) or (is_text and item.utf8() is none) { fail Damaged {} }
+    apart[index] = copy item
+  }
+
+  Strings { bytes: copy bytes, ends, apart }
 }

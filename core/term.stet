@@ -1,5 +1,6 @@
 // How a link's needs and effects are stored.
 
+import cursor { Cursor }
 import ./column { Column }
 import ./ids { Fact }
 import ./things { Roster, Slot }
@@ -52,6 +53,18 @@ pub inline fn TermLists.end_list(edit self) { @ends.push(u32(@terms.size())) }
 pub fn TermLists.pack(edit self) {
   @ends.pack()
   @terms.pack(least_width: 1)
+}
+
+pub fn TermLists.write(self, put: fn([u8])) {
+  @ends.write(put)
+  @terms.write(put, least_width: 1)
+}
+
+// Returns where the lists end as well.
+pub fn TermLists.read(edit input: Cursor, size: u32) -> (TermLists, List<u32>) {
+  (ends, end_list) = Column.read_ends(edit input, size)
+  terms = Column.read(edit input, end_list.last() else 0, least_width: 1)
+  (TermLists { ends, terms }, end_list)
 }
 
 // The same lists, in the form that's fastest to read.

@@ -4,6 +4,7 @@
 // that lose something. Inside the package a thing goes by its slot, which is the number of things
 // before it, and which a collection changes.
 
+import cursor { Cursor }
 import parallel
 import ./ids { Id }
 import ./moves { Moves }
@@ -19,6 +20,16 @@ pub const max_things: u32 = 1 << 31
 pub const player_slot: Slot = 0
 
 pub data NamePage { ids: PageIds = PageIds.new(), names: Strings = Strings.new() }
+
+// A page that's on its way into a world.
+pub data ThingPage { names: Frozen<NamePage>, data: Strings }
+
+pub fn ThingPage.read(edit input: Cursor) -> ThingPage {
+  ids = PageIds.read(edit input)
+  names = Strings.read(edit input, u32(ids.size), is_text: true)
+  data = Strings.read(edit input, u32(ids.size), is_text: false)
+  ThingPage { names: Frozen.of(NamePage { ids, names }), data }
+}
 
 // The things' ids and names. A copy shares its pages, so a report can keep one at little cost.
 pub type Roster {
@@ -121,6 +132,14 @@ pub fn Things.set_data(edit self, slot: Slot, data: [u8]) {
   @data[page].set(index, data)
 }
 
+pub fn Things.page_count(self) -> Size { @data.size }
+
+pub fn Things.write_page(self, number: Int, put: fn([u8])) {
+  @roster.pages[number].ids.write(put)
+  @roster.pages[number].names.write(put)
+  @data[number].write(put)
+}
+
 // Frees the things that aren't kept, and closes the gaps.
 pub fn Things.sweep(edit self, moves: Moves) {
   Things { roster, data } = replace(edit self, Things {})
@@ -129,8 +148,11 @@ pub fn Things.sweep(edit self, moves: Moves) {
     sweep_page(edit pages[n], edit bytes[n], roster.first_slots[n], moves)
   })
 
-  for n, page in take pages { @add_page(page, replace(edit bytes[n], Strings.new())) }
-  for n in 0..@data.size { @pack_page(n) }
+  for n, names in take pages {
+    @add_page(ThingPage { names, data: replace(edit bytes[n], Strings.new()) })
+  }
+
+  @pack()
 }
 
 fn sweep_page(edit page: Frozen<NamePage>, edit data: Strings, first: Slot, moves: Moves) {
@@ -156,7 +178,8 @@ fn sweep_page(edit page: Frozen<NamePage>, edit data: Strings, first: Slot, move
 
 // Adds a page after the others, and joins it to the last if there's room. So pages stay at least
 // half full on average.
-fn Things.add_page(edit self, take page: Frozen<NamePage>, take data: Strings) {
+pub fn Things.add_page(edit self, take added: ThingPage) {
+  ThingPage { names: page, data } = take added
   size = data.size()
   if size == 0 { return }
   last = @data.size - 1
@@ -178,6 +201,10 @@ fn Things.start_page(edit self, first: Id, take page: Frozen<NamePage>, take dat
   @roster.first_slots.push(Slot(@roster.size))
   @roster.pages.push(page)
   @data.push(data)
+}
+
+pub fn Things.pack(edit self) {
+  for number in 0..@data.size { @pack_page(number) }
 }
 
 fn Things.pack_page(edit self, number: Int) {

@@ -86,6 +86,7 @@ test "a save doesn't grow with the chapters that are behind the player" {
     sizes.push(world.save().size)
   }
 
-  // Each of four numbers takes a second byte: the next ids, and the first ids that were kept.
-  expect sizes[49] == sizes[0] + 4
+  // The next ids and the first link's id each take a second byte, and it takes six to say that the
+  // rooms' ids don't follow on from the player's.
+  expect sizes[49] == sizes[0] + 9
 }
