@@ -16,7 +16,8 @@ import masks
 import ./heap { Heap }
 import ./links { LinkPage, Place, unusable_flags }
 import ./play
-import ./term { Term }
+import ./page { page_size }
+import ./term { Term, UnpackedTerms }
 import ./things { Slot, player_slot }
 
 pub data Marks {
@@ -61,15 +62,15 @@ pub fn mark(heap: Heap) -> Marks {
   // go back over those that were set aside.
   for page in 0..pages.size {
     outcome = marker.scan(pages, page, may_set_aside: true)
-    if outcome is not :done { aside.push(Aside { page, scans: 1 }) }
-    if outcome is :nothing_opened { continue }
-    for earlier in aside.take() {
+    for earlier in if outcome is :nothing_opened { [] } else { aside.take() } {
       if earlier.scans == early_scans {
         late.push(earlier.page)
       } else if marker.scan(pages, earlier.page, may_set_aside: true) is not :done {
         aside.push(Aside { page: earlier.page, scans: earlier.scans + 1 })
       }
     }
+
+    if outcome is not :done { aside.push(Aside { page, scans: 1 }) }
   }
 
   // If no page that's left leaves a marked thing, they're all garbage, and needn't be read.
@@ -131,8 +132,13 @@ fn Marker.new(heap: Heap) -> Marker {
 // Returns false only if none of a page's links leaves a marked thing.
 simd fn Marker.may_leave_marks(self, page: LinkPage) -> Bool {
   (low, high) = page.from.bounds() else return false
-  if high - low >= 1 << 16 { return true }  // To look would take longer than a scan.
-  @states[low..high + 1].any(state => state & kept_bit != 0)
+  states = @states[..]
+  if high - low < 1 << 16 and not states[low..high + 1].any(state => state & kept_bit != 0) {
+    return false
+  }
+
+  states[page.from.at(0)] & kept_bit != 0
+    or page.from.list().any(from => states[from] & kept_bit != 0)
 }
 
 type Outcome = done | mostly_blocked | nothing_opened
@@ -142,14 +148,10 @@ fn Marker.scan(edit self, pages: [LinkPage], number: Int, may_set_aside: Bool) -
   page = pages[number]
   if may_set_aside and not @may_leave_marks(page) { return :nothing_opened }
   @blocked.clear()
-  if page.term_count() == 0 {
-    open_plain_links(page, edit @states, edit @woken, edit @blocked)
-  } else {
-    open_links(page, edit @states, edit @woken, edit @blocked)
-  }
+  open_links(page, edit @states, edit @woken, edit @blocked)
 
   if may_set_aside and @blocked.size == page.size() { return :nothing_opened }
-  is_set_aside = may_set_aside and @blocked.size > page.size() / 8
+  is_set_aside = may_set_aside and @blocked.size > page_size / 8
   if not is_set_aside {
     for index in @blocked.take() {
       @parked.push(Parked { place: Place { page: u32(number), index }, needs_met: 0, older: 0 })
@@ -171,52 +173,96 @@ inline fn raise(edit states: [u8], edit woken: List<Slot>, slot: Slot, bits: u8)
   }
 }
 
-// Calls try_open with each index, and again with those that stay blocked while that's paying off.
-inline fn try_each(size: Int, edit blocked: List<u16>, try_open: fn(Int) -> Bool) {
-  for index in 0..size {
-    if not try_open(index) { blocked.push(u16(index)) }
+// A page's links, in the form that's fastest to read.
+data Unpacked {
+  // A link that's plain has none of these flags, so it just needs its place to be marked.
+  flags: List<u8>,
+  from: List<Slot>,
+  to: List<Slot>,
+  needs: UnpackedTerms = UnpackedTerms { ends: [], terms: [] },
+  effects: UnpackedTerms = UnpackedTerms { ends: [], terms: [] },
+}
+
+const terms_flag: u8 = 0x80
+
+simd fn unpack(page: LinkPage) -> Unpacked {
+  var links = Unpacked {
+    flags: page.flags.map(flags => flags & unusable_flags),
+    from: page.from.list(),
+    to: page.to.list(),
   }
 
-  var tried = size
-  for _ in 0..retries_in_a_scan {
-    if blocked.size == tried { break }
-    tried = blocked.size
-    blocked.retain(index => not try_open(index))
+  if page.term_count() > 0 {
+    links.needs = page.needs.unpacked()
+    links.effects = page.effects.unpacked()
+    flag_terms(edit links.flags, links.needs.ends, links.effects.ends)
+  }
+
+  links
+}
+
+inline fn flag_terms(edit flags: [u8], need_ends: [u32], effect_ends: [u32]) {
+  require need_ends.size == flags.size, effect_ends.size == flags.size, flags.size > 0
+
+  flags[0] |= terms_flag
+  for i in 1..flags.size {
+    counts = (need_ends[i] ^ need_ends[i - 1]) | (effect_ends[i] ^ effect_ends[i - 1])
+    flags[i] |= if counts == 0 { 0 } else { terms_flag }
   }
 }
 
-// This is open_links for a page that has no needs or effects.
-fn open_plain_links(
-  page: LinkPage,
-  edit states: [u8],
-  edit woken: List<Slot>,
-  edit blocked: List<u16>,
-) {
-  (from, to, flags) = (page.from.list(), page.to.list(), page.flags[..])
-  try_each(flags.size, edit blocked, index => {
-    if states[from[index]] & kept_bit == 0 { return false }
-    if flags[index] & unusable_flags == 0 { raise(edit states, edit woken, to[index], kept_bit) }
-    true
-  })
+// Returns the index of the first link from `start` on that isn't plain, is blocked or would wake
+// something.
+fn open_plain_run(flags: [u8], from: [Slot], to: [Slot], start: Size, edit states: [u8]) -> Size {
+  require from.size == flags.size, to.size == flags.size
+
+  for index in start..flags.size {
+    if flags[index] != 0 or states[from[index]] & kept_bit == 0 { return index }
+    state = states[to[index]]
+    if state & awaited_bit != 0 { return index }
+    states[to[index]] = state | kept_bit
+  }
+
+  flags.size
+}
+
+inline fn try_open(links: Unpacked, index: Int, edit states: [u8], edit woken: List<Slot>) -> Bool {
+  if states[links.from[index]] & kept_bit == 0 { return false }
+  flags = links.flags[index]
+  if flags & unusable_flags != 0 { return true }
+  if flags != 0 {
+    for at in links.needs.start(index)..links.needs.ends[index] {
+      need = Term(links.needs.terms[at])
+      if states[need.slot()] & bit_needed(need) == 0 { return false }
+    }
+
+    for at in links.effects.start(index)..links.effects.ends[index] {
+      effect = Term(links.effects.terms[at])
+      raise(edit states, edit woken, effect.slot(), bits_given(effect))
+    }
+  }
+
+  raise(edit states, edit woken, links.to[index], kept_bit)
+  true
 }
 
 fn open_links(page: LinkPage, edit states: [u8], edit woken: List<Slot>, edit blocked: List<u16>) {
-  (from, to, flags) = (page.from.list(), page.to.list(), page.flags[..])
-  (needs, effects) = (page.needs.unpacked(), page.effects.unpacked())
-  try_each(flags.size, edit blocked, index => {
-    if states[from[index]] & kept_bit == 0 { return false }
-    if flags[index] & unusable_flags != 0 { return true }
-    for need in needs.of(index) {
-      if states[Term(need).slot()] & bit_needed(Term(need)) == 0 { return false }
-    }
+  hint.no_inline()
+  links = unpack(page)
+  var index: Size = 0
+  loop {
+    index = open_plain_run(links.flags, links.from, links.to, index, edit states)
+    if index == links.flags.size { break }
+    if not try_open(links, index, edit states, edit woken) { blocked.push(u16(index)) }
+    index += 1
+  }
 
-    raise(edit states, edit woken, to[index], kept_bit)
-    for effect in effects.of(index) {
-      raise(edit states, edit woken, Term(effect).slot(), bits_given(Term(effect)))
-    }
-
-    true
-  })
+  var tried = page.size()
+  for _ in 0..retries_in_a_scan {
+    if blocked.size == tried { break }
+    tried = blocked.size
+    blocked.retain(at => not try_open(links, at, edit states, edit woken))
+  }
 }
 
 // Tests a parked link from where it left off, and either parks it again or opens it.

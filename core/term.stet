@@ -74,6 +74,8 @@ pub fn TermLists.unpacked(self) -> UnpackedTerms {
   UnpackedTerms { ends: @ends.list(), terms: @terms.list() }
 }
 
-pub inline fn UnpackedTerms.of(self, link: Int) -> [u32] {
-  @terms[if link == 0 { 0 } else { @ends[link - 1] }..@ends[link]]
+pub inline fn UnpackedTerms.start(self, link: Int) -> u32 {
+  if link == 0 { 0 } else { @ends[link - 1] }
 }
+
+pub inline fn UnpackedTerms.of(self, link: Int) -> [u32] { @terms[@start(link)..@ends[link]] }
