@@ -55,6 +55,22 @@ test "so do adventures of thousands of things, in whatever order they were linke
   }
 }
 
+test "so does one that's large enough to be marked on several cores" {
+  set_time_limit(120s)
+  var rng = random.new(8), pair = Pair {}
+  chapters = List.filled_by(24, _ => List.filled_by(2000, _ => pair.add(edit rng)))
+  for plan in plans(chapters, each(Order.gates_after_each, Order.gates_last), edit rng) {
+    pair.link(plan)
+  }
+
+  for rooms in chapters[..3] {
+    pair.move_to(rooms[0])
+    pair.collect()
+    pair.reload(edit rng)
+    pair.expect_same_view()
+  }
+}
+
 data Plan {
   from: Id,
   label: Text,
