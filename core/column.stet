@@ -65,29 +65,27 @@ pub inline fn Column.at(self, index: Int) -> u32 {
 
 // Returns all the numbers, which is much faster than asking for each.
 pub simd fn Column.list(self) -> List<u32> {
-  var numbers = List.filled(@packed_size, u32(0))
-  unpack(@offsets, @width, @low, edit numbers)
+  var numbers = unpack(@offsets, @width, @low, @packed_size)
   numbers.extend(@loose)
   numbers
 }
 
-inline fn unpack(offsets: [u8], width: Width, low: u32, edit numbers: [u32]) {
-  size = numbers.size
-
+inline fn unpack(offsets: [u8], width: Width, low: u32, size: Size) -> List<u32> {
   // The narrow loops need no guard as long as no offset could overflow.
   if width == 0 {
-    numbers.fill(low)
+    List.filled(size, low)
   } else if width == 1 and low <= 0xffff_0000 {
-    for i, offset in offsets[..size] { numbers[i] = low + offset }
+    offsets.map(offset => low + offset)
   } else if width == 2 and low <= 0xffff_0000 {
     bytes = offsets[..2 * size]
-    for i in 0..size { numbers[i] = low + bytes.load_le16(2 * i) }
+    List.filled_by(size, i => low + bytes.load_le16(2 * i))
   } else if width == 4 {
     bytes = offsets[..4 * size]
-    for i in 0..size { numbers[i] = bytes.load_le32(4 * i) }
+    var numbers = List.filled_by(size, i => bytes.load_le32(4 * i))
     for edit number in numbers { number += low }
+    numbers
   } else {
-    for i in 0..size { numbers[i] = low + offset_at(offsets, width, i) }
+    List.filled_by(size, i => low + offset_at(offsets, width, i))
   }
 }
 

@@ -98,6 +98,9 @@ fn plan_stretches(pages: [LinkPage], thing_count: Size) -> List<Stretch> {
   if stretches.any(stretch => 3 * stretch.pages.size > 2 * pages.size) { [] } else { stretches }
 }
 
+// The states that a scout gave the things from `start` on, and the pages that it finished.
+data Findings { start: Size, states: List<u8>, finished: List<Int> }
+
 // Adds the marks of each scout that guessed right. Returns the pages that may still have a link to
 // open.
 fn scout(pages: [LinkPage], stretches: [Stretch], edit states: [u8]) -> List<Int> {
@@ -105,14 +108,18 @@ fn scout(pages: [LinkPage], stretches: [Stretch], edit states: [u8]) -> List<Int
     var own = copy states
     for edit state in own[stretch.guess_start..stretch.start] { state |= kept_bit }
     finished = marker.run(pages, stretch.pages, edit own)
-    (own, finished)
+
+    // Only what changed is handed back, since other cores' memory is slow to read.
+    start = own.common_prefix(states).size
+    end = own.size - own[start..].common_suffix(states[start..]).size
+    Findings { start, states: copy own[start..end], finished }
   })
 
   var is_finished = List.filled(pages.size, false)
-  for n, (found, finished) in findings {
+  for n, found in findings {
     if not are_all_kept(states[stretches[n].guess_start..stretches[n].start]) { continue }
-    add_marks(found, edit states)
-    for number in finished { is_finished[number] = true }
+    add_marks(found.states, edit states[found.start..found.start + found.states.size])
+    for number in found.finished { is_finished[number] = true }
   }
 
   List.filled_by(pages.size, number => number).filter(number => not is_finished[number])

@@ -5,7 +5,8 @@
 // in it first comes to hand.
 
 import bitset { BitSet }
-import ./links { Links, Place, gone_flags, hidden_flag }
+import masks
+import ./links { LinkPage, Links, Place, gone_flags, hidden_flag }
 import ./things { Slot }
 
 const zone_size = 4096
@@ -89,15 +90,30 @@ fn Outlets.index_zone(edit self, links: Links, number: Int) {
     (low, high) = page.from.bounds() else continue
     if high < start or low >= start + zone_size { continue }
     @work += page.size()
-    for index, from in page.from.list() {
-      if start <= from < start + zone_size and is_listed(page.flags[index]) {
-        zone.add(from - start, Place { page: u32(page_number), index: u16(index) })
-      }
-    }
+    zone.add_page(page, u32(page_number), u32(start))
   }
 
   @zones.grow_to(number + 1, none)
   @zones[number] = zone
+}
+
+// Adds the links that leave the slots from `start` on. They're picked out 64 at a time, since a
+// test for each would often be mispredicted.
+simd fn Zone.add_page(edit self, page: LinkPage, number: u32, start: Slot) {
+  var from = page.from.list(), flags = copy page.flags
+  from.grow_to(page.size().round_up(64), 0)
+  flags.grow_to(from.size, hidden_flag)
+  last = start + (zone_size - 1)
+  for at in 0..from.size by 64 {
+    (block, block_flags) = (from[at..at + 64], flags[at..at + 64])
+    var chosen = masks.bitmask_x64(lane => is_listed(block_flags[lane]))
+    chosen &= masks.bitmask_x64(lane => (block[lane] >= start) & (block[lane] <= last))
+    while chosen != 0 {
+      index = at + masks.first_set_bit(chosen)
+      @add(from[index] - start, Place { page: number, index: u16(index) })
+      chosen = masks.clear_first_set_bit(chosen)
+    }
+  }
 }
 
 // Indexes every zone that has a link, and all up to the one with this number.

@@ -104,12 +104,12 @@ pub fn PageIds.end_between(self, start: u32, end: u32) -> u32 {
 }
 
 // Returns the last of some rising numbers that isn't over the one that's wanted, or the first if
-// they all are. It has no branch to mispredict.
+// they all are.
 pub fn page_of(firsts: [u32], wanted: u32) -> Int {
   var page = 0, count = firsts.size
   while count > 1 {
     half = count / 2
-    page += half * Int(firsts[page + half] <= wanted)
+    if firsts[page + half] <= wanted { page += half }
     count -= half
   }
 

@@ -97,7 +97,11 @@ type Page = things(ThingPage) | links(LinkPage)
 
 fn read(saved: [u8]) -> Heap {
   all = sections.split(saved, prefix.size)
-  var input = (all.first() else fail Damaged {}).open()
+  (all.first() else fail Damaged {}).read((edit input) => read_world(edit input, all))
+}
+
+// Reads the first section, and with it the others.
+fn read_world(edit input: Cursor, all: [Section]) -> Heap {
   next_id = Id(read_below(edit input, Int(max_things) + 1))
   next_link_id = LinkId(read_below(edit input, Int(max_links) + 1))
   thing_pages = read_below(edit input, all.size)
@@ -123,20 +127,17 @@ fn read(saved: [u8]) -> Heap {
   here = Slot(read_below(edit input, things.size()))
   held = read_slots(edit input, things.size())
   settled = read_slots(edit input, things.size())
-  if not input.is_at_end() { fail Damaged {} }
   Heap { things, links: Links.of(link_pages), here, held, settled, next_id, next_link_id }
 }
 
 fn read_page(section: Section, is_things: Bool) -> Page {
-  var input = section.open()
-  page: Page = if is_things {
-    :things(ThingPage.read(edit input))
-  } else {
-    :links(LinkPage.read(edit input))
-  }
-
-  if not input.is_at_end() { fail Damaged {} }
-  page
+  section.read((edit input) => {
+    if is_things {
+      Page.things(ThingPage.read(edit input))
+    } else {
+      Page.links(LinkPage.read(edit input))
+    }
+  })
 }
 
 fn read_slots(edit input: Cursor, thing_count: Size) -> BitSet {

@@ -78,8 +78,11 @@ pub fn split(saved: [u8], prefix_size: Size) -> List<Section> {
   sections
 }
 
-// This is the only way to a section's bytes, so none is read without being checked.
-pub fn Section.open(self) -> Cursor {
-  if crc.crc32(0, @bytes) != @checksum { fail Damaged {} }
-  cursor.new(@bytes)
+// This is the only way to a section's bytes, so none is accepted without being checked. The
+// checksum comes last, since reading has then brought the bytes into the cache.
+pub inline fn Section.read<T: Owned, E>(self, parse: fn(edit Cursor) -> T fails E) -> T {
+  var input = cursor.new(@bytes)
+  parsed = parse(edit input)
+  if not input.is_at_end() or crc.crc32(0, @bytes) != @checksum { fail Damaged {} }
+  parsed
 }

@@ -1,6 +1,7 @@
 // A page's names, labels or data, which share one buffer.
 
 import cursor { Cursor }
+import hint
 import ./column { Column }
 import ./sections { Damaged, put_number, read_below }
 
@@ -27,9 +28,14 @@ pub inline fn Strings.push(edit self, item: [u8]) {
   @ends.push(u32(@bytes.size))
 }
 
-pub fn Strings.at(self, index: Int) -> [u8] {
-  if not @apart.is_empty() and @apart.get(index) is some(item) { return item }
+pub inline fn Strings.at(self, index: Int) -> [u8] {
+  if not @apart.is_empty() and @apart_at(index) is some(item) { return item }
   @bytes[@start(index)..@ends.at(index)]
+}
+
+fn Strings.apart_at(self, index: Int) -> [u8]? {
+  hint.no_inline()
+  (try @apart.get(index))[..]
 }
 
 pub fn Strings.text_at(self, index: Int) -> Str {
@@ -99,6 +105,15 @@ pub fn Strings.pack(edit self) {
   if @has_replacements { @append(replace(edit self, Strings {})) }
   @ends.pack(least_width: 1)
   @bytes.shrink_to_fit()
+}
+
+// Packs a page that's full, and returns an empty one with its old buffer, which has grown to about
+// the right size and is in the cache.
+pub fn Strings.next_page(edit self) -> Strings {
+  var buffer = replace(edit @bytes, copy @bytes)
+  buffer.clear()
+  if @has_replacements { @pack() } else { @ends.pack(least_width: 1) }
+  Strings { bytes: buffer }
 }
 
 // Writes the ends, the buffer, the number of long strings, and each one's index, size and bytes.

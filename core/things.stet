@@ -105,9 +105,11 @@ pub inline fn Things.size(self) -> Size { @roster.size }
 
 // The id has to be greater than those that are here.
 pub fn Things.push(edit self, id: Id, name: Str, data: [u8]) {
-  if @data.is_empty() or @data[@data.size - 1].size() == page_size {
-    if not @data.is_empty() { @pack_page(@data.size - 1) }
+  if @data.is_empty() {
     @start_page(id, Frozen.of(NamePage {}), Strings.new())
+  } else if @data[@data.size - 1].size() == page_size {
+    names = @roster.pages[@data.size - 1].edit_value(page => page.names.next_page())
+    @start_page(id, Frozen.of(NamePage { names }), @data[@data.size - 1].next_page())
   }
 
   last = @data.size - 1
