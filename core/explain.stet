@@ -1,6 +1,7 @@
 // Works out what sealed off each thing that a collection freed.
 
 import bitset { BitSet }
+import parallel
 import ./ids { Fact, Id, LinkId }
 import ./links { LinkPage, Place, gone_flags, moves_flag, removed_flag }
 import ./mark { Marks }
@@ -53,7 +54,7 @@ pub fn Remains.regions(self) -> List<Region> {
   if slots.is_empty() { return [] }
   ids = @roster.ids_at(slots)
   survey = @survey()
-  behind = nearest_barriers(survey, @roster.size)
+  behind = nearest_barriers(survey, slots[slots.size - 1] + 1)
   var found = @barred_regions(survey, behind, slots, ids)
   found.append(@stranded_regions(survey, behind, slots, ids))
   found
@@ -70,34 +71,51 @@ data Passage { from: Slot, to: Slot, exists: Bool }
 data Survey {
   barriers: List<Place> = [],
   entrances: List<Entrance> = [],
-  passages: List<Passage> = [],
+  passages: List<List<Passage>> = [],  // These are too many to be worth joining.
 
   // The links that move the player from a freed thing to a kept one.
   ways_out: List<Place> = [],
 }
 
 fn Remains.survey(self) -> Survey {
-  var survey = Survey {}
-  kept = @marks.kept
-  for number, page in @pages {
-    (tos, effects) = (page.to.list(), page.effects.unpacked())
-    for index, from in page.from.list() {
-      place = Place { page: u32(number), index: u16(index) }
-      to = tos[index]
-      if kept.has(from) {
-        each_freed_target(kept, to, effects.of(index), slot => {
-          if survey.barriers.last() != place { survey.barriers.push(place) }
-          survey.entrances.push(Entrance { barrier: u32(survey.barriers.size), to: slot })
-        })
-      } else {
-        if kept.has(to) { survey.ways_out.push(place) }
-        each_freed_target(kept, to, effects.of(index), slot => {
-          survey.passages.push(Passage { from, to: slot, exists: page.exists(index) })
-        })
-      }
+  var all = Survey {}
+  parts = parallel.filled_by(@pages.size, n => survey_page(@pages[n], u32(n), @marks.kept))
+  for part in take parts {
+    for entrance in part.entrances {
+      all.entrances.push(Entrance {
+        ..entrance,
+        barrier: u32(all.barriers.size) + entrance.barrier,
+      })
+    }
+
+    all.barriers.extend(part.barriers)
+    all.ways_out.extend(part.ways_out)
+    all.passages.append(take part.passages)
+  }
+
+  all
+}
+
+fn survey_page(page: LinkPage, number: u32, kept: BitSet) -> Survey {
+  var survey = Survey {}, passages = List<Passage>()
+  (tos, effects) = (page.to.list(), page.effects.unpacked())
+  for index, from in page.from.list() {
+    place = Place { page: number, index: u16(index) }
+    to = tos[index]
+    if kept.has(from) {
+      each_freed_target(kept, to, effects.of(index), slot => {
+        if survey.barriers.last() != place { survey.barriers.push(place) }
+        survey.entrances.push(Entrance { barrier: u32(survey.barriers.size), to: slot })
+      })
+    } else {
+      if kept.has(to) { survey.ways_out.push(place) }
+      each_freed_target(kept, to, effects.of(index), slot => if slot != from {
+        passages.push(Passage { from, to: slot, exists: page.exists(index) })
+      })
     }
   }
 
+  survey.passages.push(passages)
   survey
 }
 
@@ -112,13 +130,14 @@ inline fn each_freed_target(kept: BitSet, to: Slot, effects: [u32], visit: fn(Sl
 const no_barrier: u32 = 0
 
 // For each freed thing, returns the barrier that it's the fewest links behind.
-fn nearest_barriers(survey: Survey, thing_count: Size) -> List<u32> {
-  var behind = List.filled(thing_count, no_barrier)
+fn nearest_barriers(survey: Survey, freed_end: Size) -> List<u32> {
+  var behind = List.filled(freed_end, no_barrier)
   if survey.barriers.is_empty() { return behind }
 
   // Each thing has a chain of its passages, by their index plus 1.
-  var newest = List.filled(thing_count, 0), older = List.filled(survey.passages.size, 0)
-  for n, passage in survey.passages {
+  passages = survey.passages.flatten()
+  var newest = List.filled(freed_end, 0), older = List.filled(passages.size, 0)
+  for n, passage in passages {
     if passage.exists { older[n] = replace(edit newest[passage.from], n + 1) }
   }
 
@@ -132,7 +151,7 @@ fn nearest_barriers(survey: Survey, thing_count: Size) -> List<u32> {
   while waiting.pop_front() is some(slot) {
     var next = newest[slot]
     while next != 0 {
-      to = survey.passages[next - 1].to
+      to = passages[next - 1].to
       next = older[next - 1]
       if behind[to] != no_barrier { continue }
       behind[to] = behind[slot]
@@ -261,12 +280,7 @@ fn Remains.stranded_regions(
 ) -> List<Region> {
   // Each thing points to an older one in its group, and the oldest to the player.
   var older = List.filled(behind.size, player_slot)
-  for passage in survey.passages {
-    if behind[passage.from] != no_barrier or behind[passage.to] != no_barrier { continue }
-    (one, other) =
-      (oldest_in_group(edit older, passage.from), oldest_in_group(edit older, passage.to))
-    if one != other { older[max(one, other)] = min(one, other) }
-  }
+  for passages in survey.passages { join_groups(passages, behind, edit older) }
 
   // Going from the oldest on, each of those pointers can be replaced by its region's index.
   var found = List<Region>()
@@ -294,6 +308,15 @@ fn Remains.stranded_regions(
 
   for region, (_, place) in best { found[region].cause = :one_way(@way_at(place)) }
   found
+}
+
+fn join_groups(passages: [Passage], behind: [u32], edit older: [Slot]) {
+  for passage in passages {
+    if behind[passage.from] != no_barrier or behind[passage.to] != no_barrier { continue }
+    one = oldest_in_group(edit older, passage.from)
+    other = oldest_in_group(edit older, passage.to)
+    if one != other { older[max(one, other)] = min(one, other) }
+  }
 }
 
 inline fn oldest_in_group(edit older: [Slot], start: Slot) -> Slot {
