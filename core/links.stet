@@ -6,7 +6,7 @@
 import cursor { Cursor }
 import ./column { Column }
 import ./ids { LinkId }
-import ./page { PageIds, page_of, page_size }
+import ./page { PageIds, page_of_id, page_size }
 import ./sections { Damaged, put_number, read_below }
 import ./strings { Strings }
 import ./term { Term, TermLists }
@@ -201,7 +201,7 @@ pub data Links {
 // Returns none if the link isn't here.
 pub fn Links.place_of(self, id: LinkId) -> Place? {
   if @pages.is_empty() { return none }
-  page = page_of(@first_ids, u32(id))
+  page = page_of_id(@first_ids, u32(id))
   Place { page: u32(page), index: u16(try @pages[page].ids.find(u32(id))) }
 }
 

@@ -130,7 +130,5 @@ simd fn are_all_kept(states: [u8]) -> Bool { states.all(state => state & kept_bi
 simd fn add_marks(found: [u8], edit states: [u8]) {
   require found.size == states.size
 
-  for i, state in found {
-    states[i] |= state & (kept_bit | can_lack_bit | can_hold_bit)
-  }
+  for i, state in found { states[i] |= state }
 }

@@ -9,7 +9,7 @@ import hint
 import ./links { LinkPage, Place, unusable_flags }
 import ./page { page_size }
 import ./term { Term, UnpackedTerms }
-import ./things { Slot }
+import ./things { Slot, player_slot }
 
 // While marking, each thing has a byte of these.
 pub const kept_bit: u8 = 1
@@ -65,12 +65,21 @@ pub fn run(pages: [LinkPage], numbers: [Int], edit states: List<u8>) -> List<Int
     if late.size == count_before { break }
   }
 
+  marker.forget_parked()
   states = marker.states.take()
   numbers.filter(page => marker.unopened[page] == 0)
 }
 
 // A link that's waiting. Its first `needs_met` needs are obtainable.
-data Parked { place: Place, needs_met: u32, older: u32 }
+data Parked {
+  place: Place,
+  needs_met: u32 = 0,
+  older: u32 = 0,
+
+  // Where it leads, if it has no needs or effects. It can then be opened without reading its page,
+  // which would miss the cache. Otherwise this is player_slot.
+  plain_to: Slot = player_slot,
+}
 
 type Marker {
   states: List<u8>,
@@ -123,7 +132,7 @@ fn Marker.scan(edit self, pages: [LinkPage], number: Int, may_set_aside: Bool) -
   if not is_set_aside {
     @unopened[number] = 0
     for index in @blocked.take() {
-      @parked.push(Parked { place: Place { page: u32(number), index }, needs_met: 0, older: 0 })
+      @parked.push(Parked { place: Place { page: u32(number), index } })
       @advance(page, u32(@parked.size))
     }
   }
@@ -239,9 +248,15 @@ fn Marker.advance(edit self, page: LinkPage, number: u32) {
   Parked { place: Place { index, .. }, needs_met, .. } = @parked[number - 1]
   if not page.is_usable(index) { return }
   from = page.from.at(index)
-  if @states[from] & kept_bit == 0 { return @park(number, from) }
-
   start = page.needs.start(index)
+  if @states[from] & kept_bit == 0 {
+    if start == page.needs.end(index) and page.effects.start(index) == page.effects.end(index) {
+      @parked[number - 1].plain_to = page.to.at(index)
+    }
+
+    return @park(number, from)
+  }
+
   for at in start + needs_met..page.needs.end(index) {
     need = page.needs.term(at)
     if @states[need.slot()] & bit_needed(need) == 0 {
@@ -266,16 +281,29 @@ inline fn Marker.park(edit self, number: u32, on: Slot) {
   @states[on] |= awaited_bit
 }
 
-// A thing wakes its links at most twice: when it's marked, and when it becomes changeable.
+fn Marker.forget_parked(edit self) {
+  for block, heads in @newest_parked {
+    if heads.is_empty() { continue }
+    for edit state in @states.chunk_up_to(block, heads_in_block) { state &= ~awaited_bit }
+  }
+}
+
+// A thing wakes its links at most twice: when it's marked, and when it becomes changeable. Either
+// way it's marked by then.
 fn Marker.resume_woken(edit self, pages: [LinkPage]) {
   var next = 0
   while @woken.get(next) is some(slot) {
     next += 1
     var number = replace(edit @newest_parked[slot / heads_in_block][slot % heads_in_block], 0)
     while number != 0 {
-      Parked { place, older, .. } = @parked[number - 1]
+      Parked { place, older, plain_to, .. } = @parked[number - 1]
       @unopened[place.page] -= 1
-      @advance(pages[place.page], number)
+      if plain_to == player_slot {
+        @advance(pages[place.page], number)
+      } else {
+        raise(edit @states, edit @woken, plain_to, kept_bit)
+      }
+
       number = older
     }
   }

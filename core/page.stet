@@ -103,6 +103,18 @@ pub fn PageIds.end_between(self, start: u32, end: u32) -> u32 {
   @end
 }
 
+// This is page_of for ids. A page starts out with page_size of them, so one guess is usually right.
+pub inline fn page_of_id(first_ids: [u32], id: u32) -> Int {
+  last = first_ids.size - 1
+  if id >= first_ids[last] { return last }
+  guess = last - 1 - (first_ids[last] - id - 1) / page_size
+  if guess >= 0 and first_ids[guess] <= id < first_ids[guess + 1] {
+    guess
+  } else {
+    page_of(first_ids, id)
+  }
+}
+
 // Returns the last of some rising numbers that isn't over the one that's wanted, or the first if
 // they all are.
 pub fn page_of(firsts: [u32], wanted: u32) -> Int {

@@ -13,3 +13,14 @@ test "a page finds each of its ids, and no other" (first: u8, gaps: List<u8>) {
     expect page_of(plain, id) == (plain.find_last_where(other => other <= id) else 0)
   }
 }
+
+test "a guess at an id's page is right, or is put right" (gaps: List<u16>, id: u16) {
+  var firsts: List<u32> = [5]
+  for n, gap in gaps {
+    firsts.push(firsts[n] + if gap % 2 == 0 { page_size } else { gap })
+  }
+
+  for wanted in firsts + firsts.map(first => first - 1) + [u32(id)] {
+    expect page_of_id(firsts, wanted) == page_of(firsts, wanted)
+  }
+}

@@ -8,7 +8,7 @@ import cursor { Cursor }
 import parallel
 import ./ids { Id }
 import ./moves { Moves }
-import ./page { PageIds, page_of, page_size }
+import ./page { PageIds, page_of, page_of_id, page_size }
 import ./strings { Strings }
 
 pub type Slot = u32
@@ -83,7 +83,7 @@ pub fn Roster.ids_at(self, slots: [Size]) -> List<Id> {
 
 // Returns a thing's page, and its index there.
 fn Roster.find(self, id: Id) -> (Int, Int)? {
-  page = page_of(@first_ids, u32(id))
+  page = page_of_id(@first_ids, u32(id))
   (page, try @pages[page].ids.find(u32(id)))
 }
 

@@ -1,5 +1,5 @@
 // Times worlds of a million things, and fails if a collection keeps the wrong number of them. The
-// last two would take hours if marking started over whenever it found a key.
+// last three would take hours if marking started over whenever it found a key.
 
 import leftbehind { Fact, World, player }
 import random
@@ -64,6 +64,17 @@ fn nested_boxes() -> World {
   world
 }
 
+// One long corridor, whose doors were added in a random order.
+fn shuffled_corridor() -> World {
+  var world = World.new(), rng = random.new(4)
+  rooms = List.filled_by(thing_count, n => world.add("room {n}"))
+  var order = List.filled_by(thing_count - 1, n => n + 1)
+  rng.shuffle(edit order)
+  for n in order { _ = world.link(rooms[n - 1], "onward", to: rooms[n]) }
+  world.move_to(rooms[0])
+  world
+}
+
 // One door needs every key, and they're found one at a time along a corridor.
 fn great_door() -> World {
   var world = World.new(), needs = List<Fact>(), last_room = player
@@ -112,5 +123,6 @@ fn main() {
   measure("saga, in chapter 91", saga(90), 1 + 10 * 8400)
   measure("maze", maze(), 1 + thing_count)
   measure("nested boxes", nested_boxes(), 1 + thing_count)
+  measure("shuffled corridor", shuffled_corridor(), 1 + thing_count)
   measure("great door", great_door(), 2 + thing_count)
 }
