@@ -183,7 +183,9 @@ pub fn World.move_to(edit self, id: Id) fails EditError {
 pub fn World.make(edit self, fact: Fact) fails EditError {
   claim if fails { identical(self, old self) }
 
-  if @effect_for(fact) is some(term) { play.make_true(edit @heap, term) }
+  if @effect_for(fact) is some(term) {
+    play.make_true(edit @heap.held, edit @heap.outlets, @heap.links, term)
+  }
 }
 
 // Returns where the player is, which is `player` until they've been put somewhere.

@@ -29,6 +29,8 @@ fn passes(heap: Heap, marks: Marks) -> Bool {
 }
 
 fn page_passes(held: BitSet, marks: Marks, page: LinkPage) -> Bool {
+  claim if result and marks.kept.has(player_slot) { page_stays_inside(held, marks, page) }
+
   // Most pages couldn't lead out of the marks even if all their links opened.
   if page.to.list().all(slot => marks.kept.has(slot))
       and page.effects.terms.list().all(effect => marks.is_obtainable(held, Term(effect))) {
@@ -36,19 +38,26 @@ fn page_passes(held: BitSet, marks: Marks, page: LinkPage) -> Bool {
   }
 
   for index in 0..page.size() {
+    invariant every earlier in 0..index { stays_inside(held, marks, page, earlier) }
+
     if not link_passes(held, marks, page, index) { return false }
   }
 
   true
 }
 
+fn are_obtainable(held: BitSet, marks: Marks, lists: TermLists, link: Int) -> Bool {
+  claim result == all_obtainable(held, marks, lists, link)
+
+  lists.all(link, term => marks.is_obtainable(held, term))
+}
+
 fn link_passes(held: BitSet, marks: Marks, page: LinkPage, index: Int) -> Bool {
   claim if result { stays_inside(held, marks, page, index) }
 
   if not page.is_usable(index) or not marks.kept.has(page.from.at(index)) { return true }
-  if not page.needs.all(index, need => marks.is_obtainable(held, need)) { return true }
-  marks.kept.has(page.to.at(index))
-    and page.effects.all(index, effect => marks.is_obtainable(held, effect))
+  if not are_obtainable(held, marks, page.needs, index) { return true }
+  marks.kept.has(page.to.at(index)) and are_obtainable(held, marks, page.effects, index)
 }
 
 // The marks have all that's at hand, and no link that might open leads out of them.
@@ -58,19 +67,24 @@ pub spec fn are_closed(heap: Heap, marks: Marks) -> Bool {
     and (every slot: Int {
       if heap.held.has(slot) or marks.changeable.has(slot) { marks.kept.has(slot) }
     })
-    and every page in heap.links.pages {
-      every index in 0..page.size() { stays_inside(heap.held, marks, page, index) }
-    }
+    and every page in heap.links.pages { page_stays_inside(heap.held, marks, page) }
+}
+
+pub spec fn page_stays_inside(held: BitSet, marks: Marks, page: LinkPage) -> Bool {
+  every index in 0..page.flags.size { stays_inside(held, marks, page, index) }
 }
 
 pub spec fn stays_inside(held: BitSet, marks: Marks, page: LinkPage, index: Int) -> Bool {
-  if page.is_usable(index)
-      and marks.kept.has(page.from.at(index))
+  if 0 <= index < page.flags.size
+      and page.is_usable(index)
+      and marks.kept.has(page.from.value(index))
       and all_obtainable(held, marks, page.needs, index) {
-    marks.kept.has(page.to.at(index)) and all_obtainable(held, marks, page.effects, index)
+    marks.kept.has(page.to.value(index)) and all_obtainable(held, marks, page.effects, index)
   }
 }
 
 pub spec fn all_obtainable(held: BitSet, marks: Marks, lists: TermLists, link: Int) -> Bool {
-  every at in lists.start(link)..lists.end(link) { marks.is_obtainable(held, lists.term(at)) }
+  every at: Int {
+    if lists.lists(link, at) { marks.is_obtainable(held, lists.value(at)) }
+  }
 }

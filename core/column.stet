@@ -56,34 +56,67 @@ inline fn bounds_of(numbers: [u32]) -> (u32, u32) {
   (low, high)
 }
 
+// Whether the column has a number at this index, and `at` returns it.
+pub spec fn Column.has_index(self, index: Int) -> Bool { 0 <= index < @packed_size + @loose.size }
+
 pub inline fn Column.size(self) -> Size { @packed_size + @loose.size }
 
+// What `at` returns, or 0 where it would panic.
+pub spec fn Column.value(self, index: Int) -> u32 {
+  opaque
+
+  if index >= @packed_size { return @loose.get(index - @packed_size) else 0 }
+  packed_value(@offsets, @width, @low, index)
+}
+
+spec fn packed_value(offsets: [u8], width: Width, low: u32, index: Int) -> u32 {
+  offset: Int = match width {
+    2 => offsets.le16(2 * index) else 0
+    1 => offsets.get(index) else 0
+    0 => 0
+    else => offsets.le32(4 * index) else 0
+  }
+
+  u32.of(low + offset) else 0
+}
+
 pub inline fn Column.at(self, index: Int) -> u32 {
+  claim result == @value(index) and (index < 0 or @has_index(index))
+
   if index >= @packed_size { return @loose[index - @packed_size] }
   @low + offset_at(@offsets, @width, index)
 }
 
 // Returns all the numbers, which is much faster than asking for each.
 pub simd fn Column.list(self) -> List<u32> {
+  claim every index: Size {
+    if index < result.size {
+      result[index] == @value(index)
+    } else {
+      @value(index) == 0 and not @has_index(index)
+    }
+  }
+
   var numbers = unpack(@offsets, @width, @low, @packed_size)
   numbers.extend(@loose)
   numbers
 }
 
 inline fn unpack(offsets: [u8], width: Width, low: u32, size: Size) -> List<u32> {
+  claim result.size == size
+  claim every index, number in result { number == packed_value(offsets, width, low, index) }
+
   // The narrow loops need no guard as long as no offset could overflow.
   if width == 0 {
     List.filled(size, low)
   } else if width == 1 and low <= 0xffff_0000 {
-    offsets.map(offset => low + offset)
+    offsets[..size].map(offset => low + offset)
   } else if width == 2 and low <= 0xffff_0000 {
     bytes = offsets[..2 * size]
     List.filled_by(size, i => low + bytes.load_le16(2 * i))
   } else if width == 4 {
     bytes = offsets[..4 * size]
-    var numbers = List.filled_by(size, i => bytes.load_le32(4 * i))
-    for edit number in numbers { number += low }
-    numbers
+    List.filled_by(size, i => bytes.load_le32(4 * i)).map(offset => low + offset)
   } else {
     List.filled_by(size, i => low + offset_at(offsets, width, i))
   }

@@ -2,7 +2,8 @@
 
 import bitset { BitSet }
 import ./heap { Heap }
-import ./links { LinkPage, Place, moves_flag, once_flag, used_up_flag }
+import ./links { LinkPage, Links, Place, moves_flag, once_flag, used_up_flag }
+import ./outlets { Outlets }
 import ./term { Term, TermLists }
 import ./things { Slot, player_slot }
 
@@ -22,11 +23,27 @@ Refusal is Shown {
 
 pub inline fn is_true(held: BitSet, term: Term) -> Bool { held.has(term.slot()) == term.is_held() }
 
-pub fn make_true(edit heap: Heap, term: Term) {
+pub fn make_true(edit held: BitSet, edit outlets: Outlets, links: Links, term: Term) {
   if term.is_held() {
-    if heap.held.add(term.slot()) { heap.outlets.hold(heap.links, term.slot()) }
-  } else if heap.held.remove(term.slot()) {
-    heap.outlets.let_go(term.slot())
+    if held.add(term.slot()) { outlets.hold(links, term.slot()) }
+  } else if held.remove(term.slot()) {
+    outlets.let_go(term.slot())
+  }
+}
+
+fn make_all_true(
+  edit held: BitSet,
+  edit outlets: Outlets,
+  links: Links,
+  effects: TermLists,
+  link: Int,
+) {
+  claim only_effects_changed(old held, held, effects, link)
+
+  for at in effects.start(link)..effects.end(link) {
+    invariant only_effects_changed(old held, held, effects, link)
+
+    make_true(edit held, edit outlets, links, effects.term(at))
   }
 }
 
@@ -42,7 +59,15 @@ fn is_at_hand(heap: Heap, slot: Slot) -> Bool {
 }
 
 pub fn is_open(held: BitSet, page: LinkPage, index: Int) -> Bool {
+  claim result == can_open(held, page, index)
+
   page.is_usable(index) and page.needs.all(index, need => is_true(held, need))
+}
+
+pub spec fn can_open(held: BitSet, page: LinkPage, index: Int) -> Bool {
+  0 <= index < page.flags.size and page.is_usable(index) and every at: Int {
+    if page.needs.lists(index, at) { is_true(held, page.needs.value(at)) }
+  }
 }
 
 // Calls visit with the page and the index of each link that the player is shown, in no set order.
@@ -68,9 +93,10 @@ pub fn follow(edit heap: Heap, place: Place) fails Refusal {
   spec before = old heap
   spec taken = before.links.pages[place.page]
   claim succeeds
-    == (is_at_hand(before, taken.from.at(place.index)) and is_open(before.held, taken, place.index))
+    == (is_at_hand(before, taken.from.value(place.index))
+      and can_open(before.held, taken, place.index))
   claim if fails { identical(heap, before) }
-  claim heap.here == before.here or heap.here == taken.to.at(place.index)
+  claim heap.here == before.here or heap.here == taken.to.value(place.index)
   claim only_effects_changed(before.held, heap.held, taken.effects, place.index)
   claim heap.links.pages.size == before.links.pages.size
   claim every at, page in before.links.pages { at_most_used_up(page, heap.links.pages[at]) }
@@ -80,12 +106,10 @@ pub fn follow(edit heap: Heap, place: Place) fails Refusal {
   if not page.exists(index) or not is_at_hand(heap, page.from.at(index)) { fail :not_here }
   if not is_open(heap.held, page, index) { fail :locked }
 
+  make_all_true(edit heap.held, edit heap.outlets, heap.links, page.effects, index)
+
   // Nothing is read from `page` after this, since it would have to be a copy.
   (flags, to) = (page.flags[index], page.to.at(index))
-  for at in page.effects.start(index)..page.effects.end(index) {
-    make_true(edit heap, heap.links.pages[place.page].effects.term(at))
-  }
-
   if flags & moves_flag != 0 { move_to(edit heap, to) }
   if flags & once_flag != 0 {
     heap.links.pages[place.page].flags[index] = flags | used_up_flag
@@ -100,8 +124,10 @@ pub spec fn only_effects_changed(
   link: Int,
 ) -> Bool {
   every slot: Int {
-    after.has(slot) == before.has(slot) or any at in effects.start(link)..effects.end(link) {
-      effects.term(at).slot() == slot and is_true(after, effects.term(at))
+    after.has(slot) == before.has(slot) or any at: Int {
+      effects.lists(link, at)
+        and effects.value(at).slot() == slot
+        and is_true(after, effects.value(at))
     }
   }
 }

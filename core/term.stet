@@ -30,6 +30,14 @@ pub fn TermLists.of(self, link: Int) -> List<Term> {
   List.filled_by(@end(link) - start, n => @term(start + n))
 }
 
+// Whether the term at this position is in a link's list.
+pub spec fn TermLists.lists(self, link: Int, at: Int) -> Bool {
+  start = if link == 0 { 0 } else { @ends.value(link - 1) }
+  start <= at < @ends.value(link) and @terms.has_index(at)
+}
+
+pub spec fn TermLists.value(self, at: Int) -> Term { Term(@terms.value(at)) }
+
 pub inline fn TermLists.all(self, link: Int, test: fn(Term) -> Bool) -> Bool {
   for at in @start(link)..@end(link) {
     if not test(@term(at)) { return false }
