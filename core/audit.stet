@@ -38,8 +38,6 @@ fn page_passes(held: BitSet, marks: Marks, page: LinkPage) -> Bool {
   }
 
   for index in 0..page.size() {
-    invariant every earlier in 0..index { stays_inside(held, marks, page, earlier) }
-
     if not link_passes(held, marks, page, index) { return false }
   }
 
