@@ -231,9 +231,7 @@ pub fn World.unreachable(self) -> List<Id> {
 // time.
 pub fn World.collect(edit self) -> Report {
   marks = audit.checked_marks(@heap)
-  (roster, held) = (copy @heap.things.roster, copy @heap.held)
-  pages = sweep.sweep(edit @heap, marks)
-  report.new(explain.Remains { roster, held, marks, pages })
+  report.new(sweep.sweep(edit @heap, marks))
 }
 
 // Returns the whole world as bytes. Collect first to keep them few.

@@ -30,3 +30,16 @@ test "the last link id is given out once" {
   world.follow(world.link(player, "last"))
   expect world.link(player, "one more") fails :full
 }
+
+fn prologue() -> World {
+  var world = World.new()
+  world.move_to(world.add("hall") catch _ { panic("there are ids left") }) catch _ {}
+  world
+}
+
+const built_ahead = prologue()
+
+test "a world can be built ahead of time, as a constant" {
+  var world = copy built_ahead
+  expect world.collect().kept_count() == 2 and world.name(world.here()) == "hall"
+}

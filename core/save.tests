@@ -1,6 +1,5 @@
 import crc
 import leb128
-import ./explain { Remains }
 import ./links { Place }
 import ./mark
 import ./report
@@ -161,14 +160,14 @@ fn expect_harmless(forged: [u8]) {
   }
 
   marks = mark.mark(heap)
-  (roster, held) = (copy heap.things.roster, copy heap.held)
+  roster = heap.things.roster
   for id in roster.ids_at(List.filled_by(roster.size, slot => Size(slot))) {
     expect roster.name(id) is not none and heap.things.data_of(id) is not none
   }
 
-  pages = sweep.sweep(edit heap, marks)
+  remains = sweep.sweep(edit heap, marks)
   expect encode(decode(encode(heap))) == encode(heap)
-  expect report.new(Remains { roster, held, marks, pages }).text().starts_with("Freed")
+  expect report.new(remains).text().starts_with("Freed")
 }
 
 test "sections that are missing, repeated, out of order or too long are refused" {

@@ -4,6 +4,7 @@
 import bitset { BitSet }
 import parallel
 import ./column { Column }
+import ./explain { Remains }
 import ./heap { Heap }
 import ./links { LinkPage, Links, gone_flags, moves_flag, sealed_flag }
 import ./mark { Marks }
@@ -19,20 +20,19 @@ data Rebuilt {
   settled: List<Slot>,
 }
 
-// Returns the pages that lost something, as they were. They have every link that couldn't open.
-pub fn sweep(edit heap: Heap, marks: Marks) -> List<LinkPage> {
+// Returns what it takes to explain the collection.
+pub fn sweep(edit heap: Heap, take marks: Marks) -> Remains {
   moves = Moves.new(marks.kept, heap.things.size())
-  heap.things.sweep(moves)
+  roster = heap.things.sweep(moves)
 
   var pages = heap.links.pages.take(), rebuilt = List<Rebuilt?>.filled(pages.size, none)
-  held = heap.held
+  held = replace(edit heap.held, moves.new_set(heap.held))
   parallel.each_index(pages.size, n => {
     rebuilt[n] = sweep_page(edit pages[n], held, marks, moves)
   })
 
   heap.links = Links.of(pages)
   heap.here = moves.new_slot(heap.here)
-  heap.held = moves.new_set(heap.held)
   heap.settled = moves.new_set(heap.settled)
   var old_pages = List<LinkPage>()
   for outcome in take rebuilt {
@@ -42,7 +42,7 @@ pub fn sweep(edit heap: Heap, marks: Marks) -> List<LinkPage> {
   }
 
   heap.reindex()
-  old_pages
+  Remains { roster, held, marks, pages: old_pages }
 }
 
 fn sweep_page(edit page: LinkPage, held: BitSet, marks: Marks, moves: Moves) -> Rebuilt? {

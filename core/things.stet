@@ -22,18 +22,19 @@ pub const player_slot: Slot = 0
 pub data NamePage { ids: PageIds = PageIds.new(), names: Strings = Strings.new() }
 
 // A page that's on its way into a world.
-pub data ThingPage { names: Frozen<NamePage>, data: Strings }
+pub data ThingPage { names: NamePage, data: Strings }
 
 pub fn ThingPage.read(edit input: Cursor) -> ThingPage {
   ids = PageIds.read(edit input)
   names = Strings.read(edit input, u32(ids.size), is_text: true)
   data = Strings.read(edit input, u32(ids.size), is_text: false)
-  ThingPage { names: Frozen.of(NamePage { ids, names }), data }
+  ThingPage { names: NamePage { ids, names }, data }
 }
 
-// The things' ids and names. A copy shares its pages, so a report can keep one at little cost.
+// The things' ids and names. A report keeps a copy. Sharing the pages by a Frozen would save a
+// little time, but a game could then no longer make its world a `const`.
 pub type Roster {
-  pages: List<Frozen<NamePage>> = [],
+  pages: List<NamePage> = [],
   first_ids: List<u32> = [],
   first_slots: List<Slot> = [],
   pub readonly size: Size = 0,
@@ -106,19 +107,16 @@ pub inline fn Things.size(self) -> Size { @roster.size }
 // The id has to be greater than those that are here.
 pub fn Things.push(edit self, id: Id, name: Str, data: [u8]) {
   if @data.is_empty() {
-    @start_page(id, Frozen.of(NamePage {}), Strings.new())
+    @start_page(id, NamePage {}, Strings.new())
   } else if @data[@data.size - 1].size() == page_size {
-    names = @roster.pages[@data.size - 1].edit_value(page => page.names.next_page())
-    @start_page(id, Frozen.of(NamePage { names }), @data[@data.size - 1].next_page())
+    names = @roster.pages[@data.size - 1].names.next_page()
+    @start_page(id, NamePage { names }, @data[@data.size - 1].next_page())
   }
 
   last = @data.size - 1
   @data[last].push(data)
-  @roster.pages[last].edit_value(page => {
-    page.ids.push(u32(id))
-    page.names.push(name)
-  })
-
+  @roster.pages[last].ids.push(u32(id))
+  @roster.pages[last].names.push(name)
   @roster.size += 1
   if u32(id) != @roster.recent_end { @roster.recent_start = u32(id) }
   @roster.recent_end = u32(id) + 1
@@ -142,12 +140,12 @@ pub fn Things.write_page(self, number: Int, put: fn([u8])) {
   @data[number].write(put)
 }
 
-// Frees the things that aren't kept, and closes the gaps.
-pub fn Things.sweep(edit self, moves: Moves) {
+// Frees the things that aren't kept, and closes the gaps. Returns the roster as it was.
+pub fn Things.sweep(edit self, moves: Moves) -> Roster {
   Things { roster, data } = replace(edit self, Things {})
-  var pages = roster.pages, bytes = data
+  var bytes = data, pages = List.filled(roster.pages.size, NamePage {})
   parallel.each_index(pages.size, n => {
-    sweep_page(edit pages[n], edit bytes[n], roster.first_slots[n], moves)
+    pages[n] = sweep_page(roster.pages[n], edit bytes[n], roster.first_slots[n], moves)
   })
 
   for n, names in take pages {
@@ -155,15 +153,21 @@ pub fn Things.sweep(edit self, moves: Moves) {
   }
 
   @pack()
+  roster
 }
 
-fn sweep_page(edit page: Frozen<NamePage>, edit data: Strings, first: Slot, moves: Moves) {
+fn sweep_page(page: NamePage, edit data: Strings, first: Slot, moves: Moves) -> NamePage {
   size = Slot(data.size())
   kept_count = moves.kept_in(first, first + size)
-  if kept_count == size { return data.pack() }
   if kept_count == 0 {
     data = Strings.new()
-    return
+    return NamePage {}
+  }
+
+  var after = copy page
+  if kept_count == size {
+    data.pack()
+    return after
   }
 
   var kept = List<u16>()
@@ -172,10 +176,9 @@ fn sweep_page(edit page: Frozen<NamePage>, edit data: Strings, first: Slot, move
   }
 
   data.keep_only(kept)
-  page.edit_value(names => {
-    names.ids.keep_only(kept)
-    names.names.keep_only(kept)
-  })
+  after.ids.keep_only(kept)
+  after.names.keep_only(kept)
+  after
 }
 
 // Adds a page after the others, and joins it to the last if there's room. So pages stay at least
@@ -187,10 +190,8 @@ pub fn Things.add_page(edit self, take added: ThingPage) {
   last = @data.size - 1
   if last >= 0 and @data[last].size() + size <= page_size {
     @data[last].append(data)
-    @roster.pages[last].edit_value(names => {
-      names.ids.append(page.ids)
-      names.names.append(page.names)
-    })
+    @roster.pages[last].ids.append(page.ids)
+    @roster.pages[last].names.append(page.names)
   } else {
     @start_page(Id(page.ids.at(0)), page, data)
   }
@@ -198,7 +199,7 @@ pub fn Things.add_page(edit self, take added: ThingPage) {
   @roster.size += size
 }
 
-fn Things.start_page(edit self, first: Id, take page: Frozen<NamePage>, take data: Strings) {
+fn Things.start_page(edit self, first: Id, take page: NamePage, take data: Strings) {
   @roster.first_ids.push(u32(first))
   @roster.first_slots.push(Slot(@roster.size))
   @roster.pages.push(page)
@@ -206,13 +207,6 @@ fn Things.start_page(edit self, first: Id, take page: Frozen<NamePage>, take dat
 }
 
 pub fn Things.pack(edit self) {
-  for number in 0..@data.size { @pack_page(number) }
-}
-
-fn Things.pack_page(edit self, number: Int) {
-  @data[number].pack()
-
-  // A page that a report shares would be copied to be edited.
-  if @roster.pages[number].names.is_packed() { return }
-  @roster.pages[number].edit_value(page => page.names.pack())
+  for edit data in @data { data.pack() }
+  for edit page in @roster.pages { page.names.pack() }
 }
