@@ -31,6 +31,20 @@ test "the last link id is given out once" {
   expect world.link(player, "one more") fails :full
 }
 
+test "the last ids survive a collection and a save" {
+  var world = World.new()
+  world.heap.next_id = Id(max_things - 1)
+  world.heap.next_link_id = LinkId(max_links - 1)
+  last = world.add("last")
+  way = world.link(player, "way", to: last)
+  _ = world.collect()
+  world = World.load(world.save())
+  world.follow(way)
+  expect world.here() == last and world.name(last) == "last"
+  expect world.add("one more") fails :full
+  expect world.link(player, "one more") fails :full
+}
+
 fn prologue() -> World {
   var world = World.new()
   world.move_to(world.add("hall") catch _ { panic("there are ids left") }) catch _ {}

@@ -198,16 +198,22 @@ simd fn highest_offset(offsets: [u8], width: Width) -> u32 {
   max(long, max(u32(short), u32(byte)))
 }
 
-// Reads where each of some lists ends, and returns those too as a list.
+// Reads where each of some lists ends, and returns those too as a list. It refuses a list that ends
+// before it starts, or is longer than `longest`.
 pub simd fn Column.read_ends(
   edit input: Cursor,
   size: u32,
   least_width: Width = 0,
+  longest: u32 = u32.max_value(),
 ) -> (Column, List<u32>) {
   column = Column.read(edit input, size, least_width)
   ends = column.list()
-  var falls: u32 = 0
-  for i in 1..ends.size { falls |= u32(ends[i - 1] > ends[i]) }
-  if falls != 0 { fail Damaged {} }
+  var faults = u32((ends.first() else 0) > longest)
+  for i in 1..ends.size {
+    (start, end) = (ends[i - 1], ends[i])
+    faults |= u32(start > end) | u32(max(start, end) - start > longest)
+  }
+
+  if faults != 0 { fail Damaged {} }
   (column, ends)
 }

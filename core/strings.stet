@@ -137,10 +137,8 @@ fn Strings.write_in_place(self, put: fn([u8])) {
 }
 
 pub fn Strings.read(edit input: Cursor, size: u32, is_text: Bool) -> Strings {
-  (ends, end_list) = Column.read_ends(edit input, size, least_width: 1)
-  total = end_list.last() else 0
-  if total > Int(size) * longest_shared { fail Damaged {} }
-  bytes = input.bytes(total)
+  (ends, end_list) = Column.read_ends(edit input, size, least_width: 1, longest: longest_shared)
+  bytes = input.bytes(end_list.last() else 0)
   if is_text and not bytes.is_ascii() {
     text = bytes.utf8() else fail Damaged {}
     if not end_list.all(end => text.is_boundary(end)) { fail Damaged {} }

@@ -36,3 +36,16 @@ test "strings hold what a list of lists would" (changes: List<Change>) {
     expect List.filled_by(strings.size(), i => copy strings.at(i)) == plain
   }
 }
+
+test "a string that's too long to share the buffer is refused there" {
+  (first, second) = each((longest_shared + 1, 0), (0, longest_shared + 1))
+  forged = Strings {
+    bytes: List.filled(longest_shared + 1, 0),
+    ends: Column.of([u32(first), u32(first + second)], least_width: 1),
+  }
+
+  var saved = List<u8>()
+  forged.write(bytes => saved.extend(bytes))
+  var input = cursor.new(saved)
+  expect Strings.read(edit input, 2, is_text: false) fails Damaged {}
+}
