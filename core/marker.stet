@@ -5,7 +5,6 @@
 // links can be taken in any order. Authors mostly link a place before what lies beyond it, so the
 // order that they're stored in is the one that parks fewest, and it reads memory straight through.
 
-import hint
 import ./links { LinkPage, Place, unusable_flags }
 import ./page { page_size }
 import ./term { Term, UnpackedTerms }
@@ -145,7 +144,6 @@ inline fn raise(edit states: [u8], edit woken: List<Slot>, slot: Slot, bits: u8)
   state = states[slot]
   states[slot] = state | bits
   if state & awaited_bit != 0 and state & bits != bits {
-    hint.cold_path()
     states[slot] &= ~awaited_bit
     woken.push(slot)
   }
@@ -225,7 +223,6 @@ inline fn try_open(links: Unpacked, index: Int, edit states: [u8], edit woken: L
 }
 
 fn open_links(page: LinkPage, edit states: [u8], edit woken: List<Slot>, edit blocked: List<u16>) {
-  hint.no_inline()
   links = unpack(page)
   var index: Size = 0
   loop {

@@ -1,7 +1,6 @@
 // A page's names, labels or data, which share one buffer.
 
 import cursor { Cursor }
-import hint
 import ./column { Column }
 import ./sections { Damaged, put_number, read_below }
 
@@ -29,13 +28,8 @@ pub inline fn Strings.push(edit self, item: [u8]) {
 }
 
 pub inline fn Strings.at(self, index: Int) -> [u8] {
-  if not @apart.is_empty() and @apart_at(index) is some(item) { return item }
+  if not @apart.is_empty() and @apart.get(index) is some(item) { return item }
   @bytes[@start(index)..@ends.at(index)]
-}
-
-fn Strings.apart_at(self, index: Int) -> [u8]? {
-  hint.no_inline()
-  (try @apart.get(index))[..]
 }
 
 pub fn Strings.text_at(self, index: Int) -> Str {
