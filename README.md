@@ -66,8 +66,8 @@ has a `to`. A link from `player` works anywhere. For "this key or that one", add
 | Read a collection's report | `text`, `regions` for the same as data, `freed`, `name` |
 | Save | `save`, `World.load` |
 
-Ids never change and are never reused, so a game can store them. A report holds on to the old names
-and links until it's dropped.
+Ids never change and are never reused, so a game can store them. A report holds on to the old names,
+and some of the old links, until it's dropped.
 
 **The collector sees only links.** It doesn't look inside a thing's data, or at the game's code. So
 tell it about these before you collect:
@@ -83,21 +83,47 @@ fails with `:freed` or `:ruled_out`, and reading a freed thing's name or data gi
 
 ## How it collects
 
-It marks from the player. A link with a need that isn't obtainable yet is parked on that need, and
-is resumed when a marked link provides it. When nothing more opens, what was marked is copied into a
-compact heap. A door that can never open keeps its label, so the player still finds it locked.
+It marks from the player. A link whose place isn't marked yet, or with a need that isn't obtainable
+yet, is parked there, and is resumed when a marked link provides it. When nothing more opens, the
+rest is freed and the gaps are closed. A door that can never open keeps its label, so the player
+still finds it locked.
 
 Marking doesn't ask whether two facts can be true together, or in what order. If one coin could pay
 either of two tolls, both roads are kept until it's spent.
 
-The time is linear in the size of the world. These are from test/large.stet, on one core:
+## Speed and size
+
+Things and links are packed into pages of 4,096, and a collection rebuilds only the pages that lose
+something. A save is those same pages, so saving and loading are mostly copying. Saves from before
+that layout (version 1) still load, but the release that wrote them can't read the new ones.
+
+Collecting, explaining, saving and loading use several cores if there are any, and the answers don't
+depend on how many. `STET_CORES=1` keeps them to one.
+
+test/adventure.stet plays 50 chapters of 10,000 things and 20,000 links each. In each it makes 2,000
+moves, and then collects, reads the report, saves and loads. On four cores that takes 0.27 s in all,
+and on one about twice as long:
+
+| Build | Play | Collect | Explain | Save | Load |
+|-|-|-|-|-|-|
+| 32 ms | 18 ms | 80 ms | 13 ms | 50 ms | 65 ms |
+
+It peaks at 184 MB, while it holds the world, its save of 54 MB, and the world loaded from that.
+
+A collection's time is linear in the size of the world. It's quickest if things that are linked were
+added at about the same time, and places were linked before what lies beyond them. These are from
+test/large.stet:
 
 | A million things | Freed | Collection | Save before and after |
 |-|-|-|-|
-| A saga with 2.6 million links, in chapter 91 of 100 | 92% | 20 ms | 116 MB, 11 MB |
-| The same, in chapter 1 | 16% | 110 ms | 116 MB, 107 MB |
-| A maze of 3 million random links | none | 250 ms | 72 MB, 66 MB |
-| Keys that each unlock the next, in random order | none | 500 ms | 30 MB, 30 MB |
+| A saga with 2.6 million links, in chapter 91 of 100 | 92% | 10 ms | 91 MB, 8 MB |
+| The same, in chapter 1 | 16% | 45 ms | 91 MB, 81 MB |
+| A maze of 3 million random links | none | 100 ms | 64 MB, 45 MB |
+| A corridor whose doors were added in random order | none | 150 ms | 23 MB, 23 MB |
+| Keys that each unlock the next, in random order | none | 450 ms | 26 MB, 26 MB |
+
+Exits are indexed as the player comes near them. If a large world's links were added in no order, a
+few of the first moves after a collection or a load each take a pass over them all.
 
 Over its life a world can be given 2^31 things and 2^32 - 1 links, and its links can have 2^32 - 1
 needs and effects at once. Past that, an edit fails with `:full`.
@@ -114,12 +140,15 @@ failed, `collect` would panic before it freed anything.
   `move_to` or `make`.
 
 **Only tested,** mostly on random stories, against a plain world that never frees anything:
-- Marking ends, passes the check, and keeps no more than a plain search does. So a key behind its
-  own door opens nothing.
+- Marking ends, passes the check, and keeps no more than a plain search does, however it's split
+  among cores. So a key behind its own door opens nothing.
 - The compact heap plays as the old one would: the same moves show the same places, data,
   inventory, exits and refusals. In small worlds, every move is tried in every state.
 - An edit after a collection does what it would have done without one, or is refused.
 - Each freed thing has one explanation, and it's true.
-- A save loads as it was, a damaged one is refused, and a forged one causes no panic.
+- A save of either version loads as it was, a damaged one is refused, and a forged one causes no
+  panic.
+- Every answer is the one that the package gave before it was tuned, down to the words of a report.
+  Only a save's bytes differ. tests/original is that version.
 
 Some indexes and sums are guarded at run time, and not proved.
