@@ -1,34 +1,152 @@
-import leftbehind { Barrier, Id, LinkId, Missing, Region, Way, player }
+// Judges each report by the plain world, which has never been collected. Nothing here is shared
+// with the package or its untuned original.
+
+import leftbehind { Barrier, Fact, Id, LinkId, Missing, Region, Way, player }
 import random
+import ./plain { Outlook }
 import ./twins { Twins, random_story }
 
 test "each freed thing has one explanation, and it's true" (seed: u32) {
   var rng = random.new(seed)
   for _ in 0..10 {
-    var twins = random_story(edit rng, 10, 20)
+    var twins = random_story(edit rng, 10, 20), spent = Set<LinkId>()
     for _ in 0..20 { twins.step(edit rng) }
-    report = twins.collect()
-    regions = report.regions()
-    expect regions.flat_map(region => region.things).sorted() == report.freed()
-    for region in regions { twins.expect_true_of(region) }
+    _ = collect_and_judge(edit twins, edit spent)
   }
 }
 
-fn Twins.expect_true_of(self, region: Region) {
-  expect not region.things.is_empty() and region.things.is_sorted()
-  links = @plain.link_ids()
-  inward = links.filter(id => @plain.way(id).targets().any(to => region.things.has(to)))
-  from_kept = inward.filter(id => @world.has(@plain.way(id).from))
-  outward = links.filter(id => {
+test "so it is in later collections, as the story goes on" (seed: u32) {
+  var rng = random.new(seed)
+  var twins = random_story(edit rng, 12, 36), spent = Set<LinkId>()
+  for _ in 0..6 {
+    for _ in 0..8 { twins.step(edit rng) }
+    _ = collect_and_judge(edit twins, edit spent)
+    twins.add_chapter(edit rng, 4, 25)
+  }
+}
+
+test "so it is in a world of several pages, some of which lose nothing" {
+  set_time_limit(120s)
+  var rng = random.new(each(1, 2)), twins = Twins {}, spent = Set<LinkId>(), gates = List<LinkId>()
+
+  // Tangled chapters take turns with corridors, each of which fills more than a page with links.
+  for _ in 0..3 {
+    twins.first_choice = twins.plain.things.size
+    twins.add_chapter(edit rng, 1500, 3000)
+    var last = twins.add_thing()
+    gates.push(LinkId(twins.plain.ways.size))
+    twins.link(plain.Way { from: player, label: "gate", to: last })
+    for _ in 0..200 {
+      twins.link(plain.Way {
+        from: last,
+        label: "in",
+        to: Id(twins.first_choice + rng.below(1500)),
+      })
+    }
+
+    for _ in 0..3000 {
+      room = twins.add_thing()
+      for label in ["left", "right", "on"] { twins.link(plain.Way { from: last, label, to: room }) }
+      last = room
+    }
+  }
+
+  twins.first_choice = 0
+  for gate in [gates[1], gates[0], gates[2]] {
+    expect collect_and_judge(edit twins, edit spent) > 100
+    twins.unlink(gate)
+  }
+
+  expect collect_and_judge(edit twins, edit spent) > 3000
+}
+
+// What a report may speak of: the links that still led somewhere when its collection began.
+data Truth {
+  outlook: Outlook,
+  freed: Set<Id>,
+  inward: Map<Id, List<LinkId>> = Map(),
+  outward: Map<Id, List<LinkId>> = Map(),
+  sources: Map<Fact, List<LinkId>> = Map(),
+
+  // For a freed thing, how many links it is behind its nearest barrier, and the oldest such
+  // barrier.
+  nearest: Map<Id, (Int, LinkId)> = Map(),
+}
+
+// `spent` has the links that have been dropped or sealed so far. Returns how many things were
+// freed.
+fn collect_and_judge(edit twins: Twins, edit spent: Set<LinkId>) -> Int {
+  // A link that was added with a need for a freed thing was sealed from the start.
+  for n, way in twins.plain.ways {
+    if way.needs.any(need => need is :has(id) and not twins.world.has(id)) { spent.add(LinkId(n)) }
+  }
+
+  report = twins.collect()
+  truth = twins.truth(spent, report.freed())
+  regions = report.regions()
+  expect regions.flat_map(region => region.things).sorted() == report.freed()
+  for region in regions { twins.expect_true_of(truth, region) }
+  for id in report.freed() {
+    expect report.name(id) == twins.plain.things[Int(id)].name[..]
+  }
+
+  for id in twins.plain.link_ids() {
+    if not twins.may_open(truth, id) { spent.add(id) }
+  }
+
+  report.freed_count()
+}
+
+fn Twins.truth(self, spent: Set<LinkId>, freed: [Id]) -> Truth {
+  var truth = Truth { outlook: @plain.outlook(), freed: Set.of(freed) }
+  links = @plain.link_ids().filter(id => not spent.has(id))
+  for id in links {
     way = @plain.way(id)
-    region.things.has(way.from) and way.to != player and @world.has(way.to)
+    truth.outward.get_or_insert(way.from, []).push(id)
+    for effect in way.effects { truth.sources.get_or_insert(effect, []).push(id) }
+    for to in way.targets().filter(target => truth.freed.has(target)) {
+      truth.inward.get_or_insert(to, []).push(id)
+    }
+  }
+
+  // Tries every link again and again, until nothing comes nearer.
+  loop {
+    var has_changed = false
+    for to, ids in truth.inward {
+      for id in ids {
+        from = @plain.way(id).from
+        var offer = (0, id)
+        if truth.freed.has(from) {
+          (distance, barrier) = truth.nearest.get(from) else continue
+          if @is_gone(id) { continue }
+          offer = (distance + 1, barrier)
+        }
+
+        if truth.nearest.get(to) is some(best) and best <= offer { continue }
+        truth.nearest[to] = offer
+        has_changed = true
+      }
+    }
+
+    if not has_changed { return truth }
+  }
+}
+
+fn Twins.expect_true_of(self, truth: Truth, region: Region) {
+  expect not region.things.is_empty() and region.things.is_sorted()
+  things = Set.of(region.things)
+  inward = Set.of(region.things.flat_map(id => truth.inward.get(id) else [])).keys().sorted()
+  from_kept = inward.filter(id => @world.has(@plain.way(id).from))
+  outward = region.things.flat_map(id => truth.outward.get(id) else []).filter(id => {
+    to = @plain.way(id).to
+    to != player and @world.has(to)
   })
 
   match region.cause {
     :barred(barriers) => {
       expect barriers.map(barrier => barrier.way.id) == from_kept
-      expect @behind(from_kept[0]).has_all(Set.of(region.things))
-      for barrier in barriers { @expect_barred_by(barrier) }
+      expect region.things.all(id => truth.barrier_of(id) == from_kept[0])
+      for barrier in barriers { @expect_barred_by(truth, barrier) }
       return
     }
     :one_way(way) => expect @is_named_right(way) and outward.has(way.id)
@@ -36,57 +154,59 @@ fn Twins.expect_true_of(self, region: Region) {
   }
 
   expect from_kept.is_empty()
-  expect inward.all(id => @is_gone(id) or region.things.has(@plain.way(id).from))
+  expect inward.all(id => @is_gone(id) or things.has(@plain.way(id).from))
 }
 
-fn Twins.expect_barred_by(self, barrier: Barrier) {
+fn Twins.expect_barred_by(self, truth: Truth, barrier: Barrier) {
   way = @plain.way(barrier.way.id)
   expect @is_named_right(barrier.way)
   expect @is_gone(barrier.way.id) == (barrier.obstacle is not :locked(_))
+  expect @removed.has(barrier.way.id) == (barrier.obstacle is :removed)
   match barrier.obstacle {
     :locked(missing) => {
       expect not missing.is_empty()
-      expect missing.map(need => need.fact) == way.needs.filter(need => @lost_facts.has(need))
-      for need in missing { @expect_missing(need) }
+      expect missing.map(need => need.fact)
+        == way.needs.filter(need => not truth.outlook.facts.has(need))
+      for need in missing { @expect_missing(truth, need) }
     }
     :used_up => expect way.is_once
     :removed => {}
   }
 }
 
-fn Twins.expect_missing(self, missing: Missing) {
-  sources = @plain.link_ids().filter(id => @plain.way(id).effects.has(missing.fact))
+fn Twins.expect_missing(self, truth: Truth, missing: Missing) {
+  sources = truth.sources.get(missing.fact) else []
+  behind_own_lock = sources.filter(id => @is_behind_lock(truth, id, missing.fact))
   match missing.source {
-    :behind_own_lock(way) => {
-      expect @is_named_right(way) and sources.has(way.id) and not @is_gone(way.id)
-      expect @plain.link_ids().any(door => {
-        @world.has(@plain.way(door).from)
-          and not @is_gone(door)
-          and @plain.way(door).needs.has(missing.fact)
-          and (door == way.id or @behind(door).has(way.from))
-      })
+    :behind_own_lock(way) => expect @is_named_right(way) and behind_own_lock.has(way.id)
+    :out_of_reach(way) => {
+      expect @is_named_right(way) and sources.has(way.id) and behind_own_lock.is_empty()
+      expect not @is_gone(way.id) and not @may_open(truth, way.id)
     }
-    :out_of_reach(way) =>
-      expect @is_named_right(way) and sources.has(way.id) and not @is_gone(way.id)
     :gone(way) =>
       expect @is_named_right(way) and sources.has(way.id) and sources.all(id => @is_gone(id))
     :nothing => expect sources.is_empty()
   }
 }
 
-// Returns the freed things that a link leads to, by way of other freed things, ignoring locks.
-fn Twins.behind(self, door: LinkId) -> Set<Id> {
-  var found = Set<Id>()
-  for _ in @plain.things {
-    for id in @plain.link_ids() {
-      way = @plain.way(id)
-      if id == door or (found.has(way.from) and not @is_gone(id)) {
-        found.extend(way.targets().filter(to => not @world.has(to)))
-      }
-    }
-  }
+// Whether a link is a barrier that needs a fact, or its nearest barrier does.
+fn Twins.is_behind_lock(self, truth: Truth, id: LinkId, fact: Fact) -> Bool {
+  from = @plain.way(id).from
+  door: LinkId? = if @world.has(from) { id } else { truth.barrier_of(from) }
+  door is some(barrier)
+    and not @is_gone(id)
+    and not @is_gone(barrier)
+    and @plain.way(barrier).needs.has(fact)
+    and @plain.way(barrier).targets().any(to => truth.freed.has(to))
+}
 
-  found
+fn Truth.barrier_of(self, id: Id) -> LinkId? { (try @nearest.get(id)).1 }
+
+fn Twins.may_open(self, truth: Truth, id: LinkId) -> Bool {
+  way = @plain.way(id)
+  not @is_gone(id)
+    and truth.outlook.things.has(way.from)
+    and way.needs.all(need => truth.outlook.facts.has(need))
 }
 
 fn Twins.is_gone(self, id: LinkId) -> Bool { @plain.state.gone.has(id) }

@@ -8,11 +8,11 @@ pub data Thing { name: Text, data: List<u8> }
 pub data Way {
   from: Id,
   label: Text,
-  to: Id,
-  needs: List<Fact>,
-  effects: List<Fact>,
-  is_once: Bool,
-  is_hidden: Bool,
+  to: Id = player,
+  needs: List<Fact> = [],
+  effects: List<Fact> = [],
+  is_once: Bool = false,
+  is_hidden: Bool = false,
 }
 
 // The things that a link moves the player to, or gives them.

@@ -66,3 +66,22 @@ test "a collection that frees nothing says so" {
   var world = World.new()
   expect world.collect().text() == "Freed 0 of 1 thing.\n"
 }
+
+test "a later report names no door that an earlier collection sealed" {
+  var world = World.new()
+  hall = world.add("hall")
+  vault = world.add("vault")
+  key = world.add("key")
+  _ = world.link(hall, "iron door", to: vault, needs: [:has(key)])
+  window = world.link(hall, "window", to: vault)
+  world.move_to(hall)
+  expect world.collect().freed() == [key]
+
+  world.unlink(window)
+  expect world.collect().text() == """
+    Freed 1 of 3 things.
+    - "vault"
+      [window] at "hall" was removed.
+
+    """
+}

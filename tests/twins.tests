@@ -10,29 +10,36 @@ pub data Twins {
 
   // The facts that were out of reach at some collection, by the plain world's reckoning.
   lost_facts: Set<Fact> = Set(),
+
+  // The links that `unlink` took away, as against those that were used up.
+  removed: Set<LinkId> = Set(),
+
+  // Random choices are among the things from this one on.
+  first_choice: Int = 0,
 }
 
 pub fn random_story(edit rng: Rng, things: Int, links: Int) -> Twins {
   var twins = Twins {}
-  for _ in 0..things { twins.add_thing() }
-  for _ in 0..links { twins.add_link(edit rng) }
+  twins.add_chapter(edit rng, things, links)
   twins.move_to(twins.any_id(edit rng))
   for _ in 0..rng.below(4) { twins.make(:has(twins.any_id(edit rng))) }
   twins
 }
 
+pub fn Twins.add_chapter(edit self, edit rng: Rng, things: Int, links: Int) {
+  for _ in 0..things { _ = @add_thing() }
+  for _ in 0..links { @add_link(edit rng) }
+}
+
 // Makes a move, or now and then an edit such as a game's own code would make.
 pub fn Twins.step(edit self, edit rng: Rng) {
   match rng.below(16) {
-    0 => @add_thing()
+    0 => _ = @add_thing()
     1..=3 => @add_link(edit rng)
     4 => @make(@any_fact(edit rng))
     5 => @move_to(@any_id(edit rng))
     6 => @set_data(@any_id(edit rng), rng.bytes(3))
-    7 => if rng.choice(@plain.link_ids()) is some(id) {
-      @world.unlink(id)
-      @plain.unlink(id)
-    }
+    7 => if rng.choice(@plain.link_ids()) is some(id) { @unlink(id) }
     8..=10 => if rng.choice(@plain.link_ids()) is some(id) { @follow(id) }
     else => if rng.choice(@plain.exits()) is some(exit) { @follow(exit.id) }
   }
@@ -72,14 +79,16 @@ pub fn Twins.follow(edit self, id: LinkId) {
   expect refusal == @plain.follow(id)
 }
 
-fn Twins.add_thing(edit self) {
-  thing = Thing { name: "thing {@plain.things.size}", data: [u8.wrap(@plain.things.size)] }
-  expect @world.add(thing.name, thing.data) == Id(@plain.things.size)
+pub fn Twins.add_thing(edit self) -> Id {
+  id = Id(@plain.things.size)
+  thing = Thing { name: "thing {id}", data: [u8.wrap(@plain.things.size)] }
+  expect @world.add(thing.name, thing.data) == id
   @plain.things.push(thing)
+  id
 }
 
 fn Twins.add_link(edit self, edit rng: Rng) {
-  way = Way {
+  @link(Way {
     from: @any_id(edit rng),
     label: "link {@plain.ways.size}",
     to: if rng.chance(0.2) { player } else { @any_id(edit rng) },
@@ -87,8 +96,10 @@ fn Twins.add_link(edit self, edit rng: Rng) {
     effects: List.filled_by(rng.below(3), _ => @any_fact(edit rng)),
     is_once: rng.chance(0.2),
     is_hidden: rng.chance(0.1),
-  }
+  })
+}
 
+pub fn Twins.link(edit self, way: Way) {
   id = @world.link(
     way.from, way.label, way.to, way.needs, way.effects, way.is_once, way.is_hidden,
   ) catch e {
@@ -97,6 +108,12 @@ fn Twins.add_link(edit self, edit rng: Rng) {
 
   expect id == LinkId(@plain.ways.size)
   @plain.ways.push(way)
+}
+
+pub fn Twins.unlink(edit self, id: LinkId) {
+  if not @plain.state.gone.has(id) { @removed.add(id) }
+  @world.unlink(id)
+  @plain.unlink(id)
 }
 
 fn Twins.make(edit self, fact: Fact) {
@@ -123,7 +140,9 @@ fn Twins.expect_fair(self, error: EditError, things: [Id], effects: [Fact]) {
   }
 }
 
-fn Twins.any_id(self, edit rng: Rng) -> Id { Id(rng.below(@plain.things.size)) }
+fn Twins.any_id(self, edit rng: Rng) -> Id {
+  Id(rng.between(@first_choice, @plain.things.size - 1))
+}
 
 fn Twins.any_fact(self, edit rng: Rng) -> Fact {
   id = @any_id(edit rng)
