@@ -153,10 +153,15 @@ fn highest(column: Column) -> u32 {
 fn LinkPage.append(edit self, more: LinkPage) {
   var numbers = LabelNumbers {}
   for number in 0..@labels.size() { numbers.remember(@labels.at(number), number) }
+
+  // Each label is copied at most once, however many links have it. Otherwise a small forged save
+  // could fill the memory.
+  new_numbers =
+    List.filled_by(more.labels.size(), n => numbers.find_or_add(more.labels.at(n), edit @labels))
   for index in 0..more.size() {
     for need in more.needs.of(index) { @needs.push(need) }
     for effect in more.effects.of(index) { @effects.push(effect) }
-    number = numbers.find_or_add(more.label(index), edit @labels)
+    number = new_numbers[more.label_numbers.at(index)]
     @push(more.ids.at(index), more.flags[index], more.from.at(index), more.to.at(index), number)
   }
 }

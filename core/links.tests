@@ -56,3 +56,17 @@ test "a label that's used again and again is stored once" {
 
   expect links.pages[0].labels.size() == 1
 }
+
+// Only a forged save has such a page. Its two long labels take turns, and have the same hash.
+test "joining a page doesn't multiply its labels" {
+  var forged = LinkPage {}
+  for middle in ["a", "b"] {
+    forged.labels.push("the same start {middle.repeat(5000)} and the same end")
+  }
+
+  for n in 0..u32(4000) { forged.push(100 + n, 0, 0, 0, n % 2) }
+
+  joined = Links.of(sample(0, 1).pages + [forged]).pages[0]
+  expect joined.labels.size() == 3
+  expect joined.label(3999) == forged.label(0) and joined.label(4000) == forged.label(1)
+}
