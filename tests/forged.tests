@@ -1,0 +1,95 @@
+import leftbehind { Id, LinkId, Refusal, World, player }
+import random { Rng }
+import ./forger { forge }
+import ./twins { Twins, random_story }
+
+fn story(edit rng: Rng) -> Twins {
+  things = rng.between(1, 20)
+  links = rng.below(3 * things)
+  var twins = random_story(edit rng, things, links)
+  for _ in 0..10 { twins.step(edit rng) }
+  twins
+}
+
+test "a save in any layout that the format allows loads as the world that it tells of" (seed: u32) {
+  var rng = random.new(seed)
+  var twins = story(edit rng)
+  twins.world = World.load(forge(twins.plain, rng.next(), lie_chance: 0.0))
+  for _ in 0..30 {
+    twins.expect_same_view()
+    match rng.below(10) {
+      0 => _ = twins.collect()
+      1 => twins.world = World.load(twins.world.save())
+      else => twins.step(edit rng)
+    }
+  }
+}
+
+test "a save that lies is refused, or is a world that keeps every rule" (seed: u32) {
+  _ = try_lies(seed, 20)
+}
+
+test "so it is for thousands of lies, hundreds of which are believed" {
+  set_time_limit(120s)
+  expect try_lies(each(1, 2), 3000) > 200
+}
+
+// Returns how many of the saves loaded as a world other than the true one.
+fn try_lies(seed: u32, count: Int) -> Int {
+  var rng = random.new(seed), believed = 0
+  for _ in 0..count {
+    (plain, layout) = (story(edit rng).plain, rng.next())
+    forged = forge(plain, layout, lie_chance: 0.008)
+    world = World.load(forged) catch :damaged { continue }
+    believed += Int(forged != forge(plain, layout, lie_chance: 0.0))
+    expect_sound(world, edit rng)
+  }
+
+  believed
+}
+
+// Plays and edits a world beside a copy that's collected, saved and loaded.
+fn expect_sound(take loaded: World, edit rng: Rng) {
+  var whole = loaded
+  var collected = copy whole
+  for _ in 0..3 {
+    report = collected.collect()
+    expect report.regions().flat_map(region => region.things).sorted() == report.freed()
+    expect report.text().starts_with("Freed") and collected.unreachable().is_empty()
+    saved = collected.save()
+    collected = World.load(saved)
+    expect collected.save() == saved
+
+    for _ in 0..5 {
+      expect_same_view(whole, collected)
+      link = rng.choice(whole.exits().map(exit => exit.id)) else LinkId(rng.below(60))
+      expect refusal(edit whole, link) == refusal(edit collected, link)
+    }
+
+    data = rng.bytes(2)
+    extend(edit whole, data)
+    extend(edit collected, data)
+  }
+}
+
+fn expect_same_view(one: World, other: World) {
+  expect one.here() == other.here() and one.inventory() == other.inventory()
+  expect one.exits() == other.exits()
+  for id in one.inventory() + [player, one.here()] {
+    expect one.name(id) is not none and one.name(id) == other.name(id)
+    expect one.data(id) is not none and one.data(id) == other.data(id)
+  }
+}
+
+fn refusal(edit world: World, link: LinkId) -> Refusal? {
+  world.follow(link) catch e { return e }
+  none
+}
+
+// A forged world may have used up its ids.
+fn extend(edit world: World, data: [u8]) {
+  here = world.here()
+  world.set_data(here, data)
+  annex: Id = world.add("annex", data) catch :full { return }
+  _ = world.link(here, "to the annex", to: annex, is_once: true) catch :full { return }
+}
