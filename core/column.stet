@@ -6,7 +6,7 @@
 import cursor { Cursor }
 import ./sections { Damaged, put_number, read_below }
 
-pub type Width = Int where 0 <= it <= 4
+pub type Width = Int where 0 <= it <= 4 and it != 3
 
 pub type Column {
   // These are about the numbers that were there when it was last packed.
@@ -19,27 +19,55 @@ pub type Column {
   // The numbers that have been pushed since.
   loose: List<u32> = [],
 }
+  claim @offsets.size == @packed_size * @width and @low <= @high
+  claim every index in 0..@packed_size { @low + offset(@offsets, @width, index) <= @high }
 
-pub fn Column.new() -> Column { Column {} }
+pub fn Column.new() -> Column {
+  claim result.numbers() == []
+
+  Column {}
+}
 
 // With a width of 0, a few bytes of a save stand for any count of numbers. So a column that nothing
 // else limits asks for a width of at least 1.
 pub simd fn Column.of(numbers: [u32], least_width: Width = 0) -> Column {
+  claim result.numbers() == numbers
+
   if numbers.is_empty() { return Column {} }
   (low, high) = bounds_of(numbers)
   width = max(width_for(high - low), least_width)
+  Column { packed_size: numbers.size, low, high, width, offsets: offsets_of(numbers, low, width) }
+}
+
+inline fn offsets_of(numbers: [u32], low: u32, width: Width) -> List<u8> {
+  proved require width != 0 or every number in numbers { number == low }
+  claim result.size == numbers.size * width
+  claim every i, number in numbers { low + offset(result, width, i) == number }
+
   var offsets = List.filled(numbers.size * width, u8(0))
   match width {
     0 => {}
-    1 => for i, number in numbers { offsets[i] = u8(number - low) }
-    2 => for i, number in numbers { offsets.store_le16(2 * i, u16(number - low)) }
-    else => for i, number in numbers { offsets.store_le32(4 * i, number - low) }
+    1 => for i, number in numbers {
+      invariant every k in 0..i { low + offsets[k] == numbers[k] }
+
+      offsets[i] = u8(number - low)
+    }
+    2 => for i, number in numbers {
+      invariant every k in 0..i { low + offset(offsets, 2, k) == numbers[k] }
+
+      offsets.store_le16(2 * i, u16(number - low))
+    }
+    else => for i, number in numbers {
+      invariant every k in 0..i { low + offset(offsets, 4, k) == numbers[k] }
+
+      offsets.store_le32(4 * i, number - low)
+    }
   }
 
-  Column { packed_size: numbers.size, low, high, width, offsets }
+  offsets
 }
 
-table width_for(offset: u32) -> Width {
+table width_for(spread: u32) -> Width {
   0              => 0
   1..=0xff       => 1
   0x100..=0xffff => 2
@@ -47,8 +75,18 @@ table width_for(offset: u32) -> Width {
 }
 
 inline fn bounds_of(numbers: [u32]) -> (u32, u32) {
+  claim every number in numbers { result.0 <= number <= result.1 }
+  claim numbers.size == 0 or (numbers.has(result.0) and numbers.has(result.1))
+
   var low = u32.max_value(), high: u32 = 0
-  for number in numbers {
+  for at, number in numbers {
+    invariant every k in 0..at { low <= numbers[k] <= high }
+    invariant if at == 0 {
+      low == u32.max_value() and high == 0
+    } else {
+      numbers.has(low) and numbers.has(high)
+    }
+
     low = min(low, number)
     high = max(high, number)
   }
@@ -59,7 +97,21 @@ inline fn bounds_of(numbers: [u32]) -> (u32, u32) {
 // Whether the column has a number at this index, and `at` returns it.
 pub spec fn Column.has_index(self, index: Int) -> Bool { 0 <= index < @packed_size + @loose.size }
 
-pub inline fn Column.size(self) -> Size { @packed_size + @loose.size }
+pub inline fn Column.size(self) -> Size {
+  claim result == @numbers().size
+
+  @packed_size + @loose.size
+}
+
+// The list that the column stands for.
+pub spec fn Column.numbers(self) -> [u32] {
+  opaque
+
+  claim result.size == @packed_size + @loose.size
+  claim every index, number in result { number == @value(index) }
+
+  range_list(0, @packed_size + @loose.size).map(index => @value(index))
+}
 
 // What `at` returns, or 0 where it would panic.
 pub spec fn Column.value(self, index: Int) -> u32 {
@@ -70,14 +122,16 @@ pub spec fn Column.value(self, index: Int) -> u32 {
 }
 
 spec fn packed_value(offsets: [u8], width: Width, low: u32, index: Int) -> u32 {
-  offset: Int = match width {
+  u32.of(low + offset(offsets, width, index)) else 0
+}
+
+spec fn offset(offsets: [u8], width: Width, index: Int) -> Int {
+  match width {
     2 => offsets.le16(2 * index) else 0
     1 => offsets.get(index) else 0
     0 => 0
     else => offsets.le32(4 * index) else 0
   }
-
-  u32.of(low + offset) else 0
 }
 
 pub inline fn Column.at(self, index: Int) -> u32 {
@@ -89,6 +143,7 @@ pub inline fn Column.at(self, index: Int) -> u32 {
 
 // Returns all the numbers, which is much faster than asking for each.
 pub simd fn Column.list(self) -> List<u32> {
+  claim result == @numbers()
   claim every index: Size {
     if index < result.size {
       result[index] == @value(index)
@@ -110,13 +165,13 @@ inline fn unpack(offsets: [u8], width: Width, low: u32, size: Size) -> List<u32>
   if width == 0 {
     List.filled(size, low)
   } else if width == 1 and low <= 0xffff_0000 {
-    offsets[..size].map(offset => low + offset)
+    offsets[..size].map(next => low + next)
   } else if width == 2 and low <= 0xffff_0000 {
     bytes = offsets[..2 * size]
     List.filled_by(size, i => low + bytes.load_le16(2 * i))
   } else if width == 4 {
     bytes = offsets[..4 * size]
-    List.filled_by(size, i => bytes.load_le32(4 * i)).map(offset => low + offset)
+    List.filled_by(size, i => bytes.load_le32(4 * i)).map(next => low + next)
   } else {
     List.filled_by(size, i => low + offset_at(offsets, width, i))
   }
@@ -133,6 +188,11 @@ inline fn offset_at(offsets: [u8], width: Width, index: Int) -> u32 {
 
 // Returns the lowest number and the highest, or none if it's empty.
 pub fn Column.bounds(self) -> (u32, u32)? {
+  claim (result is none) == (@numbers().size == 0)
+  claim if result is some((lowest, highest)) {
+    every number in @numbers() { lowest <= number <= highest }
+  }
+
   if @loose.is_empty() {
     return if @packed_size == 0 { none } else { (@low, @high) }
   }
@@ -141,11 +201,17 @@ pub fn Column.bounds(self) -> (u32, u32)? {
   if @packed_size == 0 { (low, high) } else { (min(low, @low), max(high, @high)) }
 }
 
-pub inline fn Column.push(edit self, number: u32) { @loose.push(number) }
+pub inline fn Column.push(edit self, number: u32) {
+  claim @numbers() == (old self).numbers() + [number]
+
+  @loose.push(number)
+}
 
 pub fn Column.is_packed(self) -> Bool { @loose.is_empty() }
 
 pub fn Column.pack(edit self, least_width: Width = 0) {
+  claim @numbers() == (old self).numbers()
+
   if @is_packed() { return }
   self = if @packed_size == 0 {
     Column.of(@loose, least_width)
@@ -156,6 +222,9 @@ pub fn Column.pack(edit self, least_width: Width = 0) {
 
 // Subtracts an amount from every number.
 pub fn Column.lower_by(edit self, amount: u32) {
+  claim @numbers().size == (old self).numbers().size
+  claim every index, number in (old self).numbers() { @numbers()[index] == number - amount }
+
   if @packed_size > 0 {
     @low -= amount
     @high -= amount
@@ -177,6 +246,8 @@ fn Column.write_packed(self, put: fn([u8])) {
 }
 
 pub fn Column.read(edit input: Cursor, size: u32, least_width: Width = 0) -> Column {
+  claim if succeeds { result.numbers().size == size }
+
   if size == 0 { return Column {} }
   head = read_below(edit input, 8 << 32)
   (low, width) = (u32(head / 8), head % 8)
@@ -187,12 +258,26 @@ pub fn Column.read(edit input: Cursor, size: u32, least_width: Width = 0) -> Col
 }
 
 simd fn highest_offset(offsets: [u8], width: Width) -> u32 {
+  claim every index: Size { offset(offsets, width, index) <= result }
+
   var byte: u8 = 0, short: u16 = 0, long: u32 = 0
   match width {
     0 => {}
-    1 => for offset in offsets { byte = max(byte, offset) }
-    2 => for i in 0..offsets.size / 2 { short = max(short, offsets.load_le16(2 * i)) }
-    else => for i in 0..offsets.size / 4 { long = max(long, offsets.load_le32(4 * i)) }
+    1 => for i, next in offsets {
+      invariant every k in 0..i { offsets[k] <= byte }
+
+      byte = max(byte, next)
+    }
+    2 => for i in 0..offsets.size / 2 {
+      invariant every k in 0..i { offset(offsets, 2, k) <= short }
+
+      short = max(short, offsets.load_le16(2 * i))
+    }
+    else => for i in 0..offsets.size / 4 {
+      invariant every k in 0..i { offset(offsets, 4, k) <= long }
+
+      long = max(long, offsets.load_le32(4 * i))
+    }
   }
 
   max(long, max(u32(short), u32(byte)))
@@ -206,14 +291,27 @@ pub simd fn Column.read_ends(
   least_width: Width = 0,
   longest: u32 = u32.max_value(),
 ) -> (Column, List<u32>) {
+  claim if succeeds {
+    result.1.size == size and result.1 == result.0.numbers() and is_rising(result.1)
+  }
+
   column = Column.read(edit input, size, least_width)
   ends = column.list()
   var faults = u32((ends.first() else 0) > longest)
   for i in 1..ends.size {
+    invariant faults != 0 or every k in 1..i { ends[k - 1] <= ends[k] }
+
     (start, end) = (ends[i - 1], ends[i])
     faults |= u32(start > end) | u32(max(start, end) - start > longest)
   }
 
   if faults != 0 { fail Damaged {} }
   (column, ends)
+}
+
+// No number is less than an earlier one.
+pub spec fn is_rising(numbers: [u32]) -> Bool {
+  every later in 0..numbers.size {
+    every earlier in 0..later { numbers[earlier] <= numbers[later] }
+  }
 }
