@@ -5,13 +5,13 @@ import bitset { BitSet }
 import parallel
 import ./heap { Heap }
 import ./links { LinkPage }
-import ./mark { Marks }
+import ./mark { Marks, are_least }
 import ./term { Term, TermLists }
 import ./things { player_slot }
 
 // Returns the marks that a collection may rely on.
 pub fn checked_marks(heap: Heap) -> Marks {
-  claim are_closed(heap, result)
+  claim are_closed(heap, result) and are_least(heap, result)
 
   marks = mark.mark(heap)
   if not passes(heap, marks) { panic("marking missed something that the player can reach") }

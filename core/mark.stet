@@ -13,6 +13,8 @@
 import bitset { BitSet }
 import masks
 import parallel
+import ./audit { are_closed }
+import ./earned { are_earned, is_earned, must_allow, must_keep, what_is_at_hand_is_earned }
 import ./heap { Heap }
 import ./links { LinkPage }
 import ./marker { can_hold_bit, can_lack_bit, kept_bit }
@@ -32,34 +34,84 @@ pub inline fn Marks.is_obtainable(self, held: BitSet, term: Term) -> Bool {
   @changeable.has(term.slot()) or play.is_true(held, term)
 }
 
+// No closed marks have less.
+pub spec fn are_least(heap: Heap, marks: Marks) -> Bool {
+  every other: Marks {
+    if are_closed(heap, other) {
+      every slot: Int {
+        (not marks.kept.has(slot) or other.kept.has(slot))
+          and (not marks.changeable.has(slot) or other.changeable.has(slot))
+      }
+    }
+  }
+}
+
 // Takes time in proportion to the things, links and terms.
 pub fn mark(heap: Heap) -> Marks {
-  pages = heap.links.pages[..]
+  claim are_least(heap, result)
+
   var states = starting_states(heap)
-  unfinished = scout(pages, plan_stretches(pages, heap.things.size()), edit states)
-  _ = marker.run(pages, unfinished, edit states)
-  marks_from(states)
+  unfinished = scout(heap, plan_stretches(heap.links.pages, heap.things.size()), edit states)
+  _ = marker.run(heap, unfinished, edit states)
+  marks = marks_from(states)
+  prove every slot: Int {
+    if marks.kept.has(slot) { must_keep(heap, slot) }
+  }
+
+  prove every slot: Int {
+    if marks.changeable.has(slot) {
+      must_allow(heap, slot, true) and must_allow(heap, slot, false)
+    }
+  }
+
+  marks
 }
 
 // The result is padded to a multiple of 64.
 fn starting_states(heap: Heap) -> List<u8> {
+  claim are_earned(heap, result)
+
+  proof what_is_at_hand_is_earned(heap)
   var states = List.filled(heap.things.size().round_up(64), can_lack_bit)
-  for slot in heap.held.iter() { states[slot] = kept_bit | can_hold_bit }
+  for slot in heap.held.iter() {
+    invariant every other: Int {
+      if _rest.has(other) { heap.held.has(other) }
+    }
+
+    invariant every other, state in states { _rest.has(other) or is_earned(heap, other, state) }
+
+    states[slot] = kept_bit | can_hold_bit
+  }
+
   states[player_slot] |= kept_bit
   states[heap.here] |= kept_bit
   states
 }
 
 simd fn marks_from(states: [u8]) -> Marks {
-  var kept = List<u64>(), changeable = List<u64>()
-  both = can_lack_bit | can_hold_bit
-  for at in 0..states.size by 64 {
-    block = states[at..at + 64]
-    kept.push(masks.bitmask_x64(lane => block[lane] & kept_bit != 0))
-    changeable.push(masks.bitmask_x64(lane => block[lane] & both == both))
+  Marks {
+    kept: slots_with(kept_bit, states),
+    changeable: slots_with(can_lack_bit | can_hold_bit, states),
+  }
+}
+
+inline fn slots_with(bits: u8, states: [u8]) -> BitSet {
+  claim every slot: Int {
+    if result.has(slot) { 0 <= slot < states.size and states[slot] & bits == bits }
   }
 
-  Marks { kept: BitSet.of_words(kept), changeable: BitSet.of_words(changeable) }
+  var words = List<u64>()
+  for number in 0..states.size / 64 {
+    invariant words.size == number
+    invariant every slot in 0..64 * number {
+      has_bit(words[slot / 64], slot % 64) == (states[slot] & bits == bits)
+    }
+
+    block = states[64 * number..64 * number + 64]
+    words.push(masks.bitmask_x64(lane => block[lane] & bits == bits))
+  }
+
+  BitSet.of_words(words)
 }
 
 const scout_count = 4
@@ -103,32 +155,57 @@ data Findings { start: Size, states: List<u8>, finished: List<Int> }
 
 // Adds the marks of each scout that guessed right. Returns the pages that may still have a link to
 // open.
-fn scout(pages: [LinkPage], stretches: [Stretch], edit states: [u8]) -> List<Int> {
-  findings = parallel.map(stretches, stretch => {
-    var own = copy states
-    for edit state in own[stretch.guess_start..stretch.start] { state |= kept_bit }
-    finished = marker.run(pages, stretch.pages, edit own)
+fn scout(heap: Heap, stretches: [Stretch], edit states: [u8]) -> List<Int> {
+  spec was_earned = are_earned(heap, old states)
+  claim if was_earned { are_earned(heap, states) }
 
-    // Only what changed is handed back, since other cores' memory is slow to read.
-    start = own.common_prefix(states).size
-    end = own.size - own[start..].common_suffix(states[start..]).size
-    Findings { start, states: copy own[start..end], finished }
-  })
-
+  pages = heap.links.pages[..]
+  findings = parallel.map(stretches, stretch => explore(heap, stretch, states))
   var is_finished = List.filled(pages.size, false)
   for n, found in findings {
+    invariant if was_earned { are_earned(heap, states) }
+
     if not are_all_kept(states[stretches[n].guess_start..stretches[n].start]) { continue }
-    add_marks(found.states, edit states[found.start..found.start + found.states.size])
+    prove if was_earned { stretches[n].is_guessed_right(heap) }
+    prove if was_earned { found.are_earned(heap) }
+    found.add_to(edit states, proof_only(heap))
     for number in found.finished { is_finished[number] = true }
   }
 
   List.filled_by(pages.size, number => number).filter(number => not is_finished[number])
 }
 
+fn explore(heap: Heap, stretch: Stretch, states: [u8]) -> Findings {
+  claim if are_earned(heap, states) and stretch.is_guessed_right(heap) { result.are_earned(heap) }
+
+  var own = copy states
+  for edit state in own[stretch.guess_start..stretch.start] { state |= kept_bit }
+  finished = marker.run(heap, stretch.pages, edit own)
+
+  // Only what changed is handed back, since other cores' memory is slow to read.
+  start = own.common_prefix(states).size
+  end = own.size - own[start..].common_suffix(states[start..]).size
+  Findings { start, states: copy own[start..end], finished }
+}
+
+spec fn Stretch.is_guessed_right(self, heap: Heap) -> Bool {
+  every slot in @guess_start..@start { must_keep(heap, slot) }
+}
+
+spec fn Findings.are_earned(self, heap: Heap) -> Bool {
+  every at, state in @states { is_earned(heap, @start + at, state) }
+}
+
 simd fn are_all_kept(states: [u8]) -> Bool { states.all(state => state & kept_bit != 0) }
 
-simd fn add_marks(found: [u8], edit states: [u8]) {
-  require found.size == states.size
+simd fn Findings.add_to(self, edit states: [u8], heap: ProofOnly<Heap>) {
+  require @start + @states.size <= states.size
+  spec were_earned = are_earned(heap, old states) and @are_earned(heap)
+  claim if were_earned { are_earned(heap, states) }
 
-  for i, state in found { states[i] |= state }
+  for at, state in @states {
+    invariant if were_earned { are_earned(heap, states) }
+
+    states[@start + at] |= state
+  }
 }

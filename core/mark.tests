@@ -36,13 +36,13 @@ fn Heap.add_link(edit self, from: u32, to: u32, needs: [Term], effects: [Term]) 
 fn expect_same_as_one_marker(heap: Heap) -> Int {
   pages = heap.links.pages[..]
   var alone = starting_states(heap), scouted = starting_states(heap)
-  _ = marker.run(pages, List.filled_by(pages.size, number => number), edit alone)
+  _ = marker.run(heap, List.filled_by(pages.size, number => number), edit alone)
   marks = mark(heap)
   expect marks.kept == marks_from(alone).kept and marks.changeable == marks_from(alone).changeable
 
   stretches = plan_stretches(pages, thing_count)
   expect stretches.size == scout_count
-  _ = scout(pages, stretches, edit scouted)
+  _ = scout(heap, stretches, edit scouted)
   marks_from(scouted).kept.count()
 }
 

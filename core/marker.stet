@@ -5,6 +5,11 @@
 // links can be taken in any order. Authors mostly link a place before what lies beyond it, so the
 // order that they're stored in is the one that parks fewest, and it reads memory straight through.
 
+import ./earned {
+  are_earned, gives_what_is_earned, links_pass_it_on, is_earned, must_keep, must_obtain, must_open,
+  passes_it_on,
+}
+import ./heap { Heap }
 import ./links { LinkPage, Place, unusable_flags }
 import ./page { page_size }
 import ./term { Term, UnpackedTerms }
@@ -33,17 +38,25 @@ data Aside { page: Int, scans: Int }
 
 // Marks all that the pages with these numbers lead to from what's marked. Returns those of them
 // that have no link left to open.
-pub fn run(pages: [LinkPage], numbers: [Int], edit states: List<u8>) -> List<Int> {
+pub fn run(heap: Heap, numbers: [Int], edit states: List<u8>) -> List<Int> {
+  spec was_earned = are_earned(heap, old states)
+  claim if was_earned { are_earned(heap, states) }
+
+  pages = heap.links.pages[..]
   var marker = Marker.new(states.take(), pages.size), aside = List<Aside>(), late = List<Int>()
 
   // The way into a chapter is often linked after its rooms, so whenever a page opens something we
   // go back over those that were set aside.
   for page in numbers {
-    outcome = marker.scan(pages, page, may_set_aside: true)
+    invariant if was_earned { marker.is_sound(heap) }
+
+    outcome = marker.scan(heap, page, may_set_aside: true)
     for earlier in if outcome is :nothing_opened { [] } else { aside.take() } {
+      invariant if was_earned { marker.is_sound(heap) }
+
       if earlier.scans == early_scans {
         late.push(earlier.page)
-      } else if marker.scan(pages, earlier.page, may_set_aside: true) is not :done {
+      } else if marker.scan(heap, earlier.page, may_set_aside: true) is not :done {
         aside.push(Aside { page: earlier.page, scans: earlier.scans + 1 })
       }
     }
@@ -54,17 +67,21 @@ pub fn run(pages: [LinkPage], numbers: [Int], edit states: List<u8>) -> List<Int
   // If no page that's left leaves a marked thing, they're all garbage, and needn't be read.
   for earlier in aside { late.push(earlier.page) }
   for round in 0..=late_rounds {
+    invariant if was_earned { marker.is_sound(heap) }
+
     count_before = late.size
     late.retain(page => {
+      invariant if was_earned { marker.is_sound(heap) }
+
       if round < late_rounds and not marker.may_leave_marks(pages[page]) { return true }
-      _ = marker.scan(pages, page, may_set_aside: false)
+      _ = marker.scan(heap, page, may_set_aside: false)
       false
     })
 
     if late.size == count_before { break }
   }
 
-  marker.forget_parked()
+  marker.forget_parked(proof_only(heap))
   states = marker.states.take()
   numbers.filter(page => marker.unopened[page] == 0)
 }
@@ -75,9 +92,24 @@ data Parked {
   needs_met: u32 = 0,
   older: u32 = 0,
 
-  // Where it leads, if it has no needs or effects. It can then be opened without reading its page,
-  // which would miss the cache. Otherwise this is player_slot.
+  // Where it leaves and leads, if it has no needs or effects. It can then be opened without reading
+  // its page, which would miss the cache. Otherwise these are player_slot.
+  plain_from: Slot = player_slot,
   plain_to: Slot = player_slot,
+}
+
+// What's remembered about a parked link is true.
+spec fn Parked.is_sound(self, heap: Heap) -> Bool {
+  (@plain_to == player_slot or not must_keep(heap, @plain_from) or must_keep(heap, @plain_to))
+    and if heap.links.pages.get(@place.page) is some(page) {
+      are_met_before(heap, page, @place.index, page.needs.first(@place.index) + @needs_met)
+    }
+}
+
+spec fn are_met_before(heap: Heap, page: LinkPage, index: Int, end: Int) -> Bool {
+  every at: Int {
+    if page.needs.lists(index, at) and at < end { must_obtain(heap, page.needs.value(at)) }
+  }
 }
 
 type Marker {
@@ -96,6 +128,10 @@ type Marker {
 
   // The indexes of the links that the current scan couldn't open.
   blocked: List<u16> = [],
+}
+
+spec fn Marker.is_sound(self, heap: Heap) -> Bool {
+  are_earned(heap, @states) and every parked in @parked { parked.is_sound(heap) }
 }
 
 const heads_in_block = 1024
@@ -120,27 +156,40 @@ simd fn Marker.may_leave_marks(self, page: LinkPage) -> Bool {
 type Outcome = done | mostly_blocked | nothing_opened
 
 // Opens what it can of a page's links, and parks the rest unless it sets the page aside.
-fn Marker.scan(edit self, pages: [LinkPage], number: Int, may_set_aside: Bool) -> Outcome {
-  page = pages[number]
+fn Marker.scan(edit self, heap: Heap, number: Int, may_set_aside: Bool) -> Outcome {
+  claim if (old self).is_sound(heap) { @is_sound(heap) }
+
+  page = heap.links.pages[number]
+  proof links_pass_it_on(heap, number)
   if may_set_aside and not @may_leave_marks(page) { return :nothing_opened }
   @blocked.clear()
-  open_links(page, edit @states, edit @woken, edit @blocked)
+  open_links(page, edit @states, edit @woken, edit @blocked, proof_only(heap))
 
   if may_set_aside and @blocked.size == page.size() { return :nothing_opened }
   is_set_aside = may_set_aside and @blocked.size > page_size / 8
   if not is_set_aside {
     @unopened[number] = 0
     for index in @blocked.take() {
+      invariant if (old self).is_sound(heap) { @is_sound(heap) }
+
       @parked.push(Parked { place: Place { page: u32(number), index } })
-      @advance(page, u32(@parked.size))
+      @advance(heap, u32(@parked.size))
     }
   }
 
-  @resume_woken(pages)
+  @resume_woken(heap)
   if is_set_aside { :mostly_blocked } else { :done }
 }
 
-inline fn raise(edit states: [u8], edit woken: List<Slot>, slot: Slot, bits: u8) {
+inline fn raise(
+  edit states: [u8],
+  edit woken: List<Slot>,
+  slot: Slot,
+  bits: u8,
+  heap: ProofOnly<Heap>,
+) {
+  claim if are_earned(heap, old states) and is_earned(heap, slot, bits) { are_earned(heap, states) }
+
   state = states[slot]
   states[slot] = state | bits
   if state & awaited_bit != 0 and state & bits != bits {
@@ -161,7 +210,24 @@ data Unpacked {
 
 const terms_flag: u8 = 0x80
 
+spec fn Unpacked.stands_for(self, page: LinkPage) -> Bool {
+  @from == page.from.numbers()
+    and @to == page.to.numbers()
+    and @flags.size == page.flags.size
+    and (every index, flags in @flags {
+      (flags & unusable_flags == 0) == page.is_usable(index)
+        and (flags != 0 or every at: Int { not page.needs.lists(index, at) })
+    })
+    and if page.needs.terms.numbers().size + page.effects.terms.numbers().size > 0 {
+      @needs.stands_for(page.needs) and @effects.stands_for(page.effects)
+    } else {
+      @needs.ends.size == 0
+    }
+}
+
 simd fn unpack(page: LinkPage) -> Unpacked {
+  claim result.stands_for(page)
+
   var links = Unpacked {
     flags: page.flags.map(flags => flags & unusable_flags),
     from: page.from.list(),
@@ -179,20 +245,45 @@ simd fn unpack(page: LinkPage) -> Unpacked {
 
 inline fn flag_terms(edit flags: [u8], need_ends: [u32], effect_ends: [u32]) {
   require need_ends.size == flags.size, effect_ends.size == flags.size, flags.size > 0
+  claim every i, flag in flags { is_flagged((old flags)[i], flag, need_ends, i) }
 
   flags[0] |= terms_flag
   for i in 1..flags.size {
+    invariant every k in 0..i { is_flagged((old flags)[k], flags[k], need_ends, k) }
+    invariant every k in i..flags.size { flags[k] == (old flags)[k] }
+
     counts = (need_ends[i] ^ need_ends[i - 1]) | (effect_ends[i] ^ effect_ends[i - 1])
     flags[i] |= if counts == 0 { 0 } else { terms_flag }
   }
 }
 
+spec fn is_flagged(before: u8, after: u8, need_ends: [u32], index: Int) -> Bool {
+  after & unusable_flags == before & unusable_flags
+    and (after != 0 or (index > 0 and need_ends.get(index) == need_ends.get(index - 1)))
+}
+
 // Opens links from `start` on, and returns the index of the first that isn't plain, is blocked or
 // would wake others. With no call in it, this loop keeps all that it needs in registers.
-fn open_plain_run(flags: [u8], from: [Slot], to: [Slot], start: Size, edit states: [u8]) -> Size {
+fn open_plain_run(
+  flags: [u8],
+  from: [Slot],
+  to: [Slot],
+  start: Size,
+  edit states: [u8],
+  heap: ProofOnly<Heap>,
+) -> Size {
   require from.size == flags.size, to.size == flags.size
+  proved require every index, flag in flags {
+    if flag == 0 and index < min(from.size, to.size) and must_keep(heap, from[index]) {
+      must_keep(heap, to[index])
+    }
+  }
+
+  claim if are_earned(heap, old states) { are_earned(heap, states) }
 
   for index in start..flags.size {
+    invariant if are_earned(heap, old states) { are_earned(heap, states) }
+
     if flags[index] != 0 or states[from[index]] & kept_bit == 0 { return index }
     state = states[to[index]]
     if state & awaited_bit != 0 { return index }
@@ -202,74 +293,138 @@ fn open_plain_run(flags: [u8], from: [Slot], to: [Slot], start: Size, edit state
   flags.size
 }
 
-inline fn try_open(links: Unpacked, index: Int, edit states: [u8], edit woken: List<Slot>) -> Bool {
+inline fn try_open(
+  links: Unpacked,
+  index: Int,
+  edit states: [u8],
+  edit woken: List<Slot>,
+  page: ProofOnly<LinkPage>,
+  heap: ProofOnly<Heap>,
+) -> Bool {
+  proved require links.stands_for(page) and passes_it_on(heap, page)
+  spec was_earned = are_earned(heap, old states)
+  claim if was_earned { are_earned(heap, states) }
+
   if states[links.from[index]] & kept_bit == 0 { return false }
   flags = links.flags[index]
   if flags & unusable_flags != 0 { return true }
   if flags != 0 {
     for at in links.needs.start(index)..links.needs.ends[index] {
+      invariant if was_earned { are_met_before(heap, page, index, at) }
+
       need = Term(links.needs.terms[at])
       if states[need.slot()] & bit_needed(need) == 0 { return false }
     }
 
+    prove if was_earned { must_open(heap, page, index) }
     for at in links.effects.start(index)..links.effects.ends[index] {
+      invariant if was_earned { are_earned(heap, states) }
+
+      prove if was_earned and links.effects.terms.size > at { page.effects.lists(index, at) }
       effect = Term(links.effects.terms[at])
-      raise(edit states, edit woken, effect.slot(), bits_given(effect))
+      prove if was_earned { is_earned(heap, effect.slot(), bits_given(effect)) }
+      raise(edit states, edit woken, effect.slot(), bits_given(effect), heap)
     }
   }
 
-  raise(edit states, edit woken, links.to[index], kept_bit)
+  prove if was_earned { must_open(heap, page, index) }
+  raise(edit states, edit woken, links.to[index], kept_bit, heap)
   true
 }
 
-fn open_links(page: LinkPage, edit states: [u8], edit woken: List<Slot>, edit blocked: List<u16>) {
+fn open_links(
+  page: LinkPage,
+  edit states: [u8],
+  edit woken: List<Slot>,
+  edit blocked: List<u16>,
+  heap: ProofOnly<Heap>,
+) {
+  proved require passes_it_on(heap, page)
+  spec was_earned = are_earned(heap, old states)
+  claim if was_earned { are_earned(heap, states) }
+
   links = unpack(page)
+  origin: ProofOnly<LinkPage> = proof_only(page)
+  prove every at, flags in links.flags {
+    if flags == 0 and must_keep(heap, page.from.value(at)) {
+      must_open(heap, page, at) and gives_what_is_earned(heap, page, at)
+    }
+  }
+
   var index: Size = 0
   loop {
-    index = open_plain_run(links.flags, links.from, links.to, index, edit states)
+    invariant if was_earned { are_earned(heap, states) }
+
+    index = open_plain_run(links.flags, links.from, links.to, index, edit states, heap)
     if index == links.flags.size { break }
-    if not try_open(links, index, edit states, edit woken) { blocked.push(u16(index)) }
+    if not try_open(links, index, edit states, edit woken, origin, heap) {
+      blocked.push(u16(index))
+    }
+
     index += 1
   }
 
   var tried = page.size()
   for _ in 0..retries_in_a_scan {
+    invariant if was_earned { are_earned(heap, states) }
+
     if blocked.size == tried { break }
     tried = blocked.size
-    blocked.retain(at => not try_open(links, at, edit states, edit woken))
+    blocked.retain(at => {
+      invariant if was_earned { are_earned(heap, states) }
+
+      not try_open(links, at, edit states, edit woken, origin, heap)
+    })
   }
 }
 
 // Tests a parked link from where it left off, and either parks it again or opens it.
-fn Marker.advance(edit self, page: LinkPage, number: u32) {
-  Parked { place: Place { index, .. }, needs_met, .. } = @parked[number - 1]
+fn Marker.advance(edit self, heap: Heap, number: u32) {
+  spec was_sound = (old self).is_sound(heap)
+  claim if was_sound { @is_sound(heap) }
+
+  Parked { place, needs_met, .. } = @parked[number - 1]
+  page = heap.links.pages[place.page]
+  index = place.index
+  proof links_pass_it_on(heap, place.page)
   if not page.is_usable(index) { return }
   from = page.from.at(index)
   start = page.needs.start(index)
   if @states[from] & kept_bit == 0 {
     if start == page.needs.end(index) and page.effects.start(index) == page.effects.end(index) {
+      prove if must_keep(heap, from) { must_open(heap, page, index) }
+      @parked[number - 1].plain_from = from
       @parked[number - 1].plain_to = page.to.at(index)
     }
 
-    return @park(number, from)
+    return @park(number, from, proof_only(heap))
   }
 
   for at in start + needs_met..page.needs.end(index) {
+    invariant if was_sound { are_met_before(heap, page, index, at) }
+
     need = page.needs.term(at)
     if @states[need.slot()] & bit_needed(need) == 0 {
       @parked[number - 1].needs_met = at - start
-      return @park(number, need.slot())
+      return @park(number, need.slot(), proof_only(heap))
     }
   }
 
-  raise(edit @states, edit @woken, page.to.at(index), kept_bit)
+  prove if was_sound { must_open(heap, page, index) }
+  raise(edit @states, edit @woken, page.to.at(index), kept_bit, proof_only(heap))
   for at in page.effects.start(index)..page.effects.end(index) {
+    invariant if was_sound { are_earned(heap, @states) }
+
     effect = page.effects.term(at)
-    raise(edit @states, edit @woken, effect.slot(), bits_given(effect))
+    prove page.effects.lists(index, at)
+    prove if was_sound { is_earned(heap, effect.slot(), bits_given(effect)) }
+    raise(edit @states, edit @woken, effect.slot(), bits_given(effect), proof_only(heap))
   }
 }
 
-inline fn Marker.park(edit self, number: u32, on: Slot) {
+inline fn Marker.park(edit self, number: u32, on: Slot, heap: ProofOnly<Heap>) {
+  claim if (old self).is_sound(heap) { @is_sound(heap) }
+
   edit heads = @newest_parked[on / heads_in_block]
   if heads.is_empty() { heads.grow_to(heads_in_block, 0) }
   edit parked = @parked[number - 1]
@@ -278,27 +433,49 @@ inline fn Marker.park(edit self, number: u32, on: Slot) {
   @states[on] |= awaited_bit
 }
 
-fn Marker.forget_parked(edit self) {
+fn Marker.forget_parked(edit self, heap: ProofOnly<Heap>) {
+  claim if are_earned(heap, old @states) { are_earned(heap, @states) }
+
   for block, heads in @newest_parked {
+    invariant if are_earned(heap, old @states) { are_earned(heap, @states) }
+
     if heads.is_empty() { continue }
-    for edit state in @states.chunk_up_to(block, heads_in_block) { state &= ~awaited_bit }
+    start = block * heads_in_block
+    for slot in start..min(start + heads_in_block, @states.size) {
+      invariant if are_earned(heap, old @states) { are_earned(heap, @states) }
+
+      @states[slot] &= ~awaited_bit
+    }
   }
 }
 
 // A thing wakes its links at most twice: when it's marked, and when it becomes changeable. Either
 // way it's marked by then.
-fn Marker.resume_woken(edit self, pages: [LinkPage]) {
+fn Marker.resume_woken(edit self, heap: Heap) {
+  claim if (old self).is_sound(heap) { @is_sound(heap) }
+
   var next = 0
   while @woken.get(next) is some(slot) {
+    invariant if (old self).is_sound(heap) { @is_sound(heap) }
+
     next += 1
     var number = replace(edit @newest_parked[slot / heads_in_block][slot % heads_in_block], 0)
     while number != 0 {
-      Parked { place, older, plain_to, .. } = @parked[number - 1]
+      invariant if (old self).is_sound(heap) { @is_sound(heap) }
+
+      Parked { place, older, plain_from, plain_to, .. } = @parked[number - 1]
       @unopened[place.page] -= 1
-      if plain_to == player_slot {
-        @advance(pages[place.page], number)
+
+      // A plain link's place is the thing that woke it. Testing that here spares the proof from
+      // following the chains.
+      if plain_to == player_slot or @states[plain_from] & kept_bit == 0 {
+        @advance(heap, number)
       } else {
-        raise(edit @states, edit @woken, plain_to, kept_bit)
+        prove if (old self).is_sound(heap) {
+          is_earned(heap, plain_from, @states[plain_from]) and must_keep(heap, plain_to)
+        }
+
+        raise(edit @states, edit @woken, plain_to, kept_bit, proof_only(heap))
       }
 
       number = older

@@ -30,10 +30,14 @@ pub fn TermLists.of(self, link: Int) -> List<Term> {
   List.filled_by(@end(link) - start, n => @term(start + n))
 }
 
+// The position of a link's first term.
+pub spec fn TermLists.first(self, link: Int) -> Int {
+  if link == 0 { 0 } else { @ends.value(link - 1) }
+}
+
 // Whether the term at this position is in a link's list.
 pub spec fn TermLists.lists(self, link: Int, at: Int) -> Bool {
-  start = if link == 0 { 0 } else { @ends.value(link - 1) }
-  start <= at < @ends.value(link) and @terms.has_index(at)
+  @first(link) <= at < @ends.value(link) and @terms.has_index(at)
 }
 
 pub spec fn TermLists.value(self, at: Int) -> Term { Term(@terms.value(at)) }
@@ -77,6 +81,10 @@ pub fn TermLists.read(edit input: Cursor, size: u32) -> (TermLists, List<u32>) {
 
 // The same lists, in the form that's fastest to read.
 pub data UnpackedTerms { ends: List<u32>, terms: List<u32> }
+
+pub spec fn UnpackedTerms.stands_for(self, lists: TermLists) -> Bool {
+  @ends == lists.ends.numbers() and @terms == lists.terms.numbers()
+}
 
 pub fn TermLists.unpacked(self) -> UnpackedTerms {
   UnpackedTerms { ends: @ends.list(), terms: @terms.list() }
