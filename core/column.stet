@@ -315,3 +315,10 @@ pub spec fn is_rising(numbers: [u32]) -> Bool {
     every earlier in 0..later { numbers[earlier] <= numbers[later] }
   }
 }
+
+// One of some lists that are stored end to end.
+pub spec fn part<T: Exact>(items: [T], ends: [u32], index: Int) -> [T] {
+  if index < 0 or index >= ends.size { return [] }
+  start = if index == 0 { 0 } else { ends[index - 1] }
+  if start <= ends[index] <= items.size { items[start..ends[index]] } else { [] }
+}

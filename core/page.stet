@@ -1,7 +1,7 @@
 // What pages of things and pages of links have in common.
 
 import cursor { Cursor }
-import ./column { Column }
+import ./column { Column, is_rising }
 import ./sections { Damaged, put_number, read_below }
 
 // The most things or links that a page has.
@@ -19,16 +19,61 @@ pub type PageIds {
   // This is one more than the last id.
   pub readonly end: u32 = 0,
 }
+  claim @firsts.size == @starts.size
+    and is_rising(@starts)
+    and every start in @starts { start < @size }
+  claim @size == 0
+    or (@starts.size > 0 and @starts[0] == 0 and @end == id_at(@starts, @firsts, @size))
+
+// The list that the runs stand for.
+pub spec fn PageIds.numbers(self) -> [u32] {
+  opaque
+
+  claim result.size == @size
+  claim every index, id in result { id == (u32.of(id_at(@starts, @firsts, index)) else 0) }
+
+  range_list(0, @size).map(index => u32.of(id_at(@starts, @firsts, index)) else 0)
+}
+
+// An index belongs to the last run that starts at or before it.
+spec fn id_at(starts: [u32], firsts: [u32], index: Int) -> Int {
+  if starts.size == 0 or firsts.size != starts.size { return 0 }
+  last = starts.size - 1
+  if starts[last] <= index {
+    firsts[last] + index - starts[last]
+  } else {
+    id_at(starts[..last], firsts[..last], index)
+  }
+}
+
+proof fn id_in_run(starts: [u32], firsts: [u32], run: Int, index: Int) {
+  require firsts.size == starts.size, 0 <= run < starts.size, starts[run] <= index
+  require every later in run + 1..starts.size { index < starts[later] }
+  claim id_at(starts, firsts, index) == firsts[run] + index - starts[run]
+
+  last = starts.size - 1
+  if run < last { id_in_run(starts[..last], firsts[..last], run, index) }
+}
 
 pub fn PageIds.new() -> PageIds { PageIds {} }
 
 pub inline fn PageIds.at(self, index: Int) -> u32 {
+  claim if index < @size { result == @numbers()[index] }
+
   run = page_of(@starts, u32(index))
+  prove if @size > 0 {
+    id_at(@starts, @firsts, index) == @firsts[run] + index - @starts[run]
+  } by {
+    id_in_run(@starts, @firsts, run, index)
+  }
+
   @firsts[run] + (u32(index) - @starts[run])
 }
 
 // The id has to be greater than those that the page has.
 pub inline fn PageIds.push(edit self, id: u32) {
+  claim @numbers() == (old self).numbers() + [id]
+
   if id != @end or @size == 0 {
     @starts.push(u32(@size))
     @firsts.push(id)
@@ -51,10 +96,21 @@ inline fn PageIds.end_of(self, run: Int) -> Int {
 }
 
 pub fn PageIds.list(self) -> List<u32> {
+  claim result == @numbers()
+
   var ids = List.filled(@size, u32(0))
   for run, start in @starts {
+    invariant every done in 0..(if run < @starts.size { @starts[run] } else { @size }) {
+      ids[done] == @numbers()[done]
+    }
+
     base = @firsts[run] - start
-    for index in start..u32(@end_of(run)) { ids[index] = base + index }
+    for index in start..u32(@end_of(run)) {
+      invariant every done in 0..index { ids[done] == @numbers()[done] }
+
+      proof id_in_run(@starts, @firsts, run, index)
+      ids[index] = base + index
+    }
   }
 
   ids
@@ -62,12 +118,24 @@ pub fn PageIds.list(self) -> List<u32> {
 
 // Keeps just the ids at these indexes, which are in order.
 pub fn PageIds.keep_only(edit self, indexes: [u16]) {
+  claim are_picked((old self).numbers(), indexes, @numbers())
+
   ids = replace(edit self, PageIds {}).list()
-  for index in indexes { @push(ids[index]) }
+  for n, index in indexes {
+    invariant are_picked(ids, indexes[..n], @numbers())
+
+    @push(ids[index])
+  }
 }
 
 pub fn PageIds.append(edit self, more: PageIds) {
-  for id in more.list() { @push(id) }
+  claim @numbers() == (old self).numbers() + more.numbers()
+
+  for n, id in more.list() {
+    invariant @numbers() == (old self).numbers() + more.numbers()[..n]
+
+    @push(id)
+  }
 }
 
 // Writes the number of ids and the number of runs, and then a column of where the runs start and
@@ -81,20 +149,26 @@ pub fn PageIds.write(self, put: fn([u8])) {
 
 // Refuses an empty page.
 pub fn PageIds.read(edit input: Cursor) -> PageIds {
+  claim if succeeds { 1 <= result.size <= page_size }
+
   size = read_below(edit input, page_size + 1)
   runs = u32(read_below(edit input, size + 1))
   starts = Column.read(edit input, runs).list()
   firsts = Column.read(edit input, runs).list()
   if starts.first() != 0 { fail Damaged {} }
 
-  var ids = PageIds { starts, firsts, size }
-  for run, first in ids.firsts {
-    length = ids.end_of(run) - ids.starts[run]
-    if length <= 0 or first < ids.end { fail Damaged {} }
-    ids.end = u32.of(first + length) else fail Damaged {}
+  var end: u32 = 0
+  for run, first in firsts {
+    invariant every k in 0..run { starts[k] < (starts.get(k + 1) else size) }
+    invariant run < firsts.size or end == firsts[run - 1] + size - starts[run - 1]
+
+    length = (if run + 1 < starts.size { starts[run + 1] } else { size }) - starts[run]
+    if length <= 0 or first < end { fail Damaged {} }
+    end = u32.of(first + length) else fail Damaged {}
   }
 
-  ids
+  prove is_rising(starts)
+  PageIds { starts, firsts, size, end }
 }
 
 // Returns the end of the ids that were read, and fails unless they're all in start..end.
@@ -118,12 +192,29 @@ pub inline fn page_of_id(first_ids: [u32], id: u32) -> Int {
 // Returns the last of some rising numbers that isn't over the one that's wanted, or the first if
 // they all are.
 pub fn page_of(firsts: [u32], wanted: u32) -> Int {
+  claim result == 0 or (0 < result < firsts.size and firsts[result] <= wanted)
+  claim if is_rising(firsts) {
+    every later in result + 1..firsts.size { wanted < firsts[later] }
+  }
+
   var page = 0, count = firsts.size
   while count > 1 {
+    invariant page + count <= firsts.size
+      and (page == 0 or (0 < page < firsts.size and firsts[page] <= wanted))
+    invariant if is_rising(firsts) {
+      every later in page + count..firsts.size { wanted < firsts[later] }
+    }
+
     half = count / 2
     if firsts[page + half] <= wanted { page += half }
     count -= half
   }
 
   page
+}
+
+// `picked` has the items at these indexes.
+pub spec fn are_picked<T: Exact>(items: [T], indexes: [u16], picked: [T]) -> Bool {
+  picked.size == indexes.size
+    and every n, index in indexes { index < items.size and identical(picked[n], items[index]) }
 }
