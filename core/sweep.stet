@@ -8,9 +8,9 @@ import ./explain { Remains }
 import ./heap { Heap }
 import ./links { LinkPage, Links, gone_flags, moves_flag, sealed_flag }
 import ./mark { Marks }
-import ./moves { Moves }
+import ./moves { Moves, is_moved_set, rank }
 import ./term { Term, TermLists }
-import ./things { Slot }
+import ./things { Slot, kept_of }
 
 // What it took to rebuild a page of links.
 data Rebuilt {
@@ -22,6 +22,11 @@ data Rebuilt {
 
 // Returns what it takes to explain the collection.
 pub fn sweep(edit heap: Heap, take marks: Marks) -> Remains {
+  spec kept = (old marks).kept
+  claim identical(heap.things.all(), kept_of((old heap).things.all(), kept, 0))
+  claim heap.here == rank(kept, (old heap).here) and is_moved_set(kept, (old heap).held, heap.held)
+  claim heap.next_id == (old heap).next_id and heap.next_link_id == (old heap).next_link_id
+
   moves = Moves.new(marks.kept, heap.things.size())
   roster = heap.things.sweep(moves)
 

@@ -4,12 +4,13 @@
 // that lose something. Inside the package a thing goes by its slot, which is the number of things
 // before it, and which a collection changes.
 
+import bitset { BitSet }
 import cursor { Cursor }
 import parallel
 import ./ids { Id }
-import ./moves { Moves }
-import ./page { PageIds, page_of, page_of_id, page_size }
-import ./strings { Strings }
+import ./moves { Moves, count_between, is_in, rank }
+import ./page { PageIds, are_picked, page_of, page_of_id, page_size }
+import ./strings { Strings, are_in_order }
 
 pub type Slot = u32
 
@@ -22,7 +23,108 @@ pub const player_slot: Slot = 0
 pub data NamePage { ids: PageIds = PageIds.new(), names: Strings = Strings.new() }
 
 // A page that's on its way into a world.
-pub data ThingPage { names: NamePage, data: Strings }
+pub type ThingPage { pub readonly names: NamePage, data: Strings }
+  claim are_one_size(@names, @data)
+
+// A thing, as the claims see it.
+pub spec data Thing { id: u32, name: [u8], data: [u8] }
+
+spec fn are_one_size(page: NamePage, data: Strings) -> Bool {
+  page.ids.size == data.items().size and page.names.items().size == data.items().size
+}
+
+spec fn things_on(page: NamePage, data: Strings) -> [Thing] {
+  opaque
+
+  claim result.size == data.items().size
+  claim every index, thing in result { identical(thing, thing_on(page, data, index)) }
+
+  range_list(0, data.items().size).map(index => thing_on(page, data, index))
+}
+
+spec fn thing_on(page: NamePage, data: Strings, index: Int) -> Thing {
+  Thing {
+    id: page.ids.numbers().get(index) else 0,
+    name: page.names.items().get(index) else [],
+    data: data.items().get(index) else [],
+  }
+}
+
+// The things on the first few pages.
+spec fn things_in(pages: [NamePage], data: [Strings], count: Int) -> [Thing] {
+  if count <= 0 or count > min(pages.size, data.size) { return [] }
+  things_in(pages, data, count - 1) + things_on(pages[count - 1], data[count - 1])
+}
+
+proof fn same_pages(
+  pages: [NamePage],
+  data: [Strings],
+  others: [NamePage],
+  other_data: [Strings],
+  count: Int,
+) {
+  require 0 <= count <= min(min(pages.size, data.size), min(others.size, other_data.size))
+  require every n in 0..count {
+    identical(things_on(pages[n], data[n]), things_on(others[n], other_data[n]))
+  }
+
+  decreases count
+  claim every n in 0..=count {
+    identical(things_in(pages, data, n), things_in(others, other_data, n))
+  }
+
+  if count > 0 { same_pages(pages, data, others, other_data, count - 1) }
+}
+
+// Those of some things that are kept, if the first of them has this slot.
+pub spec fn kept_of(things: [Thing], kept: BitSet, first: Int) -> [Thing] {
+  if things.size == 0 { return [] }
+  last = things.size - 1
+  kept_of(things[..last], kept, first) + if is_in(kept, first + last) { [things[last]] } else { [] }
+}
+
+proof fn kept_of_joined(some_things: [Thing], more: [Thing], kept: BitSet) {
+  decreases more.size
+  claim identical(
+    kept_of(some_things + more, kept, 0),
+    kept_of(some_things, kept, 0) + kept_of(more, kept, some_things.size),
+  )
+
+  if more.size > 0 {
+    kept_of_joined(some_things, more[..more.size - 1], kept)
+    prove identical(
+      (some_things + more)[..some_things.size + more.size - 1],
+      some_things + more[..more.size - 1],
+    )
+  }
+}
+
+proof fn kept_of_all_or_none(things: [Thing], kept: BitSet, first: Int) {
+  decreases things.size
+  claim if every slot in first..first + things.size { is_in(kept, slot) } {
+    identical(kept_of(things, kept, first), things)
+  }
+
+  claim if every slot in first..first + things.size { not is_in(kept, slot) } {
+    kept_of(things, kept, first).size == 0
+  }
+
+  if things.size > 0 { kept_of_all_or_none(things[..things.size - 1], kept, first) }
+}
+
+// A kept thing ends up in the slot that links are renumbered to.
+pub proof fn kept_things_move_by_rank(things: [Thing], kept: BitSet) {
+  decreases things.size
+  claim kept_of(things, kept, 0).size == rank(kept, things.size)
+  claim every slot, thing in things {
+    if is_in(kept, slot) {
+      rank(kept, slot) < rank(kept, things.size)
+        and identical(kept_of(things, kept, 0)[rank(kept, slot)], thing)
+    }
+  }
+
+  if things.size > 0 { kept_things_move_by_rank(things[..things.size - 1], kept) }
+}
 
 pub fn ThingPage.read(edit input: Cursor) -> ThingPage {
   ids = PageIds.read(edit input)
@@ -99,6 +201,13 @@ pub type Things {
   // This has an item for each of the roster's pages.
   data: List<Strings> = [],
 }
+  claim @roster.pages.size == @data.size and @roster.first_slots.size == @data.size
+  claim every n, page in @roster.pages { are_one_size(page, @data[n]) }
+  claim every n, first in @roster.first_slots { first == things_in(@roster.pages, @data, n).size }
+  claim @roster.size == things_in(@roster.pages, @data, @data.size).size
+
+// All the things, in the order of their slots.
+pub spec fn Things.all(self) -> [Thing] { things_in(@roster.pages, @data, @data.size) }
 
 pub fn Things.new() -> Things { Things {} }
 
@@ -106,20 +215,38 @@ pub inline fn Things.size(self) -> Size { @roster.size }
 
 // The id has to be greater than those that are here.
 pub fn Things.push(edit self, id: Id, name: Str, data: [u8]) {
-  if @data.is_empty() {
-    @start_page(id, NamePage {}, Strings.new())
-  } else if @data[@data.size - 1].size() == page_size {
-    names = @roster.pages[@data.size - 1].names.next_page()
-    @start_page(id, NamePage { names }, @data[@data.size - 1].next_page())
-  }
+  claim identical(@all(), (old self).all() + [Thing { id: u32(id), name: name.bytes, data }])
 
+  if @data.is_empty() or @data[@data.size - 1].size() == page_size { @start_next_page(id) }
+  spec before = self
   last = @data.size - 1
   @data[last].push(data)
   @roster.pages[last].ids.push(u32(id))
   @roster.pages[last].names.push(name)
+  proof same_pages(before.roster.pages, before.data, @roster.pages, @data, last)
+  prove identical(
+    things_on(@roster.pages[last], @data[last]),
+    things_on(before.roster.pages[last], before.data[last])
+      + [Thing { id: u32(id), name: name.bytes, data }],
+  )
   @roster.size += 1
   if u32(id) != @roster.recent_end { @roster.recent_start = u32(id) }
   @roster.recent_end = u32(id) + 1
+}
+
+fn Things.start_next_page(edit self, first: Id) {
+  claim identical(@all(), (old self).all())
+
+  if @data.is_empty() { return @start_page(first, NamePage {}, Strings.new()) }
+  last = @data.size - 1
+  names = @roster.pages[last].names.next_page()
+  data = @data[last].next_page()
+  prove identical(
+    things_on(@roster.pages[last], @data[last]),
+    things_on((old self).roster.pages[last], (old self).data[last]),
+  )
+  proof same_pages((old self).roster.pages, (old self).data, @roster.pages, @data, @data.size)
+  @start_page(first, NamePage { names }, data)
 }
 
 pub fn Things.data_of(self, id: Id) -> [u8]? {
@@ -130,6 +257,9 @@ pub fn Things.data_of(self, id: Id) -> [u8]? {
 pub fn Things.set_data(edit self, slot: Slot, data: [u8]) {
   (page, index) = @roster.place_of(slot)
   @data[page].set(index, data)
+  prove every n in 0..=@data.size {
+    things_in(@roster.pages, @data, n).size == things_in(@roster.pages, (old self).data, n).size
+  }
 }
 
 pub fn Things.page_count(self) -> Size { @data.size }
@@ -142,13 +272,32 @@ pub fn Things.write_page(self, number: Int, put: fn([u8])) {
 
 // Frees the things that aren't kept, and closes the gaps. Returns the roster as it was.
 pub fn Things.sweep(edit self, moves: Moves) -> Roster {
+  claim identical(@all(), kept_of((old self).all(), moves.kept, 0))
+
   Things { roster, data } = replace(edit self, Things {})
+  spec old_data = (old self).data
   var bytes = data, pages = List.filled(roster.pages.size, NamePage {})
   parallel.each_index(pages.size, n => {
+    invariant pages.size == roster.pages.size and bytes.size == roster.pages.size
+    invariant every k in n..bytes.size { identical(bytes[k], old_data[k]) }
+    invariant every k in 0..n {
+      is_swept(roster.pages[k], old_data[k], roster.first_slots[k], moves.kept, pages[k], bytes[k])
+    }
+
     pages[n] = sweep_page(roster.pages[n], edit bytes[n], roster.first_slots[n], moves)
   })
 
+  spec swept = bytes
   for n, names in take pages {
+    invariant bytes.size == swept.size
+      and every k in n..bytes.size { identical(bytes[k], swept[k]) }
+    invariant identical(@all(), kept_of(things_in(roster.pages, old_data, n), moves.kept, 0))
+
+    proof kept_of_joined(
+      things_in(roster.pages, old_data, n),
+      things_on(roster.pages[n], old_data[n]),
+      moves.kept,
+    )
     @add_page(ThingPage { names, data: replace(edit bytes[n], Strings.new()) })
   }
 
@@ -156,9 +305,28 @@ pub fn Things.sweep(edit self, moves: Moves) -> Roster {
   roster
 }
 
+spec fn is_swept(
+  page: NamePage,
+  data: Strings,
+  first: Slot,
+  kept: BitSet,
+  new_page: NamePage,
+  new_data: Strings,
+) -> Bool {
+  are_one_size(new_page, new_data)
+    and identical(things_on(new_page, new_data), kept_of(things_on(page, data), kept, first))
+}
+
 fn sweep_page(page: NamePage, edit data: Strings, first: Slot, moves: Moves) -> NamePage {
+  claim if are_one_size(page, old data) {
+    is_swept(page, old data, first, moves.kept, result, data)
+  }
+
+  spec things = things_on(page, old data)
   size = Slot(data.size())
   kept_count = moves.kept_in(first, first + size)
+  proof count_between(moves.kept, first, first + size)
+  proof kept_of_all_or_none(things, moves.kept, first)
   if kept_count == 0 {
     data = Strings.new()
     return NamePage {}
@@ -172,6 +340,10 @@ fn sweep_page(page: NamePage, edit data: Strings, first: Slot, moves: Moves) -> 
 
   var kept = List<u16>()
   for index in 0..size {
+    invariant are_in_order(kept) and every earlier in kept { earlier < index }
+    invariant are_picked(things, kept, kept_of(things[..index], moves.kept, first))
+
+    prove identical(things[..index + 1][..index], things[..index])
     if moves.is_kept(first + index) { kept.push(u16(index)) }
   }
 
@@ -184,29 +356,56 @@ fn sweep_page(page: NamePage, edit data: Strings, first: Slot, moves: Moves) -> 
 // Adds a page after the others, and joins it to the last if there's room. So pages stay at least
 // half full on average.
 pub fn Things.add_page(edit self, take added: ThingPage) {
+  claim identical(@all(), (old self).all() + things_on((old added).names, (old added).data))
+
   ThingPage { names: page, data } = take added
   size = data.size()
   if size == 0 { return }
   last = @data.size - 1
   if last >= 0 and @data[last].size() + size <= page_size {
+    spec more = things_on(page, data)
     @data[last].append(data)
     @roster.pages[last].ids.append(page.ids)
     @roster.pages[last].names.append(page.names)
+    @roster.size += size
+    proof same_pages((old self).roster.pages, (old self).data, @roster.pages, @data, last)
+    prove identical(
+      things_on(@roster.pages[last], @data[last]),
+      things_on((old self).roster.pages[last], (old self).data[last]) + more,
+    )
   } else {
     @start_page(Id(page.ids.at(0)), page, data)
   }
-
-  @roster.size += size
 }
 
 fn Things.start_page(edit self, first: Id, take page: NamePage, take data: Strings) {
+  proved require are_one_size(page, data)
+  claim identical(@all(), (old self).all() + things_on(old page, old data))
+
   @roster.first_ids.push(u32(first))
   @roster.first_slots.push(Slot(@roster.size))
+  @roster.size += data.size()
   @roster.pages.push(page)
   @data.push(data)
+  proof same_pages((old self).roster.pages, (old self).data, @roster.pages, @data, @data.size - 1)
 }
 
 pub fn Things.pack(edit self) {
-  for edit data in @data { data.pack() }
-  for edit page in @roster.pages { page.names.pack() }
+  claim identical(@all(), (old self).all())
+
+  spec before = old self
+  for n in 0..@data.size {
+    invariant @data.size == before.data.size and @roster.pages.size == @data.size
+    invariant every k, page in @roster.pages {
+      are_one_size(page, @data[k])
+        and identical(things_on(page, @data[k]), things_on(before.roster.pages[k], before.data[k]))
+    }
+
+    spec was = things_on(@roster.pages[n], @data[n])
+    @data[n].pack()
+    @roster.pages[n].names.pack()
+    prove identical(things_on(@roster.pages[n], @data[n]), was)
+  }
+
+  proof same_pages(before.roster.pages, before.data, @roster.pages, @data, @data.size)
 }
