@@ -40,8 +40,96 @@ pub data LinkPage {
   label_numbers: Column = Column.new(),
   labels: Strings = Strings.new(),
 
-  needs: TermLists = TermLists {},
-  effects: TermLists = TermLists {},
+  needs: TermLists = TermLists.new(),
+  effects: TermLists = TermLists.new(),
+}
+
+// A link, as the claims see it.
+pub spec data Link {
+  id: u32,
+  flags: u8,
+  from: Slot,
+  to: Slot,
+  label: [u8],
+  needs: [u32],
+  effects: [u32],
+}
+
+pub spec fn LinkPage.links(self) -> [Link] {
+  opaque
+
+  claim result.size == @flags.size
+  claim every index, link in result { identical(link, @link(index)) }
+
+  range_list(0, @flags.size).map(index => @link(index))
+}
+
+pub spec fn LinkPage.link(self, index: Int) -> Link {
+  Link {
+    id: @ids.numbers().get(index) else 0,
+    flags: @flags.get(index) else 0,
+    from: @from.value(index),
+    to: @to.value(index),
+    label: @labels.items().get(@label_numbers.value(index)) else [],
+    needs: @needs.items().get(index) else [],
+    effects: @effects.items().get(index) else [],
+  }
+}
+
+// Each column has an item for each link, and each link has a label.
+pub spec fn LinkPage.is_even(self) -> Bool {
+  size = @flags.size
+  size <= page_size
+    and @ids.size == size
+    and @from.numbers().size == size
+    and @to.numbers().size == size
+    and @label_numbers.numbers().size == size
+    and @needs.items().size == size
+    and @effects.items().size == size
+    and every number in @label_numbers.numbers() { number < @labels.items().size }
+}
+
+// Nor is a link half added.
+pub spec fn LinkPage.is_whole(self) -> Bool {
+  @is_even() and @needs.pending().size == 0 and @effects.pending().size == 0
+}
+
+// Only labels and the next link's terms have been added.
+pub spec fn LinkPage.prepares(self, before: LinkPage) -> Bool {
+  identical(self, LinkPage { ..before, labels: @labels, needs: @needs, effects: @effects })
+    and before.labels.items().is_prefix_of(@labels.items())
+    and @needs.items() == before.needs.items()
+    and @effects.items() == before.effects.items()
+}
+
+pub proof fn preparing_changes_no_link(before: LinkPage, after: LinkPage) {
+  claim if before.is_even() and after.prepares(before) {
+    after.is_even() and identical(after.links(), before.links())
+  }
+}
+
+pub spec fn are_whole(pages: [LinkPage]) -> Bool {
+  every page in pages { page.is_whole() }
+}
+
+// All the links of some pages, in order.
+pub spec fn links_in(pages: [LinkPage]) -> [Link] {
+  if pages.size == 0 {
+    []
+  } else {
+    links_in(pages[..pages.size - 1]) + pages[pages.size - 1].links()
+  }
+}
+
+pub proof fn same_links(pages: [LinkPage], others: [LinkPage]) {
+  require pages.size == others.size,
+    every n, page in pages { identical(page.links(), others[n].links()) }
+  decreases pages.size
+  claim identical(links_in(pages), links_in(others))
+
+  if pages.size > 0 {
+    same_links(pages[..pages.size - 1], others[..pages.size - 1])
+  }
 }
 
 pub inline fn LinkPage.size(self) -> Size { @flags.size }
@@ -62,6 +150,29 @@ pub inline fn LinkPage.push(
   to: Slot,
   label_number: u32,
 ) {
+  spec before = old self
+  claim if before.is_even()
+      and before.flags.size < page_size
+      and label_number < before.labels.items().size {
+    @is_whole()
+      and identical(
+        @links(),
+        before.links() + [
+          Link {
+            id,
+            flags,
+            from,
+            to,
+            label: before.labels.items()[label_number],
+            needs: before.needs.pending(),
+            effects: before.effects.pending(),
+          },
+        ],
+      )
+  }
+
+  claim identical(@labels, before.labels)
+
   @ids.push(id)
   @flags.push(flags)
   @from.push(from)
@@ -72,6 +183,8 @@ pub inline fn LinkPage.push(
 }
 
 pub fn LinkPage.pack(edit self) {
+  claim if (old self).is_whole() { @is_whole() and identical(@links(), (old self).links()) }
+
   @from.pack()
   @to.pack()
   @label_numbers.pack()
@@ -94,6 +207,8 @@ pub fn LinkPage.write(self, put: fn([u8])) {
 
 // The caller has to check its ids and its highest slot against the rest of the world.
 pub fn LinkPage.read(edit input: Cursor) -> LinkPage {
+  claim if succeeds { result.is_whole() }
+
   ids = PageIds.read(edit input)
   size = u32(ids.size)
   flags = copy input.bytes(size)
@@ -147,23 +262,57 @@ pub fn LinkPage.highest_slot(self) -> Slot {
 }
 
 fn highest(column: Column) -> u32 {
+  claim every number in column.numbers() { number <= result }
+
   if column.bounds() is some((_, high)) { high } else { 0 }
 }
 
 fn LinkPage.append(edit self, more: LinkPage) {
-  var numbers = LabelNumbers {}
-  for number in 0..@labels.size() { numbers.remember(@labels.at(number), number) }
+  spec fits = (old self).is_whole()
+    and more.is_whole()
+    and (old self).flags.size + more.flags.size <= page_size
+  claim if fits {
+    @is_whole() and identical(@links(), (old self).links() + more.links())
+  }
 
-  // Each label is copied at most once, however many links have it. Otherwise a small forged save
-  // could fill the memory.
-  new_numbers =
-    List.filled_by(more.labels.size(), n => numbers.find_or_add(more.labels.at(n), edit @labels))
+  new_numbers = add_labels(edit @labels, more.labels)
+  spec labels = @labels
+  proof preparing_changes_no_link(old self, self)
   for index in 0..more.size() {
-    for need in more.needs.of(index) { @needs.push(need) }
-    for effect in more.effects.of(index) { @effects.push(effect) }
+    invariant identical(@labels, labels)
+    invariant if fits {
+      @is_whole() and identical(@links(), (old self).links() + more.links()[..index])
+    }
+
+    spec before = self
+    @needs.push_all(more.needs.of(index))
+    @effects.push_all(more.effects.of(index))
+    proof preparing_changes_no_link(before, self)
+    prove if fits {
+      @needs.pending() == more.link(index).needs and @effects.pending() == more.link(index).effects
+    }
+
     number = new_numbers[more.label_numbers.at(index)]
     @push(more.ids.at(index), more.flags[index], more.from.at(index), more.to.at(index), number)
   }
+}
+
+// Returns the new number of each label. Each is copied at most once, however many links have it.
+// Otherwise a small forged save could fill the memory.
+fn add_labels(edit labels: Strings, more: Strings) -> List<u32> {
+  claim (old labels).items().is_prefix_of(labels.items()) and result.size == more.items().size
+  claim every n, number in result { labels.items().get(number) == more.items()[n] }
+
+  var known = LabelNumbers {}, numbers = List<u32>()
+  for number in 0..labels.size() { known.remember(labels.at(number), number) }
+  for n in 0..more.size() {
+    invariant (old labels).items().is_prefix_of(labels.items()) and numbers.size == n
+    invariant every k, number in numbers { labels.items().get(number) == more.items()[k] }
+
+    numbers.push(known.find_or_add(more.at(n), edit labels))
+  }
+
+  numbers
 }
 
 // Remembers where some of a page's labels are. One that it has forgotten is just stored again.
@@ -184,6 +333,8 @@ fn LabelNumbers.remember(edit self, label: [u8], number: Int) {
 }
 
 inline fn LabelNumbers.find_or_add(edit self, label: [u8], edit labels: Strings) -> u32 {
+  claim (old labels).items().is_prefix_of(labels.items()) and labels.items().get(result) == label
+
   edit number = @by_hash[hash(label)]
   if number >= labels.size() or labels.at(number) != label {
     number = u16(labels.size())
@@ -251,21 +402,39 @@ fn Links.start_page(edit self, first: LinkId) {
 // Makes one list of some pages, and joins each to the last if there's room. So pages stay at least
 // half full on average.
 pub fn Links.of(take pages: List<LinkPage>) -> Links {
+  spec were_whole = are_whole(old pages)
+  claim if were_whole {
+    are_whole(result.pages) and identical(links_in(result.pages), links_in(old pages))
+  }
+
   var links = Links {}
   links.pages.reserve(pages.size)
-  for page in take pages {
+  for n, page in take pages {
+    invariant if were_whole {
+      are_whole(links.pages) and identical(links_in(links.pages), links_in((old pages)[..n]))
+    }
+
+    spec before = links.pages
+    prove identical((old pages)[..n + 1][..n], (old pages)[..n])
     if page.size() == 0 { continue }
     links.size += page.size()
     links.term_count += page.term_count()
     last = links.pages.size - 1
     if last >= 0 and links.pages[last].size() + page.size() <= page_size {
       links.pages[last].append(page)
+      prove identical(links.pages[..last], before[..last])
     } else {
       links.first_ids.push(page.ids.at(0))
       links.pages.push(page)
+      prove identical(links.pages[..last + 1], before)
     }
   }
 
+  spec loose = links.pages
   for edit page in links.pages { page.pack() }
+  prove if were_whole { identical(links_in(loose), links_in(links.pages)) } by {
+    same_links(loose, links.pages)
+  }
+
   links
 }

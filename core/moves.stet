@@ -1,6 +1,7 @@
 // Says where a collection moves each thing that it keeps.
 
 import bitset { BitSet }
+import ./column { Column }
 import ./things { Slot }
 
 // A kept thing's new slot is the number of kept things before it. Counting them in the mark bits
@@ -159,4 +160,30 @@ pub proof fn stays_apart(kept: BitSet, one: Int, other: Int) {
   claim (rank(kept, one) == rank(kept, other)) == (one == other)
 
   count_between(kept, min(one, other), max(one, other))
+}
+
+// In the rest of this file, each number is a slot times `scale`, plus a remainder. So it suits
+// terms too.
+type Scale = u32 where 1 <= it <= 2
+
+inline fn Moves.spans_no_gap(self, column: Column, scale: Scale) -> Bool {
+  (low, high) = column.bounds() else return true
+  @kept_in(low / scale, high / scale + 1) == high / scale + 1 - low / scale
+}
+
+pub inline fn Moves.keeps_all(self, column: Column, scale: Scale) -> Bool {
+  @spans_no_gap(column, scale) or column.list().all(number => @is_kept(number / scale))
+}
+
+pub inline fn Moves.renumber(self, edit column: Column, scale: Scale) {
+  claim column.numbers().size == (old column).numbers().size
+
+  (low, _) = column.bounds() else return
+  if @spans_no_gap(column, scale) {
+    return column.lower_by((low / scale - @new_slot(low / scale)) * scale)
+  }
+
+  var numbers = column.list()
+  for edit number in numbers { number = @new_slot(number / scale) * scale + number % scale }
+  column = Column.of(numbers, least_width: 1)
 }

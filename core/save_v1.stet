@@ -78,8 +78,8 @@ fn read_link(edit input: Cursor, expected: Int, edit heap: Heap) -> LinkId {
   if saved_flags & once_flag != 0 { flags |= links.once_flag }
   if saved_flags & hidden_flag != 0 { flags |= links.hidden_flag }
   _ = heap.links.push(id, flags, from, to, label, (edit all_needs, edit all_effects) => {
-    for need in needs { all_needs.push(need) }
-    for effect in effects { all_effects.push(effect) }
+    all_needs.push_all(needs)
+    all_effects.push_all(effects)
   })
 
   id

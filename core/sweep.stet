@@ -3,7 +3,6 @@
 
 import bitset { BitSet }
 import parallel
-import ./column { Column }
 import ./explain { Remains }
 import ./heap { Heap }
 import ./links { LinkPage, Links, gone_flags, moves_flag, sealed_flag }
@@ -52,10 +51,10 @@ pub fn sweep(edit heap: Heap, take marks: Marks) -> Remains {
 
 fn sweep_page(edit page: LinkPage, held: BitSet, marks: Marks, moves: Moves) -> Rebuilt? {
   if is_intact(page, held, marks, moves) {
-    renumber(edit page.from, 1, moves)
-    renumber(edit page.to, 1, moves)
-    renumber(edit page.needs.terms, 2, moves)
-    renumber(edit page.effects.terms, 2, moves)
+    moves.renumber(edit page.from, 1)
+    moves.renumber(edit page.to, 1)
+    page.needs.renumber(moves)
+    page.effects.renumber(moves)
     return none
   }
 
@@ -67,34 +66,10 @@ fn sweep_page(edit page: LinkPage, held: BitSet, marks: Marks, moves: Moves) -> 
 // Whether every link of a page stays as it is, apart from its slots.
 simd fn is_intact(page: LinkPage, held: BitSet, marks: Marks, moves: Moves) -> Bool {
   not page.flags.any(flags => flags & gone_flags != 0)
-    and is_all_kept(page.from, 1, moves)
-    and is_all_kept(page.needs.terms, 2, moves)
-    and is_all_kept(page.effects.terms, 2, moves)
+    and moves.keeps_all(page.from, 1)
+    and moves.keeps_all(page.needs.terms, 2)
+    and moves.keeps_all(page.effects.terms, 2)
     and page.needs.terms.list().all(need => marks.is_obtainable(held, Term(need)))
-}
-
-// In these three, each number is a slot times `scale`, plus a remainder. So they suit terms too.
-inline fn spans_no_gap(column: Column, scale: u32, moves: Moves) -> Bool {
-  (low, high) = column.bounds() else return true
-  moves.kept_in(low / scale, high / scale + 1) == high / scale + 1 - low / scale
-}
-
-inline fn is_all_kept(column: Column, scale: u32, moves: Moves) -> Bool {
-  spans_no_gap(column, scale, moves) or column.list().all(number => moves.is_kept(number / scale))
-}
-
-inline fn renumber(edit column: Column, scale: u32, moves: Moves) {
-  (low, _) = column.bounds() else return
-  if spans_no_gap(column, scale, moves) {
-    return column.lower_by((low / scale - moves.new_slot(low / scale)) * scale)
-  }
-
-  var numbers = column.list()
-  for edit number in numbers {
-    number = moves.new_slot(number / scale) * scale + number % scale
-  }
-
-  column = Column.of(numbers, least_width: 1)
 }
 
 // Returns the things that are now settled. A link that can never open is cut down to a stub, since

@@ -1,8 +1,9 @@
 // How a link's needs and effects are stored.
 
 import cursor { Cursor }
-import ./column { Column }
+import ./column { Column, is_rising, part }
 import ./ids { Fact }
+import ./moves { Moves }
 import ./things { Roster, Slot }
 
 // A Fact in four bytes: twice the thing's slot, plus 1 if it says that the player has the thing.
@@ -15,7 +16,30 @@ pub inline fn Term.slot(self) -> Slot { u32(self) / 2 }
 pub inline fn Term.is_held(self) -> Bool { u32(self) % 2 == 1 }
 
 // A list of terms for each of a page's links.
-pub data TermLists { ends: Column = Column.new(), terms: Column = Column.new() }
+pub type TermLists {
+  pub readonly ends: Column = Column.new(),
+  pub readonly terms: Column = Column.new(),
+}
+  claim is_rising(@ends.numbers()) and (@ends.numbers().last() else 0) <= @terms.numbers().size
+
+// The list of lists that this stands for.
+pub spec fn TermLists.items(self) -> [[u32]] {
+  opaque
+
+  claim result.size == @ends.numbers().size
+  claim every link, item in result { item == part(@terms.numbers(), @ends.numbers(), link) }
+
+  range_list(0, @ends.numbers().size).map(link => part(@terms.numbers(), @ends.numbers(), link))
+}
+
+// The terms of the link that's being added.
+pub spec fn TermLists.pending(self) -> [u32] { @terms.numbers()[(@ends.numbers().last() else 0)..] }
+
+pub fn TermLists.new() -> TermLists {
+  claim result.items().size == 0 and result.pending().size == 0
+
+  TermLists {}
+}
 
 pub inline fn TermLists.start(self, link: Int) -> u32 {
   if link == 0 { 0 } else { @ends.at(link - 1) }
@@ -26,6 +50,10 @@ pub inline fn TermLists.end(self, link: Int) -> u32 { @ends.at(link) }
 pub inline fn TermLists.term(self, at: Int) -> Term { Term(@terms.at(at)) }
 
 pub fn TermLists.of(self, link: Int) -> List<Term> {
+  require link >= 0
+  claim link < @items().size and result.size == @items()[link].size
+  claim every n, term in result { u32(term) == @items()[link][n] }
+
   start = @start(link)
   List.filled_by(@end(link) - start, n => @term(start + n))
 }
@@ -51,21 +79,50 @@ pub inline fn TermLists.all(self, link: Int, test: fn(Term) -> Bool) -> Bool {
 }
 
 // Adds a term to the list of the link that's being added.
-pub inline fn TermLists.push(edit self, term: Term) { @terms.push(u32(term)) }
+pub inline fn TermLists.push(edit self, term: Term) {
+  claim @items() == (old self).items() and @pending() == (old self).pending() + [u32(term)]
+
+  @terms.push(u32(term))
+}
+
+pub inline fn TermLists.push_all(edit self, terms: [Term]) {
+  claim @items() == (old self).items()
+    and @pending() == (old self).pending() + terms.map(term => u32(term))
+
+  for n, term in terms {
+    invariant @items() == (old self).items()
+      and @pending() == (old self).pending() + terms[..n].map(done => u32(done))
+
+    @push(term)
+  }
+}
 
 // Leaves out the facts about things that were freed.
 pub inline fn TermLists.push_facts(edit self, facts: [Fact], roster: Roster) {
+  claim @items() == (old self).items()
+
   for fact in facts {
+    invariant @items() == (old self).items()
+
     if roster.slot_of(fact.thing()) is some(slot) { @push(Term.about(slot, fact is :has(_))) }
   }
 }
 
-pub inline fn TermLists.end_list(edit self) { @ends.push(u32(@terms.size())) }
+pub inline fn TermLists.end_list(edit self) {
+  claim @items() == (old self).items() + [(old self).pending()] and @pending().size == 0
+
+  @ends.push(u32(@terms.size()))
+}
 
 pub fn TermLists.pack(edit self) {
+  claim @items() == (old self).items() and @pending() == (old self).pending()
+
   @ends.pack()
   @terms.pack(least_width: 1)
 }
+
+// Every term has to be about a thing that's kept.
+pub inline fn TermLists.renumber(edit self, moves: Moves) { moves.renumber(edit @terms, 2) }
 
 pub fn TermLists.write(self, put: fn([u8])) {
   @ends.write(put)
@@ -74,6 +131,12 @@ pub fn TermLists.write(self, put: fn([u8])) {
 
 // Returns where the lists end as well.
 pub fn TermLists.read(edit input: Cursor, size: u32) -> (TermLists, List<u32>) {
+  claim if succeeds {
+    result.0.items().size == size
+      and result.0.pending().size == 0
+      and result.1 == result.0.ends.numbers()
+  }
+
   (ends, end_list) = Column.read_ends(edit input, size)
   terms = Column.read(edit input, end_list.last() else 0, least_width: 1)
   (TermLists { ends, terms }, end_list)
