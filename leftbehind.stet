@@ -3,15 +3,17 @@
 
 pub module
 
-import ./core/audit
+import ./core/audit { are_closed }
 import ./core/explain
 import ./core/heap { Heap, max_links }
 import ./core/ids
 import ./core/links { hidden_flag, once_flag, removed_flag, sealed_flag }
+import ./core/mark { Marks, are_least }
 import ./core/play
 import ./core/report
 import ./core/save
 import ./core/sweep
+import ./core/swept { is_swept }
 import ./core/term { Term }
 import ./core/things { Slot, Things, max_things, player_slot }
 
@@ -58,6 +60,7 @@ EditError is Shown {
 pub data Exit { id: LinkId, label: Text, is_open: Bool }
 
 pub type World { heap: Heap }
+  claim @heap.is_sound()
 
 // Returns a world that has only the player.
 pub fn World.new() -> World {
@@ -230,6 +233,12 @@ pub fn World.unreachable(self) -> List<Id> {
 // Frees all that the player can never reach again. Call it at the end of a chapter, or at any other
 // time.
 pub fn World.collect(edit self) -> Report {
+  // It keeps just what the least safe marks have, and changes nothing in that but the numbering.
+  spec before = (old self).heap
+  claim any kept: Marks {
+    are_closed(before, kept) and are_least(before, kept) and is_swept(before, kept, @heap)
+  }
+
   marks = audit.checked_marks(@heap)
   report.new(sweep.sweep(edit @heap, marks))
 }

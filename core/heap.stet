@@ -2,7 +2,7 @@
 
 import bitset { BitSet }
 import ./ids { Id, LinkId, player }
-import ./links { Links }
+import ./links { Links, are_whole }
 import ./outlets { Outlets }
 import ./things { Slot, Things, player_slot }
 
@@ -26,6 +26,9 @@ pub data Heap {
   next_id: Id = player + 1,
   next_link_id: LinkId = LinkId(0),
 }
+
+// What a World always keeps true of its heap.
+pub spec fn Heap.is_sound(self) -> Bool { are_whole(@links.pages) }
 
 // Returns none if the thing isn't in the heap.
 pub inline fn Heap.slot_of(self, id: Id) -> Slot? { @things.roster.slot_of(id) }

@@ -372,12 +372,38 @@ pub inline fn Links.push(
   label: Str,
   push_terms: fn(edit TermLists, edit TermLists),
 ) -> Place {
-  if @pages.is_empty() or @pages[@pages.size - 1].size() == page_size { @start_page(id) }
+  @make_room(id)
   last = @pages.size - 1
   edit page = @pages[last]
   terms_before = page.term_count()
   push_terms(edit page.needs, edit page.effects)
+  @term_count += page.term_count() - terms_before
+  @end_link(id, flags, from, to, label)
+}
+
+// The last page has room, and may already have the next link's terms.
+spec fn are_ready(pages: [LinkPage]) -> Bool {
+  pages.last() is some(last)
+    and last.is_even()
+    and last.flags.size < page_size
+    and every n in 0..pages.size - 1 { pages[n].is_whole() }
+}
+
+inline fn Links.end_link(
+  edit self,
+  id: LinkId,
+  flags: u8,
+  from: Slot,
+  to: Slot,
+  label: Str,
+) -> Place {
+  claim if are_ready((old self).pages) { are_whole(@pages) }
+
+  last = @pages.size - 1
+  edit page = @pages[last]
+  spec before = page
   label_number = @label_numbers.find_or_add(label, edit page.labels)
+  proof preparing_changes_no_link(before, page)
   moves = to != player_slot
   page.push(
     u32(id),
@@ -386,12 +412,19 @@ pub inline fn Links.push(
     if moves { to } else { from },
     label_number,
   )
-  @term_count += page.term_count() - terms_before
   @size += 1
   Place { page: u32(last), index: u16(page.size() - 1) }
 }
 
 pub inline fn LinkPage.term_count(self) -> Size { @needs.terms.size() + @effects.terms.size() }
+
+inline fn Links.make_room(edit self, next: LinkId) {
+  claim if are_whole((old self).pages) {
+    are_whole(@pages) and @pages.size > 0 and @pages[@pages.size - 1].flags.size < page_size
+  }
+
+  if @pages.is_empty() or @pages[@pages.size - 1].size() == page_size { @start_page(next) }
+}
 
 fn Links.start_page(edit self, first: LinkId) {
   if not @pages.is_empty() { @pages[@pages.size - 1].pack() }

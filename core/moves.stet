@@ -121,7 +121,7 @@ pub fn Moves.kept_in(self, start: Slot, end: Slot) -> Size {
 pub fn Moves.new_set(self, slots: BitSet) -> BitSet {
   claim is_moved_set(@kept, slots, result)
 
-  var moved = BitSet.new()
+  var after = BitSet.new()
   for slot in slots.iter() {
     invariant every other: Int {
       if _rest.has(other) { slots.has(other) }
@@ -129,7 +129,7 @@ pub fn Moves.new_set(self, slots: BitSet) -> BitSet {
 
     invariant every other: Slot {
       if @kept.has(other) {
-        moved.has(rank(@kept, other)) == (slots.has(other) and not _rest.has(other))
+        after.has(rank(@kept, other)) == (slots.has(other) and not _rest.has(other))
       }
     }
 
@@ -141,10 +141,10 @@ pub fn Moves.new_set(self, slots: BitSet) -> BitSet {
       stays_apart(@kept, other, slot)
     }
 
-    if @is_kept(Slot(slot)) { moved.add(@new_slot(Slot(slot))) }
+    if @is_kept(Slot(slot)) { after.add(@new_slot(Slot(slot))) }
   }
 
-  moved
+  after
 }
 
 // Each kept thing is in the new set just if it was in the old.
@@ -166,20 +166,51 @@ pub proof fn stays_apart(kept: BitSet, one: Int, other: Int) {
 // terms too.
 type Scale = u32 where 1 <= it <= 2
 
-inline fn Moves.spans_no_gap(self, column: Column, scale: Scale) -> Bool {
-  (low, high) = column.bounds() else return true
-  @kept_in(low / scale, high / scale + 1) == high / scale + 1 - low / scale
+pub spec fn moved(kept: BitSet, number: u32, scale: Scale) -> u32 {
+  if scale == 1 { u32(rank(kept, number)) } else { u32(2 * rank(kept, number / 2) + number % 2) }
+}
+
+pub spec fn are_kept(kept: BitSet, numbers: [u32], scale: Scale) -> Bool {
+  every number in numbers {
+    kept.has(if scale == 1 { number } else { number / 2 })
+  }
+}
+
+pub spec fn are_moved(kept: BitSet, before: [u32], after: [u32], scale: Scale) -> Bool {
+  after.size == before.size and every n, number in before { after[n] == moved(kept, number, scale) }
+}
+
+// Whether everything is kept from the lowest of some numbers to the highest.
+inline fn Moves.spans_no_gap(self, low: Slot, high: Slot) -> Bool {
+  claim if result {
+    every slot in low..=high {
+      @kept.has(slot) and rank(@kept, slot) == rank(@kept, low) + slot - low
+    }
+  }
+
+  prove if low <= high and rank(@kept, high + 1) - rank(@kept, low) == high + 1 - low {
+    every slot in low..=high {
+      @kept.has(slot) and rank(@kept, slot) == rank(@kept, low) + slot - low
+    }
+  } by {
+    count_between(@kept, low, high + 1)
+  }
+
+  @kept_in(low, high + 1) == high + 1 - low
 }
 
 pub inline fn Moves.keeps_all(self, column: Column, scale: Scale) -> Bool {
-  @spans_no_gap(column, scale) or column.list().all(number => @is_kept(number / scale))
+  claim if result { are_kept(@kept, column.numbers(), scale) } by { cases scale }
+
+  (low, high) = column.bounds() else return true
+  @spans_no_gap(low / scale, high / scale) or column.list().all(number => @is_kept(number / scale))
 }
 
 pub inline fn Moves.renumber(self, edit column: Column, scale: Scale) {
-  claim column.numbers().size == (old column).numbers().size
+  claim are_moved(@kept, (old column).numbers(), column.numbers(), scale) by { cases scale }
 
-  (low, _) = column.bounds() else return
-  if @spans_no_gap(column, scale) {
+  (low, high) = column.bounds() else return
+  if @spans_no_gap(low / scale, high / scale) {
     return column.lower_by((low / scale - @new_slot(low / scale)) * scale)
   }
 

@@ -15,7 +15,7 @@ import cursor { Cursor }
 import parallel
 import ./heap { Heap, max_links }
 import ./ids { Id, LinkId, player }
-import ./links { LinkPage, Links }
+import ./links { LinkPage, Links, are_whole }
 import ./save_v1
 import ./sections { Damaged, Section, put_number, read_below }
 import ./things { Slot, ThingPage, Things, max_things, player_slot }
@@ -81,6 +81,8 @@ fn write_slots(slots: BitSet, put: fn([u8])) {
 // The checksums only catch accidents, so every number is checked as well. Nothing is allocated for
 // a count before its items have been read.
 pub fn decode(saved: [u8]) -> Heap fails LoadError {
+  claim if succeeds { result.is_sound() }
+
   rest = saved.strip_prefix(magic.bytes) else fail :not_a_save
   found = rest.first() else fail :damaged
   if found != 1 and found != version { fail :unknown_version(found) }
@@ -93,7 +95,10 @@ pub fn decode(saved: [u8]) -> Heap fails LoadError {
   heap
 }
 
-type Page = things(ThingPage) | links(LinkPage)
+type Page = things(ThingPage) | links(WholePage)
+
+type WholePage { page: LinkPage }
+  claim @page.is_whole()
 
 fn read(saved: [u8]) -> Heap {
   all = sections.split(saved, prefix.size)
@@ -102,6 +107,8 @@ fn read(saved: [u8]) -> Heap {
 
 // Reads the first section, and with it the others.
 fn read_world(edit input: Cursor, all: [Section]) -> Heap {
+  claim if succeeds { are_whole(result.links.pages) }
+
   next_id = Id(read_below(edit input, Int(max_things) + 1))
   next_link_id = LinkId(read_below(edit input, Int(max_links) + 1))
   thing_pages = read_below(edit input, all.size)
@@ -109,12 +116,14 @@ fn read_world(edit input: Cursor, all: [Section]) -> Heap {
 
   var things = Things.new(), link_pages = List<LinkPage>(), thing_end: u32 = 0, link_end: u32 = 0
   for next in take pages {
+    invariant are_whole(link_pages)
+
     match take next {
       :things(page) => {
         thing_end = page.names.ids.end_between(thing_end, u32(next_id))
         things.add_page(page)
       }
-      :links(page) => {
+      :links(WholePage { page }) => {
         link_end = page.ids.end_between(link_end, u32(next_link_id))
         if page.highest_slot() >= things.size() { fail Damaged {} }
         link_pages.push(page)
@@ -135,7 +144,7 @@ fn read_page(section: Section, is_things: Bool) -> Page {
     if is_things {
       Page.things(ThingPage.read(edit input))
     } else {
-      Page.links(LinkPage.read(edit input))
+      Page.links(WholePage { page: LinkPage.read(edit input) })
     }
   })
 }

@@ -12,7 +12,7 @@
 import crc
 import cursor { Cursor }
 import ./heap { Heap, max_links }
-import ./links
+import ./links { are_whole }
 import ./sections { Damaged }
 import ./term { Term }
 import ./ids { Id, LinkId }
@@ -29,6 +29,8 @@ const status_unit: u8 = 4
 const statuses: [u8; 4] = [0, links.sealed_flag, links.used_up_flag, links.removed_flag]
 
 pub fn read(saved: [u8], prefix_size: Size) -> Heap {
+  claim if succeeds { are_whole(result.links.pages) }
+
   body = saved.slice(prefix_size, saved.size - 4) else fail Damaged {}
   if saved.le32(saved.size - 4) != crc.crc32(0, saved[..saved.size - 4]) { fail Damaged {} }
 
@@ -40,10 +42,14 @@ pub fn read(saved: [u8], prefix_size: Size) -> Heap {
   heap.here = read_below(edit input, thing_count)
   var next_id = 0, next_link_id = 0
   for _ in 0..thing_count {
+    invariant are_whole(heap.links.pages)
+
     next_id = Int(read_thing(edit input, next_id, edit heap)) + 1
   }
 
   for _ in 0..link_count {
+    invariant are_whole(heap.links.pages)
+
     next_link_id = Int(read_link(edit input, next_link_id, edit heap)) + 1
   }
 
@@ -63,6 +69,8 @@ fn read_thing(edit input: Cursor, expected: Int, edit heap: Heap) -> Id {
 }
 
 fn read_link(edit input: Cursor, expected: Int, edit heap: Heap) -> LinkId {
+  claim if are_whole((old heap).links.pages) { are_whole(heap.links.pages) }
+
   id = LinkId(expected + read_below(edit input, Int(heap.next_link_id) - expected))
   saved_flags = input.u8()
   var flags = statuses.get(saved_flags / status_unit) else fail Damaged {}

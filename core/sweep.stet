@@ -3,13 +3,21 @@
 
 import bitset { BitSet }
 import parallel
+import ./column { Column }
 import ./explain { Remains }
 import ./heap { Heap }
-import ./links { LinkPage, Links, gone_flags, moves_flag, sealed_flag }
+import ./links {
+  LinkPage, Links, are_whole, gone_flags, links_in, moves_flag, preparing_changes_no_link,
+  sealed_flag,
+}
 import ./mark { Marks }
-import ./moves { Moves, is_moved_set, rank }
+import ./moves { Moves, count_between }
+import ./strings { Strings }
+import ./swept {
+  all_or_none_survive, is_swept, moved_terms, survives, survivors, survivors_of_joined, swept,
+}
 import ./term { Term, TermLists }
-import ./things { Slot, kept_of }
+import ./things { Slot }
 
 // What it took to rebuild a page of links.
 data Rebuilt {
@@ -21,20 +29,17 @@ data Rebuilt {
 
 // Returns what it takes to explain the collection.
 pub fn sweep(edit heap: Heap, take marks: Marks) -> Remains {
-  spec kept = (old marks).kept
-  claim identical(heap.things.all(), kept_of((old heap).things.all(), kept, 0))
-  claim heap.here == rank(kept, (old heap).here) and is_moved_set(kept, (old heap).held, heap.held)
-  claim heap.next_id == (old heap).next_id and heap.next_link_id == (old heap).next_link_id
+  spec old_links = (old heap).links.pages
+  claim if are_whole(old_links) {
+    are_whole(heap.links.pages) and is_swept(old heap, old marks, heap)
+  }
 
   moves = Moves.new(marks.kept, heap.things.size())
   roster = heap.things.sweep(moves)
 
-  var pages = heap.links.pages.take(), rebuilt = List<Rebuilt?>.filled(pages.size, none)
+  var pages = heap.links.pages.take()
   held = replace(edit heap.held, moves.new_set(heap.held))
-  parallel.each_index(pages.size, n => {
-    rebuilt[n] = sweep_page(edit pages[n], held, marks, moves)
-  })
-
+  rebuilt = sweep_pages(edit pages, held, marks, moves)
   heap.links = Links.of(pages)
   heap.here = moves.new_slot(heap.here)
   heap.settled = moves.new_set(heap.settled)
@@ -49,12 +54,62 @@ pub fn sweep(edit heap: Heap, take marks: Marks) -> Remains {
   Remains { roster, held, marks, pages: old_pages }
 }
 
+fn sweep_pages(edit pages: [LinkPage], held: BitSet, marks: Marks, moves: Moves) -> List<Rebuilt?> {
+  proved require identical(moves.kept, marks.kept)
+  spec before = old pages
+  claim if are_whole(before) {
+    are_whole(pages) and identical(links_in(pages), survivors(links_in(before), held, marks))
+  }
+
+  var rebuilt = List<Rebuilt?>.filled(pages.size, none)
+  parallel.each_index(pages.size, n => {
+    invariant every k in n..pages.size { identical(pages[k], before[k]) }
+    invariant every k in 0..n { is_page_swept(before[k], held, marks, pages[k]) }
+
+    rebuilt[n] = sweep_page(edit pages[n], held, marks, moves)
+  })
+
+  proof page_by_page(before, held, marks, pages)
+  rebuilt
+}
+
+spec fn is_page_swept(before: LinkPage, held: BitSet, marks: Marks, after: LinkPage) -> Bool {
+  if before.is_whole() {
+    after.is_whole() and identical(after.links(), survivors(before.links(), held, marks))
+  }
+}
+
+proof fn page_by_page(before: [LinkPage], held: BitSet, marks: Marks, after: [LinkPage]) {
+  require after.size == before.size,
+    every n, page in before { is_page_swept(page, held, marks, after[n]) }
+  decreases before.size
+  claim if are_whole(before) {
+    are_whole(after) and identical(links_in(after), survivors(links_in(before), held, marks))
+  }
+
+  last = before.size - 1
+  if last >= 0 {
+    page_by_page(before[..last], held, marks, after[..last])
+    survivors_of_joined(links_in(before[..last]), before[last].links(), held, marks)
+  }
+}
+
 fn sweep_page(edit page: LinkPage, held: BitSet, marks: Marks, moves: Moves) -> Rebuilt? {
+  proved require identical(moves.kept, marks.kept)
+  claim is_page_swept(old page, held, marks, page)
+
   if is_intact(page, held, marks, moves) {
     moves.renumber(edit page.from, 1)
     moves.renumber(edit page.to, 1)
     page.needs.renumber(moves)
     page.effects.renumber(moves)
+    prove if (old page).is_whole() {
+      every index, link in (old page).links() {
+        survives(link, marks) and identical(page.link(index), swept(link, held, marks))
+      }
+    }
+
+    proof all_or_none_survive((old page).links(), held, marks)
     return none
   }
 
@@ -81,33 +136,56 @@ simd fn copy_survivors(
   moves: Moves,
   edit after: LinkPage,
 ) -> List<Slot> {
+  proved require identical(moves.kept, marks.kept) and after.is_whole() and after.flags.size == 0
+  claim is_page_swept(before, held, marks, after)
+
   var settled = List<Slot>()
-  (low, high) = before.from.bounds() else return settled
-  if moves.kept_in(low, high + 1) == 0 { return settled }
+  if loses_all(before.from, moves) {
+    proof all_or_none_survive(before.links(), held, marks)
+    return settled
+  }
 
   (ids, to, label_numbers) = (before.ids.list(), before.to.list(), before.label_numbers.list())
   (needs, effects) = (before.needs.unpacked(), before.effects.unpacked())
   var new_labels = List<u32?>.filled(before.labels.size(), none)
   for index, old_from in before.from.list() {
+    invariant are_copied(before.labels, new_labels, after.labels)
+    invariant if before.is_whole() {
+      after.is_whole()
+        and after.flags.size <= index
+        and identical(after.links(), survivors(before.links()[..index], held, marks))
+    }
+
+    spec link = before.link(index)
+    spec earlier = after
+    prove if before.is_whole() {
+      identical(before.links()[..index + 1][..index], before.links()[..index])
+    }
+
     if not moves.is_kept(old_from) or not before.exists(index) { continue }
     from = moves.new_slot(old_from)
     id = ids[index]
     flags = before.flags[index]
-    label = new_labels[label_numbers[index]] else {
-      new_labels[label_numbers[index]] = u32(after.labels.size())
-      after.labels.push(before.labels.at(label_numbers[index]))
-      u32(after.labels.size() - 1)
+    label = copy_label(before.labels, label_numbers[index], edit new_labels, edit after.labels)
+    prove if before.is_whole() {
+      needs.of(index) == link.needs and effects.of(index) == link.effects
     }
 
     if needs.of(index).first_where(need => not marks.is_obtainable(held, Term(need)))
         is some(need) {
       blocker = Term(need).slot()
       if moves.is_kept(blocker) { settled.push(moves.new_slot(blocker)) }
+      proof preparing_changes_no_link(earlier, after)
       after.push(id, (flags & ~moves_flag) | sealed_flag, from, from, label)
     } else {
       copy_terms(needs.of(index), moves, edit after.needs)
       copy_terms(effects.of(index), moves, edit after.effects)
+      proof preparing_changes_no_link(earlier, after)
       after.push(id, flags, from, moves.new_slot(to[index]), label)
+    }
+
+    prove if before.is_whole() {
+      identical(after.links(), earlier.links() + [swept(link, held, marks)])
     }
   }
 
@@ -115,9 +193,51 @@ simd fn copy_survivors(
   settled
 }
 
+inline fn loses_all(slots: Column, moves: Moves) -> Bool {
+  claim if result {
+    every slot in slots.numbers() { not moves.kept.has(slot) }
+  }
+
+  (low, high) = slots.bounds() else return true
+  proof count_between(moves.kept, low, high + 1)
+  moves.kept_in(low, high + 1) == 0
+}
+
+// Returns a label's new number, and copies it unless that's been done.
+inline fn copy_label(
+  labels: Strings,
+  number: u32,
+  edit new_numbers: [u32?],
+  edit copies: Strings,
+) -> u32 {
+  proved require are_copied(labels, new_numbers, copies)
+  claim are_copied(labels, new_numbers, copies)
+    and (old copies).items().is_prefix_of(copies.items())
+  claim number < labels.items().size and copies.items().get(result) == labels.items()[number]
+
+  new_numbers[number] else {
+    new_numbers[number] = u32(copies.size())
+    copies.push(labels.at(number))
+    u32(copies.size() - 1)
+  }
+}
+
+spec fn are_copied(labels: Strings, new_numbers: [u32?], copies: Strings) -> Bool {
+  new_numbers.size == labels.items().size and every n, label in labels.items() {
+    if new_numbers[n] is some(number) { copies.items().get(number) == label }
+  }
+}
+
 // The player will always lack a freed thing, so a term that says so is left out.
 inline fn copy_terms(terms: [u32], moves: Moves, edit out: TermLists) {
-  for number in terms {
+  claim out.items() == (old out).items()
+  claim out.pending() == (old out).pending() + moved_terms(terms, moves.kept)
+
+  for n, number in terms {
+    invariant out.items() == (old out).items()
+    invariant out.pending() == (old out).pending() + moved_terms(terms[..n], moves.kept)
+
+    prove terms[..n + 1][..n] == terms[..n]
     term = Term(number)
     if term.is_held() or moves.is_kept(term.slot()) {
       out.push(Term.about(moves.new_slot(term.slot()), term.is_held()))

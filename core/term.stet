@@ -3,7 +3,8 @@
 import cursor { Cursor }
 import ./column { Column, is_rising, part }
 import ./ids { Fact }
-import ./moves { Moves }
+import ./moves { Moves, are_kept }
+import ./swept { all_terms_move, moved_terms }
 import ./things { Roster, Slot }
 
 // A Fact in four bytes: twice the thing's slot, plus 1 if it says that the player has the thing.
@@ -122,7 +123,19 @@ pub fn TermLists.pack(edit self) {
 }
 
 // Every term has to be about a thing that's kept.
-pub inline fn TermLists.renumber(edit self, moves: Moves) { moves.renumber(edit @terms, 2) }
+pub inline fn TermLists.renumber(edit self, moves: Moves) {
+  spec before = old self
+  proved require are_kept(moves.kept, @terms.numbers(), 2)
+  claim @items().size == before.items().size and @pending().size == before.pending().size
+  claim every link, terms in before.items() { @items()[link] == moved_terms(terms, moves.kept) }
+
+  moves.renumber(edit @terms, 2)
+  prove every link, terms in before.items() {
+    @items()[link] == moved_terms(terms, moves.kept)
+  } by {
+    all_terms_move(terms, @items()[link], moves.kept)
+  }
+}
 
 pub fn TermLists.write(self, put: fn([u8])) {
   @ends.write(put)
@@ -157,4 +170,8 @@ pub inline fn UnpackedTerms.start(self, link: Int) -> u32 {
   if link == 0 { 0 } else { @ends[link - 1] }
 }
 
-pub inline fn UnpackedTerms.of(self, link: Int) -> [u32] { @terms[@start(link)..@ends[link]] }
+pub inline fn UnpackedTerms.of(self, link: Int) -> [u32] {
+  claim result == part(@terms, @ends, link)
+
+  @terms[@start(link)..@ends[link]]
+}
