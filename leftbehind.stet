@@ -7,9 +7,9 @@ import ./core/audit { are_closed }
 import ./core/explain
 import ./core/heap { Heap, max_links }
 import ./core/ids
-import ./core/links { hidden_flag, once_flag, removed_flag, sealed_flag }
+import ./core/links { Place, hidden_flag, once_flag, removed_flag, sealed_flag }
 import ./core/mark { Marks, are_least }
-import ./core/play
+import ./core/play { is_offered }
 import ./core/report
 import ./core/save
 import ./core/sweep
@@ -147,7 +147,15 @@ pub fn World.link(
     },
   )
 
-  if not is_hidden { @heap.outlets.add(from_slot, place, @heap.held) }
+  prove @heap.links.has_added((old self).heap.links, place, from_slot, is_hidden)
+  @heap.outlets.add(
+    from_slot,
+    place,
+    is_hidden,
+    @heap.held,
+    proof_only((old self).heap.links),
+    proof_only(@heap.links),
+  )
   @heap.next_link_id += 1
   id
 }
@@ -170,8 +178,9 @@ pub fn World.unlink(edit self, id: LinkId) fails EditError {
 
   if id >= @heap.next_link_id { fail :unknown_link(id) }
   place = @heap.links.place_of(id) else return
-  edit page = @heap.links.pages[place.page]
-  if page.exists(place.index) { page.flags[place.index] |= removed_flag }
+  if @heap.links.pages[place.page].exists(place.index) {
+    play.retire(edit @heap, place, removed_flag)
+  }
 }
 
 // Puts the player somewhere without following a link, as at the start of the story.
@@ -203,17 +212,49 @@ pub fn World.inventory(self) -> List<Id> { @heap.things.roster.ids_at(@heap.held
 
 // Returns the links that leave this place, the player or something that they hold, oldest first.
 pub fn World.exits(self) -> List<Exit> {
-  var exits = List<Exit>()
-  play.each_offered(@heap, (page, index) => exits.push(Exit {
-    id: LinkId(page.ids.at(index)),
-    label: page.label(index),
-    is_open: play.is_open(@heap.held, page, index),
-  }))
+  // There's an exit for each link that's visible and at hand, and there are no others.
+  claim every place: Place {
+    if is_offered(@heap, place) {
+      any exit in result { is_exit_for(@heap, place, exit) }
+    }
+  }
 
-  // Each thing's links came newest first.
-  exits.reverse()
+  claim every exit in result {
+    any place: Place { is_offered(@heap, place) and is_exit_for(@heap, place, exit) }
+  }
+
+  claim result.size == play.offered(@heap).size
+  claim every n in 1..result.size { result[n - 1].id <= result[n].id }
+
+  // Each thing's links come newest first.
+  var places = play.offered(@heap)
+  places.reverse()
+  prove every place: Place { places.has(place) == is_offered(@heap, place) }
+  var exits = places.map(place => exit_for(@heap, place))
+  prove every n, place in places {
+    is_offered(@heap, place) and is_exit_for(@heap, place, exits[n])
+  }
+
   if not exits.is_sorted_by(exit => exit.id) { exits.sort_by(exit => exit.id) }
   exits
+}
+
+inline fn exit_for(heap: Heap, place: Place) -> Exit {
+  claim if heap.is_sound() and is_offered(heap, place) { is_exit_for(heap, place, result) }
+
+  page = heap.links.pages[place.page]
+  Exit {
+    id: LinkId(page.ids.at(place.index)),
+    label: page.label(place.index),
+    is_open: play.is_open(heap.held, page, place.index),
+  }
+}
+
+spec fn is_exit_for(heap: Heap, place: Place, exit: Exit) -> Bool {
+  heap.links.pages.get(place.page) is some(page)
+    and u32(exit.id) == page.link(place.index).id
+    and exit.label.bytes == page.link(place.index).label
+    and exit.is_open == play.can_open(heap.held, page, place.index)
 }
 
 // Makes a move.

@@ -28,10 +28,16 @@ pub data Heap {
 }
 
 // What a World always keeps true of its heap.
-pub spec fn Heap.is_sound(self) -> Bool { are_whole(@links.pages) }
+pub spec fn Heap.is_sound(self) -> Bool {
+  @outlets.is_right(@links, @held) and @outlets.covers(player_slot) and @outlets.covers(@here)
+}
 
 // Returns none if the thing isn't in the heap.
 pub inline fn Heap.slot_of(self, id: Id) -> Slot? { @things.roster.slot_of(id) }
 
 // Call this once things or links have moved.
-pub fn Heap.reindex(edit self) { @outlets = Outlets.new(@links, [player_slot, @here], @held) }
+pub fn Heap.reindex(edit self) {
+  claim if are_whole(@links.pages) { @is_sound() }
+
+  @outlets = Outlets.new(@links, [player_slot, @here], @held)
+}

@@ -172,6 +172,7 @@ pub inline fn LinkPage.push(
   }
 
   claim identical(@labels, before.labels)
+  claim @flags == before.flags + [flags] and @from.numbers() == before.from.numbers() + [from]
 
   @ids.push(id)
   @flags.push(flags)
@@ -184,6 +185,7 @@ pub inline fn LinkPage.push(
 
 pub fn LinkPage.pack(edit self) {
   claim if (old self).is_whole() { @is_whole() and identical(@links(), (old self).links()) }
+  claim @flags == (old self).flags and @from.numbers() == (old self).from.numbers()
 
   @from.pack()
   @to.pack()
@@ -354,6 +356,62 @@ pub data Links {
   label_numbers: LabelNumbers = LabelNumbers {},
 }
 
+// Places are in the order of this number, which is below end_of_links.
+pub spec fn Place.order(self) -> Int { 65_536 * Int(@page) + @index }
+
+pub const end_of_links = 1 << 48
+
+// Whether there's a link at this place that leaves the slot and isn't hidden.
+pub spec fn Links.shows(self, place: Place, slot: Int) -> Bool {
+  opaque
+
+  @pages.get(place.page) is some(page)
+    and page.flags.get(place.index) is some(flags)
+    and flags & hidden_flag == 0
+    and page.from.value(place.index) == slot
+}
+
+// Nor is it gone.
+pub spec fn Links.offers(self, place: Place, slot: Int) -> Bool {
+  opaque
+
+  @shows(place, slot) and @pages[place.page].flags[place.index] & gone_flags == 0
+}
+
+// Links may have gone, and none has been added before `end`.
+pub spec fn Links.follows(self, before: Links, end: Int) -> Bool {
+  every place: Place {
+    every slot: Int {
+      (not before.shows(place, slot) or (@shows(place, slot) and place.order() < end))
+        and (not @offers(place, slot) or before.offers(place, slot) or place.order() >= end)
+    }
+  }
+}
+
+pub spec fn Links.is_like(self, other: Links) -> Bool {
+  every place: Place {
+    every slot: Int {
+      @shows(place, slot) == other.shows(place, slot)
+        and @offers(place, slot) == other.offers(place, slot)
+    }
+  }
+}
+
+// One link has been added, after all the others.
+pub spec fn Links.has_added(
+  self,
+  before: Links,
+  added: Place,
+  from: Slot,
+  is_hidden: Bool,
+) -> Bool {
+  @follows(before, added.order()) and @shows(added, from) == not is_hidden and every place: Place {
+    every slot: Int {
+      if @offers(place, slot) and place.order() >= added.order() { place == added and slot == from }
+    }
+  }
+}
+
 // Returns none if the link isn't here.
 pub fn Links.place_of(self, id: LinkId) -> Place? {
   if @pages.is_empty() { return none }
@@ -397,7 +455,9 @@ inline fn Links.end_link(
   to: Slot,
   label: Str,
 ) -> Place {
-  claim if are_ready((old self).pages) { are_whole(@pages) }
+  claim if are_ready((old self).pages) {
+    are_whole(@pages) and @has_added(old self, result, from, flags & hidden_flag != 0)
+  }
 
   last = @pages.size - 1
   edit page = @pages[last]
@@ -405,13 +465,13 @@ inline fn Links.end_link(
   label_number = @label_numbers.find_or_add(label, edit page.labels)
   proof preparing_changes_no_link(before, page)
   moves = to != player_slot
-  page.push(
-    u32(id),
-    flags | (u8(moves) * moves_flag),
-    from,
-    if moves { to } else { from },
-    label_number,
-  )
+  all_flags = if moves { flags | moves_flag } else { flags }
+  prove all_flags & hidden_flag == flags & hidden_flag
+  page.push(u32(id), all_flags, from, if moves { to } else { from }, label_number)
+  prove if before.is_even() {
+    page.flags[before.flags.size] == all_flags and page.from.value(before.flags.size) == from
+  }
+
   @size += 1
   Place { page: u32(last), index: u16(page.size() - 1) }
 }
@@ -420,7 +480,7 @@ pub inline fn LinkPage.term_count(self) -> Size { @needs.terms.size() + @effects
 
 inline fn Links.make_room(edit self, next: LinkId) {
   claim if are_whole((old self).pages) {
-    are_whole(@pages) and @pages.size > 0 and @pages[@pages.size - 1].flags.size < page_size
+    are_whole(@pages) and are_ready(@pages) and @is_like(old self)
   }
 
   if @pages.is_empty() or @pages[@pages.size - 1].size() == page_size { @start_page(next) }

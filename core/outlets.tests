@@ -10,10 +10,8 @@ test "a thing's links are found, whether its zone is indexed before or after the
     from = u32(if is_in_order { n } else { rng.below(thing_count) })
     flags = if n % 7 == 0 { hidden_flag } else { 0 }
     place = links.push(LinkId(n), flags, from, from, "", (edit _, edit _) => {})
-    if flags == 0 {
-      outlets.add(from, place, BitSet.new())
-      plain[from].insert(0, place)
-    }
+    outlets.add(from, place, flags != 0, BitSet.new(), proof_only(links), proof_only(links))
+    if flags == 0 { plain[from].insert(0, place) }
 
     if n == 10_000 { outlets.cover(links, zone_size) }
   }
@@ -21,7 +19,7 @@ test "a thing's links are found, whether its zone is indexed before or after the
   for slot in 0..u32(thing_count) {
     outlets.hold(links, slot)
     var found = List<Place>()
-    outlets.each_from(slot, place => found.push(place))
+    outlets.list_from(links, slot, edit found)
     expect found == plain[slot] and outlets.carriers.has(slot) == not found.is_empty()
     expect outlets.work <= 2 * links.size + 2 * links.pages.size
   }

@@ -2,8 +2,11 @@
 
 import bitset { BitSet }
 import ./heap { Heap }
-import ./links { LinkPage, Links, Place, moves_flag, once_flag, used_up_flag }
-import ./outlets { Outlets }
+import ./links {
+  LinkPage, Links, Place, end_of_links, removed_flag, gone_flags, hidden_flag, moves_flag,
+  once_flag, used_up_flag,
+}
+import ./outlets { Outlets, survives_retirement }
 import ./term { Term, TermLists }
 import ./things { Slot, player_slot }
 
@@ -24,6 +27,9 @@ Refusal is Shown {
 pub inline fn is_true(held: BitSet, term: Term) -> Bool { held.has(term.slot()) == term.is_held() }
 
 pub fn make_true(edit held: BitSet, edit outlets: Outlets, links: Links, term: Term) {
+  claim outlets.covers_all_of(old outlets)
+  claim if (old outlets).is_right(links, old held) { outlets.is_right(links, held) }
+
   if term.is_held() {
     if held.add(term.slot()) { outlets.hold(links, term.slot()) }
   } else if held.remove(term.slot()) {
@@ -39,15 +45,21 @@ fn make_all_true(
   link: Int,
 ) {
   claim only_effects_changed(old held, held, effects, link)
+  claim outlets.covers_all_of(old outlets)
+  claim if (old outlets).is_right(links, old held) { outlets.is_right(links, held) }
 
   for at in effects.start(link)..effects.end(link) {
     invariant only_effects_changed(old held, held, effects, link)
+    invariant outlets.covers_all_of(old outlets)
+    invariant if (old outlets).is_right(links, old held) { outlets.is_right(links, held) }
 
     make_true(edit held, edit outlets, links, effects.term(at))
   }
 }
 
 pub fn move_to(edit heap: Heap, slot: Slot) {
+  claim if (old heap).is_sound() { heap.is_sound() }
+
   if slot == player_slot { return }
   heap.outlets.cover(heap.links, slot)
   heap.here = slot
@@ -70,20 +82,57 @@ pub spec fn can_open(held: BitSet, page: LinkPage, index: Int) -> Bool {
   }
 }
 
-// Calls visit with the page and the index of each link that the player is shown, in no set order.
-pub inline fn each_offered(heap: Heap, visit: fn(LinkPage, Int)) {
-  each_offered_at(heap, player_slot, visit)
-  if heap.here != player_slot { each_offered_at(heap, heap.here, visit) }
-  for slot in heap.outlets.carriers {
-    if slot != player_slot and slot != heap.here { each_offered_at(heap, slot, visit) }
-  }
+// Whether the player is shown the link at a place: it's at hand, and is neither hidden nor gone.
+pub spec fn is_offered(heap: Heap, place: Place) -> Bool {
+  heap.links.pages.get(place.page) is some(page)
+    and page.flags.get(place.index) is some(flags)
+    and flags & (hidden_flag | gone_flags) == 0
+    and is_at_hand(heap, page.from.value(place.index))
 }
 
-inline fn each_offered_at(heap: Heap, slot: Slot, visit: fn(LinkPage, Int)) {
-  heap.outlets.each_from(slot, place => {
-    page = heap.links.pages[place.page]
-    if page.exists(place.index) { visit(page, place.index) }
-  })
+// Returns where the links are that the player is shown, each once, and in no set order.
+pub fn offered(heap: Heap) -> List<Place> {
+  proved require heap.is_sound()
+  claim every place: Place { result.count_of(place) == Int(is_offered(heap, place)) }
+  claim never panics
+  claim terminates
+
+  var places = List<Place>()
+  heap.outlets.list_from(heap.links, player_slot, edit places)
+  if heap.here != player_slot { heap.outlets.list_from(heap.links, heap.here, edit places) }
+  for slot in heap.outlets.carriers {
+    invariant every other: Slot {
+      if _rest.has(other) { heap.outlets.carriers.has(other) }
+    }
+
+    invariant every place: Place {
+      from = place_left(heap, place)
+      is_done = from == player_slot
+        or from == heap.here
+        or (heap.outlets.carriers.has(from) and not _rest.has(from))
+      places.count_of(place) == Int(is_done and heap.links.offers(place, from))
+    }
+
+    if slot != player_slot and slot != heap.here {
+      heap.outlets.list_from(heap.links, slot, edit places)
+    }
+  }
+
+  prove every place: Place {
+    is_offered(heap, place)
+      == (is_at_hand(heap, place_left(heap, place))
+        and heap.links.offers(place, place_left(heap, place)))
+  }
+
+  places
+}
+
+spec fn place_left(heap: Heap, place: Place) -> Slot {
+  if heap.links.pages.get(place.page) is some(page) {
+    page.from.value(place.index)
+  } else {
+    player_slot
+  }
 }
 
 pub fn follow(edit heap: Heap, place: Place) fails Refusal {
@@ -100,6 +149,7 @@ pub fn follow(edit heap: Heap, place: Place) fails Refusal {
   claim only_effects_changed(before.held, heap.held, taken.effects, place.index)
   claim heap.links.pages.size == before.links.pages.size
   claim every at, page in before.links.pages { at_most_used_up(page, heap.links.pages[at]) }
+  claim if before.is_sound() { heap.is_sound() }
 
   index = place.index
   page = heap.links.pages[place.page]
@@ -111,9 +161,17 @@ pub fn follow(edit heap: Heap, place: Place) fails Refusal {
   // Nothing is read from `page` after this, since it would have to be a copy.
   (flags, to) = (page.flags[index], page.to.at(index))
   if flags & moves_flag != 0 { move_to(edit heap, to) }
-  if flags & once_flag != 0 {
-    heap.links.pages[place.page].flags[index] = flags | used_up_flag
-  }
+  if flags & once_flag != 0 { retire(edit heap, place, used_up_flag) }
+}
+
+// Marks a link as used up or removed.
+pub inline fn retire(edit heap: Heap, place: Place, flag: u8) {
+  proved require flag == used_up_flag or flag == removed_flag
+  claim if (old heap).is_sound() { heap.is_sound() }
+
+  heap.links.pages[place.page].flags[place.index] |= flag
+  prove heap.links.follows((old heap).links, end_of_links)
+  proof survives_retirement(heap.outlets, (old heap).links, heap.links, heap.held)
 }
 
 // Whatever the player gained or lost, one of a link's effects says so.

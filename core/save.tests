@@ -155,7 +155,9 @@ fn expect_harmless(forged: [u8]) {
     for index in 0..page.size() {
       _ = page.label(index)
       play.follow(edit heap, Place { page: u32(number), index: u16(index) }) catch _ {}
-      play.each_offered(heap, (offering, at) => { _ = play.is_open(heap.held, offering, at) })
+      for place in play.offered(heap) {
+        _ = play.is_open(heap.held, heap.links.pages[place.page], place.index)
+      }
     }
   }
 

@@ -30,9 +30,7 @@ data Rebuilt {
 // Returns what it takes to explain the collection.
 pub fn sweep(edit heap: Heap, take marks: Marks) -> Remains {
   spec old_links = (old heap).links.pages
-  claim if are_whole(old_links) {
-    are_whole(heap.links.pages) and is_swept(old heap, old marks, heap)
-  }
+  claim if are_whole(old_links) { heap.is_sound() and is_swept(old heap, old marks, heap) }
 
   moves = Moves.new(marks.kept, heap.things.size())
   roster = heap.things.sweep(moves)
