@@ -2,7 +2,7 @@
 
 import bitset { BitSet }
 import ./ids { Id, LinkId, player }
-import ./links { Links, are_whole }
+import ./links { Links, are_whole, are_within, links_in }
 import ./outlets { Outlets }
 import ./things { Slot, Things, player_slot }
 
@@ -30,6 +30,14 @@ pub data Heap {
 // What a World always keeps true of its heap.
 pub spec fn Heap.is_sound(self) -> Bool {
   @outlets.is_right(@links, @held) and @outlets.covers(player_slot) and @outlets.covers(@here)
+}
+
+// Nothing names a thing that the heap doesn't have.
+pub spec fn Heap.is_in_range(self) -> Bool {
+  count = @things.roster.size
+  @here < count and are_within(links_in(@links.pages), count) and every slot: Int {
+    if @held.has(slot) or @settled.has(slot) { slot < count }
+  }
 }
 
 // Returns none if the thing isn't in the heap.

@@ -55,6 +55,20 @@ pub spec data Link {
   effects: [u32],
 }
 
+// These links name only the slots below `count`.
+pub spec fn are_within(links: [Link], count: Int) -> Bool {
+  every link in links {
+    link.from < count
+      and link.to < count
+      and are_about(link.needs, count)
+      and are_about(link.effects, count)
+  }
+}
+
+pub spec fn are_about(terms: [u32], count: Int) -> Bool {
+  every term in terms { term / 2 < count }
+}
+
 pub spec fn LinkPage.links(self) -> [Link] {
   opaque
 
@@ -209,6 +223,7 @@ pub fn LinkPage.write(self, put: fn([u8])) {
 
 // The caller has to check its ids and its highest slot against the rest of the world.
 pub fn LinkPage.read(edit input: Cursor) -> LinkPage {
+  claim never panics
   claim if succeeds { result.is_whole() }
 
   ids = PageIds.read(edit input)
@@ -259,6 +274,9 @@ simd fn stubs_have_no_terms(flags: [u8], ends: [u32]) -> Bool {
 }
 
 pub fn LinkPage.highest_slot(self) -> Slot {
+  claim never panics
+  claim if @is_whole() { are_within(@links(), result + 1) }
+
   highest_term = max(highest(@needs.terms), highest(@effects.terms))
   max(max(highest(@from), highest(@to)), Term(highest_term).slot())
 }
@@ -432,10 +450,13 @@ pub inline fn Links.push(
 ) -> Place {
   @make_room(id)
   last = @pages.size - 1
+  spec roomy = @pages
   edit page = @pages[last]
   terms_before = page.term_count()
   push_terms(edit page.needs, edit page.effects)
   @term_count += page.term_count() - terms_before
+  proof preparing_changes_no_link(roomy[last], @pages[last])
+  prove identical(@pages[..last], roomy[..last])
   @end_link(id, flags, from, to, label)
 }
 
@@ -459,6 +480,24 @@ inline fn Links.end_link(
     are_whole(@pages) and @has_added(old self, result, from, flags & hidden_flag != 0)
   }
 
+  claim if are_ready((old self).pages) {
+    page = (old self).pages[(old self).pages.size - 1]
+    identical(
+      links_in(@pages),
+      links_in((old self).pages) + [
+        Link {
+          id: u32(id),
+          flags: if to == player_slot { flags } else { flags | moves_flag },
+          from,
+          to: if to == player_slot { from } else { to },
+          label: label.bytes,
+          needs: page.needs.pending(),
+          effects: page.effects.pending(),
+        },
+      ],
+    )
+  }
+
   last = @pages.size - 1
   edit page = @pages[last]
   spec before = page
@@ -472,6 +511,7 @@ inline fn Links.end_link(
     page.flags[before.flags.size] == all_flags and page.from.value(before.flags.size) == from
   }
 
+  prove identical(@pages[..last], (old self).pages[..last])
   @size += 1
   Place { page: u32(last), index: u16(page.size() - 1) }
 }
@@ -480,15 +520,28 @@ pub inline fn LinkPage.term_count(self) -> Size { @needs.terms.size() + @effects
 
 inline fn Links.make_room(edit self, next: LinkId) {
   claim if are_whole((old self).pages) {
-    are_whole(@pages) and are_ready(@pages) and @is_like(old self)
+    are_whole(@pages)
+      and are_ready(@pages)
+      and @is_like(old self)
+      and identical(links_in(@pages), links_in((old self).pages))
   }
 
   if @pages.is_empty() or @pages[@pages.size - 1].size() == page_size { @start_page(next) }
 }
 
 fn Links.start_page(edit self, first: LinkId) {
+  claim if are_whole((old self).pages) { identical(links_in(@pages), links_in((old self).pages)) }
+
   if not @pages.is_empty() { @pages[@pages.size - 1].pack() }
+  spec packed = @pages
+  prove if are_whole((old self).pages) {
+    identical(links_in(packed), links_in((old self).pages))
+  } by {
+    same_links(packed, (old self).pages)
+  }
+
   @pages.push(LinkPage {})
+  prove identical(@pages[..packed.size], packed)
   @first_ids.push(u32(first))
 }
 

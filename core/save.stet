@@ -15,7 +15,7 @@ import cursor { Cursor }
 import parallel
 import ./heap { Heap, max_links }
 import ./ids { Id, LinkId, player }
-import ./links { LinkPage, Links, are_whole }
+import ./links { LinkPage, Links, are_whole, are_within, links_in }
 import ./save_v1
 import ./sections { Damaged, Section, put_number, read_below }
 import ./things { Slot, ThingPage, Things, max_things, player_slot }
@@ -81,7 +81,7 @@ fn write_slots(slots: BitSet, put: fn([u8])) {
 // The checksums only catch accidents, so every number is checked as well. Nothing is allocated for
 // a count before its items have been read.
 pub fn decode(saved: [u8]) -> Heap fails LoadError {
-  claim if succeeds { result.is_sound() }
+  claim if succeeds { result.is_sound() and result.is_in_range() }
 
   rest = saved.strip_prefix(magic.bytes) else fail :not_a_save
   found = rest.first() else fail :damaged
@@ -107,7 +107,7 @@ fn read(saved: [u8]) -> Heap {
 
 // Reads the first section, and with it the others.
 fn read_world(edit input: Cursor, all: [Section]) -> Heap {
-  claim if succeeds { are_whole(result.links.pages) }
+  claim if succeeds { are_whole(result.links.pages) and result.is_in_range() }
 
   next_id = Id(read_below(edit input, Int(max_things) + 1))
   next_link_id = LinkId(read_below(edit input, Int(max_links) + 1))
@@ -116,7 +116,7 @@ fn read_world(edit input: Cursor, all: [Section]) -> Heap {
 
   var things = Things.new(), link_pages = List<LinkPage>(), thing_end: u32 = 0, link_end: u32 = 0
   for next in take pages {
-    invariant are_whole(link_pages)
+    invariant are_whole(link_pages) and are_within(links_in(link_pages), things.roster.size)
 
     match take next {
       :things(page) => {
@@ -126,7 +126,9 @@ fn read_world(edit input: Cursor, all: [Section]) -> Heap {
       :links(WholePage { page }) => {
         link_end = page.ids.end_between(link_end, u32(next_link_id))
         if page.highest_slot() >= things.size() { fail Damaged {} }
+        spec earlier = link_pages
         link_pages.push(page)
+        prove identical(link_pages[..earlier.size], earlier)
       }
     }
   }
@@ -150,8 +152,19 @@ fn read_page(section: Section, is_things: Bool) -> Page {
 }
 
 fn read_slots(edit input: Cursor, thing_count: Size) -> BitSet {
+  claim never panics
+  claim if succeeds {
+    every slot: Int {
+      if result.has(slot) { slot < thing_count }
+    }
+  }
+
   var slots = BitSet.new(), expected: Size = 0
   for _ in 0..input.varint_size() {
+    invariant every other: Int {
+      if slots.has(other) { other < thing_count }
+    }
+
     slot = expected + read_below(edit input, thing_count - expected)
     slots.add(slot)
     expected = slot + 1

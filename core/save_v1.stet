@@ -12,7 +12,7 @@
 import crc
 import cursor { Cursor }
 import ./heap { Heap, max_links }
-import ./links { are_whole }
+import ./links { are_about, are_whole, are_within, links_in }
 import ./sections { Damaged }
 import ./term { Term }
 import ./ids { Id, LinkId }
@@ -29,7 +29,7 @@ const status_unit: u8 = 4
 const statuses: [u8; 4] = [0, links.sealed_flag, links.used_up_flag, links.removed_flag]
 
 pub fn read(saved: [u8], prefix_size: Size) -> Heap {
-  claim if succeeds { are_whole(result.links.pages) }
+  claim if succeeds { are_whole(result.links.pages) and result.is_in_range() }
 
   body = saved.slice(prefix_size, saved.size - 4) else fail Damaged {}
   if saved.le32(saved.size - 4) != crc.crc32(0, saved[..saved.size - 4]) { fail Damaged {} }
@@ -41,14 +41,19 @@ pub fn read(saved: [u8], prefix_size: Size) -> Heap {
   link_count = input.varint_size()
   heap.here = read_below(edit input, thing_count)
   var next_id = 0, next_link_id = 0
-  for _ in 0..thing_count {
-    invariant are_whole(heap.links.pages)
+  for done in 0..thing_count {
+    invariant heap.things.roster.size == done
+      and heap.links.pages.size == 0
+      and heap.here < thing_count
+    invariant every slot: Int {
+      if heap.held.has(slot) or heap.settled.has(slot) { slot < done }
+    }
 
     next_id = Int(read_thing(edit input, next_id, edit heap)) + 1
   }
 
   for _ in 0..link_count {
-    invariant are_whole(heap.links.pages)
+    invariant are_whole(heap.links.pages) and heap.is_in_range()
 
     next_link_id = Int(read_link(edit input, next_link_id, edit heap)) + 1
   }
@@ -70,6 +75,7 @@ fn read_thing(edit input: Cursor, expected: Int, edit heap: Heap) -> Id {
 
 fn read_link(edit input: Cursor, expected: Int, edit heap: Heap) -> LinkId {
   claim if are_whole((old heap).links.pages) { are_whole(heap.links.pages) }
+  claim if are_whole((old heap).links.pages) and (old heap).is_in_range() { heap.is_in_range() }
 
   id = LinkId(expected + read_below(edit input, Int(heap.next_link_id) - expected))
   saved_flags = input.u8()
@@ -94,6 +100,10 @@ fn read_link(edit input: Cursor, expected: Int, edit heap: Heap) -> LinkId {
 }
 
 fn read_terms(edit input: Cursor, thing_count: Size) -> List<Term> {
+  claim if succeeds {
+    every term in result { term.slot() < thing_count }
+  }
+
   var terms = List<Term>()
   for _ in 0..input.varint_size() { terms.push(Term(read_below(edit input, 2 * thing_count))) }
   terms

@@ -63,6 +63,8 @@ fn header(prefix: [u8], sizes: [Size], checksums: [u32]) -> List<u8> {
 pub type Section { bytes: [u8], checksum: u32 }
 
 pub fn split(saved: [u8], prefix_size: Size) -> List<Section> {
+  claim never panics
+
   var input = cursor.new(saved), entries = List<(Size, u32)>()
   _ = input.bytes(prefix_size)
   for _ in 0..input.varint_size() { entries.push((input.varint_size(), input.le32())) }

@@ -127,6 +127,8 @@ pub proof fn kept_things_move_by_rank(things: [Thing], kept: BitSet) {
 }
 
 pub fn ThingPage.read(edit input: Cursor) -> ThingPage {
+  claim never panics
+
   ids = PageIds.read(edit input)
   names = Strings.read(edit input, u32(ids.size), is_text: true)
   data = Strings.read(edit input, u32(ids.size), is_text: false)
