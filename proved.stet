@@ -3,11 +3,13 @@
 import bitset { BitSet }
 import ./core/audit { are_closed, checked_marks }
 import ./core/heap { Heap }
-import ./core/links { LinkPage, Place }
+import ./core/links { Link, LinkPage, Place, gone_flags }
 import ./core/mark { Marks }
-import ./core/play
-import ./core/term { TermLists }
-import ./core/things { player_slot }
+import ./core/moves { is_moved_set, rank, stays_apart }
+import ./core/play { Refusal, is_held_after, is_true }
+import ./core/swept { moved_terms, survives, swept }
+import ./core/term { Term, TermLists }
+import ./core/things { Slot, player_slot }
 
 // Marks a world as a collection would, frees nothing, and plays on. Whatever moves are tried, the
 // player is never at a thing that would have been freed, and never holds one.
@@ -79,5 +81,144 @@ spec fn is_locked_in(heap: Heap, things: BitSet) -> Bool {
 spec fn has_one_of(things: BitSet, lists: TermLists, link: Int) -> Bool {
   any at: Int {
     lists.lists(link, at) and lists.value(at).is_held() and things.has(lists.value(at).slot())
+  }
+}
+
+// Tries a link in a world that wasn't collected, and what the sweep made of it in one that was. The
+// two are refused alike, or leave the player in the same place with the same things. `held` is what
+// they held at the collection, so this is about any later move too.
+pub fn move_in_both(
+  edit whole: Heap,
+  edit collected: Heap,
+  held: BitSet,
+  marks: Marks,
+  place: Place,
+  new_place: Place,
+) -> (Refusal?, Refusal?) {
+  proved require are_closed(whole, marks) and are_in_step(whole, collected, marks)
+  proved require every slot: Int {
+    marks.changeable.has(slot) or whole.held.has(slot) == held.has(slot)
+  }
+
+  proved require link_at(whole, place) is some(link)
+    and link_at(collected, new_place) is some(new_link)
+    and survives(link, marks)
+    and identical(new_link, swept(link, held, marks))
+  claim result.0 == result.1 and are_in_step(whole, collected, marks)
+  claim whole.links.pages[place.page].exists(place.index)
+    == collected.links.pages[new_place.page].exists(new_place.index)
+
+  spec page = whole.links.pages[place.page]
+  spec new_page = collected.links.pages[new_place.page]
+  spec link = page.link(place.index)
+  spec new_link = new_page.link(new_place.index)
+  spec kept = marks.kept
+  proof stays_apart(kept, link.from, player_slot)
+  proof stays_apart(kept, link.from, whole.here)
+  prove play.is_at_hand(whole, link.from) == play.is_at_hand(collected, new_link.from)
+  prove new_link.flags & gone_flags == 0
+
+  proof opens_by_its_needs(whole.held, page, place.index)
+  proof opens_by_its_needs(collected.held, new_page, new_place.index)
+  spec may_open = every need in link.needs { marks.is_obtainable(held, Term(need)) }
+  prove if may_open {
+    gives_only(kept, link.needs)
+  } else {
+    not are_true(whole.held, link.needs) and not new_page.is_usable(new_place.index)
+  }
+
+  proof needs_are_met_alike(link.needs, kept, whole.held, collected.held)
+  prove play.can_open(whole.held, page, place.index)
+    == play.can_open(collected.held, new_page, new_place.index)
+
+  proof page.needs.positions_agree(place.index)
+  proof page.effects.positions_agree(place.index)
+  prove if play.can_open(whole.held, page, place.index) {
+    kept.has(link.to) and gives_only(kept, link.effects)
+  }
+
+  prove if kept.has(link.to) {
+    (link.to == player_slot) == (rank(kept, link.to) == player_slot)
+  } by {
+    stays_apart(kept, link.to, player_slot)
+  }
+
+  prove every slot: Slot {
+    if kept.has(slot) and gives_only(kept, link.effects) {
+      is_held_after(link.effects, slot, whole.held.has(slot))
+        == is_held_after(moved_terms(link.effects, kept), rank(kept, slot), whole.held.has(slot))
+    }
+  } by {
+    effects_act_alike(link.effects, kept, slot, whole.held.has(slot))
+  }
+
+  (refusal(edit whole, place), refusal(edit collected, new_place))
+}
+
+// The player is in the same place and holds the same things.
+spec fn are_in_step(whole: Heap, collected: Heap, marks: Marks) -> Bool {
+  collected.here == rank(marks.kept, whole.here)
+    and is_moved_set(marks.kept, whole.held, collected.held)
+}
+
+spec fn link_at(heap: Heap, place: Place) -> Link? {
+  page = try heap.links.pages.get(place.page)
+  if page.is_whole() { page.links().get(place.index) } else { none }
+}
+
+inline fn refusal(edit heap: Heap, place: Place) -> Refusal? {
+  play.follow(edit heap, place) catch e { return e }
+  none
+}
+
+spec fn are_true(held: BitSet, terms: [u32]) -> Bool {
+  every term in terms { is_true(held, Term(term)) }
+}
+
+proof fn opens_by_its_needs(held: BitSet, page: LinkPage, index: Int) {
+  require page.is_whole(), 0 <= index < page.flags.size
+  claim play.can_open(held, page, index)
+    == (page.is_usable(index) and are_true(held, page.link(index).needs))
+
+  page.needs.positions_agree(index)
+}
+
+proof fn needs_are_met_alike(needs: [u32], kept: BitSet, held: BitSet, new_held: BitSet) {
+  require is_moved_set(kept, held, new_held),
+    every slot: Int {
+      if held.has(slot) { kept.has(slot) }
+    }
+
+  decreases needs.size
+  claim if gives_only(kept, needs) {
+    are_true(held, needs) == are_true(new_held, moved_terms(needs, kept))
+  }
+
+  if needs.size > 0 {
+    needs_are_met_alike(needs[..needs.size - 1], kept, held, new_held)
+  }
+}
+
+// No term says that the player has a thing that wasn't kept.
+spec fn gives_only(kept: BitSet, terms: [u32]) -> Bool {
+  every term in terms { not Term(term).is_held() or kept.has(Term(term).slot()) }
+}
+
+proof fn effects_act_alike(effects: [u32], kept: BitSet, slot: Slot, was_held: Bool) {
+  require kept.has(slot)
+  decreases effects.size
+  claim if gives_only(kept, effects) {
+    is_held_after(effects, slot, was_held)
+      == is_held_after(moved_terms(effects, kept), rank(kept, slot), was_held)
+  }
+
+  if effects.last() is some(last) {
+    earlier = effects[..effects.size - 1]
+    effects_act_alike(earlier, kept, slot, was_held)
+    if kept.has(last / 2) {
+      stays_apart(kept, slot, last / 2)
+      prove moved_terms(effects, kept)[..moved_terms(earlier, kept).size]
+        == moved_terms(earlier, kept)
+    }
   }
 }

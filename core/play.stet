@@ -42,17 +42,28 @@ fn make_all_true(
   edit outlets: Outlets,
   links: Links,
   effects: TermLists,
-  link: Int,
+  link: Size,
 ) {
   claim only_effects_changed(old held, held, effects, link)
   claim outlets.covers_all_of(old outlets)
   claim if (old outlets).is_right(links, old held) { outlets.is_right(links, held) }
+  spec terms = effects.items().get(link) else []
+  claim every slot: Int {
+    held.has(slot) == is_held_after(terms, slot, (old held).has(slot))
+  }
 
-  for at in effects.start(link)..effects.end(link) {
+  start = effects.start(link)
+  for at in start..effects.end(link) {
+    invariant at - start <= terms.size
+    invariant every slot: Int {
+      held.has(slot) == is_held_after(terms[..at - start], slot, (old held).has(slot))
+    }
+
     invariant only_effects_changed(old held, held, effects, link)
     invariant outlets.covers_all_of(old outlets)
     invariant if (old outlets).is_right(links, old held) { outlets.is_right(links, held) }
 
+    prove terms[..at - start + 1][..at - start] == terms[..at - start]
     make_true(edit held, edit outlets, links, effects.term(at))
   }
 }
@@ -66,7 +77,7 @@ pub fn move_to(edit heap: Heap, slot: Slot) {
 }
 
 // Whether the player can use a thing's links from where they are.
-fn is_at_hand(heap: Heap, slot: Slot) -> Bool {
+pub fn is_at_hand(heap: Heap, slot: Slot) -> Bool {
   slot == player_slot or slot == heap.here or heap.held.has(slot)
 }
 
@@ -150,6 +161,21 @@ pub fn follow(edit heap: Heap, place: Place) fails Refusal {
   claim heap.links.pages.size == before.links.pages.size
   claim every at, page in before.links.pages { at_most_used_up(page, heap.links.pages[at]) }
   claim if before.is_sound() { heap.is_sound() }
+  spec link = taken.link(place.index)
+  claim heap.links.pages[place.page].flags[place.index]
+    == if succeeds and link.flags & once_flag != 0 { link.flags | used_up_flag } else { link.flags }
+  claim (fails :not_here) == (link.flags & gone_flags != 0 or not is_at_hand(before, link.from))
+  claim if succeeds {
+    heap.here
+        == (if link.flags & moves_flag != 0 and link.to != player_slot {
+          link.to
+        } else {
+          before.here
+        })
+      and every slot: Int {
+        heap.held.has(slot) == is_held_after(link.effects, slot, before.held.has(slot))
+      }
+  }
 
   index = place.index
   page = heap.links.pages[place.page]
@@ -172,6 +198,17 @@ pub inline fn retire(edit heap: Heap, place: Place, flag: u8) {
   heap.links.pages[place.page].flags[place.index] |= flag
   prove heap.links.follows((old heap).links, end_of_links)
   proof survives_retirement(heap.outlets, (old heap).links, heap.links, heap.held)
+}
+
+// The last effect that's about a thing decides whether it's held.
+pub spec fn is_held_after(effects: [u32], slot: Int, was_held: Bool) -> Bool {
+  number = effects.last() else return was_held
+  last = Term(number)
+  if last.slot() == slot {
+    last.is_held()
+  } else {
+    is_held_after(effects[..effects.size - 1], slot, was_held)
+  }
 }
 
 // Whatever the player gained or lost, one of a link's effects says so.

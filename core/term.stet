@@ -71,6 +71,21 @@ pub spec fn TermLists.lists(self, link: Int, at: Int) -> Bool {
 
 pub spec fn TermLists.value(self, at: Int) -> Term { Term(@terms.value(at)) }
 
+// A link's list has the terms at its positions.
+pub proof fn TermLists.positions_agree(self, link: Int) {
+  require 0 <= link < @items().size
+  claim every n, term in @items()[link] {
+    @lists(link, @first(link) + n) and @value(@first(link) + n) == Term(term)
+  }
+
+  claim every at: Int {
+    if @lists(link, at) {
+      0 <= at - @first(link) < @items()[link].size
+        and @value(at) == Term(@items()[link][at - @first(link)])
+    }
+  }
+}
+
 pub inline fn TermLists.all(self, link: Int, test: fn(Term) -> Bool) -> Bool {
   for at in @start(link)..@end(link) {
     if not test(@term(at)) { return false }
