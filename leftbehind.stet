@@ -163,12 +163,16 @@ pub fn World.link(
 // Keeps a thing, and all that it leads to, until the returned link is removed. Pin any place that
 // the game's own code may send the player to, or that a later chapter will link to.
 pub fn World.pin(edit self, id: Id) -> LinkId fails EditError {
+  claim if fails { identical(self, old self) }
+
   @link(player, "pin", to: id, is_hidden: true)
 }
 
 // Says that the game's own code or a later chapter may make a fact true, so that whatever needs it
 // is kept until the returned link is removed.
 pub fn World.promise(edit self, fact: Fact) -> LinkId fails EditError {
+  claim if fails { identical(self, old self) }
+
   @link(player, "promise", effects: [fact], is_hidden: true)
 }
 

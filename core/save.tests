@@ -1,5 +1,7 @@
 import crc
 import leb128
+import ./column { Column }
+import ./page { PageIds }
 import ./links { Place }
 import ./mark
 import ./report
@@ -206,4 +208,26 @@ test "a count that's far more than the save holds is refused" {
   all[2].truncate(all[2].size - 7)
   all[2].extend([4, 0, 0, 0, 0, 0, 0, 0, 0, 0, 0, 0, 0x40, 16])
   expect decode(framed(all)) fails :damaged
+}
+
+test "numbers that would pass the end of their type are refused" {
+  // A column whose offset of 1 is added to the highest number.
+  var column = List<u8>()
+  leb128.put(edit column, 8 * u64(u32.max_value()) + 1)
+  column.push(1)
+  var input = cursor.new(column)
+  expect Column.read(edit input, 1) fails Damaged {}
+
+  // A run of two ids that starts at the highest.
+  var ids: List<u8> = [2, 1, 0]
+  leb128.put(edit ids, 8 * u64(u32.max_value()))
+  input = cursor.new(ids)
+  expect PageIds.read(edit input) fails Damaged {}
+
+  // A save of version 1 whose next id is 2^32.
+  expect decode(with_checksum(concat([
+    "LEFT",
+    [1, 0x80, 0x80, 0x80, 0x80, 0x10],
+    sample_body()[6..],
+  ]))) fails :damaged
 }

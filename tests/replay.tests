@@ -1,5 +1,6 @@
-import leftbehind { World }
+import leftbehind { LinkId, World }
 import random
+import ./plain { Way }
 import ./twins { Twins, random_story }
 
 test "the same moves and edits look the same, however often the world is collected" (seed: u32) {
@@ -21,6 +22,31 @@ test "so they do in worlds of a few hundred things" {
     _ = twins.collect()
     twins.expect_same_view()
   }
+}
+
+// A page has 4,096 things or links, so the player leaves part of one behind, or one, or more.
+test "ids still find their things and links once whole pages have been freed" {
+  set_time_limit(120s)
+  var twins = Twins {}, last = twins.add_thing()
+  for n in 0..13_000 {
+    room = twins.add_thing()
+    if n % 1000 == 0 { twins.set_data(last, "longer than it was") }
+    twins.link(Way { from: last, label: "to {room}", to: room })
+    last = room
+  }
+
+  start = each(100, 4096, 8192, 9000)
+  twins.move_to(twins.plain.way(LinkId(start)).from)
+  expect twins.collect().freed_count() == start
+  if each(false, true) { twins.world = World.load(twins.world.save()) }
+  for n in start..13_000 {
+    twins.follow(LinkId(n - 1))
+    twins.follow(LinkId(n))
+    expect twins.world.here() == twins.plain.state.here
+  }
+
+  expect twins.collect().kept_count() == 2
+  twins.expect_same_view()
 }
 
 test "saving and loading at any moment changes nothing" (seed: u32) {

@@ -49,10 +49,12 @@ pub fn Twins.expect_same_view(self) {
   expect @world.here() == @plain.state.here and @world.inventory() == @plain.state.held
   expect @world.exits() == @plain.exits()
   for id in @plain.ids() { expect @world.holds(id) == @plain.state.held.has(id) }
-  for id in @plain.at_hand() {
-    thing = @plain.things[Int(id)]
-    expect @world.name(id) == thing.name[..] and @world.data(id) == thing.data[..]
-  }
+  for id in @plain.at_hand() { @expect_same_thing(id) }
+}
+
+fn Twins.expect_same_thing(self, id: Id) {
+  thing = @plain.things[Int(id)]
+  expect @world.name(id) == thing.name[..] and @world.data(id) == thing.data[..]
 }
 
 // Collects the real world, which must keep just what the plain one says is in reach.
@@ -65,6 +67,12 @@ pub fn Twins.collect(edit self) -> Report {
   expect report.freed() == doomed
   for id in @plain.ids() {
     expect @world.has(id) == outlook.things.has(id)
+    if @world.has(id) {
+      @expect_same_thing(id)
+    } else {
+      expect @world.name(id) is none and @world.data(id) is none
+    }
+
     for fact in [Fact.has(id), Fact.lacks(id)] {
       if not outlook.facts.has(fact) { @lost_facts.add(fact) }
     }
@@ -121,12 +129,12 @@ fn Twins.make(edit self, fact: Fact) {
   @plain.make(fact)
 }
 
-fn Twins.move_to(edit self, id: Id) {
+pub fn Twins.move_to(edit self, id: Id) {
   @world.move_to(id) catch e { return @expect_fair(e, [id], []) }
   @plain.move_to(id)
 }
 
-fn Twins.set_data(edit self, id: Id, data: [u8]) {
+pub fn Twins.set_data(edit self, id: Id, data: [u8]) {
   @world.set_data(id, data) catch e { return @expect_fair(e, [id], []) }
   @plain.things[Int(id)].data = copy data
 }
