@@ -113,11 +113,13 @@ pub fn move_in_both(
   spec link = page.link(place.index)
   spec new_link = new_page.link(new_place.index)
   spec kept = marks.kept
+
+  // The link is at hand in both or in neither, since no two things share a slot.
   proof stays_apart(kept, link.from, player_slot)
   proof stays_apart(kept, link.from, whole.here)
-  prove play.is_at_hand(whole, link.from) == play.is_at_hand(collected, new_link.from)
   prove new_link.flags & gone_flags == 0
 
+  // It opens in both or in neither. If it became a stub, it has a need that's still false.
   proof opens_by_its_needs(whole.held, page, place.index)
   proof opens_by_its_needs(collected.held, new_page, new_place.index)
   spec may_open = every need in link.needs { marks.is_obtainable(held, Term(need)) }
@@ -128,19 +130,11 @@ pub fn move_in_both(
   }
 
   proof needs_are_met_alike(link.needs, kept, whole.held, collected.held)
-  prove play.can_open(whole.held, page, place.index)
-    == play.can_open(collected.held, new_page, new_place.index)
 
-  proof page.needs.positions_agree(place.index)
+  // If it opens, all that it gives was kept, so its effects do the same in both.
   proof page.effects.positions_agree(place.index)
   prove if play.can_open(whole.held, page, place.index) {
     kept.has(link.to) and gives_only(kept, link.effects)
-  }
-
-  prove if kept.has(link.to) {
-    (link.to == player_slot) == (rank(kept, link.to) == player_slot)
-  } by {
-    stays_apart(kept, link.to, player_slot)
   }
 
   prove every slot: Slot {
@@ -215,10 +209,6 @@ proof fn effects_act_alike(effects: [u32], kept: BitSet, slot: Slot, was_held: B
   if effects.last() is some(last) {
     earlier = effects[..effects.size - 1]
     effects_act_alike(earlier, kept, slot, was_held)
-    if kept.has(last / 2) {
-      stays_apart(kept, slot, last / 2)
-      prove moved_terms(effects, kept)[..moved_terms(earlier, kept).size]
-        == moved_terms(earlier, kept)
-    }
+    if kept.has(last / 2) { stays_apart(kept, slot, last / 2) }
   }
 }

@@ -263,21 +263,9 @@ simd fn highest_offset(offsets: [u8], width: Width) -> u32 {
   var byte: u8 = 0, short: u16 = 0, long: u32 = 0
   match width {
     0 => {}
-    1 => for i, next in offsets {
-      invariant every k in 0..i { offsets[k] <= byte }
-
-      byte = max(byte, next)
-    }
-    2 => for i in 0..offsets.size / 2 {
-      invariant every k in 0..i { offset(offsets, 2, k) <= short }
-
-      short = max(short, offsets.load_le16(2 * i))
-    }
-    else => for i in 0..offsets.size / 4 {
-      invariant every k in 0..i { offset(offsets, 4, k) <= long }
-
-      long = max(long, offsets.load_le32(4 * i))
-    }
+    1 => for next in offsets { byte = max(byte, next) }
+    2 => for i in 0..offsets.size / 2 { short = max(short, offsets.load_le16(2 * i)) }
+    else => for i in 0..offsets.size / 4 { long = max(long, offsets.load_le32(4 * i)) }
   }
 
   max(long, max(u32(short), u32(byte)))

@@ -296,10 +296,8 @@ fn LinkPage.append(edit self, more: LinkPage) {
   }
 
   new_numbers = add_labels(edit @labels, more.labels)
-  spec labels = @labels
   proof preparing_changes_no_link(old self, self)
   for index in 0..more.size() {
-    invariant identical(@labels, labels)
     invariant if fits {
       @is_whole() and identical(@links(), (old self).links() + more.links()[..index])
     }
@@ -327,7 +325,6 @@ fn add_labels(edit labels: Strings, more: Strings) -> List<u32> {
   for number in 0..labels.size() { known.remember(labels.at(number), number) }
   for n in 0..more.size() {
     invariant (old labels).items().is_prefix_of(labels.items()) and numbers.size == n
-    invariant every k, number in numbers { labels.items().get(number) == more.items()[k] }
 
     numbers.push(known.find_or_add(more.at(n), edit labels))
   }
@@ -456,7 +453,6 @@ pub inline fn Links.push(
   push_terms(edit page.needs, edit page.effects)
   @term_count += page.term_count() - terms_before
   proof preparing_changes_no_link(roomy[last], @pages[last])
-  prove identical(@pages[..last], roomy[..last])
   @end_link(id, flags, from, to, label)
 }
 
@@ -511,7 +507,6 @@ inline fn Links.end_link(
     page.flags[before.flags.size] == all_flags and page.from.value(before.flags.size) == from
   }
 
-  prove identical(@pages[..last], (old self).pages[..last])
   @size += 1
   Place { page: u32(last), index: u16(page.size() - 1) }
 }
@@ -541,7 +536,6 @@ fn Links.start_page(edit self, first: LinkId) {
   }
 
   @pages.push(LinkPage {})
-  prove identical(@pages[..packed.size], packed)
   @first_ids.push(u32(first))
 }
 

@@ -102,11 +102,6 @@ inline fn slots_with(bits: u8, states: [u8]) -> BitSet {
 
   var words = List<u64>()
   for number in 0..states.size / 64 {
-    invariant words.size == number
-    invariant every slot in 0..64 * number {
-      has_bit(words[slot / 64], slot % 64) == (states[slot] & bits == bits)
-    }
-
     block = states[64 * number..64 * number + 64]
     words.push(masks.bitmask_x64(lane => block[lane] & bits == bits))
   }
@@ -166,8 +161,12 @@ fn scout(heap: Heap, stretches: [Stretch], edit states: [u8]) -> List<Int> {
     invariant if was_earned { are_earned(heap, states) }
 
     if not are_all_kept(states[stretches[n].guess_start..stretches[n].start]) { continue }
-    prove if was_earned { stretches[n].is_guessed_right(heap) }
-    prove if was_earned { found.are_earned(heap) }
+
+    // The guess is among the true marks, so it was earned, and so was all that followed from it.
+    prove if was_earned {
+      stretches[n].is_guessed_right(heap) and found.are_earned(heap)
+    }
+
     found.add_to(edit states, proof_only(heap))
     for number in found.finished { is_finished[number] = true }
   }

@@ -52,8 +52,6 @@ pub fn run(heap: Heap, numbers: [Int], edit states: List<u8>) -> List<Int> {
 
     outcome = marker.scan(heap, page, may_set_aside: true)
     for earlier in if outcome is :nothing_opened { [] } else { aside.take() } {
-      invariant if was_earned { marker.is_sound(heap) }
-
       if earlier.scans == early_scans {
         late.push(earlier.page)
       } else if marker.scan(heap, earlier.page, may_set_aside: true) is not :done {
@@ -71,8 +69,6 @@ pub fn run(heap: Heap, numbers: [Int], edit states: List<u8>) -> List<Int> {
 
     count_before = late.size
     late.retain(page => {
-      invariant if was_earned { marker.is_sound(heap) }
-
       if round < late_rounds and not marker.may_leave_marks(pages[page]) { return true }
       _ = marker.scan(heap, page, may_set_aside: false)
       false
@@ -327,7 +323,6 @@ inline fn try_open(
     }
   }
 
-  prove if was_earned { must_open(heap, page, index) }
   raise(edit states, edit woken, links.to[index], kept_bit, heap)
   true
 }
@@ -392,7 +387,6 @@ fn Marker.advance(edit self, heap: Heap, number: u32) {
   start = page.needs.start(index)
   if @states[from] & kept_bit == 0 {
     if start == page.needs.end(index) and page.effects.start(index) == page.effects.end(index) {
-      prove if must_keep(heap, from) { must_open(heap, page, index) }
       @parked[number - 1].plain_from = from
       @parked[number - 1].plain_to = page.to.at(index)
     }
@@ -416,8 +410,6 @@ fn Marker.advance(edit self, heap: Heap, number: u32) {
     invariant if was_sound { are_earned(heap, @states) }
 
     effect = page.effects.term(at)
-    prove page.effects.lists(index, at)
-    prove if was_sound { is_earned(heap, effect.slot(), bits_given(effect)) }
     raise(edit @states, edit @woken, effect.slot(), bits_given(effect), proof_only(heap))
   }
 }
@@ -461,8 +453,6 @@ fn Marker.resume_woken(edit self, heap: Heap) {
     next += 1
     var number = replace(edit @newest_parked[slot / heads_in_block][slot % heads_in_block], 0)
     while number != 0 {
-      invariant if (old self).is_sound(heap) { @is_sound(heap) }
-
       Parked { place, older, plain_from, plain_to, .. } = @parked[number - 1]
       @unopened[place.page] -= 1
 
@@ -471,10 +461,6 @@ fn Marker.resume_woken(edit self, heap: Heap) {
       if plain_to == player_slot or @states[plain_from] & kept_bit == 0 {
         @advance(heap, number)
       } else {
-        prove if (old self).is_sound(heap) {
-          is_earned(heap, plain_from, @states[plain_from]) and must_keep(heap, plain_to)
-        }
-
         raise(edit @states, edit @woken, plain_to, kept_bit, proof_only(heap))
       }
 

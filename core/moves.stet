@@ -54,10 +54,7 @@ proof fn count_in_word(kept: BitSet, words: [u64], number: Int, bits: Int) {
   decreases bits
   claim rank(kept, 64 * number + bits) == rank(kept, 64 * number) + count_ones(words[number], bits)
 
-  if bits > 0 {
-    count_in_word(kept, words, number, bits - 1)
-    prove is_in(kept, 64 * number + bits - 1) == has_bit(words[number], bits - 1)
-  }
+  if bits > 0 { count_in_word(kept, words, number, bits - 1) }
 }
 
 pub simd fn Moves.new(kept: BitSet, thing_count: Size) -> Moves {
@@ -69,7 +66,6 @@ pub simd fn Moves.new(kept: BitSet, thing_count: Size) -> Moves {
   var kept_before_word = List.filled(words.size, total)
   for number in 0..Slot(64 * words.size) / 64 {
     invariant kept_before_word.size == words.size and total == rank(kept, 64 * number)
-    invariant every k in 0..number { kept_before_word[k] == rank(kept, 64 * k) }
 
     proof count_in_word(kept, words, number, 64)
     kept_before_word[number] = total
@@ -98,7 +94,6 @@ inline fn ones_below(word: u64, bits: Int) -> Int {
   claim result == count_ones(word, bits)
 
   earlier = word & ((u64(1) << bits) - 1)
-  prove every k in 0..64 { has_bit(earlier, k) == (k < bits and has_bit(word, k)) }
   prove every k in 0..=64 { count_ones(earlier, k) == count_ones(word, min(k, bits)) }
   earlier.count_ones()
 }
@@ -123,10 +118,6 @@ pub fn Moves.new_set(self, slots: BitSet) -> BitSet {
 
   var after = BitSet.new()
   for slot in slots.iter() {
-    invariant every other: Int {
-      if _rest.has(other) { slots.has(other) }
-    }
-
     invariant every other: Slot {
       if @kept.has(other) {
         after.has(rank(@kept, other)) == (slots.has(other) and not _rest.has(other))
@@ -158,8 +149,6 @@ pub spec fn is_moved_set(kept: BitSet, before: BitSet, after: BitSet) -> Bool {
 pub proof fn stays_apart(kept: BitSet, one: Int, other: Int) {
   require is_in(kept, one), is_in(kept, other)
   claim (rank(kept, one) == rank(kept, other)) == (one == other)
-
-  count_between(kept, min(one, other), max(one, other))
 }
 
 // In the rest of this file, each number is a slot times `scale`, plus a remainder. So it suits
@@ -192,22 +181,20 @@ inline fn Moves.spans_no_gap(self, low: Slot, high: Slot) -> Bool {
     every slot in low..=high {
       @kept.has(slot) and rank(@kept, slot) == rank(@kept, low) + slot - low
     }
-  } by {
-    count_between(@kept, low, high + 1)
   }
 
   @kept_in(low, high + 1) == high + 1 - low
 }
 
 pub inline fn Moves.keeps_all(self, column: Column, scale: Scale) -> Bool {
-  claim if result { are_kept(@kept, column.numbers(), scale) } by { cases scale }
+  claim if result { are_kept(@kept, column.numbers(), scale) }
 
   (low, high) = column.bounds() else return true
   @spans_no_gap(low / scale, high / scale) or column.list().all(number => @is_kept(number / scale))
 }
 
 pub inline fn Moves.renumber(self, edit column: Column, scale: Scale) {
-  claim are_moved(@kept, (old column).numbers(), column.numbers(), scale) by { cases scale }
+  claim are_moved(@kept, (old column).numbers(), column.numbers(), scale)
 
   (low, high) = column.bounds() else return
   if @spans_no_gap(low / scale, high / scale) {

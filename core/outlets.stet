@@ -66,12 +66,6 @@ proof fn skips(zone: Zone, links: Links, number: Int, start: Int, end: Int) {
   }
 }
 
-proof fn starts_empty(zone: Zone, links: Links, number: Int, end: Int) {
-  claim if zone.newest.size == 0 and zone.entries.size == 0 and has_no_link(links, number, 0, end) {
-    zone.is_right(links, number, end)
-  }
-}
-
 proof fn stays_right(zone: Zone, before: Links, links: Links, number: Int, end: Int) {
   claim if zone.is_right(before, number, end_of_links)
       and links.follows(before, end)
@@ -90,9 +84,6 @@ inline fn Zone.add(edit self, from: Slot, place: Place, links: ProofOnly<Links>)
   if offset >= @newest.size { @newest.grow_to(min(zone_size, 2 * offset + 8), 0) }
   @entries.push(Entry { place, older: @newest[offset], from: proof_only(from) })
   @newest[offset] = u32(@entries.size)
-  prove every slot: Int {
-    if links.shows(place, from) and links.offers(place, slot) { slot == from }
-  }
 }
 
 inline fn Zone.newest_of(self, slot: Slot) -> u32 { @newest.get(slot % zone_size) else 0 }
@@ -135,39 +126,18 @@ pub spec fn Outlets.knows(self, links: Links, slot: Slot, is_held: Bool) -> Bool
   }
 }
 
-pub proof fn survives_retirement(outlets: Outlets, before: Links, links: Links, held: BitSet) {
-  require links.follows(before, end_of_links)
-  claim if outlets.is_right(before, held) and are_whole(links.pages) {
-    outlets.is_right(links, held)
-  }
-
-  prove every number, indexed in outlets.zones {
-    if indexed is some(zone) and zone.is_right(before, number, end_of_links) {
-      zone.is_right(links, number, end_of_links)
-    }
-  } by {
-    stays_right(indexed else Zone {}, before, links, number, end_of_links)
-  }
-}
-
 pub fn Outlets.new(links: Links, places: [Slot], held: BitSet) -> Outlets {
   claim if are_whole(links.pages) { result.is_right(links, held) }
   claim every slot in places { result.covers(slot) }
 
   var outlets = Outlets {}
-  for n, slot in places {
+  for slot in places {
     invariant if are_whole(links.pages) { outlets.indexes(links) }
-    invariant outlets.carriers.size == 0 and every k in 0..n { outlets.covers(places[k]) }
 
     outlets.cover(links, slot)
   }
 
   for slot in held.iter() {
-    invariant every place in places { outlets.covers(place) }
-    invariant every other: Int {
-      if _rest.has(other) { held.has(other) }
-    }
-
     invariant if are_whole(links.pages) {
       outlets.indexes(links) and every other: Slot {
         outlets.knows(links, other, held.has(other) and not _rest.has(other))
@@ -226,7 +196,6 @@ pub inline fn Outlets.add(
     }
   } by {
     stays_right(indexed else Zone {}, before, links, number, place.order())
-    skips(indexed else Zone {}, links, number, place.order(), end_of_links)
   }
 
   if not is_hidden and edit @zones.get(from / zone_size) is some(some(zone)) {
@@ -284,7 +253,6 @@ fn Outlets.index_zone(edit self, links: Links, number: Int) {
 
   start = number * zone_size
   var zone = Zone {}
-  proof starts_empty(zone, links, number, 0)
   @work += links.pages.size
   for page_number, page in links.pages {
     invariant if are_whole(links.pages) { zone.is_right(links, number, 65_536 * page_number) }
@@ -320,7 +288,6 @@ simd fn Zone.add_page(edit self, links: Links, page_number: u32, number: Int) {
   // The links before this index have been dealt with.
   spec var done = 0
   for block_number in 0..from.size / 64 {
-    invariant done == 64 * block_number
     invariant if was_right { @is_right(links, number, first + done) }
 
     at = 64 * block_number
@@ -344,12 +311,8 @@ simd fn Zone.add_page(edit self, links: Links, page_number: u32, number: Int) {
       spec done = index + 1
     }
 
-    prove if was_right { has_no_link(links, number, first + done, first + at + 64) }
-    proof skips(self, links, number, first + done, first + at + 64)
     spec done = at + 64
   }
-
-  proof skips(self, links, number, first + done, first + 65_536)
 }
 
 // These lists say which links of a page are offered, and from where.
@@ -375,9 +338,7 @@ fn Outlets.index_all(edit self, links: Links, number: Int) {
   claim if are_whole(links.pages) { @indexes(links) }
 
   var zones = List.filled(max(number + 1, @zones.size), Zone {})
-  proof grows(zones[..0], zones, links, 0)
   for page_number in 0..links.pages.size {
-    invariant zones.size >= max(number + 1, @zones.size)
     invariant if are_whole(links.pages) { are_all_right(zones, links, 65_536 * page_number) }
 
     add_to_all(edit zones, links, u32(page_number))
@@ -403,11 +364,9 @@ fn add_to_all(edit zones: List<Zone>, links: Links, page_number: u32) {
 
   page = links.pages[page_number]
   if page.from.bounds() is some((_, high)) { zones.grow_to(high / zone_size + 1, Zone {}) }
-  proof grows(old zones, zones, links, first)
   all_from = page.from.list()
   prove if were_right { are_copies(links, page_number, all_from, page.flags) }
   for index, from in all_from {
-    invariant zones.size >= (old zones).size
     invariant if were_right { are_all_right(zones, links, first + index) }
 
     proof all_skip(zones, links, first + index, first + index + 1)
@@ -424,8 +383,6 @@ fn add_to_all(edit zones: List<Zone>, links: Links, page_number: u32) {
       skips(zone, links, other, first + index, first + index + 1)
     }
   }
-
-  proof all_skip(zones, links, first + all_from.size, first + 65_536)
 }
 
 // Every link before `end` is in one of these zones.
@@ -434,25 +391,6 @@ spec fn are_all_right(zones: [Zone], links: Links, end: Int) -> Bool {
     every slot: Int {
       if place.order() < end and links.offers(place, slot) { slot < zones.size * zone_size }
     }
-  }
-}
-
-proof fn grows(before: [Zone], zones: [Zone], links: Links, end: Int) {
-  require before.size <= zones.size
-  require every n, zone in zones {
-    if n < before.size {
-      identical(zone, before[n])
-    } else {
-      zone.newest.size == 0 and zone.entries.size == 0
-    }
-  }
-
-  claim if are_all_right(before, links, end) { are_all_right(zones, links, end) }
-
-  prove every number, zone in zones {
-    if are_all_right(before, links, end) { zone.is_right(links, number, end) }
-  } by {
-    starts_empty(zone, links, number, end)
   }
 }
 
@@ -465,14 +403,6 @@ proof fn all_skip(zones: [Zone], links: Links, start: Int, end: Int) {
 
   claim if are_all_right(zones, links, start) and start <= end and is_empty {
     are_all_right(zones, links, end)
-  }
-
-  prove every number, zone in zones {
-    if are_all_right(zones, links, start) and start <= end and is_empty {
-      zone.is_right(links, number, end)
-    }
-  } by {
-    skips(zone, links, number, start, end)
   }
 }
 

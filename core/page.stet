@@ -46,27 +46,12 @@ spec fn id_at(starts: [u32], firsts: [u32], index: Int) -> Int {
   }
 }
 
-proof fn id_in_run(starts: [u32], firsts: [u32], run: Int, index: Int) {
-  require firsts.size == starts.size, 0 <= run < starts.size, starts[run] <= index
-  require every later in run + 1..starts.size { index < starts[later] }
-  claim id_at(starts, firsts, index) == firsts[run] + index - starts[run]
-
-  last = starts.size - 1
-  if run < last { id_in_run(starts[..last], firsts[..last], run, index) }
-}
-
 pub fn PageIds.new() -> PageIds { PageIds {} }
 
 pub inline fn PageIds.at(self, index: Int) -> u32 {
   claim if index < @size { result == @numbers()[index] }
 
   run = page_of(@starts, u32(index))
-  prove if @size > 0 {
-    id_at(@starts, @firsts, index) == @firsts[run] + index - @starts[run]
-  } by {
-    id_in_run(@starts, @firsts, run, index)
-  }
-
   @firsts[run] + (u32(index) - @starts[run])
 }
 
@@ -105,12 +90,7 @@ pub fn PageIds.list(self) -> List<u32> {
     }
 
     base = @firsts[run] - start
-    for index in start..u32(@end_of(run)) {
-      invariant every done in 0..index { ids[done] == @numbers()[done] }
-
-      proof id_in_run(@starts, @firsts, run, index)
-      ids[index] = base + index
-    }
+    for index in start..u32(@end_of(run)) { ids[index] = base + index }
   }
 
   ids
@@ -121,21 +101,13 @@ pub fn PageIds.keep_only(edit self, indexes: [u16]) {
   claim are_picked((old self).numbers(), indexes, @numbers())
 
   ids = replace(edit self, PageIds {}).list()
-  for n, index in indexes {
-    invariant are_picked(ids, indexes[..n], @numbers())
-
-    @push(ids[index])
-  }
+  for index in indexes { @push(ids[index]) }
 }
 
 pub fn PageIds.append(edit self, more: PageIds) {
   claim @numbers() == (old self).numbers() + more.numbers()
 
-  for n, id in more.list() {
-    invariant @numbers() == (old self).numbers() + more.numbers()[..n]
-
-    @push(id)
-  }
+  for id in more.list() { @push(id) }
 }
 
 // Writes the number of ids and the number of runs, and then a column of where the runs start and
@@ -167,7 +139,6 @@ pub fn PageIds.read(edit input: Cursor) -> PageIds {
     end = u32.of(first + length) else fail Damaged {}
   }
 
-  prove is_rising(starts)
   PageIds { starts, firsts, size, end }
 }
 
@@ -199,12 +170,6 @@ pub fn page_of(firsts: [u32], wanted: u32) -> Int {
 
   var page = 0, count = firsts.size
   while count > 1 {
-    invariant page + count <= firsts.size
-      and (page == 0 or (0 < page < firsts.size and firsts[page] <= wanted))
-    invariant if is_rising(firsts) {
-      every later in page + count..firsts.size { wanted < firsts[later] }
-    }
-
     half = count / 2
     if firsts[page + half] <= wanted { page += half }
     count -= half

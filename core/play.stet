@@ -6,7 +6,7 @@ import ./links {
   LinkPage, Links, Place, end_of_links, removed_flag, gone_flags, hidden_flag, moves_flag,
   once_flag, used_up_flag,
 }
-import ./outlets { Outlets, survives_retirement }
+import ./outlets { Outlets }
 import ./term { Term, TermLists }
 import ./things { Slot, player_slot }
 
@@ -197,7 +197,6 @@ pub inline fn retire(edit heap: Heap, place: Place, flag: u8) {
 
   heap.links.pages[place.page].flags[place.index] |= flag
   prove heap.links.follows((old heap).links, end_of_links)
-  proof survives_retirement(heap.outlets, (old heap).links, heap.links, heap.held)
 }
 
 // The last effect that's about a thing decides whether it's held.

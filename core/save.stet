@@ -126,9 +126,7 @@ fn read_world(edit input: Cursor, all: [Section]) -> Heap {
       :links(WholePage { page }) => {
         link_end = page.ids.end_between(link_end, u32(next_link_id))
         if page.highest_slot() >= things.size() { fail Damaged {} }
-        spec earlier = link_pages
         link_pages.push(page)
-        prove identical(link_pages[..earlier.size], earlier)
       }
     }
   }
@@ -161,10 +159,6 @@ fn read_slots(edit input: Cursor, thing_count: Size) -> BitSet {
 
   var slots = BitSet.new(), expected: Size = 0
   for _ in 0..input.varint_size() {
-    invariant every other: Int {
-      if slots.has(other) { other < thing_count }
-    }
-
     slot = expected + read_below(edit input, thing_count - expected)
     slots.add(slot)
     expected = slot + 1

@@ -53,8 +53,6 @@ pub fn read(saved: [u8], prefix_size: Size) -> Heap {
   }
 
   for _ in 0..link_count {
-    invariant are_whole(heap.links.pages) and heap.is_in_range()
-
     next_link_id = Int(read_link(edit input, next_link_id, edit heap)) + 1
   }
 

@@ -155,22 +155,17 @@ fn close_gaps(edit bytes: List<u8>, old_ends: [u32], indexes: [u16]) -> List<u32
   var ends = List.filled(indexes.size, u32(0))
   var run_start: u32 = 0, run_end: u32 = 0, moved: u32 = 0
   for n, index in indexes {
-    invariant ends.size == indexes.size and bytes.size == (old bytes).size
     invariant moved <= run_start <= run_end <= bytes.size
       and joined.size == moved + run_end - run_start
+
+    // The runs before this one are in place, and nothing from this one on has been written over.
     invariant every at in 0..moved { joined[at] == bytes[at] }
-    invariant every at in moved..joined.size { joined[at] == (old bytes)[at - moved + run_start] }
     invariant every at in run_start..bytes.size { bytes[at] == (old bytes)[at] }
     invariant every k in 0..n { indexes[k] < old_ends.size and ends[k] <= joined.size }
-    invariant is_rising(ends[..n])
     invariant if n == 0 {
       run_end == 0 and joined.size == 0
     } else {
       run_end == old_ends[indexes[n - 1]] and joined.size == ends[n - 1]
-    }
-
-    invariant every k in 0..n {
-      part(joined, ends, k) == part(old bytes, old_ends, indexes[k])
     }
 
     start = if index == 0 { 0 } else { old_ends[index - 1] }
@@ -245,10 +240,6 @@ pub fn Strings.read(edit input: Cursor, size: u32, is_text: Bool) -> Strings {
 
   var apart = Map<Int, List<u8>>()
   for _ in 0..input.varint_size() {
-    invariant every other: Int {
-      if apart.has(other) { 0 <= other < size }
-    }
-
     index = read_below(edit input, size)
     item = input.length_prefixed()
     if apart.has(index) or (is_text and item.utf8() is none) { fail Damaged {} }

@@ -61,9 +61,6 @@ fn sweep_pages(edit pages: [LinkPage], held: BitSet, marks: Marks, moves: Moves)
 
   var rebuilt = List<Rebuilt?>.filled(pages.size, none)
   parallel.each_index(pages.size, n => {
-    invariant every k in n..pages.size { identical(pages[k], before[k]) }
-    invariant every k in 0..n { is_page_swept(before[k], held, marks, pages[k]) }
-
     rebuilt[n] = sweep_page(edit pages[n], held, marks, moves)
   })
 
@@ -232,10 +229,8 @@ inline fn copy_terms(terms: [u32], moves: Moves, edit out: TermLists) {
   claim out.pending() == (old out).pending() + moved_terms(terms, moves.kept)
 
   for n, number in terms {
-    invariant out.items() == (old out).items()
     invariant out.pending() == (old out).pending() + moved_terms(terms[..n], moves.kept)
 
-    prove terms[..n + 1][..n] == terms[..n]
     term = Term(number)
     if term.is_held() or moves.is_kept(term.slot()) {
       out.push(Term.about(moves.new_slot(term.slot()), term.is_held()))

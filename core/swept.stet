@@ -73,7 +73,6 @@ pub proof fn survivors_of_joined(links: [Link], more: [Link], held: BitSet, mark
 
   if more.size > 0 {
     survivors_of_joined(links, more[..more.size - 1], held, marks)
-    prove identical((links + more)[..links.size + more.size - 1], links + more[..more.size - 1])
   }
 }
 

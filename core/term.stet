@@ -105,12 +105,7 @@ pub inline fn TermLists.push_all(edit self, terms: [Term]) {
   claim @items() == (old self).items()
     and @pending() == (old self).pending() + terms.map(term => u32(term))
 
-  for n, term in terms {
-    invariant @items() == (old self).items()
-      and @pending() == (old self).pending() + terms[..n].map(done => u32(done))
-
-    @push(term)
-  }
+  for term in terms { @push(term) }
 }
 
 // Leaves out the facts about things that were freed.
@@ -118,8 +113,6 @@ pub inline fn TermLists.push_facts(edit self, facts: [Fact], roster: Roster) {
   claim @items() == (old self).items()
 
   for fact in facts {
-    invariant @items() == (old self).items()
-
     if roster.slot_of(fact.thing()) is some(slot) { @push(Term.about(slot, fact is :has(_))) }
   }
 }

@@ -90,13 +90,7 @@ proof fn kept_of_joined(some_things: [Thing], more: [Thing], kept: BitSet) {
     kept_of(some_things, kept, 0) + kept_of(more, kept, some_things.size),
   )
 
-  if more.size > 0 {
-    kept_of_joined(some_things, more[..more.size - 1], kept)
-    prove identical(
-      (some_things + more)[..some_things.size + more.size - 1],
-      some_things + more[..more.size - 1],
-    )
-  }
+  if more.size > 0 { kept_of_joined(some_things, more[..more.size - 1], kept) }
 }
 
 proof fn kept_of_all_or_none(things: [Thing], kept: BitSet, first: Int) {
@@ -247,7 +241,6 @@ fn Things.start_next_page(edit self, first: Id) {
     things_on(@roster.pages[last], @data[last]),
     things_on((old self).roster.pages[last], (old self).data[last]),
   )
-  proof same_pages((old self).roster.pages, (old self).data, @roster.pages, @data, @data.size)
   @start_page(first, NamePage { names }, data)
 }
 
@@ -389,7 +382,6 @@ fn Things.start_page(edit self, first: Id, take page: NamePage, take data: Strin
   @roster.size += data.size()
   @roster.pages.push(page)
   @data.push(data)
-  proof same_pages((old self).roster.pages, (old self).data, @roster.pages, @data, @data.size - 1)
 }
 
 pub fn Things.pack(edit self) {
