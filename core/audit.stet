@@ -1,5 +1,5 @@
-// Checks marks before anything is freed. Marking is tuned for speed and isn't proved, but
-// proved.stet shows that no play can leave marks that pass this check.
+// Checks marks before anything is freed. Marking is proved never to keep too much, but not to keep
+// enough. So that's checked here, and proved.stet shows that no play can leave marks that pass.
 
 import bitset { BitSet }
 import parallel

@@ -4,6 +4,8 @@
 // to be obtainable. It's parked on the first that it lacks, and resumed when that changes. So the
 // links can be taken in any order. Authors mostly link a place before what lies beyond it, so the
 // order that they're stored in is the one that parks fewest, and it reads memory straight through.
+//
+// The claims here all say that nothing is marked unless it's earned, as earned.stet defines that.
 
 import ./earned {
   are_earned, gives_what_is_earned, links_pass_it_on, is_earned, must_keep, must_obtain, must_open,
