@@ -231,3 +231,12 @@ test "numbers that would pass the end of their type are refused" {
     sample_body()[6..],
   ]))) fails :damaged
 }
+
+// Marking skips a sealed link, so the sweep would meet a thing that it had freed.
+test "a sealed link that still leads somewhere or has terms is refused" {
+  var forged = sample_sections()
+  (link, flags) =
+    each((2, links.sealed_flag | links.moves_flag), (2, links.sealed_flag), (1, links.sealed_flag))
+  forged[2][8 + link] = flags
+  expect decode(framed(forged)) fails :damaged
+}

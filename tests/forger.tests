@@ -79,7 +79,8 @@ fn Forger.link_page(edit self, plain: Plain, things: [Id], ids: [LinkId]) -> Lis
   @ids(ids.map(id => Int(id)))
   for n, way in ways {
     flags = 4 * Int(plain.state.gone.has(ids[n])) + 8 * Int(way.is_once) + 16 * Int(way.is_hidden)
-    @out.push(u8.wrap(@told(flags + 32 * Int(way.to != player))))
+    is_lie = @rng.chance(3.0 * @lie_chance)
+    @out.push(u8(if is_lie { @rng.below(72) } else { flags + 32 * Int(way.to != player) }))
   }
 
   @column(ways.map(way => slot(things, way.from)))
