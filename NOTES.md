@@ -7,7 +7,7 @@
 - **What is "visible"?** Here it's where the player is, what they hold, those things' names and
   data, the exits on offer, whether each is open, and how each move ends. Which key a locked door
   wants isn't visible, since that key may have been freed.
-- **How long is a long game?** The spec gives no size. We tune for the adventure in TICKET.md, and
+- **How long is a long game?** The spec gives no size. We tune for test/adventure.stet, and
   time worlds of a million things too.
 - **May a save's bytes change between releases?** Here they may, as long as every older save still
   loads. A game that's rolled back to an older release can't read the newer saves.
@@ -31,5 +31,6 @@
 - A report names only links that still led somewhere when that collection began. A door that an
   earlier collection sealed, or a used-up link that it dropped, isn't named again.
 - A report's text names five things of each region, and counts the rest. `regions` has them all.
-- A save's checksums catch accidents. They don't stop a player from editing their save.
+- A save's checksums catch accidents. They don't stop a player from editing their save. An edited
+  save is refused, or loads as a world that keeps the rules above.
 - A world can be built at compile time, as a `const`.

@@ -130,25 +130,49 @@ needs and effects at once. Past that, an edit fails with `:full`.
 
 ## What's proved, checked and tested
 
+The proofs hold for worlds of any size, on any number of cores. Unless they say otherwise they're
+about calls that return, so they rule out a wrong answer and not a panic. They speak of things and
+links by where they're stored. Finding that place from an id is only tested.
+
 **Checked on every collection:** no link that might open leads out of what was marked. If that
 failed, `collect` would panic before it freed anything.
 
 **Proved:**
-- If the marks pass that check, no series of moves in the uncollected world puts the player at an
-  unmarked thing, or lets them hold one (proved.stet).
-- A move that's refused changes nothing, and nor does a refused `add`, `link`, `unlink`, `set_data`,
-  `move_to` or `make`.
+- *Nothing in reach is freed.* If the marks pass that check, no series of moves in the uncollected
+  world puts the player at an unmarked thing, or lets them hold one (proved.stet).
+- *Nothing is kept needlessly.* No marks with less in them could pass that check, however
+  marking is split among cores. So a key behind its own door is freed, and so is any group of things
+  that isn't at hand and can only be entered from inside or with a key that's inside (proved.stet).
+- *The sweep loses nothing else.* `collect` leaves just the marked things, in order, with their ids,
+  names and data, and the player where they were, holding what they held. It leaves just those
+  things' links that weren't used up or removed. Each has its id, its label and its meaning, except
+  that one which can never open is cut down to a stub (core/swept.stet).
+- *A move ends alike with and without collection.* A link and what the sweep made of it are refused
+  for the same reason, or leave the player in the same place with the same things (proved.stet).
+  That's proved of one move at a time. Whole games are only tested.
+- *The exits are right.* `exits` lists every link that's at hand and isn't hidden or gone, and no
+  other, oldest first, each with its label and whether it's open. Looking them up in the index
+  can't panic or loop, whatever has been done to the world.
+- *A forged save can't name what isn't there.* If a save of either version loads, its links, the
+  player's place and what they hold are all among its things. No bytes can cause a panic as a save
+  of version 2 is split into pages and those are read. Putting the pages together is only tested for
+  panics, and so is reading version 1.
+- *A refusal changes nothing.* That covers `follow`, `add`, `link`, `unlink`, `set_data`, `move_to`,
+  `make`, `pin` and `promise`.
 
 **Only tested,** mostly on random stories, against a plain world that never frees anything:
-- Marking ends, passes the check, and keeps no more than a plain search does, however it's split
-  among cores. So a key behind its own door opens nothing.
-- The compact heap plays as the old one would: the same moves show the same places, data,
-  inventory, exits and refusals. In small worlds, every move is tried in every state.
+- A collection ends, passes its check and doesn't panic, and `unreachable` lists what it would free.
+- An id finds its own thing or link, and an edit stores what it was given.
+- Whole games show the same places, data, inventory, exits and refusals however often they're
+  collected. In small worlds, every move is tried in every state.
 - An edit after a collection does what it would have done without one, or is refused.
-- Each freed thing has one explanation, and it's true.
-- A save of either version loads as it was, a damaged one is refused, and a forged one causes no
-  panic.
+- Each freed thing has one explanation, and it's true. That's judged in first and later
+  collections, and in a world of several pages. The wording is tested by examples.
+- A save of either version loads as it was, and a damaged one is refused.
+- A forged save is refused, or plays, collects and saves by the same rules as any world. The tests
+  forge whole saves of about 20 things, cut into many pages, with odd layouts and false numbers.
 - Every answer is the one that the package gave before it was tuned, down to the words of a report.
   Only a save's bytes differ. tests/original is that version.
 
-Some indexes and sums are guarded at run time, and not proved.
+About 240 indexes and sums are guarded at run time. The proofs above rule out some of those, and
+the rest would panic if the package had a bug.
