@@ -40,9 +40,8 @@ pub simd fn Column.of(numbers: [u32], least_width: Width = 0) -> Column {
 }
 
 inline fn offsets_of(numbers: [u32], low: u32, width: Width) -> List<u8> {
-  proved require width != 0 or every number in numbers { number == low }
   claim result.size == numbers.size * width
-  claim every i, number in numbers { low + offset(result, width, i) == number }
+  claim width == 0 or every i, number in numbers { low + offset(result, width, i) == number }
 
   var offsets = List.filled(numbers.size * width, u8(0))
   match width {

@@ -38,6 +38,18 @@ pub spec fn is_earned(heap: Heap, slot: Int, state: u8) -> Bool {
     and (state & can_hold_bit == 0 or must_allow(heap, slot, true))
 }
 
+pub proof fn joins_earned(heap: Heap, slot: Size, state: u8, bits: u8) {
+  claim if is_earned(heap, slot, state) and is_earned(heap, slot, bits) {
+    is_earned(heap, slot, state | bits)
+  }
+
+  prove ((state | bits) & kept_bit == 0) == (state & kept_bit == 0 and bits & kept_bit == 0) by bits
+  prove ((state | bits) & can_lack_bit == 0)
+    == (state & can_lack_bit == 0 and bits & can_lack_bit == 0) by bits
+  prove ((state | bits) & can_hold_bit == 0)
+    == (state & can_hold_bit == 0 and bits & can_hold_bit == 0) by bits
+}
+
 pub spec fn are_earned(heap: Heap, states: [u8]) -> Bool {
   every slot, state in states { is_earned(heap, slot, state) }
 }

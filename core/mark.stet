@@ -14,7 +14,9 @@ import bitset { BitSet }
 import masks
 import parallel
 import ./audit { are_closed }
-import ./earned { are_earned, is_earned, must_allow, must_keep, what_is_at_hand_is_earned }
+import ./earned {
+  are_earned, is_earned, joins_earned, must_allow, must_keep, what_is_at_hand_is_earned,
+}
 import ./heap { Heap }
 import ./links { LinkPage }
 import ./marker { can_hold_bit, can_lack_bit, kept_bit }
@@ -205,6 +207,7 @@ simd fn Findings.add_to(self, edit states: [u8], heap: ProofOnly<Heap>) {
   for at, state in @states {
     invariant if were_earned { are_earned(heap, states) }
 
+    proof joins_earned(heap, @start + at, states[@start + at], state)  // This saves a long search.
     states[@start + at] |= state
   }
 }

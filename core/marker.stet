@@ -8,8 +8,8 @@
 // The claims here all say that nothing is marked unless it's earned, as earned.stet defines that.
 
 import ./earned {
-  are_earned, gives_what_is_earned, links_pass_it_on, is_earned, must_keep, must_obtain, must_open,
-  passes_it_on,
+  are_earned, gives_what_is_earned, is_earned, joins_earned, links_pass_it_on, must_keep,
+  must_obtain, must_open, passes_it_on,
 }
 import ./heap { Heap }
 import ./links { LinkPage, Place, unusable_flags }
@@ -179,6 +179,14 @@ fn Marker.scan(edit self, heap: Heap, number: Int, may_set_aside: Bool) -> Outco
   if is_set_aside { :mostly_blocked } else { :done }
 }
 
+inline fn unawaited(state: u8) -> u8 {
+  claim result & kept_bit == state & kept_bit
+    and result & can_lack_bit == state & can_lack_bit
+    and result & can_hold_bit == state & can_hold_bit
+
+  state & ~awaited_bit
+}
+
 inline fn raise(
   edit states: [u8],
   edit woken: List<Slot>,
@@ -189,9 +197,10 @@ inline fn raise(
   claim if are_earned(heap, old states) and is_earned(heap, slot, bits) { are_earned(heap, states) }
 
   state = states[slot]
+  proof joins_earned(heap, slot, state, bits)  // Without this, an importer's search gives up.
   states[slot] = state | bits
   if state & awaited_bit != 0 and state & bits != bits {
-    states[slot] &= ~awaited_bit
+    states[slot] = unawaited(states[slot])
     woken.push(slot)
   }
 }
@@ -271,16 +280,16 @@ fn open_plain_run(
   heap: ProofOnly<Heap>,
 ) -> Size {
   require from.size == flags.size, to.size == flags.size
-  proved require every index, flag in flags {
+  spec was_earned = are_earned(heap, old states) and every index, flag in flags {
     if flag == 0 and index < min(from.size, to.size) and must_keep(heap, from[index]) {
       must_keep(heap, to[index])
     }
   }
 
-  claim if are_earned(heap, old states) { are_earned(heap, states) }
+  claim if was_earned { are_earned(heap, states) }
 
   for index in start..flags.size {
-    invariant if are_earned(heap, old states) { are_earned(heap, states) }
+    invariant if was_earned { are_earned(heap, states) }
 
     if flags[index] != 0 or states[from[index]] & kept_bit == 0 { return index }
     state = states[to[index]]
@@ -299,8 +308,8 @@ inline fn try_open(
   page: ProofOnly<LinkPage>,
   heap: ProofOnly<Heap>,
 ) -> Bool {
-  proved require links.stands_for(page) and passes_it_on(heap, page)
-  spec was_earned = are_earned(heap, old states)
+  spec was_earned =
+    are_earned(heap, old states) and links.stands_for(page) and passes_it_on(heap, page)
   claim if was_earned { are_earned(heap, states) }
 
   if states[links.from[index]] & kept_bit == 0 { return false }
@@ -336,14 +345,13 @@ fn open_links(
   edit blocked: List<u16>,
   heap: ProofOnly<Heap>,
 ) {
-  proved require passes_it_on(heap, page)
-  spec was_earned = are_earned(heap, old states)
+  spec was_earned = are_earned(heap, old states) and passes_it_on(heap, page)
   claim if was_earned { are_earned(heap, states) }
 
   links = unpack(page)
   origin: ProofOnly<LinkPage> = proof_only(page)
   prove every at, flags in links.flags {
-    if flags == 0 and must_keep(heap, page.from.value(at)) {
+    if was_earned and flags == 0 and must_keep(heap, page.from.value(at)) {
       must_open(heap, page, at) and gives_what_is_earned(heap, page, at)
     }
   }
@@ -438,7 +446,7 @@ fn Marker.forget_parked(edit self, heap: ProofOnly<Heap>) {
     for slot in start..min(start + heads_in_block, @states.size) {
       invariant if are_earned(heap, old @states) { are_earned(heap, @states) }
 
-      @states[slot] &= ~awaited_bit
+      @states[slot] = unawaited(@states[slot])
     }
   }
 }
