@@ -176,3 +176,6 @@ failed, `collect` would panic before it freed anything.
 
 About 240 indexes and sums are guarded at run time. The proofs above rule out some of those, and
 the rest would panic if the package had a bug.
+
+A project that adds this package proves some of these claims again, so its first `stet prove` takes
+about half a minute. After changing a proof here, run slow/importer.sh to see that they still can.

@@ -43,6 +43,7 @@ pub proof fn joins_earned(heap: Heap, slot: Size, state: u8, bits: u8) {
     is_earned(heap, slot, state | bits)
   }
 
+  // Taking one bit at a time keeps the search short.
   prove ((state | bits) & kept_bit == 0) == (state & kept_bit == 0 and bits & kept_bit == 0) by bits
   prove ((state | bits) & can_lack_bit == 0)
     == (state & can_lack_bit == 0 and bits & can_lack_bit == 0) by bits
