@@ -529,11 +529,7 @@ fn Links.start_page(edit self, first: LinkId) {
 
   if not @pages.is_empty() { @pages[@pages.size - 1].pack() }
   spec packed = @pages
-  prove if are_whole((old self).pages) {
-    identical(links_in(packed), links_in((old self).pages))
-  } by {
-    same_links(packed, (old self).pages)
-  }
+  prove if are_whole((old self).pages) { identical(links_in(packed), links_in((old self).pages)) }
 
   @pages.push(LinkPage {})
   @first_ids.push(u32(first))

@@ -205,8 +205,6 @@ simd fn Findings.add_to(self, edit states: [u8], heap: ProofOnly<Heap>) {
   claim if were_earned { are_earned(heap, states) }
 
   for at, state in @states {
-    invariant if were_earned { are_earned(heap, states) }
-
     proof joins_earned(heap, @start + at, states[@start + at], state)  // This saves a long search.
     states[@start + at] |= state
   }

@@ -371,15 +371,9 @@ fn open_links(
 
   var tried = page.size()
   for _ in 0..retries_in_a_scan {
-    invariant if was_earned { are_earned(heap, states) }
-
     if blocked.size == tried { break }
     tried = blocked.size
-    blocked.retain(at => {
-      invariant if was_earned { are_earned(heap, states) }
-
-      not try_open(links, at, edit states, edit woken, origin, heap)
-    })
+    blocked.retain(at => not try_open(links, at, edit states, edit woken, origin, heap))
   }
 }
 
@@ -444,8 +438,6 @@ fn Marker.forget_parked(edit self, heap: ProofOnly<Heap>) {
     if heads.is_empty() { continue }
     start = block * heads_in_block
     for slot in start..min(start + heads_in_block, @states.size) {
-      invariant if are_earned(heap, old @states) { are_earned(heap, @states) }
-
       @states[slot] = unawaited(@states[slot])
     }
   }

@@ -62,7 +62,6 @@ pub simd fn Moves.new(kept: BitSet, thing_count: Size) -> Moves {
 
   var words = copy kept.key(), total: u32 = 0
   words.grow_to(thing_count / 64 + 1, 0)
-  prove are_words_of(kept, words)
   var kept_before_word = List.filled(words.size, total)
   for number in 0..Slot(64 * words.size) / 64 {
     invariant kept_before_word.size == words.size and total == rank(kept, 64 * number)

@@ -161,7 +161,6 @@ fn close_gaps(edit bytes: List<u8>, old_ends: [u32], indexes: [u16]) -> List<u32
     // The runs before this one are in place, and nothing from this one on has been written over.
     invariant every at in 0..moved { joined[at] == bytes[at] }
     invariant every at in run_start..bytes.size { bytes[at] == (old bytes)[at] }
-    invariant every k in 0..n { indexes[k] < old_ends.size and ends[k] <= joined.size }
     invariant if n == 0 {
       run_end == 0 and joined.size == 0
     } else {
@@ -182,7 +181,6 @@ fn close_gaps(edit bytes: List<u8>, old_ends: [u32], indexes: [u16]) -> List<u32
 
   bytes.copy_items(run_start, moved, run_end - run_start)
   bytes.truncate(moved + (run_end - run_start))
-  prove bytes == joined
   ends
 }
 
