@@ -19,6 +19,28 @@ test "a key behind its own door is named as the cause" {
     """
 }
 
+test "another door that needs that key isn't said to have the key behind it" {
+  var world = World.new()
+  hall = world.add("hall")
+  vault = world.add("vault")
+  shed = world.add("shed")
+  key = world.add("key")
+  _ = world.link(hall, "iron door", to: vault, needs: [:has(key)])
+  _ = world.link(hall, "shed door", to: shed, needs: [:has(key)])
+  _ = world.link(vault, "take key", effects: [:has(key)])
+  world.move_to(hall)
+  expect world.collect().text() == """
+    Freed 3 of 5 things.
+    - "vault", "key"
+      [iron door] at "hall" is locked for good.
+        It needs "key", but [take key] at "vault" is behind that same lock.
+    - "shed"
+      [shed door] at "hall" is locked for good.
+        It needs "key", but [take key] at "vault" is out of reach.
+
+    """
+}
+
 test "every way into a region is explained, and so is every need that's missing" {
   var world = World.new()
   tower = world.add("tower")
