@@ -167,16 +167,16 @@ fn Twins.expect_barred_by(self, truth: Truth, barrier: Barrier) {
       expect not missing.is_empty()
       expect missing.map(need => need.fact)
         == way.needs.filter(need => not truth.outlook.facts.has(need))
-      for need in missing { @expect_missing(truth, need) }
+      for need in missing { @expect_missing(truth, barrier.way.id, need) }
     }
     :used_up => expect way.is_once
     :removed => {}
   }
 }
 
-fn Twins.expect_missing(self, truth: Truth, missing: Missing) {
+fn Twins.expect_missing(self, truth: Truth, door: LinkId, missing: Missing) {
   sources = truth.sources.get(missing.fact) else []
-  behind_own_lock = sources.filter(id => @is_behind_lock(truth, id, missing.fact))
+  behind_own_lock = sources.filter(id => @is_behind(truth, id, door))
   match missing.source {
     :behind_own_lock(way) => expect @is_named_right(way) and behind_own_lock.has(way.id)
     :out_of_reach(way) => {
@@ -189,15 +189,9 @@ fn Twins.expect_missing(self, truth: Truth, missing: Missing) {
   }
 }
 
-// Whether a link is a barrier that needs a fact, or its nearest barrier does.
-fn Twins.is_behind_lock(self, truth: Truth, id: LinkId, fact: Fact) -> Bool {
-  from = @plain.way(id).from
-  door: LinkId? = if @world.has(from) { id } else { truth.barrier_of(from) }
-  door is some(barrier)
-    and not @is_gone(id)
-    and not @is_gone(barrier)
-    and @plain.way(barrier).needs.has(fact)
-    and @plain.way(barrier).targets().any(to => truth.freed.has(to))
+// Whether a link is the door itself, or leaves a thing that's put down to that door.
+fn Twins.is_behind(self, truth: Truth, id: LinkId, door: LinkId) -> Bool {
+  not @is_gone(id) and (id == door or truth.barrier_of(@plain.way(id).from) == door)
 }
 
 fn Truth.barrier_of(self, id: Id) -> LinkId? { (try @nearest.get(id)).1 }
