@@ -28,6 +28,8 @@
   the thing, or link to it or from it.
 - A sealed door rules out only the first of its needs that can never be true.
 - A thing behind several barriers is put down to the nearest, and to the oldest if there's a tie.
+- A key is "behind that same lock" only for the barrier that its hiding place is put down to. For
+  any other door that needs it, it's "out of reach".
 - A report names only links that still led somewhere when that collection began. A door that an
   earlier collection sealed, or a used-up link that it dropped, isn't named again.
 - A report's text names five things of each region, and counts the rest. `regions` has them all.

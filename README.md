@@ -171,8 +171,8 @@ failed, `collect` would panic before it freed anything.
 - A save of either version loads as it was, and a damaged one is refused.
 - A forged save is refused, or plays, collects and saves by the same rules as any world. The tests
   forge whole saves of about 20 things, cut into many pages, with odd layouts and false numbers.
-- Every answer is the one that the package gave before it was tuned, down to the words of a report.
-  Only a save's bytes differ. tests/original is that version.
+- Every answer is the one that an untuned version gives (tests/original), down to the words of a
+  report. Only a save's bytes differ.
 
 About 240 indexes and sums are guarded at run time. The proofs above rule out some of those, and
 the rest would panic if the package had a bug.

@@ -31,7 +31,7 @@ pub data Missing { fact: Fact, source: Source }
 
 // What would have made a fact true. If several links would, it's one of the earliest kind here.
 pub type Source =
-  | behind_own_lock(Way)  // This link is a barrier that needs the fact, or lies behind one.
+  | behind_own_lock(Way)  // This link is the barrier that's being explained, or lies behind it.
   | out_of_reach(Way)     // This link can never be followed.
   | gone(Way)             // This link was used up or removed.
   | nothing
@@ -190,16 +190,23 @@ fn Remains.barred_regions(
   })
 }
 
-// Returns a source for each need of a barrier that can never be true.
-fn Remains.find_sources(self, barriers: [Place], behind: [u32]) -> Map<Term, Source> {
-  var sources = Map<Term, Source>(), locks = Set<(Place, Term)>(), wanted = BitSet.new()
+// What would have met the barriers' needs that can never be true.
+data Sources {
+  // For a barrier and a need, the oldest link that's the barrier itself or lies behind it.
+  own: Map<(Place, Term), Place> = Map(),
+
+  // What to say of each need for any other barrier.
+  elsewhere: Map<Term, Source> = Map(),
+}
+
+fn Remains.find_sources(self, barriers: [Place], behind: [u32]) -> Sources {
+  var sources = Sources {}, wanted = BitSet.new()
   for barrier in barriers {
     page = @pages[barrier.page]
     if not page.exists(barrier.index) { continue }
     for need in page.needs.of(barrier.index) {
       if @marks.is_obtainable(@held, need) { continue }
-      sources[need] = :nothing
-      locks.add((barrier, need))
+      sources.elsewhere[need] = :nothing
       wanted.add(u32(need))
     }
   }
@@ -218,16 +225,13 @@ fn Remains.find_sources(self, barriers: [Place], behind: [u32]) -> Map<Term, Sou
           barriers.get(Int(behind[from]) - 1)
         }
 
-        way = @way_at(place)
-        source: Source = if not page.exists(index) {
-          :gone(way)
-        } else if nearest is some(barrier) and locks.has((barrier, Term(effect))) {
-          :behind_own_lock(way)
-        } else {
-          :out_of_reach(way)
+        if page.exists(index) and nearest is some(barrier) {
+          _ = sources.own.get_or_insert((barrier, Term(effect)), place)
         }
 
-        edit best = sources[Term(effect)]
+        way = @way_at(place)
+        source: Source = if page.exists(index) { :out_of_reach(way) } else { :gone(way) }
+        edit best = sources.elsewhere[Term(effect)]
         if rank(source) < rank(best) { best = source }
       }
     }
@@ -243,13 +247,19 @@ table rank(source: Source) -> Int {
   :nothing            => 3
 }
 
-fn Remains.barrier_at(self, sources: Map<Term, Source>, place: Place) -> Barrier {
+fn Remains.barrier_at(self, sources: Sources, place: Place) -> Barrier {
   page = @pages[place.page]
   obstacle: Obstacle = if page.exists(place.index) {
     :locked(page.needs.of(place.index).filter_map(need => {
       id = @roster.id_at(need.slot())
       fact: Fact = if need.is_held() { :has(id) } else { :lacks(id) }
-      Missing { fact, source: try sources.get(need) }
+      source: Source = if sources.own.get((place, need)) is some(own) {
+        :behind_own_lock(@way_at(own))
+      } else {
+        try sources.elsewhere.get(need)
+      }
+
+      Missing { fact, source }
     }))
   } else if page.flags[place.index] & removed_flag != 0 {
     :removed

@@ -70,70 +70,43 @@ fn barred_regions(
     })
   }
 
-  sources = find_sources(heap, marks, barriers, behind)
+  var givers = Map<Term, List<LinkIndex>>()
+  for index, link in heap.links {
+    for effect in heap.effects(link) { givers.get_or_insert(effect, []).push(LinkIndex(index)) }
+  }
+
   entrances.map((nearest, all) => Region {
     things: things.swap_remove(nearest) else panic("a barrier has its targets behind it"),
-    cause: :barred(all.map(index => barrier_at(heap, sources, index))),
+    cause: :barred(all.map(index => barrier_at(heap, marks, behind, givers, index))),
   })
 }
 
-// Returns a source for each need of a barrier that can never be true.
-fn find_sources(
+// `givers` are the links that would meet one of a barrier's needs.
+fn source_of(heap: Heap, behind: [LinkIndex?], barrier: LinkIndex, givers: [LinkIndex]) -> Source {
+  left = givers.filter(index => heap.links[index].exists())
+  own = left.filter(index => index == barrier or behind[heap.links[index].from] == barrier)
+  if own.first() is some(index) { return :behind_own_lock(way_at(heap, index)) }
+  if left.first() is some(index) { return :out_of_reach(way_at(heap, index)) }
+  if givers.first() is some(index) { :gone(way_at(heap, index)) } else { :nothing }
+}
+
+fn barrier_at(
   heap: Heap,
   marks: Marks,
-  barriers: [LinkIndex],
   behind: [LinkIndex?],
-) -> Map<Term, Source> {
-  var sources = Map<Term, Source>(), locks = Set<(LinkIndex, Term)>()
-  for barrier in barriers {
-    if not heap.links[barrier].exists() { continue }
-    for need in heap.needs(heap.links[barrier]) {
-      if marks.is_obtainable(heap, need) { continue }
-      sources[need] = :nothing
-      locks.add((barrier, need))
-    }
-  }
-
-  for index, link in heap.links {
-    for effect in heap.effects(link) {
-      edit best = sources.get(effect) else continue
-      nearest: LinkIndex? = if marks.kept.has(link.from) {
-        LinkIndex(index)
-      } else {
-        behind[link.from]
-      }
-
-      way = way_at(heap, index)
-      source: Source = if not link.exists() {
-        :gone(way)
-      } else if nearest is some(barrier) and locks.has((barrier, effect)) {
-        :behind_own_lock(way)
-      } else {
-        :out_of_reach(way)
-      }
-
-      if rank(source) < rank(best) { best = source }
-    }
-  }
-
-  sources
-}
-
-table rank(source: Source) -> Int {
-  :behind_own_lock(_) => 0
-  :out_of_reach(_)    => 1
-  :gone(_)            => 2
-  :nothing            => 3
-}
-
-fn barrier_at(heap: Heap, sources: Map<Term, Source>, index: LinkIndex) -> Barrier {
+  givers: Map<Term, List<LinkIndex>>,
+  index: LinkIndex,
+) -> Barrier {
   link = heap.links[index]
   obstacle: Obstacle = match link.status {
-    :usable | :sealed => :locked(heap.needs(link).filter_map(need => {
-      id = heap.ids[need.slot()]
-      fact: Fact = if need.is_held() { :has(id) } else { :lacks(id) }
-      Missing { fact, source: try sources.get(need) }
-    }))
+    :usable | :sealed => {
+      missing = heap.needs(link).filter(need => not marks.is_obtainable(heap, need))
+      :locked(missing.map(need => {
+        id = heap.ids[need.slot()]
+        fact: Fact = if need.is_held() { :has(id) } else { :lacks(id) }
+        Missing { fact, source: source_of(heap, behind, index, givers.get(need) else []) }
+      }))
+    }
     :used_up => :used_up
     :removed => :removed
   }

@@ -1,5 +1,5 @@
-// The package as it was before it was tuned, with flat lists and one thread. It's kept so that
-// tests can ask for the very same answers, down to the order of a report. Don't share code with it.
+// An untuned version of the package, with flat lists and one thread. It's kept so that tests can
+// ask for the very same answers, down to the order of a report. Don't share code with it.
 
 import leftbehind { EditError, Exit, Fact, Id, LinkId, Refusal, player }
 import ./heap { Heap, Link, Slot, Term, max_things, no_link, player_slot }
