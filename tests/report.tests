@@ -84,6 +84,30 @@ test "rooms left by a one-way passage are one region, and a long one is summed u
     """
 }
 
+test "a mention in a room's data isn't taken for the room's way out" {
+  var world = World.new()
+  hall = world.add("hall")
+  garden = world.add("garden")
+  _ = world.link(garden, "", to: hall, is_hidden: true)
+  gate = world.link(garden, "go inside", to: hall)
+  world.move_to(garden)
+  world.follow(gate)
+  expect world.collect().regions()[0].cause is :one_way(way) and way.id == gate
+}
+
+// A collection can't tell this door from one whose key was spent in opening it.
+test "a report doesn't say that the player left by a door that never opened" {
+  var world = World.new()
+  hall = world.add("hall")
+  garden = world.add("garden")
+  key = world.add("key")
+  _ = world.link(garden, "front door", to: hall, needs: [:has(key)])
+  window = world.link(garden, "window", to: hall)
+  world.move_to(garden)
+  world.follow(window)
+  expect not world.collect().text().contains("The way out was [front door]")
+}
+
 test "a collection that frees nothing says so" {
   var world = World.new()
   expect world.collect().text() == "Freed 0 of 1 thing.\n"
