@@ -149,7 +149,12 @@ fn Twins.expect_true_of(self, truth: Truth, region: Region) {
       for barrier in barriers { @expect_barred_by(truth, barrier) }
       return
     }
-    :one_way(way) => expect @is_named_right(way) and outward.has(way.id)
+    :one_way(way) => {
+      expect @is_named_right(way) and outward.has(way.id)
+
+      // A hidden link may be only a mention, so it's the last resort.
+      expect not @plain.way(way.id).is_hidden or outward.all(id => @plain.way(id).is_hidden)
+    }
     :unlinked => expect outward.is_empty()
   }
 
