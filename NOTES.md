@@ -30,6 +30,8 @@
 - A thing behind several barriers is put down to the nearest, and to the oldest if there's a tie.
 - A key is "behind that same lock" only for the barrier that its hiding place is put down to. For
   any other door that needs it, it's "out of reach".
+- If nothing leads back into a region, a report names one link that led out of it, a visible one if
+  there is any. That needn't be the one that the player took, or one that ever opened.
 - A report names only links that still led somewhere when that collection began. A door that an
   earlier collection sealed, or a used-up link that it dropped, isn't named again.
 - A report's text names five things of each region, and counts the rest. `regions` has them all.

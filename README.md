@@ -39,7 +39,7 @@ Freed 3 of 5 things.
   [iron door] at "hall" is locked for good.
     It needs "brass key", but [take the key] at "vault" is behind that same lock.
 - "garden"
-  The way out was [go inside] at "garden", and nothing leads back.
+  [go inside] at "garden" led out, and nothing leads back.
 
 iron door: locked
 ```

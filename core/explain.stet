@@ -3,7 +3,7 @@
 import bitset { BitSet }
 import parallel
 import ./ids { Fact, Id, LinkId }
-import ./links { LinkPage, Place, gone_flags, moves_flag, removed_flag }
+import ./links { LinkPage, Place, gone_flags, hidden_flag, moves_flag, removed_flag }
 import ./mark { Marks }
 import ./term { Term }
 import ./things { Roster, Slot, player_slot }
@@ -14,7 +14,7 @@ pub data Region { things: List<Id>, cause: Cause }
 pub type Cause =
   // These links led here from what was kept. The whole region lies behind the first of them.
   | barred(List<Barrier>)
-  // No link leads in, and this one led out to what was kept.
+  // No link leads in, and this one led out to what was kept. The player may have left by another.
   | one_way(Way)
   // No link leads in, and none leads out to what was kept.
   | unlinked
@@ -307,13 +307,16 @@ fn Remains.stranded_regions(
     found[region_of[slot]].things.push(ids[n])
   }
 
-  // A region's way out is the oldest one from the newest thing that has any.
-  var best = Map<u32, (Slot, Place)>()
+  // A region's way out is the oldest one from the newest thing that has any. A hidden link may be
+  // only a mention, so it counts only if the region has no other.
+  var best = Map<u32, ((Bool, Slot), Place)>()
   for place in survey.ways_out {
-    from = @pages[place.page].from.at(place.index)
+    page = @pages[place.page]
+    from = page.from.at(place.index)
     if behind[from] != no_barrier { continue }
-    edit way = best.get_or_insert(region_of[from], (from, place))
-    if from > way.0 { way = (from, place) }
+    merit = (page.flags[place.index] & hidden_flag == 0, from)
+    edit way = best.get_or_insert(region_of[from], (merit, place))
+    if merit > way.0 { way = (merit, place) }
   }
 
   for region, (_, place) in best { found[region].cause = :one_way(@way_at(place)) }

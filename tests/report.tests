@@ -79,7 +79,7 @@ test "rooms left by a one-way passage are one region, and a long one is summed u
   expect world.collect().text() == """
     Freed 7 of 9 things.
     - "room 0", "room 1", "room 2", "room 3", "room 4" and 2 more
-      The way out was [slide] at "room 6", and nothing leads back.
+      [slide] at "room 6" led out, and nothing leads back.
 
     """
 }
@@ -105,7 +105,14 @@ test "a report doesn't say that the player left by a door that never opened" {
   window = world.link(garden, "window", to: hall)
   world.move_to(garden)
   world.follow(window)
-  expect not world.collect().text().contains("The way out was [front door]")
+  expect world.collect().text() == """
+    Freed 2 of 4 things.
+    - "garden"
+      [front door] at "garden" led out, and nothing leads back.
+    - "key"
+      Nothing that's left leads to this.
+
+    """
 }
 
 test "a collection that frees nothing says so" {

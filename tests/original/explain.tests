@@ -135,14 +135,18 @@ fn stranded_regions(heap: Heap, marks: Marks, behind: [LinkIndex?]) -> List<Regi
     })
   }
 
-  var found = Map<Int, Region>()
+  var found = Map<Int, Region>(), with_visible_way = Set<Int>()
   for slot, id in heap.ids {
     if not is_stranded[slot] { continue }
-    edit region = found.get_or_insert(groups.find(slot), Region { things: [], cause: :unlinked })
+    group = groups.find(slot)
+    edit region = found.get_or_insert(group, Region { things: [], cause: :unlinked })
     region.things.push(id)
     heap.each_link_from(Slot(slot), index => {
-      to = heap.links[index].to
-      if to != player_slot and marks.kept.has(to) { region.cause = :one_way(way_at(heap, index)) }
+      link = heap.links[index]
+      if link.to == player_slot or not marks.kept.has(link.to) { return }
+      if link.is_hidden and with_visible_way.has(group) { return }
+      if not link.is_hidden { with_visible_way.add(group) }
+      region.cause = :one_way(way_at(heap, index))
     })
   }
 

@@ -42,7 +42,7 @@ pub fn Report.text(self) -> Text {
     out.add("\n")
     match region.cause {
       :barred(barriers) => for barrier in barriers { @add_barrier(barrier, edit out) }
-      :one_way(way) => out.add("  The way out was {@way_text(way)}, and nothing leads back.\n")
+      :one_way(way) => out.add("  {@way_text(way)} led out, and nothing leads back.\n")
       :unlinked => out.add("  Nothing that's left leads to this.\n")
     }
   }
