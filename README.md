@@ -78,8 +78,12 @@ tell it about these before you collect:
 | It may give, take, set or clear something | `world.promise(:has(key))`, or `:lacks(flag)` |
 | A room's data mentions another thing | `world.link(room, "", to: other, is_hidden: true)` |
 
-Each returns a link, which you `unlink` when it no longer applies. If you forget one, the later edit
-fails with `:freed` or `:ruled_out`, and reading a freed thing's name or data gives none.
+Each returns a link, which you `unlink` when it no longer applies. If you forget to tell the
+collector, the later edit fails with `:freed` or `:ruled_out`, and reading a freed thing's name or
+data gives none.
+
+These links are hidden from `exits`, but `follow` takes them like any other. So don't pass it an id
+that the player chose unless `exits` lists it.
 
 ## How it collects
 
@@ -123,7 +127,12 @@ test/large.stet:
 | Keys that each unlock the next, in random order | none | 450 ms | 26 MB, 26 MB |
 
 Exits are indexed as the player comes near them. If a large world's links were added in no order, a
-few of the first moves after a collection or a load each take a pass over them all.
+few of the first moves after a collection or a load each take a pass over them all. Until the next
+collection, `exits` also steps over the links at hand that were used up or removed, which takes
+0.3 ms for 100,000.
+
+A report or a list of exits can be far larger than the save. A report repeats a door's missing needs
+for each region that it leads to, and each exit has its own copy of its label.
 
 Over its life a world can be given 2^31 things and 2^32 - 1 links, and its links can have 2^32 - 1
 needs and effects at once. Past that, an edit fails with `:full`.
@@ -140,23 +149,25 @@ failed, `collect` would panic before it freed anything.
 **Proved:**
 - *Nothing in reach is freed.* If the marks pass that check, no series of moves in the uncollected
   world puts the player at an unmarked thing, or lets them hold one (proved.stet).
-- *Nothing is kept needlessly.* No marks with less in them could pass that check, however
-  marking is split among cores. So a key behind its own door is freed, and so is any group of things
-  that isn't at hand and can only be entered from inside or with a key that's inside (proved.stet).
+- *A key behind its own door is freed.* So is any group of things that isn't at hand and can only be
+  entered from inside or with a key that's inside (proved.stet). Marking keeps the least that could
+  pass that check. That can still be more than the player could reach, since the check doesn't ask
+  whether facts can be true together.
 - *The sweep loses nothing else.* `collect` leaves just the marked things, in order, with their ids,
   names and data, and the player where they were, holding what they held. It leaves just those
   things' links that weren't used up or removed. Each has its id, its label and its meaning, except
   that one which can never open is cut down to a stub (core/swept.stet).
-- *A move ends alike with and without collection.* A link and what the sweep made of it are refused
-  for the same reason, or leave the player in the same place with the same things (proved.stet).
-  That's proved of one move at a time. Whole games are only tested.
+- *A move ends alike with and without collection.* A link that the sweep kept is refused for the
+  same reason in both worlds, or leaves the player in the same place with the same things
+  (proved.stet). That's proved of one move at a time. Whole games, and trying a link that was
+  freed, are only tested.
 - *The exits are right.* `exits` lists every link that's at hand and isn't hidden or gone, and no
   other, oldest first, each with its label and whether it's open. Looking them up in the index
   can't panic or loop, whatever has been done to the world.
 - *A forged save can't name what isn't there.* If a save of either version loads, its links, the
   player's place and what they hold are all among its things. No bytes can cause a panic as a save
   of version 2 is split into pages and those are read. Putting the pages together is only tested for
-  panics, and so is reading version 1.
+  panics, and so is reading version 1. Nothing is proved about the memory or time that a save costs.
 - *A refusal changes nothing.* That covers `follow`, `add`, `link`, `unlink`, `set_data`, `move_to`,
   `make`, `pin` and `promise`.
 
