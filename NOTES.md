@@ -7,6 +7,19 @@
 - **What is "visible"?** Here it's where the player is, what they hold, those things' names and
   data, the exits on offer, whether each is open, and how each move ends. Which key a locked door
   wants isn't visible, since that key may have been freed.
+- **Must a report name a door that was sealed before its room was freed?** The spec says that a
+  collection "explains what sealed it off". Here a sealed door forgets where it led and what it
+  needed. So if its room is freed later, the report says only that nothing leads there, and no
+  report ever names the door. That happens when the player was still in the room as the door was
+  sealed, or when a later chapter adds a door whose key has been freed. To name it, saves would have
+  to keep each sealed door's room and the name of its key.
+- **Should a sealed door rule out a fact for good?** Here it does, even once the door is removed or
+  freed, and even if nothing was freed on its account. If "sunbathe" is sealed because it's night,
+  then without a promise the game can never make it day. The other choice is to lift that when the
+  last such door goes, for which saves would have to say which door ruled out what.
+- **May `follow` take a hidden link?** Here it may, so that a game can run a cutscene by one. But
+  that includes pins and promises, so a player who can choose any link's id can jump to a pinned
+  place.
 - **How long is a long game?** The spec gives no size. We tune for test/adventure.stet, and
   time worlds of a million things too.
 - **May a save's bytes change between releases?** Here they may, as long as every older save still
@@ -32,8 +45,8 @@
   any other door that needs it, it's "out of reach".
 - If nothing leads back into a region, a report names one link that led out of it, a visible one if
   there is any. That needn't be the one that the player took, or one that ever opened.
-- A report names only links that still led somewhere when that collection began. A door that an
-  earlier collection sealed, or a used-up link that it dropped, isn't named again.
+- A report names only links that still led somewhere when that collection began. It doesn't name a
+  door that was already sealed, or a used-up link that an earlier collection dropped.
 - A report's text names five things of each region, and counts the rest. `regions` has them all.
 - A save's checksums catch accidents. They don't stop a player from editing their save. An edited
   save is refused, or loads as a world that keeps the rules above.
