@@ -1,12 +1,6 @@
 # Notes
 
 ## Open questions about the spec
-- **May a game add to its world after a collection?** The spec doesn't say. Here it may, but the
-  collector can't see a chapter that hasn't been added yet. So a game pins or promises what a later
-  chapter will need, and an edit that would undo a collection is refused.
-- **What is "visible"?** Here it's where the player is, what they hold, those things' names and
-  data, the exits on offer, whether each is open, and how each move ends. Which key a locked door
-  wants isn't visible, since that key may have been freed.
 - **Must a report name a door that was sealed before its room was freed?** The spec says that a
   collection "explains what sealed it off". Here a sealed door forgets where it led and what it
   needed. So if its room is freed later, the report says only that nothing leads there, and no
@@ -17,13 +11,6 @@
   freed, and even if nothing was freed on its account. If "sunbathe" is sealed because it's night,
   then without a promise the game can never make it day. The other choice is to lift that when the
   last such door goes, for which saves would have to say which door ruled out what.
-- **May `follow` take a hidden link?** Here it may, so that a game can run a cutscene by one. But
-  that includes pins and promises, so a player who can choose any link's id can jump to a pinned
-  place.
-- **How long is a long game?** The spec gives no size. We tune for test/adventure.stet, and
-  time worlds of a million things too.
-- **May a save's bytes change between releases?** Here they may, as long as every older save still
-  loads. A game that's rolled back to an older release can't read the newer saves.
 
 ## Rules that must always hold
 1. Nothing that the player could still reach is freed. When in doubt, it's kept.
@@ -34,6 +21,16 @@
 6. A move or an edit that's refused changes nothing.
 
 ## Other rules that a user would notice
+- A game may add to its world after a collection, but the collector can't see a chapter that hasn't
+  been added yet. So a game pins or promises what a later chapter will need, and an edit that would
+  undo a collection is refused.
+- What's "visible" is where the player is, what they hold, those things' names and data, the exits
+  on offer, whether each is open, and how each move ends. Which key a locked door wants isn't.
+- `follow` takes every hidden link, including pins and promises.
+- A long game is the size of test/adventure.stet, which we tune for. We time worlds of a million
+  things too.
+- A save's bytes may change between releases, as long as every older save still loads. A game that's
+  rolled back to an older release can't read the newer saves.
 - Exits and the inventory are listed oldest first. A link's effects happen in the order given.
 - Following a link that's elsewhere, used up, removed or freed is refused in one way, `:not_here`.
 - Whatever the player holds is kept, including a flag that nothing reads any more.
