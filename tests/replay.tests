@@ -61,6 +61,28 @@ test "saving and loading at any moment changes nothing" (seed: u32) {
   }
 }
 
+test "an edit is refused just while it would undo a collection, as sealed doors go" (seed: u32) {
+  var rng = random.new(seed)
+  var twins = random_story(edit rng, 6, 24)
+  for _ in 0..20 {
+    match rng.below(5) {
+      0 => _ = twins.collect()
+      1 => twins.world = World.load(twins.world.save())
+      2 => if rng.choice(twins.sealed_by.keys()) is some(door) { twins.unlink(door) }
+      else => twins.step(edit rng)
+    }
+
+    for need in twins.sealed_by.values() {
+      var tried = copy twins
+      tried.make(need)
+      tried.expect_same_view()
+
+      // If it was accepted, it brought nothing that was freed back into reach.
+      _ = tried.collect()
+    }
+  }
+}
+
 // This knows nothing of marking. It tries every move in every state that the player can get into.
 test "no way of playing on ever meets something that was freed" (seed: u32) {
   var rng = random.new(seed)

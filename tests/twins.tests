@@ -8,8 +8,8 @@ pub data Twins {
   world: World = World.new(),
   plain: Plain = Plain {},
 
-  // The facts that were out of reach at some collection, by the plain world's reckoning.
-  lost_facts: Set<Fact> = Set(),
+  // The need that sealed each door, by the plain world's reckoning.
+  sealed_by: Map<LinkId, Fact> = Map(),
 
   // The links that `unlink` took away, as against those that were used up.
   removed: Set<LinkId> = Set(),
@@ -72,13 +72,23 @@ pub fn Twins.collect(edit self) -> Report {
     } else {
       expect @world.name(id) is none and @world.data(id) is none
     }
+  }
 
-    for fact in [Fact.has(id), Fact.lacks(id)] {
-      if not outlook.facts.has(fact) { @lost_facts.add(fact) }
+  for id in @plain.link_ids().filter(id => @has_link(id) and not @sealed_by.has(id)) {
+    if @plain.way(id).needs.first_where(need => not outlook.facts.has(need)) is some(need) {
+      @sealed_by[id] = need
     }
   }
 
   report
+}
+
+pub fn Twins.has_link(self, id: LinkId) -> Bool {
+  not @plain.state.gone.has(id) and @world.has(@plain.way(id).from)
+}
+
+fn Twins.is_ruled_out(self, fact: Fact) -> Bool {
+  @sealed_by.any((door, need) => need == fact and @has_link(door))
 }
 
 pub fn Twins.follow(edit self, id: LinkId) {
@@ -114,7 +124,11 @@ pub fn Twins.link(edit self, way: Way) {
     return @expect_fair(e, [way.from, way.to], way.effects)
   }
 
-  expect id == LinkId(@plain.ways.size)
+  expect id == LinkId(@plain.ways.size) and not way.effects.any(effect => @is_ruled_out(effect))
+  if way.needs.first_where(need => need is :has(key) and not @world.has(key)) is some(need) {
+    @sealed_by[id] = need
+  }
+
   @plain.ways.push(way)
 }
 
@@ -124,8 +138,9 @@ pub fn Twins.unlink(edit self, id: LinkId) {
   @plain.unlink(id)
 }
 
-fn Twins.make(edit self, fact: Fact) {
+pub fn Twins.make(edit self, fact: Fact) {
   @world.make(fact) catch e { return @expect_fair(e, [], [fact]) }
+  expect not @is_ruled_out(fact)
   @plain.make(fact)
 }
 
@@ -139,11 +154,12 @@ pub fn Twins.set_data(edit self, id: Id, data: [u8]) {
   @plain.things[Int(id)].data = copy data
 }
 
-// An edit may be refused only for a thing or an effect of its own that a collection gave up on.
+// An edit may be refused only for a thing of its own that was freed, or for an effect that might
+// open a sealed door.
 fn Twins.expect_fair(self, error: EditError, things: [Id], effects: [Fact]) {
   expect match error {
     :freed(id) => not @world.has(id) and (things.has(id) or effects.has(:has(id)))
-    :ruled_out(fact) => @lost_facts.has(fact) and effects.has(fact)
+    :ruled_out(fact) => @is_ruled_out(fact) and effects.has(fact)
     :unknown(_) | :unknown_link(_) | :full => false
   }
 }
