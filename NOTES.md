@@ -7,10 +7,6 @@
   report ever names the door. That happens when the player was still in the room as the door was
   sealed, or when a later chapter adds a door whose key has been freed. To name it, saves would have
   to keep each sealed door's room and the name of its key.
-- **Should a sealed door rule out a fact for good?** Here it does, even once the door is removed or
-  freed, and even if nothing was freed on its account. If "sunbathe" is sealed because it's night,
-  then without a promise the game can never make it day. The other choice is to lift that when the
-  last such door goes, for which saves would have to say which door ruled out what.
 
 ## Rules that must always hold
 1. Nothing that the player could still reach is freed. When in doubt, it's kept.
@@ -19,6 +15,7 @@
 4. Everything that's freed has one explanation, and that explanation is true.
 5. A saved game loads as the game that was saved, and a damaged one is refused.
 6. A move or an edit that's refused changes nothing.
+7. An edit that's accepted after a collection does just what it would have done without one.
 
 ## Other rules that a user would notice
 - A game may add to its world after a collection, but the collector can't see a chapter that hasn't
@@ -36,7 +33,8 @@
 - Whatever the player holds is kept, including a flag that nothing reads any more.
 - A later chapter may ask about a freed thing, or take it away: the player lacks it. It can't give
   the thing, or link to it or from it.
-- A sealed door rules out only the first of its needs that can never be true.
+- A sealed door rules out only the first of its needs that can never be true, and only until the door
+  is removed or freed. A freed thing stays freed.
 - A thing behind several barriers is put down to the nearest, and to the oldest if there's a tie.
 - A key is "behind that same lock" only for the barrier that its hiding place is put down to. For
   any other door that needs it, it's "out of reach".

@@ -40,7 +40,7 @@ pub type EditError =
   | unknown(Id)  // This world never had such a thing.
   | unknown_link(LinkId)
   | freed(Id)        // A collection freed this thing, since nothing had pinned it.
-  | ruled_out(Fact)  // A collection relied on this never being true, since nothing had promised it.
+  | ruled_out(Fact)  // A door that was sealed for want of this is still there. Nothing promised it.
   | full             // The world has used up its ids.
 
 EditError is Shown {
@@ -184,6 +184,7 @@ pub fn World.unlink(edit self, id: LinkId) fails EditError {
   place = @heap.links.place_of(id) else return
   if @heap.links.pages[place.page].exists(place.index) {
     play.retire(edit @heap, place, removed_flag)
+    @heap.seals.lift(id)
   }
 }
 
@@ -307,6 +308,7 @@ fn World.effect_for(self, fact: Fact) -> Term? fails EditError {
     return none
   }
 
+  if @heap.seals.rules_out(fact) { fail :ruled_out(fact) }
   if @heap.settled.has(term.slot()) and not play.is_true(@heap.held, term) { fail :ruled_out(fact) }
   term
 }

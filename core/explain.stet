@@ -251,15 +251,13 @@ fn Remains.barrier_at(self, sources: Sources, place: Place) -> Barrier {
   page = @pages[place.page]
   obstacle: Obstacle = if page.exists(place.index) {
     :locked(page.needs.of(place.index).filter_map(need => {
-      id = @roster.id_at(need.slot())
-      fact: Fact = if need.is_held() { :has(id) } else { :lacks(id) }
       source: Source = if sources.own.get((place, need)) is some(own) {
         :behind_own_lock(@way_at(own))
       } else {
         try sources.elsewhere.get(need)
       }
 
-      Missing { fact, source }
+      Missing { fact: need.fact(@roster), source }
     }))
   } else if page.flags[place.index] & removed_flag != 0 {
     :removed

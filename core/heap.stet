@@ -4,6 +4,7 @@ import bitset { BitSet }
 import ./ids { Id, LinkId, player }
 import ./links { Links, are_whole, are_within, links_in }
 import ./outlets { Outlets }
+import ./seals { Seals }
 import ./things { Slot, Things, player_slot }
 
 // No link has this id.
@@ -19,8 +20,10 @@ pub data Heap {
   here: Slot = player_slot,
   held: BitSet = BitSet.new(),
 
-  // A link was sealed because the player will always hold these things, or always lack them. So no
-  // edit may change that.
+  seals: Seals = Seals.new(),
+
+  // A save of version 1 or 2 said that doors were sealed because the player holds these things, or
+  // lacks them, but not which doors. So no edit may ever change that.
   settled: BitSet = BitSet.new(),
 
   next_id: Id = player + 1,

@@ -2,13 +2,13 @@
 // which sections.stet frames:
 //
 //     the next id, the next link id, the number of pages of things, the player's place,
-//       what they hold, what's settled
+//       what they hold, what's settled, the seals
 //     each page of things: its ids, its names, its data
 //     each page of links: its ids, its flags, `from`, `to`, its labels, its needs, its effects
 //
 // A page is stored much as it is in memory, so saving and loading are mostly copying. Each part's
 // `write` gives its layout. Places are slots, and a set of slots is its size and then the slots
-// skipped before each.
+// skipped before each. Version 2 is the same, but has no seals.
 
 import bitset { BitSet }
 import cursor { Cursor }
@@ -17,6 +17,7 @@ import ./heap { Heap, max_links }
 import ./ids { Id, LinkId, player }
 import ./links { LinkPage, Links, are_whole, are_within, links_in }
 import ./save_v1
+import ./seals { Seals }
 import ./sections { Damaged, Section, put_number, read_below }
 import ./things { Slot, ThingPage, Things, max_things, player_slot }
 
@@ -30,14 +31,14 @@ LoadError is Shown {
     match self {
       :not_a_save => "that isn't a saved game"
       :unknown_version(number) =>
-        "the saved game has version {number}, and only 1 and {version} are known"
+        "the saved game has version {number}, and only 1 to {version} are known"
       :damaged => "the saved game is damaged"
     }
   }
 }
 
 const magic = "LEFT"
-const version: u8 = 2
+const version: u8 = 3
 const prefix: List<u8> = concat([magic, [version]])
 
 pub fn encode(heap: Heap) -> List<u8> {
@@ -67,6 +68,7 @@ fn write_section(heap: Heap, number: Int, put: fn([u8])) {
 
   write_slots(heap.held, put)
   write_slots(heap.settled, put)
+  heap.seals.write(put)
 }
 
 fn write_slots(slots: BitSet, put: fn([u8])) {
@@ -85,8 +87,12 @@ pub fn decode(saved: [u8]) -> Heap fails LoadError {
 
   rest = saved.strip_prefix(magic.bytes) else fail :not_a_save
   found = rest.first() else fail :damaged
-  if found != 1 and found != version { fail :unknown_version(found) }
-  var heap = (if found == 1 { save_v1.read(saved, prefix.size) } else { read(saved) }) catch _ {
+  if not 1 <= found <= version { fail :unknown_version(found) }
+  var heap = (if found == 1 {
+    save_v1.read(saved, prefix.size)
+  } else {
+    read(saved, found)
+  }) catch _ {
     fail :damaged
   }
 
@@ -100,13 +106,13 @@ type Page = things(ThingPage) | links(WholePage)
 type WholePage { page: LinkPage }
   claim @page.is_whole()
 
-fn read(saved: [u8]) -> Heap {
+fn read(saved: [u8], found: u8) -> Heap {
   all = sections.split(saved, prefix.size)
-  (all.first() else fail Damaged {}).read((edit input) => read_world(edit input, all))
+  (all.first() else fail Damaged {}).read((edit input) => read_world(edit input, all, found > 2))
 }
 
 // Reads the first section, and with it the others.
-fn read_world(edit input: Cursor, all: [Section]) -> Heap {
+fn read_world(edit input: Cursor, all: [Section], has_seals: Bool) -> Heap {
   claim if succeeds { are_whole(result.links.pages) and result.is_in_range() }
 
   next_id = Id(read_below(edit input, Int(max_things) + 1))
@@ -136,7 +142,18 @@ fn read_world(edit input: Cursor, all: [Section]) -> Heap {
   here = Slot(read_below(edit input, things.size()))
   held = read_slots(edit input, things.size())
   settled = read_slots(edit input, things.size())
-  Heap { things, links: Links.of(link_pages), here, held, settled, next_id, next_link_id }
+  var heap = Heap {
+    things,
+    links: Links.of(link_pages),
+    here,
+    held,
+    settled,
+    next_id,
+    next_link_id,
+  }
+
+  if has_seals { heap.seals = Seals.read(edit input, heap) }
+  heap
 }
 
 fn read_page(section: Section, is_things: Bool) -> Page {

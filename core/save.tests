@@ -65,8 +65,18 @@ fn sample_sections() -> List<List<u8>> {
   [state, things, links]
 }
 
-fn framed(all: [List<u8>]) -> List<u8> {
-  var header = concat(["LEFT", [2, u8(all.size)]])
+// The same in version 3, whose first section ends with the seals.
+fn sections_with(seals: [u8]) -> List<List<u8>> {
+  var all = sample_sections()
+  all[0].extend(seals)
+  all
+}
+
+// The door was sealed because the player will never be rid of the key.
+const one_seal: List<u8> = [1, 1, 8]
+
+fn framed(all: [List<u8>], number: u8 = 2) -> List<u8> {
+  var header = concat(["LEFT", [number, u8(all.size)]])
   for section in all {
     leb128.put(edit header, u64(section.size))
     header.put_le32(crc.crc32(0, section))
@@ -76,10 +86,10 @@ fn framed(all: [List<u8>]) -> List<u8> {
 }
 
 fn each_sample() -> List<u8> {
-  each(with_checksum(sample_body()), framed(sample_sections()))
+  each(with_checksum(sample_body()), framed(sample_sections()), framed(sections_with([0]), 3))
 }
 
-test "a save of either version is read, and written as version 2" {
+test "a save of any version is read, and written as version 3" {
   heap = decode(each_sample())
   expect heap.things.roster.ids_at([0, 1, 2]) == [Id(0), Id(3), Id(4)]
     and heap.next_id == Id(9)
@@ -98,7 +108,27 @@ test "a save of either version is read, and written as version 2" {
   expect page.from.at(1) == 1 and page.to.at(1) == 2
   expect page.needs.of(1) == [Term.about(2, true)]
   expect page.effects.of(1) == [Term.about(1, false), Term.about(1, true)]
-  expect encode(heap) == framed(sample_sections())
+  expect encode(heap) == framed(sections_with([0]), 3)
+}
+
+test "a seal is read and written as it's laid out" {
+  saved = framed(sections_with(one_seal), 3)
+  heap = decode(saved)
+  expect heap.seals.of_door(LinkId(1))?.need == :lacks(Id(4))
+    and heap.seals.rules_out(:lacks(Id(4)))
+  expect encode(heap) == saved
+}
+
+test "a seal that isn't true of the world is refused" {
+  seals: List<u8> = each(
+    [1, 0, 8],   // There's no such link.
+    [1, 2, 8],   // The link isn't sealed.
+    [1, 1, 18],  // There was never such a thing.
+    [1, 1, 9],   // The player does have the key.
+    [1, 1, 7],   // A link gives the hall.
+  )
+
+  expect decode(framed(sections_with(seals), 3)) fails :damaged
 }
 
 test "a save that's cut short, made longer or has a flipped bit is refused" {
@@ -113,7 +143,7 @@ test "a save that's cut short, made longer or has a flipped bit is refused" {
       flipped[at] ^= 1 << bit
       expected: LoadError = match at {
         0..=3 => :not_a_save
-        4 => :unknown_version(flipped[4])
+        4 if flipped[4] is not 1..=3 => :unknown_version(flipped[4])
         else => :damaged
       }
 
@@ -138,13 +168,13 @@ test "a forged save with a good checksum is refused, or is a heap that can be co
   }
 }
 
-test "so is one of version 2" {
-  var forged = sample_sections()
+test "so is one of version 2 or 3" {
+  var (forged, found) = each((sample_sections(), u8(2)), (sections_with(one_seal), u8(3)))
   number = each(0..forged.size)
   for at, original in copy forged[number] {
     for byte in 0..256 {
       forged[number][at] = u8(byte)
-      expect_harmless(framed(forged))
+      expect_harmless(framed(forged, found))
     }
 
     forged[number][at] = original

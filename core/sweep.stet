@@ -6,25 +6,26 @@ import parallel
 import ./column { Column }
 import ./explain { Remains }
 import ./heap { Heap }
+import ./ids { LinkId }
 import ./links {
   LinkPage, Links, are_whole, gone_flags, links_in, moves_flag, preparing_changes_no_link,
   sealed_flag,
 }
 import ./mark { Marks }
 import ./moves { Moves, count_between }
+import ./seals { Seal }
 import ./strings { Strings }
 import ./swept {
   all_or_none_survive, is_swept, moved_terms, survives, survivors, survivors_of_joined, swept,
 }
 import ./term { Term, TermLists }
-import ./things { Slot }
 
 // What it took to rebuild a page of links.
 data Rebuilt {
   before: LinkPage,
 
-  // The new slots of the things that a link was sealed on account of.
-  settled: List<Slot>,
+  // The links that it sealed, each with the first of its needs that can never be true.
+  sealed: List<(LinkId, Term)>,
 }
 
 // Returns what it takes to explain the collection.
@@ -41,13 +42,14 @@ pub fn sweep(edit heap: Heap, take marks: Marks) -> Remains {
   heap.links = Links.of(pages)
   heap.here = moves.new_slot(heap.here)
   heap.settled = moves.new_set(heap.settled)
-  var old_pages = List<LinkPage>()
+  var old_pages = List<LinkPage>(), added = List<Seal>()
   for outcome in take rebuilt {
-    Rebuilt { before, settled } = outcome else continue
-    for slot in settled { heap.settled.add(slot) }
+    Rebuilt { before, sealed } = outcome else continue
+    for (door, need) in sealed { added.push(Seal { door, need: need.fact(roster) }) }
     old_pages.push(before)
   }
 
+  heap.seals = heap.seals.swept(added, heap)
   heap.reindex()
   Remains { roster, held, marks, pages: old_pages }
 }
@@ -109,8 +111,8 @@ fn sweep_page(edit page: LinkPage, held: BitSet, marks: Marks, moves: Moves) -> 
   }
 
   before = replace(edit page, LinkPage {})
-  settled = copy_survivors(before, held, marks, moves, edit page)
-  Rebuilt { before, settled }
+  sealed = copy_survivors(before, held, marks, moves, edit page)
+  Rebuilt { before, sealed }
 }
 
 // Whether every link of a page stays as it is, apart from its slots.
@@ -122,22 +124,22 @@ simd fn is_intact(page: LinkPage, held: BitSet, marks: Marks, moves: Moves) -> B
     and page.needs.terms.list().all(need => marks.is_obtainable(held, Term(need)))
 }
 
-// Returns the things that are now settled. A link that can never open is cut down to a stub, since
-// the player can still see it and try it.
+// Returns the links that it sealed. A link that can never open is cut down to a stub, since the
+// player can still see it and try it.
 simd fn copy_survivors(
   before: LinkPage,
   held: BitSet,
   marks: Marks,
   moves: Moves,
   edit after: LinkPage,
-) -> List<Slot> {
+) -> List<(LinkId, Term)> {
   proved require identical(moves.kept, marks.kept) and after.is_whole() and after.flags.size == 0
   claim is_page_swept(before, held, marks, after)
 
-  var settled = List<Slot>()
+  var sealed = List<(LinkId, Term)>()
   if loses_all(before.from, moves) {
     proof all_or_none_survive(before.links(), held, marks)
-    return settled
+    return sealed
   }
 
   (ids, to, label_numbers) = (before.ids.list(), before.to.list(), before.label_numbers.list())
@@ -168,8 +170,7 @@ simd fn copy_survivors(
 
     if needs.of(index).first_where(need => not marks.is_obtainable(held, Term(need)))
         is some(need) {
-      blocker = Term(need).slot()
-      if moves.is_kept(blocker) { settled.push(moves.new_slot(blocker)) }
+      sealed.push((LinkId(id), Term(need)))
       proof preparing_changes_no_link(earlier, after)
       after.push(id, (flags & ~moves_flag) | sealed_flag, from, from, label)
     } else {
@@ -185,7 +186,7 @@ simd fn copy_survivors(
   }
 
   after.pack()
-  settled
+  sealed
 }
 
 inline fn loses_all(slots: Column, moves: Moves) -> Bool {

@@ -16,6 +16,11 @@ pub inline fn Term.slot(self) -> Slot { u32(self) / 2 }
 
 pub inline fn Term.is_held(self) -> Bool { u32(self) % 2 == 1 }
 
+pub fn Term.fact(self, roster: Roster) -> Fact {
+  id = roster.id_at(@slot())
+  if @is_held() { :has(id) } else { :lacks(id) }
+}
+
 // A list of terms for each of a page's links.
 pub type TermLists {
   pub readonly ends: Column = Column.new(),

@@ -5,7 +5,7 @@
 // Links are stored in the same way, and go by their index.
 
 import bitset { BitSet }
-import leftbehind { Id, LinkId, player }
+import leftbehind { Fact, Id, LinkId, player }
 
 pub type Slot = u32
 
@@ -48,6 +48,9 @@ pub data Link {
   status: Status,
   is_once: Bool,
   is_hidden: Bool,
+
+  // The need that a collection sealed it for.
+  sealed_by: Fact? = none,
 }
 
 pub fn Link.exists(self) -> Bool { @status is not (:used_up | :removed) }
@@ -69,8 +72,7 @@ pub data Heap {
   here: Slot = player_slot,
   held: BitSet = BitSet.new(),
 
-  // A link was sealed because the player will always hold these things, or always lack them. So no
-  // edit may change that.
+  // An older save said that the player will always hold these things, or always lack them.
   settled: BitSet = BitSet.new(),
 
   next_id: Id = player,
@@ -104,6 +106,10 @@ pub fn Heap.slot_of(self, id: Id) -> Slot? {
 pub fn Heap.index_of(self, id: LinkId) -> LinkIndex? {
   index = @link_ids.partition_point(other => other < id)
   if @link_ids.get(index) == id { LinkIndex(index) } else { none }
+}
+
+pub fn Heap.fact(self, term: Term) -> Fact {
+  if term.is_held() { :has(@ids[term.slot()]) } else { :lacks(@ids[term.slot()]) }
 }
 
 pub fn Heap.needs(self, link: Link) -> [Term] { @terms[link.start..link.middle] }

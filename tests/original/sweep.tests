@@ -35,13 +35,9 @@ pub fn sweep(edit before: Heap, marks: Marks) -> Heap {
 fn move_link(before: Heap, link: Link, marks: Marks, moves: Moves, edit after: Heap) -> Link {
   from = moves.new_slot(link.from)
   start = u32(after.terms.size)
-  blocker = marks.blocker(before, link)
-  if blocker is some(need) and marks.kept.has(need.slot()) {
-    after.settled.add(moves.new_slot(need.slot()))
-  }
-
-  if blocker is not none {
-    return Link { ..link, from, to: player_slot, start, middle: start, end: start, status: :sealed }
+  if marks.blocker(before, link) is some(need) {
+    stub = Link { ..link, from, to: player_slot, start, middle: start, end: start, status: :sealed }
+    return Link { ..stub, sealed_by: before.fact(need) }
   }
 
   moves.copy_terms(before.needs(link), edit after.terms)

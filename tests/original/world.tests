@@ -129,7 +129,17 @@ pub fn World.collect(edit self) -> Report {
   report.new(replace(edit @heap, after), marks)
 }
 
-pub fn World.save(self) -> List<u8> { save.encode(@heap) }
+// Writes a save of version 1, and forgets what that can't say, as if it had then been loaded.
+pub fn World.save(edit self) -> List<u8> {
+  for index in 0..@heap.links.size {
+    need = @heap.links[index].sealed_by.take() else continue
+    if @heap.links[index].exists() and @heap.slot_of(need.thing()) is some(slot) {
+      @heap.settled.add(slot)
+    }
+  }
+
+  save.encode(@heap)
+}
 
 fn World.term_for(self, fact: Fact) -> Term? fails EditError {
   id = fact.thing()
@@ -143,6 +153,7 @@ fn World.effect_for(self, fact: Fact) -> Term? fails EditError {
     return none
   }
 
+  if @heap.links.any(link => link.sealed_by == fact and link.exists()) { fail :ruled_out(fact) }
   if @heap.settled.has(term.slot()) and not play.is_true(@heap.held, term) { fail :ruled_out(fact) }
   term
 }
