@@ -120,7 +120,7 @@ test "a collection that frees nothing says so" {
   expect world.collect().text() == "Freed 0 of 1 thing.\n"
 }
 
-test "a later report names no door that an earlier collection sealed" {
+test "a later report names a door that an earlier collection sealed among the other ways in" {
   var world = World.new()
   hall = world.add("hall")
   vault = world.add("vault")
@@ -134,6 +134,8 @@ test "a later report names no door that an earlier collection sealed" {
   expect world.collect().text() == """
     Freed 1 of 3 things.
     - "vault"
+      [iron door] at "hall" is locked for good.
+        It needs "key", which an earlier collection ruled out.
       [window] at "hall" was removed.
 
     """

@@ -1,7 +1,7 @@
 // What a world remembers of a door that can never open, and for how long.
 
 import codec
-import leftbehind { Id, LinkId, World }
+import leftbehind { Exit, Fact, Id, LinkId, World, player }
 
 fn reload(edit world: World) { world = World.load(world.save()) }
 
@@ -89,4 +89,192 @@ test "what a save of version 2 ruled out stays ruled out" {
   expect world.make(:lacks(night)) fails :ruled_out(:lacks(night))
   reload(edit world)
   expect world.make(:lacks(night)) fails :ruled_out(:lacks(night))
+}
+
+// The player spent a key to enter a vault, and is still inside.
+data Heist { world: World, vault: Id, key: Id, door: LinkId, climb_out: LinkId }
+
+fn heist(key_name: Str = "key") -> Heist {
+  var world = World.new()
+  hall = world.add("hall")
+  vault = world.add("vault")
+  key = world.add(key_name)
+  door = world.link(hall, "iron door", to: vault, needs: [:has(key)], effects: [:lacks(key)])
+  climb_out = world.link(vault, "climb out", to: hall)
+  world.move_to(hall)
+  world.make(:has(key))
+  world.follow(door)
+  Heist { world, vault, key, door, climb_out }
+}
+
+test "a report names a door that was sealed before its room was freed" {
+  var Heist { world, key, door, climb_out, .. } = heist()
+  for _ in 0..each(1, 2) { _ = world.collect() }
+  expect world.size() == 3 and world.name(key) is none
+  reload(edit world)
+  world.follow(climb_out)
+  expect world.collect().text() == """
+    Freed 1 of 3 things.
+    - "vault"
+      [iron door] at "hall" is locked for good.
+        It needs "key", which an earlier collection ruled out.
+
+    """
+  expect world.exits() == [Exit { id: door, label: "iron door", is_open: false }]
+}
+
+test "or says that it was removed, until a collection has dropped it" {
+  var Heist { world, door, climb_out, .. } = heist()
+  expect world.collect().freed_count() == 1
+  var later = copy world
+  world.follow(climb_out)
+  world.unlink(door)
+  if each(false, true) { reload(edit world) }
+  expect world.collect().text() == """
+    Freed 1 of 3 things.
+    - "vault"
+      [iron door] at "hall" was removed.
+
+    """
+
+  later.unlink(door)
+  _ = later.collect()
+  later.follow(climb_out)
+  expect later.collect().regions()[0].cause is :one_way(way) and way.id == climb_out
+}
+
+test "a save has a freed key's name only while its door leads somewhere" {
+  var Heist { world, climb_out, .. } = heist("k".repeat(10_000))
+  if each(false, true) {
+    _ = world.collect()
+    expect world.save().size > 10_000
+    reload(edit world)
+  }
+
+  world.follow(climb_out)
+  _ = world.collect()
+  expect world.save().size < 1000
+}
+
+test "it has that name once, however many doors needed the key" {
+  var Heist { world, vault, key, .. } = heist("k".repeat(10_000))
+  doors = List.filled_by(100, _ => world.link(player, "door", to: vault, needs: [:has(key)]))
+  _ = world.collect()
+  expect 10_000 < world.save().size < 12_000
+
+  for door in doors { world.unlink(door) }
+  _ = world.collect()
+  expect world.save().size > 10_000
+  world.unlink(LinkId(0))
+  _ = world.collect()
+  expect world.save().size < 1000
+}
+
+test "a door that was added after its keys were freed gives the id of the first" {
+  var world = World.new()
+  hall = world.add("hall")
+  key = world.add("key")
+  needs: List<Fact> = if each(false, true) {
+    [:has(hall), :lacks(key), :has(key), :has(world.add("spare"))]
+  } else {
+    [:has(key)]
+  }
+
+  world.move_to(hall)
+  _ = world.collect()
+  crypt = world.add("crypt")
+  bones = world.add("bones")
+  _ = world.link(hall, "crypt door", to: crypt, needs: needs)
+  _ = world.link(crypt, "dig", effects: [:has(bones)])
+  if each(false, true) { reload(edit world) }
+  expect world.collect().text() == """
+    Freed 2 of 4 things.
+    - "crypt", "bones"
+      [crypt door] at "hall" is locked for good.
+        It needs thing 2, which an earlier collection freed.
+
+    """
+  world.make(:has(hall))
+}
+
+test "a sealed link is named for what it gave" {
+  var world = World.new()
+  hall = world.add("hall")
+  lamp = world.add("lamp")
+  coin = world.add("coin")
+  buy = world.link(hall, "buy lamp", needs: [:has(coin)], effects: [:lacks(coin), :has(lamp)])
+  world.move_to(hall)
+  world.make(:has(coin))
+  world.follow(buy)
+  expect world.collect().freed() == [coin]
+  world.make(:lacks(lamp))
+  expect world.collect().text() == """
+    Freed 1 of 3 things.
+    - "lamp"
+      [buy lamp] at "hall" is locked for good.
+        It needs "coin", which an earlier collection ruled out.
+
+    """
+}
+
+test "a door that a flag sealed is named, and goes on ruling that out" {
+  var world = World.new()
+  hall = world.add("hall")
+  shop = world.add("shop")
+  night = world.add("night")
+  _ = world.link(hall, "shop door", to: shop, needs: [:lacks(night)])
+  leave = world.link(shop, "leave", to: hall)
+  world.move_to(shop)
+  world.make(:has(night))
+  expect world.collect().freed_count() == 0
+  world.follow(leave)
+  expect world.collect().text() == """
+    Freed 1 of 4 things.
+    - "shop"
+      [shop door] at "hall" is locked for good.
+        It needs the player to be rid of "night", which an earlier collection ruled out.
+
+    """
+  expect world.make(:lacks(night)) fails :ruled_out(:lacks(night))
+}
+
+test "a key's name is given even if the key outlasted the collection that sealed its door" {
+  var world = World.new()
+  vault = world.add("vault")
+  key = world.add("key")
+  _ = world.link(player, "iron door", to: vault, needs: [:has(key)])
+  for pin in [world.pin(key), world.pin(vault)] {
+    _ = world.collect()
+    world.unlink(pin)
+  }
+
+  reload(edit world)
+  expect world.collect().text().contains(`It needs "key", which an earlier collection ruled out.`)
+}
+
+// Nothing on the sealed link's page changes in the second collection.
+test "a sealed link is named as what would have given another door's key" {
+  var world = World.new()
+  lamp = world.add("lamp")
+  coin = world.add("coin")
+  _ = world.link(player, "buy lamp", needs: [:has(coin)], effects: [:has(lamp)])
+  for _ in 0..4096 { _ = world.link(player, "admire", to: lamp) }
+  expect world.collect().freed() == [coin]
+
+  _ = world.link(player, "go down", to: world.add("cellar"), needs: [:has(lamp)])
+  expect world.collect().text().contains(`It needs "lamp", but [buy lamp] is out of reach.`)
+}
+
+test "a door that a save of version 2 had sealed stays unnamed" {
+  // The last release that wrote that version saved this heist after one collection.
+  var world = load_hex([
+    "4c454654020306de03abeb1dbdf9eadf2670bc31923ecdd82d0402010200000301000031000409706c61796572",
+    "68616c6c7661756c74000100000000020100000120090001080100010249000969726f6e20646f6f72636c696d",
+    "62206f7574000000",
+  ])
+
+  if each(false, true) { reload(edit world) }
+  climb_out = heist().climb_out
+  world.follow(climb_out)
+  expect world.collect().regions()[0].cause is :one_way(way) and way.id == climb_out
 }
