@@ -29,12 +29,15 @@ pub type Obstacle = locked(List<Missing>) | used_up | removed
 // A need that can never be true.
 pub data Missing { fact: Fact, source: Source }
 
-// What would have made a fact true. If several links would, it's one of the earliest kind here.
+// What would have made a fact true. If several links would, it's one of the earliest kind here. A
+// door that was sealed before this collection has one of the last two, and no other missing need.
 pub type Source =
   | behind_own_lock(Way)  // This link is the barrier that's being explained, or lies behind it.
   | out_of_reach(Way)     // This link can never be followed.
   | gone(Way)             // This link was used up or removed.
   | nothing
+  | ruled_out             // An earlier collection sealed the door for this need.
+  | freed                 // The door was added after this key had been freed.
 
 // As much of a world as it takes to explain its collection, from just before it.
 pub data Remains {
@@ -244,7 +247,7 @@ table rank(source: Source) -> Int {
   :behind_own_lock(_) => 0
   :out_of_reach(_)    => 1
   :gone(_)            => 2
-  :nothing            => 3
+  else                => 3
 }
 
 fn Remains.barrier_at(self, sources: Sources, place: Place) -> Barrier {

@@ -57,6 +57,7 @@ fn Report.add_barrier(self, barrier: Barrier, edit out: Text) {
 
 fn Report.missing_text(self, missing: Missing) -> Text {
   need = match missing.fact {
+    :has(id) if missing.source is :freed => "It needs thing {id}"
     :has(id) => "It needs {@quoted(id)}"
     :lacks(id) => "It needs the player to be rid of {@quoted(id)}"
   }
@@ -66,6 +67,8 @@ fn Report.missing_text(self, missing: Missing) -> Text {
     :out_of_reach(way) => "{need}, but {@way_text(way)} is out of reach."
     :gone(way) => "{need}, but {@way_text(way)} is gone."
     :nothing => "{need}, and nothing can bring that about."
+    :ruled_out => "{need}, which an earlier collection ruled out."
+    :freed => "{need}, which an earlier collection freed."
   }
 }
 

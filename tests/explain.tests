@@ -1,7 +1,7 @@
 // Judges each report by the plain world, which has never been collected. Nothing here is shared
 // with the package or its untuned original.
 
-import leftbehind { Barrier, Fact, Id, LinkId, Missing, Region, Way, player }
+import leftbehind { Barrier, Fact, Id, LinkId, Missing, Region, Way, World, player }
 import random
 import ./plain { Outlook }
 import ./twins { Twins, random_story }
@@ -22,6 +22,38 @@ test "so it is in later collections, as the story goes on" (seed: u32) {
     for _ in 0..8 { twins.step(edit rng) }
     _ = collect_and_judge(edit twins, edit spent)
     twins.add_chapter(edit rng, 4, 25)
+  }
+}
+
+test "so it is when the player is led away from doors that were sealed earlier" (seed: u32) {
+  var rng = random.new(seed), spent = Set<LinkId>()
+  var twins = random_story(edit rng, 10, 30)
+  pins = twins.plain.ids().map(id => {
+    twins.link(plain.Way { from: player, label: "pin", to: id, is_hidden: true })
+    LinkId(twins.plain.ways.size - 1)
+  })
+
+  for pin in pins {
+    _ = collect_and_judge(edit twins, edit spent)
+    twins.expect_only_useful_names()
+    twins.unlink(pin)
+    for _ in 0..3 { twins.step(edit rng) }
+    if rng.chance(0.5) { twins.world = World.load(twins.world.save()) }
+  }
+}
+
+// A save has a freed thing's name just if a later report could give it.
+fn Twins.expect_only_useful_names(self) {
+  saved = @world.save()
+  for id in @plain.ids().filter(id => not @world.has(id)) {
+    expect saved.contains(@plain.things[Int(id)].name) == @sealed_by.any((door, need) => {
+      way = @plain.way(door)
+      need == :has(id)
+        and @has_link(door)
+        and not @too_late.has(door)
+        and ((way.to != player and @world.has(way.to))
+          or way.effects.any(effect => effect is :has(gift) and @world.has(gift)))
+    })
   }
 }
 
@@ -60,10 +92,14 @@ test "so it is in a world of several pages, some of which lose nothing" {
   expect collect_and_judge(edit twins, edit spent) > 3000
 }
 
-// What a report may speak of: the links that still led somewhere when its collection began.
+// What a report may speak of: the links that no earlier collection dropped.
 data Truth {
   outlook: Outlook,
   freed: Set<Id>,
+
+  // The doors that were already sealed, and why.
+  sealed_by: Map<LinkId, Fact>,
+
   inward: Map<Id, List<LinkId>> = Map(),
   outward: Map<Id, List<LinkId>> = Map(),
   sources: Map<Fact, List<LinkId>> = Map(),
@@ -73,37 +109,45 @@ data Truth {
   nearest: Map<Id, (Int, LinkId)> = Map(),
 }
 
-// `spent` has the links that have been dropped or sealed so far. Returns how many things were
-// freed.
+// `spent` has the links that have been dropped so far. Returns how many things were freed.
 fn collect_and_judge(edit twins: Twins, edit spent: Set<LinkId>) -> Int {
-  // A link that was added with a need for a freed thing was sealed from the start.
-  for n, way in twins.plain.ways {
-    if way.needs.any(need => need is :has(id) and not twins.world.has(id)) { spent.add(LinkId(n)) }
-  }
-
+  sealed_by = copy twins.sealed_by
   report = twins.collect()
-  truth = twins.truth(spent, report.freed())
+  truth = twins.truth(spent, sealed_by, report.freed())
   regions = report.regions()
   expect regions.flat_map(region => region.things).sorted() == report.freed()
   for region in regions { twins.expect_true_of(truth, region) }
-  for id in report.freed() {
+  for id in report.freed() + regions.flat_map(region => keys_named(region)) {
     expect report.name(id) == twins.plain.things[Int(id)].name[..]
   }
 
   for id in twins.plain.link_ids() {
-    if not twins.may_open(truth, id) { spent.add(id) }
+    if not twins.has_link(id) { spent.add(id) }
   }
 
   report.freed_count()
 }
 
-fn Twins.truth(self, spent: Set<LinkId>, freed: [Id]) -> Truth {
-  var truth = Truth { outlook: @plain.outlook(), freed: Set.of(freed) }
+fn keys_named(region: Region) -> List<Id> {
+  :barred(barriers) = region.cause else return []
+  barriers
+    .flat_map(barrier => if barrier.obstacle is :locked(missing) { missing } else { [] })
+    .filter(need => need.source is not :freed)
+    .map(need => need.fact.thing())
+}
+
+fn Twins.truth(self, spent: Set<LinkId>, sealed_by: Map<LinkId, Fact>, freed: [Id]) -> Truth {
+  var truth = Truth { outlook: @plain.outlook(), freed: Set.of(freed), sealed_by }
   links = @plain.link_ids().filter(id => not spent.has(id))
   for id in links {
     way = @plain.way(id)
     truth.outward.get_or_insert(way.from, []).push(id)
-    for effect in way.effects { truth.sources.get_or_insert(effect, []).push(id) }
+
+    // A sealed door counts for what it gave, and not for what it took away.
+    for effect in way.effects.filter(effect => effect is :has(_) or not sealed_by.has(id)) {
+      truth.sources.get_or_insert(effect, []).push(id)
+    }
+
     for to in way.targets().filter(target => truth.freed.has(target)) {
       truth.inward.get_or_insert(to, []).push(id)
     }
@@ -168,6 +212,12 @@ fn Twins.expect_barred_by(self, truth: Truth, barrier: Barrier) {
   expect @is_gone(barrier.way.id) == (barrier.obstacle is not :locked(_))
   expect @removed.has(barrier.way.id) == (barrier.obstacle is :removed)
   match barrier.obstacle {
+    :locked(missing) if truth.sealed_by.get(barrier.way.id) is some(fact) => {
+      expect not truth.outlook.facts.has(fact)
+      expect missing == [
+        Missing { fact, source: if @too_late.has(barrier.way.id) { :freed } else { :ruled_out } },
+      ]
+    }
     :locked(missing) => {
       expect not missing.is_empty()
       expect missing.map(need => need.fact)
@@ -191,6 +241,7 @@ fn Twins.expect_missing(self, truth: Truth, door: LinkId, missing: Missing) {
     :gone(way) =>
       expect @is_named_right(way) and sources.has(way.id) and sources.all(id => @is_gone(id))
     :nothing => expect sources.is_empty()
+    :ruled_out | :freed => panic("this door wasn't sealed before")
   }
 }
 

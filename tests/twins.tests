@@ -11,6 +11,9 @@ pub data Twins {
   // The need that sealed each door, by the plain world's reckoning.
   sealed_by: Map<LinkId, Fact> = Map(),
 
+  // The doors that were added after that key had been freed.
+  too_late: Set<LinkId> = Set(),
+
   // The links that `unlink` took away, as against those that were used up.
   removed: Set<LinkId> = Set(),
 
@@ -99,7 +102,7 @@ pub fn Twins.follow(edit self, id: LinkId) {
 
 pub fn Twins.add_thing(edit self) -> Id {
   id = Id(@plain.things.size)
-  thing = Thing { name: "thing {id}", data: [u8.wrap(@plain.things.size)] }
+  thing = Thing { name: "(thing {id})", data: [u8.wrap(@plain.things.size)] }
   expect @world.add(thing.name, thing.data) == id
   @plain.things.push(thing)
   id
@@ -127,6 +130,7 @@ pub fn Twins.link(edit self, way: Way) {
   expect id == LinkId(@plain.ways.size) and not way.effects.any(effect => @is_ruled_out(effect))
   if way.needs.first_where(need => need is :has(key) and not @world.has(key)) is some(need) {
     @sealed_by[id] = need
+    @too_late.add(id)
   }
 
   @plain.ways.push(way)

@@ -63,6 +63,10 @@ fn Report.add_barrier(self, barrier: Barrier, edit out: Text) {
 }
 
 fn Report.missing_text(self, missing: Missing) -> Text {
+  if missing.source is :freed {
+    return "It needs thing {missing.fact.thing()}, which an earlier collection freed."
+  }
+
   need = match missing.fact {
     :has(id) => "It needs {@quoted(id)}"
     :lacks(id) => "It needs the player to be rid of {@quoted(id)}"
@@ -73,6 +77,8 @@ fn Report.missing_text(self, missing: Missing) -> Text {
     :out_of_reach(way) => "{need}, but {@way_text(way)} is out of reach."
     :gone(way) => "{need}, but {@way_text(way)} is gone."
     :nothing => "{need}, and nothing can bring that about."
+    :ruled_out => "{need}, which an earlier collection ruled out."
+    :freed => panic("that has no name")
   }
 }
 
