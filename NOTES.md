@@ -1,21 +1,21 @@
 # Notes
 
 ## Open questions about the spec
-- **Must a report name a door that was sealed before its room was freed?** The spec says that a
-  collection "explains what sealed it off". Here a sealed door forgets where it led and what it
-  needed. So if its room is freed later, the report says only that nothing leads there, and no
-  report ever names the door. That happens when the player was still in the room as the door was
-  sealed, or when a later chapter adds a door whose key has been freed. To name it, saves would have
-  to keep each sealed door's room and the name of its key.
+- **What else does a door that was sealed earlier count as?** It's a way into what it led to or gave,
+  like any other link. Here it can therefore also be the link that "led out" of a region, or the one
+  that would have given another door's key. But it forgets what it took away. So if it alone would
+  have cleared a flag, a later report says that "nothing can bring that about".
 
 ## Rules that must always hold
 1. Nothing that the player could still reach is freed. When in doubt, it's kept.
 2. The same moves show the player the same things, with or without collection.
 3. A key locked behind its own door opens nothing, so both the key and the room are freed.
-4. Everything that's freed has one explanation, and that explanation is true.
+4. Everything that's freed has one explanation, and that explanation is true. A room behind a sealed
+   door is put down to a true cause, whenever that door was sealed.
 5. A saved game loads as the game that was saved, and a damaged one is refused.
 6. A move or an edit that's refused changes nothing.
 7. An edit that's accepted after a collection does just what it would have done without one.
+8. Remembering a door never keeps a thing from being freed, and the player sees no difference.
 
 ## Other rules that a user would notice
 - A game may add to its world after a collection, but the collector can't see a chapter that hasn't
@@ -40,8 +40,11 @@
   any other door that needs it, it's "out of reach".
 - If nothing leads back into a region, a report names one link that led out of it, a visible one if
   there is any. That needn't be the one that the player took, or one that ever opened.
-- A report names only links that still led somewhere when that collection began. It doesn't name a
-  door that was already sealed, or a used-up link that an earlier collection dropped.
+- A report doesn't name a used-up or removed link that an earlier collection dropped.
+- A door that was sealed earlier is "locked for good", and only the need that sealed it is given. If
+  it was added after its key was freed, the key is given by its id, and of several such keys, the
+  first among its needs. Such a door rules nothing out.
+- A save has a freed key's name only until a collection leaves nothing that its doors led to or gave.
 - A report's text names five things of each region, and counts the rest. `regions` has them all.
 - A save's checksums catch accidents. They don't stop a player from editing their save. An edited
   save is refused, or loads as a world that keeps the rules above.

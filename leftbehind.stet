@@ -15,7 +15,7 @@ import ./core/save
 import ./core/sweep
 import ./core/swept { is_swept }
 import ./core/term { Term }
-import ./core/things { Slot, Things, max_things, player_slot }
+import ./core/things { Slot, Things, max_things }
 
 pub type Id = ids.Id
 pub type LinkId = ids.LinkId
@@ -120,28 +120,38 @@ pub fn World.link(
 
   // The facts are all checked before any is stored. One that's about a freed thing has no term, and
   // a need to have one is never true.
-  var term_count = 0, is_sealed = false
+  var term_count = 0, freed_key: Id? = none
   for fact in needs {
-    if @term_for(fact) is not none { term_count += 1 } else if fact is :has(_) { is_sealed = true }
+    if @term_for(fact) is not none {
+      term_count += 1
+    } else if fact is :has(key) and freed_key is none {
+      freed_key = key
+    }
   }
 
   for fact in effects { term_count += Int(@effect_for(fact) is not none) }
 
+  // A stub has only the effects that give something.
+  is_sealed = freed_key is not none
+  if is_sealed { term_count = effects.count(fact => fact is :has(_)) }
+
   id = @heap.next_link_id
   if u32(id) == max_links { fail :full }
-  if not is_sealed and @heap.links.term_count + term_count > u32.max_value() { fail :full }
+  if @heap.links.term_count + term_count > u32.max_value() { fail :full }
 
   flags = u8(is_sealed) * sealed_flag + u8(is_once) * once_flag + u8(is_hidden) * hidden_flag
-  target = if is_sealed { player_slot } else { to_slot }
   roster = @heap.things.roster
   place = @heap.links.push(
     id,
     flags,
     from_slot,
-    target,
+    to_slot,
     label,
     (edit all_needs, edit all_effects) => {
-      if is_sealed { return }
+      if is_sealed {
+        return all_effects.push_facts(effects.filter(fact => fact is :has(_)), roster)
+      }
+
       all_needs.push_facts(needs, roster)
       all_effects.push_facts(effects, roster)
     },
@@ -156,6 +166,7 @@ pub fn World.link(
     proof_only((old self).heap.links),
     proof_only(@heap.links),
   )
+  if freed_key is some(key) { @heap.seals.add_too_late(id, key) }
   @heap.next_link_id += 1
   id
 }

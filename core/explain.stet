@@ -5,6 +5,7 @@ import parallel
 import ./ids { Fact, Id, LinkId }
 import ./links { LinkPage, Place, gone_flags, hidden_flag, moves_flag, removed_flag }
 import ./mark { Marks }
+import ./seals { Seals }
 import ./term { Term }
 import ./things { Roster, Slot, player_slot }
 
@@ -36,16 +37,17 @@ pub type Source =
   | out_of_reach(Way)     // This link can never be followed.
   | gone(Way)             // This link was used up or removed.
   | nothing
-  | ruled_out             // An earlier collection sealed the door for this need.
-  | freed                 // The door was added after this key had been freed.
+  | ruled_out  // An earlier collection sealed the door for this need.
+  | freed      // The door was added after this key had been freed.
 
 // As much of a world as it takes to explain its collection, from just before it.
 pub data Remains {
   roster: Roster,
   held: BitSet,
   marks: Marks,
+  seals: Seals,
 
-  // These have every link that couldn't open, and a Place here means one of them.
+  // These have every link that a report could name, and a Place here means one of them.
   pages: List<LinkPage>,
 }
 
@@ -244,15 +246,16 @@ fn Remains.find_sources(self, barriers: [Place], behind: [u32]) -> Sources {
 }
 
 table rank(source: Source) -> Int {
-  :behind_own_lock(_) => 0
-  :out_of_reach(_)    => 1
-  :gone(_)            => 2
-  else                => 3
+  :behind_own_lock(_)              => 0
+  :out_of_reach(_)                 => 1
+  :gone(_)                         => 2
+  :nothing or :ruled_out or :freed => 3
 }
 
 fn Remains.barrier_at(self, sources: Sources, place: Place) -> Barrier {
   page = @pages[place.page]
-  obstacle: Obstacle = if page.exists(place.index) {
+  way = @way_at(place)
+  obstacle: Obstacle = if page.is_usable(place.index) {
     :locked(page.needs.of(place.index).filter_map(need => {
       source: Source = if sources.own.get((place, need)) is some(own) {
         :behind_own_lock(@way_at(own))
@@ -262,13 +265,18 @@ fn Remains.barrier_at(self, sources: Sources, place: Place) -> Barrier {
 
       Missing { fact: need.fact(@roster), source }
     }))
+  } else if page.exists(place.index) {
+    seal = @seals.of_door(way.id) else panic("a stub that leads anywhere has a seal")
+    :locked([
+      Missing { fact: seal.need, source: if seal.is_too_late { :freed } else { :ruled_out } },
+    ])
   } else if page.flags[place.index] & removed_flag != 0 {
     :removed
   } else {
     :used_up
   }
 
-  Barrier { way: @way_at(place), obstacle }
+  Barrier { way, obstacle }
 }
 
 fn Remains.way_at(self, place: Place) -> Way {

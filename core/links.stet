@@ -16,7 +16,10 @@ import ./things { Slot, player_slot }
 pub data Place { page: u32, index: u16 }
 
 // A link has one byte of flags. It's usable if it has none of the first three.
-pub const sealed_flag: u8 = 1  // It can never open, so only its label is left.
+//
+// A sealed link can never open, so it's only a stub. It has its label, and for the sake of reports,
+// whatever is left of what it led to or gave. seals.stet has the need that sealed it.
+pub const sealed_flag: u8 = 1
 pub const used_up_flag: u8 = 2
 pub const removed_flag: u8 = 4
 pub const once_flag: u8 = 8
@@ -152,6 +155,23 @@ pub inline fn LinkPage.exists(self, index: Int) -> Bool { @flags[index] & gone_f
 
 pub inline fn LinkPage.is_usable(self, index: Int) -> Bool { @flags[index] & unusable_flags == 0 }
 
+// Whether a stub still has something that it led to or gave.
+pub fn LinkPage.leads_anywhere(self, index: Int) -> Bool {
+  @flags[index] & moves_flag != 0 or @effects.start(index) < @effects.end(index)
+}
+
+pub simd fn LinkPage.count_stubs_that_lead_anywhere(self) -> Size {
+  if not @flags.any(flags => flags & sealed_flag != 0) { return 0 }
+  ends = @effects.ends.list()
+  var count = u32(@flags[0] & sealed_flag != 0 and @leads_anywhere(0))
+  for i in 1..@flags.size {
+    leads = u32(@flags[i] & moves_flag) | (ends[i] ^ ends[i - 1])
+    count += if leads != 0 { u32(@flags[i] & sealed_flag) } else { 0 }
+  }
+
+  count
+}
+
 pub fn LinkPage.label(self, index: Int) -> Str { @labels.text_at(@label_numbers.at(index)) }
 
 // Adds a link, whose needs and effects have just been pushed. The id has to be greater than those
@@ -235,11 +255,10 @@ pub fn LinkPage.read(edit input: Cursor) -> LinkPage {
   label_count = u32(read_below(edit input, size + 1))
   labels = Strings.read(edit input, label_count, is_text: true)
   (needs, need_ends) = TermLists.read(edit input, size)
-  (effects, effect_ends) = TermLists.read(edit input, size)
+  (effects, _) = TermLists.read(edit input, size)
   if highest(label_numbers) >= label_count
       or not flags_fit_places(flags, from.list(), to.list())
-      or not stubs_have_no_terms(flags, need_ends)
-      or not stubs_have_no_terms(flags, effect_ends) {
+      or not stubs_have_no_needs(flags, need_ends) {
     fail Damaged {}
   }
 
@@ -252,17 +271,13 @@ simd fn flags_fit_places(all_flags: [u8], from: [Slot], to: [Slot]) -> Bool {
   var faults: u32 = 0
   for i, flags in all_flags {
     faults |= u32(flags) & ~u32(known_flags)
-    faults |= if flags & moves_flag == 0 {
-      from[i] ^ to[i]
-    } else {
-      u32(flags & sealed_flag) | u32(to[i] == player_slot)
-    }
+    faults |= if flags & moves_flag == 0 { from[i] ^ to[i] } else { u32(to[i] == player_slot) }
   }
 
   faults == 0
 }
 
-simd fn stubs_have_no_terms(flags: [u8], ends: [u32]) -> Bool {
+simd fn stubs_have_no_needs(flags: [u8], ends: [u32]) -> Bool {
   require ends.size == flags.size, flags.size > 0
 
   var faults = if flags[0] & sealed_flag != 0 { ends[0] } else { 0 }

@@ -20,8 +20,9 @@ pub fn Report.freed(self) -> List<Id> { @remains.roster.ids_at(@remains.freed())
 // asks doesn't pay for it.
 pub fn Report.regions(self) -> List<Region> { @remains.regions() }
 
-// Returns the name of a thing that was in the world before the collection, freed or not.
-pub fn Report.name(self, id: Id) -> Str? { @remains.roster.name(id) }
+// Returns the name of a thing that was in the world before the collection, freed or not. It also
+// knows a key that was freed earlier, if a door that was sealed for want of it still led somewhere.
+pub fn Report.name(self, id: Id) -> Str? { @remains.roster.name(id) else @remains.seals.name(id) }
 
 // How many of a region's things `text` names.
 const names_shown = 5

@@ -152,7 +152,8 @@ fn read_world(edit input: Cursor, all: [Section], has_seals: Bool) -> Heap {
     next_link_id,
   }
 
-  if has_seals { heap.seals = Seals.read(edit input, heap) }
+  seal_count = if has_seals { input.varint_size() } else { 0 }
+  heap.seals = Seals.read(edit input, seal_count, heap)
   heap
 }
 

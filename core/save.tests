@@ -5,6 +5,7 @@ import ./page { PageIds }
 import ./links { Place }
 import ./mark
 import ./report
+import ./seals { Seal }
 import ./sweep
 import ./play
 import ./term { Term }
@@ -73,7 +74,7 @@ fn sections_with(seals: [u8]) -> List<List<u8>> {
 }
 
 // The door was sealed because the player will never be rid of the key.
-const one_seal: List<u8> = [1, 1, 8]
+const one_seal: List<u8> = [1, 1, 12]
 
 fn framed(all: [List<u8>], number: u8 = 2) -> List<u8> {
   var header = concat(["LEFT", [number, u8(all.size)]])
@@ -119,13 +120,44 @@ test "a seal is read and written as it's laid out" {
   expect encode(heap) == saved
 }
 
+// The link that's called "peer" is made a stub that leads to the key, and gives the hall.
+fn sections_with_a_stub(seals: [u8]) -> List<List<u8>> {
+  var all = sections_with(seals)
+  all[2][9] |= links.sealed_flag
+  needs_at = all[2].size - 13
+  all[2] = concat([all[2][..needs_at], [0], [1, 0, 1, 1, 25, 0]])
+  all
+}
+
+// Both doors were sealed for want of a freed key, and the second came too late.
+const two_seals: List<u8> = concat([[2, 1, 4, 0, 8, 4], "coin"])
+
+test "so is a freed key's name, and a stub that leads somewhere" {
+  saved = framed(sections_with_a_stub(two_seals), 3)
+  heap = decode(saved)
+  expect heap.seals.of_door(LinkId(1)) == Seal { door: LinkId(1), need: :has(Id(1)) }
+  expect heap.seals.of_door(LinkId(2))
+    == Seal { door: LinkId(2), need: :has(Id(2)), is_too_late: true }
+  expect heap.seals.name(Id(1)) == "coin" and heap.seals.name(Id(2)) is none
+  expect encode(heap) == saved
+}
+
+test "such a stub is refused unless it has a seal" {
+  expect decode(framed(sections_with_a_stub(one_seal), 3)) fails :damaged
+  expect decode(framed(sections_with_a_stub([]), 2)) fails :damaged
+}
+
 test "a seal that isn't true of the world is refused" {
   seals: List<u8> = each(
-    [1, 0, 8],   // There's no such link.
-    [1, 2, 8],   // The link isn't sealed.
-    [1, 1, 18],  // There was never such a thing.
-    [1, 1, 9],   // The player does have the key.
-    [1, 1, 7],   // A link gives the hall.
+    [1, 0, 12],          // There's no such link.
+    [1, 2, 12],          // The link isn't sealed.
+    [1, 1, 29],          // There was never such a thing.
+    [1, 1, 13],          // The player does have the key.
+    [1, 1, 10],          // A link gives the hall.
+    [1, 1, 2],           // The door came too late for the player, who wasn't freed.
+    [1, 1, 3, 0],        // The player does lack a freed thing.
+    [1, 1, 4],           // A freed key has no name.
+    [1, 1, 4, 1, 0xff],  // Its name isn't text.
   )
 
   expect decode(framed(sections_with(seals), 3)) fails :damaged
@@ -169,7 +201,11 @@ test "a forged save with a good checksum is refused, or is a heap that can be co
 }
 
 test "so is one of version 2 or 3" {
-  var (forged, found) = each((sample_sections(), u8(2)), (sections_with(one_seal), u8(3)))
+  var (forged, found) = each(
+    (sample_sections(), u8(2)),
+    (sections_with(one_seal), u8(3)),
+    (sections_with_a_stub(two_seals), u8(3)),
+  )
   number = each(0..forged.size)
   for at, original in copy forged[number] {
     for byte in 0..256 {
@@ -262,8 +298,7 @@ test "numbers that would pass the end of their type are refused" {
   ]))) fails :damaged
 }
 
-// Marking skips a sealed link, so the sweep would meet a thing that it had freed.
-test "a sealed link that still leads somewhere or has terms is refused" {
+test "in version 2, a sealed link that still leads somewhere or has terms is refused" {
   var forged = sample_sections()
   (link, flags) =
     each((2, links.sealed_flag | links.moves_flag), (2, links.sealed_flag), (1, links.sealed_flag))

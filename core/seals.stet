@@ -1,5 +1,6 @@
-// Remembers the need that sealed each door. No edit may make it true while that door is in the
-// world, since the door would then have opened if there had been no collection.
+// Remembers the need that sealed each door. A later report gives it as the cause. And no edit may
+// make it true while that door is in the world, since the door might then have opened if there had
+// been no collection.
 
 import bitset { BitSet }
 import cursor { Cursor }
@@ -9,8 +10,13 @@ import ./links { sealed_flag }
 import ./play
 import ./sections { Damaged, put_number, read_below }
 import ./term { Term }
+import ./things { Roster }
 
-pub data Seal { door: LinkId, need: Fact }
+pub data Seal {
+  door: LinkId,
+  need: Fact,
+  is_too_late: Bool = false,  // The door was added after its key had been freed.
+}
 
 pub type Seals {
   // These are in the order of their doors. A door that's removed has one until it's dropped.
@@ -18,6 +24,10 @@ pub type Seals {
 
   // For a fact about a thing that's in the world, how many of the doors that it sealed still exist.
   door_counts: Map<Fact, Size> = Map(),
+
+  // The freed keys of the doors that weren't too late. A save relies on their being in the order
+  // that `all` first has them.
+  names: Map<Id, Text> = Map(),
 }
 
 pub fn Seals.new() -> Seals { Seals {} }
@@ -29,6 +39,13 @@ pub fn Seals.of_door(self, door: LinkId) -> Seal? {
 
 pub fn Seals.rules_out(self, fact: Fact) -> Bool { (@door_counts.get(fact) else 0) > 0 }
 
+pub fn Seals.name(self, key: Id) -> Str? { (try @names.get(key))[..] }
+
+// The door has to be the newest link.
+pub fn Seals.add_too_late(edit self, door: LinkId, key: Id) {
+  @all.push(Seal { door, need: :has(key), is_too_late: true })
+}
+
 // Call this once for a link that's being removed.
 pub fn Seals.lift(edit self, door: LinkId) {
   seal = @of_door(door) else return
@@ -36,57 +53,79 @@ pub fn Seals.lift(edit self, door: LinkId) {
 }
 
 // Returns those of these seals and some new ones that still matter to a heap that's just been
-// swept.
-pub fn Seals.swept(self, added: [Seal], heap: Heap) -> Seals {
+// swept. A seal matters while its door rules something out, or could be named in a report.
+pub fn Seals.swept(self, added: [Seal], old_roster: Roster, heap: Heap) -> Seals {
   var all = @all + added, after = Seals {}
   if not added.is_empty() { all.sort_by_int(seal => Int(seal.door)) }
   for seal in all {
-    if heap.links.place_of(seal.door) is none or heap.slot_of(seal.need.thing()) is none {
+    place = heap.links.place_of(seal.door) else continue
+    key = seal.need.thing()
+    if heap.slot_of(key) is not none {
+      after.door_counts.get_or_insert(seal.need, 0) += 1
+    } else if not heap.links.pages[place.page].leads_anywhere(place.index) {
       continue
+    } else if not seal.is_too_late and not after.names.has(key) {
+      after.names[key] = @name(key) else old_roster.name(key) else panic("it was freed just now")
     }
 
     after.all.push(seal)
-    after.door_counts.get_or_insert(seal.need, 0) += 1
   }
 
   after
 }
 
-// Writes how many there are. Each is the link ids skipped before its door, and then twice the id of
-// the thing that its need is about, plus 1 if the need is to have it.
+// Writes how many there are, each seal, and then the size and bytes of each name. A seal is the
+// link ids skipped before its door, and then 3 times the id of the thing that its need is about,
+// plus 1 if the need is to have it, plus 1 more if the door was too late.
 pub fn Seals.write(self, put: fn([u8])) {
   put_number(@all.size, put)
   var expected = 0
-  for Seal { door, need } in @all {
+  for Seal { door, need, is_too_late } in @all {
     put_number(Int(door) - expected, put)
-    put_number(2 * Int(need.thing()) + Int(need is :has(_)), put)
+    put_number(3 * Int(need.thing()) + Int(need is :has(_)) + Int(is_too_late), put)
     expected = Int(door) + 1
+  }
+
+  for _, name in @names {
+    put_number(name.size, put)
+    put(name)
   }
 }
 
-// Refuses a seal that wouldn't be true of the heap.
-pub fn Seals.read(edit input: Cursor, heap: Heap) -> Seals {
+// Reads what follows the count. It refuses a seal that wouldn't be true of the heap, and a heap
+// with a sealed door that a report could name but not explain.
+pub fn Seals.read(edit input: Cursor, count: Size, heap: Heap) -> Seals {
   var seals = Seals {}, expected = 0
-  for _ in 0..input.varint_size() {
+  var unexplained = heap.links.pages.sum(page => page.count_stubs_that_lead_anywhere())
+  for _ in 0..count {
     door = LinkId(expected + read_below(edit input, Int(heap.next_link_id) - expected))
-    number = read_below(edit input, 2 * Int(heap.next_id))
-    need: Fact = if number % 2 == 1 { :has(Id(number / 2)) } else { :lacks(Id(number / 2)) }
+    number = read_below(edit input, 3 * Int(heap.next_id))
+    key = Id(number / 3)
+    need: Fact = if number % 3 == 0 { :lacks(key) } else { :has(key) }
+    is_too_late = number % 3 == 2
+
     place = heap.links.place_of(door) else fail Damaged {}
     page = heap.links.pages[place.page]
-    if page.flags[place.index] & sealed_flag == 0 or heap.slot_of(need.thing()) is none {
-      fail Damaged {}
+    if page.flags[place.index] & sealed_flag == 0 { fail Damaged {} }
+    if heap.slot_of(key) is not none {
+      if is_too_late { fail Damaged {} }
+      if page.exists(place.index) { seals.door_counts.get_or_insert(need, 0) += 1 }
+    } else {
+      if need is :lacks(_) { fail Damaged {} }
+      if not is_too_late { seals.names[key] = "" }
     }
 
-    seals.all.push(Seal { door, need })
-    if page.exists(place.index) { seals.door_counts.get_or_insert(need, 0) += 1 }
+    seals.all.push(Seal { door, need, is_too_late })
+    unexplained -= Int(page.leads_anywhere(place.index))
     expected = Int(door) + 1
   }
 
-  if could_be_true(seals.door_counts.keys(), heap) { fail Damaged {} }
+  for _, edit name in seals.names { name = input.length_prefixed().utf8() else fail Damaged {} }
+  if unexplained != 0 or could_be_true(seals.door_counts.keys(), heap) { fail Damaged {} }
   seals
 }
 
-// Whether one of some facts is true, or is the effect of any link.
+// Whether one of some facts is true, or is the effect of a link that's usable.
 fn could_be_true(facts: [Fact], heap: Heap) -> Bool {
   if facts.is_empty() { return false }
   var terms = BitSet.new()
@@ -97,5 +136,15 @@ fn could_be_true(facts: [Fact], heap: Heap) -> Bool {
     terms.add(u32(term))
   }
 
-  heap.links.pages.any(page => page.effects.terms.list().any(effect => terms.has(effect)))
+  for page in heap.links.pages {
+    if not page.effects.terms.list().any(effect => terms.has(effect)) { continue }
+    effects = page.effects.unpacked()
+    for index in 0..page.size() {
+      if page.is_usable(index) and effects.of(index).any(effect => terms.has(effect)) {
+        return true
+      }
+    }
+  }
+
+  false
 }

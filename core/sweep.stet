@@ -49,9 +49,9 @@ pub fn sweep(edit heap: Heap, take marks: Marks) -> Remains {
     old_pages.push(before)
   }
 
-  heap.seals = heap.seals.swept(added, heap)
+  seals = replace(edit heap.seals, heap.seals.swept(added, roster, heap))
   heap.reindex()
-  Remains { roster, held, marks, pages: old_pages }
+  Remains { roster, held, marks, seals, pages: old_pages }
 }
 
 fn sweep_pages(edit pages: [LinkPage], held: BitSet, marks: Marks, moves: Moves) -> List<Rebuilt?> {
@@ -115,13 +115,16 @@ fn sweep_page(edit page: LinkPage, held: BitSet, marks: Marks, moves: Moves) -> 
   Rebuilt { before, sealed }
 }
 
-// Whether every link of a page stays as it is, apart from its slots.
+// Whether every link of a page stays as it is, apart from its slots, and the report won't need it.
+// It may need a stub that would have given what can't be had.
 simd fn is_intact(page: LinkPage, held: BitSet, marks: Marks, moves: Moves) -> Bool {
   not page.flags.any(flags => flags & gone_flags != 0)
     and moves.keeps_all(page.from, 1)
+    and moves.keeps_all(page.to, 1)
     and moves.keeps_all(page.needs.terms, 2)
     and moves.keeps_all(page.effects.terms, 2)
     and page.needs.terms.list().all(need => marks.is_obtainable(held, Term(need)))
+    and page.effects.terms.list().all(effect => marks.is_obtainable(held, Term(effect)))
 }
 
 // Returns the links that it sealed. A link that can never open is cut down to a stub, since the
@@ -162,7 +165,12 @@ simd fn copy_survivors(
     if not moves.is_kept(old_from) or not before.exists(index) { continue }
     from = moves.new_slot(old_from)
     id = ids[index]
-    flags = before.flags[index]
+    (flags, new_to) = if moves.is_kept(to[index]) {
+      (before.flags[index], moves.new_slot(to[index]))
+    } else {
+      (before.flags[index] & ~moves_flag, from)
+    }
+
     label = copy_label(before.labels, label_numbers[index], edit new_labels, edit after.labels)
     prove if before.is_whole() {
       needs.of(index) == link.needs and effects.of(index) == link.effects
@@ -171,13 +179,18 @@ simd fn copy_survivors(
     if needs.of(index).first_where(need => not marks.is_obtainable(held, Term(need)))
         is some(need) {
       sealed.push((LinkId(id), Term(need)))
+      copy_terms(
+        effects.of(index).filter(effect => Term(effect).is_held()),
+        moves,
+        edit after.effects,
+      )
       proof preparing_changes_no_link(earlier, after)
-      after.push(id, (flags & ~moves_flag) | sealed_flag, from, from, label)
+      after.push(id, flags | sealed_flag, from, new_to, label)
     } else {
       copy_terms(needs.of(index), moves, edit after.needs)
       copy_terms(effects.of(index), moves, edit after.effects)
       proof preparing_changes_no_link(earlier, after)
-      after.push(id, flags, from, moves.new_slot(to[index]), label)
+      after.push(id, flags, from, new_to, label)
     }
 
     prove if before.is_whole() {
@@ -224,7 +237,8 @@ spec fn are_copied(labels: Strings, new_numbers: [u32?], copies: Strings) -> Boo
   }
 }
 
-// The player will always lack a freed thing, so a term that says so is left out.
+// Leaves out the terms about freed things. The player will always lack those, and only a stub could
+// have given one.
 inline fn copy_terms(terms: [u32], moves: Moves, edit out: TermLists) {
   claim out.items() == (old out).items()
   claim out.pending() == (old out).pending() + moved_terms(terms, moves.kept)
@@ -233,7 +247,7 @@ inline fn copy_terms(terms: [u32], moves: Moves, edit out: TermLists) {
     invariant out.pending() == (old out).pending() + moved_terms(terms[..n], moves.kept)
 
     term = Term(number)
-    if term.is_held() or moves.is_kept(term.slot()) {
+    if moves.is_kept(term.slot()) {
       out.push(Term.about(moves.new_slot(term.slot()), term.is_held()))
     }
   }

@@ -30,38 +30,43 @@ pub spec fn survives(link: Link, marks: Marks) -> Bool {
   marks.kept.has(link.from) and link.flags & gone_flags == 0
 }
 
-// A link that can never open is cut down to a stub. Any other is only renumbered.
+// A link that can never open is cut down to a stub, which has only what it led to or gave. Any link
+// forgets the things that were freed, and is renumbered.
 pub spec fn swept(link: Link, held: BitSet, marks: Marks) -> Link {
   from = moved(marks.kept, link.from, 1)
+  (flags, to) = if marks.kept.has(link.to) {
+    (link.flags, moved(marks.kept, link.to, 1))
+  } else {
+    (link.flags & ~moves_flag, from)
+  }
+
   if every need in link.needs { marks.is_obtainable(held, Term(need)) } {
     Link {
       ..link,
+      flags,
       from,
-      to: moved(marks.kept, link.to, 1),
+      to,
       needs: moved_terms(link.needs, marks.kept),
       effects: moved_terms(link.effects, marks.kept),
     }
   } else {
+    gifts = link.effects.filter(effect => Term(effect).is_held())
     Link {
       ..link,
-      flags: (link.flags & ~moves_flag) | sealed_flag,
+      flags: flags | sealed_flag,
       from,
-      to: from,
+      to,
       needs: [],
-      effects: [],
+      effects: moved_terms(gifts, marks.kept),
     }
   }
 }
 
-// The player will always lack a freed thing, so a term that says so is left out.
+// A term about a freed thing is left out.
 pub spec fn moved_terms(terms: [u32], kept: BitSet) -> [u32] {
   term = terms.last() else return []
   earlier = moved_terms(terms[..terms.size - 1], kept)
-  if Term(term).is_held() or kept.has(Term(term).slot()) {
-    earlier + [moved(kept, term, 2)]
-  } else {
-    earlier
-  }
+  if kept.has(Term(term).slot()) { earlier + [moved(kept, term, 2)] } else { earlier }
 }
 
 pub proof fn survivors_of_joined(links: [Link], more: [Link], held: BitSet, marks: Marks) {

@@ -99,7 +99,11 @@ fn barrier_at(
 ) -> Barrier {
   link = heap.links[index]
   obstacle: Obstacle = match link.status {
-    :usable | :sealed => {
+    :sealed => {
+      fact = link.sealed_by else panic("a door from an older save leads nowhere")
+      :locked([Missing { fact, source: if link.is_too_late { :freed } else { :ruled_out } }])
+    }
+    :usable => {
       missing = heap.needs(link).filter(need => not marks.is_obtainable(heap, need))
       :locked(missing.map(need => {
         id = heap.ids[need.slot()]

@@ -31,7 +31,7 @@ pub fn Term.is_held(self) -> Bool { u32(self) % 2 == 1 }
 
 pub type Status =
   | usable
-  | sealed  // It can never open, so only its label is left.
+  | sealed  // It can never open, so it has only its label, and what it led to or gave.
   | used_up
   | removed
 
@@ -49,8 +49,9 @@ pub data Link {
   is_once: Bool,
   is_hidden: Bool,
 
-  // The need that a collection sealed it for.
+  // The need that sealed it, and whether that key had been freed before it was added.
   sealed_by: Fact? = none,
+  is_too_late: Bool = false,
 }
 
 pub fn Link.exists(self) -> Bool { @status is not (:used_up | :removed) }
@@ -68,6 +69,9 @@ pub data Heap {
   links: List<Link> = [],
 
   terms: List<Term> = [],
+
+  // The freed keys that a report may have to name.
+  key_names: Map<Id, Text> = Map(),
 
   here: Slot = player_slot,
   held: BitSet = BitSet.new(),
@@ -106,6 +110,10 @@ pub fn Heap.slot_of(self, id: Id) -> Slot? {
 pub fn Heap.index_of(self, id: LinkId) -> LinkIndex? {
   index = @link_ids.partition_point(other => other < id)
   if @link_ids.get(index) == id { LinkIndex(index) } else { none }
+}
+
+pub fn Heap.name(self, id: Id) -> Str? {
+  if @slot_of(id) is some(slot) { @names[slot][..] } else { (try @key_names.get(id))[..] }
 }
 
 pub fn Heap.fact(self, term: Term) -> Fact {

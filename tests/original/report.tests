@@ -27,8 +27,9 @@ pub fn Report.freed(self) -> List<Id> {
 // asks doesn't pay for it.
 pub fn Report.regions(self) -> List<Region> { explain.regions(@heap, @marks) }
 
-// Returns the name of a thing that was in the world before the collection, freed or not.
-pub fn Report.name(self, id: Id) -> Str? { @heap.names[try @heap.slot_of(id)] }
+// Returns the name of a thing that was in the world before the collection, or of a sealed door's
+// key.
+pub fn Report.name(self, id: Id) -> Str? { @heap.name(id) }
 
 // How many of a region's things `text` names.
 const names_shown = 5

@@ -24,6 +24,12 @@ pub fn sweep(edit before: Heap, marks: Marks) -> Heap {
     if marks.kept.has(link.from) and link.exists() {
       moved = move_link(before, link, marks, moves, edit after)
       after.push_link(before.link_ids[index], before.labels[index], moved)
+      if moved.sealed_by is some(:has(key))
+          and not moved.is_too_late
+          and after.slot_of(key) is none
+          and (moved.to != player_slot or moved.end > moved.middle) {
+        after.key_names[key] = before.name(key) else panic("it was known until now")
+      }
     }
   }
 
@@ -35,9 +41,20 @@ pub fn sweep(edit before: Heap, marks: Marks) -> Heap {
 fn move_link(before: Heap, link: Link, marks: Marks, moves: Moves, edit after: Heap) -> Link {
   from = moves.new_slot(link.from)
   start = u32(after.terms.size)
-  if marks.blocker(before, link) is some(need) {
-    stub = Link { ..link, from, to: player_slot, start, middle: start, end: start, status: :sealed }
-    return Link { ..stub, sealed_by: before.fact(need) }
+  blocker = marks.blocker(before, link)
+  if blocker is not none or link.status is :sealed {
+    gifts = before.effects(link).filter(effect => effect.is_held() and moves.is_kept(effect.slot()))
+    moves.copy_terms(gifts, edit after.terms)
+    return Link {
+      ..link,
+      from,
+      to: if moves.is_kept(link.to) { moves.new_slot(link.to) } else { player_slot },
+      start,
+      middle: start,
+      end: u32(after.terms.size),
+      status: :sealed,
+      sealed_by: link.sealed_by else blocker.map(need => before.fact(need)),
+    }
   }
 
   moves.copy_terms(before.needs(link), edit after.terms)

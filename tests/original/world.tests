@@ -54,10 +54,11 @@ pub fn World.link(
   var effect_terms = effects.filter_map(fact => @effect_for(fact))
 
   // A need for a freed thing is never true, and has no term.
-  is_sealed = needs.any(fact => fact is :has(id) and not @has(id))
+  sealed_by: Fact? = needs.first_where(fact => fact is :has(id) and not @has(id))
+  is_sealed = sealed_by is not none
   if is_sealed {
     need_terms.clear()
-    effect_terms.clear()
+    effect_terms.retain(effect => effect.is_held())
   }
 
   id = @heap.next_link_id
@@ -65,7 +66,7 @@ pub fn World.link(
   end = u32.of(@heap.terms.size + need_terms.size + effect_terms.size) else fail :full
   link = Link {
     from: from_slot,
-    to: if is_sealed { player_slot } else { to_slot },
+    to: to_slot,
     older: no_link,
     start: u32(@heap.terms.size),
     middle: u32(@heap.terms.size + need_terms.size),
@@ -73,6 +74,8 @@ pub fn World.link(
     status: if is_sealed { :sealed } else { :usable },
     is_once,
     is_hidden,
+    sealed_by,
+    is_too_late: is_sealed,
   }
 
   @heap.terms.extend(need_terms)
@@ -131,8 +134,11 @@ pub fn World.collect(edit self) -> Report {
 
 // Writes a save of version 1, and forgets what that can't say, as if it had then been loaded.
 pub fn World.save(edit self) -> List<u8> {
+  @heap.key_names.clear()
   for index in 0..@heap.links.size {
     need = @heap.links[index].sealed_by.take() else continue
+    @heap.links[index].to = player_slot
+    @heap.links[index].end = @heap.links[index].middle
     if @heap.links[index].exists() and @heap.slot_of(need.thing()) is some(slot) {
       @heap.settled.add(slot)
     }
