@@ -195,7 +195,7 @@ pub fn World.unlink(edit self, id: LinkId) fails EditError {
   place = @heap.links.place_of(id) else return
   if @heap.links.pages[place.page].exists(place.index) {
     play.retire(edit @heap, place, removed_flag)
-    @heap.seals.lift(id)
+    @heap.seals.lift(id, @heap.things.roster)
   }
 }
 
@@ -319,8 +319,8 @@ fn World.effect_for(self, fact: Fact) -> Term? fails EditError {
     return none
   }
 
-  if @heap.seals.rules_out(fact) { fail :ruled_out(fact) }
-  if @heap.settled.has(term.slot()) and not play.is_true(@heap.held, term) { fail :ruled_out(fact) }
+  is_settled = @heap.seals.settles(term.slot()) or @heap.settled.has(term.slot())
+  if is_settled and not play.is_true(@heap.held, term) { fail :ruled_out(fact) }
   term
 }
 

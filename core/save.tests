@@ -115,8 +115,7 @@ test "a save of any version is read, and written as version 3" {
 test "a seal is read and written as it's laid out" {
   saved = framed(sections_with(one_seal), 3)
   heap = decode(saved)
-  expect heap.seals.of_door(LinkId(1))?.need == :lacks(Id(4))
-    and heap.seals.rules_out(:lacks(Id(4)))
+  expect heap.seals.of_door(LinkId(1))?.need == :lacks(Id(4)) and heap.seals.settles(2)
   expect encode(heap) == saved
 }
 

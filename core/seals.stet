@@ -2,15 +2,15 @@
 // make it true while that door is in the world, since the door might then have opened if there had
 // been no collection.
 
-import bitset { BitSet }
 import cursor { Cursor }
+import parallel
 import ./heap { Heap }
 import ./ids { Fact, Id, LinkId }
 import ./links { sealed_flag }
 import ./play
 import ./sections { Damaged, put_number, read_below }
 import ./term { Term }
-import ./things { Roster }
+import ./things { Roster, Slot }
 
 pub data Seal {
   door: LinkId,
@@ -22,8 +22,9 @@ pub type Seals {
   // These are in the order of their doors. A door that's removed has one until it's dropped.
   all: List<Seal> = [],
 
-  // For a fact about a thing that's in the world, how many of the doors that it sealed still exist.
-  door_counts: Map<Fact, Size> = Map(),
+  // For each slot, how many doors still exist that were sealed on that thing's account. It's cut
+  // short where the rest would be 0.
+  door_counts: List<u32> = [],
 
   // The freed keys of the doors that weren't too late. A save relies on their being in the order
   // that `all` first has them.
@@ -37,7 +38,13 @@ pub fn Seals.of_door(self, door: LinkId) -> Seal? {
   if seal.door == door { seal } else { none }
 }
 
-pub fn Seals.rules_out(self, fact: Fact) -> Bool { (@door_counts.get(fact) else 0) > 0 }
+// Whether the player has to go on holding a thing, or lacking it.
+pub inline fn Seals.settles(self, slot: Slot) -> Bool { (@door_counts.get(slot) else 0) > 0 }
+
+inline fn Seals.count_door(edit self, slot: Slot) {
+  if slot >= @door_counts.size { @door_counts.grow_to(slot + 1, 0) }
+  @door_counts[slot] += 1
+}
 
 pub fn Seals.name(self, key: Id) -> Str? { (try @names.get(key))[..] }
 
@@ -47,9 +54,9 @@ pub fn Seals.add_too_late(edit self, door: LinkId, key: Id) {
 }
 
 // Call this once for a link that's being removed.
-pub fn Seals.lift(edit self, door: LinkId) {
+pub fn Seals.lift(edit self, door: LinkId, roster: Roster) {
   seal = @of_door(door) else return
-  if edit @door_counts.get(seal.need) is some(count) { count -= 1 }
+  if roster.slot_of(seal.need.thing()) is some(slot) { @door_counts[slot] -= 1 }
 }
 
 // Returns those of these seals and some new ones that still matter to a heap that's just been
@@ -60,8 +67,8 @@ pub fn Seals.swept(self, added: [Seal], old_roster: Roster, heap: Heap) -> Seals
   for seal in all {
     place = heap.links.place_of(seal.door) else continue
     key = seal.need.thing()
-    if heap.slot_of(key) is not none {
-      after.door_counts.get_or_insert(seal.need, 0) += 1
+    if heap.slot_of(key) is some(slot) {
+      after.count_door(slot)
     } else if not heap.links.pages[place.page].leads_anywhere(place.index) {
       continue
     } else if not seal.is_too_late and not after.names.has(key) {
@@ -96,7 +103,8 @@ pub fn Seals.write(self, put: fn([u8])) {
 // with a sealed door that a report could name but not explain.
 pub fn Seals.read(edit input: Cursor, count: Size, heap: Heap) -> Seals {
   var seals = Seals {}, expected = 0
-  var unexplained = heap.links.pages.sum(page => page.count_stubs_that_lead_anywhere())
+  var unexplained =
+    parallel.map(heap.links.pages, page => page.count_stubs_that_lead_anywhere()).sum()
   for _ in 0..count {
     door = LinkId(expected + read_below(edit input, Int(heap.next_link_id) - expected))
     number = read_below(edit input, 3 * Int(heap.next_id))
@@ -107,9 +115,12 @@ pub fn Seals.read(edit input: Cursor, count: Size, heap: Heap) -> Seals {
     place = heap.links.place_of(door) else fail Damaged {}
     page = heap.links.pages[place.page]
     if page.flags[place.index] & sealed_flag == 0 { fail Damaged {} }
-    if heap.slot_of(key) is not none {
+    if heap.slot_of(key) is some(slot) {
       if is_too_late { fail Damaged {} }
-      if page.exists(place.index) { seals.door_counts.get_or_insert(need, 0) += 1 }
+      if page.exists(place.index) {
+        if heap.held.has(slot) == (need is :has(_)) { fail Damaged {} }
+        seals.count_door(slot)
+      }
     } else {
       if need is :lacks(_) { fail Damaged {} }
       if not is_too_late { seals.names[key] = "" }
@@ -121,30 +132,26 @@ pub fn Seals.read(edit input: Cursor, count: Size, heap: Heap) -> Seals {
   }
 
   for _, edit name in seals.names { name = input.length_prefixed().utf8() else fail Damaged {} }
-  if unexplained != 0 or could_be_true(seals.door_counts.keys(), heap) { fail Damaged {} }
+  if unexplained != 0 or seals.could_be_broken(heap) { fail Damaged {} }
   seals
 }
 
-// Whether one of some facts is true, or is the effect of a link that's usable.
-fn could_be_true(facts: [Fact], heap: Heap) -> Bool {
-  if facts.is_empty() { return false }
-  var terms = BitSet.new()
-  for fact in facts {
-    slot = heap.slot_of(fact.thing()) else panic("no fact about a freed thing is counted")
-    term = Term.about(slot, fact is :has(_))
-    if play.is_true(heap.held, term) { return true }
-    terms.add(u32(term))
-  }
-
-  for page in heap.links.pages {
-    if not page.effects.terms.list().any(effect => terms.has(effect)) { continue }
-    effects = page.effects.unpacked()
-    for index in 0..page.size() {
-      if page.is_usable(index) and effects.of(index).any(effect => terms.has(effect)) {
-        return true
+// Whether a link that's usable would make true what has been ruled out.
+fn Seals.could_be_broken(self, heap: Heap) -> Bool {
+  if @door_counts.is_empty() { return false }
+  parallel
+    .map(heap.links.pages, page => {
+      effects = page.effects.unpacked()
+      for index in 0..page.size() {
+        if not page.is_usable(index) { continue }
+        for effect in effects.of(index) {
+          if @settles(Term(effect).slot()) and not play.is_true(heap.held, Term(effect)) {
+            return true
+          }
+        }
       }
-    }
-  }
 
-  false
+      false
+    })
+    .has(true)
 }
