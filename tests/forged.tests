@@ -1,4 +1,4 @@
-import leftbehind { Id, LinkId, Refusal, World, player }
+import leftbehind { Id, LinkId, Refusal, Region, World, player }
 import random { Rng }
 import ./forger { forge }
 import ./twins { Twins, random_story }
@@ -11,10 +11,21 @@ fn story(edit rng: Rng) -> Twins {
   twins
 }
 
+// Some of its doors have been sealed, and their rooms or their keys freed.
+fn collected_story(edit rng: Rng) -> Twins {
+  var twins = random_story(edit rng, 6, 18)
+  for _ in 0..2 {
+    _ = twins.collect()
+    for _ in 0..10 { twins.step(edit rng) }
+  }
+
+  twins
+}
+
 test "a save in any layout that the format allows loads as the world that it tells of" (seed: u32) {
   var rng = random.new(seed)
-  var twins = story(edit rng)
-  twins.world = World.load(forge(twins.plain, rng.next(), lie_chance: 0.0))
+  var twins = if each(false, true) { collected_story(edit rng) } else { story(edit rng) }
+  twins.world = World.load(forge(twins, rng.next(), lie_chance: 0.0))
   for _ in 0..30 {
     twins.expect_same_view()
     match rng.below(10) {
@@ -26,22 +37,23 @@ test "a save in any layout that the format allows loads as the world that it tel
 }
 
 test "a save that lies is refused, or is a world that keeps every rule" (seed: u32) {
-  _ = try_lies(seed, 20)
+  _ = try_lies(seed, 20, is_collected: each(false, true))
 }
 
 test "so it is for thousands of lies, hundreds of which are believed" {
   set_time_limit(120s)
-  expect try_lies(each(1, 2), 3000) > 200
+  expect try_lies(each(1, 2), 3000, is_collected: each(false, true)) > 200
 }
 
 // Returns how many of the saves loaded as a world other than the true one.
-fn try_lies(seed: u32, count: Int) -> Int {
+fn try_lies(seed: u32, count: Int, is_collected: Bool) -> Int {
   var rng = random.new(seed), believed = 0
   for _ in 0..count {
-    (plain, layout) = (story(edit rng).plain, rng.next())
-    forged = forge(plain, layout, lie_chance: 0.008)
+    twins = if is_collected { collected_story(edit rng) } else { story(edit rng) }
+    layout = rng.next()
+    forged = forge(twins, layout, lie_chance: 0.008)
     world = World.load(forged) catch :damaged { continue }
-    believed += Int(forged != forge(plain, layout, lie_chance: 0.0))
+    believed += Int(forged != forge(twins, layout, lie_chance: 0.0))
     expect_sound(world, edit rng)
   }
 
@@ -56,6 +68,7 @@ fn expect_sound(take loaded: World, edit rng: Rng) {
     report = collected.collect()
     expect report.regions().flat_map(region => region.things).sorted() == report.freed()
     expect report.text().starts_with("Freed") and collected.unreachable().is_empty()
+    for region in report.regions() { expect_locked_for_good(collected, region) }
     saved = collected.save()
     collected = World.load(saved)
     expect collected.save() == saved
@@ -69,6 +82,20 @@ fn expect_sound(take loaded: World, edit rng: Rng) {
     data = rng.bytes(2)
     extend(edit whole, data)
     extend(edit collected, data)
+  }
+}
+
+// A need that a report says can never be true isn't, and the first can't be made true.
+fn expect_locked_for_good(world: World, region: Region) {
+  :barred(barriers) = region.cause else return
+  for barrier in barriers {
+    :locked(missing) = barrier.obstacle else continue
+    for need in missing {
+      expect world.holds(need.fact.thing()) == (need.fact is :lacks(_))
+    }
+
+    var tried = copy world
+    expect tried.make(missing[0].fact) fails (:freed(_) | :ruled_out(_))
   }
 }
 

@@ -1,4 +1,4 @@
-// Writes a plain world as a save of version 2, with good checksums. It uses layouts that the
+// Writes a plain twin as a save of version 2 or 3, with good checksums. It uses layouts that the
 // package never would, such as tiny pages and needlessly wide columns, and now and then it lies
 // about a number. It shares no code with the package.
 
@@ -6,29 +6,57 @@ import crc
 import leb128
 import leftbehind { Fact, Id, LinkId, player }
 import random { Rng }
-import ./plain { Plain }
+import ./plain { Plain, Way }
+import ./twins { Twins }
 
 pub type Forger { rng: Rng, lie_chance: F64, out: List<u8> = [] }
 
-pub fn forge(plain: Plain, seed: u64, lie_chance: F64) -> List<u8> {
+pub fn forge(twins: Twins, seed: u64, lie_chance: F64) -> List<u8> {
   var forger = Forger { rng: random.new(seed), lie_chance }
+  plain = Plain { ..twins.plain, ways: twins.plain.link_ids().map(id => as_stored(twins, id)) }
 
   // Leaving out what can't matter makes gaps in the ids.
-  links = plain.link_ids().filter(id => not plain.state.gone.has(id) or forger.rng.chance(0.5))
-  named = plain.at_hand() + links.map(id => plain.way(id)).flat_map(way => {
+  links = plain.link_ids().filter(id => {
+    twins.has_link(id) or (could_be_left(twins, id) and forger.rng.chance(0.5))
+  })
+
+  doors = links.filter(id => twins.sealed_by.has(id))
+  keys = doors.map(door => twins.sealed_by[door].thing()).filter(key => twins.world.has(key))
+  named = plain.at_hand() + keys + links.map(id => plain.way(id)).flat_map(way => {
     [way.from, way.to] + (way.needs + way.effects).map(fact => fact.thing())
   })
 
   things = plain.ids().filter(id => named.has(id))
   thing_pages = forger.cut(things)
+  version: u8 = if doors.is_empty() and forger.rng.chance(0.5) { 2 } else { 3 }
   var sections: List<List<u8>> = [forger.state(plain, things, thing_pages.size)]
+  if version == 3 { sections[0].extend(forger.seals(twins, doors)) }
   for ids in thing_pages { sections.push(forger.thing_page(plain, ids)) }
-  for ids in forger.cut(links) { sections.push(forger.link_page(plain, things, ids)) }
-  framed(sections.map(section => forger.scratched(section)))
+  for ids in forger.cut(links) { sections.push(forger.link_page(plain, things, ids, doors)) }
+  framed(version, sections.map(section => forger.scratched(section)))
 }
 
-fn framed(sections: [List<u8>]) -> List<u8> {
-  var header = concat(["LEFT", [2]])
+// Whether a link that's gone could still be waiting for a collection to drop it.
+fn could_be_left(twins: Twins, id: LinkId) -> Bool {
+  twins.world.has(twins.plain.way(id).from)
+    and not (twins.sealed_by.get(id) is some(:lacks(flag)) and not twins.world.has(flag))
+}
+
+// A link says nothing of freed things, and a sealed one has no needs and takes nothing away.
+fn as_stored(twins: Twins, id: LinkId) -> Way {
+  (way, is_sealed) = (twins.plain.way(id), twins.sealed_by.has(id))
+  Way {
+    ..way,
+    to: if twins.world.has(way.to) { way.to } else { player },
+    needs: way.needs.filter(need => twins.world.has(need.thing()) and not is_sealed),
+    effects: way.effects.filter(effect => {
+      twins.world.has(effect.thing()) and (effect is :has(_) or not is_sealed)
+    }),
+  }
+}
+
+fn framed(version: u8, sections: [List<u8>]) -> List<u8> {
+  var header = concat(["LEFT", [version]])
   leb128.put(edit header, u64(sections.size))
   for section in sections {
     leb128.put(edit header, u64(section.size))
@@ -67,6 +95,29 @@ fn Forger.state(edit self, plain: Plain, things: [Id], thing_pages: Int) -> List
   @out.take()
 }
 
+fn Forger.seals(edit self, twins: Twins, doors: [LinkId]) -> List<u8> {
+  @number(doors.size)
+  var expected = 0, freed_keys = List<Id>()
+  for door in doors {
+    (need, is_too_late) = (twins.sealed_by[door], twins.too_late.has(door))
+    @number(Int(door) - expected)
+    @number(3 * Int(need.thing()) + if is_too_late { 2 } else { Int(need is :has(_)) })
+    if not is_too_late and not twins.world.has(need.thing()) {
+      freed_keys.push_unique(need.thing())
+    }
+
+    expected = Int(door) + 1
+  }
+
+  for key in freed_keys {
+    name = twins.plain.things[Int(key)].name
+    @number(name.size)
+    @out.extend(name)
+  }
+
+  @out.take()
+}
+
 fn Forger.thing_page(edit self, plain: Plain, ids: [Id]) -> List<u8> {
   @ids(ids.map(id => Int(id)))
   @strings(ids.map(id => copy plain.things[Int(id)].name.bytes))
@@ -74,11 +125,20 @@ fn Forger.thing_page(edit self, plain: Plain, ids: [Id]) -> List<u8> {
   @out.take()
 }
 
-fn Forger.link_page(edit self, plain: Plain, things: [Id], ids: [LinkId]) -> List<u8> {
+fn Forger.link_page(
+  edit self,
+  plain: Plain,
+  things: [Id],
+  ids: [LinkId],
+  sealed: [LinkId],
+) -> List<u8> {
   ways = ids.map(id => plain.way(id))
   @ids(ids.map(id => Int(id)))
   for n, way in ways {
-    flags = 4 * Int(plain.state.gone.has(ids[n])) + 8 * Int(way.is_once) + 16 * Int(way.is_hidden)
+    flags = Int(sealed.has(ids[n]))
+      + 4 * Int(plain.state.gone.has(ids[n]))
+      + 8 * Int(way.is_once)
+      + 16 * Int(way.is_hidden)
     is_lie = @rng.chance(3.0 * @lie_chance)
     @out.push(u8(if is_lie { @rng.below(72) } else { flags + 32 * Int(way.to != player) }))
   }
