@@ -1,5 +1,6 @@
 // Times worlds of a million things, and fails if a collection keeps the wrong number of them. The
-// last three would take hours if marking started over whenever it found a key.
+// boxes, the corridor and the great door would take hours if marking started over whenever it found
+// a key.
 
 import leftbehind { Fact, World, player }
 import random
@@ -90,6 +91,27 @@ fn great_door() -> World {
   world
 }
 
+// Each room's door was sealed while a corridor still led there, and the corridor has now caved in.
+// Half of the doors want a key that was freed, and the rest a flag that will never be cleared.
+fn sealed_wing() -> World {
+  var world = World.new(), last_room = world.add("corridor")
+  corridor = world.pin(last_room)
+  for n in 0..thing_count / 2 {
+    room = world.add("room {n}")
+    key = world.add("key {n}")
+    if n % 2 == 1 { world.make(:has(key)) }
+    _ = world.link(player, "door", to: room, needs: [
+      if n % 2 == 1 { :lacks(key) } else { :has(key) },
+    ])
+    _ = world.link(last_room, "onward", to: room)
+    last_room = room
+  }
+
+  _ = world.collect()
+  world.unlink(corridor)
+  World.load(world.save())
+}
+
 fn measure(title: Str, take world: World, expected_kept: Int) {
   size_before = world.save().size
   var start = Clock.monotonic()
@@ -125,4 +147,5 @@ fn main() {
   measure("nested boxes", nested_boxes(), 1 + thing_count)
   measure("shuffled corridor", shuffled_corridor(), 1 + thing_count)
   measure("great door", great_door(), 2 + thing_count)
+  measure("sealed wing", sealed_wing(), 1 + thing_count / 4)
 }
