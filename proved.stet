@@ -3,7 +3,7 @@
 import bitset { BitSet }
 import ./core/audit { are_closed, checked_marks }
 import ./core/heap { Heap }
-import ./core/links { Link, LinkPage, Place, gone_flags }
+import ./core/links { Link, LinkPage, Place, gone_flags, moves_flag, sealed_flag, unusable_flags }
 import ./core/mark { Marks }
 import ./core/moves { is_moved_set, rank, stays_apart }
 import ./core/play { Refusal, is_held_after, is_true }
@@ -117,6 +117,7 @@ pub fn move_in_both(
   // The link is at hand in both or in neither, since no two things share a slot.
   proof stays_apart(kept, link.from, player_slot)
   proof stays_apart(kept, link.from, whole.here)
+  proof flags_stay_or_seal(link.flags)
   prove new_link.flags & gone_flags == 0
 
   // It opens in both or in neither. If it became a stub, it has a need that's still false.
@@ -163,6 +164,16 @@ spec fn link_at(heap: Heap, place: Place) -> Link? {
 inline fn refusal(edit heap: Heap, place: Place) -> Refusal? {
   play.follow(edit heap, place) catch e { return e }
   none
+}
+
+// A sweep may take a link's moves_flag, seal it, or both.
+proof fn flags_stay_or_seal(flags: u8) {
+  spec still = flags & ~moves_flag
+  claim still & gone_flags == flags & gone_flags
+    and still & unusable_flags == flags & unusable_flags
+  claim (flags | sealed_flag) & gone_flags == flags & gone_flags
+    and (still | sealed_flag) & gone_flags == flags & gone_flags
+  claim (flags | sealed_flag) & unusable_flags != 0 and (still | sealed_flag) & unusable_flags != 0
 }
 
 spec fn are_true(held: BitSet, terms: [u32]) -> Bool {
