@@ -543,8 +543,6 @@ fn Links.start_page(edit self, first: LinkId) {
   claim if are_whole((old self).pages) { identical(links_in(@pages), links_in((old self).pages)) }
 
   if not @pages.is_empty() { @pages[@pages.size - 1].pack() }
-  spec packed = @pages
-  prove if are_whole((old self).pages) { identical(links_in(packed), links_in((old self).pages)) }
 
   @pages.push(LinkPage {})
   @first_ids.push(u32(first))

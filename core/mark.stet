@@ -76,10 +76,6 @@ fn starting_states(heap: Heap) -> List<u8> {
   proof what_is_at_hand_is_earned(heap)
   var states = List.filled(heap.things.size().round_up(64), can_lack_bit)
   for slot in heap.held.iter() {
-    invariant every other: Int {
-      if _rest.has(other) { heap.held.has(other) }
-    }
-
     invariant every other, state in states { _rest.has(other) or is_earned(heap, other, state) }
 
     states[slot] = kept_bit | can_hold_bit

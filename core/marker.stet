@@ -350,11 +350,6 @@ fn open_links(
 
   links = unpack(page)
   origin: ProofOnly<LinkPage> = proof_only(page)
-  prove every at, flags in links.flags {
-    if was_earned and flags == 0 and must_keep(heap, page.from.value(at)) {
-      must_open(heap, page, at) and gives_what_is_earned(heap, page, at)
-    }
-  }
 
   var index: Size = 0
   loop {

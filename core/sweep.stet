@@ -243,9 +243,7 @@ inline fn copy_terms(terms: [u32], moves: Moves, edit out: TermLists) {
   claim out.items() == (old out).items()
   claim out.pending() == (old out).pending() + moved_terms(terms, moves.kept)
 
-  for n, number in terms {
-    invariant out.pending() == (old out).pending() + moved_terms(terms[..n], moves.kept)
-
+  for number in terms {
     term = Term(number)
     if moves.is_kept(term.slot()) {
       out.push(Term.about(moves.new_slot(term.slot()), term.is_held()))
