@@ -41,9 +41,12 @@ pub fn Seals.of_door(self, door: LinkId) -> Seal? {
 // Whether the player has to go on holding a thing, or lacking it.
 pub inline fn Seals.settles(self, slot: Slot) -> Bool { (@door_counts.get(slot) else 0) > 0 }
 
-inline fn Seals.count_door(edit self, slot: Slot) {
-  if slot >= @door_counts.size { @door_counts.grow_to(slot + 1, 0) }
-  @door_counts[slot] += 1
+// The slots may be all over memory, and a loop that does nothing else can wait for several at once.
+fn count_each(slots: [Slot]) -> List<u32> {
+  highest = slots.max() else return []
+  var counts = List.filled(highest + 1, u32(0))
+  for slot in slots { counts[slot] += 1 }
+  counts
 }
 
 pub fn Seals.name(self, key: Id) -> Str? { (try @names.get(key))[..] }
@@ -62,13 +65,13 @@ pub fn Seals.lift(edit self, door: LinkId, roster: Roster) {
 // Returns those of these seals and some new ones that still matter to a heap that's just been
 // swept. A seal matters while its door rules something out, or could be named in a report.
 pub fn Seals.swept(self, added: [Seal], old_roster: Roster, heap: Heap) -> Seals {
-  var all = @all + added, after = Seals {}
+  var all = @all + added, after = Seals {}, settled = List<Slot>()
   if not added.is_empty() { all.sort_by_int(seal => Int(seal.door)) }
   for seal in all {
     place = heap.links.place_of(seal.door) else continue
     key = seal.need.thing()
     if heap.slot_of(key) is some(slot) {
-      after.count_door(slot)
+      settled.push(slot)
     } else if not heap.links.pages[place.page].leads_anywhere(place.index) {
       continue
     } else if not seal.is_too_late and not after.names.has(key) {
@@ -78,6 +81,7 @@ pub fn Seals.swept(self, added: [Seal], old_roster: Roster, heap: Heap) -> Seals
     after.all.push(seal)
   }
 
+  after.door_counts = count_each(settled)
   after
 }
 
@@ -102,7 +106,7 @@ pub fn Seals.write(self, put: fn([u8])) {
 // Reads what follows the count. It refuses a seal that wouldn't be true of the heap, and a heap
 // with a sealed door that a report could name but not explain.
 pub fn Seals.read(edit input: Cursor, count: Size, heap: Heap) -> Seals {
-  var seals = Seals {}, expected = 0
+  var seals = Seals {}, settled = List<Slot>(), expected = 0
   var unexplained =
     parallel.map(heap.links.pages, page => page.count_stubs_that_lead_anywhere()).sum()
   for _ in 0..count {
@@ -119,7 +123,7 @@ pub fn Seals.read(edit input: Cursor, count: Size, heap: Heap) -> Seals {
       if is_too_late { fail Damaged {} }
       if page.exists(place.index) {
         if heap.held.has(slot) == (need is :has(_)) { fail Damaged {} }
-        seals.count_door(slot)
+        settled.push(slot)
       }
     } else {
       if need is :lacks(_) { fail Damaged {} }
@@ -131,6 +135,7 @@ pub fn Seals.read(edit input: Cursor, count: Size, heap: Heap) -> Seals {
     expected = Int(door) + 1
   }
 
+  seals.door_counts = count_each(settled)
   for _, edit name in seals.names { name = input.length_prefixed().utf8() else fail Damaged {} }
   if unexplained != 0 or seals.could_be_broken(heap) { fail Damaged {} }
   seals
