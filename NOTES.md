@@ -1,10 +1,10 @@
 # Notes
 
 ## Open questions about the spec
-- **What else does a door that was sealed earlier count as?** It's a way into what it led to or gave,
-  like any other link. Here it can therefore also be the link that "led out" of a region, or the one
-  that would have given another door's key. But it forgets what it took away. So if it alone would
-  have cleared a flag, a later report says that "nothing can bring that about".
+- **What else does a door that was sealed earlier count as?** It's a way into what it led to or
+  gave, like any other link. Here it can therefore also be the link that "led out" of a region, or
+  the one that would have given another door's key. But it forgets what it took away. So if it alone
+  would have cleared a flag, a later report says that "nothing can bring that about".
 
 ## Rules that must always hold
 1. Nothing that the player could still reach is freed. When in doubt, it's kept.
@@ -33,8 +33,8 @@
 - Whatever the player holds is kept, including a flag that nothing reads any more.
 - A later chapter may ask about a freed thing, or take it away: the player lacks it. It can't give
   the thing, or link to it or from it.
-- A sealed door rules out only the first of its needs that can never be true, and only until the door
-  is removed or freed. A freed thing stays freed.
+- A sealed door rules out only the first of its needs that can never be true, and only until the
+  door is removed or freed. A freed thing stays freed.
 - A thing behind several barriers is put down to the nearest, and to the oldest if there's a tie.
 - A key is "behind that same lock" only for the barrier that its hiding place is put down to. For
   any other door that needs it, it's "out of reach".
@@ -44,7 +44,8 @@
 - A door that was sealed earlier is "locked for good", and only the need that sealed it is given. If
   it was added after its key was freed, the key is given by its id, and of several such keys, the
   first among its needs. Such a door rules nothing out.
-- A save has a freed key's name only until a collection leaves nothing that its doors led to or gave.
+- A save has a freed key's name only until a collection leaves nothing that its doors led to or
+  gave.
 - A report's text names five things of each region, and counts the rest. `regions` has them all.
 - A save's checksums catch accidents. They don't stop a player from editing their save. An edited
   save is refused, or loads as a world that keeps the rules above.

@@ -89,30 +89,52 @@ that the player chose unless `exits` lists it.
 
 It marks from the player. A link whose place isn't marked yet, or with a need that isn't obtainable
 yet, is parked there, and is resumed when a marked link provides it. When nothing more opens, the
-rest is freed and the gaps are closed. A door that can never open keeps its label, so the player
-still finds it locked.
+rest is freed and the gaps are closed.
 
 Marking doesn't ask whether two facts can be true together, or in what order. If one coin could pay
 either of two tolls, both roads are kept until it's spent.
 
+## Sealed doors
+
+A door that can never open is *sealed*. It keeps its label, so the player still finds it locked. It
+also remembers what it led to or gave, though that keeps nothing from being freed, and the first of
+its needs that can never be true. If its room is freed later, that report names it:
+
+```text
+- "vault"
+  [iron door] at "hall" is locked for good.
+    It needs "key", which an earlier collection ruled out.
+```
+
+In `regions` that need's source is `:ruled_out`, and the report's `name` knows the key even if it
+was freed earlier. Saves carry that name until nothing that the door led to or gave is left. If a
+door is added after its key was freed, the source is `:freed`, and the text gives the key's id.
+
+An edit that would make that need true fails with `:ruled_out`, until the last door that was sealed
+on its account is removed or freed. A freed thing stays freed.
+
+**An older save (version 1 or 2) doesn't say why its doors were sealed.** So no report names those
+doors, and what it ruled out stays ruled out for the rest of that game.
+
 ## Speed and size
 
 Things and links are packed into pages of 4,096, and a collection rebuilds only the pages that lose
-something. A save is those same pages, so saving and loading are mostly copying. Saves from before
-that layout (version 1) still load, but the release that wrote them can't read the new ones.
+something, or that have a sealed link which would have given what can't be had. A save is those same
+pages, so saving and loading are mostly copying. Saves are version 3. Older ones still load, but the
+releases that wrote them can't read the new ones.
 
 Collecting, explaining, saving and loading use several cores if there are any, and the answers don't
 depend on how many. `STET_CORES=1` keeps them to one.
 
 test/adventure.stet plays 50 chapters of 10,000 things and 20,000 links each. In each it makes 2,000
-moves, and then collects, reads the report, saves and loads. On four cores that takes 0.27 s in all,
-and on one about twice as long:
+moves, and then collects, reads the report, saves and loads. On four cores that takes 0.6 s in all,
+and on one two or three times as long:
 
 | Build | Play | Collect | Explain | Save | Load |
 |-|-|-|-|-|-|
-| 32 ms | 18 ms | 80 ms | 13 ms | 50 ms | 65 ms |
+| 55 ms | 25 ms | 180 ms | 28 ms | 145 ms | 155 ms |
 
-It peaks at 184 MB, while it holds the world, its save of 54 MB, and the world loaded from that.
+It peaks at 186 MB, while it holds the world, its save of 54 MB, and the world loaded from that.
 
 A collection's time is linear in the size of the world. It's quickest if things that are linked were
 added at about the same time, and places were linked before what lies beyond them. These are from
@@ -120,11 +142,12 @@ test/large.stet:
 
 | A million things | Freed | Collection | Save before and after |
 |-|-|-|-|
-| A saga with 2.6 million links, in chapter 91 of 100 | 92% | 10 ms | 91 MB, 8 MB |
-| The same, in chapter 1 | 16% | 45 ms | 91 MB, 81 MB |
-| A maze of 3 million random links | none | 100 ms | 64 MB, 45 MB |
-| A corridor whose doors were added in random order | none | 150 ms | 23 MB, 23 MB |
-| Keys that each unlock the next, in random order | none | 450 ms | 26 MB, 26 MB |
+| A saga with 2.6 million links, in chapter 91 of 100 | 92% | 18 ms | 91 MB, 8 MB |
+| The same, in chapter 1 | 16% | 75 ms | 91 MB, 81 MB |
+| A maze of 3 million random links, a third of which get sealed | none | 235 ms | 64 MB, 58 MB |
+| A corridor whose doors were added in random order | none | 300 ms | 23 MB, 23 MB |
+| Keys that each unlock the next, in random order | none | 750 ms | 26 MB, 26 MB |
+| Half a million rooms whose doors were sealed earlier | 67% | 75 ms | 24 MB, 8 MB |
 
 Exits are indexed as the player comes near them. If a large world's links were added in no order, a
 few of the first moves after a collection or a load each take a pass over them all. Until the next
@@ -150,13 +173,14 @@ failed, `collect` would panic before it freed anything.
 - *Nothing in reach is freed.* If the marks pass that check, no series of moves in the uncollected
   world puts the player at an unmarked thing, or lets them hold one (proved.stet).
 - *A key behind its own door is freed.* So is any group of things that isn't at hand and can only be
-  entered from inside or with a key that's inside (proved.stet). Marking keeps the least that could
-  pass that check. That can still be more than the player could reach, since the check doesn't ask
-  whether facts can be true together.
+  entered from inside, by a sealed door, or with a key that's inside (proved.stet). Marking keeps
+  the least that could pass that check. That can still be more than the player could reach, since
+  the check doesn't ask whether facts can be true together.
 - *The sweep loses nothing else.* `collect` leaves just the marked things, in order, with their ids,
   names and data, and the player where they were, holding what they held. It leaves just those
   things' links that weren't used up or removed. Each has its id, its label and its meaning, except
-  that one which can never open is cut down to a stub (core/swept.stet).
+  that one which can never open is cut down to a stub, with what's left of what it led to or gave
+  (core/swept.stet). Remembering the need that sealed it is only tested.
 - *A move ends alike with and without collection.* A link that the sweep kept is refused for the
   same reason in both worlds, or leaves the player in the same place with the same things
   (proved.stet). That's proved of one move at a time. Whole games, and trying a link that was
@@ -164,10 +188,11 @@ failed, `collect` would panic before it freed anything.
 - *The exits are right.* `exits` lists every link that's at hand and isn't hidden or gone, and no
   other, oldest first, each with its label and whether it's open. Looking them up in the index
   can't panic or loop, whatever has been done to the world.
-- *A forged save can't name what isn't there.* If a save of either version loads, its links, the
+- *A forged save can't name what isn't there.* If a save of any version loads, its links, the
   player's place and what they hold are all among its things. No bytes can cause a panic as a save
-  of version 2 is split into pages and those are read. Putting the pages together is only tested for
-  panics, and so is reading version 1. Nothing is proved about the memory or time that a save costs.
+  of version 2 or 3 is split into pages and those are read. Putting the pages together is only
+  tested for panics, and so is reading version 1, or why doors were sealed. Nothing is proved about
+  the memory or time that a save costs.
 - *A refusal changes nothing.* That covers `follow`, `add`, `link`, `unlink`, `set_data`, `move_to`,
   `make`, `pin` and `promise`.
 
@@ -176,12 +201,16 @@ failed, `collect` would panic before it freed anything.
 - An id finds its own thing or link, and an edit stores what it was given.
 - Whole games show the same places, data, inventory, exits and refusals however often they're
   collected. In small worlds, every move is tried in every state.
-- An edit after a collection does what it would have done without one, or is refused.
+- An edit after a collection does what it would have done without one, or is refused. A fact is
+  ruled out just while a door that it sealed is in the world.
 - Each freed thing has one explanation, and it's true. That's judged in first and later
-  collections, and in a world of several pages. The wording is tested by examples.
-- A save of either version loads as it was, and a damaged one is refused.
+  collections, and in a world of several pages. That includes doors that were sealed earlier. The
+  wording is tested by examples.
+- A save has a freed key's name just while a report could still give it.
+- A save of any version loads as it was, and a damaged one is refused.
 - A forged save is refused, or plays, collects and saves by the same rules as any world. The tests
-  forge whole saves of about 20 things, cut into many pages, with odd layouts and false numbers.
+  forge whole saves of about 20 things, cut into many pages, with odd layouts, sealed doors and
+  false numbers.
 - Every answer is the one that an untuned version gives (tests/original), down to the words of a
   report. Only a save's bytes differ.
 
