@@ -1,10 +1,9 @@
 # Notes
 
 ## Open questions about the spec
-- **What else does a door that was sealed earlier count as?** It's a way into what it led to or
-  gave, like any other link. Here it can therefore also be the link that "led out" of a region, or
-  the one that would have given another door's key. But it forgets what it took away. So if it alone
-  would have cleared a flag, a later report says that "nothing can bring that about".
+- **What does a route say of a link that both leads to a thing and gives it?** Either would supply
+  the thing as a place. Here the line says "leads to", and adds "gives" only if the route also needs
+  the player to have it. A way in says both.
 
 ## Rules that must always hold
 1. Nothing that the player could still reach is freed. When in doubt, it's kept.
@@ -16,6 +15,10 @@
 6. A move or an edit that's refused changes nothing.
 7. An edit that's accepted after a collection does just what it would have done without one.
 8. Remembering a door never keeps a thing from being freed, and the player sees no difference.
+9. Removing all the ways into a group lets the next collection free the whole group. If any one of
+   them is left, something in it is kept.
+10. A route is true: its links alone would keep the thing, and none relies on itself or a later one.
+11. Asking changes nothing. Collecting, saving and loading change no count, no way in and no route.
 
 ## Other rules that a user would notice
 - A game may add to its world after a collection, but the collector can't see a chapter that hasn't
@@ -44,9 +47,21 @@
 - A door that was sealed earlier is "locked for good", and only the need that sealed it is given. If
   it was added after its key was freed, the key is given by its id, and of several such keys, the
   first among its needs. Such a door rules nothing out.
+- A door that was sealed earlier counts in a report like any other link to what it led to or gave.
+  So it can also be the link that "led out" of a region, or the one that would have given another
+  door's key. But it forgets what it took away. If it alone would have cleared a flag, a later
+  report says that "nothing can bring that about".
 - A save has a freed key's name only until a collection leaves nothing that its doors led to or
   gave.
 - A report's text names five things of each region, and counts the rest. `regions` has them all.
+- Both questions call the player "always kept", even before they've been put anywhere. Of any other
+  thing at hand, being at it comes before holding it.
+- A question about several unknown ids is refused for the lowest.
+- A line of a way in or a route gives the link's move first, and then its effects in order, each
+  once and each with its own verb, joined by "and". An answer's text leaves no link out.
+- An answer's counts have commas, and its ids don't. Each of its lines ends with a newline.
+- Each question takes a few seconds at most on a million things, however long the route, and a game
+  that never asks is no slower.
 - A save's checksums catch accidents. They don't stop a player from editing their save. An edited
   save is refused, or loads as a world that keeps the rules above.
 - A world can be built at compile time, as a `const`.
