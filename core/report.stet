@@ -1,7 +1,8 @@
 // What a collection freed, and why.
 
-import ./explain { Barrier, Missing, Region, Remains, Way }
-import ./ids { Id, player }
+import ./explain { Region, Remains }
+import ./ids { Id }
+import ./wording { Wording }
 
 // A report holds the names of the world as it was, and the links that couldn't open, though none of
 // its data. Dropping the report frees those too.
@@ -22,62 +23,23 @@ pub fn Report.regions(self) -> List<Region> { @remains.regions() }
 
 // Returns the name of a thing that was in the world before the collection, freed or not. It also
 // knows a key that was freed earlier, if a door that was sealed for want of it still led somewhere.
-pub fn Report.name(self, id: Id) -> Str? { @remains.roster.name(id) else @remains.seals.name(id) }
+pub fn Report.name(self, id: Id) -> Str? { @wording().name(id) }
+
+fn Report.wording(self) -> Wording { Wording { roster: @remains.roster, seals: @remains.seals } }
 
 // How many of a region's things `text` names.
 const names_shown = 5
 
 // Explains the collection in words, for the game's authors.
 pub fn Report.text(self) -> Text {
+  wording = @wording()
   var out = "Freed {@freed_count()} of {@remains.roster.size.with_noun("thing", "things")}.\n"
   for region in @regions() {
-    out.add("- {region.things.first_items(names_shown).map(id => @quoted(id)).join(", ")}")
+    out.add("- {region.things.first_items(names_shown).map(id => wording.quoted(id)).join(", ")}")
     if region.things.size > names_shown { out.add(" and {region.things.size - names_shown} more") }
     out.add("\n")
-    match region.cause {
-      :barred(barriers) => for barrier in barriers { @add_barrier(barrier, edit out) }
-      :one_way(way) => out.add("  {@way_text(way)} led out, and nothing leads back.\n")
-      :unlinked => out.add("  Nothing that's left leads to this.\n")
-    }
+    wording.add_cause(region.cause, edit out)
   }
 
   out
-}
-
-fn Report.add_barrier(self, barrier: Barrier, edit out: Text) {
-  out.add("  {@way_text(barrier.way)} ")
-  match barrier.obstacle {
-    :used_up => out.add("was used up.\n")
-    :removed => out.add("was removed.\n")
-    :locked(needs) => {
-      out.add("is locked for good.\n")
-      for missing in needs { out.add("    {@missing_text(missing)}\n") }
-    }
-  }
-}
-
-fn Report.missing_text(self, missing: Missing) -> Text {
-  need = match missing.fact {
-    :has(id) if missing.source is :freed => "It needs thing {id}"
-    :has(id) => "It needs {@quoted(id)}"
-    :lacks(id) => "It needs the player to be rid of {@quoted(id)}"
-  }
-
-  match missing.source {
-    :behind_own_lock(way) => "{need}, but {@way_text(way)} is behind that same lock."
-    :out_of_reach(way) => "{need}, but {@way_text(way)} is out of reach."
-    :gone(way) => "{need}, but {@way_text(way)} is gone."
-    :nothing => "{need}, and nothing can bring that about."
-    :ruled_out => "{need}, which an earlier collection ruled out."
-    :freed => "{need}, which an earlier collection freed."
-  }
-}
-
-fn Report.way_text(self, way: Way) -> Text {
-  if way.from == player { "[{way.label}]" } else { "[{way.label}] at {@quoted(way.from)}" }
-}
-
-fn Report.quoted(self, id: Id) -> Text {
-  name = @name(id) else panic("an explanation names only things that the world had")
-  "\"{name}\""
 }
