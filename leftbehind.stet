@@ -3,6 +3,7 @@
 
 pub module
 
+import ./core/answers
 import ./core/audit { are_closed }
 import ./core/explain
 import ./core/heap { Heap, max_links }
@@ -30,12 +31,15 @@ pub type Obstacle = explain.Obstacle
 pub type Missing = explain.Missing
 pub type Source = explain.Source
 pub type Way = explain.Way
+pub type Keepers = answers.Keepers
+pub type AtHand = answers.AtHand
+pub type Step = answers.Step
 
 // The player is a thing too, and is never freed. A link from it can be followed anywhere, and a
 // link to it leaves the player where they are.
 pub const player: ids.Id = ids.player
 
-// Why an edit was refused. The world is then as it was.
+// Why an edit was refused. The world is then as it was. A question is only refused as `unknown`.
 pub type EditError =
   | unknown(Id)  // This world never had such a thing.
   | unknown_link(LinkId)
@@ -285,6 +289,15 @@ pub fn World.follow(edit self, id: LinkId) fails Refusal {
 pub fn World.unreachable(self) -> List<Id> {
   lost = audit.checked_marks(@heap).kept.complement(@size())
   @heap.things.roster.ids_at(lost.list())
+}
+
+// Says how many of some things a collection would keep, which of them are at hand, and the ways in
+// to the others. Removing all of those links lets the next collection free those others.
+pub fn World.what_keeps(self, things: [Id]) -> Keepers fails EditError {
+  var ids = things.sorted()
+  ids.dedup()
+  if ids.first_where(id => id >= @heap.next_id) is some(id) { fail :unknown(id) }
+  answers.what_keeps(@heap, ids)
 }
 
 // Frees all that the player can never reach again. Call it at the end of a chapter, or at any other

@@ -279,12 +279,13 @@ fn Remains.barrier_at(self, sources: Sources, place: Place) -> Barrier {
   Barrier { way, obstacle }
 }
 
-fn Remains.way_at(self, place: Place) -> Way {
-  page = @pages[place.page]
+fn Remains.way_at(self, place: Place) -> Way { way_of(@pages[place.page], place.index, @roster) }
+
+pub fn way_of(page: LinkPage, index: Int, roster: Roster) -> Way {
   Way {
-    id: LinkId(page.ids.at(place.index)),
-    label: page.label(place.index),
-    from: @roster.id_at(page.from.at(place.index)),
+    id: LinkId(page.ids.at(index)),
+    label: page.label(index),
+    from: roster.id_at(page.from.at(index)),
   }
 }
 
