@@ -109,3 +109,17 @@ pub fn Plain.outlook(self) -> Outlook {
     if things.size + facts.size == known { return Outlook { things, facts } }
   }
 }
+
+// The links that lead to or give one of a group, and could open if every other such link were
+// removed.
+pub fn Plain.ways_in(self, group: [Id]) -> List<LinkId> {
+  such = @link_ids().filter(id => @way(id).targets().any(target => group.has(target)))
+  such.filter(id => {
+    var alone = copy self
+    for other in such.filter(other => other != id) { alone.unlink(other) }
+    outlook = alone.outlook()
+    not @state.gone.has(id)
+      and outlook.things.has(@way(id).from)
+      and @way(id).needs.all(need => outlook.facts.has(need))
+  })
+}

@@ -1,0 +1,103 @@
+// Asks about random stories, and judges the answers by the plain world, which has never been
+// collected, and by what a real collection then does.
+
+import leftbehind { AtHand, Fact, Id, LinkId, Step, Way, World, player }
+import random { Rng }
+import ./twins { Twins, random_story }
+
+// Calls `ask` several times in a story that's played, extended, collected, saved and loaded.
+fn through_a_story(seed: u32, ask: fn(Twins, edit Rng)) {
+  var rng = random.new(seed)
+  var twins = random_story(edit rng, 10, rng.between(15, 50))
+  for _ in 0..4 {
+    ask(twins, edit rng)
+    if rng.chance(0.5) { _ = twins.collect() }
+    if rng.chance(0.3) { twins.world = World.load(twins.world.save()) }
+    twins.add_chapter(edit rng, 3, 10)
+    for _ in 0..6 { twins.step(edit rng) }
+  }
+}
+
+// They're in no order, and may be repeated or freed.
+fn Twins.some_things(self, edit rng: Rng) -> List<Id> {
+  List.filled_by(rng.below(8), _ => Id(rng.below(@plain.things.size)))
+}
+
+fn Twins.group_of(self, things: [Id]) -> List<Id> {
+  things.filter(id => not @plain.at_hand().has(id))
+}
+
+fn Twins.how_at_hand(self, id: Id) -> AtHand? {
+  if id == player { return :player }
+  if id == @plain.state.here { return :here(id) }
+  if @plain.state.held.has(id) { :held(id) } else { none }
+}
+
+fn Twins.step_of(self, id: LinkId, has_move: Bool, is_said: fn(Fact) -> Bool) -> Step {
+  way = @plain.way(id)
+  var effects = List<Fact>()
+  for effect in way.effects {
+    if is_said(effect) { effects.push_unique(effect) }
+  }
+
+  Step {
+    way: Way { id, label: way.label, from: way.from },
+    to: if has_move { way.to } else { none },
+    effects,
+  }
+}
+
+// The world as it is after a collection, and after that's been saved and loaded, and the same for
+// one that wasn't collected.
+fn later_forms(world: World) -> List<World> {
+  var collected = copy world
+  _ = collected.collect()
+  [World.load(world.save()), World.load(collected.save()), collected]
+}
+
+test "what keeps some things is what the plain world says" (seed: u32) {
+  through_a_story(seed, (twins, edit rng) => {
+    things = twins.some_things(edit rng)
+    twins.expect_keepers(things)
+    for world in later_forms(twins.world) { Twins { ..twins, world }.expect_keepers(things) }
+  })
+}
+
+fn Twins.expect_keepers(self, things: [Id]) {
+  saved = @world.save()
+  keepers = @world.what_keeps(things)
+  expect @world.save() == saved
+
+  asked = Set.of(things).keys().sorted()
+  outlook = @plain.outlook()
+  expect keepers.asked_count == asked.size
+  expect keepers.kept_count == asked.count(id => outlook.things.has(id))
+  expect keepers.at_hand == asked.filter_map(id => @how_at_hand(id))
+
+  group = @group_of(asked)
+  expect keepers.ways_in == @plain.ways_in(group).map(id => {
+    @step_of(id, group.has(@plain.way(id).to), fact => fact is :has(gift) and group.has(gift))
+  })
+
+  expect keepers.text().lines().size == 1 + keepers.at_hand.size + keepers.ways_in.size
+}
+
+// This knows nothing of what a way in is.
+test "removing all the ways in frees the group, and leaving any one doesn't" (seed: u32) {
+  through_a_story(seed, (twins, edit rng) => {
+    things = twins.some_things(edit rng)
+    ways_in = twins.world.what_keeps(things).ways_in.map(step => step.way.id)
+    group = twins.group_of(things)
+    expect not keeps_any(twins.world, ways_in, group)
+    for left in ways_in {
+      expect keeps_any(twins.world, ways_in.filter(id => id != left), group)
+    }
+  })
+}
+
+// Whether a collection keeps any of some things, once these links are removed.
+fn keeps_any(take world: World, removed: [LinkId], things: [Id]) -> Bool {
+  for id in removed { world.unlink(id) }
+  _ = world.collect()
+  things.any(id => world.has(id))
+}
