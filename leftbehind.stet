@@ -32,6 +32,8 @@ pub type Missing = explain.Missing
 pub type Source = explain.Source
 pub type Way = explain.Way
 pub type Keepers = answers.Keepers
+pub type Verdict = answers.Verdict
+pub type Reason = answers.Reason
 pub type AtHand = answers.AtHand
 pub type Step = answers.Step
 
@@ -298,6 +300,13 @@ pub fn World.what_keeps(self, things: [Id]) -> Keepers fails EditError {
   ids.dedup()
   if ids.first_where(id => id >= @heap.next_id) is some(id) { fail :unknown(id) }
   answers.what_keeps(@heap, ids)
+}
+
+// Says by which links a thing is kept, or why a collection would free it. A route is the
+// collector's reason, and may not be playable, since one coin may seem to pay two tolls.
+pub fn World.why_kept(self, id: Id) -> Verdict fails EditError {
+  if id >= @heap.next_id { fail :unknown(id) }
+  answers.why_kept(@heap, id)
 }
 
 // Frees all that the player can never reach again. Call it at the end of a chapter, or at any other

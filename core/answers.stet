@@ -2,10 +2,11 @@
 
 import bitset { BitSet }
 import ./audit { checked_marks }
-import ./explain { Way, way_of }
+import ./explain { Cause, Remains, Way, way_of }
 import ./heap { Heap }
 import ./ids { Fact, Id }
 import ./links { Place }
+import ./route
 import ./seals { Seals }
 import ./term { Term }
 import ./things { Roster, Slot, player_slot }
@@ -49,6 +50,44 @@ pub fn what_keeps(heap: Heap, ids: [Id]) -> Keepers {
   }
 }
 
+pub type Reason =
+  | at_hand(AtHand)
+  | route(List<Step>)  // Each link relies only on what's true now, and on those before it.
+  | would_be_freed(Cause)
+  | freed_earlier
+
+// Why a thing is kept, or isn't. It has a copy of the world's names until it's dropped.
+pub type Verdict {
+  pub readonly thing: Id,
+  pub readonly reason: Reason,
+  roster: Roster,
+  seals: Seals,
+}
+
+pub fn why_kept(heap: Heap, id: Id) -> Verdict {
+  Verdict { thing: id, reason: reason_for(heap, id), roster: heap.things.roster, seals: heap.seals }
+}
+
+fn reason_for(heap: Heap, id: Id) -> Reason {
+  slot = heap.slot_of(id) else return :freed_earlier
+  if how_at_hand(heap, slot) is some(how) { return :at_hand(how) }
+  marks = checked_marks(heap)
+  if marks.kept.has(slot) {
+    legs = route.find(heap, slot) else panic("whatever is kept has a route")
+    return :route(legs.map(leg => step_at(heap, leg.place, leg.has_move, leg.effects)))
+  }
+
+  remains = Remains {
+    roster: heap.things.roster,
+    held: heap.held,
+    marks,
+    seals: heap.seals,
+    pages: heap.links.pages,
+  }
+
+  :would_be_freed(remains.cause_of(slot))
+}
+
 fn how_at_hand(heap: Heap, slot: Slot) -> AtHand? {
   if slot == player_slot { return :player }
   if slot == heap.here { return :here(heap.things.roster.id_at(slot)) }
@@ -78,6 +117,32 @@ pub fn Keepers.text(self) -> Text {
   var out = "Kept {@kept_count.with_commas()} of {@asked_count.with_noun("thing")}.\n"
   for how in @at_hand { out.add("- {at_hand_text(wording, how)}\n") }
   for step in @ways_in { out.add("- {step_text(wording, step)}\n") }
+  out
+}
+
+// Returns the name of a thing that was in the world when it was asked. It also knows a freed key
+// that the cause names.
+pub fn Verdict.name(self, id: Id) -> Str? { @wording().name(id) }
+
+fn Verdict.wording(self) -> Wording { Wording { roster: @roster, seals: @seals } }
+
+// Gives the answer in words, for the game's authors.
+pub fn Verdict.text(self) -> Text {
+  wording = @wording()
+  var out = ""
+  match @reason {
+    :at_hand(how) => out.add("{at_hand_text(wording, how)}\n")
+    :route(steps) => {
+      out.add("{wording.quoted(@thing)} is kept by {steps.size.with_noun("link")}.\n")
+      for step in steps { out.add("- {step_text(wording, step)}\n") }
+    }
+    :would_be_freed(cause) => {
+      out.add("{wording.quoted(@thing)} would be freed.\n")
+      wording.add_cause(cause, edit out)
+    }
+    :freed_earlier => out.add("Thing {@thing} was freed by an earlier collection.\n")
+  }
+
   out
 }
 

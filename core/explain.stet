@@ -65,6 +65,23 @@ pub fn Remains.regions(self) -> List<Region> {
   found
 }
 
+// Returns the cause of a freed thing's region. It leaves out the other barred regions, since their
+// causes together can be far larger than the world.
+pub fn Remains.cause_of(self, slot: Slot) -> Cause {
+  slots = @freed()
+  survey = @survey()
+  behind = nearest_barriers(survey, slots[slots.size - 1] + 1)
+  if behind[slot] != no_barrier {
+    sources = @find_sources(survey.barriers, behind)
+    barriers = barriers_by_region(survey, behind)[behind[slot]]
+    return :barred(barriers.map(place => @barrier_at(sources, place)))
+  }
+
+  id = @roster.id_at(slot)
+  regions = @stranded_regions(survey, behind, slots, @roster.ids_at(slots))
+  (regions.first_where(region => region.things.has(id)) else panic("it's freed")).cause
+}
+
 // A link from a kept thing, and a freed thing that it moves the player to or gives them. Barriers
 // are numbered from 1, oldest first.
 data Entrance { barrier: u32, to: Slot }
@@ -180,7 +197,15 @@ fn Remains.barred_regions(
     if behind[slot] != no_barrier { things[behind[slot]].push(ids[n]) }
   }
 
-  // A region's own barrier is the oldest that leads straight into it, so it comes first.
+  sources = @find_sources(survey.barriers, behind)
+  barriers_by_region(survey, behind).map((nearest, all) => Region {
+    things: things[nearest].take(),
+    cause: :barred(all.map(place => @barrier_at(sources, place))),
+  })
+}
+
+// A region's own barrier is the oldest that leads straight into it, so it comes first.
+fn barriers_by_region(survey: Survey, behind: [u32]) -> Map<u32, List<Place>> {
   var entrances = Map<u32, List<Place>>()
   for entrance in survey.entrances {
     edit found = entrances.get_or_insert(behind[entrance.to], [])
@@ -188,11 +213,7 @@ fn Remains.barred_regions(
     if found.last() != place { found.push(place) }
   }
 
-  sources = @find_sources(survey.barriers, behind)
-  entrances.map((nearest, all) => Region {
-    things: things[nearest].take(),
-    cause: :barred(all.map(place => @barrier_at(sources, place))),
-  })
+  entrances
 }
 
 // What would have met the barriers' needs that can never be true.

@@ -45,6 +45,7 @@ test "a stray link and a pin keep a finished chapter" {
   expect world.what_keeps(chapter).text() == only_the_map
   expect world.what_keeps([]).text() == "Kept 0 of 0 things.\n"
   expect world.what_keeps([Id(5)]) fails :unknown(Id(5))
+  expect world.why_kept(Id(5)) fails :unknown(Id(5))
   expect world.what_keeps([Id(7), map, Id(5), Id(6)]) fails :unknown(Id(5))
 
   // An answer outlives the things that it names.
