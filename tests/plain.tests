@@ -123,3 +123,54 @@ pub fn Plain.ways_in(self, group: [Id]) -> List<LinkId> {
       and @way(id).needs.all(need => outlook.facts.has(need))
   })
 }
+
+pub type Supply = place(Id) | fact(Fact)
+
+fn Way.demands(self) -> List<Supply> {
+  var all: List<Supply> = [:place(@from)]
+  for need in @needs { all.push(:fact(need)) }
+  all
+}
+
+fn Way.supplies(self) -> List<Supply> {
+  var all = List<Supply>()
+  for effect in @effects { all.push(:fact(effect)) }
+  for id in @targets() { all.push(:place(id)) }
+  all
+}
+
+// The round and the link that first supply each place or fact. Round 0 has no link.
+pub fn Plain.credits(self) -> Map<Supply, (Int, LinkId?)> {
+  var credits = Map<Supply, (Int, LinkId?)>(), round = 0
+  for id in @at_hand() { credits[:place(id)] = (0, none) }
+  for id in @ids() {
+    credits[:fact(if @state.held.has(id) { :has(id) } else { :lacks(id) })] = (0, none)
+  }
+
+  loop {
+    round += 1
+    known = credits.size
+    open = @link_ids().filter(id => {
+      not @state.gone.has(id) and @way(id).demands().all(demand => credits.has(demand))
+    })
+
+    for id in open {
+      for supply in @way(id).supplies() { _ = credits.get_or_insert(supply, (round, id)) }
+    }
+
+    if credits.size == known { return credits }
+  }
+}
+
+// The links of a kept thing's route, in order, each with what the route credits it with.
+pub fn Plain.route(self, thing: Id) -> List<(LinkId, Set<Supply>)> {
+  credits = @credits()
+  var route = Map<(Int, LinkId), Set<Supply>>(), waiting: List<Supply> = [:place(thing)]
+  while waiting.pop() is some(supply) {
+    (round, link) = credits[supply]
+    id = link else continue
+    if route.get_or_insert((round, id), Set()).add(supply) { waiting.append(@way(id).demands()) }
+  }
+
+  route.keys().sorted().map(key => (key.1, copy route[key]))
+}

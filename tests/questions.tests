@@ -1,7 +1,7 @@
 // Asks about random stories, and judges the answers by the plain world, which has never been
 // collected, and by what a real collection then does.
 
-import leftbehind { AtHand, Fact, Id, LinkId, Step, Way, World, player }
+import leftbehind { AtHand, Fact, Id, LinkId, Reason, Step, Way, World, player }
 import random { Rng }
 import ./twins { Twins, random_story }
 
@@ -100,4 +100,97 @@ fn keeps_any(take world: World, removed: [LinkId], things: [Id]) -> Bool {
   for id in removed { world.unlink(id) }
   _ = world.collect()
   things.any(id => world.has(id))
+}
+
+test "why each thing is kept is what the plain world says, or what a report would" (seed: u32) {
+  through_a_story(seed, (twins, edit _) => {
+    twins.expect_reasons(twins.plain.ids())
+    for world in later_forms(twins.world) {
+      Twins { ..twins, world }.expect_reasons(twins.plain.ids())
+    }
+  })
+}
+
+fn Twins.expect_reasons(self, ids: [Id]) {
+  saved = @world.save()
+  var collected = copy @world
+  report = collected.collect()
+  regions = report.regions()
+  for id in ids {
+    verdict = @world.why_kept(id)
+    expected: Reason = if @how_at_hand(id) is some(how) {
+      :at_hand(how)
+    } else if regions.first_where(region => region.things.has(id)) is some(region) {
+      (_, cause) = verdict.text().cut('\n')
+      expect report.text().contains(try cause)
+      :would_be_freed(region.cause)
+    } else if @world.has(id) {
+      :route(@route_to(id))
+    } else {
+      :freed_earlier
+    }
+
+    expect verdict.thing == id and verdict.reason == expected
+    if expected is :route(steps) { expect verdict.text().lines().size == 1 + steps.size }
+  }
+
+  expect @world.save() == saved
+}
+
+fn Twins.route_to(self, thing: Id) -> List<Step> {
+  @plain.route(thing).map(((id, credited)) => {
+    to = @plain.way(id).to
+    @step_of(id, credited.has(:place(to)), fact => {
+      credited.has(:fact(fact))
+        or (fact is :has(gift) and gift != to and credited.has(:place(gift)))
+    })
+  })
+}
+
+// This knows nothing of rounds or credits.
+test "a route's links alone keep its thing, and each relies only on earlier ones" (seed: u32) {
+  through_a_story(seed, (twins, edit _) => {
+    for thing in twins.plain.ids() {
+      :route(steps) = twins.world.why_kept(thing).reason else continue
+      route = steps.map(step => step.way.id)
+      expect keeps_any(twins.world, twins.plain.link_ids().filter(id => not route.has(id)), [thing])
+      twins.expect_in_order(steps, thing)
+    }
+  })
+}
+
+// Takes each step at its word, and for no more than it says.
+fn Twins.expect_in_order(self, steps: [Step], thing: Id) {
+  var places = @plain.at_hand(), facts = List<Fact>()
+  for step in steps {
+    way = @plain.way(step.way.id)
+    expect places.has(way.from) and way.needs.all(need => @plain.is_true(need) or facts.has(need))
+    expect not places.has(thing) and step.effects.all(effect => way.effects.has(effect))
+    if step.to is some(to) {
+      expect to == way.to
+      places.push(to)
+    }
+
+    for effect in step.effects {
+      facts.push(effect)
+      if effect is :has(gift) { places.push(gift) }
+    }
+  }
+
+  expect places.has(thing)
+}
+
+test "both answers are right in a world of several pages" {
+  set_time_limit(120s)
+  var rng = random.new(each(1, 2)), twins = Twins {}
+  twins.add_chapter(edit rng, 4500, 13_000)
+  for _ in 0..300 { twins.make(:has(Id(rng.between(1, 4500)))) }
+  for _ in 0..2 {
+    things = List.filled_by(8, _ => Id(rng.between(1, 4500)))
+    twins.expect_keepers(things)
+    twins.expect_reasons(things)
+    expect things.any(id => twins.world.why_kept(id).reason is :route(steps) and steps.size > 3)
+    _ = twins.collect()
+    for _ in 0..100 { twins.unlink(LinkId(rng.below(13_000))) }
+  }
 }
