@@ -1,8 +1,8 @@
 // Times worlds of a million things, and fails if a collection keeps the wrong number of them. The
 // boxes, the corridor and the great door would take hours if marking started over whenever it found
-// a key.
+// a key. It times both questions too, and fails if their answers are wrong for the last two worlds.
 
-import leftbehind { Fact, World, player }
+import leftbehind { Fact, Id, LinkId, World, player }
 import random
 
 const thing_count = 1_000_000
@@ -114,7 +114,12 @@ fn sealed_wing() -> World {
 
 fn measure(title: Str, take world: World, expected_kept: Int) {
   size_before = world.save().size
+  later_half = List.filled_by(world.size() / 2, n => Id(world.size() - 1 - n))
   var start = Clock.monotonic()
+  _ = world.what_keeps(later_half).text()
+  what_ms = lap(edit start)
+  _ = world.why_kept(later_half[1]).text()
+  why_ms = lap(edit start)
   report = world.collect()
   collect_ms = lap(edit start)
   regions = report.regions()
@@ -128,10 +133,63 @@ fn measure(title: Str, take world: World, expected_kept: Int) {
     "{title}: kept {loaded.size()}, and the save went from {size_before} to {saved.size} bytes"
   )
   Console.print("  collect {collect_ms} ms, explain {explain_ms}, save {save_ms}, load {load_ms}")
+  Console.print("  what keeps half of it {what_ms} ms, why a late thing is kept {why_ms}")
   if loaded.size() != expected_kept { panic("{expected_kept} things should have been kept") }
   if regions.sum(region => region.things.size) != report.freed_count() {
     panic("every freed thing should be explained")
   }
+}
+
+// Keys come in pairs, and each needs both of the pair before. The route to the last has a million
+// links, and a walk that didn't remember where it had been would never end.
+fn ask_about_pairs_of_keys() {
+  var world = World.new(), rng = random.new(5)
+  keys = List.filled_by(thing_count, n => world.add("{["a", "b"][n % 2]}{n / 2 + 1}"))
+  var order = List.filled_by(thing_count, n => n)
+  var lines = List<(LinkId, Text)>.filled(thing_count, (LinkId(0), ""))
+  rng.shuffle(edit order)
+  for n in order {
+    pair = n - n % 2
+    needs: List<Fact> = if pair == 0 { [] } else { [:has(keys[pair - 2]), :has(keys[pair - 1])] }
+    link = world.link(player, "take", needs: needs, effects: [:has(keys[n])])
+    lines[n] = (link, "- [take] (link {link}) gives \"{["a", "b"][n % 2]}{n / 2 + 1}\".\n")
+  }
+
+  var start = Clock.monotonic()
+  what = world.what_keeps(keys).text()
+  what_ms = lap(edit start)
+  why = world.why_kept(keys[thing_count - 2]).text()
+  why_ms = lap(edit start)
+  Console.print("pairs of keys: what keeps them all {what_ms} ms, why the last is kept {why_ms}")
+
+  var rounds = List<Text>()
+  for pair in lines[..thing_count - 1].chunks(2) {
+    oldest_first = pair.sorted()
+    rounds.push(oldest_first.map(line => line.1).join(""))
+  }
+
+  if what != "Kept 1,000,000 of 1,000,000 things.\n" + rounds[0] {
+    panic("only the first pair's links should be ways in")
+  }
+
+  if why != "\"a500000\" is kept by 999,999 links.\n" + rounds.join("") {
+    panic("the route should have every link but one, by round and then oldest first")
+  }
+}
+
+// Each prize is a region of its own, and one door that needs half a million keys would give them
+// all. A whole report would repeat those needs for each prize.
+fn ask_about_one_prize() {
+  var world = World.new()
+  prizes = List.filled_by(thing_count / 2, n => world.add("prize {n}"))
+  for prize in prizes { world.unlink(world.pin(prize)) }
+  needs = List<Fact>.filled_by(thing_count / 2, n => :has(world.add("key {n}")))
+  _ = world.link(player, "jackpot", needs: needs, effects: prizes.map(prize => Fact.has(prize)))
+
+  var start = Clock.monotonic()
+  why = world.why_kept(prizes[0]).text()
+  Console.print("one prize of many: why it would be freed {lap(edit start)} ms")
+  if why.lines().size != 3 + needs.size { panic("the cause should have two links, and each need") }
 }
 
 // Returns the milliseconds since start, and starts again.
@@ -148,4 +206,6 @@ fn main() {
   measure("shuffled corridor", shuffled_corridor(), 1 + thing_count)
   measure("great door", great_door(), 2 + thing_count)
   measure("sealed wing", sealed_wing(), 1 + thing_count / 4)
+  ask_about_pairs_of_keys()
+  ask_about_one_prize()
 }
