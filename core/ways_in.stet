@@ -102,14 +102,14 @@ spec fn keeps_any(marks: Marks, group: BitSet) -> Bool {
   any slot: Int { group.has(slot) and marks.kept.has(slot) }
 }
 
-spec fn is_usable_at(heap: Heap, place: Place) -> Bool {
+pub spec fn is_usable_at(heap: Heap, place: Place) -> Bool {
   heap.links.pages.get(place.page) is some(page)
     and place.index < page.flags.size
     and page.is_usable(place.index)
 }
 
 // The two differ only in their links' flags, as far as marking can tell.
-spec fn is_like(later: Heap, heap: Heap) -> Bool {
+pub spec fn is_like(later: Heap, heap: Heap) -> Bool {
   later.here == heap.here
     and identical(later.held, heap.held)
     and later.links.pages.size == heap.links.pages.size
