@@ -27,8 +27,6 @@ pub fn find(heap: Heap, slot: Slot) -> List<Leg>? {
 
   var search = Search.new(heap)
   while search.credits[as_place(slot)] is none {
-    invariant search.is_sound(heap)
-
     if search.ready.is_empty() { return none }
     search.open_round(heap)
   }
@@ -149,8 +147,6 @@ fn Search.new(heap: Heap) -> Search {
     invariant search.is_sound(heap)
 
     for index in 0..page.size() {
-      invariant search.is_sound(heap)
-
       if not page.is_usable(index) { continue }
       search.parked.push(Parked { place: Place { page: u32(number), index: u16(index) } })
       search.advance(heap, u32(search.parked.size))
@@ -184,10 +180,6 @@ fn Search.open(edit self, heap: Heap, place: Place) {
   page = heap.links.pages[place.page]
   @supply(heap, as_place(page.to.at(place.index)))
   for at in page.effects.start(place.index)..page.effects.end(place.index) {
-    invariant @is_sound(heap)
-      and @opened == old @opened + [place]
-      and keeps_credits(old @credits, @credits)
-
     effect = page.effects.term(at)
     prove page.effects.lists(place.index, at)
     @supply(heap, as_fact(effect))
@@ -203,10 +195,7 @@ fn Search.supply(edit self, heap: Heap, supply: Supply) {
   if @credits[supply] is not none { return }
   @credits[supply] = u32(@opened.size)
   var number = @newest_parked[supply]
-  prove keeps_credits(old @credits, @credits)
   while number != 0 {
-    invariant @is_sound(heap)
-
     older = @parked[number - 1].older
     @advance(heap, number)
     number = older
@@ -252,13 +241,12 @@ fn Search.trace_back(self, heap: Heap, slot: Slot) -> List<Leg> {
       if wanted.has(supply) { is_credited(@credits, supply, n) }
     }
 
+    // Whatever the legs so far need is still wanted, or is said by a leg that comes before them.
     invariant are_traced(heap, legs, wanted, slot)
 
-    spec before = wanted
     leg = @leg_at(heap, n, edit wanted)
     if not leg.has_move and leg.effects.is_empty() { continue }
     want_demands(heap, leg.place, edit wanted)
-    proof one_more_leg(heap, legs, leg, before, wanted, slot)
     legs.push(leg)
   }
 
@@ -285,7 +273,6 @@ fn Search.leg_at(self, heap: Heap, n: Size, edit wanted: BitSet) -> Leg {
   has_move = @cross_off(edit wanted, as_place(page.to.at(place.index)), n)
   var leg = Leg { place, has_move, effects: [] }
   for at in page.effects.start(place.index)..page.effects.end(place.index) {
-    invariant leg.place == place and leg.is_true(heap)
     invariant every supply: Int {
       if wanted.has(supply) {
         (old wanted).has(supply)
@@ -305,7 +292,6 @@ fn Search.leg_at(self, heap: Heap, n: Size, edit wanted: BitSet) -> Leg {
     }
 
     effect = page.effects.term(at)
-    prove page.effects.lists(place.index, at)
     is_for_fact = @cross_off(edit wanted, as_fact(effect), n)
     is_for_place = effect.is_held() and @cross_off(edit wanted, as_place(effect.slot()), n)
     if is_for_fact or is_for_place { leg.effects.push(effect) }

@@ -48,8 +48,6 @@ fn open_entrances(heap: Heap, group: BitSet, marks: Marks) -> List<Place> {
 
   var found = List<Place>()
   for number, page in heap.links.pages {
-    invariant are_listed_before(found, heap, group, marks, number, 0)
-
     for index in 0..page.size() {
       invariant are_listed_before(found, heap, group, marks, number, index)
 

@@ -80,33 +80,6 @@ spec fn is_covered(heap: Heap, legs: [Leg], wanted: BitSet, start: Int, supply: 
   wanted.has(supply) or any n, leg in legs { n >= start and leg.says(heap, supply) }
 }
 
-proof fn one_more_leg(
-  heap: Heap,
-  legs: [Leg],
-  leg: Leg,
-  before: BitSet,
-  after: BitSet,
-  slot: Slot,
-) {
-  require are_traced(heap, legs, before, slot), leg.is_true(heap)
-  require every supply: Int {
-    (not before.has(supply) or after.has(supply) or leg.says(heap, supply))
-      and (not demands(heap, leg.place, supply) or after.has(supply))
-  }
-
-  claim are_traced(heap, legs + [leg], after, slot)
-
-  spec longer = legs + [leg]
-  prove identical(longer[legs.size], leg)
-  prove every start in 0..=legs.size {
-    every supply: Int {
-      if is_covered(heap, legs, before, start, supply) {
-        is_covered(heap, longer, after, start, supply)
-      }
-    }
-  }
-}
-
 proof fn traced_is_in_order(heap: Heap, backward: [Leg], legs: [Leg], wanted: BitSet, slot: Slot) {
   require are_traced(heap, backward, wanted, slot)
   require every supply: Int {
@@ -116,15 +89,6 @@ proof fn traced_is_in_order(heap: Heap, backward: [Leg], legs: [Leg], wanted: Bi
   require legs.size == backward.size,
     every n, leg in legs { identical(leg, backward[legs.size - 1 - n]) }
   claim is_in_order(heap, legs, slot)
-
-  prove every n, leg in backward { identical(leg, legs[legs.size - 1 - n]) }
-  prove every start in 0..=legs.size {
-    every supply: Int {
-      if is_covered(heap, backward, wanted, start, supply) {
-        is_supplied_before(heap, legs, legs.size - start, supply)
-      }
-    }
-  }
 }
 
 // Marks have a place if they keep it, and a fact if it's obtainable.
@@ -147,7 +111,6 @@ proof fn order_keeps(heap: Heap, legs: [Leg], slot: Slot) {
     }
   } by {
     legs_are_marked(heap, legs, slot, later, marks, legs.size)
-    prove is_marked(heap, marks, as_place(slot))
   }
 }
 
@@ -184,8 +147,4 @@ proof fn leg_is_marked(heap: Heap, leg: Leg, later: Heap, marks: Marks) {
   }
 
   prove all_obtainable(heap.held, marks, page.needs, index)
-  prove stays_inside(later.held, marks, later.links.pages[leg.place.page], index)
-  prove marks.kept.has(page.to.value(index))
-    and all_obtainable(heap.held, marks, page.effects, index)
-  prove every effect in leg.effects { marks.is_obtainable(heap.held, effect) }
 }

@@ -67,6 +67,8 @@ proof fn ways_in_decide(heap: Heap, group: BitSet, cut: Heap, outside: Marks, wa
 
   if not are_found(ways, heap, group, cut, outside) { return }
   group_is_outside(heap, group, cut, outside)
+
+  // With no way in left, the marks that have none of the group are closed.
   prove every later: Heap {
     if lacks_only(later, heap, ways) and every place in ways { not is_usable_at(later, place) } {
       are_closed(later, outside)
@@ -75,6 +77,7 @@ proof fn ways_in_decide(heap: Heap, group: BitSet, cut: Heap, outside: Marks, wa
     none_left(heap, group, cut, outside, ways, later)
   }
 
+  // With one left, any closed marks have its place and its needs, and so what it leads to.
   prove every later: Heap {
     every marks: Marks {
       every place in ways {
@@ -119,6 +122,7 @@ proof fn none_left(
   require every place in ways { not is_usable_at(later, place) }
   claim are_closed(later, outside)
 
+  // A link that could still open is no entrance, so it wasn't cut off either.
   prove every n, page in later.links.pages {
     every index in 0..page.flags.size { stays_inside(later.held, outside, page, index) }
   } by {
@@ -146,7 +150,6 @@ proof fn one_left(
     every index in 0..page.flags.size { stays_inside(cut.held, marks, page, index) }
   } by {
     prove stays_inside(later.held, marks, later.links.pages[n], index)
-    prove if page.is_usable(index) { later.links.pages[n].is_usable(index) }
   }
 
   prove are_closed(cut, marks)
