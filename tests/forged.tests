@@ -64,6 +64,7 @@ fn try_lies(seed: u32, count: Int, is_collected: Bool) -> Int {
 fn expect_sound(take loaded: World, edit rng: Rng) {
   var whole = loaded
   var collected = copy whole
+  expect_answers_agree(whole)
   for _ in 0..3 {
     report = collected.collect()
     expect report.regions().flat_map(region => region.things).sorted() == report.freed()
@@ -82,6 +83,19 @@ fn expect_sound(take loaded: World, edit rng: Rng) {
     data = rng.bytes(2)
     extend(edit whole, data)
     extend(edit collected, data)
+  }
+}
+
+// Both questions say of each thing what a collection would do with it.
+fn expect_answers_agree(world: World) {
+  doomed = world.unreachable()
+  for id in List.filled_by(25, n => Id(n)).filter(id => world.has(id)) {
+    verdict = world.why_kept(id)
+    keepers = world.what_keeps([id])
+    expect (verdict.reason is :would_be_freed(_)) == doomed.has(id)
+    expect (keepers.kept_count == 0) == doomed.has(id)
+    expect (verdict.reason is :route(_)) == not keepers.ways_in.is_empty()
+    expect verdict.text().ends_with(".\n") and keepers.text().ends_with(".\n")
   }
 }
 
