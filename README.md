@@ -64,6 +64,7 @@ has a `to`. A link from `player` works anywhere. For "this key or that one", add
 | Keep what the game's own code needs | `pin`, `promise` |
 | Collect | `collect`, or `unreachable` to look without freeing |
 | Read a collection's report | `text`, `regions` for the same as data, `freed`, `name` |
+| Ask why things are kept | `what_keeps`, `why_kept` |
 | Save | `save`, `World.load` |
 
 Ids never change and are never reused, so a game can store them. A report holds on to the old names,
@@ -116,6 +117,70 @@ on its account is removed or freed. A freed thing stays freed.
 **An older save (version 1 or 2) doesn't say why its doors were sealed.** So no report names those
 doors, and what it ruled out stays ruled out for the rest of that game.
 
+## Asking why things are kept
+
+A game can ask two questions at any time, and asking changes nothing. Both see the world as a
+collection would now: hidden links, pins and promises count, and links that are used up, removed or
+sealed keep nothing. Both fail with `:unknown` for an id that the world never had.
+
+| Question | Its answer has `text()`, and as data |
+|-|-|
+| `what_keeps(things)` | `kept_count` of `asked_count`, those `at_hand`, and the `ways_in` to the others |
+| `why_kept(thing)` | a `reason`, which is `:at_hand`, `:route`, `:would_be_freed` with the cause that a report would give, or `:freed_earlier` |
+
+*At hand* means the player, where they are, and what they hold. Like a report, an answer holds on to
+the world's names until it's dropped, and the `name` of a `why_kept` knows a freed key in its cause.
+
+**To track down a stray link,** ask what keeps a finished chapter's things. A *way in* is a link
+that leads to or gives one of them that isn't at hand, and could open if every other such link were
+removed. Remove all the ways in, and the next collection frees every one that isn't at hand.
+
+```stet
+pub fn track_down_a_stray_link() {
+  var world = World.new()
+  village = world.add("village")
+  mill = world.add("mill")
+  harbor = world.add("harbor")
+  map = world.add("map")
+  _ = world.link(village, "walk", to: mill)
+  _ = world.link(harbor, "buy a map", effects: [:has(map)])
+  _ = world.link(map, "travel back", to: village)
+  world.move_to(harbor)
+
+  keepers = world.what_keeps([village, mill])
+  Console.print(keepers.text())
+  Console.print(world.why_kept(mill).text())
+
+  for step in keepers.ways_in { world.unlink(step.way.id) }
+  Console.print(world.collect().text())
+}
+```
+
+```text
+Kept 2 of 2 things.
+- [travel back] at "map" (link 2) leads to "village".
+
+"mill" is kept by 3 links.
+- [buy a map] at "harbor" (link 1) gives "map".
+- [travel back] at "map" (link 2) leads to "village".
+- [walk] at "village" (link 0) leads to "mill".
+
+Freed 2 of 5 things.
+- "village", "mill"
+  [travel back] at "map" was removed.
+```
+
+**To see what a thing depends on,** such as the ending, ask why it's kept. Its *route* is chosen in
+rounds. Round 0 supplies each place at hand, and each fact that's true now. A link opens in the
+round after its place and its needs have been supplied, and then supplies its effects, and as
+places, whatever it leads to or gives. Each place or fact is credited to the link that supplies it
+in the earliest round, or the oldest of those. The route has the link credited with the thing, the
+links credited with that link's place and needs, and so on, by round and then oldest first. Each
+line says only what the route credits its link with.
+
+**A route is the collector's reason, and may not be playable,** since one coin may seem to pay two
+tolls. It's also just one reason, so removing one of its links may leave the thing kept by another.
+
 ## Speed and size
 
 Things and links are packed into pages of 4,096, and a collection rebuilds only the pages that lose
@@ -148,6 +213,9 @@ test/large.stet:
 | A corridor whose doors were added in random order | none | 300 ms | 23 MB, 23 MB |
 | Keys that each unlock the next, in random order | none | 750 ms | 26 MB, 26 MB |
 | Half a million rooms whose doors were sealed earlier | 67% | 75 ms | 24 MB, 8 MB |
+
+Each question takes a pass or two over the whole world. In those worlds `what_keeps` takes up to
+0.8 s with its text, and `why_kept` up to 1.7 s, even for a route of a million links.
 
 Exits are indexed as the player comes near them. If a large world's links were added in no order, a
 few of the first moves after a collection or a load each take a pass over them all. Until the next
@@ -188,6 +256,13 @@ failed, `collect` would panic before it freed anything.
 - *The exits are right.* `exits` lists every link that's at hand and isn't hidden or gone, and no
   other, oldest first, each with its label and whether it's open. Looking them up in the index
   can't panic or loop, whatever has been done to the world.
+- *The ways in are just what keeps a group.* If they're all removed, the next collection frees the
+  whole group. If any is left, and nothing else has changed, some of it is kept (core/ways_in.stet).
+  Working out the group from the author's list is only tested.
+- *A route is true.* None of its links is gone or sealed. Each does what it's said to, and needs
+  only what's at hand, true now or said of an earlier link. While those links are left, no
+  collection frees the thing, whichever others are removed (core/route.stet). That a kept thing has
+  a route, and which route is chosen, are only tested.
 - *A forged save can't name what isn't there.* If a save of any version loads, its links, the
   player's place and what they hold are all among its things. No bytes can cause a panic as a save
   of version 2 or 3 is split into pages and those are read. Putting the pages together is only
@@ -206,15 +281,19 @@ failed, `collect` would panic before it freed anything.
 - Each freed thing has one explanation, and it's true. That's judged in first and later
   collections, and in a world of several pages. That includes doors that were sealed earlier. The
   wording is tested by examples.
+- Both questions give the counts, the things at hand, the ways in and the route that the plain world
+  does, in the same order and saying the same of each link, before and after collecting, saving and
+  loading. A thing that would be freed has the cause that a real report gives. Asking leaves the
+  save's bytes as they were. The wording is tested by examples.
 - A save has a freed key's name just while a report could still give it.
 - A save of any version loads as it was, and a damaged one is refused.
 - A forged save is refused, or plays, collects and saves by the same rules as any world. The tests
   forge whole saves of about 20 things, cut into many pages, with odd layouts, sealed doors and
   false numbers.
 - Every answer is the one that an untuned version gives (tests/original), down to the words of a
-  report. Only a save's bytes differ.
+  report. Only a save's bytes differ. That version doesn't have the two questions.
 
-About 240 indexes and sums are guarded at run time. The proofs above rule out some of those, and
+About 270 indexes and sums are guarded at run time. The proofs above rule out some of those, and
 the rest would panic if the package had a bug.
 
 A project that adds this package proves some of these claims again, so its first `stet prove` takes
