@@ -256,13 +256,13 @@ failed, `collect` would panic before it freed anything.
 - *The exits are right.* `exits` lists every link that's at hand and isn't hidden or gone, and no
   other, oldest first, each with its label and whether it's open. Looking them up in the index
   can't panic or loop, whatever has been done to the world.
-- *The ways in are just what keeps a group.* If they're all removed, the next collection frees the
-  whole group. If any is left, and nothing else has changed, some of it is kept (core/ways_in.stet).
-  Working out the group from the author's list is only tested.
-- *A route is true.* None of its links is gone or sealed. Each does what it's said to, and needs
-  only what's at hand, true now or said of an earlier link. While those links are left, no
-  collection frees the thing, whichever others are removed (core/route.stet). That a kept thing has
-  a route, and which route is chosen, are only tested.
+- *The ways in are just what keeps a group.* Suppose that some of them are removed, and nothing else
+  changes. If none is left, the next collection frees the whole group, and otherwise it keeps some
+  of it (core/ways_in.stet). Working out the group from the author's list is only tested.
+- *A route is true.* None of its links is gone or sealed, and each needs only what's at hand, true
+  now or supplied by an earlier one. If all other links were removed, a collection would still keep
+  the thing (core/route.stet). That a kept thing has a route, which route is chosen and what each of
+  its lines says are only tested.
 - *A forged save can't name what isn't there.* If a save of any version loads, its links, the
   player's place and what they hold are all among its things. No bytes can cause a panic as a save
   of version 2 or 3 is split into pages and those are read. Putting the pages together is only
