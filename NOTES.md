@@ -1,9 +1,12 @@
 # Notes
 
 ## Open questions about the spec
-- **What does a route say of a link that both leads to a thing and gives it?** Either would supply
-  the thing as a place. Here the line says "leads to", and adds "gives" only if the route also needs
-  the player to have it. A way in says both.
+- **Should a sealed door's lock be waivable?** The ticket doesn't mention collections, but one may
+  have freed what lay behind the door, and has forgotten its other needs and what it took away.
+  Opening it would break rules 1, 2 and 7. So here, waiving the need that sealed it is refused as
+  `:ruled_out`, even if its room is still there. A game avoids that by promising the fact before it
+  collects. A door that no longer remembers which need sealed it refuses each fact that could have,
+  even one that it never needed. To refuse less, every save would have to keep more of each door.
 
 ## Rules that must always hold
 1. Nothing that the player could still reach is freed. When in doubt, it's kept.
@@ -19,6 +22,8 @@
    them is left, something in it is kept.
 10. A route is true: its links alone would keep the thing, and none relies on itself or a later one.
 11. Asking changes nothing. Collecting, saving and loading change no count, no way in and no route.
+12. Waiving a need changes no other link, and nothing else about its own.
+13. Waiving a need never locks a way that was open.
 
 ## Other rules that a user would notice
 - A game may add to its world after a collection, but the collector can't see a chapter that hasn't
@@ -38,6 +43,13 @@
   the thing, or link to it or from it.
 - A sealed door rules out only the first of its needs that can never be true, and only until the
   door is removed or freed. A freed thing stays freed.
+- Waiving takes every copy of one fact from a link's needs, wherever the link is. Having a thing and
+  lacking it are different facts. Nothing happens if the link doesn't need it, or is used up,
+  removed or freed.
+- A waiver is refused for an unknown link, and then for an unknown thing, even if the link is gone.
+  A thing that was freed isn't unknown.
+- Waiving any need of a sealed door but the one that sealed it is accepted, and the door stays
+  locked.
 - A thing behind several barriers is put down to the nearest, and to the oldest if there's a tie.
 - A key is "behind that same lock" only for the barrier that its hiding place is put down to. For
   any other door that needs it, it's "out of reach".
@@ -59,9 +71,13 @@
 - A question about several unknown ids is refused for the lowest.
 - A line of a way in or a route gives the link's move first, and then its effects in order, each
   once and each with its own verb, joined by "and". An answer's text leaves no link out.
+- If a link both leads to a thing and gives it, its line in a route says "leads to", and adds
+  "gives" only if the route also needs the player to have it. A way in says both.
 - An answer's counts have commas, and its ids don't. Each of its lines ends with a newline.
 - Each question takes a few seconds at most on a million things, however long the route, and a game
   that never asks is no slower.
+- A thousand waivers take under a second on a million things, and a game that makes none is no
+  slower.
 - A save's checksums catch accidents. They don't stop a player from editing their save. An edited
   save is refused, or loads as a world that keeps the rules above.
 - A world can be built at compile time, as a `const`.
