@@ -16,7 +16,7 @@ pub type Column {
   width: Width = 0,
   offsets: List<u8> = [],
 
-  // The numbers that have been pushed since.
+  // The numbers that have been pushed since, or all of them if it's been edited.
   loose: List<u32> = [],
 }
   claim @offsets.size == @packed_size * @width and @low <= @high
@@ -230,6 +230,34 @@ pub fn Column.lower_by(edit self, amount: u32) {
   }
 
   for edit number in @loose { number -= amount }
+}
+
+// Subtracts an amount from the numbers from an index on.
+pub fn Column.lower_from(edit self, start: Size, amount: u32) {
+  @loosen()
+  for edit number in @loose[start..] { number -= amount }
+}
+
+// Removes each copy of a number from start..end, and returns how many there were.
+pub simd fn Column.remove_copies(edit self, start: Size, end: Size, unwanted: u32) -> Size {
+  @loosen()
+
+  // A door may have a million needs, so those between the copies are moved a run at a time.
+  var kept_end = start, at = start
+  while at < end {
+    run = @loose[at..end].find(unwanted) else (end - at)
+    if kept_end < at { @loose.copy_items(at, kept_end, run) }
+    kept_end += run
+    at += run + 1
+  }
+
+  @loose.remove_range(kept_end, end)
+  end - kept_end
+}
+
+// It stays loose until it's next packed, so that a series of edits unpacks it only once.
+fn Column.loosen(edit self) {
+  if @packed_size > 0 { self = Column { loose: @list() } }
 }
 
 // Writes 8 times the lowest number plus the width, and then the offsets, or nothing at all if the

@@ -20,6 +20,32 @@ test "a column holds what a list would, however much of it is packed" (
   expect_holds(column, numbers.map(number => number - low))
 }
 
+test "a column is edited as a list would be, however much of it is packed" (
+  digits: List<u8>,
+  packed: u8,
+  cuts: (u8, u8),
+) {
+  numbers = [u32(1000)] + digits.map(digit => 1000 + u32(digit % 3))
+  var column = Column.new()
+  for i, number in numbers {
+    if i == packed % 8 { column.pack() }
+    column.push(number)
+  }
+
+  if each(false, true) { column.pack() }
+  start = cuts.0 % (numbers.size + 1)
+  end = start + cuts.1 % (numbers.size - start + 1)
+  var lowered = copy column
+  lowered.lower_from(start, 7)
+  expect_holds(lowered, numbers[..start] + numbers[start..].map(number => number - 7))
+
+  left = numbers[..start] + numbers[start..end].filter(number => number != 1001) + numbers[end..]
+  expect column.remove_copies(start, end, 1001) == numbers.size - left.size
+  expect_holds(column, left)
+  column.pack()
+  expect_holds(column, left)
+}
+
 fn expect_holds(column: Column, numbers: [u32]) {
   expect column.size() == numbers.size and column.list() == numbers
   for i, number in numbers { expect column.at(i) == number }

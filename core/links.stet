@@ -548,6 +548,11 @@ fn Links.start_page(edit self, first: LinkId) {
   @first_ids.push(u32(first))
 }
 
+// Removes each copy of a need from a link.
+pub fn Links.remove_need(edit self, place: Place, need: Term) {
+  @term_count -= @pages[place.page].needs.remove(place.index, need)
+}
+
 // Makes one list of some pages, and joins each to the last if there's room. So pages stay at least
 // half full on average.
 pub fn Links.of(take pages: List<LinkPage>) -> Links {

@@ -48,6 +48,25 @@ test "links keep all that they were given, as pages fill up and as they're joine
   }
 }
 
+test "removing needs leaves the other links alone, on a packed page or one that's being filled" {
+  count = page_size + 100
+  var links = sample(0, count)
+  edited = [1, 2, 2000, page_size - 1, page_size, page_size + 1, count - 1]
+  for n in edited {
+    place = links.place_of(LinkId(3 * n)) else panic("it was added")
+    links.remove_need(place, Term.about(u32(n), true))
+  }
+
+  if each(false, true) { links = Links.of(links.pages.take()) }
+  expect links.term_count == links.pages.sum(page => page.term_count())
+  for n in 0..count {
+    (page, index) = (links.pages[n / page_size], n % page_size)
+    expect page.needs.of(index)
+      == terms_for(n).filter(need => not (edited.has(n) and need.is_held()))
+    expect page.effects.of(index) == terms_for(n + 1)
+  }
+}
+
 test "a label that's used again and again is stored once" {
   var links = Links {}
   for n in 0..100 {

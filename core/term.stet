@@ -128,6 +128,13 @@ pub inline fn TermLists.end_list(edit self) {
   @ends.push(u32(@terms.size()))
 }
 
+// Removes each copy of a term from a link's list, and returns how many there were.
+pub fn TermLists.remove(edit self, link: Size, term: Term) -> Size {
+  count = @terms.remove_copies(@start(link), @end(link), u32(term))
+  @ends.lower_from(link, u32(count))
+  count
+}
+
 pub fn TermLists.pack(edit self) {
   claim @items() == (old self).items() and @pending() == (old self).pending()
 
