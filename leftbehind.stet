@@ -8,7 +8,7 @@ import ./core/audit { are_closed }
 import ./core/explain
 import ./core/heap { Heap, max_links }
 import ./core/ids
-import ./core/links { Place, hidden_flag, once_flag, removed_flag, sealed_flag }
+import ./core/links { Place, gone_flags, hidden_flag, once_flag, removed_flag, sealed_flag }
 import ./core/mark { Marks, are_least }
 import ./core/play { is_offered }
 import ./core/report
@@ -205,6 +205,27 @@ pub fn World.unlink(edit self, id: LinkId) fails EditError {
   }
 }
 
+// Takes a lock off a door, as when a guard is bribed: from now on the link doesn't need this fact.
+// It does nothing if the link doesn't need it, or is gone.
+//
+// A door that's been sealed can't be opened, so waiving the need that sealed it is refused. Promise
+// that fact before collecting.
+pub fn World.waive(edit self, id: LinkId, need: Fact) fails EditError {
+  claim if fails { identical(self, old self) }
+
+  if id >= @heap.next_link_id { fail :unknown_link(id) }
+  term = @term_for(need)
+  place = @heap.links.place_of(id) else return
+  flags = @heap.links.pages[place.page].flags[place.index]
+  if flags & gone_flags != 0 { return }
+  if flags & sealed_flag != 0 {
+    // Without any other need, it would still be locked for good by the one that sealed it.
+    if @may_be_sealed_by(id, need) { fail :ruled_out(need) }
+  } else if term is some(stored) {
+    @heap.links.remove_need(place, stored)
+  }
+}
+
 // Puts the player somewhere without following a link, as at the start of the story.
 pub fn World.move_to(edit self, id: Id) fails EditError {
   claim if fails { identical(self, old self) }
@@ -344,6 +365,14 @@ fn World.effect_for(self, fact: Fact) -> Term? fails EditError {
   is_settled = @heap.seals.settles(term.slot()) or @heap.settled.has(term.slot())
   if is_settled and not play.is_true(@heap.held, term) { fail :ruled_out(fact) }
   term
+}
+
+// Whether a sealed door was sealed for this need, or could have been if it no longer says. It
+// forgets a key that was freed once it leads nowhere, and an older save says only what's settled.
+fn World.may_be_sealed_by(self, door: LinkId, need: Fact) -> Bool {
+  if @heap.seals.of_door(door) is some(seal) { return seal.need == need }
+  slot = @heap.slot_of(need.thing()) else return need is :has(_)
+  @heap.settled.has(slot) and @heap.held.has(slot) != (need is :has(_))
 }
 
 inline fn World.slot_for_edit(self, id: Id) -> Slot fails EditError {

@@ -62,6 +62,58 @@ test "a door rules out only the first of its needs that can never be true" {
   expect world.follow(picnic) fails :locked
 }
 
+test "the need that sealed a door can't be waived, though any other can" {
+  var Evening { world, garden, night, .. } = evening()
+  rain = world.add("rain")
+  world.make(:has(rain))
+  picnic = world.link(garden, "picnic", needs: [:has(night), :lacks(rain), :lacks(night)])
+  _ = world.collect()
+  if each(false, true) { reload(edit world) }
+  saved = world.save()
+  expect world.waive(picnic, :lacks(rain)) fails :ruled_out(:lacks(rain))
+  for need in [Fact.has(night), :lacks(night), :has(rain)] { world.waive(picnic, need) }
+  expect world.save() == saved
+  expect world.follow(picnic) fails :locked
+
+  world.unlink(picnic)
+  world.waive(picnic, :lacks(rain))
+}
+
+test "nor once its key and its room are freed, unless the key was promised" {
+  var world = World.new()
+  vault = world.add("vault")
+  key = world.add("key")
+  spare = world.add("spare")
+  door = world.link(player, "iron door", to: vault, needs: [:has(key)])
+  var promised = copy world
+  expect world.collect().freed() == [vault, key, spare]
+  if each(false, true) { reload(edit world) }
+  expect world.waive(door, :has(key)) fails :ruled_out(:has(key))
+
+  // The door has forgotten which freed key it wanted.
+  expect world.waive(door, :has(spare)) fails :ruled_out(:has(spare))
+  for need in [Fact.lacks(key), :has(player), :has(world.add("pass"))] { world.waive(door, need) }
+  expect world.follow(door) fails :locked
+
+  promise = promised.promise(:has(key))
+  _ = promised.collect()
+  promised.waive(door, :has(key))
+  promised.unlink(promise)
+  expect promised.collect().freed() == [key]
+  promised.follow(door)
+  expect promised.here() == vault
+}
+
+test "nor if the door was added after its key was freed" {
+  var world = World.new()
+  (key, spare) = (world.add("key"), world.add("spare"))
+  _ = world.collect()
+  door = world.link(player, "door", to: world.add("crypt"), needs: [:has(key), :has(spare)])
+  world.waive(door, :has(spare))
+  expect world.waive(door, :has(key)) fails :ruled_out(:has(key))
+  expect world.collect().text().contains("It needs thing 1, which an earlier collection freed.")
+}
+
 fn load_hex(parts: [Str]) -> World {
   World.load(codec.from_hex(parts.join("")) else panic("it's written in hex"))
 }
@@ -74,7 +126,9 @@ test "what a save of version 2 ruled out stays ruled out" {
     "6261746865676f20696e73696465000000",
   ])
 
-  Evening { garden, night, go_inside, .. } = evening()
+  Evening { garden, night, sunbathe, go_inside, .. } = evening()
+  expect world.waive(sunbathe, :lacks(night)) fails :ruled_out(:lacks(night))
+  for need in [Fact.has(night), :has(garden)] { world.waive(sunbathe, need) }
   expect world.exits().map(exit => (exit.label, exit.is_open))
     == [("sunbathe", false), ("go inside", true)]
 
@@ -274,7 +328,8 @@ test "a door that a save of version 2 had sealed stays unnamed" {
   ])
 
   if each(false, true) { reload(edit world) }
-  climb_out = heist().climb_out
+  Heist { key, door, climb_out, .. } = heist()
+  expect world.waive(door, :has(key)) fails :ruled_out(:has(key))
   world.follow(climb_out)
   expect world.collect().regions()[0].cause is :one_way(way) and way.id == climb_out
 }

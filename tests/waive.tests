@@ -1,0 +1,173 @@
+// Taking a lock off a door. sealed.tests has the doors that a collection sealed first.
+
+import leftbehind { Exit, Fact, Id, LinkId, World, player }
+
+data Palace { world: World, palace: Id, pass: Id, guard_post: LinkId, walk: LinkId }
+
+fn guarded_palace() -> Palace {
+  var world = World.new()
+  hall = world.add("hall")
+  palace = world.add("palace")
+  yard = world.add("yard")
+  pass = world.add("pass")
+  guard_post = world.link(hall, "guard post", to: palace, needs: [:has(pass)])
+  walk = world.link(hall, "walk", to: yard)
+  world.move_to(hall)
+  Palace { world, palace, pass, guard_post, walk }
+}
+
+fn locks(world: World) -> List<(Text, Bool)> {
+  world.exits().map(exit => (exit.label, exit.is_open))
+}
+
+test "a link whose need is waived opens, and keeps its id and its position" {
+  var Palace { world, palace, pass, guard_post, walk } = guarded_palace()
+  expect locks(world) == [("guard post", false), ("walk", true)]
+  world.waive(guard_post, :has(pass))
+  expect world.exits() == [
+    Exit { id: guard_post, label: "guard post", is_open: true },
+    Exit { id: walk, label: "walk", is_open: true },
+  ]
+
+  world.follow(guard_post)
+  expect world.here() == palace and world.inventory().is_empty()
+}
+
+test "every copy of the fact goes, and having isn't lacking" {
+  var world = World.new()
+  hall = world.add("hall")
+  tower = world.add("tower")
+  key = world.add("key")
+  night = world.add("night")
+  gate = world.link(hall, "gate", to: tower, needs: [:has(key), :lacks(night), :has(key)])
+  world.move_to(hall)
+  world.make(:has(night))
+  world.waive(gate, :has(night))
+  world.waive(gate, :has(key))
+  expect locks(world) == [("gate", false)]
+  world.make(:lacks(night))
+  expect locks(world) == [("gate", true)]
+  world.make(:has(night))
+  expect locks(world) == [("gate", false)]
+  world.waive(gate, :lacks(night))
+  expect locks(world) == [("gate", true)]
+}
+
+test "the link needn't be at hand, keeps its effects and is still once only" {
+  var world = World.new()
+  bank = world.add("bank")
+  town = world.add("town")
+  coin = world.add("coin")
+  stamp = world.add("stamp")
+  toll = [Fact.lacks(coin), :has(stamp)]
+  bridge = world.link(bank, "toll bridge", town, needs: [:has(coin)], effects: toll, is_once: true)
+  _ = world.link(bank, "toll road", to: town, needs: [:has(coin)])
+  ford = world.link(town, "ford", to: bank)
+  world.move_to(town)
+  world.waive(bridge, :has(coin))
+  world.follow(ford)
+  expect locks(world) == [("toll bridge", true), ("toll road", false)]
+  world.follow(bridge)
+  expect world.here() == town and world.inventory() == [stamp]
+
+  world.follow(ford)
+  world.waive(bridge, :has(coin))
+  expect locks(world) == [("toll road", false)]
+}
+
+test "a route goes by the needs that are left, a hidden link stays hidden, and a save keeps both" {
+  var world = World.new()
+  hall = world.add("hall")
+  cellar = world.add("cellar")
+  vault = world.add("vault")
+  key = world.add("key")
+  door = world.link(hall, "secret door", to: vault, needs: [:has(key)], is_hidden: true)
+  go_down = world.link(hall, "go down", to: cellar)
+  take_key = world.link(cellar, "take key", effects: [:has(key)])
+  world.move_to(hall)
+  expect world.why_kept(vault).reason is :route(steps)
+    and steps.map(step => step.way.id) == [go_down, take_key, door]
+
+  world.waive(door, :has(key))
+  if each(false, true) { world = World.load(world.save()) }
+  expect world.why_kept(vault).text() == """
+    "vault" is kept by 1 link.
+    - [secret door] at "hall" (link 0) leads to "vault".
+
+    """
+  expect locks(world) == [("go down", true)]
+  world.follow(door)
+  expect world.here() == vault and not world.holds(key)
+}
+
+test "a key behind its own door is kept once the door doesn't need it" {
+  var world = World.new()
+  hall = world.add("hall")
+  vault = world.add("vault")
+  key = world.add("key")
+  door = world.link(hall, "iron door", to: vault, needs: [:has(key)])
+  _ = world.link(vault, "take key", effects: [:has(key)])
+  world.move_to(hall)
+  world.waive(door, :has(key))
+  expect world.what_keeps([vault, key]).text() == """
+    Kept 2 of 2 things.
+    - [iron door] at "hall" (link 0) leads to "vault".
+
+    """
+  expect world.collect().freed_count() == 0 and locks(world) == [("iron door", true)]
+}
+
+test "the other needs stay in their order" {
+  var world = World.new()
+  hall = world.add("hall")
+  vault = world.add("vault")
+  keys = ["red", "blue", "green"].map(color => Fact.has(world.add("{color} key")))
+  door = world.link(hall, "iron door", to: vault, needs: keys)
+  world.move_to(hall)
+  world.waive(door, keys[0])
+  expect world.why_kept(vault).text() == """
+    "vault" would be freed.
+      [iron door] at "hall" is locked for good.
+        It needs "blue key", and nothing can bring that about.
+        It needs "green key", and nothing can bring that about.
+
+    """
+}
+
+test "an unknown link is refused before an unknown thing, and that changes nothing" {
+  var Palace { world, pass, guard_post, .. } = guarded_palace()
+  saved = world.save()
+  expect world.waive(LinkId(2), :has(pass)) fails :unknown_link(LinkId(2))
+  expect world.waive(LinkId(2), :has(Id(5))) fails :unknown_link(LinkId(2))
+  expect world.waive(guard_post, :has(Id(5))) fails :unknown(Id(5))
+  expect world.save() == saved
+}
+
+test "nothing happens to a link that's removed or freed, but an unknown thing is still refused" {
+  var Palace { world, pass, guard_post, walk, .. } = guarded_palace()
+  if each(false, true) {
+    world.unlink(guard_post)
+  } else {
+    world.follow(walk)
+    _ = world.collect()
+  }
+
+  if each(false, true) { _ = world.collect() }
+  saved = world.save()
+  world.waive(guard_post, :has(pass))
+  expect world.waive(guard_post, :lacks(Id(5))) fails :unknown(Id(5))
+  expect world.save() == saved
+}
+
+test "a need about a freed thing isn't taken for one about the thing that has its slot now" {
+  var world = World.new()
+  medal = world.add("medal")
+  alarm = world.add("alarm")
+  sneak = world.link(player, "sneak", needs: [:lacks(medal), :lacks(alarm)], effects: [:has(alarm)])
+  expect world.collect().freed() == [medal]
+  world.follow(sneak)
+  for need in [Fact.lacks(medal), :has(medal)] { world.waive(sneak, need) }
+  expect world.follow(sneak) fails :locked
+  world.waive(sneak, :lacks(alarm))
+  world.follow(sneak)
+}
