@@ -47,12 +47,7 @@ fn Twins.expect_only_useful_names(self) {
   saved = @world.save()
   for id in @plain.ids().filter(id => not @world.has(id)) {
     expect saved.contains(@plain.things[Int(id)].name) == @sealed_by.any((door, need) => {
-      way = @plain.way(door)
-      need == :has(id)
-        and @has_link(door)
-        and not @too_late.has(door)
-        and ((way.to != player and @world.has(way.to))
-          or way.effects.any(effect => effect is :has(gift) and @world.has(gift)))
+      need == :has(id) and @has_link(door) and not @too_late.has(door) and @leads_anywhere(door)
     })
   }
 }

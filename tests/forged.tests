@@ -1,4 +1,4 @@
-import leftbehind { Id, LinkId, Refusal, Region, World, player }
+import leftbehind { Fact, Id, LinkId, Refusal, Region, World, player }
 import random { Rng }
 import ./forger { forge }
 import ./twins { Twins, random_story }
@@ -26,6 +26,7 @@ test "a save in any layout that the format allows loads as the world that it tel
   var rng = random.new(seed)
   var twins = if each(false, true) { collected_story(edit rng) } else { story(edit rng) }
   twins.world = World.load(forge(twins, rng.next(), lie_chance: 0.0))
+  twins.forgetful.clear()  // The forger says why every door was sealed.
   for _ in 0..30 {
     twins.expect_same_view()
     match rng.below(10) {
@@ -77,6 +78,13 @@ fn expect_sound(take loaded: World, edit rng: Rng) {
     for _ in 0..5 {
       expect_same_view(whole, collected)
       link = rng.choice(whole.exits().map(exit => exit.id)) else LinkId(rng.below(60))
+      id = Id(rng.below(20))
+      waive_in_both(
+        edit whole,
+        edit collected,
+        link,
+        if rng.chance(0.6) { :has(id) } else { :lacks(id) },
+      )
       expect refusal(edit whole, link) == refusal(edit collected, link)
     }
 
@@ -125,6 +133,12 @@ fn expect_same_view(one: World, other: World) {
 fn refusal(edit world: World, link: LinkId) -> Refusal? {
   world.follow(link) catch e { return e }
   none
+}
+
+// Whatever the collected world accepts, the whole one does too.
+fn waive_in_both(edit whole: World, edit collected: World, link: LinkId, need: Fact) {
+  collected.waive(link, need) catch _ { return }
+  whole.waive(link, need)
 }
 
 // A forged world may have used up its ids.

@@ -63,6 +63,10 @@ pub fn Plain.unlink(edit self, id: LinkId) {
   @state.gone.sort()
 }
 
+pub fn Plain.waive(edit self, id: LinkId, need: Fact) {
+  if not @state.gone.has(id) { @ways[Int(id)].needs.retain(other => other != need) }
+}
+
 fn Plain.refusal(self, id: LinkId) -> Refusal? {
   way = @way(id)
   if @state.gone.has(id) or not @at_hand().has(way.from) { return :not_here }

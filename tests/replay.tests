@@ -83,6 +83,24 @@ test "an edit is refused just while it would undo a collection, as sealed doors 
   }
 }
 
+test "a waiver does what it would have done with no collection, or is refused" (seed: u32) {
+  var rng = random.new(seed)
+  var twins = random_story(edit rng, 6, 24)
+  for _ in 0..8 {
+    if rng.chance(0.7) { _ = twins.collect() }
+    if rng.chance(0.3) { twins.world = World.load(twins.world.save()) }
+    for id in twins.plain.link_ids().filter(_ => rng.chance(0.3)) {
+      open_before = twins.world.exits().filter(exit => exit.is_open)
+      twins.waive_any(id, edit rng)
+      twins.expect_same_view()
+      expect open_before.all(exit => twins.world.exits().has(exit))
+    }
+
+    for _ in 0..4 { twins.step(edit rng) }
+    twins.add_chapter(edit rng, 1, 4)
+  }
+}
+
 // This knows nothing of marking. It tries every move in every state that the player can get into.
 test "no way of playing on ever meets something that was freed" (seed: u32) {
   var rng = random.new(seed)

@@ -11,6 +11,9 @@ data Pair {
   // How many ids have been given out.
   things: Int = 1,
   links: Int = 0,
+
+  // The needs that each link was given.
+  needs: List<List<Fact>> = [],
 }
 
 test "small worlds give the original's answers, whatever is done to them" (seed: u32) {
@@ -150,7 +153,7 @@ fn random_text(edit rng: Rng) -> Text {
 fn Pair.step(edit self, edit rng: Rng) {
   id = if rng.chance(0.3) { @plain.here() } else { Id(rng.below(@things + 1)) }
   link = LinkId(rng.below(@links + 1))
-  match rng.below(16) {
+  match rng.below(19) {
     0 => _ = @add(edit rng)
     1 => @link_any(edit rng)
     2 => @link(random_plan(id, player, @things, edit rng))
@@ -165,6 +168,11 @@ fn Pair.step(edit self, edit rng: Rng) {
     }
     8 => expect error_of(() => @tuned.unlink(link)) == error_of(() => @plain.unlink(link))
     9 => @follow(link)
+    10..=12 => {
+      own = if @needs.get(Int(link)) is some(needs) { rng.choice(needs) } else { none }
+      need = own else random_fact(player, @things + 1, edit rng)
+      expect error_of(() => @tuned.waive(link, need)) == error_of(() => @plain.waive(link, need))
+    }
     else => if rng.choice(@plain.exits()) is some(exit) { @follow(exit.id) }
   }
 }
@@ -200,7 +208,10 @@ fn Pair.link(edit self, plan: Plan) {
     expect id == next
   })
 
-  if error is none { @links += 1 }
+  if error is none {
+    @links += 1
+    @needs.push(needs)
+  }
 }
 
 fn Pair.move_to(edit self, id: Id) {

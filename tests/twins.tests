@@ -14,6 +14,9 @@ pub data Twins {
   // The doors that were added after that key had been freed.
   too_late: Set<LinkId> = Set(),
 
+  // The doors that no longer know which freed key sealed them, since they lead nowhere.
+  forgetful: Set<LinkId> = Set(),
+
   // The links that `unlink` took away, as against those that were used up.
   removed: Set<LinkId> = Set(),
 
@@ -36,7 +39,7 @@ pub fn Twins.add_chapter(edit self, edit rng: Rng, things: Int, links: Int) {
 
 // Makes a move, or now and then an edit such as a game's own code would make.
 pub fn Twins.step(edit self, edit rng: Rng) {
-  match rng.below(16) {
+  match rng.below(18) {
     0 => _ = @add_thing()
     1..=3 => @add_link(edit rng)
     4 => @make(@any_fact(edit rng))
@@ -44,6 +47,7 @@ pub fn Twins.step(edit self, edit rng: Rng) {
     6 => @set_data(@any_id(edit rng), rng.bytes(3))
     7 => if rng.choice(@plain.link_ids()) is some(id) { @unlink(id) }
     8..=10 => if rng.choice(@plain.link_ids()) is some(id) { @follow(id) }
+    11..=12 => if rng.choice(@plain.link_ids()) is some(id) { @waive_any(id, edit rng) }
     else => if rng.choice(@plain.exits()) is some(exit) { @follow(exit.id) }
   }
 }
@@ -83,11 +87,22 @@ pub fn Twins.collect(edit self) -> Report {
     }
   }
 
+  for door, need in @sealed_by {
+    if not @world.has(need.thing()) and not @leads_anywhere(door) { @forgetful.add(door) }
+  }
+
   report
 }
 
 pub fn Twins.has_link(self, id: LinkId) -> Bool {
   not @plain.state.gone.has(id) and @world.has(@plain.way(id).from)
+}
+
+// Whether anything is left of what a link leads to or gives.
+pub fn Twins.leads_anywhere(self, id: LinkId) -> Bool {
+  way = @plain.way(id)
+  (way.to != player and @world.has(way.to))
+    or way.effects.any(effect => effect is :has(gift) and @world.has(gift))
 }
 
 fn Twins.is_ruled_out(self, fact: Fact) -> Bool {
@@ -140,6 +155,23 @@ pub fn Twins.unlink(edit self, id: LinkId) {
   if not @plain.state.gone.has(id) { @removed.add(id) }
   @world.unlink(id)
   @plain.unlink(id)
+}
+
+// It's usually one of the link's needs.
+pub fn Twins.waive_any(edit self, id: LinkId, edit rng: Rng) {
+  own = rng.choice(@plain.way(id).needs)
+  @waive(id, if own is some(need) and rng.chance(0.7) { need } else { @any_fact(edit rng) })
+}
+
+// It's refused just if it's the need that sealed the door, or the door can't tell.
+pub fn Twins.waive(edit self, id: LinkId, need: Fact) {
+  is_freed_key = need is :has(key) and not @world.has(key)
+  if @has_link(id) and (@sealed_by.get(id) == need or (@forgetful.has(id) and is_freed_key)) {
+    expect @world.waive(id, need) fails :ruled_out(need)
+  } else {
+    @world.waive(id, need)
+    @plain.waive(id, need)
+  }
 }
 
 pub fn Twins.make(edit self, fact: Fact) {

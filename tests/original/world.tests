@@ -91,6 +91,27 @@ pub fn World.unlink(edit self, id: LinkId) fails EditError {
   if @heap.links[index].exists() { @heap.links[index].status = :removed }
 }
 
+pub fn World.waive(edit self, id: LinkId, need: Fact) fails EditError {
+  if id >= @heap.next_link_id { fail :unknown_link(id) }
+  term = @term_for(need)
+  index = @heap.index_of(id) else return
+  link = @heap.links[index]
+  if link.status is :sealed {
+    could_be_why = if term is some(known) {
+      @heap.settled.has(known.slot()) and not play.is_true(@heap.held, known)
+    } else {
+      need is :has(_)
+    }
+
+    if link.sealed_by == need or (link.sealed_by is none and could_be_why) { fail :ruled_out(need) }
+  } else if link.status is :usable {
+    left = @heap.needs(link).filter(other => other != term)
+    start = link.middle - u32(left.size)
+    @heap.terms[start..link.middle].copy_from(left)
+    @heap.links[index].start = start
+  }
+}
+
 pub fn World.move_to(edit self, id: Id) fails EditError {
   slot = @slot_for_edit(id)
   play.move_to(edit @heap, slot)
