@@ -1,6 +1,7 @@
 // Times worlds of a million things, and fails if a collection keeps the wrong number of them. The
 // boxes, the corridor and the great door would take hours if marking started over whenever it found
-// a key. It times both questions too, and fails if their answers are wrong for the last two worlds.
+// a key. It times both questions too, and fails if their answers are wrong for two more worlds.
+// Last, it times a thousand waivers, and fails if they open the wrong doors.
 
 import leftbehind { Fact, Id, LinkId, World, player }
 import random
@@ -192,6 +193,51 @@ fn ask_about_one_prize() {
   if why.lines().size != 3 + needs.size { panic("the cause should have two links, and each need") }
 }
 
+// Each door of a corridor needs a key that nothing gives.
+fn waive_along_a_corridor() {
+  var world = World.new()
+  rooms = List.filled_by(thing_count, n => world.add("room {n + 1}"))
+  key = world.add("key")
+  doors = List.filled_by(thing_count - 1, n => {
+    world.link(rooms[n], "door", to: rooms[n + 1], needs: [:has(key)])
+  })
+
+  world.move_to(rooms[0])
+  var scattered = copy world
+  var start = Clock.monotonic()
+  for n in 0..1000 { scattered.waive(doors[n * 997], :has(key)) }
+  scattered_ms = lap(edit start)
+  for door in doors[..1000] { world.waive(door, :has(key)) }
+  first_ms = lap(edit start)
+  Console.print("corridor: waiving the first 1,000 doors {first_ms} ms, any 1,000 {scattered_ms}")
+
+  if max(first_ms, scattered_ms) >= 1000 { panic("a thousand waivers should take under a second") }
+  if world.collect().kept_count() != 1002 { panic("1,002 things should have been kept") }
+  for door in doors[..1000] { world.follow(door) }
+  if world.here() != rooms[1000] or world.exits().map(exit => exit.is_open) != [false] {
+    panic("the player should be in room 1,001, before a locked door")
+  }
+}
+
+// One door needs a million keys, and the player lacks a thousand of them.
+fn waive_at_one_door() {
+  var world = World.new()
+  needs = List<Fact>.filled_by(thing_count, n => :has(world.add("key {n}")))
+  door = world.link(player, "great door", needs: needs)
+  for n, need in needs {
+    if n % 1000 != 0 { world.make(need) }
+  }
+
+  world = World.load(world.save())
+  var start = Clock.monotonic()
+  for n in 0..1000 { world.waive(door, needs[n * 1000]) }
+  Console.print("one door with a million needs: waiving 1,000 of them {lap(edit start)} ms")
+
+  world.follow(door)
+  world.make(:lacks(needs[1].thing()))
+  if world.exits()[0].is_open { panic("the door should still need its other keys") }
+}
+
 // Returns the milliseconds since start, and starts again.
 fn lap(edit start: MonotonicTime) -> Int {
   now = Clock.monotonic()
@@ -208,4 +254,6 @@ fn main() {
   measure("sealed wing", sealed_wing(), 1 + thing_count / 4)
   ask_about_pairs_of_keys()
   ask_about_one_prize()
+  waive_along_a_corridor()
+  waive_at_one_door()
 }
