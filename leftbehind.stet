@@ -213,6 +213,22 @@ pub fn World.unlink(edit self, id: LinkId) fails EditError {
 pub fn World.waive(edit self, id: LinkId, need: Fact) fails EditError {
   claim if fails { identical(self, old self) }
 
+  // A usable link loses each copy of that need, and nothing else in the world changes.
+  spec before = (old self).heap
+  claim identical(@heap, Heap { ..before, links: @heap.links })
+  claim if id < before.next_link_id
+      and need.thing() < before.next_id
+      and before.links.place_of(id) is some(place)
+      and before.links.pages[place.page].is_usable(place.index)
+      and before.slot_of(need.thing()) is some(slot) {
+    succeeds and @heap.links.has_waived(before.links, place, Term.about(slot, need is :has(_)))
+  } else {
+    identical(self, old self)
+  }
+
+  // No way that was open is locked.
+  claim play.locks_nothing(before.held, before.links, @heap.links)
+
   if id >= @heap.next_link_id { fail :unknown_link(id) }
   term = @term_for(need)
   place = @heap.links.place_of(id) else return
@@ -223,6 +239,7 @@ pub fn World.waive(edit self, id: LinkId, need: Fact) fails EditError {
     if @may_be_sealed_by(id, need) { fail :ruled_out(need) }
   } else if term is some(stored) {
     @heap.links.remove_need(place, stored)
+    proof play.waiving_locks_nothing(before.held, before.links, @heap.links, place, stored)
   }
 }
 

@@ -6,7 +6,7 @@ import ./core/heap { Heap }
 import ./core/links { Link, LinkPage, Place, gone_flags, moves_flag, sealed_flag, unusable_flags }
 import ./core/mark { Marks }
 import ./core/moves { is_moved_set, rank, stays_apart }
-import ./core/play { Refusal, is_held_after, is_true }
+import ./core/play { Refusal, are_true, is_held_after, opens_by_its_needs }
 import ./core/swept { moved_terms, survives, swept }
 import ./core/term { Term, TermLists }
 import ./core/things { Slot, player_slot }
@@ -174,18 +174,6 @@ proof fn flags_stay_or_seal(flags: u8) {
   claim (flags | sealed_flag) & gone_flags == flags & gone_flags
     and (still | sealed_flag) & gone_flags == flags & gone_flags
   claim (flags | sealed_flag) & unusable_flags != 0 and (still | sealed_flag) & unusable_flags != 0
-}
-
-spec fn are_true(held: BitSet, terms: [u32]) -> Bool {
-  every term in terms { is_true(held, Term(term)) }
-}
-
-proof fn opens_by_its_needs(held: BitSet, page: LinkPage, index: Int) {
-  require page.is_whole(), 0 <= index < page.flags.size
-  claim play.can_open(held, page, index)
-    == (page.is_usable(index) and are_true(held, page.link(index).needs))
-
-  page.needs.positions_agree(index)
 }
 
 proof fn needs_are_met_alike(needs: [u32], kept: BitSet, held: BitSet, new_held: BitSet) {

@@ -234,17 +234,31 @@ pub fn Column.lower_by(edit self, amount: u32) {
 
 // Subtracts an amount from the numbers from an index on.
 pub fn Column.lower_from(edit self, start: Size, amount: u32) {
+  claim @numbers().size == (old self).numbers().size
+  claim every index, number in (old self).numbers() {
+    @numbers()[index] == if index < start { number } else { number - amount }
+  }
+
   @loosen()
   for edit number in @loose[start..] { number -= amount }
 }
 
 // Removes each copy of a number from start..end, and returns how many there were.
 pub simd fn Column.remove_copies(edit self, start: Size, end: Size, unwanted: u32) -> Size {
+  require start <= end <= @size()
+  spec before = (old self).numbers()
+  claim @numbers() == before[..start] + without(before[start..end], unwanted) + before[end..]
+  claim result == before.size - @numbers().size
+
   @loosen()
 
   // A door may have a million needs, so those between the copies are moved a run at a time.
   var kept_end = start, at = start
   while at < end {
+    invariant start <= kept_end <= min(at, end) and at <= end + 1 and @loose.size == before.size
+    invariant @loose[..kept_end] == before[..start] + without(before[start..min(at, end)], unwanted)
+    invariant every later in min(at, end)..before.size { @loose[later] == before[later] }
+
     run = @loose[at..end].find(unwanted) else (end - at)
     if kept_end < at { @loose.copy_items(at, kept_end, run) }
     kept_end += run
@@ -257,6 +271,8 @@ pub simd fn Column.remove_copies(edit self, start: Size, end: Size, unwanted: u3
 
 // It stays loose until it's next packed, so that a series of edits unpacks it only once.
 fn Column.loosen(edit self) {
+  claim @packed_size == 0 and @loose == (old self).numbers()
+
   if @packed_size > 0 { self = Column { loose: @list() } }
 }
 
@@ -329,6 +345,10 @@ pub spec fn is_rising(numbers: [u32]) -> Bool {
   every later in 0..numbers.size {
     every earlier in 0..later { numbers[earlier] <= numbers[later] }
   }
+}
+
+pub spec fn without(numbers: [u32], unwanted: u32) -> [u32] {
+  numbers.filter(number => number != unwanted)
 }
 
 // One of some lists that are stored end to end.

@@ -4,7 +4,7 @@
 // are mostly about things that were too, so their slots pack into two bytes.
 
 import cursor { Cursor }
-import ./column { Column }
+import ./column { Column, without }
 import ./ids { LinkId }
 import ./page { PageIds, page_of_id, page_size }
 import ./sections { Damaged, put_number, read_below }
@@ -548,8 +548,26 @@ fn Links.start_page(edit self, first: LinkId) {
   @first_ids.push(u32(first))
 }
 
+// The link at a place has lost each copy of a need. No other link has changed, and nothing else
+// about that one.
+pub spec fn Links.has_waived(self, before: Links, place: Place, need: Term) -> Bool {
+  @pages.size == before.pages.size
+    and @first_ids == before.first_ids
+    and every number, page in before.pages {
+      @pages[number].links().size == page.links().size and every index, link in page.links() {
+        is_waived = number == place.page and index == place.index
+        needs = if is_waived { without(link.needs, u32(need)) } else { link.needs }
+        identical(@pages[number].link(index), Link { ..link, needs })
+      }
+    }
+}
+
 // Removes each copy of a need from a link.
 pub fn Links.remove_need(edit self, place: Place, need: Term) {
+  claim @has_waived(old self, place, need)
+  claim if are_whole((old self).pages) { are_whole(@pages) }
+  claim @is_like(old self)
+
   @term_count -= @pages[place.page].needs.remove(place.index, need)
 }
 

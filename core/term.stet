@@ -1,7 +1,7 @@
 // How a link's needs and effects are stored.
 
 import cursor { Cursor }
-import ./column { Column, is_rising, part }
+import ./column { Column, is_rising, part, without }
 import ./ids { Fact }
 import ./moves { Moves, are_kept }
 import ./swept { all_terms_move, moved_terms }
@@ -130,6 +130,12 @@ pub inline fn TermLists.end_list(edit self) {
 
 // Removes each copy of a term from a link's list, and returns how many there were.
 pub fn TermLists.remove(edit self, link: Size, term: Term) -> Size {
+  spec before = (old self).items()
+  claim link < before.size and @items().size == before.size and @pending() == (old self).pending()
+  claim every n, terms in before {
+    @items()[n] == if n == link { without(terms, u32(term)) } else { terms }
+  }
+
   count = @terms.remove_copies(@start(link), @end(link), u32(term))
   @ends.lower_from(link, u32(count))
   count
