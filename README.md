@@ -58,7 +58,7 @@ has a `to`. A link from `player` works anywhere. For "this key or that one", add
 
 | To | Call |
 |-|-|
-| Build | `add`, `link`, `unlink`, `set_data` |
+| Build | `add`, `link`, `unlink`, `waive`, `set_data` |
 | Play | `exits`, `follow`, `here`, `holds`, `inventory`, `name`, `data` |
 | Run a cutscene | `move_to`, `make` |
 | Keep what the game's own code needs | `pin`, `promise` |
@@ -77,6 +77,7 @@ tell it about these before you collect:
 |-|-|
 | A cutscene or a later chapter will use a thing | `world.pin(thing)` |
 | It may give, take, set or clear something | `world.promise(:has(key))`, or `:lacks(flag)` |
+| It may waive a link's need | `world.promise(need)` |
 | A room's data mentions another thing | `world.link(room, "", to: other, is_hidden: true)` |
 
 Each returns a link, which you `unlink` when it no longer applies. If you forget to tell the
@@ -85,6 +86,41 @@ data gives none.
 
 These links are hidden from `exits`, but `follow` takes them like any other. So don't pass it an id
 that the player chose unless `exits` lists it.
+
+## Taking a lock off a door
+
+`world.waive(link, fact)` makes a link stop needing a fact, as when a guard is bribed or a storm
+breaks a bolt. The link needn't be at hand, and the player doesn't move, gain or lose anything.
+
+```stet
+pub fn bribe_the_guard() {
+  var world = World.new()
+  hall = world.add("hall")
+  palace = world.add("palace")
+  pass = world.add("pass")
+  guard_post = world.link(hall, "guard post", to: palace, needs: [:has(pass)])
+  world.move_to(hall)
+
+  // Nothing gives the pass, so without the promise this would seal the door and free the palace.
+  promise = world.promise(:has(pass))
+  _ = world.collect()
+
+  world.waive(guard_post, :has(pass))
+  world.unlink(promise)
+  world.follow(guard_post)
+}
+```
+
+- Every copy of the fact goes. `:has(thing)` and `:lacks(thing)` are different facts.
+- The rest of the link stays: its id, its position among the exits, its label, where it leads, its
+  other needs in their order, its effects, and whether it's hidden or once only.
+- Exits, moves, collections, reports and both questions go by the needs that are left, and a save
+  keeps the change.
+- Nothing happens if the link doesn't need the fact, or is used up, removed or freed.
+- It fails with `:unknown_link` for a link that the world never had, and then with `:unknown` for
+  such a thing.
+- **It can't open a [sealed door](#sealed-doors).** Waiving the need that sealed one fails with
+  `:ruled_out`, so promise each fact that you may waive before you collect.
 
 ## How it collects
 
@@ -114,8 +150,14 @@ door is added after its key was freed, the source is `:freed`, and the text give
 An edit that would make that need true fails with `:ruled_out`, until the last door that was sealed
 on its account is removed or freed. A freed thing stays freed.
 
+Waiving that need fails with `:ruled_out` too, even if the door's room is still there, since the
+door has forgotten its other needs and what it took away. Waiving any other fact is accepted, and
+leaves it locked. But once its key has been freed, and all that it led to or gave, a door forgets
+which key that was. It then refuses a waiver of having any freed thing.
+
 **An older save (version 1 or 2) doesn't say why its doors were sealed.** So no report names those
-doors, and what it ruled out stays ruled out for the rest of that game.
+doors, and what it ruled out stays ruled out for the rest of that game. Each of those doors refuses
+a waiver of any such fact, or of having any freed thing.
 
 ## Asking why things are kept
 
@@ -217,6 +259,9 @@ test/large.stet:
 Each question takes a pass or two over the whole world. In those worlds `what_keeps` takes up to
 0.8 s with its text, and `why_kept` up to 1.7 s, even for a route of a million links.
 
+A waiver's time depends on how many needs its link's page has, and not on the size of the world. On
+a million things a thousand of them take about 1 ms, or 0.25 s if one door has a million needs.
+
 Exits are indexed as the player comes near them. If a large world's links were added in no order, a
 few of the first moves after a collection or a load each take a pass over them all. Until the next
 collection, `exits` also steps over the links at hand that were used up or removed, which takes
@@ -263,13 +308,17 @@ failed, `collect` would panic before it freed anything.
   now or supplied by an earlier one. If all other links were removed, a collection would still keep
   the thing (core/route.stet). That a kept thing has a route, which route is chosen and what each of
   its lines says are only tested.
+- *A waiver changes only that need.* A link that isn't gone or sealed loses every copy of the fact,
+  and keeps its other needs in order. Nothing else about it changes, and no other link or thing, or
+  the player. Waiving a need of a link that's gone or sealed changes nothing. No link that was open
+  is locked (leftbehind.stet). Which waivers are refused, and why, is only tested.
 - *A forged save can't name what isn't there.* If a save of any version loads, its links, the
   player's place and what they hold are all among its things. No bytes can cause a panic as a save
   of version 2 or 3 is split into pages and those are read. Putting the pages together is only
   tested for panics, and so is reading version 1, or why doors were sealed. Nothing is proved about
   the memory or time that a save costs.
-- *A refusal changes nothing.* That covers `follow`, `add`, `link`, `unlink`, `set_data`, `move_to`,
-  `make`, `pin` and `promise`.
+- *A refusal changes nothing.* That covers `follow`, `add`, `link`, `unlink`, `waive`, `set_data`,
+  `move_to`, `make`, `pin` and `promise`.
 
 **Only tested,** mostly on random stories, against a plain world that never frees anything:
 - A collection ends, passes its check and doesn't panic, and `unreachable` lists what it would free.
@@ -277,7 +326,8 @@ failed, `collect` would panic before it freed anything.
 - Whole games show the same places, data, inventory, exits and refusals however often they're
   collected. In small worlds, every move is tried in every state.
 - An edit after a collection does what it would have done without one, or is refused. A fact is
-  ruled out just while a door that it sealed is in the world.
+  ruled out just while a door that it sealed is in the world. A sealed door refuses to waive just
+  the need that sealed it, or those that could have if it has forgotten.
 - Each freed thing has one explanation, and it's true. That's judged in first and later
   collections, and in a world of several pages. That includes doors that were sealed earlier. The
   wording is tested by examples.
@@ -293,7 +343,7 @@ failed, `collect` would panic before it freed anything.
 - Every answer is the one that an untuned version gives (tests/original), down to the words of a
   report. Only a save's bytes differ. That version doesn't have the two questions.
 
-About 270 indexes and sums are guarded at run time. The proofs above rule out some of those, and
+About 280 indexes and sums are guarded at run time. The proofs above rule out some of those, and
 the rest would panic if the package had a bug.
 
 A project that adds this package proves some of these claims again, so its first `stet prove` takes

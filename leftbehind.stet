@@ -235,7 +235,7 @@ pub fn World.waive(edit self, id: LinkId, need: Fact) fails EditError {
   flags = @heap.links.pages[place.page].flags[place.index]
   if flags & gone_flags != 0 { return }
   if flags & sealed_flag != 0 {
-    // Without any other need, it would still be locked for good by the one that sealed it.
+    // The need that sealed it keeps it locked for good, so waiving another makes no difference.
     if @may_be_sealed_by(id, need) { fail :ruled_out(need) }
   } else if term is some(stored) {
     @heap.links.remove_need(place, stored)
