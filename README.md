@@ -277,46 +277,52 @@ needs and effects at once. Past that, an edit fails with `:full`.
 
 The proofs hold for worlds of any size, on any number of cores. Unless they say otherwise they're
 about calls that return, so they rule out a wrong answer and not a panic. They speak of things and
-links by where they're stored. Finding that place from an id is only tested.
+links by where they're stored. Finding that place from an id is only tested, and so are the ids,
+names and words that a report or a question gives back.
 
-**Checked on every collection:** no link that might open leads out of what was marked. If that
-failed, `collect` would panic before it freed anything.
+Below, a *move* is a call of `follow`, and a link is *gone* if it's used up or removed.
+
+**Checked on every collection:** no link that might open leads out of what was marked to be kept. If
+that failed, `collect` would panic before it freed anything.
 
 **Proved:**
 - *Nothing in reach is freed.* If the marks pass that check, no series of moves in the uncollected
-  world puts the player at an unmarked thing, or lets them hold one (proved.stet).
+  world puts the player at an unmarked thing, or lets them hold one (proved.stet). That doesn't
+  cover what a later edit opens, such as a cutscene or a waiver, so pin or promise what those will
+  need.
 - *A key behind its own door is freed.* So is any group of things that isn't at hand and can only be
-  entered from inside, by a sealed door, or with a key that's inside (proved.stet). Marking keeps
-  the least that could pass that check. That can still be more than the player could reach, since
-  the check doesn't ask whether facts can be true together.
-- *The sweep loses nothing else.* `collect` leaves just the marked things, in order, with their ids,
-  names and data, and the player where they were, holding what they held. It leaves just those
-  things' links that weren't used up or removed. Each has its id, its label and its meaning, except
-  that one which can never open is cut down to a stub, with what's left of what it led to or gave
-  (core/swept.stet). Remembering the need that sealed it is only tested.
-- *A move ends alike with and without collection.* A link that the sweep kept is refused for the
-  same reason in both worlds, or leaves the player in the same place with the same things
-  (proved.stet). That's proved of one move at a time. Whole games, and trying a link that was
-  freed, are only tested.
+  entered from inside, by a sealed door, or with a key that's inside (proved.stet). A collection
+  keeps the least that could pass that check. That can still be more than the player could reach,
+  since the check doesn't ask whether facts can be true together.
+- *A collection loses nothing else.* It leaves just the marked things, in order, with their ids,
+  names and data, and the player where they were, holding what they held. Of those things' links it
+  drops only the ones that are gone. Each of the others does what it did, with the same id and
+  label, except that one which can never open is sealed (core/swept.stet). That a sealed door
+  remembers the need that sealed it is only tested.
+- *A move ends alike with and without collection.* A link that the collection kept is refused for
+  the same reason in both worlds, or leaves the player in the same place with the same things
+  (proved.stet). That's proved of one move at a time. Whole games, and trying a link that was freed,
+  are only tested.
 - *The exits are right.* `exits` lists every link that's at hand and isn't hidden or gone, and no
-  other, oldest first, each with its label and whether it's open. Looking them up in the index
-  can't panic or loop, whatever has been done to the world.
-- *The ways in are just what keeps a group.* Suppose that some of them are removed, and nothing else
-  changes. If none is left, the next collection frees the whole group, and otherwise it keeps some
-  of it (core/ways_in.stet). Working out the group from the author's list is only tested.
+  other, oldest first, each with its label and whether it's open. The part of `exits` that finds
+  those links can't panic or loop. The rest of it is only tested for that.
+- *The ways in are just what keeps a group.* The group is the things asked about that are kept and
+  aren't at hand. Suppose that some of the ways in are removed, and nothing else changes. If none is
+  left, the next collection frees the whole group, and otherwise it keeps some of it
+  (core/ways_in.stet). Picking the group out of the things asked about is only tested.
 - *A route is true.* None of its links is gone or sealed, and each needs only what's at hand, true
   now or supplied by an earlier one. If all other links were removed, a collection would still keep
   the thing (core/route.stet). That a kept thing has a route, which route is chosen and what each of
   its lines says are only tested.
 - *A waiver changes only that need.* A link that isn't gone or sealed loses every copy of the fact,
-  and keeps its other needs in order. Nothing else about it changes, and no other link or thing, or
-  the player. Waiving a need of a link that's gone or sealed changes nothing. No link that was open
-  is locked (leftbehind.stet). Which waivers are refused, and why, is only tested.
-- *A forged save can't name what isn't there.* If a save of any version loads, its links, the
-  player's place and what they hold are all among its things. No bytes can cause a panic as a save
-  of version 2 or 3 is split into pages and those are read. Putting the pages together is only
-  tested for panics, and so is reading version 1, or why doors were sealed. Nothing is proved about
-  the memory or time that a save costs.
+  and keeps its other needs in order. Nothing else changes, in that link or in the rest of the
+  world. Waiving a need of a link that's gone or sealed changes nothing. No link that was open
+  becomes locked (leftbehind.stet). Which waivers are refused, and why, is only tested.
+- *A forged save can't name what isn't there.* If a save of any version loads, it has every thing
+  that its links mention, and that the player is at or holds. No bytes can cause a panic as a save
+  of version 2 or 3 is split into pages and those are read. The rest of loading is only tested for
+  panics: joining the pages, reading why doors were sealed, and all of version 1. Nothing is proved
+  about the memory or time that a save costs.
 - *A refusal changes nothing.* That covers `follow`, `add`, `link`, `unlink`, `waive`, `set_data`,
   `move_to`, `make`, `pin` and `promise`.
 
