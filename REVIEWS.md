@@ -54,3 +54,52 @@ Each of these follows from a rule or a limit that README.md gives, and could sti
 5. **A thousand waivers can take over a second,** which the ticket and NOTES.md rule out, but only
    in a world that I wouldn't expect of a game. If five neighboring doors each need all of a million
    things, a thousand waivers on the first take 1.4 s. With ten such doors they take 2.9 s.
+
+## 2027-01-09, at 46a3ea2 (a second look, where the first didn't go)
+
+**No bug found.** The code hasn't changed since the review above, so its five limits stand.
+
+### What I tried
+All but the last were through a separate project that imports the package.
+- **Other builds.** 3,130 random stories gave the same answers, reports and save bytes in an
+  optimized build, a development build, JavaScript and Wasm. The 30 largest did in a `stet release`
+  too. Each story also agreed with a twin that was never collected. They had undo by copying the
+  world, saves stored in a thing's data, a second collection right after the first, and names with
+  NUL, a byte order mark or emoji.
+- **Accidents to a save:** 224,000 with a bit flipped, a byte dropped, the end cut off or zeroed, a
+  shorter save written over the start, or the whole save twice. Every one was refused.
+- **The far limits.** A thing with over 4 GiB of data was collected, saved and loaded. A world that
+  used the last thing id and the last link id refused more with `:full`, and still played, waived,
+  answered, collected and saved.
+- **A long life:** 100,000 chapters in one world. Memory and the save were no larger than after
+  1,000.
+- **Sixteen tasks at once,** each with its own world, gave the answers that they give alone.
+- **Times at 250,000 things and at a million,** for patterns of calls that the tests don't time:
+  building while playing, jumping all over after a load, holding everything, resizing every thing's
+  data, waiving or removing every door, doors added after their keys were freed, and a report of a
+  million regions. Each grew about in step with the size, and none took over 1.3 s.
+- **"A game that makes none is no slower."** test/adventure.stet takes 0.78 s both before `waive`
+  and now, as the median of 20 runs.
+
+### For the owner to decide
+None of these breaks a rule, but each could mislead an author or cost a game something.
+
+1. **A report can blame a door that never opened.** A village has a toll gate to the harbor, which
+   needs a pass that nothing gives, and then a ferry there. The player takes the ferry. The cause is
+   `[toll gate] at "village" led out, and nothing leads back.` NOTES.md allows that, but README.md
+   doesn't warn of it, and an author would read it as the way that the player left.
+2. **A link can keep a region by a fact that it never leaves true.** A link with the effects
+   `[:has(key), :lacks(key)]` never leaves the player with the key. Yet the key and its door's room
+   are kept, and the route says that the link `gives "key"`. A door that needs both `:has(night)`
+   and `:lacks(night)` keeps its room too, if anything gives the night. That's safe, but those rooms
+   stay in every save, and nothing tells the author that the door can't open.
+3. **A name can pass for a line of a report.** Quotes and newlines in a name aren't escaped. If a
+   player may name a thing, `Bob"\n  [gate] was removed.\n- "Eve` reads as two regions, one with a
+   cause that's false. A tool should use `regions`, and not parse `text`.
+4. **`name` doesn't know every freed key in a cause.** Free a key, add a door that needs it, and ask
+   why the room behind it is kept. The cause has that key, and the verdict's `name` gives none for
+   it. README.md says that it "knows a freed key in its cause", and only another section hints at
+   this exception. A tool that words causes itself has to allow for it.
+5. **Play slows down until the next collection.** 100,000 once-only links at hand, each added,
+   followed and then checked by `exits`, take 21 s in all. That's the cost for each call that
+   README.md gives, and only a game that rarely collects would meet it.
