@@ -1,0 +1,114 @@
+// A door that's added after its key was freed, and that no collection has seen yet.
+
+import leftbehind { Exit, Fact, Id, LinkId, World, player }
+
+fn maybe_reload(edit world: World) {
+  if each(false, true) { world = World.load(world.save()) }
+}
+
+test "a new guard can be bribed, though the pass was freed" {
+  var world = World.new()
+  hall = world.add("hall")
+  pass = world.add("pass")
+  world.move_to(hall)
+  expect world.collect().freed() == [pass]
+  palace = world.add("palace")
+  guard_post = world.link(hall, "guard post", to: palace, needs: [:has(pass)])
+  expect world.exits() == [Exit { id: guard_post, label: "guard post", is_open: false }]
+
+  maybe_reload(edit world)
+  world.waive(guard_post, :has(pass))
+  expect world.exits() == [Exit { id: guard_post, label: "guard post", is_open: true }]
+  expect world.collect().freed_count() == 0
+  world.follow(guard_post)
+  expect world.here() == palace
+}
+
+// The guard post needs a pass and a ring that were freed, and is shut at night.
+data Checkpoint {
+  world: World,
+  pass: Id,
+  ring: Id,
+  night: Id,
+  palace: Id,
+  stamp: Id,
+  guard_post: LinkId,
+  wait: LinkId,
+}
+
+fn checkpoint() -> Checkpoint {
+  var world = World.new()
+  hall = world.add("hall")
+  pass = world.add("pass")
+  ring = world.add("ring")
+  coin = world.add("coin")
+  night = world.add("night")
+  world.move_to(hall)
+  for id in [coin, night] { world.make(:has(id)) }
+  expect world.collect().freed() == [pass, ring]
+
+  palace = world.add("palace")
+  stamp = world.add("stamp")
+  needs = [Fact.has(pass), :has(ring), :lacks(night)]
+  guard_post = world.link(hall, "guard post", palace, needs, effects: [:lacks(coin), :has(stamp)])
+  wait = world.link(hall, "wait", effects: [:lacks(night)])
+  Checkpoint { world, pass, ring, night, palace, stamp, guard_post, wait }
+}
+
+test "once it needs no freed thing, it has its other needs and all its effects" {
+  var Checkpoint { world, pass, ring, palace, stamp, guard_post, wait, .. } = checkpoint()
+  world.waive(guard_post, :has(pass))
+  expect world.why_kept(palace).text() == """
+    "palace" would be freed.
+      [guard post] at "hall" is locked for good.
+        It needs thing 3, which an earlier collection freed.
+
+    """
+
+  maybe_reload(edit world)
+  world.waive(guard_post, :has(ring))
+  expect world.follow(guard_post) fails :locked
+  world.follow(wait)
+  expect world.exits()[0].is_open
+  world.follow(guard_post)
+  expect world.here() == palace and world.inventory() == [stamp]
+}
+
+test "its other needs can be waived first" {
+  var Checkpoint { world, pass, ring, night, palace, guard_post, .. } = checkpoint()
+  for need in [Fact.lacks(night), :has(ring), :lacks(pass)] { world.waive(guard_post, need) }
+  expect world.follow(guard_post) fails :locked
+  maybe_reload(edit world)
+  world.waive(guard_post, :has(pass))
+  world.follow(guard_post)
+  expect world.here() == palace and world.holds(night)
+}
+
+test "the next collection seals it for the first freed thing that it still needs" {
+  var Checkpoint { world, pass, ring, palace, stamp, guard_post, wait, .. } = checkpoint()
+  world.waive(guard_post, :has(pass))
+  expect world.collect().freed() == [palace, stamp]
+  maybe_reload(edit world)
+  expect world.waive(guard_post, :has(ring)) fails :ruled_out(:has(ring))
+  world.follow(wait)
+  expect world.follow(guard_post) fails :locked
+}
+
+test "until then a report counts it for what it gives, and not for what it takes away" {
+  var world = World.new()
+  (key, curse) = (world.add("key"), world.add("curse"))
+  world.make(:has(curse))
+  _ = world.collect()
+  (chapel, candle) = (world.add("chapel"), world.add("candle"))
+  pray = world.link(player, "pray", needs: [:has(key)], effects: [:lacks(curse), :has(candle)])
+  _ = world.link(player, "enter", to: chapel, needs: [:lacks(curse), :has(candle)])
+  is_removed = each(false, true)
+  if is_removed { world.unlink(pray) }
+  expect world.why_kept(chapel).text() == """
+    "chapel" would be freed.
+      [enter] is locked for good.
+        It needs the player to be rid of "curse", and nothing can bring that about.
+        It needs "candle", but [pray] is {if is_removed { "gone" } else { "out of reach" }}.
+
+    """
+}
