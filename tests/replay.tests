@@ -101,6 +101,31 @@ test "a waiver does what it would have done with no collection, or is refused" (
   }
 }
 
+test "a link that no collection has seen is waived as if there had never been one" (seed: u32) {
+  var rng = random.new(seed)
+  var twins = random_story(edit rng, 8, 8)
+  for _ in 0..3 {
+    _ = twins.collect()
+    twins.add_chapter(edit rng, 6, 40)
+    for id in twins.plain.link_ids().filter(id => twins.is_unseen(id)) {
+      var Way { from, needs, .. } = twins.plain.way(id)
+      rng.shuffle(edit needs)
+      for need in needs.filter(_ => rng.chance(0.8)) {
+        if rng.chance(0.3) { twins.world = World.load(twins.world.save()) }
+        twins.waive(id, need)
+
+        // It opens just when the plain link does, has the same effects, and keeps the same things.
+        var tried = copy twins
+        tried.move_to(from)
+        tried.follow(id)
+        tried.expect_same_view()
+        tried = copy twins
+        _ = tried.collect()
+      }
+    }
+  }
+}
+
 // This knows nothing of marking. It tries every move in every state that the player can get into.
 test "no way of playing on ever meets something that was freed" (seed: u32) {
   var rng = random.new(seed)

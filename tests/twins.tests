@@ -8,7 +8,11 @@ pub data Twins {
   world: World = World.new(),
   plain: Plain = Plain {},
 
-  // The need that sealed each door, by the plain world's reckoning.
+  // How many links had been added at the last collection.
+  seen_count: Int = 0,
+
+  // The need that sealed each door, by the plain world's reckoning. For a door that no collection
+  // has seen, it's the first freed thing that it still needs.
   sealed_by: Map<LinkId, Fact> = Map(),
 
   // The doors that were added after that key had been freed.
@@ -71,6 +75,7 @@ pub fn Twins.collect(edit self) -> Report {
   expect @world.unreachable() == doomed
 
   report = @world.collect()
+  @seen_count = @plain.ways.size
   expect report.freed() == doomed
   for id in @plain.ids() {
     expect @world.has(id) == outlook.things.has(id)
@@ -97,6 +102,8 @@ pub fn Twins.collect(edit self) -> Report {
 pub fn Twins.has_link(self, id: LinkId) -> Bool {
   not @plain.state.gone.has(id) and @world.has(@plain.way(id).from)
 }
+
+pub fn Twins.is_unseen(self, id: LinkId) -> Bool { Int(id) >= @seen_count }
 
 // Whether anything is left of what a link leads to or gives.
 pub fn Twins.leads_anywhere(self, id: LinkId) -> Bool {
@@ -143,12 +150,19 @@ pub fn Twins.link(edit self, way: Way) {
   }
 
   expect id == LinkId(@plain.ways.size) and not way.effects.any(effect => @is_ruled_out(effect))
-  if way.needs.first_where(need => need is :has(key) and not @world.has(key)) is some(need) {
+  @plain.ways.push(way)
+  @note_freed_key(id)
+}
+
+fn Twins.note_freed_key(edit self, id: LinkId) {
+  if @plain.way(id).needs.first_where(need => need is :has(key) and not @world.has(key))
+      is some(need) {
     @sealed_by[id] = need
     @too_late.add(id)
+  } else {
+    @sealed_by.swap_remove(id)
+    @too_late.swap_remove(id)
   }
-
-  @plain.ways.push(way)
 }
 
 pub fn Twins.unlink(edit self, id: LinkId) {
@@ -163,10 +177,14 @@ pub fn Twins.waive_any(edit self, id: LinkId, edit rng: Rng) {
   @waive(id, if own is some(need) and rng.chance(0.7) { need } else { @any_fact(edit rng) })
 }
 
-// It's refused just if it's the need that sealed the door, or the door can't tell.
+// It's refused just if a collection sealed the door for that need, or the door can't tell.
 pub fn Twins.waive(edit self, id: LinkId, need: Fact) {
   is_freed_key = need is :has(key) and not @world.has(key)
-  if @has_link(id) and (@sealed_by.get(id) == need or (@forgetful.has(id) and is_freed_key)) {
+  if @is_unseen(id) {
+    @world.waive(id, need)
+    @plain.waive(id, need)
+    @note_freed_key(id)
+  } else if @has_link(id) and (@sealed_by.get(id) == need or (@forgetful.has(id) and is_freed_key)) {
     expect @world.waive(id, need) fails :ruled_out(need)
   } else {
     @world.waive(id, need)
