@@ -24,6 +24,8 @@
 11. Asking changes nothing. Collecting, saving and loading change no count, no way in and no route.
 12. Waiving a need changes no other link, and nothing else about its own.
 13. Waiving a need never locks a way that was open.
+14. Waiving a need of a link that no collection has seen does just what it would in a world that's
+    never collected.
 
 ## Other rules that a user would notice
 - A game may add to its world after a collection, but the collector can't see a chapter that hasn't
@@ -56,9 +58,10 @@
 - If nothing leads back into a region, a report names one link that led out of it, a visible one if
   there is any. That needn't be the one that the player took, or one that ever opened.
 - A report doesn't name a used-up or removed link that an earlier collection dropped.
-- A door that was sealed earlier is "locked for good", and only the need that sealed it is given. If
-  it was added after its key was freed, the key is given by its id, and of several such keys, the
-  first among its needs. Such a door rules nothing out.
+- A door that was sealed earlier is "locked for good", and only the need that sealed it is given.
+- A door that was added after its key was freed is sealed for the first such key that it still needs
+  at the next collection, even if an earlier need can never be true. It rules nothing out. Until
+  then, reports and both questions treat it as if it were sealed already.
 - A door that was sealed earlier counts in a report like any other link to what it led to or gave.
   So it can also be the link that "led out" of a region, or the one that would have given another
   door's key. But it forgets what it took away. If it alone would have cleared a flag, a later

@@ -121,6 +121,9 @@ pub fn bribe_the_guard() {
   such a thing.
 - **It can't open a [sealed door](#sealed-doors).** Waiving the need that sealed one fails with
   `:ruled_out`, so promise each fact that you may waive before you collect.
+- **Where it's too late to promise the fact, the waiver has to come before the next collection.**
+  It's too late if the key was freed before the door was added, or an older door has ruled the fact
+  out. Any need of a link that no collection has seen can be waived, also after saving and loading.
 
 ## How it collects
 
@@ -144,8 +147,11 @@ its needs that can never be true. If its room is freed later, that report names 
 ```
 
 In `regions` that need's source is `:ruled_out`, and the report's `name` knows the key even if it
-was freed earlier. Saves carry that name until nothing that the door led to or gave is left. If a
-door is added after its key was freed, the source is `:freed`, and the text gives the key's id.
+was freed earlier. Saves carry that name until nothing that the door led to or gave is left.
+
+A door that's added after its key was freed is locked, but only the next collection seals it, for
+the first freed key that it still needs. Before that and after, the source is `:freed`, and the text
+gives the key's id. If all its freed keys are waived in time, it's an ordinary link.
 
 An edit that would make that need true fails with `:ruled_out`, until the last door that was sealed
 on its account is removed or freed. A freed thing stays freed.
@@ -157,7 +163,8 @@ which key that was. It then refuses a waiver of having any freed thing.
 
 **An older save (version 1 or 2) doesn't say why its doors were sealed.** So no report names those
 doors, and what it ruled out stays ruled out for the rest of that game. Each of those doors refuses
-a waiver of any such fact, or of having any freed thing.
+a waiver of any such fact, or of having any freed thing. In a save of version 3, a door that was
+added after its key was freed is sealed already.
 
 ## Asking why things are kept
 
@@ -227,7 +234,7 @@ tolls. It's also just one reason, so removing one of its links may leave the thi
 
 Things and links are packed into pages of 4,096, and a collection rebuilds only the pages that lose
 something, or that have a sealed link which would have given what can't be had. A save is those same
-pages, so saving and loading are mostly copying. Saves are version 3. Older ones still load, but the
+pages, so saving and loading are mostly copying. Saves are version 4. Older ones still load, but the
 releases that wrote them can't read the new ones.
 
 Collecting, explaining, saving and loading use several cores if there are any, and the answers don't

@@ -8,7 +8,9 @@ import ./core/audit { are_closed }
 import ./core/explain
 import ./core/heap { Heap, max_links }
 import ./core/ids
-import ./core/links { Place, gone_flags, hidden_flag, once_flag, removed_flag, sealed_flag }
+import ./core/links {
+  Place, gone_flags, hidden_flag, late_flag, once_flag, removed_flag, sealed_flag,
+}
 import ./core/mark { Marks, are_least }
 import ./core/play { is_offered }
 import ./core/report
@@ -125,27 +127,24 @@ pub fn World.link(
   to_slot = @slot_for_edit(to)
 
   // The facts are all checked before any is stored. One that's about a freed thing has no term, and
-  // a need to have one is never true.
-  var term_count = 0, freed_key: Id? = none
+  // a need to have one makes the link late.
+  var term_count = 0, freed_keys = List<Id>()
   for fact in needs {
     if @term_for(fact) is not none {
       term_count += 1
-    } else if fact is :has(key) and freed_key is none {
-      freed_key = key
+    } else if fact is :has(key) {
+      freed_keys.push(key)
     }
   }
 
   for fact in effects { term_count += Int(@effect_for(fact) is not none) }
 
-  // A stub has only the effects that give something.
-  is_sealed = freed_key is not none
-  if is_sealed { term_count = effects.count(fact => fact is :has(_)) }
-
   id = @heap.next_link_id
   if u32(id) == max_links { fail :full }
   if @heap.links.term_count + term_count > u32.max_value() { fail :full }
 
-  flags = u8(is_sealed) * sealed_flag + u8(is_once) * once_flag + u8(is_hidden) * hidden_flag
+  is_late = not freed_keys.is_empty()
+  flags = u8(is_late) * late_flag + u8(is_once) * once_flag + u8(is_hidden) * hidden_flag
   roster = @heap.things.roster
   place = @heap.links.push(
     id,
@@ -154,10 +153,6 @@ pub fn World.link(
     to_slot,
     label,
     (edit all_needs, edit all_effects) => {
-      if is_sealed {
-        return all_effects.push_facts(effects.filter(fact => fact is :has(_)), roster)
-      }
-
       all_needs.push_facts(needs, roster)
       all_effects.push_facts(effects, roster)
     },
@@ -172,7 +167,7 @@ pub fn World.link(
     proof_only((old self).heap.links),
     proof_only(@heap.links),
   )
-  if freed_key is some(key) { @heap.seals.add_too_late(id, key) }
+  if is_late { @heap.seals.add_late(id, freed_keys) }
   @heap.next_link_id += 1
   id
 }
@@ -208,8 +203,8 @@ pub fn World.unlink(edit self, id: LinkId) fails EditError {
 // Takes a lock off a door, as when a guard is bribed: from now on the link doesn't need this fact.
 // It does nothing if the link doesn't need it, or is gone.
 //
-// A door that's been sealed can't be opened, so waiving the need that sealed it is refused. Promise
-// that fact before collecting.
+// A door that a collection has sealed can't be opened, so waiving the need that sealed it is
+// refused. Promise that fact before collecting, or if it's too late for that, waive it first.
 pub fn World.waive(edit self, id: LinkId, need: Fact) fails EditError {
   claim if fails { identical(self, old self) }
 
@@ -240,6 +235,8 @@ pub fn World.waive(edit self, id: LinkId, need: Fact) fails EditError {
   } else if term is some(stored) {
     @heap.links.remove_need(place, stored)
     proof play.waiving_locks_nothing(before.held, before.links, @heap.links, place, stored)
+  } else if flags & late_flag != 0 and need is :has(key) {
+    if not @heap.seals.waive_key(id, key) { @heap.links.make_ordinary(place) }
   }
 }
 

@@ -229,7 +229,7 @@ fn Remains.find_sources(self, barriers: [Place], behind: [u32]) -> Sources {
   var sources = Sources {}, wanted = BitSet.new()
   for barrier in barriers {
     page = @pages[barrier.page]
-    if not page.exists(barrier.index) { continue }
+    if not page.is_usable(barrier.index) { continue }
     for need in page.needs.of(barrier.index) {
       if @marks.is_obtainable(@held, need) { continue }
       sources.elsewhere[need] = :nothing
@@ -243,6 +243,9 @@ fn Remains.find_sources(self, barriers: [Place], behind: [u32]) -> Sources {
     for index in 0..page.size() {
       for effect in effects.of(index) {
         if not wanted.has(effect) { continue }
+
+        // A late door counts as the stub that it would become, which takes nothing away.
+        if page.is_late(index) and not Term(effect).is_held() { continue }
         place = Place { page: u32(number), index: u16(index) }
         from = page.from.at(index)
         nearest: Place? = if @marks.kept.has(from) {
@@ -287,7 +290,7 @@ fn Remains.barrier_at(self, sources: Sources, place: Place) -> Barrier {
       Missing { fact: need.fact(@roster), source }
     }))
   } else if page.exists(place.index) {
-    seal = @seals.of_door(way.id) else panic("a stub that leads anywhere has a seal")
+    seal = @seals.of_door(way.id) else panic("it's late, or a stub that leads somewhere")
     :locked([
       Missing { fact: seal.need, source: if seal.is_too_late { :freed } else { :ruled_out } },
     ])

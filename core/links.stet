@@ -15,19 +15,23 @@ import ./things { Slot, player_slot }
 // Where a link is stored, which a collection changes.
 pub data Place { page: u32, index: u16 }
 
-// A link has one byte of flags. It's usable if it has none of the first three.
+// A link has one byte of flags. It's usable unless it's sealed, used up, removed or late.
 //
 // A sealed link can never open, so it's only a stub. It has its label, and for the sake of reports,
 // whatever is left of what it led to or gave. seals.stet has the need that sealed it.
+//
+// A late link needs keys that were freed before it was added, which seals.stet has. It's otherwise
+// whole, since those needs may yet be waived. If they aren't, the next collection seals it.
 pub const sealed_flag: u8 = 1
 pub const used_up_flag: u8 = 2
 pub const removed_flag: u8 = 4
 pub const once_flag: u8 = 8
 pub const hidden_flag: u8 = 16
 pub const moves_flag: u8 = 32
+pub const late_flag: u8 = 64
 
 pub const gone_flags = used_up_flag | removed_flag
-pub const unusable_flags = sealed_flag | gone_flags
+pub const unusable_flags = sealed_flag | gone_flags | late_flag
 const known_flags = unusable_flags | once_flag | hidden_flag | moves_flag
 
 pub data LinkPage {
@@ -155,6 +159,8 @@ pub inline fn LinkPage.exists(self, index: Int) -> Bool { @flags[index] & gone_f
 
 pub inline fn LinkPage.is_usable(self, index: Int) -> Bool { @flags[index] & unusable_flags == 0 }
 
+pub inline fn LinkPage.is_late(self, index: Int) -> Bool { @flags[index] & late_flag != 0 }
+
 // Whether a stub still has something that it led to or gave.
 pub fn LinkPage.leads_anywhere(self, index: Int) -> Bool {
   @flags[index] & moves_flag != 0 or @effects.start(index) < @effects.end(index)
@@ -171,6 +177,8 @@ pub simd fn LinkPage.count_stubs_that_lead_anywhere(self) -> Size {
 
   count
 }
+
+pub simd fn LinkPage.count_late(self) -> Size { @flags.count(flags => flags & late_flag != 0) }
 
 pub fn LinkPage.label(self, index: Int) -> Str { @labels.text_at(@label_numbers.at(index)) }
 
@@ -569,6 +577,11 @@ pub fn Links.remove_need(edit self, place: Place, need: Term) {
   claim @is_like(old self)
 
   @term_count -= @pages[place.page].needs.remove(place.index, need)
+}
+
+// Call this once a late link needs no freed key.
+pub fn Links.make_ordinary(edit self, place: Place) {
+  @pages[place.page].flags[place.index] &= ~late_flag
 }
 
 // Makes one list of some pages, and joins each to the last if there's room. So pages stay at least

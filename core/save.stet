@@ -2,13 +2,14 @@
 // which sections.stet frames:
 //
 //     the next id, the next link id, the number of pages of things, the player's place,
-//       what they hold, what's settled, the seals
+//       what they hold, what's settled, the seals, the late doors
 //     each page of things: its ids, its names, its data
 //     each page of links: its ids, its flags, `from`, `to`, its labels, its needs, its effects
 //
 // A page is stored much as it is in memory, so saving and loading are mostly copying. Each part's
 // `write` gives its layout. Places are slots, and a set of slots is its size and then the slots
-// skipped before each. Version 2 is the same, but has no seals.
+// skipped before each. Version 3 is the same but has no late doors, and version 2 has no seals
+// either.
 
 import bitset { BitSet }
 import cursor { Cursor }
@@ -38,7 +39,7 @@ LoadError is Shown {
 }
 
 const magic = "LEFT"
-const version: u8 = 3
+const version: u8 = 4
 const prefix: List<u8> = concat([magic, [version]])
 
 pub fn encode(heap: Heap) -> List<u8> {
@@ -69,6 +70,7 @@ fn write_section(heap: Heap, number: Int, put: fn([u8])) {
   write_slots(heap.held, put)
   write_slots(heap.settled, put)
   heap.seals.write(put)
+  heap.seals.write_late(put)
 }
 
 fn write_slots(slots: BitSet, put: fn([u8])) {
@@ -108,11 +110,11 @@ type WholePage { page: LinkPage }
 
 fn read(saved: [u8], found: u8) -> Heap {
   all = sections.split(saved, prefix.size)
-  (all.first() else fail Damaged {}).read((edit input) => read_world(edit input, all, found > 2))
+  (all.first() else fail Damaged {}).read((edit input) => read_world(edit input, all, found))
 }
 
 // Reads the first section, and with it the others.
-fn read_world(edit input: Cursor, all: [Section], has_seals: Bool) -> Heap {
+fn read_world(edit input: Cursor, all: [Section], found: u8) -> Heap {
   claim if succeeds { are_whole(result.links.pages) and result.is_in_range() }
 
   next_id = Id(read_below(edit input, Int(max_things) + 1))
@@ -152,8 +154,11 @@ fn read_world(edit input: Cursor, all: [Section], has_seals: Bool) -> Heap {
     next_link_id,
   }
 
-  seal_count = if has_seals { input.varint_size() } else { 0 }
-  heap.seals = Seals.read(edit input, seal_count, heap)
+  seal_count = if found >= 3 { input.varint_size() } else { 0 }
+  var seals = Seals.read(edit input, seal_count, heap)
+  late_count = if found >= 4 { input.varint_size() } else { 0 }
+  seals.read_late(edit input, late_count, heap)
+  heap.seals = seals
   heap
 }
 

@@ -66,7 +66,8 @@ fn sample_sections() -> List<List<u8>> {
   [state, things, links]
 }
 
-// The same in version 3, whose first section ends with the seals.
+// The same in version 3, whose first section ends with the seals, or in version 4, where the late
+// doors follow them.
 fn sections_with(seals: [u8]) -> List<List<u8>> {
   var all = sample_sections()
   all[0].extend(seals)
@@ -87,10 +88,15 @@ fn framed(all: [List<u8>], number: u8 = 2) -> List<u8> {
 }
 
 fn each_sample() -> List<u8> {
-  each(with_checksum(sample_body()), framed(sample_sections()), framed(sections_with([0]), 3))
+  each(
+    with_checksum(sample_body()),
+    framed(sample_sections()),
+    framed(sections_with([0]), 3),
+    framed(sections_with([0, 0]), 4),
+  )
 }
 
-test "a save of any version is read, and written as version 3" {
+test "a save of any version is read, and written as version 4" {
   heap = decode(each_sample())
   expect heap.things.roster.ids_at([0, 1, 2]) == [Id(0), Id(3), Id(4)]
     and heap.next_id == Id(9)
@@ -109,12 +115,12 @@ test "a save of any version is read, and written as version 3" {
   expect page.from.at(1) == 1 and page.to.at(1) == 2
   expect page.needs.of(1) == [Term.about(2, true)]
   expect page.effects.of(1) == [Term.about(1, false), Term.about(1, true)]
-  expect encode(heap) == framed(sections_with([0]), 3)
+  expect encode(heap) == framed(sections_with([0, 0]), 4)
 }
 
 test "a seal is read and written as it's laid out" {
-  saved = framed(sections_with(one_seal), 3)
-  heap = decode(saved)
+  saved = framed(sections_with(one_seal + [0]), 4)
+  heap = decode(each(saved, framed(sections_with(one_seal), 3)))
   expect heap.seals.of_door(LinkId(1))?.need == :lacks(Id(4)) and heap.seals.settles(2)
   expect encode(heap) == saved
 }
@@ -132,8 +138,8 @@ fn sections_with_a_stub(seals: [u8]) -> List<List<u8>> {
 const two_seals: List<u8> = concat([[2, 1, 4, 0, 8, 4], "coin"])
 
 test "so is a freed key's name, and a stub that leads somewhere" {
-  saved = framed(sections_with_a_stub(two_seals), 3)
-  heap = decode(saved)
+  saved = framed(sections_with_a_stub(two_seals + [0]), 4)
+  heap = decode(each(saved, framed(sections_with_a_stub(two_seals), 3)))
   expect heap.seals.of_door(LinkId(1)) == Seal { door: LinkId(1), need: :has(Id(1)) }
   expect heap.seals.of_door(LinkId(2))
     == Seal { door: LinkId(2), need: :has(Id(2)), is_too_late: true }
@@ -162,6 +168,46 @@ test "a seal that isn't true of the world is refused" {
   expect decode(framed(sections_with(seals), 3)) fails :damaged
 }
 
+// The link that's called "peer" is made late.
+fn sections_with_a_late_door(ending: [u8]) -> List<List<u8>> {
+  var all = sections_with(ending)
+  all[2][9] |= links.late_flag
+  all
+}
+
+// There are no seals, and that link needs two freed keys.
+const one_late_door: List<u8> = [0, 1, 2, 2, 7, 1]
+
+test "a late door is read and written as it's laid out" {
+  saved = framed(sections_with_a_late_door(one_late_door), 4)
+  heap = decode(saved)
+  expect heap.seals.late[LinkId(2)] == [Id(7), Id(1)] and heap.links.pages[0].needs.of(1).size == 1
+  expect encode(heap) == saved
+}
+
+test "a late door that isn't true of the world is refused" {
+  ending: List<u8> = each(
+    [0, 0],                  // It isn't listed.
+    [0, 1, 2, 0],            // It has no key.
+    [0, 1, 2, 1, 4],         // Its key wasn't freed.
+    [0, 1, 2, 1, 9],         // There was never such a thing.
+    [0, 1, 3, 1, 7],         // There's no such link.
+    [0, 1, 5, 1, 7],         // Another link is listed in its place.
+    [1, 1, 10, 1, 2, 1, 7],  // It would give the hall, which is ruled out.
+  )
+
+  expect decode(framed(sections_with_a_late_door(ending), 4)) fails :damaged
+}
+
+test "so is one that's listed in another's place, is sealed too, or is in an older save" {
+  var twice = sections_with_a_late_door([0, 2, 2, 1, 7, 2, 1, 7])
+  twice[2][10] |= links.late_flag
+  var sealed = sections_with([0, 1, 1, 1, 7])
+  sealed[2][8] |= links.late_flag
+  older = sections_with_a_late_door([0])
+  expect decode(each(framed(twice, 4), framed(sealed, 4), framed(older, 3))) fails :damaged
+}
+
 test "a save that's cut short, made longer or has a flipped bit is refused" {
   saved = each_sample()
   for size in 0..4 { expect decode(saved[..size]) fails :not_a_save }
@@ -174,7 +220,7 @@ test "a save that's cut short, made longer or has a flipped bit is refused" {
       flipped[at] ^= 1 << bit
       expected: LoadError = match at {
         0..=3 => :not_a_save
-        4 if flipped[4] is not 1..=3 => :unknown_version(flipped[4])
+        4 if flipped[4] is not 1..=4 => :unknown_version(flipped[4])
         else => :damaged
       }
 
@@ -199,11 +245,12 @@ test "a forged save with a good checksum is refused, or is a heap that can be co
   }
 }
 
-test "so is one of version 2 or 3" {
+test "so is one of a later version" {
   var (forged, found) = each(
     (sample_sections(), u8(2)),
     (sections_with(one_seal), u8(3)),
     (sections_with_a_stub(two_seals), u8(3)),
+    (sections_with_a_late_door(one_late_door), u8(4)),
   )
   number = each(0..forged.size)
   for at, original in copy forged[number] {

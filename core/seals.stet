@@ -1,12 +1,14 @@
 // Remembers the need that sealed each door. A later report gives it as the cause. And no edit may
 // make it true while that door is in the world, since the door might then have opened if there had
 // been no collection.
+//
+// It also has the freed keys that each late door needs, since those have no slots.
 
 import cursor { Cursor }
 import parallel
 import ./heap { Heap }
 import ./ids { Fact, Id, LinkId }
-import ./links { sealed_flag }
+import ./links { gone_flags, late_flag, sealed_flag }
 import ./play
 import ./sections { Damaged, put_number, read_below }
 import ./term { Term }
@@ -29,13 +31,22 @@ pub type Seals {
   // The freed keys of the doors that weren't too late. A save relies on their being in the order
   // that `all` first has them.
   names: Map<Id, Text> = Map(),
+
+  // Each late door's freed keys, in the order that it needs them. It has at least one.
+  pub readonly late: Map<LinkId, List<Id>> = Map(),
 }
 
 pub fn Seals.new() -> Seals { Seals {} }
 
+// For a late door, it's the seal that a collection would give it now.
 pub fn Seals.of_door(self, door: LinkId) -> Seal? {
+  if @late.get(door) is some(keys) { return late_seal(door, keys) }
   seal = try @all.get(@all.partition_point(other => other.door < door))
   if seal.door == door { seal } else { none }
+}
+
+fn late_seal(door: LinkId, keys: [Id]) -> Seal {
+  Seal { door, need: :has(keys[0]), is_too_late: true }
 }
 
 // Whether the player has to go on holding a thing, or lacking it.
@@ -51,9 +62,14 @@ fn count_each(slots: [Slot]) -> List<u32> {
 
 pub fn Seals.name(self, key: Id) -> Str? { (try @names.get(key))[..] }
 
-// The door has to be the newest link.
-pub fn Seals.add_too_late(edit self, door: LinkId, key: Id) {
-  @all.push(Seal { door, need: :has(key), is_too_late: true })
+pub fn Seals.add_late(edit self, door: LinkId, take keys: List<Id>) { @late[door] = keys }
+
+// Takes each copy of a key from a late door's, and returns whether it has any left.
+pub fn Seals.waive_key(edit self, door: LinkId, key: Id) -> Bool {
+  @late[door].retain(other => other != key)
+  if not @late[door].is_empty() { return true }
+  @late.swap_remove(door)
+  false
 }
 
 // Call this once for a link that's being removed.
@@ -63,10 +79,12 @@ pub fn Seals.lift(edit self, door: LinkId, roster: Roster) {
 }
 
 // Returns those of these seals and some new ones that still matter to a heap that's just been
-// swept. A seal matters while its door rules something out, or could be named in a report.
+// swept, which sealed its late doors too. A seal matters while its door rules something out, or
+// could be named in a report.
 pub fn Seals.swept(self, added: [Seal], old_roster: Roster, heap: Heap) -> Seals {
   var all = @all + added, after = Seals {}, settled = List<Slot>()
-  if not added.is_empty() { all.sort_by_int(seal => Int(seal.door)) }
+  for door, keys in @late { all.push(late_seal(door, keys)) }
+  if all.size > @all.size { all.sort_by_int(seal => Int(seal.door)) }
   for seal in all {
     place = heap.links.place_of(seal.door) else continue
     key = seal.need.thing()
@@ -100,6 +118,16 @@ pub fn Seals.write(self, put: fn([u8])) {
   for _, name in @names {
     put_number(name.size, put)
     put(name)
+  }
+}
+
+// Writes how many late doors there are, and for each, its id, how many keys it has, and their ids.
+pub fn Seals.write_late(self, put: fn([u8])) {
+  put_number(@late.size, put)
+  for door, keys in @late {
+    put_number(Int(door), put)
+    put_number(keys.size, put)
+    for key in keys { put_number(Int(key), put) }
   }
 }
 
@@ -141,14 +169,32 @@ pub fn Seals.read(edit input: Cursor, count: Size, heap: Heap) -> Seals {
   seals
 }
 
-// Whether a link that's usable would make true what has been ruled out.
+// Reads what follows the count. It refuses anything but some freed keys for each late door.
+pub fn Seals.read_late(edit self, edit input: Cursor, count: Size, heap: Heap) {
+  for _ in 0..count {
+    door = LinkId(read_below(edit input, Int(heap.next_link_id)))
+    var keys = List<Id>()
+    for _ in 0..input.varint_size() { keys.push(Id(read_below(edit input, Int(heap.next_id)))) }
+
+    place = heap.links.place_of(door) else fail Damaged {}
+    flags = heap.links.pages[place.page].flags[place.index]
+    if flags & (late_flag | sealed_flag) != late_flag or @late.has(door) { fail Damaged {} }
+    if keys.is_empty() or keys.any(key => heap.slot_of(key) is not none) { fail Damaged {} }
+    @late[door] = keys
+  }
+
+  if count != heap.links.pages.sum(page => page.count_late()) { fail Damaged {} }
+}
+
+// Whether a link that's usable, or that a waiver could make so, would make true what has been ruled
+// out.
 fn Seals.could_be_broken(self, heap: Heap) -> Bool {
   if @door_counts.is_empty() { return false }
   parallel
     .map(heap.links.pages, page => {
       effects = page.effects.unpacked()
       for index in 0..page.size() {
-        if not page.is_usable(index) { continue }
+        if page.flags[index] & (sealed_flag | gone_flags) != 0 { continue }
         for effect in effects.of(index) {
           if @settles(Term(effect).slot()) and not play.is_true(heap.held, Term(effect)) {
             return true

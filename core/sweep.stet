@@ -8,8 +8,8 @@ import ./explain { Remains }
 import ./heap { Heap }
 import ./ids { LinkId }
 import ./links {
-  LinkPage, Links, are_whole, gone_flags, links_in, moves_flag, preparing_changes_no_link,
-  sealed_flag,
+  LinkPage, Links, are_whole, gone_flags, late_flag, links_in, moves_flag,
+  preparing_changes_no_link, sealed_flag,
 }
 import ./mark { Marks }
 import ./moves { Moves, count_between }
@@ -24,7 +24,8 @@ import ./term { Term, TermLists }
 data Rebuilt {
   before: LinkPage,
 
-  // The links that it sealed, each with the first of its needs that can never be true.
+  // The links that it sealed, each with the first of its needs that can never be true. This leaves
+  // out the late ones, whose freed keys seal them.
   sealed: List<(LinkId, Term)>,
 }
 
@@ -118,7 +119,7 @@ fn sweep_page(edit page: LinkPage, held: BitSet, marks: Marks, moves: Moves) -> 
 // Whether every link of a page stays as it is, apart from its slots, and the report won't need it.
 // It may need a stub that would have given what can't be had.
 simd fn is_intact(page: LinkPage, held: BitSet, marks: Marks, moves: Moves) -> Bool {
-  not page.flags.any(flags => flags & gone_flags != 0)
+  not page.flags.any(flags => flags & (gone_flags | late_flag) != 0)
     and moves.keeps_all(page.from, 1)
     and moves.keeps_all(page.to, 1)
     and moves.keeps_all(page.needs.terms, 2)
@@ -176,16 +177,17 @@ simd fn copy_survivors(
       needs.of(index) == link.needs and effects.of(index) == link.effects
     }
 
-    if needs.of(index).first_where(need => not marks.is_obtainable(held, Term(need)))
-        is some(need) {
-      sealed.push((LinkId(id), Term(need)))
+    is_late = before.is_late(index)
+    blocker = needs.of(index).first_where(need => not marks.is_obtainable(held, Term(need)))
+    if not is_late and blocker is some(need) { sealed.push((LinkId(id), Term(need))) }
+    if is_late or blocker is not none {
       copy_terms(
         effects.of(index).filter(effect => Term(effect).is_held()),
         moves,
         edit after.effects,
       )
       proof preparing_changes_no_link(earlier, after)
-      after.push(id, flags | sealed_flag, from, new_to, label)
+      after.push(id, (flags & ~late_flag) | sealed_flag, from, new_to, label)
     } else {
       copy_terms(needs.of(index), moves, edit after.needs)
       copy_terms(effects.of(index), moves, edit after.effects)

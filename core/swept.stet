@@ -2,7 +2,7 @@
 
 import bitset { BitSet }
 import ./heap { Heap }
-import ./links { Link, gone_flags, links_in, moves_flag, sealed_flag }
+import ./links { Link, gone_flags, late_flag, links_in, moves_flag, sealed_flag }
 import ./mark { Marks }
 import ./moves { is_moved_set, moved, rank }
 import ./term { Term }
@@ -30,8 +30,8 @@ pub spec fn survives(link: Link, marks: Marks) -> Bool {
   marks.kept.has(link.from) and link.flags & gone_flags == 0
 }
 
-// A link that can never open is cut down to a stub, which has only what it led to or gave. Any link
-// forgets the things that were freed, and is renumbered.
+// A link that's late or can never open is cut down to a stub, which has only what it led to or
+// gave. Any link forgets the things that were freed, and is renumbered.
 pub spec fn swept(link: Link, held: BitSet, marks: Marks) -> Link {
   from = moved(marks.kept, link.from, 1)
   (flags, to) = if marks.kept.has(link.to) {
@@ -40,7 +40,8 @@ pub spec fn swept(link: Link, held: BitSet, marks: Marks) -> Link {
     (link.flags & ~moves_flag, from)
   }
 
-  if every need in link.needs { marks.is_obtainable(held, Term(need)) } {
+  if link.flags & late_flag == 0
+      and every need in link.needs { marks.is_obtainable(held, Term(need)) } {
     Link {
       ..link,
       flags,
@@ -53,7 +54,7 @@ pub spec fn swept(link: Link, held: BitSet, marks: Marks) -> Link {
     gifts = link.effects.filter(effect => Term(effect).is_held())
     Link {
       ..link,
-      flags: flags | sealed_flag,
+      flags: (flags & ~late_flag) | sealed_flag,
       from,
       to,
       needs: [],

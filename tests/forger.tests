@@ -1,5 +1,5 @@
-// Writes a plain twin as a save of version 2 or 3, with good checksums. It uses layouts that the
-// package never would, such as tiny pages and needlessly wide columns, and now and then it lies
+// Writes a plain twin as a save of version 2, 3 or 4, with good checksums. It uses layouts that
+// the package never would, such as tiny pages and needlessly wide columns, and now and then it lies
 // about a number. It shares no code with the package.
 
 import crc
@@ -20,7 +20,8 @@ pub fn forge(twins: Twins, seed: u64, lie_chance: F64) -> List<u8> {
     twins.has_link(id) or (could_be_left(twins, id) and forger.rng.chance(0.5))
   })
 
-  doors = links.filter(id => twins.sealed_by.has(id))
+  doors = links.filter(id => is_stub(twins, id))
+  late = links.filter(id => twins.sealed_by.has(id) and twins.is_unseen(id))
   keys = doors.map(door => twins.sealed_by[door].thing()).filter(key => twins.world.has(key))
   named = plain.at_hand() + keys + links.map(id => plain.way(id)).flat_map(way => {
     [way.from, way.to] + (way.needs + way.effects).map(fact => fact.thing())
@@ -28,11 +29,16 @@ pub fn forge(twins: Twins, seed: u64, lie_chance: F64) -> List<u8> {
 
   things = plain.ids().filter(id => named.has(id))
   thing_pages = forger.cut(things)
-  version: u8 = if doors.is_empty() and forger.rng.chance(0.5) { 2 } else { 3 }
+  oldest = if not late.is_empty() { 4 } else if not doors.is_empty() { 3 } else { 2 }
+  version = u8(forger.rng.between(oldest, 4))
   var sections: List<List<u8>> = [forger.state(plain, things, thing_pages.size)]
-  if version == 3 { sections[0].extend(forger.seals(twins, doors)) }
+  if version >= 3 { sections[0].extend(forger.seals(twins, doors)) }
+  if version >= 4 { sections[0].extend(forger.late_doors(twins, late)) }
   for ids in thing_pages { sections.push(forger.thing_page(plain, ids)) }
-  for ids in forger.cut(links) { sections.push(forger.link_page(plain, things, ids, doors)) }
+  for ids in forger.cut(links) {
+    sections.push(forger.link_page(plain, things, ids, doors, late))
+  }
+
   framed(version, sections.map(section => forger.scratched(section)))
 }
 
@@ -42,9 +48,11 @@ fn could_be_left(twins: Twins, id: LinkId) -> Bool {
     and not (twins.sealed_by.get(id) is some(:lacks(flag)) and not twins.world.has(flag))
 }
 
+fn is_stub(twins: Twins, id: LinkId) -> Bool { twins.sealed_by.has(id) and not twins.is_unseen(id) }
+
 // A link says nothing of freed things, and a sealed one has no needs and takes nothing away.
 fn as_stored(twins: Twins, id: LinkId) -> Way {
-  (way, is_sealed) = (twins.plain.way(id), twins.sealed_by.has(id))
+  (way, is_sealed) = (twins.plain.way(id), is_stub(twins, id))
   Way {
     ..way,
     to: if twins.world.has(way.to) { way.to } else { player },
@@ -118,6 +126,21 @@ fn Forger.seals(edit self, twins: Twins, doors: [LinkId]) -> List<u8> {
   @out.take()
 }
 
+// They may be in any order.
+fn Forger.late_doors(edit self, twins: Twins, take doors: List<LinkId>) -> List<u8> {
+  @rng.shuffle(edit doors)
+  @number(doors.size)
+  for door in doors {
+    needs =
+      twins.plain.way(door).needs.filter(need => need is :has(key) and not twins.world.has(key))
+    @number(Int(door))
+    @number(needs.size)
+    for need in needs { @number(Int(need.thing())) }
+  }
+
+  @out.take()
+}
+
 fn Forger.thing_page(edit self, plain: Plain, ids: [Id]) -> List<u8> {
   @ids(ids.map(id => Int(id)))
   @strings(ids.map(id => copy plain.things[Int(id)].name.bytes))
@@ -131,6 +154,7 @@ fn Forger.link_page(
   things: [Id],
   ids: [LinkId],
   sealed: [LinkId],
+  late: [LinkId],
 ) -> List<u8> {
   ways = ids.map(id => plain.way(id))
   @ids(ids.map(id => Int(id)))
@@ -139,8 +163,9 @@ fn Forger.link_page(
       + 4 * Int(plain.state.gone.has(ids[n]))
       + 8 * Int(way.is_once)
       + 16 * Int(way.is_hidden)
+      + 64 * Int(late.has(ids[n]))
     is_lie = @rng.chance(3.0 * @lie_chance)
-    @out.push(u8(if is_lie { @rng.below(72) } else { flags + 32 * Int(way.to != player) }))
+    @out.push(u8(if is_lie { @rng.below(136) } else { flags + 32 * Int(way.to != player) }))
   }
 
   @column(ways.map(way => slot(things, way.from)))

@@ -104,13 +104,17 @@ test "nor once its key and its room are freed, unless the key was promised" {
   expect promised.here() == vault
 }
 
-test "nor if the door was added after its key was freed" {
+test "nor if the door was added after its key was freed, once a collection has seen it" {
   var world = World.new()
   (key, spare) = (world.add("key"), world.add("spare"))
   _ = world.collect()
-  door = world.link(player, "door", to: world.add("crypt"), needs: [:has(key), :has(spare)])
+  crypt = world.add("crypt")
+  door = world.link(player, "door", to: crypt, needs: [:has(key), :has(spare)])
+  pin = world.pin(crypt)
+  _ = world.collect()
   world.waive(door, :has(spare))
   expect world.waive(door, :has(key)) fails :ruled_out(:has(key))
+  world.unlink(pin)
   expect world.collect().text().contains("It needs thing 1, which an earlier collection freed.")
 }
 
@@ -143,6 +147,21 @@ test "what a save of version 2 ruled out stays ruled out" {
   expect world.make(:lacks(night)) fails :ruled_out(:lacks(night))
   reload(edit world)
   expect world.make(:lacks(night)) fails :ruled_out(:lacks(night))
+}
+
+test "a door that a save of version 3 had sealed as it was added stays sealed" {
+  // The last release that wrote that version saved a guard post that was added after a collection
+  // had freed its pass.
+  var world = load_hex([
+    "4c454654030309287f7d1522caf1d5b218798597635c2088690401010100000100080302010002010003310004",
+    "0a706c6179657268616c6c70616c6163650001000000000101000021081000015100677561726420706f737400",
+    "0000",
+  ])
+
+  if each(false, true) { reload(edit world) }
+  (guard_post, pass) = (LinkId(0), Id(2))
+  expect world.waive(guard_post, :has(pass)) fails :ruled_out(:has(pass))
+  expect world.exits() == [Exit { id: guard_post, label: "guard post", is_open: false }]
 }
 
 // The player spent a key to enter a vault, and is still inside.

@@ -184,7 +184,8 @@ pub fn Twins.waive(edit self, id: LinkId, need: Fact) {
     @world.waive(id, need)
     @plain.waive(id, need)
     @note_freed_key(id)
-  } else if @has_link(id) and (@sealed_by.get(id) == need or (@forgetful.has(id) and is_freed_key)) {
+  } else if @has_link(id)
+      and (@sealed_by.get(id) == need or (@forgetful.has(id) and is_freed_key)) {
     expect @world.waive(id, need) fails :ruled_out(need)
   } else {
     @world.waive(id, need)

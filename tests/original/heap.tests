@@ -73,6 +73,9 @@ pub data Heap {
   // The freed keys that a report may have to name.
   key_names: Map<Id, Text> = Map(),
 
+  // All the needs and effects of each door that was added sealed since the last collection.
+  unseen: Map<LinkId, (List<Fact>, List<Term>)> = Map(),
+
   here: Slot = player_slot,
   held: BitSet = BitSet.new(),
 

@@ -54,9 +54,10 @@ pub fn World.link(
   var effect_terms = effects.filter_map(fact => @effect_for(fact))
 
   // A need for a freed thing is never true, and has no term.
-  sealed_by: Fact? = needs.first_where(fact => fact is :has(id) and not @has(id))
+  sealed_by = @first_freed_key(needs)
   is_sealed = sealed_by is not none
   if is_sealed {
+    @heap.unseen[@heap.next_link_id] = (copy needs, effect_terms)
     need_terms.clear()
     effect_terms.retain(effect => effect.is_held())
   }
@@ -85,6 +86,10 @@ pub fn World.link(
   id
 }
 
+fn World.first_freed_key(self, needs: [Fact]) -> Fact? {
+  try needs.first_where(fact => fact is :has(id) and not @has(id))
+}
+
 pub fn World.unlink(edit self, id: LinkId) fails EditError {
   if id >= @heap.next_link_id { fail :unknown_link(id) }
   index = @heap.index_of(id) else return
@@ -96,7 +101,15 @@ pub fn World.waive(edit self, id: LinkId, need: Fact) fails EditError {
   term = @term_for(need)
   index = @heap.index_of(id) else return
   link = @heap.links[index]
-  if link.status is :sealed {
+  if link.status is :sealed and @heap.unseen.has(id) {
+    @heap.unseen[id].0.retain(other => other != need)
+    (needs, effects) = @heap.unseen[id]
+    sealed_by = @first_freed_key(needs)
+    @heap.links[index].sealed_by = sealed_by
+    if sealed_by is none {
+      @unseal(index, needs.filter_map(fact => @term_for(fact)), effects)
+    }
+  } else if link.status is :sealed {
     could_be_why = if term is some(known) {
       @heap.settled.has(known.slot()) and not play.is_true(@heap.held, known)
     } else {
@@ -109,6 +122,19 @@ pub fn World.waive(edit self, id: LinkId, need: Fact) fails EditError {
     start = link.middle - u32(left.size)
     @heap.terms[start..link.middle].copy_from(left)
     @heap.links[index].start = start
+  }
+}
+
+fn World.unseal(edit self, index: Int, needs: [Term], effects: [Term]) {
+  start = u32(@heap.terms.size)
+  @heap.terms.extend(needs + effects)
+  @heap.links[index] = Link {
+    ..@heap.links[index],
+    start,
+    middle: start + u32(needs.size),
+    end: u32(@heap.terms.size),
+    status: :usable,
+    is_too_late: false,
   }
 }
 
@@ -156,6 +182,7 @@ pub fn World.collect(edit self) -> Report {
 // Writes a save of version 1, and forgets what that can't say, as if it had then been loaded.
 pub fn World.save(edit self) -> List<u8> {
   @heap.key_names.clear()
+  @heap.unseen.clear()
   for index in 0..@heap.links.size {
     need = @heap.links[index].sealed_by.take() else continue
     @heap.links[index].to = player_slot
