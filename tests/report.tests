@@ -115,6 +115,53 @@ test "a report doesn't say that the player left by a door that never opened" {
     """
 }
 
+test "a ferry that's open is named before a gate that's locked or sealed, unless it's hidden" {
+  var world = World.new()
+  village = world.add("village")
+  harbor = world.add("harbor")
+  pass = world.add("pass")
+  _ = world.link(village, "toll gate", to: harbor, needs: [:has(pass)])
+  is_hidden = each(false, true)
+  ferry = world.link(village, "ferry", to: harbor, is_hidden: is_hidden)
+  world.move_to(village)
+  was_sealed = each(false, true)
+  if was_sealed { expect world.collect().freed() == [pass] }
+  world.follow(ferry)
+
+  label = if is_hidden { "toll gate" } else { "ferry" }
+  cause = "  [{label}] at \"village\" led out, and nothing leads back.\n"
+  expect world.why_kept(village).text() == "\"village\" would be freed.\n{cause}"
+  expect world.collect().text()
+    == if was_sealed {
+      "Freed 1 of 3 things.\n- \"village\"\n{cause}"
+    } else {
+      "Freed 2 of 4 things.\n- \"village\"\n{cause}- \"pass\"\n  Nothing that's left leads to this.\n"
+    }
+}
+
+test "a ferry that's used up is named before a tunnel that's removed, and ties with an open one" {
+  var world = World.new()
+  village = world.add("village")
+  harbor = world.add("harbor")
+  mill = world.add("mill")
+  ferry = world.link(village, "ferry", to: harbor, is_once: true)
+  _ = world.link(village, "walk", to: mill)
+  _ = world.link(mill, "walk back", to: village)
+  tunnel = world.link(mill, "tunnel", to: harbor)
+  is_removed = each(false, true)
+  if is_removed { world.unlink(tunnel) }
+  world.move_to(village)
+  world.follow(ferry)
+
+  way = if is_removed { `[ferry] at "village"` } else { `[tunnel] at "mill"` }
+  expect world.collect().text() == """
+    Freed 2 of 4 things.
+    - "village", "mill"
+      {way} led out, and nothing leads back.
+
+    """
+}
+
 test "a collection that frees nothing says so" {
   var world = World.new()
   expect world.collect().text() == "Freed 0 of 1 thing.\n"
