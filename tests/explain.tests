@@ -192,7 +192,13 @@ fn Twins.expect_true_of(self, truth: Truth, region: Region) {
       expect @is_named_right(way) and outward.has(way.id)
 
       // A hidden link may be only a mention, so it's the last resort.
-      expect not @plain.way(way.id).is_hidden or outward.all(id => @plain.way(id).is_hidden)
+      visible = outward.filter(id => not @plain.way(id).is_hidden)
+      rivals = if visible.is_empty() { outward } else { visible }
+
+      // One that the player can't take isn't blamed while there's one that they can, or did.
+      likely = rivals.filter(id => @is_open_or_used_up(id))
+      tied = if likely.is_empty() { rivals } else { likely }
+      expect tied.min_by(id => (-Int(@plain.way(id).from), id)) == way.id
     }
     :unlinked => expect outward.is_empty()
   }
@@ -252,6 +258,11 @@ fn Twins.may_open(self, truth: Truth, id: LinkId) -> Bool {
   not @is_gone(id)
     and truth.outlook.things.has(way.from)
     and way.needs.all(need => truth.outlook.facts.has(need))
+}
+
+fn Twins.is_open_or_used_up(self, id: LinkId) -> Bool {
+  if @is_gone(id) { return not @removed.has(id) }
+  @plain.way(id).needs.all(need => @plain.is_true(need))
 }
 
 fn Twins.is_gone(self, id: LinkId) -> Bool { @plain.state.gone.has(id) }
