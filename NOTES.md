@@ -55,8 +55,8 @@
 - A thing behind several barriers is put down to the nearest, and to the oldest if there's a tie.
 - A key is "behind that same lock" only for the barrier that its hiding place is put down to. For
   any other door that needs it, it's "out of reach".
-- If nothing leads back into a region, a report names one link that led out of it, a visible one if
-  there is any. That needn't be the one that the player took, or one that ever opened.
+- Of a region's ways out that README.md's rule leaves tied, a report names the oldest from the
+  newest thing.
 - A report doesn't name a used-up or removed link that an earlier collection dropped.
 - A door that was sealed earlier is "locked for good", and only the need that sealed it is given.
 - A door that was added after its key was freed is sealed for the first such key that it still needs

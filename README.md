@@ -134,6 +134,11 @@ rest is freed and the gaps are closed.
 Marking doesn't ask whether two facts can be true together, or in what order. If one coin could pay
 either of two tolls, both roads are kept until it's spent.
 
+If nothing leads back into a region, its report names one link that "led out". A visible link comes
+before a hidden one. After that, one that's used up, or whose needs are all true now, comes before
+one that's locked, sealed or removed. **The link named needn't be the one that the player took, or
+one that ever opened.**
+
 ## Sealed doors
 
 A door that can never open is *sealed*. It keeps its label, so the player still finds it locked. It

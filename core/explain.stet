@@ -3,8 +3,9 @@
 import bitset { BitSet }
 import parallel
 import ./ids { Fact, Id, LinkId }
-import ./links { LinkPage, Place, gone_flags, hidden_flag, moves_flag, removed_flag }
+import ./links { LinkPage, Place, gone_flags, hidden_flag, moves_flag, removed_flag, used_up_flag }
 import ./mark { Marks }
+import ./play
 import ./seals { Seals }
 import ./term { Term }
 import ./things { Roster, Slot, player_slot }
@@ -341,14 +342,16 @@ fn Remains.stranded_regions(
     found[region_of[slot]].things.push(ids[n])
   }
 
-  // A region's way out is the oldest one from the newest thing that has any. A hidden link may be
-  // only a mention, so it counts only if the region has no other.
-  var best = Map<u32, ((Bool, Slot), Place)>()
+  // A hidden link may be only a mention, so a visible way out comes first. Then comes one that the
+  // player is likely to have taken, and then the oldest from the newest thing.
+  var best = Map<u32, ((Bool, Bool, Slot), Place)>()
   for place in survey.ways_out {
     page = @pages[place.page]
     from = page.from.at(place.index)
     if behind[from] != no_barrier { continue }
-    merit = (page.flags[place.index] & hidden_flag == 0, from)
+    flags = page.flags[place.index]
+    is_likely = flags & gone_flags == used_up_flag or play.is_open(@held, page, place.index)
+    merit = (flags & hidden_flag == 0, is_likely, from)
     edit way = best.get_or_insert(region_of[from], (merit, place))
     if merit > way.0 { way = (merit, place) }
   }

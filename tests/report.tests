@@ -95,21 +95,25 @@ test "a mention in a room's data isn't taken for the room's way out" {
   expect world.collect().regions()[0].cause is :one_way(way) and way.id == gate
 }
 
-// A collection can't tell this door from one whose key was spent in opening it.
+// A collection can't tell this door from the window, whose rope was spent in climbing through it.
 test "a report doesn't say that the player left by a door that never opened" {
   var world = World.new()
   hall = world.add("hall")
   garden = world.add("garden")
   key = world.add("key")
   _ = world.link(garden, "front door", to: hall, needs: [:has(key)])
-  window = world.link(garden, "window", to: hall)
+  rope = world.add("rope")
+  window = world.link(garden, "window", to: hall, needs: [:has(rope)], effects: [:lacks(rope)])
   world.move_to(garden)
+  world.make(:has(rope))
   world.follow(window)
   expect world.collect().text() == """
-    Freed 2 of 4 things.
+    Freed 3 of 5 things.
     - "garden"
       [front door] at "garden" led out, and nothing leads back.
     - "key"
+      Nothing that's left leads to this.
+    - "rope"
       Nothing that's left leads to this.
 
     """

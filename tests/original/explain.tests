@@ -4,6 +4,7 @@ import graph { UnionFind }
 import leftbehind { Barrier, Fact, Id, Missing, Obstacle, Region, Source, Way }
 import ./heap { Heap, Link, LinkIndex, Slot, Term, player_slot }
 import ./mark { Marks }
+import ./play
 
 // Returns regions that have each freed thing once. Those behind barriers come first.
 pub fn regions(heap: Heap, marks: Marks) -> List<Region> {
@@ -139,7 +140,7 @@ fn stranded_regions(heap: Heap, marks: Marks, behind: [LinkIndex?]) -> List<Regi
     })
   }
 
-  var found = Map<Int, Region>(), with_visible_way = Set<Int>()
+  var found = Map<Int, Region>(), best_ranks = Map<Int, Int>()
   for slot, id in heap.ids {
     if not is_stranded[slot] { continue }
     group = groups.find(slot)
@@ -148,8 +149,9 @@ fn stranded_regions(heap: Heap, marks: Marks, behind: [LinkIndex?]) -> List<Regi
     heap.each_link_from(Slot(slot), index => {
       link = heap.links[index]
       if link.to == player_slot or not marks.kept.has(link.to) { return }
-      if link.is_hidden and with_visible_way.has(group) { return }
-      if not link.is_hidden { with_visible_way.add(group) }
+      rank = 2 * Int(not link.is_hidden) + Int(link.status is :used_up or play.is_open(heap, link))
+      if rank < (best_ranks.get(group) else 0) { return }
+      best_ranks[group] = rank
       region.cause = :one_way(way_at(heap, index))
     })
   }
