@@ -90,6 +90,7 @@ test "the next collection seals it for the first freed thing that it still needs
   expect world.collect().freed() == [palace, stamp]
   maybe_reload(edit world)
   expect world.waive(guard_post, :has(ring)) fails :ruled_out(:has(ring))
+  world.waive(guard_post, :has(pass))
   world.follow(wait)
   expect world.follow(guard_post) fails :locked
 }

@@ -118,6 +118,23 @@ test "nor if the door was added after its key was freed, once a collection has s
   expect world.collect().text().contains("It needs thing 1, which an earlier collection freed.")
 }
 
+test "a sealed door doesn't refuse a need that it never had, though all it knew of was freed" {
+  var world = World.new()
+  hall = world.add("hall")
+  vault = world.add("vault")
+  key = world.add("brass key")
+  feather = world.add("feather")
+  door = world.link(hall, "iron door", to: vault, needs: [:has(key)])
+  world.move_to(hall)
+  expect world.collect().freed() == [vault, key, feather]
+  if each(false, true) { _ = world.collect() }
+  if each(false, true) { reload(edit world) }
+  world.waive(door, :has(feather))
+  expect world.exits() == [Exit { id: door, label: "iron door", is_open: false }]
+  expect world.waive(door, :has(key)) fails :ruled_out(:has(key))
+  expect not world.save().contains("brass key")
+}
+
 fn load_hex(parts: [Str]) -> World {
   World.load(codec.from_hex(parts.join("")) else panic("it's written in hex"))
 }
@@ -162,6 +179,24 @@ test "a door that a save of version 3 had sealed as it was added stays sealed" {
   (guard_post, pass) = (LinkId(0), Id(2))
   expect world.waive(guard_post, :has(pass)) fails :ruled_out(:has(pass))
   expect world.exits() == [Exit { id: guard_post, label: "guard post", is_open: false }]
+}
+
+test "one that had forgotten its key goes on refusing any thing that was freed" {
+  // That release saved an iron door, just after its vault, its key and a feather were freed.
+  var world = load_hex([
+    "4c454654030307a96dd4811635fb8e3817079fcd8caebdc38d0501010100000002010000310004706c61796572",
+    "68616c6c0001000000010100000108080001490069726f6e20646f6f72000000",
+  ])
+
+  if each(false, true) { _ = world.collect() }
+  if each(false, true) { reload(edit world) }
+  (door, hall, key, feather) = (LinkId(0), Id(1), Id(3), Id(4))
+  for id in [key, feather] {
+    expect world.waive(door, :has(id)) fails :ruled_out(:has(id))
+  }
+
+  for need in [Fact.has(hall), :lacks(key)] { world.waive(door, need) }
+  expect world.exits() == [Exit { id: door, label: "iron door", is_open: false }]
 }
 
 // The player spent a key to enter a vault, and is still inside.
