@@ -26,7 +26,6 @@ test "a save in any layout that the format allows loads as the world that it tel
   var rng = random.new(seed)
   var twins = if each(false, true) { collected_story(edit rng) } else { story(edit rng) }
   twins.world = World.load(forge(twins, rng.next(), lie_chance: 0.0))
-  twins.forgetful.clear()  // The forger says why every door was sealed.
   for _ in 0..30 {
     twins.expect_same_view()
     match rng.below(10) {

@@ -1,4 +1,4 @@
-import leftbehind { LinkId, World }
+import leftbehind { Fact, LinkId, World }
 import random
 import ./plain { Way }
 import ./twins { Twins, random_story }
@@ -123,6 +123,26 @@ test "a link that no collection has seen is waived as if there had never been on
         _ = tried.collect()
       }
     }
+  }
+}
+
+test "a sealed door refuses just one waiver, for as long as it's there" (seed: u32) {
+  var rng = random.new(seed)
+  var twins = random_story(edit rng, 8, 16)
+  for _ in 0..4 {
+    _ = twins.collect()
+    if rng.chance(0.5) { twins.world = World.load(twins.world.save()) }
+    for door in twins.sealed_by.keys() {
+      var tried = copy twins
+      for id in twins.plain.ids() {
+        for need in [Fact.has(id), :lacks(id)] { tried.waive(door, need) }
+      }
+
+      tried.expect_same_view()
+    }
+
+    for _ in 0..4 { twins.step(edit rng) }
+    twins.add_chapter(edit rng, 3, 12)
   }
 }
 

@@ -18,9 +18,6 @@ pub data Twins {
   // The doors that were added after that key had been freed.
   too_late: Set<LinkId> = Set(),
 
-  // The doors that no longer know which freed key sealed them, since they lead nowhere.
-  forgetful: Set<LinkId> = Set(),
-
   // The links that `unlink` took away, as against those that were used up.
   removed: Set<LinkId> = Set(),
 
@@ -90,10 +87,6 @@ pub fn Twins.collect(edit self) -> Report {
     if @plain.way(id).needs.first_where(need => not outlook.facts.has(need)) is some(need) {
       @sealed_by[id] = need
     }
-  }
-
-  for door, need in @sealed_by {
-    if not @world.has(need.thing()) and not @leads_anywhere(door) { @forgetful.add(door) }
   }
 
   report
@@ -177,15 +170,13 @@ pub fn Twins.waive_any(edit self, id: LinkId, edit rng: Rng) {
   @waive(id, if own is some(need) and rng.chance(0.7) { need } else { @any_fact(edit rng) })
 }
 
-// It's refused just if a collection sealed the door for that need, or the door can't tell.
+// It's refused just if a collection sealed the door for that need.
 pub fn Twins.waive(edit self, id: LinkId, need: Fact) {
-  is_freed_key = need is :has(key) and not @world.has(key)
   if @is_unseen(id) {
     @world.waive(id, need)
     @plain.waive(id, need)
     @note_freed_key(id)
-  } else if @has_link(id)
-      and (@sealed_by.get(id) == need or (@forgetful.has(id) and is_freed_key)) {
+  } else if @has_link(id) and @sealed_by.get(id) == need {
     expect @world.waive(id, need) fails :ruled_out(need)
   } else {
     @world.waive(id, need)
