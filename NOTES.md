@@ -1,12 +1,7 @@
 # Notes
 
 ## Open questions about the spec
-- **Should a sealed door's lock be waivable?** The ticket doesn't mention collections, but one may
-  have freed what lay behind the door, and has forgotten its other needs and what it took away.
-  Opening it would break rules 1, 2 and 7. So here, waiving the need that sealed it is refused as
-  `:ruled_out`, even if its room is still there. A game avoids that by promising the fact before it
-  collects. A door that no longer remembers which need sealed it refuses each fact that could have,
-  even one that it never needed. To refuse less, every save would have to keep more of each door.
+None.
 
 ## Rules that must always hold
 1. Nothing that the player could still reach is freed. When in doubt, it's kept.
@@ -26,6 +21,8 @@
 13. Waiving a need never locks a way that was open.
 14. Waiving a need of a link that no collection has seen does just what it would in a world that's
     never collected.
+15. Once a collection has sealed a door, the need that sealed it can't be waived. The door refuses
+    no other waiver, unless it's from an older save that doesn't say which need that was.
 
 ## Other rules that a user would notice
 - A game may add to its world after a collection, but the collector can't see a chapter that hasn't
@@ -50,8 +47,6 @@
   removed or freed.
 - A waiver is refused for an unknown link, and then for an unknown thing, even if the link is gone.
   A thing that was freed isn't unknown.
-- Waiving any need of a sealed door but the one that sealed it is accepted, and the door stays
-  locked.
 - A thing behind several barriers is put down to the nearest, and to the oldest if there's a tie.
 - A key is "behind that same lock" only for the barrier that its hiding place is put down to. For
   any other door that needs it, it's "out of reach".

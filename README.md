@@ -163,13 +163,15 @@ on its account is removed or freed. A freed thing stays freed.
 
 Waiving that need fails with `:ruled_out` too, even if the door's room is still there, since the
 door has forgotten its other needs and what it took away. Waiving any other fact is accepted, and
-leaves it locked. But once its key has been freed, and all that it led to or gave, a door forgets
-which key that was. It then refuses a waiver of having any freed thing.
+leaves it locked. Both hold for as long as the door is there, which costs a save a few bytes.
 
 **An older save (version 1 or 2) doesn't say why its doors were sealed.** So no report names those
 doors, and what it ruled out stays ruled out for the rest of that game. Each of those doors refuses
-a waiver of any such fact, or of having any freed thing. In a save of version 3, a door that was
-added after its key was freed is sealed already.
+a waiver of any such fact, or of having any freed thing.
+
+In a save of version 3, a door that was added after its key was freed is sealed already. And a door
+that had lost its key, and all that it led to or gave, doesn't say which key that was. It refuses a
+waiver of having any freed thing.
 
 ## Asking why things are kept
 
@@ -345,7 +347,7 @@ that failed, `collect` would panic before it freed anything.
   collected. In small worlds, every move is tried in every state.
 - An edit after a collection does what it would have done without one, or is refused. A fact is
   ruled out just while a door that it sealed is in the world. A sealed door refuses to waive just
-  the need that sealed it, or those that could have if it has forgotten.
+  the need that sealed it, or those that could have if an older save doesn't say.
 - Each freed thing has one explanation, and it's true. That's judged in first and later
   collections, and in a world of several pages. That includes doors that were sealed earlier. The
   wording is tested by examples.

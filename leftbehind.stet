@@ -381,8 +381,8 @@ fn World.effect_for(self, fact: Fact) -> Term? fails EditError {
   term
 }
 
-// Whether a sealed door was sealed for this need, or could have been if it no longer says. It
-// forgets a key that was freed once it leads nowhere, and an older save says only what's settled.
+// Whether a sealed door was sealed for this need. One from an older save may have no seal, and then
+// any freed key or settled fact could be why.
 fn World.may_be_sealed_by(self, door: LinkId, need: Fact) -> Bool {
   if @heap.seals.of_door(door) is some(seal) { return seal.need == need }
   slot = @heap.slot_of(need.thing()) else return need is :has(_)

@@ -291,9 +291,10 @@ fn Remains.barrier_at(self, sources: Sources, place: Place) -> Barrier {
       Missing { fact: need.fact(@roster), source }
     }))
   } else if page.exists(place.index) {
+    // This door leads somewhere, so its seal is nameless only if its key was freed first.
     seal = @seals.of_door(way.id) else panic("it's late, or a stub that leads somewhere")
     :locked([
-      Missing { fact: seal.need, source: if seal.is_too_late { :freed } else { :ruled_out } },
+      Missing { fact: seal.need, source: if seal.is_nameless { :freed } else { :ruled_out } },
     ])
   } else if page.flags[place.index] & removed_flag != 0 {
     :removed

@@ -142,7 +142,7 @@ test "so is a freed key's name, and a stub that leads somewhere" {
   heap = decode(each(saved, framed(sections_with_a_stub(two_seals), 3)))
   expect heap.seals.of_door(LinkId(1)) == Seal { door: LinkId(1), need: :has(Id(1)) }
   expect heap.seals.of_door(LinkId(2))
-    == Seal { door: LinkId(2), need: :has(Id(2)), is_too_late: true }
+    == Seal { door: LinkId(2), need: :has(Id(2)), is_nameless: true }
   expect heap.seals.name(Id(1)) == "coin" and heap.seals.name(Id(2)) is none
   expect encode(heap) == saved
 }

@@ -1,6 +1,6 @@
 // Remembers the need that sealed each door. A later report gives it as the cause. And no edit may
-// make it true while that door is in the world, since the door might then have opened if there had
-// been no collection.
+// waive it or make it true while that door is in the world, since the door might then have opened
+// if there had been no collection.
 //
 // It also has the freed keys that each late door needs, since those have no slots.
 
@@ -17,7 +17,10 @@ import ./things { Roster, Slot }
 pub data Seal {
   door: LinkId,
   need: Fact,
-  is_too_late: Bool = false,  // The door was added after its key had been freed.
+
+  // The key was freed, and has only its id. Either the door was added after that, or it leads
+  // nowhere any more, so that no report will name it.
+  is_nameless: Bool = false,
 }
 
 pub type Seals {
@@ -28,8 +31,8 @@ pub type Seals {
   // short where the rest would be 0.
   door_counts: List<u32> = [],
 
-  // The freed keys of the doors that weren't too late. A save relies on their being in the order
-  // that `all` first has them.
+  // The freed keys of the seals that aren't nameless. A save relies on their being in the order
+  // that those seals first have them.
   names: Map<Id, Text> = Map(),
 
   // Each late door's freed keys, in the order that it needs them. It has at least one.
@@ -46,7 +49,7 @@ pub fn Seals.of_door(self, door: LinkId) -> Seal? {
 }
 
 fn late_seal(door: LinkId, keys: [Id]) -> Seal {
-  Seal { door, need: :has(keys[0]), is_too_late: true }
+  Seal { door, need: :has(keys[0]), is_nameless: true }
 }
 
 // Whether the player has to go on holding a thing, or lacking it.
@@ -78,21 +81,20 @@ pub fn Seals.lift(edit self, door: LinkId, roster: Roster) {
   if roster.slot_of(seal.need.thing()) is some(slot) { @door_counts[slot] -= 1 }
 }
 
-// Returns those of these seals and some new ones that still matter to a heap that's just been
-// swept, which sealed its late doors too. A seal matters while its door rules something out, or
-// could be named in a report.
+// Returns those of these seals and some new ones whose doors are in a heap that's just been swept,
+// which sealed its late doors too. A freed key's name is kept only if a report could give it.
 pub fn Seals.swept(self, added: [Seal], old_roster: Roster, heap: Heap) -> Seals {
   var all = @all + added, after = Seals {}, settled = List<Slot>()
   for door, keys in @late { all.push(late_seal(door, keys)) }
   if all.size > @all.size { all.sort_by_int(seal => Int(seal.door)) }
-  for seal in all {
+  for edit seal in all {
     place = heap.links.place_of(seal.door) else continue
     key = seal.need.thing()
     if heap.slot_of(key) is some(slot) {
       settled.push(slot)
     } else if not heap.links.pages[place.page].leads_anywhere(place.index) {
-      continue
-    } else if not seal.is_too_late and not after.names.has(key) {
+      seal.is_nameless = true
+    } else if not seal.is_nameless and not after.names.has(key) {
       after.names[key] = @name(key) else old_roster.name(key) else panic("it was freed just now")
     }
 
@@ -105,13 +107,13 @@ pub fn Seals.swept(self, added: [Seal], old_roster: Roster, heap: Heap) -> Seals
 
 // Writes how many there are, each seal, and then the size and bytes of each name. A seal is the
 // link ids skipped before its door, and then 3 times the id of the thing that its need is about,
-// plus 1 if the need is to have it, plus 1 more if the door was too late.
+// plus 1 if the need is to have it, plus 1 more if the seal is nameless.
 pub fn Seals.write(self, put: fn([u8])) {
   put_number(@all.size, put)
   var expected = 0
-  for Seal { door, need, is_too_late } in @all {
+  for Seal { door, need, is_nameless } in @all {
     put_number(Int(door) - expected, put)
-    put_number(3 * Int(need.thing()) + Int(need is :has(_)) + Int(is_too_late), put)
+    put_number(3 * Int(need.thing()) + Int(need is :has(_)) + Int(is_nameless), put)
     expected = Int(door) + 1
   }
 
@@ -142,23 +144,23 @@ pub fn Seals.read(edit input: Cursor, count: Size, heap: Heap) -> Seals {
     number = read_below(edit input, 3 * Int(heap.next_id))
     key = Id(number / 3)
     need: Fact = if number % 3 == 0 { :lacks(key) } else { :has(key) }
-    is_too_late = number % 3 == 2
+    is_nameless = number % 3 == 2
 
     place = heap.links.place_of(door) else fail Damaged {}
     page = heap.links.pages[place.page]
     if page.flags[place.index] & sealed_flag == 0 { fail Damaged {} }
     if heap.slot_of(key) is some(slot) {
-      if is_too_late { fail Damaged {} }
+      if is_nameless { fail Damaged {} }
       if page.exists(place.index) {
         if heap.held.has(slot) == (need is :has(_)) { fail Damaged {} }
         settled.push(slot)
       }
     } else {
       if need is :lacks(_) { fail Damaged {} }
-      if not is_too_late { seals.names[key] = "" }
+      if not is_nameless { seals.names[key] = "" }
     }
 
-    seals.all.push(Seal { door, need, is_too_late })
+    seals.all.push(Seal { door, need, is_nameless })
     unexplained -= Int(page.leads_anywhere(place.index))
     expected = Int(door) + 1
   }

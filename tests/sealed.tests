@@ -89,10 +89,10 @@ test "nor once its key and its room are freed, unless the key was promised" {
   expect world.collect().freed() == [vault, key, spare]
   if each(false, true) { reload(edit world) }
   expect world.waive(door, :has(key)) fails :ruled_out(:has(key))
+  for need in [Fact.has(spare), :lacks(key), :has(player), :has(world.add("pass"))] {
+    world.waive(door, need)
+  }
 
-  // The door has forgotten which freed key it wanted.
-  expect world.waive(door, :has(spare)) fails :ruled_out(:has(spare))
-  for need in [Fact.lacks(key), :has(player), :has(world.add("pass"))] { world.waive(door, need) }
   expect world.follow(door) fails :locked
 
   promise = promised.promise(:has(key))

@@ -22,11 +22,10 @@ pub fn sweep(edit before: Heap, marks: Marks) -> Heap {
 
   for index, link in before.links {
     if marks.kept.has(link.from) and link.exists() {
-      var moved = move_link(before, link, marks, moves, edit after)
+      moved = move_link(before, link, marks, moves, edit after)
       if moved.sealed_by is some(:has(key)) and after.slot_of(key) is none {
-        if moved.to == player_slot and moved.end == moved.middle {
-          moved.sealed_by = none  // It leads nowhere, so it forgets its freed key.
-        } else if not moved.is_too_late {
+        leads_anywhere = moved.to != player_slot or moved.end > moved.middle
+        if leads_anywhere and not moved.is_too_late {
           after.key_names[key] = before.name(key) else panic("it was known until now")
         }
       }
