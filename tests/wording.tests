@@ -1,6 +1,9 @@
 // How names, labels and counts are written in a report and in both answers.
 
-import leftbehind { World }
+import leftbehind { LinkId, World, player }
+import random { Rng }
+import ./plain { Plain }
+import ./twins { random_story }
 
 test "a name or a label is escaped in text, and not as data" {
   var world = World.new()
@@ -24,4 +27,75 @@ test "a name or a label is escaped in text, and not as data" {
     `- "Bob \"the [Bold]\"\n\\o/"`,
     `  Nothing that's left leads to this.`,
   ]
+}
+
+// Returns every report and answer of a random story, whose things and links have these names and
+// labels. The player is led away from one thing at a time.
+fn all_told(plain: Plain, names: [Text], labels: [Text]) -> Text {
+  var world = World.new(), told = ""
+  things = names.map(name => world.add(name))
+  for n, way in plain.ways {
+    _ = world.link(way.from, labels[n], way.to, way.needs, way.effects, way.is_once, way.is_hidden)
+  }
+
+  world.move_to(plain.state.here)
+  for id in plain.state.held { world.make(:has(id)) }
+  for n, pin in things.map(id => world.link(player, labels[0], to: id)) {
+    told.add(world.what_keeps(things).text())
+    for id in things { told.add(world.why_kept(id).text()) }
+    told.add(world.collect().text())
+    for link in [pin, LinkId(n)] { world.unlink(link) }
+  }
+
+  told
+}
+
+// A text with its names and labels taken out, as a reader would who knows only the escapes.
+data Reading { frame: Text = "", strings: List<Text> = [] }
+
+fn read_back(text: Str) -> Reading {
+  var reading = Reading {}, closer: Char? = none, string = "", is_escaped = false
+  for char in text.chars {
+    if closer is none {
+      reading.frame.push_char(char)
+      if char is '"' | '[' {
+        closer = if char == '[' { ']' } else { '"' }
+      }
+    } else if is_escaped {
+      expect char is 'n' | 'r' | '\\' or char == closer
+      string.push_char(if char == 'n' { '\n' } else if char == 'r' { '\r' } else { char })
+      is_escaped = false
+    } else if char == '\\' {
+      is_escaped = true
+    } else if char == closer {
+      reading.strings.push(replace(edit string, ""))
+      closer = none
+    } else {
+      expect char is not ('\n' | '\r')
+      string.push_char(char)
+    }
+  }
+
+  expect closer is none
+  reading
+}
+
+fn awkward_text(edit rng: Rng) -> Text {
+  parts = ["\n", "\r", "\\", "\"", "[", "]", "n", "r", "- ", "\t", "é", "\u{2028}"]
+  List.filled_by(rng.below(6), _ => parts[rng.below(parts.size)]).join("")
+}
+
+test "no name or label changes the lines around it, and each reads back as it was" (seed: u32) {
+  var rng = random.new(seed)
+  (thing_count, link_count) = (8, 20)
+  plain = random_story(edit rng, thing_count, link_count).plain
+  numbers = List.filled_by(thing_count + link_count, n => "{n}")
+  awkward = numbers.map(_ => awkward_text(edit rng))
+  expected = read_back(all_told(plain, numbers[..thing_count], numbers[thing_count..]))
+  found = read_back(all_told(plain, awkward[..thing_count], awkward[thing_count..]))
+  expect found.frame == expected.frame
+
+  // The player's own name isn't one of them.
+  expect found.strings
+    == expected.strings.map(string => if string.to_int() is some(n) { awkward[n] } else { string })
 }
