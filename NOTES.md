@@ -23,6 +23,7 @@ None.
     never collected.
 15. Once a collection has sealed a door, the need that sealed it can't be waived. The door refuses
     no other waiver, unless it's from an older save that doesn't say which need that was.
+16. No name or label adds a line to a report or an answer.
 
 ## Other rules that a user would notice
 - A game may add to its world after a collection, but the collector can't see a chapter that hasn't

@@ -237,6 +237,13 @@ line says only what the route credits its link with.
 **A route is the collector's reason, and may not be playable,** since one coin may seem to pay two
 tolls. It's also just one reason, so removing one of its links may leave the thing kept by another.
 
+## Names and labels in text
+
+In the `text` of a report and of both answers, a name's or a label's backslash is written `\\`, its
+newline `\n` and its carriage return `\r`. A name's `"` is written `\"`, and a label's `]` is
+written `\]`. Other characters stay. Names and labels that are given as data, as in `exits`,
+`regions` and `name`, are never escaped.
+
 ## Speed and size
 
 Things and links are packed into pages of 4,096, and a collection rebuilds only the pages that lose
@@ -355,6 +362,7 @@ that failed, `collect` would panic before it freed anything.
   does, in the same order and saying the same of each link, before and after collecting, saving and
   loading. A thing that would be freed has the cause that a real report gives. Asking leaves the
   save's bytes as they were. The wording is tested by examples.
+- No name or label adds a line to a report or an answer, and each can be read back from the text.
 - A save has a freed key's name just while a report could still give it.
 - A save of any version loads as it was, and a damaged one is refused.
 - A forged save is refused, or plays, collects and saves by the same rules as any world. The tests

@@ -49,10 +49,20 @@ fn Wording.missing_text(self, missing: Missing) -> Text {
 }
 
 pub fn Wording.way_text(self, way: Way) -> Text {
-  if way.from == player { "[{way.label}]" } else { "[{way.label}] at {@quoted(way.from)}" }
+  label = enclosed("[", way.label, "]")
+  if way.from == player { label } else { "{label} at {@quoted(way.from)}" }
 }
 
 pub fn Wording.quoted(self, id: Id) -> Text {
   name = @name(id) else panic("an explanation names only things that the world had")
-  "\"{name}\""
+  enclosed("\"", name, "\"")
+}
+
+const may_need_escape = ascii_set("\\\n\r\"]")
+
+// Players choose some names and labels, so none may end its line or close its own brackets.
+fn enclosed(opener: Str, text: Str, closer: Str) -> Text {
+  if text.bytes.find_in(may_need_escape) is none { return "{opener}{text}{closer}" }
+  on_one_line = text.replace(`\`, `\\`).replace("\n", `\n`).replace("\r", `\r`)
+  "{opener}{on_one_line.replace(closer, "\\{closer}")}{closer}"
 }

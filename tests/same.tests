@@ -145,6 +145,7 @@ fn random_text(edit rng: Rng) -> Text {
     0 => "long é".repeat(rng.between(500, 700))
     1..=10 => ""
     11..=20 => "café {rng.below(1000)}"
+    21..=25 => "\"say\"\r\n[\\{rng.below(1000)}]"
     else => "word {rng.below(1000)}"
   }
 }

@@ -84,10 +84,21 @@ fn Report.missing_text(self, missing: Missing) -> Text {
 }
 
 fn Report.way_text(self, way: Way) -> Text {
-  if way.from == player { "[{way.label}]" } else { "[{way.label}] at {@quoted(way.from)}" }
+  label = escaped(way.label, ']')
+  if way.from == player { "[{label}]" } else { "[{label}] at {@quoted(way.from)}" }
 }
 
 fn Report.quoted(self, id: Id) -> Text {
   name = @name(id) else panic("an explanation names only things that the world had")
-  "\"{name}\""
+  "\"{escaped(name, '"')}\""
+}
+
+fn escaped(text: Str, closer: Char) -> Text {
+  var out = ""
+  for char in text.chars {
+    if char is '\\' | '\n' | '\r' or char == closer { out.push('\\') }
+    out.push_char(if char == '\n' { 'n' } else if char == '\r' { 'r' } else { char })
+  }
+
+  out
 }
