@@ -45,6 +45,10 @@ test "so it is for thousands of lies, hundreds of which are believed" {
   expect try_lies(each(1, 2), 3000, is_collected: each(false, true)) > 200
 }
 
+test "so it is when a waiver meets a door that was sealed in the save, and is freed since" {
+  _ = try_lies(3072, 20, is_collected: true)
+}
+
 // Returns how many of the saves loaded as a world other than the true one.
 fn try_lies(seed: u32, count: Int, is_collected: Bool) -> Int {
   var rng = random.new(seed), believed = 0
@@ -134,10 +138,19 @@ fn refusal(edit world: World, link: LinkId) -> Refusal? {
   none
 }
 
-// Whatever the collected world accepts, the whole one does too.
+// Whatever the collected world accepts, the whole one does too, unless it's about a door that the
+// save had already sealed, and that only the collected one has freed.
 fn waive_in_both(edit whole: World, edit collected: World, link: LinkId, need: Fact) {
   collected.waive(link, need) catch _ { return }
-  whole.waive(link, need)
+  whole.waive(link, need) catch :ruled_out(_) {
+    expect has_link(whole, link) and not has_link(collected, link)
+  }
+}
+
+fn has_link(world: World, link: LinkId) -> Bool {
+  var without = copy world
+  without.unlink(link)
+  without.save() != world.save()
 }
 
 // A forged world may have used up its ids.
