@@ -99,3 +99,27 @@ test "no name or label changes the lines around it, and each reads back as it wa
   expect found.strings
     == expected.strings.map(string => if string.to_int() is some(n) { awkward[n] } else { string })
 }
+
+test "every count has commas, and no id does" {
+  var world = World.new()
+  rooms = List.filled_by(10_001, n => world.add("r{n + 1}"))
+  for n in 0..10_000 { _ = world.link(rooms[n], "walk", to: rooms[n + 1]) }
+  world.move_to(rooms[9000])
+  expect world.why_kept(rooms[10_000]).text().starts_with("\"r10001\" is kept by 1,000 links.\n")
+  expect world.what_keeps(rooms).text() == """
+    Kept 1,001 of 10,001 things.
+    - The player is at "r9001".
+    - [walk] at "r9001" (link 9000) leads to "r9002".
+
+    """
+  expect world.collect().text() == """
+    Freed 9,000 of 10,002 things.
+    - "r1", "r2", "r3", "r4", "r5" and 8,995 more
+      [walk] at "r9000" led out, and nothing leads back.
+
+    """
+
+  expect world.why_kept(rooms[8999]).text() == "Thing 9000 was freed by an earlier collection.\n"
+  _ = world.link(player, "door", to: world.add("crypt"), needs: [:has(rooms[8999])])
+  expect world.collect().text().contains("It needs thing 9000, which")
+}
