@@ -72,7 +72,7 @@ None.
   once and each with its own verb, joined by "and". An answer's text leaves no link out.
 - If a link both leads to a thing and gives it, its line in a route says "leads to", and adds
   "gives" only if the route also needs the player to have it. A way in says both.
-- An answer's counts have commas, and its ids don't. Each of its lines ends with a newline.
+- In a report or an answer, every count has commas, and no id does. Each line ends with a newline.
 - Each question takes a few seconds at most on a million things, however long the route, and a game
   that never asks is no slower.
 - A thousand waivers take under a second on a million things, and a game that makes none is no

@@ -112,7 +112,7 @@ fn main() {
   Console.print("build {building.ms()} ms, play {playing.ms()}, collect {collecting.ms()}")
   Console.print("explain {explaining.ms()} ms, save {saving.ms()}, load {loading.ms()}")
   Console.print("the saves came to {saved_bytes} bytes")
-  if (seen, told, world.size()) != (148_812_776_741, 4_155_625_635, 1195) {
+  if (seen, told, world.size()) != (148_812_776_741, 1_416_558_936, 1195) {
     panic("the adventure changed: seen {seen}, told {told}, left {world.size()}")
   }
 }

@@ -36,10 +36,11 @@ const names_shown = 5
 
 // Explains the collection in words, for the game's authors.
 pub fn Report.text(self) -> Text {
-  var out = "Freed {@freed_count()} of {@heap.ids.size.with_noun("thing", "things")}.\n"
+  var out = "Freed {@freed_count().with_commas()} of {@heap.ids.size.with_noun("thing")}.\n"
   for region in @regions() {
     out.add("- {region.things.first_items(names_shown).map(id => @quoted(id)).join(", ")}")
-    if region.things.size > names_shown { out.add(" and {region.things.size - names_shown} more") }
+    unnamed = region.things.size - names_shown
+    if unnamed > 0 { out.add(" and {unnamed.with_commas()} more") }
     out.add("\n")
     match region.cause {
       :barred(barriers) => for barrier in barriers { @add_barrier(barrier, edit out) }
