@@ -193,11 +193,12 @@ fn ask_about_one_prize() {
   if why.lines().size != 3 + needs.size { panic("the cause should have two links, and each need") }
 }
 
-// Each door of a corridor needs a key that nothing gives.
-fn waive_along_a_corridor() {
+// Each door of a corridor needs a key that nothing gives, or that was freed before it was added.
+fn waive_along_a_corridor(is_key_freed: Bool) {
   var world = World.new()
-  rooms = List.filled_by(thing_count, n => world.add("room {n + 1}"))
   key = world.add("key")
+  if is_key_freed { _ = world.collect() }
+  rooms = List.filled_by(thing_count, n => world.add("room {n + 1}"))
   doors = List.filled_by(thing_count - 1, n => {
     world.link(rooms[n], "door", to: rooms[n + 1], needs: [:has(key)])
   })
@@ -209,7 +210,8 @@ fn waive_along_a_corridor() {
   scattered_ms = lap(edit start)
   for door in doors[..1000] { world.waive(door, :has(key)) }
   first_ms = lap(edit start)
-  Console.print("corridor: waiving the first 1,000 doors {first_ms} ms, any 1,000 {scattered_ms}")
+  title = if is_key_freed { "late corridor" } else { "corridor" }
+  Console.print("{title}: waiving the first 1,000 doors {first_ms} ms, any 1,000 {scattered_ms}")
 
   if max(first_ms, scattered_ms) >= 1000 { panic("a thousand waivers should take under a second") }
   if world.collect().kept_count() != 1002 { panic("1,002 things should have been kept") }
@@ -254,6 +256,6 @@ fn main() {
   measure("sealed wing", sealed_wing(), 1 + thing_count / 4)
   ask_about_pairs_of_keys()
   ask_about_one_prize()
-  waive_along_a_corridor()
+  for is_key_freed in [false, true] { waive_along_a_corridor(is_key_freed) }
   waive_at_one_door()
 }
