@@ -208,15 +208,28 @@ pub fn World.unlink(edit self, id: LinkId) fails EditError {
 pub fn World.waive(edit self, id: LinkId, need: Fact) fails EditError {
   claim if fails { identical(self, old self) }
 
-  // A usable link loses each copy of that need, and nothing else in the world changes.
+  // A link that isn't gone or sealed loses each copy of that need, and nothing else changes.
   spec before = (old self).heap
-  claim identical(@heap, Heap { ..before, links: @heap.links })
   claim if id < before.next_link_id
       and need.thing() < before.next_id
       and before.links.place_of(id) is some(place)
-      and before.links.pages[place.page].is_usable(place.index)
-      and before.slot_of(need.thing()) is some(slot) {
-    succeeds and @heap.links.has_waived(before.links, place, Term.about(slot, need is :has(_)))
+      and before.links.pages[place.page].flags[place.index] & (gone_flags | sealed_flag) == 0 {
+    succeeds
+      and if before.slot_of(need.thing()) is some(slot) {
+        identical(@heap, Heap { ..before, links: @heap.links })
+          and @heap.links.has_waived(before.links, place, Term.about(slot, need is :has(_)))
+      } else if before.links.pages[place.page].is_late(place.index) and need is :has(key) {
+        // It's an ordinary link just if that was its last freed key.
+        identical(@heap, Heap { ..before, links: @heap.links, seals: @heap.seals })
+          and @heap.seals.has_waived(before.seals, id, key)
+          and if @heap.seals.late.has(id) {
+            identical(@heap.links, before.links)
+          } else {
+            @heap.links.has_made_ordinary(before.links, place)
+          }
+      } else {
+        identical(self, old self)
+      }
   } else {
     identical(self, old self)
   }

@@ -3,7 +3,9 @@
 import bitset { BitSet }
 import ./core/audit { are_closed, checked_marks }
 import ./core/heap { Heap }
-import ./core/links { Link, LinkPage, Place, gone_flags, moves_flag, sealed_flag, unusable_flags }
+import ./core/links {
+  Link, LinkPage, Place, gone_flags, late_flag, moves_flag, sealed_flag, unusable_flags,
+}
 import ./core/mark { Marks }
 import ./core/moves { is_moved_set, rank, stays_apart }
 import ./core/play { Refusal, are_true, is_held_after, opens_by_its_needs }
@@ -120,14 +122,16 @@ pub fn move_in_both(
   proof flags_stay_or_seal(link.flags)
   prove new_link.flags & gone_flags == 0
 
-  // It opens in both or in neither. If it became a stub, it has a need that's still false.
+  // It opens in both or in neither. If it became a stub, it's late or has a need that's still
+  // false.
   proof opens_by_its_needs(whole.held, page, place.index)
   proof opens_by_its_needs(collected.held, new_page, new_place.index)
-  spec may_open = every need in link.needs { marks.is_obtainable(held, Term(need)) }
+  spec may_open = link.flags & late_flag == 0
+    and every need in link.needs { marks.is_obtainable(held, Term(need)) }
   prove if may_open {
     gives_only(kept, link.needs)
   } else {
-    not are_true(whole.held, link.needs) and not new_page.is_usable(new_place.index)
+    not play.can_open(whole.held, page, place.index) and not new_page.is_usable(new_place.index)
   }
 
   proof needs_are_met_alike(link.needs, kept, whole.held, collected.held)
@@ -171,9 +175,11 @@ proof fn flags_stay_or_seal(flags: u8) {
   spec still = flags & ~moves_flag
   claim still & gone_flags == flags & gone_flags
     and still & unusable_flags == flags & unusable_flags
-  claim (flags | sealed_flag) & gone_flags == flags & gone_flags
-    and (still | sealed_flag) & gone_flags == flags & gone_flags
-  claim (flags | sealed_flag) & unusable_flags != 0 and (still | sealed_flag) & unusable_flags != 0
+  spec stub = (flags & ~late_flag) | sealed_flag
+  spec still_stub = (still & ~late_flag) | sealed_flag
+  claim stub & gone_flags == flags & gone_flags and still_stub & gone_flags == flags & gone_flags
+  claim stub & unusable_flags != 0 and still_stub & unusable_flags != 0
+  claim if flags & late_flag != 0 { flags & unusable_flags != 0 }
 }
 
 proof fn needs_are_met_alike(needs: [u32], kept: BitSet, held: BitSet, new_held: BitSet) {

@@ -579,8 +579,27 @@ pub fn Links.remove_need(edit self, place: Place, need: Term) {
   @term_count -= @pages[place.page].needs.remove(place.index, need)
 }
 
+// The link at a place is no longer late. No other link has changed, and nothing else about that
+// one.
+pub spec fn Links.has_made_ordinary(self, before: Links, place: Place) -> Bool {
+  @pages.size == before.pages.size
+    and @first_ids == before.first_ids
+    and every number, page in before.pages {
+      identical(@pages[number], LinkPage { ..page, flags: @pages[number].flags })
+        and @pages[number].flags.size == page.flags.size
+        and every index, flags in page.flags {
+          is_it = number == place.page and index == place.index
+          @pages[number].flags[index] == if is_it { flags & ~late_flag } else { flags }
+        }
+    }
+}
+
 // Call this once a late link needs no freed key.
 pub fn Links.make_ordinary(edit self, place: Place) {
+  claim @has_made_ordinary(old self, place)
+  claim if are_whole((old self).pages) { are_whole(@pages) }
+  claim @is_like(old self)
+
   @pages[place.page].flags[place.index] &= ~late_flag
 }
 

@@ -241,6 +241,10 @@ simd fn unpack(page: LinkPage) -> Unpacked {
     to: page.to.list(),
   }
 
+  prove every index, flags in links.flags {
+    flags & unusable_flags == page.flags[index] & unusable_flags
+  }
+
   if page.term_count() > 0 {
     links.needs = page.needs.unpacked()
     links.effects = page.effects.unpacked()

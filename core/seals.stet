@@ -67,8 +67,20 @@ pub fn Seals.name(self, key: Id) -> Str? { (try @names.get(key))[..] }
 
 pub fn Seals.add_late(edit self, door: LinkId, take keys: List<Id>) { @late[door] = keys }
 
+// A late door has lost each copy of a key, and is no longer listed if it has none left. Nothing
+// else has changed.
+pub spec fn Seals.has_waived(self, before: Seals, door: LinkId, key: Id) -> Bool {
+  keys = before.late.get(door) else return false
+  left = keys.filter(other => other != key)
+  identical(self, Seals { ..before, late: @late })
+    and (if @late.get(door) is some(now) { now == left and left.size > 0 } else { left.size == 0 })
+    and every other: LinkId { other == door or @late.get(other) == before.late.get(other) }
+}
+
 // Takes each copy of a key from a late door's, and returns whether it has any left.
 pub fn Seals.waive_key(edit self, door: LinkId, key: Id) -> Bool {
+  claim @has_waived(old self, door, key) and result == @late.has(door)
+
   @late[door].retain(other => other != key)
   if not @late[door].is_empty() { return true }
   @late.swap_remove(door)

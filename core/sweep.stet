@@ -119,7 +119,7 @@ fn sweep_page(edit page: LinkPage, held: BitSet, marks: Marks, moves: Moves) -> 
 // Whether every link of a page stays as it is, apart from its slots, and the report won't need it.
 // It may need a stub that would have given what can't be had.
 simd fn is_intact(page: LinkPage, held: BitSet, marks: Marks, moves: Moves) -> Bool {
-  not page.flags.any(flags => flags & (gone_flags | late_flag) != 0)
+  page.flags.all(flags => flags & gone_flags == 0 and flags & late_flag == 0)
     and moves.keeps_all(page.from, 1)
     and moves.keeps_all(page.to, 1)
     and moves.keeps_all(page.needs.terms, 2)
