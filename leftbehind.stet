@@ -249,7 +249,10 @@ pub fn World.waive(edit self, id: LinkId, need: Fact) fails EditError {
     @heap.links.remove_need(place, stored)
     proof play.waiving_locks_nothing(before.held, before.links, @heap.links, place, stored)
   } else if flags & late_flag != 0 and need is :has(key) {
-    if not @heap.seals.waive_key(id, key) { @heap.links.make_ordinary(place) }
+    has_keys_left = @heap.seals.waive_key(id, key)
+    if has_keys_left { return }
+    @heap.links.make_ordinary(place)
+    proof play.making_ordinary_locks_nothing(before.held, before.links, @heap.links, place)
   }
 }
 

@@ -135,6 +135,16 @@ pub proof fn waiving_locks_nothing(
   }
 }
 
+pub proof fn making_ordinary_locks_nothing(
+  held: BitSet,
+  before: Links,
+  after: Links,
+  place: Place,
+) {
+  require after.has_made_ordinary(before, place)
+  claim locks_nothing(held, before, after)
+}
+
 proof fn fewer_needs_stay_open(held: BitSet, before: LinkPage, after: LinkPage, index: Int) {
   require before.is_whole(), after.is_whole(), 0 <= index < min(before.flags.size, after.flags.size)
   require after.link(index).flags == before.link(index).flags
