@@ -75,8 +75,8 @@ None.
 - In a report or an answer, every count has commas, and no id does. Each line ends with a newline.
 - Each question takes a few seconds at most on a million things, however long the route, and a game
   that never asks is no slower.
-- A thousand waivers take under a second on a million things, and a game that makes none is no
-  slower.
+- A thousand waivers take under a second on a million things, except beside links that have a
+  million needs each. A game that makes none is no slower.
 - A save's checksums catch accidents. They don't stop a player from editing their save. An edited
   save is refused, or loads as a world that keeps the rules above.
 - A world can be built at compile time, as a `const`.

@@ -141,9 +141,9 @@ one that ever opened.**
 
 ## Sealed doors
 
-A door that can never open is *sealed*. It keeps its label, so the player still finds it locked. It
-also remembers what it led to or gave, though that keeps nothing from being freed, and the first of
-its needs that can never be true. If its room is freed later, that report names it:
+A collection *seals* a door that can never open. The door keeps its label, so the player still finds
+it locked. It also remembers what it led to or gave, though that keeps nothing from being freed, and
+the first of its needs that can never be true. If its room is freed later, that report names it:
 
 ```text
 - "vault"
@@ -154,16 +154,16 @@ its needs that can never be true. If its room is freed later, that report names 
 In `regions` that need's source is `:ruled_out`, and the report's `name` knows the key even if it
 was freed earlier. Saves carry that name until nothing that the door led to or gave is left.
 
-A door that's added after its key was freed is locked, but only the next collection seals it, for
-the first freed key that it still needs. Before that and after, the source is `:freed`, and the text
-gives the key's id. If all its freed keys are waived in time, it's an ordinary link.
-
 An edit that would make that need true fails with `:ruled_out`, until the last door that was sealed
 on its account is removed or freed. A freed thing stays freed.
 
 Waiving that need fails with `:ruled_out` too, even if the door's room is still there, since the
 door has forgotten its other needs and what it took away. Waiving any other fact is accepted, and
 leaves it locked. Both hold for as long as the door is there, which costs a save a few bytes.
+
+A door that's added after its key was freed is locked, but only the next collection seals it, for
+the first freed key that it still needs. Before that and after, the source is `:freed`, and the text
+gives the key's id. If all its freed keys are waived in time, it's an ordinary link.
 
 **An older save (version 1 or 2) doesn't say why its doors were sealed.** So no report names those
 doors, and what it ruled out stays ruled out for the rest of that game. Each of those doors refuses
@@ -185,7 +185,8 @@ sealed keep nothing. Both fail with `:unknown` for an id that the world never ha
 | `why_kept(thing)` | a `reason`, which is `:at_hand`, `:route`, `:would_be_freed` with the cause that a report would give, or `:freed_earlier` |
 
 *At hand* means the player, where they are, and what they hold. Like a report, an answer holds on to
-the world's names until it's dropped, and the `name` of a `why_kept` knows a freed key in its cause.
+the world's names until it's dropped, and the `name` of a `why_kept` knows a freed key in its cause,
+unless the door was added after that key was freed.
 
 **To track down a stray link,** ask what keeps a finished chapter's things. A *way in* is a link
 that leads to or gives one of them that isn't at hand, and could open if every other such link were
@@ -271,17 +272,18 @@ test/large.stet:
 | A million things | Freed | Collection | Save before and after |
 |-|-|-|-|
 | A saga with 2.6 million links, in chapter 91 of 100 | 92% | 18 ms | 91 MB, 8 MB |
-| The same, in chapter 1 | 16% | 75 ms | 91 MB, 81 MB |
+| The same, in chapter 1 | 16% | 75 ms | 91 MB, 82 MB |
 | A maze of 3 million random links, a third of which get sealed | none | 235 ms | 64 MB, 58 MB |
 | A corridor whose doors were added in random order | none | 300 ms | 23 MB, 23 MB |
 | Keys that each unlock the next, in random order | none | 750 ms | 26 MB, 26 MB |
-| Half a million rooms whose doors were sealed earlier | 67% | 75 ms | 24 MB, 8 MB |
+| Half a million rooms whose doors were sealed earlier | 67% | 75 ms | 24 MB, 9 MB |
 
 Each question takes a pass or two over the whole world. In those worlds `what_keeps` takes up to
 0.8 s with its text, and `why_kept` up to 1.7 s, even for a route of a million links.
 
 A waiver's time depends on how many needs its link's page has, and not on the size of the world. On
-a million things a thousand of them take about 1 ms, or 0.25 s if one door has a million needs.
+a million things a thousand of them take 1 to 10 ms, or 0.25 s if one door has a million needs, and
+0.4 s if those are all freed keys. Beside several such doors they can take over a second.
 
 Exits are indexed as the player comes near them. If a large world's links were added in no order, a
 few of the first moves after a collection or a load each take a pass over them all. Until the next
@@ -318,8 +320,8 @@ that failed, `collect` would panic before it freed anything.
 - *A collection loses nothing else.* It leaves just the marked things, in order, with their ids,
   names and data, and the player where they were, holding what they held. Of those things' links it
   drops only the ones that are gone. Each of the others does what it did, with the same id and
-  label, except that one which can never open is sealed (core/swept.stet). That a sealed door
-  remembers the need that sealed it is only tested.
+  label, except that one which can never open, or still needs a freed key, is sealed
+  (core/swept.stet). That a sealed door remembers the need that sealed it is only tested.
 - *A move ends alike with and without collection.* A link that the collection kept is refused for
   the same reason in both worlds, or leaves the player in the same place with the same things
   (proved.stet). That's proved of one move at a time. Whole games, and trying a link that was freed,
@@ -335,15 +337,18 @@ that failed, `collect` would panic before it freed anything.
   now or supplied by an earlier one. If all other links were removed, a collection would still keep
   the thing (core/route.stet). That a kept thing has a route, which route is chosen and what each of
   its lines says are only tested.
-- *A waiver changes only that need.* A link that isn't gone or sealed loses every copy of the fact,
-  and keeps its other needs in order. Nothing else changes, in that link or in the rest of the
-  world. Waiving a need of a link that's gone or sealed changes nothing. No link that was open
-  becomes locked (leftbehind.stet). Which waivers are refused, and why, is only tested.
+- *A waiver changes only that need.* If the link isn't gone or sealed, and both ids are known, the
+  waiver is accepted. The link loses every copy of the fact, and keeps its other needs in order. One
+  that needed freed keys becomes ordinary just when the last is waived. Nothing else changes, in
+  that link or in the rest of the world. Waiving a need of a link that's gone or sealed changes
+  nothing. No link that was open becomes locked (leftbehind.stet). That only a collection seals a
+  door, and which waivers a sealed one refuses, are only tested.
 - *A forged save can't name what isn't there.* If a save of any version loads, it has every thing
-  that its links mention, and that the player is at or holds. No bytes can cause a panic as a save
-  of version 2 or 3 is split into pages and those are read. The rest of loading is only tested for
-  panics: joining the pages, reading why doors were sealed, and all of version 1. Nothing is proved
-  about the memory or time that a save costs.
+  that its links mention, other than freed keys, and that the player is at or holds. No bytes can
+  cause a panic as a save of version 2 or later is split into pages and those are read. The rest of
+  loading is only tested for panics: joining the pages, reading why doors were sealed and which
+  freed keys they need, and all of version 1. Nothing is proved about the memory or time that a save
+  costs.
 - *A refusal changes nothing.* That covers `follow`, `add`, `link`, `unlink`, `waive`, `set_data`,
   `move_to`, `make`, `pin` and `promise`.
 
@@ -355,9 +360,11 @@ that failed, `collect` would panic before it freed anything.
 - An edit after a collection does what it would have done without one, or is refused. A fact is
   ruled out just while a door that it sealed is in the world. A sealed door refuses to waive just
   the need that sealed it, or those that could have if an older save doesn't say.
+- Waiving a need of a link that no collection has seen does just what it would in a world that's
+  never collected.
 - Each freed thing has one explanation, and it's true. That's judged in first and later
-  collections, and in a world of several pages. That includes doors that were sealed earlier. The
-  wording is tested by examples.
+  collections, and in a world of several pages. That includes doors that were sealed earlier, and
+  which link is said to have led out. The wording is tested by examples.
 - Both questions give the counts, the things at hand, the ways in and the route that the plain world
   does, in the same order and saying the same of each link, before and after collecting, saving and
   loading. A thing that would be freed has the cause that a real report gives. Asking leaves the
@@ -371,7 +378,7 @@ that failed, `collect` would panic before it freed anything.
 - Every answer is the one that an untuned version gives (tests/original), down to the words of a
   report. Only a save's bytes differ. That version doesn't have the two questions.
 
-About 280 indexes and sums are guarded at run time. The proofs above rule out some of those, and
+About 290 indexes and sums are guarded at run time. The proofs above rule out some of those, and
 the rest would panic if the package had a bug.
 
 A project that adds this package proves some of these claims again, so its first `stet prove` takes
