@@ -113,3 +113,25 @@ test "until then a report counts it for what it gives, and not for what it takes
 
     """
 }
+
+test "a late door doesn't supply its key's name, and one that's removed is reported as removed" {
+  var world = World.new()
+  (hall, key) = (world.add("hall"), world.add("key"))
+  world.move_to(hall)
+  expect world.collect().freed() == [key]
+  crypt = world.add("crypt")
+  door = world.link(hall, "crypt door", to: crypt, needs: [:has(key)])
+  verdict = world.why_kept(crypt)
+  expect verdict.name(crypt) == "crypt" and verdict.name(key) is none
+
+  world.unlink(door)
+  world = World.load(world.save())
+  world.waive(door, :has(key))
+  expect world.exits().is_empty()
+  expect world.collect().text() == """
+    Freed 1 of 3 things.
+    - "crypt"
+      [crypt door] at "hall" was removed.
+
+    """
+}

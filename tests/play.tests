@@ -81,3 +81,13 @@ test "a link can't name what the world never had" {
   expect world.unlink(LinkId(0)) fails :unknown_link(LinkId(0))
   expect world.follow(LinkId(0)) fails :not_here
 }
+
+test "a pin and a promise aren't exits, but can be followed" {
+  var world = World.new()
+  (hall, vault, key) = (world.add("hall"), world.add("vault"), world.add("key"))
+  world.move_to(hall)
+  expect world.pin(vault) == LinkId(0) and world.promise(:has(key)) == LinkId(1)
+  expect world.exits().is_empty()
+  for link in [LinkId(0), LinkId(1)] { world.follow(link) }
+  expect world.here() == vault and world.inventory() == [key]
+}

@@ -171,3 +171,25 @@ test "a need about a freed thing isn't taken for one about the thing that has it
   world.waive(sneak, :lacks(alarm))
   world.follow(sneak)
 }
+
+test "a need that an older door ruled out can be waived on a new one, until the next collection" {
+  var world = World.new()
+  (hall, vault, alarm) = (world.add("hall"), world.add("vault"), world.add("alarm"))
+  vault_door = world.link(hall, "vault door", to: vault, needs: [:lacks(alarm)])
+  world.move_to(hall)
+  world.make(:has(alarm))
+  expect world.collect().freed() == [vault]
+  yard = world.add("yard")
+  gate = world.link(hall, "gate", to: yard, needs: [:lacks(alarm)])
+  expect world.promise(:lacks(alarm)) fails :ruled_out(:lacks(alarm))
+
+  var collected_first = copy world
+  expect collected_first.collect().freed() == [yard]
+  expect collected_first.waive(gate, :lacks(alarm)) fails :ruled_out(:lacks(alarm))
+
+  world.waive(gate, :lacks(alarm))
+  expect world.collect().freed_count() == 0
+  expect world.waive(vault_door, :lacks(alarm)) fails :ruled_out(:lacks(alarm))
+  world.follow(gate)
+  expect world.here() == yard
+}

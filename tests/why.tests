@@ -173,3 +173,21 @@ test "a thing behind no barrier has its cause too" {
 
     """
 }
+
+test "a link that gives a key and then takes it away still keeps what the key opens" {
+  var world = World.new()
+  (hall, vault, key) = (world.add("hall"), world.add("vault"), world.add("key"))
+  juggle = world.link(hall, "juggle", effects: [:has(key), :lacks(key)])
+  door = world.link(hall, "iron door", to: vault, needs: [:has(key)])
+  world.move_to(hall)
+  world.follow(juggle)
+  expect world.inventory().is_empty()
+  expect world.follow(door) fails :locked
+  expect world.collect().freed_count() == 0
+  expect world.why_kept(vault).text() == """
+    "vault" is kept by 2 links.
+    - [juggle] at "hall" (link 0) gives "key".
+    - [iron door] at "hall" (link 1) leads to "vault".
+
+    """
+}

@@ -1,6 +1,6 @@
-// How names, labels and counts are written in a report and in both answers.
+// How names, labels and counts are written in a report and in both answers, and how errors read.
 
-import leftbehind { LinkId, World, player }
+import leftbehind { Id, LinkId, World, player }
 import random { Rng }
 import ./plain { Plain }
 import ./twins { random_story }
@@ -122,4 +122,31 @@ test "every count has commas, and no id does" {
   expect world.why_kept(rooms[8999]).text() == "Thing 9000 was freed by an earlier collection.\n"
   _ = world.link(player, "door", to: world.add("crypt"), needs: [:has(rooms[8999])])
   expect world.collect().text().contains("It needs thing 9000, which")
+}
+
+fn error_text<E: Shown>(call: fn() fails E) -> Text? {
+  call() catch e { return "{e}" }
+  none
+}
+
+test "a refused edit, move or save says why in words" {
+  var world = World.new()
+  (hall, ruin, night) = (world.add("hall"), world.add("ruin"), world.add("night"))
+  sunbathe = world.link(hall, "sunbathe", needs: [:lacks(night)])
+  world.move_to(hall)
+  world.make(:has(night))
+  expect world.collect().freed() == [ruin]
+
+  expect error_text(() => world.move_to(ruin))
+    == "thing 2 was freed: pin it or promise it before collecting"
+  expect error_text(() => world.move_to(Id(9))) == "this world has no thing 9"
+  expect error_text(() => world.unlink(LinkId(1))) == "this world has no link 1"
+  expect error_text(() => world.make(:lacks(night)))
+    == "losing thing 3 was ruled out: promise it before collecting"
+  expect error_text(() => world.follow(sunbathe)) == "that way is locked"
+  expect error_text(() => world.follow(LinkId(1))) == "that way isn't here"
+  expect error_text(() => { _ = World.load([1, 2, 3]) }) == "that isn't a saved game"
+  expect error_text(() => { _ = World.load("LEFT") }) == "the saved game is damaged"
+  expect error_text(() => { _ = World.load(concat(["LEFT", [5]])) })
+    == "the saved game has version 5, and only 1 to 4 are known"
 }
