@@ -17,8 +17,8 @@ import parallel
 import ./heap { Heap, max_links }
 import ./ids { Id, LinkId, player }
 import ./links { LinkPage, Links, are_whole, are_within, links_in }
+import ./save_doors
 import ./save_v1
-import ./seals { Seals }
 import ./sections { Damaged, Section, put_number, read_below }
 import ./things { Slot, ThingPage, Things, max_things, player_slot }
 
@@ -69,8 +69,7 @@ fn write_section(heap: Heap, number: Int, put: fn([u8])) {
 
   write_slots(heap.held, put)
   write_slots(heap.settled, put)
-  heap.seals.write(put)
-  heap.seals.write_late(put)
+  save_doors.write(heap, put)
 }
 
 fn write_slots(slots: BitSet, put: fn([u8])) {
@@ -154,11 +153,7 @@ fn read_world(edit input: Cursor, all: [Section], found: u8) -> Heap {
     next_link_id,
   }
 
-  seal_count = if found >= 3 { input.varint_size() } else { 0 }
-  var seals = Seals.read(edit input, seal_count, heap)
-  late_count = if found >= 4 { input.varint_size() } else { 0 }
-  seals.read_late(edit input, late_count, heap)
-  heap.seals = seals
+  save_doors.read(edit input, found, edit heap)
   heap
 }
 

@@ -4,14 +4,8 @@
 //
 // It also has the freed keys that each late door needs, since those have no slots.
 
-import cursor { Cursor }
-import parallel
 import ./heap { Heap }
 import ./ids { Fact, Id, LinkId }
-import ./links { gone_flags, late_flag, sealed_flag }
-import ./play
-import ./sections { Damaged, put_number, read_below }
-import ./term { Term }
 import ./things { Roster, Slot }
 
 pub data Seal {
@@ -25,7 +19,7 @@ pub data Seal {
 
 pub type Seals {
   // These are in the order of their doors. A door that's removed has one until it's dropped.
-  all: List<Seal> = [],
+  pub readonly all: List<Seal> = [],
 
   // For each slot, how many doors still exist that were sealed on that thing's account. It's cut
   // short where the rest would be 0.
@@ -33,13 +27,18 @@ pub type Seals {
 
   // The freed keys of the seals that aren't nameless. A save relies on their being in the order
   // that those seals first have them.
-  names: Map<Id, Text> = Map(),
+  pub readonly names: Map<Id, Text> = Map(),
 
   // Each late door's freed keys, in the order that it needs them. It has at least one.
   pub readonly late: Map<LinkId, List<Id>> = Map(),
 }
 
 pub fn Seals.new() -> Seals { Seals {} }
+
+// `settled` has a slot for each seal whose door exists, unless its key was freed.
+pub fn Seals.of(take all: List<Seal>, take names: Map<Id, Text>, settled: [Slot]) -> Seals {
+  Seals { all, names, door_counts: count_each(settled) }
+}
 
 // For a late door, it's the seal that a collection would give it now.
 pub fn Seals.of_door(self, door: LinkId) -> Seal? {
@@ -54,6 +53,8 @@ fn late_seal(door: LinkId, keys: [Id]) -> Seal {
 
 // Whether the player has to go on holding a thing, or lacking it.
 pub inline fn Seals.settles(self, slot: Slot) -> Bool { (@door_counts.get(slot) else 0) > 0 }
+
+pub fn Seals.settles_any(self) -> Bool { not @door_counts.is_empty() }
 
 // The slots may be all over memory, and a loop that does nothing else can wait for several at once.
 fn count_each(slots: [Slot]) -> List<u32> {
@@ -115,108 +116,4 @@ pub fn Seals.swept(self, added: [Seal], old_roster: Roster, heap: Heap) -> Seals
 
   after.door_counts = count_each(settled)
   after
-}
-
-// Writes how many there are, each seal, and then the size and bytes of each name. A seal is the
-// link ids skipped before its door, and then 3 times the id of the thing that its need is about,
-// plus 1 if the need is to have it, plus 1 more if the seal is nameless.
-pub fn Seals.write(self, put: fn([u8])) {
-  put_number(@all.size, put)
-  var expected = 0
-  for Seal { door, need, is_nameless } in @all {
-    put_number(Int(door) - expected, put)
-    put_number(3 * Int(need.thing()) + Int(need is :has(_)) + Int(is_nameless), put)
-    expected = Int(door) + 1
-  }
-
-  for _, name in @names {
-    put_number(name.size, put)
-    put(name)
-  }
-}
-
-// Writes how many late doors there are, and for each, its id, how many keys it has, and their ids.
-pub fn Seals.write_late(self, put: fn([u8])) {
-  put_number(@late.size, put)
-  for door, keys in @late {
-    put_number(Int(door), put)
-    put_number(keys.size, put)
-    for key in keys { put_number(Int(key), put) }
-  }
-}
-
-// Reads what follows the count. It refuses a seal that wouldn't be true of the heap, and a heap
-// with a sealed door that a report could name but not explain.
-pub fn Seals.read(edit input: Cursor, count: Size, heap: Heap) -> Seals {
-  var seals = Seals {}, settled = List<Slot>(), expected = 0
-  var unexplained =
-    parallel.map(heap.links.pages, page => page.count_stubs_that_lead_anywhere()).sum()
-  for _ in 0..count {
-    door = LinkId(expected + read_below(edit input, Int(heap.next_link_id) - expected))
-    number = read_below(edit input, 3 * Int(heap.next_id))
-    key = Id(number / 3)
-    need: Fact = if number % 3 == 0 { :lacks(key) } else { :has(key) }
-    is_nameless = number % 3 == 2
-
-    place = heap.links.place_of(door) else fail Damaged {}
-    page = heap.links.pages[place.page]
-    if page.flags[place.index] & sealed_flag == 0 { fail Damaged {} }
-    if heap.slot_of(key) is some(slot) {
-      if is_nameless { fail Damaged {} }
-      if page.exists(place.index) {
-        if heap.held.has(slot) == (need is :has(_)) { fail Damaged {} }
-        settled.push(slot)
-      }
-    } else {
-      if need is :lacks(_) { fail Damaged {} }
-      if not is_nameless { seals.names[key] = "" }
-    }
-
-    seals.all.push(Seal { door, need, is_nameless })
-    unexplained -= Int(page.leads_anywhere(place.index))
-    expected = Int(door) + 1
-  }
-
-  seals.door_counts = count_each(settled)
-  for _, edit name in seals.names { name = input.length_prefixed().utf8() else fail Damaged {} }
-  if unexplained != 0 or seals.could_be_broken(heap) { fail Damaged {} }
-  seals
-}
-
-// Reads what follows the count. It refuses anything but some freed keys for each late door.
-pub fn Seals.read_late(edit self, edit input: Cursor, count: Size, heap: Heap) {
-  for _ in 0..count {
-    door = LinkId(read_below(edit input, Int(heap.next_link_id)))
-    var keys = List<Id>()
-    for _ in 0..input.varint_size() { keys.push(Id(read_below(edit input, Int(heap.next_id)))) }
-
-    place = heap.links.place_of(door) else fail Damaged {}
-    flags = heap.links.pages[place.page].flags[place.index]
-    if flags & (late_flag | sealed_flag) != late_flag or @late.has(door) { fail Damaged {} }
-    if keys.is_empty() or keys.any(key => heap.slot_of(key) is not none) { fail Damaged {} }
-    @late[door] = keys
-  }
-
-  if count != heap.links.pages.sum(page => page.count_late()) { fail Damaged {} }
-}
-
-// Whether a link that's usable, or that a waiver could make so, would make true what has been ruled
-// out.
-fn Seals.could_be_broken(self, heap: Heap) -> Bool {
-  if @door_counts.is_empty() { return false }
-  parallel
-    .map(heap.links.pages, page => {
-      effects = page.effects.unpacked()
-      for index in 0..page.size() {
-        if page.flags[index] & (sealed_flag | gone_flags) != 0 { continue }
-        for effect in effects.of(index) {
-          if @settles(Term(effect).slot()) and not play.is_true(heap.held, Term(effect)) {
-            return true
-          }
-        }
-      }
-
-      false
-    })
-    .has(true)
 }

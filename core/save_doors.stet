@@ -1,0 +1,132 @@
+// The part of a save that says why doors can't open. It has the seals from version 3 on, and then
+// the late doors from version 4 on.
+
+import cursor { Cursor }
+import parallel
+import ./heap { Heap }
+import ./ids { Fact, Id, LinkId }
+import ./links { gone_flags, late_flag, sealed_flag }
+import ./play
+import ./seals { Seal, Seals }
+import ./sections { Damaged, put_number, read_below }
+import ./term { Term }
+import ./things { Slot }
+
+pub fn write(heap: Heap, put: fn([u8])) {
+  write_seals(heap.seals, put)
+  write_late_doors(heap.seals, put)
+}
+
+// Adds this part to a heap that has all the others. An older save is checked like one that lists
+// no doors, since its links' flags could still call for some.
+pub fn read(edit input: Cursor, version: u8, edit heap: Heap) {
+  seal_count = if version >= 3 { input.varint_size() } else { 0 }
+  var seals = read_seals(edit input, seal_count, heap)
+  late_count = if version >= 4 { input.varint_size() } else { 0 }
+  read_late_doors(edit input, late_count, heap, edit seals)
+  heap.seals = seals
+}
+
+// Writes how many there are, each seal, and then the size and bytes of each name. A seal is the
+// link ids skipped before its door, and then 3 times the id of the thing that its need is about,
+// plus 1 if the need is to have it, plus 1 more if the seal is nameless.
+fn write_seals(seals: Seals, put: fn([u8])) {
+  put_number(seals.all.size, put)
+  var expected = 0
+  for Seal { door, need, is_nameless } in seals.all {
+    put_number(Int(door) - expected, put)
+    put_number(3 * Int(need.thing()) + Int(need is :has(_)) + Int(is_nameless), put)
+    expected = Int(door) + 1
+  }
+
+  for _, name in seals.names {
+    put_number(name.size, put)
+    put(name)
+  }
+}
+
+// It refuses a seal that wouldn't be true of the heap, and a heap with a sealed door that a report
+// could name but not explain.
+fn read_seals(edit input: Cursor, count: Size, heap: Heap) -> Seals {
+  var all = List<Seal>(), names = Map<Id, Text>(), settled = List<Slot>(), expected = 0
+  var unexplained =
+    parallel.map(heap.links.pages, page => page.count_stubs_that_lead_anywhere()).sum()
+  for _ in 0..count {
+    door = LinkId(expected + read_below(edit input, Int(heap.next_link_id) - expected))
+    number = read_below(edit input, 3 * Int(heap.next_id))
+    key = Id(number / 3)
+    need: Fact = if number % 3 == 0 { :lacks(key) } else { :has(key) }
+    is_nameless = number % 3 == 2
+
+    place = heap.links.place_of(door) else fail Damaged {}
+    page = heap.links.pages[place.page]
+    if page.flags[place.index] & sealed_flag == 0 { fail Damaged {} }
+    if heap.slot_of(key) is some(slot) {
+      if is_nameless { fail Damaged {} }
+      if page.exists(place.index) {
+        if heap.held.has(slot) == (need is :has(_)) { fail Damaged {} }
+        settled.push(slot)
+      }
+    } else {
+      if need is :lacks(_) { fail Damaged {} }
+      if not is_nameless { names[key] = "" }
+    }
+
+    all.push(Seal { door, need, is_nameless })
+    unexplained -= Int(page.leads_anywhere(place.index))
+    expected = Int(door) + 1
+  }
+
+  for _, edit name in names { name = input.length_prefixed().utf8() else fail Damaged {} }
+  seals = Seals.of(all, names, settled)
+  if unexplained != 0 or could_be_broken(seals, heap) { fail Damaged {} }
+  seals
+}
+
+// Whether a link that's usable, or that a waiver could make so, would make true what has been ruled
+// out.
+fn could_be_broken(seals: Seals, heap: Heap) -> Bool {
+  if not seals.settles_any() { return false }
+  parallel
+    .map(heap.links.pages, page => {
+      effects = page.effects.unpacked()
+      for index in 0..page.size() {
+        if page.flags[index] & (sealed_flag | gone_flags) != 0 { continue }
+        for effect in effects.of(index) {
+          if seals.settles(Term(effect).slot()) and not play.is_true(heap.held, Term(effect)) {
+            return true
+          }
+        }
+      }
+
+      false
+    })
+    .has(true)
+}
+
+// Writes how many there are, and for each, its id, how many keys it has, and their ids.
+fn write_late_doors(seals: Seals, put: fn([u8])) {
+  put_number(seals.late.size, put)
+  for door, keys in seals.late {
+    put_number(Int(door), put)
+    put_number(keys.size, put)
+    for key in keys { put_number(Int(key), put) }
+  }
+}
+
+// It refuses anything but some freed keys for each late door.
+fn read_late_doors(edit input: Cursor, count: Size, heap: Heap, edit seals: Seals) {
+  for _ in 0..count {
+    door = LinkId(read_below(edit input, Int(heap.next_link_id)))
+    var keys = List<Id>()
+    for _ in 0..input.varint_size() { keys.push(Id(read_below(edit input, Int(heap.next_id)))) }
+
+    place = heap.links.place_of(door) else fail Damaged {}
+    flags = heap.links.pages[place.page].flags[place.index]
+    if flags & (late_flag | sealed_flag) != late_flag or seals.late.has(door) { fail Damaged {} }
+    if keys.is_empty() or keys.any(key => heap.slot_of(key) is not none) { fail Damaged {} }
+    seals.add_late(door, keys)
+  }
+
+  if count != heap.links.pages.sum(page => page.count_late()) { fail Damaged {} }
+}
