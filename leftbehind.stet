@@ -167,7 +167,7 @@ pub fn World.link(
     proof_only((old self).heap.links),
     proof_only(@heap.links),
   )
-  if is_late { @heap.seals.add_late(id, freed_keys) }
+  if is_late { @heap.late_doors.add(id, freed_keys) }
   @heap.next_link_id += 1
   id
 }
@@ -220,9 +220,9 @@ pub fn World.waive(edit self, id: LinkId, need: Fact) fails EditError {
           and @heap.links.has_waived(before.links, place, Term.about(slot, need is :has(_)))
       } else if before.links.pages[place.page].is_late(place.index) and need is :has(key) {
         // It's an ordinary link just if that was its last freed key.
-        identical(@heap, Heap { ..before, links: @heap.links, seals: @heap.seals })
-          and @heap.seals.has_waived(before.seals, id, key)
-          and if @heap.seals.late.has(id) {
+        identical(@heap, Heap { ..before, links: @heap.links, late_doors: @heap.late_doors })
+          and @heap.late_doors.has_waived(before.late_doors, id, key)
+          and if @heap.late_doors.keys.has(id) {
             identical(@heap.links, before.links)
           } else {
             @heap.links.has_made_ordinary(before.links, place)
@@ -249,7 +249,7 @@ pub fn World.waive(edit self, id: LinkId, need: Fact) fails EditError {
     @heap.links.remove_need(place, stored)
     proof play.waiving_locks_nothing(before.held, before.links, @heap.links, place, stored)
   } else if flags & late_flag != 0 and need is :has(key) {
-    has_keys_left = @heap.seals.waive_key(id, key)
+    has_keys_left = @heap.late_doors.waive(id, key)
     if has_keys_left { return }
     @heap.links.make_ordinary(place)
     proof play.making_ordinary_locks_nothing(before.held, before.links, @heap.links, place)

@@ -82,6 +82,7 @@ fn reason_for(heap: Heap, id: Id) -> Reason {
     held: heap.held,
     marks,
     seals: heap.seals,
+    late_doors: heap.late_doors,
     pages: heap.links.pages,
   }
 

@@ -3,6 +3,7 @@
 import bitset { BitSet }
 import parallel
 import ./ids { Fact, Id, LinkId }
+import ./late_doors { LateDoors }
 import ./links { LinkPage, Place, gone_flags, hidden_flag, moves_flag, removed_flag, used_up_flag }
 import ./mark { Marks }
 import ./play
@@ -47,6 +48,7 @@ pub data Remains {
   held: BitSet,
   marks: Marks,
   seals: Seals,
+  late_doors: LateDoors,
 
   // These have every link that a report could name, and a Place here means one of them.
   pages: List<LinkPage>,
@@ -290,16 +292,16 @@ fn Remains.barrier_at(self, sources: Sources, place: Place) -> Barrier {
 
       Missing { fact: need.fact(@roster), source }
     }))
-  } else if page.exists(place.index) {
+  } else if not page.exists(place.index) {
+    if page.flags[place.index] & removed_flag != 0 { :removed } else { :used_up }
+  } else if page.is_late(place.index) {
+    :locked([Missing { fact: :has(@late_doors.first_key(way.id)), source: :freed }])
+  } else {
     // This door leads somewhere, so its seal is nameless only if its key was freed first.
-    seal = @seals.of_door(way.id) else panic("it's late, or a stub that leads somewhere")
+    seal = @seals.of_door(way.id) else panic("a stub that leads somewhere has a seal")
     :locked([
       Missing { fact: seal.need, source: if seal.is_nameless { :freed } else { :ruled_out } },
     ])
-  } else if page.flags[place.index] & removed_flag != 0 {
-    :removed
-  } else {
-    :used_up
   }
 
   Barrier { way, obstacle }

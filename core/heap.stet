@@ -2,6 +2,7 @@
 
 import bitset { BitSet }
 import ./ids { Id, LinkId, player }
+import ./late_doors { LateDoors }
 import ./links { Links, are_whole, are_within, links_in }
 import ./outlets { Outlets }
 import ./seals { Seals }
@@ -21,6 +22,7 @@ pub data Heap {
   held: BitSet = BitSet.new(),
 
   seals: Seals = Seals.new(),
+  late_doors: LateDoors = LateDoors.new(),
 
   // A save of version 1 or 2 said that doors were sealed because the player holds these things, or
   // lacks them, but not which doors. So no edit may ever change that.

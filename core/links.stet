@@ -20,8 +20,8 @@ pub data Place { page: u32, index: u16 }
 // A sealed link can never open, so it's only a stub. It has its label, and for the sake of reports,
 // whatever is left of what it led to or gave. seals.stet has the need that sealed it.
 //
-// A late link needs keys that were freed before it was added, which seals.stet has. It's otherwise
-// whole, since those needs may yet be waived. If they aren't, the next collection seals it.
+// A late link needs keys that were freed before it was added, which late_doors.stet has. It's
+// otherwise whole, since those needs may yet be waived. If not, the next collection seals it.
 pub const sealed_flag: u8 = 1
 pub const used_up_flag: u8 = 2
 pub const removed_flag: u8 = 4

@@ -181,7 +181,8 @@ const one_late_door: List<u8> = [0, 1, 2, 2, 7, 1]
 test "a late door is read and written as it's laid out" {
   saved = framed(sections_with_a_late_door(one_late_door), 4)
   heap = decode(saved)
-  expect heap.seals.late[LinkId(2)] == [Id(7), Id(1)] and heap.links.pages[0].needs.of(1).size == 1
+  expect heap.late_doors.keys[LinkId(2)] == [Id(7), Id(1)]
+    and heap.links.pages[0].needs.of(1).size == 1
   expect encode(heap) == saved
 }
 

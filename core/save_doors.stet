@@ -5,6 +5,7 @@ import cursor { Cursor }
 import parallel
 import ./heap { Heap }
 import ./ids { Fact, Id, LinkId }
+import ./late_doors { LateDoors }
 import ./links { gone_flags, late_flag, sealed_flag }
 import ./play
 import ./seals { Seal, Seals }
@@ -14,17 +15,16 @@ import ./things { Slot }
 
 pub fn write(heap: Heap, put: fn([u8])) {
   write_seals(heap.seals, put)
-  write_late_doors(heap.seals, put)
+  write_late_doors(heap.late_doors, put)
 }
 
 // Adds this part to a heap that has all the others. An older save is checked like one that lists
 // no doors, since its links' flags could still call for some.
 pub fn read(edit input: Cursor, version: u8, edit heap: Heap) {
   seal_count = if version >= 3 { input.varint_size() } else { 0 }
-  var seals = read_seals(edit input, seal_count, heap)
+  heap.seals = read_seals(edit input, seal_count, heap)
   late_count = if version >= 4 { input.varint_size() } else { 0 }
-  read_late_doors(edit input, late_count, heap, edit seals)
-  heap.seals = seals
+  heap.late_doors = read_late_doors(edit input, late_count, heap)
 }
 
 // Writes how many there are, each seal, and then the size and bytes of each name. A seal is the
@@ -105,9 +105,9 @@ fn could_be_broken(seals: Seals, heap: Heap) -> Bool {
 }
 
 // Writes how many there are, and for each, its id, how many keys it has, and their ids.
-fn write_late_doors(seals: Seals, put: fn([u8])) {
-  put_number(seals.late.size, put)
-  for door, keys in seals.late {
+fn write_late_doors(doors: LateDoors, put: fn([u8])) {
+  put_number(doors.keys.size, put)
+  for door, keys in doors.keys {
     put_number(Int(door), put)
     put_number(keys.size, put)
     for key in keys { put_number(Int(key), put) }
@@ -115,7 +115,8 @@ fn write_late_doors(seals: Seals, put: fn([u8])) {
 }
 
 // It refuses anything but some freed keys for each late door.
-fn read_late_doors(edit input: Cursor, count: Size, heap: Heap, edit seals: Seals) {
+fn read_late_doors(edit input: Cursor, count: Size, heap: Heap) -> LateDoors {
+  var doors = LateDoors.new()
   for _ in 0..count {
     door = LinkId(read_below(edit input, Int(heap.next_link_id)))
     var keys = List<Id>()
@@ -123,10 +124,11 @@ fn read_late_doors(edit input: Cursor, count: Size, heap: Heap, edit seals: Seal
 
     place = heap.links.place_of(door) else fail Damaged {}
     flags = heap.links.pages[place.page].flags[place.index]
-    if flags & (late_flag | sealed_flag) != late_flag or seals.late.has(door) { fail Damaged {} }
+    if flags & (late_flag | sealed_flag) != late_flag or doors.keys.has(door) { fail Damaged {} }
     if keys.is_empty() or keys.any(key => heap.slot_of(key) is not none) { fail Damaged {} }
-    seals.add_late(door, keys)
+    doors.add(door, keys)
   }
 
   if count != heap.links.pages.sum(page => page.count_late()) { fail Damaged {} }
+  doors
 }

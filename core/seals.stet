@@ -1,11 +1,10 @@
 // Remembers the need that sealed each door. A later report gives it as the cause. And no edit may
 // waive it or make it true while that door is in the world, since the door might then have opened
 // if there had been no collection.
-//
-// It also has the freed keys that each late door needs, since those have no slots.
 
 import ./heap { Heap }
 import ./ids { Fact, Id, LinkId }
+import ./late_doors { LateDoors }
 import ./things { Roster, Slot }
 
 pub data Seal {
@@ -28,9 +27,6 @@ pub type Seals {
   // The freed keys of the seals that aren't nameless. A save relies on their being in the order
   // that those seals first have them.
   pub readonly names: Map<Id, Text> = Map(),
-
-  // Each late door's freed keys, in the order that it needs them. It has at least one.
-  pub readonly late: Map<LinkId, List<Id>> = Map(),
 }
 
 pub fn Seals.new() -> Seals { Seals {} }
@@ -40,15 +36,10 @@ pub fn Seals.of(take all: List<Seal>, take names: Map<Id, Text>, settled: [Slot]
   Seals { all, names, door_counts: count_each(settled) }
 }
 
-// For a late door, it's the seal that a collection would give it now.
+// Returns none if the door isn't sealed, or is from an older save that doesn't say why it was.
 pub fn Seals.of_door(self, door: LinkId) -> Seal? {
-  if @late.get(door) is some(keys) { return late_seal(door, keys) }
   seal = try @all.get(@all.partition_point(other => other.door < door))
   if seal.door == door { seal } else { none }
-}
-
-fn late_seal(door: LinkId, keys: [Id]) -> Seal {
-  Seal { door, need: :has(keys[0]), is_nameless: true }
 }
 
 // Whether the player has to go on holding a thing, or lacking it.
@@ -66,28 +57,6 @@ fn count_each(slots: [Slot]) -> List<u32> {
 
 pub fn Seals.name(self, key: Id) -> Str? { (try @names.get(key))[..] }
 
-pub fn Seals.add_late(edit self, door: LinkId, take keys: List<Id>) { @late[door] = keys }
-
-// A late door has lost each copy of a key, and is no longer listed if it has none left. Nothing
-// else has changed.
-pub spec fn Seals.has_waived(self, before: Seals, door: LinkId, key: Id) -> Bool {
-  keys = before.late.get(door) else return false
-  left = keys.filter(other => other != key)
-  identical(self, Seals { ..before, late: @late })
-    and (if @late.get(door) is some(now) { now == left and left.size > 0 } else { left.size == 0 })
-    and every other: LinkId { other == door or @late.get(other) == before.late.get(other) }
-}
-
-// Takes each copy of a key from a late door's, and returns whether it has any left.
-pub fn Seals.waive_key(edit self, door: LinkId, key: Id) -> Bool {
-  claim @has_waived(old self, door, key) and result == @late.has(door)
-
-  @late[door].retain(other => other != key)
-  if not @late[door].is_empty() { return true }
-  @late.swap_remove(door)
-  false
-}
-
 // Call this once for a link that's being removed.
 pub fn Seals.lift(edit self, door: LinkId, roster: Roster) {
   seal = @of_door(door) else return
@@ -96,9 +65,18 @@ pub fn Seals.lift(edit self, door: LinkId, roster: Roster) {
 
 // Returns those of these seals and some new ones whose doors are in a heap that's just been swept,
 // which sealed its late doors too. A freed key's name is kept only if a report could give it.
-pub fn Seals.swept(self, added: [Seal], old_roster: Roster, heap: Heap) -> Seals {
+pub fn Seals.swept(
+  self,
+  added: [Seal],
+  late_doors: LateDoors,
+  old_roster: Roster,
+  heap: Heap,
+) -> Seals {
   var all = @all + added, after = Seals {}, settled = List<Slot>()
-  for door, keys in @late { all.push(late_seal(door, keys)) }
+  for door, keys in late_doors.keys {
+    all.push(Seal { door, need: :has(keys[0]), is_nameless: true })
+  }
+
   if all.size > @all.size { all.sort_by_int(seal => Int(seal.door)) }
   for edit seal in all {
     place = heap.links.place_of(seal.door) else continue

@@ -7,6 +7,7 @@ import ./column { Column }
 import ./explain { Remains }
 import ./heap { Heap }
 import ./ids { LinkId }
+import ./late_doors { LateDoors }
 import ./links {
   LinkPage, Links, are_whole, gone_flags, late_flag, links_in, moves_flag,
   preparing_changes_no_link, sealed_flag,
@@ -50,9 +51,10 @@ pub fn sweep(edit heap: Heap, take marks: Marks) -> Remains {
     old_pages.push(before)
   }
 
-  seals = replace(edit heap.seals, heap.seals.swept(added, roster, heap))
+  late_doors = replace(edit heap.late_doors, LateDoors.new())
+  seals = replace(edit heap.seals, heap.seals.swept(added, late_doors, roster, heap))
   heap.reindex()
-  Remains { roster, held, marks, seals, pages: old_pages }
+  Remains { roster, held, marks, seals, late_doors, pages: old_pages }
 }
 
 fn sweep_pages(edit pages: [LinkPage], held: BitSet, marks: Marks, moves: Moves) -> List<Rebuilt?> {
