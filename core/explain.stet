@@ -297,11 +297,9 @@ fn Remains.barrier_at(self, sources: Sources, place: Place) -> Barrier {
   } else if page.is_late(place.index) {
     :locked([Missing { fact: :has(@late_doors.first_key(way.id)), source: :freed }])
   } else {
-    // This door leads somewhere, so its seal is nameless only if its key was freed first.
     seal = @seals.of_door(way.id) else panic("a stub that leads somewhere has a seal")
-    :locked([
-      Missing { fact: seal.need, source: if seal.is_nameless { :freed } else { :ruled_out } },
-    ])
+    source: Source = if seal.kind is :was_late { :freed } else { :ruled_out }
+    :locked([Missing { fact: seal.need, source }])
   }
 
   Barrier { way, obstacle }

@@ -142,8 +142,15 @@ test "so is a freed key's name, and a stub that leads somewhere" {
   heap = decode(each(saved, framed(sections_with_a_stub(two_seals), 3)))
   expect heap.seals.of_door(LinkId(1)) == Seal { door: LinkId(1), need: :has(Id(1)) }
   expect heap.seals.of_door(LinkId(2))
-    == Seal { door: LinkId(2), need: :has(Id(2)), is_nameless: true }
+    == Seal { door: LinkId(2), need: :has(Id(2)), kind: :was_late }
   expect heap.seals.name(Id(1)) == "coin" and heap.seals.name(Id(2)) is none
+  expect encode(heap) == saved
+}
+
+test "a seal without its key's name is a dead end's if the door leads nowhere" {
+  saved = framed(sections_with([1, 1, 5, 0]), 4)
+  heap = decode(saved)
+  expect heap.seals.all == [Seal { door: LinkId(1), need: :has(Id(1)), kind: :dead_end }]
   expect encode(heap) == saved
 }
 

@@ -8,7 +8,7 @@ import ./ids { Fact, Id, LinkId }
 import ./late_doors { LateDoors }
 import ./links { gone_flags, late_flag, sealed_flag }
 import ./play
-import ./seals { Seal, Seals }
+import ./seals { Seal, SealKind, Seals }
 import ./sections { Damaged, put_number, read_below }
 import ./term { Term }
 import ./things { Slot }
@@ -29,13 +29,14 @@ pub fn read(edit input: Cursor, version: u8, edit heap: Heap) {
 
 // Writes how many there are, each seal, and then the size and bytes of each name. A seal is the
 // link ids skipped before its door, and then 3 times the id of the thing that its need is about,
-// plus 1 if the need is to have it, plus 1 more if the seal is nameless.
+// plus 1 if the need is to have it, plus 1 more if the seal isn't ordinary. The door itself shows
+// which of the other two kinds that is.
 fn write_seals(seals: Seals, put: fn([u8])) {
   put_number(seals.all.size, put)
   var expected = 0
-  for Seal { door, need, is_nameless } in seals.all {
+  for Seal { door, need, kind } in seals.all {
     put_number(Int(door) - expected, put)
-    put_number(3 * Int(need.thing()) + Int(need is :has(_)) + Int(is_nameless), put)
+    put_number(3 * Int(need.thing()) + Int(need is :has(_)) + Int(kind is not :ordinary), put)
     expected = Int(door) + 1
   }
 
@@ -56,24 +57,32 @@ fn read_seals(edit input: Cursor, count: Size, heap: Heap) -> Seals {
     number = read_below(edit input, 3 * Int(heap.next_id))
     key = Id(number / 3)
     need: Fact = if number % 3 == 0 { :lacks(key) } else { :has(key) }
-    is_nameless = number % 3 == 2
 
     place = heap.links.place_of(door) else fail Damaged {}
     page = heap.links.pages[place.page]
     if page.flags[place.index] & sealed_flag == 0 { fail Damaged {} }
+    leads_anywhere = page.leads_anywhere(place.index)
+    kind: SealKind = if number % 3 != 2 {
+      :ordinary
+    } else if leads_anywhere {
+      :was_late
+    } else {
+      :dead_end
+    }
+
     if heap.slot_of(key) is some(slot) {
-      if is_nameless { fail Damaged {} }
+      if kind is not :ordinary { fail Damaged {} }
       if page.exists(place.index) {
         if heap.held.has(slot) == (need is :has(_)) { fail Damaged {} }
         settled.push(slot)
       }
     } else {
       if need is :lacks(_) { fail Damaged {} }
-      if not is_nameless { names[key] = "" }
+      if kind is :ordinary { names[key] = "" }
     }
 
-    all.push(Seal { door, need, is_nameless })
-    unexplained -= Int(page.leads_anywhere(place.index))
+    all.push(Seal { door, need, kind })
+    unexplained -= Int(leads_anywhere)
     expected = Int(door) + 1
   }
 

@@ -7,14 +7,16 @@ import ./ids { Fact, Id, LinkId }
 import ./late_doors { LateDoors }
 import ./things { Roster, Slot }
 
-pub data Seal {
-  door: LinkId,
-  need: Fact,
+pub data Seal { door: LinkId, need: Fact, kind: SealKind = :ordinary }
 
-  // The key was freed, and has only its id. Either the door was added after that, or it leads
-  // nowhere any more, so that no report will name it.
-  is_nameless: Bool = false,
-}
+pub type SealKind =
+  // A collection ruled the need out. If its key has been freed, that key's name is kept.
+  | ordinary
+  // The door was added after its key had been freed, so it never had the key's name.
+  | was_late
+  // The key is freed, and so is all that the door led to or gave. No report will name this door, so
+  // it needs no name for its key, and doesn't remember whether it was late.
+  | dead_end
 
 pub type Seals {
   // These are in the order of their doors. A door that's removed has one until it's dropped.
@@ -24,8 +26,8 @@ pub type Seals {
   // short where the rest would be 0.
   door_counts: List<u32> = [],
 
-  // The freed keys of the seals that aren't nameless. A save relies on their being in the order
-  // that those seals first have them.
+  // The freed keys of the ordinary seals. A save relies on their being in the order that
+  // those seals first have them.
   pub readonly names: Map<Id, Text> = Map(),
 }
 
@@ -74,7 +76,7 @@ pub fn Seals.swept(
 ) -> Seals {
   var all = @all + added, after = Seals {}, settled = List<Slot>()
   for door, keys in late_doors.keys {
-    all.push(Seal { door, need: :has(keys[0]), is_nameless: true })
+    all.push(Seal { door, need: :has(keys[0]), kind: :was_late })
   }
 
   if all.size > @all.size { all.sort_by_int(seal => Int(seal.door)) }
@@ -84,8 +86,8 @@ pub fn Seals.swept(
     if heap.slot_of(key) is some(slot) {
       settled.push(slot)
     } else if not heap.links.pages[place.page].leads_anywhere(place.index) {
-      seal.is_nameless = true
-    } else if not seal.is_nameless and not after.names.has(key) {
+      seal.kind = :dead_end
+    } else if seal.kind is :ordinary and not after.names.has(key) {
       after.names[key] = @name(key) else old_roster.name(key) else panic("it was freed just now")
     }
 
