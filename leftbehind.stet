@@ -196,7 +196,9 @@ pub fn World.unlink(edit self, id: LinkId) fails EditError {
   place = @heap.links.place_of(id) else return
   if @heap.links.pages[place.page].exists(place.index) {
     play.retire(edit @heap, place, removed_flag)
-    @heap.seals.lift(id, @heap.things.roster)
+    if @heap.seals.of_door(id) is some(seal) and @heap.slot_of(seal.need.thing()) is some(slot) {
+      @heap.ruled_out.lift_door(slot)
+    }
   }
 }
 
@@ -392,17 +394,16 @@ fn World.effect_for(self, fact: Fact) -> Term? fails EditError {
     return none
   }
 
-  is_settled = @heap.seals.settles(term.slot()) or @heap.settled.has(term.slot())
-  if is_settled and not play.is_true(@heap.held, term) { fail :ruled_out(fact) }
+  if @heap.ruled_out.has(@heap.held, term) { fail :ruled_out(fact) }
   term
 }
 
 // Whether a sealed door was sealed for this need. One from an older save may have no seal, and then
-// any freed key or settled fact could be why.
+// any freed key could be why, or any fact that's ruled out for good.
 fn World.may_be_sealed_by(self, door: LinkId, need: Fact) -> Bool {
   if @heap.seals.of_door(door) is some(seal) { return seal.need == need }
   slot = @heap.slot_of(need.thing()) else return need is :has(_)
-  @heap.settled.has(slot) and @heap.held.has(slot) != (need is :has(_))
+  @heap.ruled_out.has_for_good(@heap.held, Term.about(slot, need is :has(_)))
 }
 
 inline fn World.slot_for_edit(self, id: Id) -> Slot fails EditError {

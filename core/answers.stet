@@ -113,7 +113,7 @@ fn step_at(heap: Heap, place: Place, has_move: Bool, effects: [Term]) -> Step {
 
 // Gives the answer in words, for the game's authors.
 pub fn Keepers.text(self) -> Text {
-  no_seals = Seals.new()
+  no_seals = Seals {}
   wording = Wording { roster: @roster, seals: no_seals }
   var out = "Kept {@kept_count.with_commas()} of {@asked_count.with_noun("thing")}.\n"
   for how in @at_hand { out.add("- {at_hand_text(wording, how)}\n") }

@@ -5,6 +5,7 @@ import ./ids { Id, LinkId, player }
 import ./late_doors { LateDoors }
 import ./links { Links, are_whole, are_within, links_in }
 import ./outlets { Outlets }
+import ./ruled_out { RuledOut }
 import ./seals { Seals }
 import ./things { Slot, Things, player_slot }
 
@@ -21,12 +22,9 @@ pub data Heap {
   here: Slot = player_slot,
   held: BitSet = BitSet.new(),
 
-  seals: Seals = Seals.new(),
+  seals: Seals = Seals {},
   late_doors: LateDoors = LateDoors.new(),
-
-  // A save of version 1 or 2 said that doors were sealed because the player holds these things, or
-  // lacks them, but not which doors. So no edit may ever change that.
-  settled: BitSet = BitSet.new(),
+  ruled_out: RuledOut = RuledOut.new(BitSet.new()),
 
   next_id: Id = player + 1,
   next_link_id: LinkId = LinkId(0),
@@ -41,7 +39,7 @@ pub spec fn Heap.is_sound(self) -> Bool {
 pub spec fn Heap.is_in_range(self) -> Bool {
   count = @things.roster.size
   @here < count and are_within(links_in(@links.pages), count) and every slot: Int {
-    if @held.has(slot) or @settled.has(slot) { slot < count }
+    if @held.has(slot) or @ruled_out.for_good.has(slot) { slot < count }
   }
 }
 

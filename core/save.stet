@@ -2,7 +2,7 @@
 // which sections.stet frames:
 //
 //     the next id, the next link id, the number of pages of things, the player's place,
-//       what they hold, what's settled, the seals, the late doors
+//       what they hold, what's ruled out for good, the seals, the late doors
 //     each page of things: its ids, its names, its data
 //     each page of links: its ids, its flags, `from`, `to`, its labels, its needs, its effects
 //
@@ -17,6 +17,7 @@ import parallel
 import ./heap { Heap, max_links }
 import ./ids { Id, LinkId, player }
 import ./links { LinkPage, Links, are_whole, are_within, links_in }
+import ./ruled_out { RuledOut }
 import ./save_doors
 import ./save_v1
 import ./sections { Damaged, Section, put_number, read_below }
@@ -68,7 +69,7 @@ fn write_section(heap: Heap, number: Int, put: fn([u8])) {
   }
 
   write_slots(heap.held, put)
-  write_slots(heap.settled, put)
+  write_slots(heap.ruled_out.for_good, put)
   save_doors.write(heap, put)
 }
 
@@ -142,13 +143,13 @@ fn read_world(edit input: Cursor, all: [Section], found: u8) -> Heap {
   if link_pages.sum(page => page.term_count()) > u32.max_value() { fail Damaged {} }
   here = Slot(read_below(edit input, things.size()))
   held = read_slots(edit input, things.size())
-  settled = read_slots(edit input, things.size())
+  ruled_out = RuledOut.new(read_slots(edit input, things.size()))
   var heap = Heap {
     things,
     links: Links.of(link_pages),
     here,
     held,
-    settled,
+    ruled_out,
     next_id,
     next_link_id,
   }

@@ -105,7 +105,7 @@ test "a save of any version is read, and written as version 4" {
   expect List.filled_by(heap.links.size, n => page.ids.at(n)) == [1, 2, 5]
   expect heap.next_link_id == LinkId(6) and page.label(1) == "peer"
   expect heap.things.roster.name(Id(3)) == "hall" and heap.things.data_of(Id(3)) is some([7, 8])
-  expect heap.held.list() == [2] and heap.settled.list() == [2]
+  expect heap.held.list() == [2] and heap.ruled_out.for_good.list() == [2]
   expect page.flags == [
     links.sealed_flag,
     links.once_flag | links.hidden_flag | links.moves_flag,
@@ -121,7 +121,8 @@ test "a save of any version is read, and written as version 4" {
 test "a seal is read and written as it's laid out" {
   saved = framed(sections_with(one_seal + [0]), 4)
   heap = decode(each(saved, framed(sections_with(one_seal), 3)))
-  expect heap.seals.of_door(LinkId(1))?.need == :lacks(Id(4)) and heap.seals.settles(2)
+  expect heap.seals.of_door(LinkId(1))?.need == :lacks(Id(4))
+  expect heap.ruled_out.has_by_door(heap.held, Term.about(2, false))
   expect encode(heap) == saved
 }
 

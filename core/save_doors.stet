@@ -7,7 +7,6 @@ import ./heap { Heap }
 import ./ids { Fact, Id, LinkId }
 import ./late_doors { LateDoors }
 import ./links { gone_flags, late_flag, sealed_flag }
-import ./play
 import ./seals { Seal, SealKind, Seals }
 import ./sections { Damaged, put_number, read_below }
 import ./term { Term }
@@ -22,7 +21,11 @@ pub fn write(heap: Heap, put: fn([u8])) {
 // no doors, since its links' flags could still call for some.
 pub fn read(edit input: Cursor, version: u8, edit heap: Heap) {
   seal_count = if version >= 3 { input.varint_size() } else { 0 }
-  heap.seals = read_seals(edit input, seal_count, heap)
+  (seals, need_slots) = read_seals(edit input, seal_count, heap)
+  heap.seals = seals
+  heap.ruled_out.count_doors(need_slots)
+  if could_be_broken(heap) { fail Damaged {} }
+
   late_count = if version >= 4 { input.varint_size() } else { 0 }
   heap.late_doors = read_late_doors(edit input, late_count, heap)
 }
@@ -47,9 +50,9 @@ fn write_seals(seals: Seals, put: fn([u8])) {
 }
 
 // It refuses a seal that wouldn't be true of the heap, and a heap with a sealed door that a report
-// could name but not explain.
-fn read_seals(edit input: Cursor, count: Size, heap: Heap) -> Seals {
-  var all = List<Seal>(), names = Map<Id, Text>(), settled = List<Slot>(), expected = 0
+// could name but not explain. It also returns the slots to count as ruled out.
+fn read_seals(edit input: Cursor, count: Size, heap: Heap) -> (Seals, List<Slot>) {
+  var seals = Seals {}, slots = List<Slot>(), expected = 0
   var unexplained =
     parallel.map(heap.links.pages, page => page.count_stubs_that_lead_anywhere()).sum()
   for _ in 0..count {
@@ -74,37 +77,34 @@ fn read_seals(edit input: Cursor, count: Size, heap: Heap) -> Seals {
       if kind is not :ordinary { fail Damaged {} }
       if page.exists(place.index) {
         if heap.held.has(slot) == (need is :has(_)) { fail Damaged {} }
-        settled.push(slot)
+        slots.push(slot)
       }
     } else {
       if need is :lacks(_) { fail Damaged {} }
-      if kind is :ordinary { names[key] = "" }
+      if kind is :ordinary { seals.names[key] = "" }
     }
 
-    all.push(Seal { door, need, kind })
+    seals.all.push(Seal { door, need, kind })
     unexplained -= Int(leads_anywhere)
     expected = Int(door) + 1
   }
 
-  for _, edit name in names { name = input.length_prefixed().utf8() else fail Damaged {} }
-  seals = Seals.of(all, names, settled)
-  if unexplained != 0 or could_be_broken(seals, heap) { fail Damaged {} }
-  seals
+  for _, edit name in seals.names { name = input.length_prefixed().utf8() else fail Damaged {} }
+  if unexplained != 0 { fail Damaged {} }
+  (seals, slots)
 }
 
-// Whether a link that's usable, or that a waiver could make so, would make true what has been ruled
+// Whether a link that's usable, or that a waiver could make so, would make true what a seal rules
 // out.
-fn could_be_broken(seals: Seals, heap: Heap) -> Bool {
-  if not seals.settles_any() { return false }
+fn could_be_broken(heap: Heap) -> Bool {
+  if heap.ruled_out.counts_no_door() { return false }
   parallel
     .map(heap.links.pages, page => {
       effects = page.effects.unpacked()
       for index in 0..page.size() {
         if page.flags[index] & (sealed_flag | gone_flags) != 0 { continue }
         for effect in effects.of(index) {
-          if seals.settles(Term(effect).slot()) and not play.is_true(heap.held, Term(effect)) {
-            return true
-          }
+          if heap.ruled_out.has_by_door(heap.held, Term(effect)) { return true }
         }
       }
 

@@ -20,7 +20,7 @@ import ./things { Slot, Things, max_things, player_slot }
 
 // A thing's flags.
 const held_flag: u8 = 1
-const settled_flag: u8 = 2
+const ruled_out_flag: u8 = 2
 
 // A link's flags. Its status is its position in `statuses`, times status_unit.
 const once_flag: u8 = 1
@@ -46,7 +46,7 @@ pub fn read(saved: [u8], prefix_size: Size) -> Heap {
       and heap.links.pages.size == 0
       and heap.here < thing_count
     invariant every slot: Int {
-      if heap.held.has(slot) or heap.settled.has(slot) { slot < done }
+      if heap.held.has(slot) or heap.ruled_out.for_good.has(slot) { slot < done }
     }
 
     next_id = Int(read_thing(edit input, next_id, edit heap)) + 1
@@ -63,9 +63,9 @@ pub fn read(saved: [u8], prefix_size: Size) -> Heap {
 fn read_thing(edit input: Cursor, expected: Int, edit heap: Heap) -> Id {
   id = Id(expected + read_below(edit input, Int(heap.next_id) - expected))
   flags = input.u8()
-  if flags > held_flag + settled_flag { fail Damaged {} }
+  if flags > held_flag + ruled_out_flag { fail Damaged {} }
   if flags & held_flag != 0 { heap.held.add(heap.things.size()) }
-  if flags & settled_flag != 0 { heap.settled.add(heap.things.size()) }
+  if flags & ruled_out_flag != 0 { heap.ruled_out.add_for_good(heap.things.size()) }
   name = input.length_prefixed().utf8() else fail Damaged {}
   heap.things.push(id, name, input.length_prefixed())
   id

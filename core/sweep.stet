@@ -14,6 +14,7 @@ import ./links {
 }
 import ./mark { Marks }
 import ./moves { Moves, count_between }
+import ./ruled_out { RuledOut }
 import ./seals { Seal }
 import ./strings { Strings }
 import ./swept {
@@ -43,7 +44,6 @@ pub fn sweep(edit heap: Heap, take marks: Marks) -> Remains {
   rebuilt = sweep_pages(edit pages, held, marks, moves)
   heap.links = Links.of(pages)
   heap.here = moves.new_slot(heap.here)
-  heap.settled = moves.new_set(heap.settled)
   var old_pages = List<LinkPage>(), added = List<Seal>()
   for outcome in take rebuilt {
     Rebuilt { before, sealed } = outcome else continue
@@ -52,7 +52,10 @@ pub fn sweep(edit heap: Heap, take marks: Marks) -> Remains {
   }
 
   late_doors = replace(edit heap.late_doors, LateDoors.new())
-  seals = replace(edit heap.seals, heap.seals.swept(added, late_doors, roster, heap))
+  (new_seals, need_slots) = heap.seals.swept(added, late_doors, roster, heap)
+  seals = replace(edit heap.seals, new_seals)
+  heap.ruled_out = RuledOut.new(moves.new_set(heap.ruled_out.for_good))
+  heap.ruled_out.count_doors(need_slots)
   heap.reindex()
   Remains { roster, held, marks, seals, late_doors, pages: old_pages }
 }

@@ -99,7 +99,7 @@ fn Forger.state(edit self, plain: Plain, things: [Id], thing_pages: Int) -> List
     expected = slot(things, id) + 1
   }
 
-  @number(0)  // Nothing is settled.
+  @number(0)  // Nothing is ruled out for good.
   @out.take()
 }
 
