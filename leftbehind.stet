@@ -242,15 +242,15 @@ pub fn World.waive(edit self, id: LinkId, need: Fact) fails EditError {
   if id >= @heap.next_link_id { fail :unknown_link(id) }
   term = @term_for(need)
   place = @heap.links.place_of(id) else return
-  flags = @heap.links.pages[place.page].flags[place.index]
-  if flags & gone_flags != 0 { return }
-  if flags & sealed_flag != 0 {
+  page = @heap.links.pages[place.page]
+  if not page.exists(place.index) { return }
+  if page.is_sealed(place.index) {
     // The need that sealed it keeps it locked for good, so waiving another makes no difference.
     if @may_be_sealed_by(id, need) { fail :ruled_out(need) }
   } else if term is some(stored) {
     @heap.links.remove_need(place, stored)
     proof play.waiving_locks_nothing(before.held, before.links, @heap.links, place, stored)
-  } else if flags & late_flag != 0 and need is :has(key) {
+  } else if page.is_late(place.index) and need is :has(key) {
     has_keys_left = @heap.late_doors.waive(id, key)
     if has_keys_left { return }
     @heap.links.make_ordinary(place)

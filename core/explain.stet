@@ -4,7 +4,7 @@ import bitset { BitSet }
 import parallel
 import ./ids { Fact, Id, LinkId }
 import ./late_doors { LateDoors }
-import ./links { LinkPage, Place, gone_flags, hidden_flag, moves_flag, removed_flag, used_up_flag }
+import ./links { LinkPage, Place }
 import ./mark { Marks }
 import ./play
 import ./seals { Seals }
@@ -293,7 +293,7 @@ fn Remains.barrier_at(self, sources: Sources, place: Place) -> Barrier {
       Missing { fact: need.fact(@roster), source }
     }))
   } else if not page.exists(place.index) {
-    if page.flags[place.index] & removed_flag != 0 { :removed } else { :used_up }
+    if page.is_removed(place.index) { :removed } else { :used_up }
   } else if page.is_late(place.index) {
     :locked([Missing { fact: :has(@late_doors.first_key(way.id)), source: :freed }])
   } else {
@@ -350,9 +350,8 @@ fn Remains.stranded_regions(
     page = @pages[place.page]
     from = page.from.at(place.index)
     if behind[from] != no_barrier { continue }
-    flags = page.flags[place.index]
-    is_likely = flags & gone_flags == used_up_flag or play.is_open(@held, page, place.index)
-    merit = (flags & hidden_flag == 0, is_likely, from)
+    is_likely = page.is_used_up(place.index) or play.is_open(@held, page, place.index)
+    merit = (not page.is_hidden(place.index), is_likely, from)
     edit way = best.get_or_insert(region_of[from], (merit, place))
     if merit > way.0 { way = (merit, place) }
   }

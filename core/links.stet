@@ -157,13 +157,31 @@ pub inline fn LinkPage.size(self) -> Size { @flags.size }
 
 pub inline fn LinkPage.exists(self, index: Int) -> Bool { @flags[index] & gone_flags == 0 }
 
+pub inline fn LinkPage.is_removed(self, index: Int) -> Bool { @flags[index] & removed_flag != 0 }
+
+pub inline fn LinkPage.is_used_up(self, index: Int) -> Bool {
+  @flags[index] & gone_flags == used_up_flag
+}
+
 pub inline fn LinkPage.is_usable(self, index: Int) -> Bool { @flags[index] & unusable_flags == 0 }
 
 pub inline fn LinkPage.is_late(self, index: Int) -> Bool { @flags[index] & late_flag != 0 }
 
+pub inline fn LinkPage.is_sealed(self, index: Int) -> Bool { @flags[index] & sealed_flag != 0 }
+
+pub inline fn LinkPage.is_once(self, index: Int) -> Bool { @flags[index] & once_flag != 0 }
+
+pub inline fn LinkPage.is_hidden(self, index: Int) -> Bool { @flags[index] & hidden_flag != 0 }
+
+pub inline fn LinkPage.moves(self, index: Int) -> Bool { @flags[index] & moves_flag != 0 }
+
+pub inline fn LinkPage.has_gone_or_late_link(self) -> Bool {
+  @flags.any(flags => flags & gone_flags != 0 or flags & late_flag != 0)
+}
+
 // Whether a stub still has something that it led to or gave.
 pub fn LinkPage.leads_anywhere(self, index: Int) -> Bool {
-  @flags[index] & moves_flag != 0 or @effects.start(index) < @effects.end(index)
+  @moves(index) or @effects.start(index) < @effects.end(index)
 }
 
 pub simd fn LinkPage.count_stubs_that_lead_anywhere(self) -> Size {

@@ -247,9 +247,9 @@ pub fn follow(edit heap: Heap, place: Place) fails Refusal {
   make_all_true(edit heap.held, edit heap.outlets, heap.links, page.effects, index)
 
   // Nothing is read from `page` after this, since it would have to be a copy.
-  (flags, to) = (page.flags[index], page.to.at(index))
-  if flags & moves_flag != 0 { move_to(edit heap, to) }
-  if flags & once_flag != 0 { retire(edit heap, place, used_up_flag) }
+  (moves, to, is_once) = (page.moves(index), page.to.at(index), page.is_once(index))
+  if moves { move_to(edit heap, to) }
+  if is_once { retire(edit heap, place, used_up_flag) }
 }
 
 // Marks a link as used up or removed.

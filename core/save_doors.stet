@@ -6,7 +6,6 @@ import parallel
 import ./heap { Heap }
 import ./ids { Fact, Id, LinkId }
 import ./late_doors { LateDoors }
-import ./links { gone_flags, late_flag, sealed_flag }
 import ./seals { Seal, SealKind, Seals }
 import ./sections { Damaged, put_number, read_below }
 import ./term { Term }
@@ -63,7 +62,7 @@ fn read_seals(edit input: Cursor, count: Size, heap: Heap) -> (Seals, List<Slot>
 
     place = heap.links.place_of(door) else fail Damaged {}
     page = heap.links.pages[place.page]
-    if page.flags[place.index] & sealed_flag == 0 { fail Damaged {} }
+    if not page.is_sealed(place.index) { fail Damaged {} }
     leads_anywhere = page.leads_anywhere(place.index)
     kind: SealKind = if number % 3 != 2 {
       :ordinary
@@ -102,7 +101,7 @@ fn could_be_broken(heap: Heap) -> Bool {
     .map(heap.links.pages, page => {
       effects = page.effects.unpacked()
       for index in 0..page.size() {
-        if page.flags[index] & (sealed_flag | gone_flags) != 0 { continue }
+        if page.is_sealed(index) or not page.exists(index) { continue }
         for effect in effects.of(index) {
           if heap.ruled_out.has_by_door(heap.held, Term(effect)) { return true }
         }
@@ -132,8 +131,9 @@ fn read_late_doors(edit input: Cursor, count: Size, heap: Heap) -> LateDoors {
     for _ in 0..input.varint_size() { keys.push(Id(read_below(edit input, Int(heap.next_id)))) }
 
     place = heap.links.place_of(door) else fail Damaged {}
-    flags = heap.links.pages[place.page].flags[place.index]
-    if flags & (late_flag | sealed_flag) != late_flag or doors.keys.has(door) { fail Damaged {} }
+    page = heap.links.pages[place.page]
+    if not page.is_late(place.index) or page.is_sealed(place.index) { fail Damaged {} }
+    if doors.keys.has(door) { fail Damaged {} }
     if keys.is_empty() or keys.any(key => heap.slot_of(key) is not none) { fail Damaged {} }
     doors.add(door, keys)
   }

@@ -9,8 +9,8 @@ import ./heap { Heap }
 import ./ids { LinkId }
 import ./late_doors { LateDoors }
 import ./links {
-  LinkPage, Links, are_whole, gone_flags, late_flag, links_in, moves_flag,
-  preparing_changes_no_link, sealed_flag,
+  LinkPage, Links, are_whole, late_flag, links_in, moves_flag, preparing_changes_no_link,
+  sealed_flag,
 }
 import ./mark { Marks }
 import ./moves { Moves, count_between }
@@ -124,7 +124,7 @@ fn sweep_page(edit page: LinkPage, held: BitSet, marks: Marks, moves: Moves) -> 
 // Whether every link of a page stays as it is, apart from its slots, and the report won't need it.
 // It may need a stub that would have given what can't be had.
 simd fn is_intact(page: LinkPage, held: BitSet, marks: Marks, moves: Moves) -> Bool {
-  page.flags.all(flags => flags & gone_flags == 0 and flags & late_flag == 0)
+  not page.has_gone_or_late_link()
     and moves.keeps_all(page.from, 1)
     and moves.keeps_all(page.to, 1)
     and moves.keeps_all(page.needs.terms, 2)
