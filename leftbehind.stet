@@ -5,12 +5,11 @@ pub module
 
 import ./core/answers
 import ./core/audit { are_closed }
+import ./core/edits
 import ./core/explain
 import ./core/heap { Heap, max_links }
 import ./core/ids
-import ./core/links {
-  Place, gone_flags, hidden_flag, late_flag, once_flag, removed_flag, sealed_flag,
-}
+import ./core/links { Place, hidden_flag, late_flag, once_flag, removed_flag }
 import ./core/mark { Marks, are_least }
 import ./core/play { is_offered }
 import ./core/report
@@ -19,6 +18,7 @@ import ./core/sweep
 import ./core/swept { is_swept }
 import ./core/term { Term }
 import ./core/things { Slot, Things, max_things }
+import ./core/waived { has_lost_only, is_waivable, locks_nothing }
 
 pub type Id = ids.Id
 pub type LinkId = ids.LinkId
@@ -212,49 +212,23 @@ pub fn World.waive(edit self, id: LinkId, need: Fact) fails EditError {
 
   // A link that isn't gone or sealed loses each copy of that need, and nothing else changes.
   spec before = (old self).heap
-  claim if id < before.next_link_id
-      and need.thing() < before.next_id
-      and before.links.place_of(id) is some(place)
-      and before.links.pages[place.page].flags[place.index] & (gone_flags | sealed_flag) == 0 {
-    succeeds
-      and if before.slot_of(need.thing()) is some(slot) {
-        identical(@heap, Heap { ..before, links: @heap.links })
-          and @heap.links.has_waived(before.links, place, Term.about(slot, need is :has(_)))
-      } else if before.links.pages[place.page].is_late(place.index) and need is :has(key) {
-        // It's an ordinary link just if that was its last freed key.
-        identical(@heap, Heap { ..before, links: @heap.links, late_doors: @heap.late_doors })
-          and @heap.late_doors.has_waived(before.late_doors, id, key)
-          and if @heap.late_doors.keys.has(id) {
-            identical(@heap.links, before.links)
-          } else {
-            @heap.links.has_made_ordinary(before.links, place)
-          }
-      } else {
-        identical(self, old self)
-      }
+  claim if is_waivable(before, id, need) {
+    succeeds and has_lost_only(before, @heap, id, need)
   } else {
     identical(self, old self)
   }
 
   // No way that was open is locked.
-  claim play.locks_nothing(before.held, before.links, @heap.links)
+  claim locks_nothing(before.held, before.links, @heap.links)
 
-  if id >= @heap.next_link_id { fail :unknown_link(id) }
-  term = @term_for(need)
-  place = @heap.links.place_of(id) else return
-  page = @heap.links.pages[place.page]
-  if not page.exists(place.index) { return }
-  if page.is_sealed(place.index) {
+  @check_link_is_known(id)
+  @check_is_known(need.thing())
+  door = @heap.links.place_of_existing(id) else return
+  if @heap.links.is_sealed(door) {
     // The need that sealed it keeps it locked for good, so waiving another makes no difference.
-    if @may_be_sealed_by(id, need) { fail :ruled_out(need) }
-  } else if term is some(stored) {
-    @heap.links.remove_need(place, stored)
-    proof play.waiving_locks_nothing(before.held, before.links, @heap.links, place, stored)
-  } else if page.is_late(place.index) and need is :has(key) {
-    has_keys_left = @heap.late_doors.waive(id, key)
-    if has_keys_left { return }
-    @heap.links.make_ordinary(place)
-    proof play.making_ordinary_locks_nothing(before.held, before.links, @heap.links, place)
+    if @heap.may_be_sealed_by(id, need) { fail :ruled_out(need) }
+  } else {
+    edits.waive(edit @heap, id, door, need)
   }
 }
 
@@ -380,11 +354,18 @@ pub fn World.save(self) -> List<u8> { save.encode(@heap) }
 
 pub fn World.load(saved: [u8]) -> World fails LoadError { World { heap: save.decode(saved) } }
 
+inline fn World.check_is_known(self, id: Id) fails EditError {
+  if id >= @heap.next_id { fail :unknown(id) }
+}
+
+inline fn World.check_link_is_known(self, id: LinkId) fails EditError {
+  if id >= @heap.next_link_id { fail :unknown_link(id) }
+}
+
 // Returns none if the fact is about a thing that was freed.
 inline fn World.term_for(self, fact: Fact) -> Term? fails EditError {
-  id = fact.thing()
-  if id >= @heap.next_id { fail :unknown(id) }
-  Term.about(try @heap.slot_of(id), fact is :has(_))
+  @check_is_known(fact.thing())
+  @heap.term_for(fact)
 }
 
 // Returns none if the effect is to lose a thing that was freed, which changes nothing.
@@ -396,14 +377,6 @@ fn World.effect_for(self, fact: Fact) -> Term? fails EditError {
 
   if @heap.ruled_out.has(@heap.held, term) { fail :ruled_out(fact) }
   term
-}
-
-// Whether a sealed door was sealed for this need. One from an older save may have no seal, and then
-// any freed key could be why, or any fact that's ruled out for good.
-fn World.may_be_sealed_by(self, door: LinkId, need: Fact) -> Bool {
-  if @heap.seals.of_door(door) is some(seal) { return seal.need == need }
-  slot = @heap.slot_of(need.thing()) else return need is :has(_)
-  @heap.ruled_out.has_for_good(@heap.held, Term.about(slot, need is :has(_)))
 }
 
 inline fn World.slot_for_edit(self, id: Id) -> Slot fails EditError {

@@ -1,12 +1,13 @@
 // All the parts of a world.
 
 import bitset { BitSet }
-import ./ids { Id, LinkId, player }
+import ./ids { Fact, Id, LinkId, player }
 import ./late_doors { LateDoors }
 import ./links { Links, are_whole, are_within, links_in }
 import ./outlets { Outlets }
 import ./ruled_out { RuledOut }
 import ./seals { Seals }
+import ./term { Term }
 import ./things { Slot, Things, player_slot }
 
 // No link has this id.
@@ -45,6 +46,19 @@ pub spec fn Heap.is_in_range(self) -> Bool {
 
 // Returns none if the thing isn't in the heap.
 pub inline fn Heap.slot_of(self, id: Id) -> Slot? { @things.roster.slot_of(id) }
+
+// Returns none if the fact is about a thing that isn't in the heap.
+pub inline fn Heap.term_for(self, fact: Fact) -> Term? {
+  Term.about(try @slot_of(fact.thing()), fact is :has(_))
+}
+
+// Whether the sealed door with this id was sealed for a need. One from an older save may have no
+// seal, and then any freed key could be why, or any fact that's ruled out for good.
+pub fn Heap.may_be_sealed_by(self, door: LinkId, need: Fact) -> Bool {
+  if @seals.of_door(door) is some(seal) { return seal.need == need }
+  term = @term_for(need) else return need is :has(_)
+  @ruled_out.has_for_good(@held, term)
+}
 
 // Call this once things or links have moved.
 pub fn Heap.reindex(edit self) {

@@ -4,13 +4,14 @@
 // are mostly about things that were too, so their slots pack into two bytes.
 
 import cursor { Cursor }
-import ./column { Column, without }
+import ./column { Column }
 import ./ids { LinkId }
 import ./page { PageIds, page_of_id, page_size }
 import ./sections { Damaged, put_number, read_below }
 import ./strings { Strings }
 import ./term { Term, TermLists }
 import ./things { Slot, player_slot }
+import ./waived { has_become_ordinary, has_lost_need }
 
 // Where a link is stored, which a collection changes.
 pub data Place { page: u32, index: u16 }
@@ -475,6 +476,16 @@ pub fn Links.place_of(self, id: LinkId) -> Place? {
   Place { page: u32(page), index: u16(try @pages[page].ids.find(u32(id))) }
 }
 
+// Returns none if the link isn't here, or is gone.
+pub inline fn Links.place_of_existing(self, id: LinkId) -> Place? {
+  place = try @place_of(id)
+  if @pages[place.page].exists(place.index) { place } else { none }
+}
+
+pub inline fn Links.is_sealed(self, place: Place) -> Bool {
+  @pages[place.page].is_sealed(place.index)
+}
+
 // Adds a link, and calls push_terms to push its needs and its effects. The id has to be greater
 // than those that are here. A link to the player leaves them where they are.
 pub inline fn Links.push(
@@ -574,47 +585,18 @@ fn Links.start_page(edit self, first: LinkId) {
   @first_ids.push(u32(first))
 }
 
-// The link at a place has lost each copy of a need. No other link has changed, and nothing else
-// about that one.
-pub spec fn Links.has_waived(self, before: Links, place: Place, need: Term) -> Bool {
-  @pages.size == before.pages.size
-    and @first_ids == before.first_ids
-    and every number, page in before.pages {
-      @pages[number].links().size == page.links().size and every index, link in page.links() {
-        is_waived = number == place.page and index == place.index
-        needs = if is_waived { without(link.needs, u32(need)) } else { link.needs }
-        identical(@pages[number].link(index), Link { ..link, needs })
-      }
-    }
-}
-
 // Removes each copy of a need from a link.
 pub fn Links.remove_need(edit self, place: Place, need: Term) {
-  claim @has_waived(old self, place, need)
+  claim has_lost_need(old self, self, place, need)
   claim if are_whole((old self).pages) { are_whole(@pages) }
   claim @is_like(old self)
 
   @term_count -= @pages[place.page].needs.remove(place.index, need)
 }
 
-// The link at a place is no longer late. No other link has changed, and nothing else about that
-// one.
-pub spec fn Links.has_made_ordinary(self, before: Links, place: Place) -> Bool {
-  @pages.size == before.pages.size
-    and @first_ids == before.first_ids
-    and every number, page in before.pages {
-      identical(@pages[number], LinkPage { ..page, flags: @pages[number].flags })
-        and @pages[number].flags.size == page.flags.size
-        and every index, flags in page.flags {
-          is_it = number == place.page and index == place.index
-          @pages[number].flags[index] == if is_it { flags & ~late_flag } else { flags }
-        }
-    }
-}
-
 // Call this once a late link needs no freed key.
 pub fn Links.make_ordinary(edit self, place: Place) {
-  claim @has_made_ordinary(old self, place)
+  claim has_become_ordinary(old self, self, place)
   claim if are_whole((old self).pages) { are_whole(@pages) }
   claim @is_like(old self)
 

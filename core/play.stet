@@ -3,8 +3,8 @@
 import bitset { BitSet }
 import ./heap { Heap }
 import ./links {
-  LinkPage, Links, Place, are_whole, end_of_links, removed_flag, gone_flags, hidden_flag,
-  moves_flag, once_flag, used_up_flag,
+  LinkPage, Links, Place, end_of_links, removed_flag, gone_flags, hidden_flag, moves_flag,
+  once_flag, used_up_flag,
 }
 import ./outlets { Outlets }
 import ./term { Term, TermLists }
@@ -103,56 +103,6 @@ pub proof fn opens_by_its_needs(held: BitSet, page: LinkPage, index: Int) {
     == (page.is_usable(index) and are_true(held, page.link(index).needs))
 
   page.needs.positions_agree(index)
-}
-
-// Each link that was open still is.
-pub spec fn locks_nothing(held: BitSet, before: Links, after: Links) -> Bool {
-  opaque
-
-  after.pages.size == before.pages.size and every number, page in before.pages {
-    every index in 0..page.flags.size {
-      if can_open(held, page, index) { can_open(held, after.pages[number], index) }
-    }
-  }
-}
-
-pub proof fn waiving_locks_nothing(
-  held: BitSet,
-  before: Links,
-  after: Links,
-  place: Place,
-  need: Term,
-) {
-  require are_whole(before.pages), are_whole(after.pages), after.has_waived(before, place, need)
-  claim locks_nothing(held, before, after)
-
-  prove every number, page in before.pages {
-    every index in 0..page.flags.size {
-      if can_open(held, page, index) { can_open(held, after.pages[number], index) }
-    }
-  } by {
-    fewer_needs_stay_open(held, page, after.pages[number], index)
-  }
-}
-
-pub proof fn making_ordinary_locks_nothing(
-  held: BitSet,
-  before: Links,
-  after: Links,
-  place: Place,
-) {
-  require after.has_made_ordinary(before, place)
-  claim locks_nothing(held, before, after)
-}
-
-proof fn fewer_needs_stay_open(held: BitSet, before: LinkPage, after: LinkPage, index: Int) {
-  require before.is_whole(), after.is_whole(), 0 <= index < min(before.flags.size, after.flags.size)
-  require after.link(index).flags == before.link(index).flags
-  require every need in after.link(index).needs { before.link(index).needs.has(need) }
-  claim if can_open(held, before, index) { can_open(held, after, index) }
-
-  opens_by_its_needs(held, before, index)
-  opens_by_its_needs(held, after, index)
 }
 
 // Whether the player is shown the link at a place: it's at hand, and is neither hidden nor gone.
