@@ -7,9 +7,9 @@ import ./core/answers
 import ./core/audit { are_closed }
 import ./core/edits
 import ./core/explain
-import ./core/heap { Heap, max_links }
+import ./core/heap { Heap }
 import ./core/ids
-import ./core/links { Place, hidden_flag, late_flag, once_flag, removed_flag }
+import ./core/links { Place }
 import ./core/mark { Marks, are_least }
 import ./core/play { is_offered }
 import ./core/report
@@ -102,8 +102,8 @@ pub fn World.data(self, id: Id) -> [u8]? { @heap.things.data_of(id) }
 pub fn World.set_data(edit self, id: Id, data: [u8]) fails EditError {
   claim if fails { identical(self, old self) }
 
-  slot = @slot_for_edit(id)
-  @heap.things.set_data(slot, data)
+  thing = @find_thing(id)
+  @heap.things.set_data(thing, data)
 }
 
 // Adds a door, an action or a line of dialogue. The player can follow it while they're at `from` or
@@ -123,53 +123,12 @@ pub fn World.link(
 ) -> LinkId fails EditError {
   claim if fails { identical(self, old self) }
 
-  from_slot = @slot_for_edit(from)
-  to_slot = @slot_for_edit(to)
-
-  // The facts are all checked before any is stored. One that's about a freed thing has no term, and
-  // a need to have one makes the link late.
-  var term_count = 0, freed_keys = List<Id>()
-  for fact in needs {
-    if @term_for(fact) is not none {
-      term_count += 1
-    } else if fact is :has(key) {
-      freed_keys.push(key)
-    }
-  }
-
-  for fact in effects { term_count += Int(@effect_for(fact) is not none) }
-
-  id = @heap.next_link_id
-  if u32(id) == max_links { fail :full }
-  if @heap.links.term_count + term_count > u32.max_value() { fail :full }
-
-  is_late = not freed_keys.is_empty()
-  flags = u8(is_late) * late_flag + u8(is_once) * once_flag + u8(is_hidden) * hidden_flag
-  roster = @heap.things.roster
-  place = @heap.links.push(
-    id,
-    flags,
-    from_slot,
-    to_slot,
-    label,
-    (edit all_needs, edit all_effects) => {
-      all_needs.push_facts(needs, roster)
-      all_effects.push_facts(effects, roster)
-    },
-  )
-
-  prove @heap.links.has_added((old self).heap.links, place, from_slot, is_hidden)
-  @heap.outlets.add(
-    from_slot,
-    place,
-    is_hidden,
-    @heap.held,
-    proof_only((old self).heap.links),
-    proof_only(@heap.links),
-  )
-  if is_late { @heap.late_doors.add(id, freed_keys) }
-  @heap.next_link_id += 1
-  id
+  origin = @find_thing(from)
+  destination = @find_thing(to)
+  for need in needs { @check_is_known(need.thing()) }
+  for effect in effects { _ = @check_effect(effect) }
+  if not edits.has_room_for_link(@heap, needs, effects) { fail :full }
+  edits.add_link(edit @heap, origin, label, destination, needs, effects, is_once, is_hidden)
 }
 
 // Keeps a thing, and all that it leads to, until the returned link is removed. Pin any place that
@@ -192,14 +151,8 @@ pub fn World.promise(edit self, fact: Fact) -> LinkId fails EditError {
 pub fn World.unlink(edit self, id: LinkId) fails EditError {
   claim if fails { identical(self, old self) }
 
-  if id >= @heap.next_link_id { fail :unknown_link(id) }
-  place = @heap.links.place_of(id) else return
-  if @heap.links.pages[place.page].exists(place.index) {
-    play.retire(edit @heap, place, removed_flag)
-    if @heap.seals.of_door(id) is some(seal) and @heap.slot_of(seal.need.thing()) is some(slot) {
-      @heap.ruled_out.lift_door(slot)
-    }
-  }
+  @check_link_is_known(id)
+  edits.remove_link(edit @heap, id)
 }
 
 // Takes a lock off a door, as when a guard is bribed: from now on the link doesn't need this fact.
@@ -236,17 +189,15 @@ pub fn World.waive(edit self, id: LinkId, need: Fact) fails EditError {
 pub fn World.move_to(edit self, id: Id) fails EditError {
   claim if fails { identical(self, old self) }
 
-  slot = @slot_for_edit(id)
-  play.move_to(edit @heap, slot)
+  thing = @find_thing(id)
+  play.move_to(edit @heap, thing)
 }
 
 // Makes a fact true without following a link.
 pub fn World.make(edit self, fact: Fact) fails EditError {
   claim if fails { identical(self, old self) }
 
-  if @effect_for(fact) is some(term) {
-    play.make_true(edit @heap.held, edit @heap.outlets, @heap.links, term)
-  }
+  if @check_effect(fact) is some(effect) { edits.make(edit @heap, effect) }
 }
 
 // Returns where the player is, which is `player` until they've been put somewhere.
@@ -325,14 +276,14 @@ pub fn World.unreachable(self) -> List<Id> {
 pub fn World.what_keeps(self, things: [Id]) -> Keepers fails EditError {
   var ids = things.sorted()
   ids.dedup()
-  if ids.first_where(id => id >= @heap.next_id) is some(id) { fail :unknown(id) }
+  for id in ids { @check_is_known(id) }
   answers.what_keeps(@heap, ids)
 }
 
 // Says by which links a thing is kept, or why a collection would free it. A route is the
 // collector's reason, and may not be playable, since one coin may seem to pay two tolls.
 pub fn World.why_kept(self, id: Id) -> Verdict fails EditError {
-  if id >= @heap.next_id { fail :unknown(id) }
+  @check_is_known(id)
   answers.why_kept(@heap, id)
 }
 
@@ -362,24 +313,21 @@ inline fn World.check_link_is_known(self, id: LinkId) fails EditError {
   if id >= @heap.next_link_id { fail :unknown_link(id) }
 }
 
-// Returns none if the fact is about a thing that was freed.
-inline fn World.term_for(self, fact: Fact) -> Term? fails EditError {
-  @check_is_known(fact.thing())
-  @heap.term_for(fact)
+// Refuses a thing that's unknown or freed.
+inline fn World.find_thing(self, id: Id) -> Slot fails EditError {
+  @check_is_known(id)
+  @heap.slot_of(id) else fail :freed(id)
 }
 
-// Returns none if the effect is to lose a thing that was freed, which changes nothing.
-fn World.effect_for(self, fact: Fact) -> Term? fails EditError {
-  term = @term_for(fact) else {
+// Refuses an effect that would undo a collection. Returns none if it's to lose a thing that was
+// freed, which changes nothing.
+fn World.check_effect(self, fact: Fact) -> Term? fails EditError {
+  @check_is_known(fact.thing())
+  effect = @heap.term_for(fact) else {
     if fact is :has(id) { fail :freed(id) }
     return none
   }
 
-  if @heap.ruled_out.has(@heap.held, term) { fail :ruled_out(fact) }
-  term
-}
-
-inline fn World.slot_for_edit(self, id: Id) -> Slot fails EditError {
-  if id >= @heap.next_id { fail :unknown(id) }
-  @heap.slot_of(id) else fail :freed(id)
+  if @heap.ruled_out.has(@heap.held, effect) { fail :ruled_out(fact) }
+  effect
 }

@@ -1,3 +1,5 @@
+import ./core/heap { max_links }
+
 test "a thing keeps its name and its data" {
   var world = World.new()
   hall = world.add("Great hall", "dusty")
@@ -29,6 +31,17 @@ test "the last link id is given out once" {
   world.heap.next_link_id = LinkId(max_links - 1)
   world.follow(world.link(player, "last"))
   expect world.link(player, "one more") fails :full
+}
+
+test "a link is refused if there's no room for its needs and effects, other than freed things" {
+  var world = World.new()
+  (lamp, ruin) = (world.add("lamp"), world.add("ruin"))
+  world.make(:has(lamp))
+  expect world.collect().freed() == [ruin]
+  world.heap.links.term_count = u32.max_value() - 2
+  expect world.link(player, "", needs: [:has(lamp), :has(lamp)], effects: [:has(lamp)]) fails :full
+  _ = world.link(player, "", needs: [:has(lamp), :has(ruin)], effects: [:lacks(ruin), :has(lamp)])
+  expect world.link(player, "", needs: [:has(lamp)]) fails :full
 }
 
 test "the last ids survive a collection and a save" {
