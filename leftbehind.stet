@@ -6,12 +6,12 @@ pub module
 import ./core/answers
 import ./core/audit { are_closed }
 import ./core/edits
+import ./core/exits { are_all_offered, leaves_none_out }
 import ./core/explain
 import ./core/heap { Heap }
 import ./core/ids
-import ./core/links { Place }
 import ./core/mark { Marks, are_least }
-import ./core/play { is_offered }
+import ./core/play
 import ./core/report
 import ./core/save
 import ./core/sweep
@@ -23,6 +23,7 @@ import ./core/waived { has_lost_only, is_waivable, locks_nothing }
 pub type Id = ids.Id
 pub type LinkId = ids.LinkId
 pub type Fact = ids.Fact
+pub type Exit = exits.Exit
 pub type Refusal = play.Refusal
 pub type LoadError = save.LoadError
 pub type Report = report.Report
@@ -63,9 +64,6 @@ EditError is Shown {
     }
   }
 }
-
-// A link that the player is offered. It's open if they have all that it needs.
-pub data Exit { id: LinkId, label: Text, is_open: Bool }
 
 pub type World { heap: Heap }
   claim @heap.is_sound()
@@ -201,74 +199,38 @@ pub fn World.make(edit self, fact: Fact) fails EditError {
 }
 
 // Returns where the player is, which is `player` until they've been put somewhere.
-pub fn World.here(self) -> Id { @heap.things.roster.id_at(@heap.here) }
+pub fn World.here(self) -> Id { @heap.id_at(@heap.here) }
 
 pub fn World.holds(self, id: Id) -> Bool {
   @heap.slot_of(id) is some(slot) and @heap.held.has(slot)
 }
 
 // Returns the player's keys and the flags that are set, oldest id first.
-pub fn World.inventory(self) -> List<Id> { @heap.things.roster.ids_at(@heap.held.list()) }
+pub fn World.inventory(self) -> List<Id> { @heap.ids_of(@heap.held) }
 
 // Returns the links that leave this place, the player or something that they hold, oldest first.
+// Each has the link's `id` and `label`, and `is_open` if the player has all that it needs.
 pub fn World.exits(self) -> List<Exit> {
   // There's an exit for each link that's visible and at hand, and there are no others.
-  claim every place: Place {
-    if is_offered(@heap, place) {
-      any exit in result { is_exit_for(@heap, place, exit) }
-    }
-  }
-
-  claim every exit in result {
-    any place: Place { is_offered(@heap, place) and is_exit_for(@heap, place, exit) }
-  }
-
+  claim leaves_none_out(@heap, result) and are_all_offered(@heap, result)
   claim result.size == play.offered(@heap).size
   claim every n in 1..result.size { result[n - 1].id <= result[n].id }
 
-  // Each thing's links come newest first.
-  var places = play.offered(@heap)
-  places.reverse()
-  prove every place: Place { places.has(place) == is_offered(@heap, place) }
-  var exits = places.map(place => exit_for(@heap, place))
-  prove every n, place in places {
-    is_offered(@heap, place) and is_exit_for(@heap, place, exits[n])
-  }
-
-  if not exits.is_sorted_by(exit => exit.id) { exits.sort_by(exit => exit.id) }
-  exits
-}
-
-inline fn exit_for(heap: Heap, place: Place) -> Exit {
-  claim if heap.is_sound() and is_offered(heap, place) { is_exit_for(heap, place, result) }
-
-  page = heap.links.pages[place.page]
-  Exit {
-    id: LinkId(page.ids.at(place.index)),
-    label: page.label(place.index),
-    is_open: play.is_open(heap.held, page, place.index),
-  }
-}
-
-spec fn is_exit_for(heap: Heap, place: Place, exit: Exit) -> Bool {
-  heap.links.pages.get(place.page) is some(page)
-    and u32(exit.id) == page.link(place.index).id
-    and exit.label.bytes == page.link(place.index).label
-    and exit.is_open == play.can_open(heap.held, page, place.index)
+  exits.list(@heap)
 }
 
 // Makes a move.
 pub fn World.follow(edit self, id: LinkId) fails Refusal {
   claim if fails { identical(self, old self) }
 
-  place = @heap.links.place_of(id) else fail :not_here
-  play.follow(edit @heap, place)
+  way = @heap.links.place_of(id) else fail :not_here
+  play.follow(edit @heap, way)
 }
 
 // Returns the things that the player can never reach again, oldest first, without freeing them.
 pub fn World.unreachable(self) -> List<Id> {
   lost = audit.checked_marks(@heap).kept.complement(@size())
-  @heap.things.roster.ids_at(lost.list())
+  @heap.ids_of(lost)
 }
 
 // Says how many of some things a collection would keep, which of them are at hand, and the ways in

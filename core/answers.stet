@@ -91,8 +91,8 @@ fn reason_for(heap: Heap, id: Id) -> Reason {
 
 fn how_at_hand(heap: Heap, slot: Slot) -> AtHand? {
   if slot == player_slot { return :player }
-  if slot == heap.here { return :here(heap.things.roster.id_at(slot)) }
-  if heap.held.has(slot) { :held(heap.things.roster.id_at(slot)) } else { none }
+  if slot == heap.here { return :here(heap.id_at(slot)) }
+  if heap.held.has(slot) { :held(heap.id_at(slot)) } else { none }
 }
 
 fn step_into(heap: Heap, group: BitSet, place: Place) -> Step {

@@ -47,6 +47,11 @@ pub spec fn Heap.is_in_range(self) -> Bool {
 // Returns none if the thing isn't in the heap.
 pub inline fn Heap.slot_of(self, id: Id) -> Slot? { @things.roster.slot_of(id) }
 
+pub inline fn Heap.id_at(self, slot: Slot) -> Id { @things.roster.id_at(slot) }
+
+// Returns them oldest first.
+pub fn Heap.ids_of(self, slots: BitSet) -> List<Id> { @things.roster.ids_at(slots.list()) }
+
 // Returns none if the fact is about a thing that isn't in the heap.
 pub inline fn Heap.term_for(self, fact: Fact) -> Term? {
   Term.about(try @slot_of(fact.thing()), fact is :has(_))
