@@ -6,6 +6,7 @@
 import cursor { Cursor }
 import ./column { Column }
 import ./ids { LinkId }
+import ./label_cache { LabelCache, add_labels }
 import ./page { PageIds, page_of_id, page_size }
 import ./sections { Damaged, put_number, read_below }
 import ./strings { Strings }
@@ -357,52 +358,6 @@ fn LinkPage.append(edit self, more: LinkPage) {
   }
 }
 
-// Returns the new number of each label. Each is copied at most once, however many links have it.
-// Otherwise a small forged save could fill the memory.
-fn add_labels(edit labels: Strings, more: Strings) -> List<u32> {
-  claim (old labels).items().is_prefix_of(labels.items()) and result.size == more.items().size
-  claim every n, number in result { labels.items().get(number) == more.items()[n] }
-
-  var known = LabelNumbers {}, numbers = List<u32>()
-  for number in 0..labels.size() { known.remember(labels.at(number), number) }
-  for n in 0..more.size() {
-    invariant (old labels).items().is_prefix_of(labels.items()) and numbers.size == n
-
-    numbers.push(known.find_or_add(more.at(n), edit labels))
-  }
-
-  numbers
-}
-
-// Remembers where some of a page's labels are. One that it has forgotten is just stored again.
-type LabelNumbers { by_hash: [u16; 256] = [0; 256] }
-
-inline fn hash(label: [u8]) -> u8 {
-  ends = if label.size >= 8 {
-    label.load_le64(0) ^ label.load_le64(label.size - 8).rotate_left(29)
-  } else {
-    label.load_le64_padded()
-  }
-
-  u8((ends *% 0x9e37_79b9_7f4a_7c15) >> 56)
-}
-
-fn LabelNumbers.remember(edit self, label: [u8], number: Int) {
-  @by_hash[hash(label)] = u16(number)
-}
-
-inline fn LabelNumbers.find_or_add(edit self, label: [u8], edit labels: Strings) -> u32 {
-  claim (old labels).items().is_prefix_of(labels.items()) and labels.items().get(result) == label
-
-  edit number = @by_hash[hash(label)]
-  if number >= labels.size() or labels.at(number) != label {
-    number = u16(labels.size())
-    labels.push(label)
-  }
-
-  number
-}
-
 pub data Links {
   pages: List<LinkPage> = [],
   first_ids: List<u32> = [],
@@ -410,7 +365,7 @@ pub data Links {
   term_count: Size = 0,
 
   // This is about the last page.
-  label_numbers: LabelNumbers = LabelNumbers {},
+  label_cache: LabelCache = LabelCache.new(),
 }
 
 // Places are in the order of this number, which is below end_of_links.
@@ -549,7 +504,7 @@ inline fn Links.end_link(
   last = @pages.size - 1
   edit page = @pages[last]
   spec before = page
-  label_number = @label_numbers.find_or_add(label, edit page.labels)
+  label_number = @label_cache.find_or_add(label, edit page.labels)
   proof preparing_changes_no_link(before, page)
   moves = to != player_slot
   all_flags = if moves { flags | moves_flag } else { flags }
