@@ -3,12 +3,10 @@
 // They're stored in the order of their ids, in pages of columns. Links that were added together
 // are mostly about things that were too, so their slots pack into two bytes.
 
-import cursor { Cursor }
 import ./column { Column }
 import ./ids { LinkId }
 import ./label_cache { LabelCache, add_labels }
 import ./page { PageIds, page_of_id, page_size }
-import ./sections { Damaged, put_number, read_below }
 import ./strings { Strings }
 import ./term { Term, TermLists }
 import ./things { Slot, player_slot }
@@ -34,7 +32,7 @@ pub const late_flag: u8 = 64
 
 pub const gone_flags = used_up_flag | removed_flag
 pub const unusable_flags = sealed_flag | gone_flags | late_flag
-const known_flags = unusable_flags | once_flag | hidden_flag | moves_flag
+pub const known_flags = unusable_flags | once_flag | hidden_flag | moves_flag
 
 pub data LinkPage {
   ids: PageIds = PageIds.new(),
@@ -186,20 +184,6 @@ pub fn LinkPage.leads_anywhere(self, index: Int) -> Bool {
   @moves(index) or @effects.start(index) < @effects.end(index)
 }
 
-pub simd fn LinkPage.count_stubs_that_lead_anywhere(self) -> Size {
-  if not @flags.any(flags => flags & sealed_flag != 0) { return 0 }
-  ends = @effects.ends.list()
-  var count = u32(@flags[0] & sealed_flag != 0 and @leads_anywhere(0))
-  for i in 1..@flags.size {
-    leads = u32(@flags[i] & moves_flag) | (ends[i] ^ ends[i - 1])
-    count += if leads != 0 { u32(@flags[i] & sealed_flag) } else { 0 }
-  }
-
-  count
-}
-
-pub simd fn LinkPage.count_late(self) -> Size { @flags.count(flags => flags & late_flag != 0) }
-
 pub fn LinkPage.label(self, index: Int) -> Str { @labels.text_at(@label_numbers.at(index)) }
 
 // Adds a link, whose needs and effects have just been pushed. The id has to be greater than those
@@ -255,79 +239,6 @@ pub fn LinkPage.pack(edit self) {
   @labels.pack()
   @needs.pack()
   @effects.pack()
-}
-
-pub fn LinkPage.write(self, put: fn([u8])) {
-  @ids.write(put)
-  put(@flags)
-  @from.write(put)
-  @to.write(put)
-  @label_numbers.write(put)
-  put_number(@labels.size(), put)
-  @labels.write(put)
-  @needs.write(put)
-  @effects.write(put)
-}
-
-// The caller has to check its ids and its highest slot against the rest of the world.
-pub fn LinkPage.read(edit input: Cursor) -> LinkPage {
-  claim never panics
-  claim if succeeds { result.is_whole() }
-
-  ids = PageIds.read(edit input)
-  size = u32(ids.size)
-  flags = copy input.bytes(size)
-  from = Column.read(edit input, size)
-  to = Column.read(edit input, size)
-  label_numbers = Column.read(edit input, size)
-  label_count = u32(read_below(edit input, size + 1))
-  labels = Strings.read(edit input, label_count, is_text: true)
-  (needs, need_ends) = TermLists.read(edit input, size)
-  (effects, _) = TermLists.read(edit input, size)
-  if highest(label_numbers) >= label_count
-      or not flags_fit_places(flags, from.list(), to.list())
-      or not stubs_have_no_needs(flags, need_ends) {
-    fail Damaged {}
-  }
-
-  LinkPage { ids, flags, from, to, label_numbers, labels, needs, effects }
-}
-
-simd fn flags_fit_places(all_flags: [u8], from: [Slot], to: [Slot]) -> Bool {
-  require from.size == all_flags.size, to.size == all_flags.size
-
-  var faults: u32 = 0
-  for i, flags in all_flags {
-    faults |= u32(flags) & ~u32(known_flags)
-    faults |= if flags & moves_flag == 0 { from[i] ^ to[i] } else { u32(to[i] == player_slot) }
-  }
-
-  faults == 0
-}
-
-simd fn stubs_have_no_needs(flags: [u8], ends: [u32]) -> Bool {
-  require ends.size == flags.size, flags.size > 0
-
-  var faults = if flags[0] & sealed_flag != 0 { ends[0] } else { 0 }
-  for i in 1..flags.size {
-    faults |= if flags[i] & sealed_flag != 0 { ends[i] ^ ends[i - 1] } else { 0 }
-  }
-
-  faults == 0
-}
-
-pub fn LinkPage.highest_slot(self) -> Slot {
-  claim never panics
-  claim if @is_whole() { are_within(@links(), result + 1) }
-
-  highest_term = max(highest(@needs.terms), highest(@effects.terms))
-  max(max(highest(@from), highest(@to)), Term(highest_term).slot())
-}
-
-fn highest(column: Column) -> u32 {
-  claim every number in column.numbers() { number <= result }
-
-  if column.bounds() is some((_, high)) { high } else { 0 }
 }
 
 fn LinkPage.append(edit self, more: LinkPage) {

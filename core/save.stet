@@ -19,6 +19,7 @@ import ./ids { Id, LinkId, player }
 import ./links { LinkPage, Links, are_whole, are_within, links_in }
 import ./ruled_out { RuledOut }
 import ./save_doors
+import ./save_links
 import ./save_v1
 import ./sections { Damaged, Section, put_number, read_below }
 import ./things { Slot, ThingPage, Things, max_things, player_slot }
@@ -61,7 +62,10 @@ pub fn encode(heap: Heap) -> List<u8> {
 
 fn write_section(heap: Heap, number: Int, put: fn([u8])) {
   thing_pages = heap.things.page_count()
-  if number > thing_pages { return heap.links.pages[number - 1 - thing_pages].write(put) }
+  if number > thing_pages {
+    return save_links.write(heap.links.pages[number - 1 - thing_pages], put)
+  }
+
   if number > 0 { return heap.things.write_page(number - 1, put) }
 
   for n in [Int(heap.next_id), Int(heap.next_link_id), thing_pages, heap.here] {
@@ -133,7 +137,7 @@ fn read_world(edit input: Cursor, all: [Section], found: u8) -> Heap {
       }
       :links(WholePage { page }) => {
         link_end = page.ids.end_between(link_end, u32(next_link_id))
-        if page.highest_slot() >= things.size() { fail Damaged {} }
+        if save_links.highest_slot(page) >= things.size() { fail Damaged {} }
         link_pages.push(page)
       }
     }
@@ -163,7 +167,7 @@ fn read_page(section: Section, is_things: Bool) -> Page {
     if is_things {
       Page.things(ThingPage.read(edit input))
     } else {
-      Page.links(WholePage { page: LinkPage.read(edit input) })
+      Page.links(WholePage { page: save_links.read(edit input) })
     }
   })
 }

@@ -6,6 +6,7 @@ import parallel
 import ./heap { Heap }
 import ./ids { Fact, Id, LinkId }
 import ./late_doors { LateDoors }
+import ./save_links { count_late, count_stubs_that_lead_anywhere }
 import ./seals { Seal, SealKind, Seals }
 import ./sections { Damaged, put_number, read_below }
 import ./term { Term }
@@ -52,8 +53,7 @@ fn write_seals(seals: Seals, put: fn([u8])) {
 // could name but not explain. It also returns the slots to count as ruled out.
 fn read_seals(edit input: Cursor, count: Size, heap: Heap) -> (Seals, List<Slot>) {
   var seals = Seals {}, slots = List<Slot>(), expected = 0
-  var unexplained =
-    parallel.map(heap.links.pages, page => page.count_stubs_that_lead_anywhere()).sum()
+  var unexplained = parallel.map(heap.links.pages, count_stubs_that_lead_anywhere).sum()
   for _ in 0..count {
     door = LinkId(expected + read_below(edit input, Int(heap.next_link_id) - expected))
     number = read_below(edit input, 3 * Int(heap.next_id))
@@ -138,6 +138,6 @@ fn read_late_doors(edit input: Cursor, count: Size, heap: Heap) -> LateDoors {
     doors.add(door, keys)
   }
 
-  if count != heap.links.pages.sum(page => page.count_late()) { fail Damaged {} }
+  if count != heap.links.pages.sum(count_late) { fail Damaged {} }
   doors
 }
