@@ -3,6 +3,8 @@
 // They're stored in the order of their ids, in pages of columns. Links that were added together
 // are mostly about things that were too, so their slots pack into two bytes.
 
+part proofs/links, proofs/offers
+
 import ./column { Column }
 import ./ids { LinkId }
 import ./label_cache { LabelCache, add_labels }
@@ -51,110 +53,9 @@ pub data LinkPage {
   effects: TermLists = TermLists.new(),
 }
 
-// A link, as the claims see it.
-pub spec data Link {
-  id: u32,
-  flags: u8,
-  from: Slot,
-  to: Slot,
-  label: [u8],
-  needs: [u32],
-  effects: [u32],
-}
-
-// These links name only the slots below `count`.
-pub spec fn are_within(links: [Link], count: Int) -> Bool {
-  every link in links {
-    link.from < count
-      and link.to < count
-      and are_about(link.needs, count)
-      and are_about(link.effects, count)
-  }
-}
-
-pub spec fn are_about(terms: [u32], count: Int) -> Bool {
-  every term in terms { term / 2 < count }
-}
-
-pub spec fn LinkPage.links(self) -> [Link] {
-  opaque
-
-  claim result.size == @flags.size
-  claim every index, link in result { identical(link, @link(index)) }
-
-  range_list(0, @flags.size).map(index => @link(index))
-}
-
-pub spec fn LinkPage.link(self, index: Int) -> Link {
-  Link {
-    id: @ids.numbers().get(index) else 0,
-    flags: @flags.get(index) else 0,
-    from: @from.value(index),
-    to: @to.value(index),
-    label: @labels.items().get(@label_numbers.value(index)) else [],
-    needs: @needs.items().get(index) else [],
-    effects: @effects.items().get(index) else [],
-  }
-}
-
-// Each column has an item for each link, and each link has a label.
-pub spec fn LinkPage.is_even(self) -> Bool {
-  size = @flags.size
-  size <= page_size
-    and @ids.size == size
-    and @from.numbers().size == size
-    and @to.numbers().size == size
-    and @label_numbers.numbers().size == size
-    and @needs.items().size == size
-    and @effects.items().size == size
-    and every number in @label_numbers.numbers() { number < @labels.items().size }
-}
-
-// Nor is a link half added.
-pub spec fn LinkPage.is_whole(self) -> Bool {
-  @is_even() and @needs.pending().size == 0 and @effects.pending().size == 0
-}
-
-// Only labels and the next link's terms have been added.
-pub spec fn LinkPage.prepares(self, before: LinkPage) -> Bool {
-  identical(self, LinkPage { ..before, labels: @labels, needs: @needs, effects: @effects })
-    and before.labels.items().is_prefix_of(@labels.items())
-    and @needs.items() == before.needs.items()
-    and @effects.items() == before.effects.items()
-}
-
-pub proof fn preparing_changes_no_link(before: LinkPage, after: LinkPage) {
-  claim if before.is_even() and after.prepares(before) {
-    after.is_even() and identical(after.links(), before.links())
-  }
-}
-
-pub spec fn are_whole(pages: [LinkPage]) -> Bool {
-  every page in pages { page.is_whole() }
-}
-
-// All the links of some pages, in order.
-pub spec fn links_in(pages: [LinkPage]) -> [Link] {
-  if pages.size == 0 {
-    []
-  } else {
-    links_in(pages[..pages.size - 1]) + pages[pages.size - 1].links()
-  }
-}
-
-pub proof fn same_links(pages: [LinkPage], others: [LinkPage]) {
-  require pages.size == others.size,
-    every n, page in pages { identical(page.links(), others[n].links()) }
-  decreases pages.size
-  claim identical(links_in(pages), links_in(others))
-
-  if pages.size > 0 {
-    same_links(pages[..pages.size - 1], others[..pages.size - 1])
-  }
-}
-
 pub inline fn LinkPage.size(self) -> Size { @flags.size }
 
+// A link that's used up or removed is gone, though it's stored until the next collection.
 pub inline fn LinkPage.exists(self, index: Int) -> Bool { @flags[index] & gone_flags == 0 }
 
 pub inline fn LinkPage.is_removed(self, index: Int) -> Bool { @flags[index] & removed_flag != 0 }
@@ -279,62 +180,6 @@ pub data Links {
   label_cache: LabelCache = LabelCache.new(),
 }
 
-// Places are in the order of this number, which is below end_of_links.
-pub spec fn Place.order(self) -> Int { 65_536 * Int(@page) + @index }
-
-pub const end_of_links = 1 << 48
-
-// Whether there's a link at this place that leaves the slot and isn't hidden.
-pub spec fn Links.shows(self, place: Place, slot: Int) -> Bool {
-  opaque
-
-  @pages.get(place.page) is some(page)
-    and page.flags.get(place.index) is some(flags)
-    and flags & hidden_flag == 0
-    and page.from.value(place.index) == slot
-}
-
-// Nor is it gone.
-pub spec fn Links.offers(self, place: Place, slot: Int) -> Bool {
-  opaque
-
-  @shows(place, slot) and @pages[place.page].flags[place.index] & gone_flags == 0
-}
-
-// Links may have gone, and none has been added before `end`.
-pub spec fn Links.follows(self, before: Links, end: Int) -> Bool {
-  every place: Place {
-    every slot: Int {
-      (not before.shows(place, slot) or (@shows(place, slot) and place.order() < end))
-        and (not @offers(place, slot) or before.offers(place, slot) or place.order() >= end)
-    }
-  }
-}
-
-pub spec fn Links.is_like(self, other: Links) -> Bool {
-  every place: Place {
-    every slot: Int {
-      @shows(place, slot) == other.shows(place, slot)
-        and @offers(place, slot) == other.offers(place, slot)
-    }
-  }
-}
-
-// One link has been added, after all the others.
-pub spec fn Links.has_added(
-  self,
-  before: Links,
-  added: Place,
-  from: Slot,
-  is_hidden: Bool,
-) -> Bool {
-  @follows(before, added.order()) and @shows(added, from) == not is_hidden and every place: Place {
-    every slot: Int {
-      if @offers(place, slot) and place.order() >= added.order() { place == added and slot == from }
-    }
-  }
-}
-
 // Returns none if the link isn't here.
 pub fn Links.place_of(self, id: LinkId) -> Place? {
   if @pages.is_empty() { return none }
@@ -372,14 +217,6 @@ pub inline fn Links.push(
   @term_count += page.term_count() - terms_before
   proof preparing_changes_no_link(roomy[last], @pages[last])
   @end_link(id, flags, from, to, label)
-}
-
-// The last page has room, and may already have the next link's terms.
-spec fn are_ready(pages: [LinkPage]) -> Bool {
-  pages.last() is some(last)
-    and last.is_even()
-    and last.flags.size < page_size
-    and every n in 0..pages.size - 1 { pages[n].is_whole() }
 }
 
 inline fn Links.end_link(

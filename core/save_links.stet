@@ -78,8 +78,8 @@ simd fn stubs_have_no_needs(flags: [u8], ends: [u32]) -> Bool {
   faults == 0
 }
 
-// It's 0 just if the two are equal. That's one vector instruction, where `u32(a != b)` is several,
-// and makes stubs_have_no_needs a fifth slower.
+// It's 0 just if the two are equal, and takes one vector instruction. With `u32(a != b)` in its
+// place, stubs_have_no_needs was a fifth slower.
 inline fn difference(a: u32, b: u32) -> u32 { a ^ b }
 
 // Counts the sealed links for which `LinkPage.leads_anywhere` is true.
