@@ -122,7 +122,7 @@ pub fn Keepers.text(self) -> Text {
 }
 
 // Returns the name of a thing that was in the world when it was asked. It also knows a freed key
-// that the cause names.
+// whose source in the cause is :ruled_out. A late door, whose source is :freed, supplies no name.
 pub fn Verdict.name(self, id: Id) -> Str? { @wording().name(id) }
 
 fn Verdict.wording(self) -> Wording { Wording { roster: @roster, seals: @seals } }

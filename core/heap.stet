@@ -3,7 +3,7 @@
 import bitset { BitSet }
 import ./ids { Fact, Id, LinkId, player }
 import ./late_doors { LateDoors }
-import ./links { Links, are_whole, are_within, links_in }
+import ./links { LinkPage, Links, Place, are_whole, are_within, links_in }
 import ./outlets { Outlets }
 import ./ruled_out { RuledOut }
 import ./seals { Seals }
@@ -42,6 +42,23 @@ pub spec fn Heap.is_in_range(self) -> Bool {
   @here < count and are_within(links_in(@links.pages), count) and every slot: Int {
     if @held.has(slot) or @ruled_out.for_good.has(slot) { slot < count }
   }
+}
+
+pub spec fn is_usable_at(heap: Heap, place: Place) -> Bool {
+  heap.links.pages.get(place.page) is some(page)
+    and place.index < page.flags.size
+    and page.is_usable(place.index)
+}
+
+// The two differ only in their links' flags, as far as marking can tell.
+pub spec fn differ_only_in_flags(later: Heap, heap: Heap) -> Bool {
+  later.here == heap.here
+    and identical(later.held, heap.held)
+    and later.links.pages.size == heap.links.pages.size
+    and every n, page in heap.links.pages {
+      identical(later.links.pages[n], LinkPage { ..page, flags: later.links.pages[n].flags })
+        and later.links.pages[n].flags.size == page.flags.size
+    }
 }
 
 // Returns none if the thing isn't in the heap.

@@ -272,7 +272,7 @@ inline fn Links.make_room(edit self, next: LinkId) {
   claim if are_whole((old self).pages) {
     are_whole(@pages)
       and are_ready(@pages)
-      and @is_like(old self)
+      and @offers_same_as(old self)
       and identical(links_in(@pages), links_in((old self).pages))
   }
 
@@ -292,7 +292,7 @@ fn Links.start_page(edit self, first: LinkId) {
 pub fn Links.remove_need(edit self, place: Place, need: Term) {
   claim has_lost_need(old self, self, place, need)
   claim if are_whole((old self).pages) { are_whole(@pages) }
-  claim @is_like(old self)
+  claim @offers_same_as(old self)
 
   @term_count -= @pages[place.page].needs.remove(place.index, need)
 }
@@ -301,7 +301,7 @@ pub fn Links.remove_need(edit self, place: Place, need: Term) {
 pub fn Links.make_ordinary(edit self, place: Place) {
   claim has_become_ordinary(old self, self, place)
   claim if are_whole((old self).pages) { are_whole(@pages) }
-  claim @is_like(old self)
+  claim @offers_same_as(old self)
 
   @pages[place.page].flags[place.index] &= ~late_flag
 }

@@ -33,7 +33,7 @@ inline fn bits_given(effect: Term) -> u8 {
 // tried several times first, and these limits keep the time linear. They change no answer.
 const retries_in_a_scan = 2
 const early_scans = 3
-const late_rounds = 8
+const final_rounds = 8
 
 // A page that's been set aside, since much of it is blocked.
 data Aside { page: Int, scans: Int }
@@ -45,7 +45,7 @@ pub fn run(heap: Heap, numbers: [Int], edit states: List<u8>) -> List<Int> {
   claim if was_earned { are_earned(heap, states) }
 
   pages = heap.links.pages[..]
-  var marker = Marker.new(states.take(), pages.size), aside = List<Aside>(), late = List<Int>()
+  var marker = Marker.new(states.take(), pages.size), aside = List<Aside>(), deferred = List<Int>()
 
   // The way into a chapter is often linked after its rooms, so whenever a page opens something we
   // go back over those that were set aside.
@@ -55,7 +55,7 @@ pub fn run(heap: Heap, numbers: [Int], edit states: List<u8>) -> List<Int> {
     outcome = marker.scan(heap, page, may_set_aside: true)
     for earlier in if outcome is :nothing_opened { [] } else { aside.take() } {
       if earlier.scans == early_scans {
-        late.push(earlier.page)
+        deferred.push(earlier.page)
       } else if marker.scan(heap, earlier.page, may_set_aside: true) is not :done {
         aside.push(Aside { page: earlier.page, scans: earlier.scans + 1 })
       }
@@ -65,18 +65,18 @@ pub fn run(heap: Heap, numbers: [Int], edit states: List<u8>) -> List<Int> {
   }
 
   // If no page that's left leaves a marked thing, they're all garbage, and needn't be read.
-  for earlier in aside { late.push(earlier.page) }
-  for round in 0..=late_rounds {
+  for earlier in aside { deferred.push(earlier.page) }
+  for round in 0..=final_rounds {
     invariant if was_earned { marker.is_sound(heap) }
 
-    count_before = late.size
-    late.retain(page => {
-      if round < late_rounds and not marker.may_leave_marks(pages[page]) { return true }
+    count_before = deferred.size
+    deferred.retain(page => {
+      if round < final_rounds and not marker.may_leave_marks(pages[page]) { return true }
       _ = marker.scan(heap, page, may_set_aside: false)
       false
     })
 
-    if late.size == count_before { break }
+    if deferred.size == count_before { break }
   }
 
   marker.forget_parked(proof_only(heap))

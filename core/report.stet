@@ -23,6 +23,7 @@ pub fn Report.regions(self) -> List<Region> { @remains.regions() }
 
 // Returns the name of a thing that was in the world before the collection, freed or not. It also
 // knows a key that was freed earlier, if a door that was sealed for want of it still led somewhere.
+// A door that was added after its key was freed supplies no name.
 pub fn Report.name(self, id: Id) -> Str? { @wording().name(id) }
 
 fn Report.wording(self) -> Wording { Wording { roster: @remains.roster, seals: @remains.seals } }

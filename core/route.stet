@@ -8,12 +8,11 @@ part proofs/route
 
 import bitset { BitSet }
 import ./audit { all_obtainable, are_closed, stays_inside }
-import ./heap { Heap }
+import ./heap { Heap, differ_only_in_flags, is_usable_at }
 import ./links { LinkPage, Place }
 import ./mark { Marks }
 import ./term { Term }
 import ./things { Slot, player_slot }
-import ./ways_in { is_like, is_usable_at }
 
 // A link of a route, and what the route credits it with.
 pub data Leg { place: Place, has_move: Bool, effects: List<Term> }
@@ -56,7 +55,7 @@ spec fn keeps_alone(heap: Heap, legs: [Leg], slot: Slot) -> Bool {
 }
 
 spec fn has_all(later: Heap, heap: Heap, legs: [Leg]) -> Bool {
-  is_like(later, heap) and every leg in legs { is_usable_at(later, leg.place) }
+  differ_only_in_flags(later, heap) and every leg in legs { is_usable_at(later, leg.place) }
 }
 
 spec fn is_supplied_before(heap: Heap, legs: [Leg], end: Int, supply: Int) -> Bool {

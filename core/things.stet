@@ -194,7 +194,14 @@ pub fn Things.sweep(edit self, moves: Moves) -> Roster {
     invariant pages.size == roster.pages.size and bytes.size == roster.pages.size
     invariant every k in n..bytes.size { identical(bytes[k], old_data[k]) }
     invariant every k in 0..n {
-      is_swept(roster.pages[k], old_data[k], roster.first_slots[k], moves.kept, pages[k], bytes[k])
+      has_just_the_kept(
+        roster.pages[k],
+        old_data[k],
+        roster.first_slots[k],
+        moves.kept,
+        pages[k],
+        bytes[k],
+      )
     }
 
     pages[n] = sweep_page(roster.pages[n], edit bytes[n], roster.first_slots[n], moves)
@@ -220,7 +227,7 @@ pub fn Things.sweep(edit self, moves: Moves) -> Roster {
 
 fn sweep_page(page: NamePage, edit data: Strings, first: Slot, moves: Moves) -> NamePage {
   claim if are_one_size(page, old data) {
-    is_swept(page, old data, first, moves.kept, result, data)
+    has_just_the_kept(page, old data, first, moves.kept, result, data)
   }
 
   spec things = things_on(page, old data)

@@ -5,7 +5,7 @@ part proofs/ways_in
 
 import bitset { BitSet }
 import ./audit { all_obtainable, are_closed, checked_marks, stays_inside }
-import ./heap { Heap }
+import ./heap { Heap, differ_only_in_flags, is_usable_at }
 import ./ids { Id }
 import ./links { LinkPage, Links, Place, removed_flag, unusable_flags }
 import ./mark { Marks, are_least }
@@ -100,26 +100,9 @@ spec fn keeps_any(marks: Marks, group: BitSet) -> Bool {
   any slot: Int { group.has(slot) and marks.kept.has(slot) }
 }
 
-pub spec fn is_usable_at(heap: Heap, place: Place) -> Bool {
-  heap.links.pages.get(place.page) is some(page)
-    and place.index < page.flags.size
-    and page.is_usable(place.index)
-}
-
-// The two differ only in their links' flags, as far as marking can tell.
-pub spec fn is_like(later: Heap, heap: Heap) -> Bool {
-  later.here == heap.here
-    and identical(later.held, heap.held)
-    and later.links.pages.size == heap.links.pages.size
-    and every n, page in heap.links.pages {
-      identical(later.links.pages[n], LinkPage { ..page, flags: later.links.pages[n].flags })
-        and later.links.pages[n].flags.size == page.flags.size
-    }
-}
-
 // Some of these links may have been removed, and nothing else has changed.
 spec fn lacks_only(later: Heap, heap: Heap, places: [Place]) -> Bool {
-  is_like(later, heap) and every n, page in heap.links.pages {
+  differ_only_in_flags(later, heap) and every n, page in heap.links.pages {
     every index in 0..page.flags.size {
       later.links.pages[n].is_usable(index) == page.is_usable(index)
         or any place in places { place.page == n and place.index == index }

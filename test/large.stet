@@ -134,7 +134,7 @@ fn measure(title: Str, take world: World, expected_kept: Int) {
     "{title}: kept {loaded.size()}, and the save went from {size_before} to {saved.size} bytes"
   )
   Console.print("  collect {collect_ms} ms, explain {explain_ms}, save {save_ms}, load {load_ms}")
-  Console.print("  what keeps half of it {what_ms} ms, why a late thing is kept {why_ms}")
+  Console.print("  what keeps half of it {what_ms} ms, why its second newest is kept {why_ms}")
   if loaded.size() != expected_kept { panic("{expected_kept} things should have been kept") }
   if regions.sum(region => region.things.size) != report.freed_count() {
     panic("every freed thing should be explained")

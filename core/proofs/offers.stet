@@ -34,7 +34,7 @@ pub spec fn Links.follows(self, before: Links, end: Int) -> Bool {
   }
 }
 
-pub spec fn Links.is_like(self, other: Links) -> Bool {
+pub spec fn Links.offers_same_as(self, other: Links) -> Bool {
   every place: Place {
     every slot: Int {
       @shows(place, slot) == other.shows(place, slot)

@@ -129,7 +129,7 @@ proof fn legs_are_marked(heap: Heap, legs: [Leg], slot: Slot, later: Heap, marks
 }
 
 proof fn leg_is_marked(heap: Heap, leg: Leg, later: Heap, marks: Marks) {
-  require leg.is_true(heap), is_like(later, heap), is_usable_at(later, leg.place)
+  require leg.is_true(heap), differ_only_in_flags(later, heap), is_usable_at(later, leg.place)
   require are_closed(later, marks)
   require every supply: Int {
     if demands(heap, leg.place, supply) { is_marked(heap, marks, supply) }

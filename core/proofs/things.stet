@@ -86,7 +86,7 @@ pub proof fn kept_things_move_by_rank(things: [Thing], kept: BitSet) {
   if things.size > 0 { kept_things_move_by_rank(things[..things.size - 1], kept) }
 }
 
-spec fn is_swept(
+spec fn has_just_the_kept(
   page: NamePage,
   data: Strings,
   first: Slot,

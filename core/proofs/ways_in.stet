@@ -46,7 +46,7 @@ spec fn are_listed_before(
 }
 
 spec fn is_cut_off(heap: Heap, group: BitSet, cut: Heap) -> Bool {
-  is_like(cut, heap) and every n, page in heap.links.pages {
+  differ_only_in_flags(cut, heap) and every n, page in heap.links.pages {
     every index in 0..page.flags.size {
       cut.links.pages[n].is_usable(index)
         == (page.is_usable(index) and not touches(group, page, index))
