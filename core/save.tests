@@ -351,6 +351,13 @@ test "numbers that would pass the end of their type are refused" {
     [1, 0x80, 0x80, 0x80, 0x80, 0x10],
     sample_body()[6..],
   ]))) fails :damaged
+
+  // One that says that it has 2^33 things, and that the player is at slot 2^32.
+  expect decode(with_checksum(concat([
+    "LEFT",
+    [1, 9, 6, 0x80, 0x80, 0x80, 0x80, 0x20, 3, 0x80, 0x80, 0x80, 0x80, 0x10],
+    sample_body()[10..],
+  ]))) fails :damaged
 }
 
 test "in version 2, a sealed link that still leads somewhere or has terms is refused" {

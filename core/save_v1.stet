@@ -13,7 +13,7 @@ import crc
 import cursor { Cursor }
 import ./heap { Heap, max_links }
 import ./links { are_about, are_whole, are_within, links_in }
-import ./sections { Damaged }
+import ./sections { Damaged, read_below }
 import ./term { Term }
 import ./ids { Id, LinkId }
 import ./things { Slot, Things, max_things, player_slot }
@@ -37,9 +37,9 @@ pub fn read(saved: [u8], prefix_size: Size) -> Heap {
   var input = cursor.new(body), heap = Heap { things: Things.new() }
   heap.next_id = Id(read_below(edit input, Int(max_things) + 1))
   heap.next_link_id = LinkId(read_below(edit input, Int(max_links) + 1))
-  thing_count = input.varint_size()
+  thing_count = read_below(edit input, Int(heap.next_id) + 1)
   link_count = input.varint_size()
-  heap.here = read_below(edit input, thing_count)
+  heap.here = Slot(read_below(edit input, thing_count))
   var next_id = 0, next_link_id = 0
   for done in 0..thing_count {
     invariant heap.things.roster.size == done
@@ -78,8 +78,8 @@ fn read_link(edit input: Cursor, expected: Int, edit heap: Heap) -> LinkId {
   id = LinkId(expected + read_below(edit input, Int(heap.next_link_id) - expected))
   saved_flags = input.u8()
   var flags = statuses.get(saved_flags / status_unit) else fail Damaged {}
-  from = read_below(edit input, heap.things.size())
-  to = read_below(edit input, heap.things.size())
+  from = Slot(read_below(edit input, heap.things.size()))
+  to = Slot(read_below(edit input, heap.things.size()))
   label = input.length_prefixed().utf8() else fail Damaged {}
   needs = read_terms(edit input, heap.things.size())
   effects = read_terms(edit input, heap.things.size())
@@ -105,10 +105,4 @@ fn read_terms(edit input: Cursor, thing_count: Size) -> List<Term> {
   var terms = List<Term>()
   for _ in 0..input.varint_size() { terms.push(Term(read_below(edit input, 2 * thing_count))) }
   terms
-}
-
-inline fn read_below(edit input: Cursor, limit: Int) -> u32 {
-  number = u32.of(input.varint()) else fail Damaged {}
-  if number >= limit { fail Damaged {} }
-  number
 }
