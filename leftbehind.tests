@@ -1,4 +1,5 @@
 import ./core/heap { max_links }
+import ./tests/helpers { reload }
 
 test "a thing keeps its name and its data" {
   var world = World.new()
@@ -51,7 +52,7 @@ test "the last ids survive a collection and a save" {
   last = world.add("last")
   way = world.link(player, "way", to: last)
   _ = world.collect()
-  world = World.load(world.save())
+  reload(edit world)
   world.follow(way)
   expect world.here() == last and world.name(last) == "last"
   expect world.add("one more") fails :full

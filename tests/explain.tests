@@ -3,6 +3,7 @@
 
 import leftbehind { Barrier, Fact, Id, LinkId, Missing, Region, Way, World, player }
 import random
+import ./helpers { reload }
 import ./plain { Outlook }
 import ./twins { Twins, random_story }
 
@@ -38,7 +39,7 @@ test "so it is when the player is led away from doors that were sealed earlier" 
     twins.expect_only_useful_names()
     twins.unlink(pin)
     for _ in 0..3 { twins.step(edit rng) }
-    if rng.chance(0.5) { twins.world = World.load(twins.world.save()) }
+    if rng.chance(0.5) { reload(edit twins.world) }
   }
 }
 

@@ -1,6 +1,7 @@
 import leftbehind { Fact, Id, LinkId, Refusal, Region, World, player }
 import random { Rng }
 import ./forger { forge }
+import ./helpers { reload }
 import ./twins { Twins, random_story }
 
 fn story(edit rng: Rng) -> Twins {
@@ -30,7 +31,7 @@ test "a save in any layout that the format allows loads as the world that it tel
     twins.expect_same_view()
     match rng.below(10) {
       0 => _ = twins.collect()
-      1 => twins.world = World.load(twins.world.save())
+      1 => reload(edit twins.world)
       else => twins.step(edit rng)
     }
   }
@@ -75,7 +76,7 @@ fn expect_sound(take loaded: World, edit rng: Rng) {
     expect report.text().starts_with("Freed") and collected.unreachable().is_empty()
     for region in report.regions() { expect_locked_for_good(collected, region) }
     saved = collected.save()
-    collected = World.load(saved)
+    reload(edit collected)
     expect collected.save() == saved
 
     for _ in 0..5 {

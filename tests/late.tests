@@ -1,10 +1,7 @@
 // A door that's added after its key was freed, and that no collection has seen yet.
 
 import leftbehind { Exit, Fact, Id, LinkId, World, player }
-
-fn maybe_reload(edit world: World) {
-  if each(false, true) { world = World.load(world.save()) }
-}
+import ./helpers { reload }
 
 test "a new guard can be bribed, though the pass was freed" {
   var world = World.new()
@@ -16,7 +13,7 @@ test "a new guard can be bribed, though the pass was freed" {
   guard_post = world.link(hall, "guard post", to: palace, needs: [:has(pass)])
   expect world.exits() == [Exit { id: guard_post, label: "guard post", is_open: false }]
 
-  maybe_reload(edit world)
+  if each(false, true) { reload(edit world) }
   world.waive(guard_post, :has(pass))
   expect world.exits() == [Exit { id: guard_post, label: "guard post", is_open: true }]
   expect world.collect().freed_count() == 0
@@ -65,7 +62,7 @@ test "once it needs no freed thing, it has its other needs and all its effects" 
 
     """
 
-  maybe_reload(edit world)
+  if each(false, true) { reload(edit world) }
   world.waive(guard_post, :has(ring))
   expect world.follow(guard_post) fails :locked
   world.follow(wait)
@@ -78,7 +75,7 @@ test "its other needs can be waived first" {
   var Checkpoint { world, pass, ring, night, palace, guard_post, .. } = checkpoint()
   for need in [Fact.lacks(night), :has(ring), :lacks(pass)] { world.waive(guard_post, need) }
   expect world.follow(guard_post) fails :locked
-  maybe_reload(edit world)
+  if each(false, true) { reload(edit world) }
   world.waive(guard_post, :has(pass))
   world.follow(guard_post)
   expect world.here() == palace and world.holds(night)
@@ -88,7 +85,7 @@ test "the next collection seals it for the first freed thing that it still needs
   var Checkpoint { world, pass, ring, palace, stamp, guard_post, wait, .. } = checkpoint()
   world.waive(guard_post, :has(pass))
   expect world.collect().freed() == [palace, stamp]
-  maybe_reload(edit world)
+  if each(false, true) { reload(edit world) }
   expect world.waive(guard_post, :has(ring)) fails :ruled_out(:has(ring))
   world.waive(guard_post, :has(pass))
   world.follow(wait)
@@ -125,7 +122,7 @@ test "a late door doesn't supply its key's name, and one that's removed is repor
   expect verdict.name(crypt) == "crypt" and verdict.name(key) is none
 
   world.unlink(door)
-  world = World.load(world.save())
+  reload(edit world)
   world.waive(door, :has(key))
   expect world.exits().is_empty()
   expect world.collect().text() == """

@@ -3,6 +3,7 @@
 
 import leftbehind { AtHand, Fact, Id, LinkId, Reason, Step, Way, World, player }
 import random { Rng }
+import ./helpers { reload }
 import ./twins { Twins, random_story }
 
 // Calls `ask` several times in a story that's played, extended, collected, saved and loaded.
@@ -12,7 +13,7 @@ fn through_a_story(seed: u32, ask: fn(Twins, edit Rng)) {
   for _ in 0..4 {
     ask(twins, edit rng)
     if rng.chance(0.5) { _ = twins.collect() }
-    if rng.chance(0.3) { twins.world = World.load(twins.world.save()) }
+    if rng.chance(0.3) { reload(edit twins.world) }
     twins.add_chapter(edit rng, 3, 10)
     for _ in 0..6 { twins.step(edit rng) }
   }
@@ -52,7 +53,9 @@ fn Twins.step_of(self, id: LinkId, has_move: Bool, is_said: fn(Fact) -> Bool) ->
 fn later_forms(world: World) -> List<World> {
   var collected = copy world
   _ = collected.collect()
-  [World.load(world.save()), World.load(collected.save()), collected]
+  var loaded: List<World> = [world, collected]
+  for edit form in loaded { reload(edit form) }
+  loaded + [collected]
 }
 
 test "what keeps some things is what the plain world says" (seed: u32) {

@@ -1,5 +1,6 @@
 import leftbehind { Fact, LinkId, World }
 import random
+import ./helpers { reload }
 import ./plain { Way }
 import ./twins { Twins, random_story }
 
@@ -38,7 +39,7 @@ test "ids still find their things and links once whole pages have been freed" {
   start = each(100, 4096, 8192, 9000)
   twins.move_to(twins.plain.way(LinkId(start)).from)
   expect twins.collect().freed_count() == start
-  if each(false, true) { twins.world = World.load(twins.world.save()) }
+  if each(false, true) { reload(edit twins.world) }
   for n in start..13_000 {
     twins.follow(LinkId(n - 1))
     twins.follow(LinkId(n))
@@ -55,7 +56,7 @@ test "saving and loading at any moment changes nothing" (seed: u32) {
   for _ in 0..40 {
     if rng.chance(0.15) { _ = twins.collect() } else { twins.step(edit rng) }
     saved = twins.world.save()
-    twins.world = World.load(saved)
+    reload(edit twins.world)
     twins.expect_same_view()
     expect twins.world.save() == saved
   }
@@ -67,7 +68,7 @@ test "an edit is refused just while it would undo a collection, as sealed doors 
   for _ in 0..20 {
     match rng.below(5) {
       0 => _ = twins.collect()
-      1 => twins.world = World.load(twins.world.save())
+      1 => reload(edit twins.world)
       2 => if rng.choice(twins.sealed_by.keys()) is some(door) { twins.unlink(door) }
       else => twins.step(edit rng)
     }
@@ -88,7 +89,7 @@ test "a waiver does what it would have done with no collection, or is refused" (
   var twins = random_story(edit rng, 6, 24)
   for _ in 0..8 {
     if rng.chance(0.7) { _ = twins.collect() }
-    if rng.chance(0.3) { twins.world = World.load(twins.world.save()) }
+    if rng.chance(0.3) { reload(edit twins.world) }
     for id in twins.plain.link_ids().filter(_ => rng.chance(0.3)) {
       open_before = twins.world.exits().filter(exit => exit.is_open)
       twins.waive_any(id, edit rng)
@@ -111,7 +112,7 @@ test "a link that no collection has seen is waived as if there had never been on
       var Way { from, needs, .. } = twins.plain.way(id)
       rng.shuffle(edit needs)
       for need in needs.filter(_ => rng.chance(0.8)) {
-        if rng.chance(0.3) { twins.world = World.load(twins.world.save()) }
+        if rng.chance(0.3) { reload(edit twins.world) }
         twins.waive(id, need)
 
         // It opens just when the plain link does, has the same effects, and keeps the same things.
@@ -131,7 +132,7 @@ test "a sealed door refuses just one waiver, for as long as it's there" (seed: u
   var twins = random_story(edit rng, 8, 16)
   for _ in 0..4 {
     _ = twins.collect()
-    if rng.chance(0.5) { twins.world = World.load(twins.world.save()) }
+    if rng.chance(0.5) { reload(edit twins.world) }
     for door in twins.sealed_by.keys() {
       var tried = copy twins
       for id in twins.plain.ids() {

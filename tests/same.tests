@@ -23,7 +23,7 @@ test "small worlds give the original's answers, whatever is done to them" (seed:
   for _ in 0..80 {
     match rng.below(12) {
       0 => pair.collect()
-      1 => pair.reload(edit rng)
+      1 => pair.load_either_save(edit rng)
       else => pair.step(edit rng)
     }
 
@@ -53,7 +53,7 @@ test "so do adventures of thousands of things, in whatever order they were linke
     pair.collect()
     pair.expect_same_view()
     for _ in 0..10 { pair.step(edit rng) }
-    pair.reload(edit rng)
+    pair.load_either_save(edit rng)
     pair.expect_same_things()
   }
 }
@@ -69,7 +69,7 @@ test "so does one that's large enough to be marked on several cores" {
   for rooms in chapters[..3] {
     pair.move_to(rooms[0])
     pair.collect()
-    pair.reload(edit rng)
+    pair.load_either_save(edit rng)
     pair.expect_same_view()
   }
 }
@@ -235,7 +235,7 @@ fn Pair.collect(edit self) {
 }
 
 // Goes on from a save that either of the two wrote.
-fn Pair.reload(edit self, edit rng: Rng) {
+fn Pair.load_either_save(edit self, edit rng: Rng) {
   saved = if rng.chance(0.7) { @tuned.save() } else { @plain.save() }
   @tuned = World.load(saved)
 }

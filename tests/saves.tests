@@ -1,11 +1,7 @@
 // What a save holds. core/save.tests has the format, part by part.
 
-import codec
 import leftbehind { Exit, Id, LinkId, World }
-
-fn from_hex(parts: [Str]) -> List<u8> {
-  codec.from_hex(parts.join("")) else panic("it's written in hex")
-}
+import ./helpers { from_hex }
 
 // Three doors need a key that was freed. The iron door was sealed as that happened. The crypt door
 // was added later, and has been sealed since. The hatch is still late.

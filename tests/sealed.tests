@@ -1,9 +1,7 @@
 // What a world remembers of a door that can never open, and for how long.
 
-import codec
 import leftbehind { Exit, Fact, Id, LinkId, World, player }
-
-fn reload(edit world: World) { world = World.load(world.save()) }
+import ./helpers { from_hex, reload }
 
 // It's night, and the player is in the garden.
 data Evening { world: World, garden: Id, night: Id, sunbathe: LinkId, go_inside: LinkId }
@@ -135,17 +133,13 @@ test "a sealed door doesn't refuse a need that it never had, though all it knew 
   expect not world.save().contains("brass key")
 }
 
-fn load_hex(parts: [Str]) -> World {
-  World.load(codec.from_hex(parts.join("")) else panic("it's written in hex"))
-}
-
 test "what a save of version 2 ruled out stays ruled out" {
   // The last release that wrote that version saved this evening after one collection.
-  var world = load_hex([
+  var world = World.load(from_hex([
     "4c454654020308688323ba25ca0d2a0125dde92b9c7d1ff0da0402010101030103040100003100060a0f706c61",
     "79657267617264656e68616c6c6e6967687400010000000000020100000120080900010100010241000973756e",
     "6261746865676f20696e73696465000000",
-  ])
+  ]))
 
   Evening { garden, night, sunbathe, go_inside, .. } = evening()
   expect world.waive(sunbathe, :lacks(night)) fails :ruled_out(:lacks(night))
@@ -169,11 +163,11 @@ test "what a save of version 2 ruled out stays ruled out" {
 test "a door that a save of version 3 had sealed as it was added stays sealed" {
   // The last release that wrote that version saved a guard post that was added after a collection
   // had freed its pass.
-  var world = load_hex([
+  var world = World.load(from_hex([
     "4c454654030309287f7d1522caf1d5b218798597635c2088690401010100000100080302010002010003310004",
     "0a706c6179657268616c6c70616c6163650001000000000101000021081000015100677561726420706f737400",
     "0000",
-  ])
+  ]))
 
   if each(false, true) { reload(edit world) }
   (guard_post, pass) = (LinkId(0), Id(2))
@@ -183,10 +177,10 @@ test "a door that a save of version 3 had sealed as it was added stays sealed" {
 
 test "one that had forgotten its key goes on refusing any thing that was freed" {
   // That release saved an iron door, just after its vault, its key and a feather were freed.
-  var world = load_hex([
+  var world = World.load(from_hex([
     "4c454654030307a96dd4811635fb8e3817079fcd8caebdc38d0501010100000002010000310004706c61796572",
     "68616c6c0001000000010100000108080001490069726f6e20646f6f72000000",
-  ])
+  ]))
 
   if each(false, true) { _ = world.collect() }
   if each(false, true) { reload(edit world) }
@@ -375,11 +369,11 @@ test "a sealed link is named as what would have given another door's key" {
 
 test "a door that a save of version 2 had sealed stays unnamed" {
   // The last release that wrote that version saved this heist after one collection.
-  var world = load_hex([
+  var world = World.load(from_hex([
     "4c454654020306de03abeb1dbdf9eadf2670bc31923ecdd82d0402010200000301000031000409706c61796572",
     "68616c6c7661756c74000100000000020100000120090001080100010249000969726f6e20646f6f72636c696d",
     "62206f7574000000",
-  ])
+  ]))
 
   if each(false, true) { reload(edit world) }
   Heist { key, door, climb_out, .. } = heist()

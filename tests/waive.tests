@@ -1,6 +1,7 @@
 // Taking a lock off a door. sealed.tests has the doors that a collection sealed first.
 
 import leftbehind { Exit, Fact, Id, LinkId, World, player }
+import ./helpers { reload }
 
 data Palace { world: World, palace: Id, pass: Id, guard_post: LinkId, walk: LinkId }
 
@@ -89,7 +90,7 @@ test "a route goes by the needs that are left, a hidden link stays hidden, and a
     and steps.map(step => step.way.id) == [go_down, take_key, door]
 
   world.waive(door, :has(key))
-  if each(false, true) { world = World.load(world.save()) }
+  if each(false, true) { reload(edit world) }
   expect world.why_kept(vault).text() == """
     "vault" is kept by 1 link.
     - [secret door] at "hall" (link 0) leads to "vault".

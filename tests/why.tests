@@ -1,6 +1,7 @@
 // Why is this thing kept?
 
 import leftbehind { Id, Step, Way, World, player }
+import ./helpers { reload }
 
 fn route_labels(world: World, id: Id) -> List<Text> {
   :route(steps) = world.why_kept(id).reason else panic("it should have a route")
@@ -30,7 +31,7 @@ test "a route has the links that a door's place and needs rely on, by round and 
     """
   expect world.why_kept(vault).text() == route
   _ = world.collect()
-  world = World.load(world.save())
+  reload(edit world)
   expect world.why_kept(vault).text() == route
   expect world.why_kept(hall).text() == "The player is at \"hall\".\n"
   expect world.why_kept(night).text() == "The player holds \"night\".\n"
