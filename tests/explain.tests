@@ -4,7 +4,7 @@
 import leftbehind { Barrier, Fact, Id, LinkId, Missing, Region, Way, World, player }
 import random
 import ./helpers { reload }
-import ./plain { Outlook }
+import ./plain { Outlook, PlainLink }
 import ./twins { Twins, random_story }
 
 test "each freed thing has one explanation, and it's true" (seed: u32) {
@@ -30,8 +30,8 @@ test "so it is when the player is led away from doors that were sealed earlier" 
   var rng = random.new(seed), spent = Set<LinkId>()
   var twins = random_story(edit rng, 10, 30)
   pins = twins.plain.ids().map(id => {
-    twins.link(plain.Way { from: player, label: "pin", to: id, is_hidden: true })
-    LinkId(twins.plain.ways.size - 1)
+    twins.link(PlainLink { from: player, label: "pin", to: id, is_hidden: true })
+    LinkId(twins.plain.links.size - 1)
   })
 
   for pin in pins {
@@ -62,10 +62,10 @@ test "so it is in a world of several pages, some of which lose nothing" {
     twins.first_choice = twins.plain.things.size
     twins.add_chapter(edit rng, 1500, 3000)
     var last = twins.add_thing()
-    gates.push(LinkId(twins.plain.ways.size))
-    twins.link(plain.Way { from: player, label: "gate", to: last })
+    gates.push(LinkId(twins.plain.links.size))
+    twins.link(PlainLink { from: player, label: "gate", to: last })
     for _ in 0..200 {
-      twins.link(plain.Way {
+      twins.link(PlainLink {
         from: last,
         label: "in",
         to: Id(twins.first_choice + rng.below(1500)),
@@ -74,7 +74,7 @@ test "so it is in a world of several pages, some of which lose nothing" {
 
     for _ in 0..3000 {
       room = twins.add_thing()
-      for label in ["left", "right", "on"] { twins.link(plain.Way { from: last, label, to: room }) }
+      for label in ["left", "right", "on"] { twins.link(PlainLink { from: last, label, to: room }) }
       last = room
     }
   }
@@ -136,15 +136,15 @@ fn Twins.truth(self, spent: Set<LinkId>, sealed_by: Map<LinkId, Fact>, freed: [I
   var truth = Truth { outlook: @plain.outlook(), freed: Set.of(freed), sealed_by }
   links = @plain.link_ids().filter(id => not spent.has(id))
   for id in links {
-    way = @plain.way(id)
-    truth.outward.get_or_insert(way.from, []).push(id)
+    link = @plain.link(id)
+    truth.outward.get_or_insert(link.from, []).push(id)
 
     // A sealed door counts for what it gave, and not for what it took away.
-    for effect in way.effects.filter(effect => effect is :has(_) or not sealed_by.has(id)) {
+    for effect in link.effects.filter(effect => effect is :has(_) or not sealed_by.has(id)) {
       truth.sources.get_or_insert(effect, []).push(id)
     }
 
-    for to in way.targets().filter(target => truth.freed.has(target)) {
+    for to in link.targets().filter(target => truth.freed.has(target)) {
       truth.inward.get_or_insert(to, []).push(id)
     }
   }
@@ -154,7 +154,7 @@ fn Twins.truth(self, spent: Set<LinkId>, sealed_by: Map<LinkId, Fact>, freed: [I
     var has_changed = false
     for to, ids in truth.inward {
       for id in ids {
-        from = @plain.way(id).from
+        from = @plain.link(id).from
         var offer = (0, id)
         if truth.freed.has(from) {
           (distance, barrier) = truth.nearest.get(from) else continue
@@ -176,9 +176,9 @@ fn Twins.expect_true_of(self, truth: Truth, region: Region) {
   expect not region.things.is_empty() and region.things.is_sorted()
   things = Set.of(region.things)
   inward = Set.of(region.things.flat_map(id => truth.inward.get(id) else [])).keys().sorted()
-  from_kept = inward.filter(id => @world.has(@plain.way(id).from))
+  from_kept = inward.filter(id => @world.has(@plain.link(id).from))
   outward = region.things.flat_map(id => truth.outward.get(id) else []).filter(id => {
-    to = @plain.way(id).to
+    to = @plain.link(id).to
     to != player and @world.has(to)
   })
 
@@ -193,23 +193,23 @@ fn Twins.expect_true_of(self, truth: Truth, region: Region) {
       expect @is_named_right(way) and outward.has(way.id)
 
       // A hidden link may be only a mention, so it's the last resort.
-      visible = outward.filter(id => not @plain.way(id).is_hidden)
+      visible = outward.filter(id => not @plain.link(id).is_hidden)
       rivals = if visible.is_empty() { outward } else { visible }
 
       // One that the player can't take isn't blamed while there's one that they can, or did.
       likely = rivals.filter(id => @is_open_or_used_up(id))
       tied = if likely.is_empty() { rivals } else { likely }
-      expect tied.min_by(id => (-Int(@plain.way(id).from), id)) == way.id
+      expect tied.min_by(id => (-Int(@plain.link(id).from), id)) == way.id
     }
     :unlinked => expect outward.is_empty()
   }
 
   expect from_kept.is_empty()
-  expect inward.all(id => @is_gone(id) or things.has(@plain.way(id).from))
+  expect inward.all(id => @is_gone(id) or things.has(@plain.link(id).from))
 }
 
 fn Twins.expect_barred_by(self, truth: Truth, barrier: Barrier) {
-  way = @plain.way(barrier.way.id)
+  link = @plain.link(barrier.way.id)
   expect @is_named_right(barrier.way)
   expect @is_gone(barrier.way.id) == (barrier.obstacle is not :locked(_))
   expect @removed.has(barrier.way.id) == (barrier.obstacle is :removed)
@@ -223,10 +223,10 @@ fn Twins.expect_barred_by(self, truth: Truth, barrier: Barrier) {
     :locked(missing) => {
       expect not missing.is_empty()
       expect missing.map(need => need.fact)
-        == way.needs.filter(need => not truth.outlook.facts.has(need))
+        == link.needs.filter(need => not truth.outlook.facts.has(need))
       for need in missing { @expect_missing(truth, barrier.way.id, need) }
     }
-    :used_up => expect way.is_once
+    :used_up => expect link.is_once
     :removed => {}
   }
 }
@@ -249,25 +249,25 @@ fn Twins.expect_missing(self, truth: Truth, door: LinkId, missing: Missing) {
 
 // Whether a link is the door itself, or leaves a thing that's put down to that door.
 fn Twins.is_behind(self, truth: Truth, id: LinkId, door: LinkId) -> Bool {
-  not @is_gone(id) and (id == door or truth.barrier_of(@plain.way(id).from) == door)
+  not @is_gone(id) and (id == door or truth.barrier_of(@plain.link(id).from) == door)
 }
 
 fn Truth.barrier_of(self, id: Id) -> LinkId? { (try @nearest.get(id)).1 }
 
 fn Twins.may_open(self, truth: Truth, id: LinkId) -> Bool {
-  way = @plain.way(id)
+  link = @plain.link(id)
   not @is_gone(id)
-    and truth.outlook.things.has(way.from)
-    and way.needs.all(need => truth.outlook.facts.has(need))
+    and truth.outlook.things.has(link.from)
+    and link.needs.all(need => truth.outlook.facts.has(need))
 }
 
 fn Twins.is_open_or_used_up(self, id: LinkId) -> Bool {
   if @is_gone(id) { return not @removed.has(id) }
-  @plain.way(id).needs.all(need => @plain.is_true(need))
+  @plain.link(id).needs.all(need => @plain.is_true(need))
 }
 
 fn Twins.is_gone(self, id: LinkId) -> Bool { @plain.state.gone.has(id) }
 
 fn Twins.is_named_right(self, way: Way) -> Bool {
-  way.label == @plain.way(way.id).label and way.from == @plain.way(way.id).from
+  way.label == @plain.link(way.id).label and way.from == @plain.link(way.id).from
 }

@@ -6,14 +6,14 @@ import crc
 import leb128
 import leftbehind { Fact, Id, LinkId, player }
 import random { Rng }
-import ./plain { Plain, Way }
+import ./plain { Plain, PlainLink }
 import ./twins { Twins }
 
 pub type Forger { rng: Rng, lie_chance: F64, out: List<u8> = [] }
 
 pub fn forge(twins: Twins, seed: u64, lie_chance: F64) -> List<u8> {
   var forger = Forger { rng: random.new(seed), lie_chance }
-  plain = Plain { ..twins.plain, ways: twins.plain.link_ids().map(id => as_stored(twins, id)) }
+  plain = Plain { ..twins.plain, links: twins.plain.link_ids().map(id => as_stored(twins, id)) }
 
   // Leaving out what can't matter makes gaps in the ids.
   links = plain.link_ids().filter(id => {
@@ -23,8 +23,8 @@ pub fn forge(twins: Twins, seed: u64, lie_chance: F64) -> List<u8> {
   doors = links.filter(id => is_stub(twins, id))
   late = links.filter(id => twins.sealed_by.has(id) and twins.is_unseen(id))
   keys = doors.map(door => twins.sealed_by[door].thing()).filter(key => twins.world.has(key))
-  named = plain.at_hand() + keys + links.map(id => plain.way(id)).flat_map(way => {
-    [way.from, way.to] + (way.needs + way.effects).map(fact => fact.thing())
+  named = plain.at_hand() + keys + links.map(id => plain.link(id)).flat_map(link => {
+    [link.from, link.to] + (link.needs + link.effects).map(fact => fact.thing())
   })
 
   things = plain.ids().filter(id => named.has(id))
@@ -44,20 +44,20 @@ pub fn forge(twins: Twins, seed: u64, lie_chance: F64) -> List<u8> {
 
 // Whether a link that's gone could still be waiting for a collection to drop it.
 fn could_be_left(twins: Twins, id: LinkId) -> Bool {
-  twins.world.has(twins.plain.way(id).from)
+  twins.world.has(twins.plain.link(id).from)
     and not (twins.sealed_by.get(id) is some(:lacks(flag)) and not twins.world.has(flag))
 }
 
 fn is_stub(twins: Twins, id: LinkId) -> Bool { twins.sealed_by.has(id) and not twins.is_unseen(id) }
 
 // A link says nothing of freed things, and a sealed one has no needs and takes nothing away.
-fn as_stored(twins: Twins, id: LinkId) -> Way {
-  (way, is_sealed) = (twins.plain.way(id), is_stub(twins, id))
-  Way {
-    ..way,
-    to: if twins.world.has(way.to) { way.to } else { player },
-    needs: way.needs.filter(need => twins.world.has(need.thing()) and not is_sealed),
-    effects: way.effects.filter(effect => {
+fn as_stored(twins: Twins, id: LinkId) -> PlainLink {
+  (link, is_sealed) = (twins.plain.link(id), is_stub(twins, id))
+  PlainLink {
+    ..link,
+    to: if twins.world.has(link.to) { link.to } else { player },
+    needs: link.needs.filter(need => twins.world.has(need.thing()) and not is_sealed),
+    effects: link.effects.filter(effect => {
       twins.world.has(effect.thing()) and (effect is :has(_) or not is_sealed)
     }),
   }
@@ -88,7 +88,7 @@ fn Forger.cut<T: Copy + Owned>(edit self, items: [T]) -> List<List<T>> {
 }
 
 fn Forger.state(edit self, plain: Plain, things: [Id], thing_pages: Int) -> List<u8> {
-  for number in [plain.things.size, plain.ways.size, thing_pages, slot(things, plain.state.here)] {
+  for number in [plain.things.size, plain.links.size, thing_pages, slot(things, plain.state.here)] {
     @number(number)
   }
 
@@ -132,7 +132,7 @@ fn Forger.late_doors(edit self, twins: Twins, take doors: List<LinkId>) -> List<
   @number(doors.size)
   for door in doors {
     needs =
-      twins.plain.way(door).needs.filter(need => need is :has(key) and not twins.world.has(key))
+      twins.plain.link(door).needs.filter(need => need is :has(key) and not twins.world.has(key))
     @number(Int(door))
     @number(needs.size)
     for need in needs { @number(Int(need.thing())) }
@@ -156,27 +156,27 @@ fn Forger.link_page(
   sealed: [LinkId],
   late: [LinkId],
 ) -> List<u8> {
-  ways = ids.map(id => plain.way(id))
+  links = ids.map(id => plain.link(id))
   @ids(ids.map(id => Int(id)))
-  for n, way in ways {
+  for n, link in links {
     flags = Int(sealed.has(ids[n]))
       + 4 * Int(plain.state.gone.has(ids[n]))
-      + 8 * Int(way.is_once)
-      + 16 * Int(way.is_hidden)
+      + 8 * Int(link.is_once)
+      + 16 * Int(link.is_hidden)
       + 64 * Int(late.has(ids[n]))
     is_lie = @rng.chance(3.0 * @lie_chance)
-    @out.push(u8(if is_lie { @rng.below(136) } else { flags + 32 * Int(way.to != player) }))
+    @out.push(u8(if is_lie { @rng.below(136) } else { flags + 32 * Int(link.to != player) }))
   }
 
-  @column(ways.map(way => slot(things, way.from)))
-  @column(ways.map(way => slot(things, if way.to == player { way.from } else { way.to })))
+  @column(links.map(link => slot(things, link.from)))
+  @column(links.map(link => slot(things, if link.to == player { link.from } else { link.to })))
 
   // The labels are stored backward.
-  @column(List.filled_by(ways.size, n => ways.size - 1 - n))
-  @number(ways.size)
-  @strings(ways.reversed().map(way => copy way.label.bytes))
-  @terms(things, ways.map(way => way.needs))
-  @terms(things, ways.map(way => way.effects))
+  @column(List.filled_by(links.size, n => links.size - 1 - n))
+  @number(links.size)
+  @strings(links.reversed().map(link => copy link.label.bytes))
+  @terms(things, links.map(link => link.needs))
+  @terms(things, links.map(link => link.effects))
   @out.take()
 }
 

@@ -5,7 +5,8 @@ import leftbehind { Exit, Fact, Id, LinkId, Refusal, player }
 
 pub data Thing { name: Text, data: List<u8> }
 
-pub data Way {
+// A link, with just what `World.link` is given.
+pub data PlainLink {
   from: Id,
   label: Text,
   to: Id = player,
@@ -16,7 +17,7 @@ pub data Way {
 }
 
 // The things that a link moves the player to, or gives them.
-pub fn Way.targets(self) -> List<Id> {
+pub fn PlainLink.targets(self) -> List<Id> {
   @effects.filter_map(effect => if effect is :has(id) { id } else { none }) + [@to]
 }
 
@@ -26,15 +27,15 @@ pub data State { here: Id = player, held: List<Id> = [], gone: List<LinkId> = []
 // A thing's or a link's id is its position.
 pub data Plain {
   things: List<Thing> = [Thing { name: "player", data: [] }],
-  ways: List<Way> = [],
+  links: List<PlainLink> = [],
   state: State = State {},
 }
 
 pub fn Plain.ids(self) -> List<Id> { List.filled_by(@things.size, n => Id(n)) }
 
-pub fn Plain.link_ids(self) -> List<LinkId> { List.filled_by(@ways.size, n => LinkId(n)) }
+pub fn Plain.link_ids(self) -> List<LinkId> { List.filled_by(@links.size, n => LinkId(n)) }
 
-pub fn Plain.way(self, id: LinkId) -> Way { @ways[Int(id)] }
+pub fn Plain.link(self, id: LinkId) -> PlainLink { @links[Int(id)] }
 
 pub fn Plain.at_hand(self) -> List<Id> { @state.held + [player, @state.here] }
 
@@ -64,28 +65,28 @@ pub fn Plain.unlink(edit self, id: LinkId) {
 }
 
 pub fn Plain.waive(edit self, id: LinkId, need: Fact) {
-  if not @state.gone.has(id) { @ways[Int(id)].needs.retain(other => other != need) }
+  if not @state.gone.has(id) { @links[Int(id)].needs.retain(other => other != need) }
 }
 
 fn Plain.refusal(self, id: LinkId) -> Refusal? {
-  way = @way(id)
-  if @state.gone.has(id) or not @at_hand().has(way.from) { return :not_here }
-  if way.needs.all(need => @is_true(need)) { none } else { :locked }
+  link = @link(id)
+  if @state.gone.has(id) or not @at_hand().has(link.from) { return :not_here }
+  if link.needs.all(need => @is_true(need)) { none } else { :locked }
 }
 
 pub fn Plain.follow(edit self, id: LinkId) -> Refusal? {
   if @refusal(id) is some(refusal) { return refusal }
-  way = @way(id)
-  for effect in way.effects { @make(effect) }
-  @move_to(way.to)
-  if way.is_once { @unlink(id) }
+  link = @link(id)
+  for effect in link.effects { @make(effect) }
+  @move_to(link.to)
+  if link.is_once { @unlink(id) }
   none
 }
 
 pub fn Plain.exits(self) -> List<Exit> {
   @link_ids()
-    .filter(id => not @way(id).is_hidden and @refusal(id) != :not_here)
-    .map(id => Exit { id, label: @way(id).label, is_open: @refusal(id) is none })
+    .filter(id => not @link(id).is_hidden and @refusal(id) != :not_here)
+    .map(id => Exit { id, label: @link(id).label, is_open: @refusal(id) is none })
 }
 
 // What might happen, if no fact ever had to be given up for another.
@@ -100,11 +101,11 @@ pub fn Plain.outlook(self) -> Outlook {
 
   loop {
     known = things.size + facts.size
-    for n, way in @ways {
-      if @state.gone.has(LinkId(n)) or not things.has(way.from) { continue }
-      if not way.needs.all(need => facts.has(need)) { continue }
-      things.add(way.to)
-      for effect in way.effects {
+    for n, link in @links {
+      if @state.gone.has(LinkId(n)) or not things.has(link.from) { continue }
+      if not link.needs.all(need => facts.has(need)) { continue }
+      things.add(link.to)
+      for effect in link.effects {
         facts.add(effect)
         if effect is :has(id) { things.add(id) }
       }
@@ -117,26 +118,26 @@ pub fn Plain.outlook(self) -> Outlook {
 // The links that lead to or give one of a group, and could open if every other such link were
 // removed.
 pub fn Plain.ways_in(self, group: [Id]) -> List<LinkId> {
-  such = @link_ids().filter(id => @way(id).targets().any(target => group.has(target)))
+  such = @link_ids().filter(id => @link(id).targets().any(target => group.has(target)))
   such.filter(id => {
     var alone = copy self
     for other in such.filter(other => other != id) { alone.unlink(other) }
     outlook = alone.outlook()
     not @state.gone.has(id)
-      and outlook.things.has(@way(id).from)
-      and @way(id).needs.all(need => outlook.facts.has(need))
+      and outlook.things.has(@link(id).from)
+      and @link(id).needs.all(need => outlook.facts.has(need))
   })
 }
 
 pub type Supply = place(Id) | fact(Fact)
 
-fn Way.demands(self) -> List<Supply> {
+fn PlainLink.demands(self) -> List<Supply> {
   var all: List<Supply> = [:place(@from)]
   for need in @needs { all.push(:fact(need)) }
   all
 }
 
-fn Way.supplies(self) -> List<Supply> {
+fn PlainLink.supplies(self) -> List<Supply> {
   var all = List<Supply>()
   for effect in @effects { all.push(:fact(effect)) }
   for id in @targets() { all.push(:place(id)) }
@@ -155,11 +156,11 @@ pub fn Plain.credits(self) -> Map<Supply, (Int, LinkId?)> {
     round += 1
     known = credits.size
     open = @link_ids().filter(id => {
-      not @state.gone.has(id) and @way(id).demands().all(demand => credits.has(demand))
+      not @state.gone.has(id) and @link(id).demands().all(demand => credits.has(demand))
     })
 
     for id in open {
-      for supply in @way(id).supplies() { _ = credits.get_or_insert(supply, (round, id)) }
+      for supply in @link(id).supplies() { _ = credits.get_or_insert(supply, (round, id)) }
     }
 
     if credits.size == known { return credits }
@@ -173,7 +174,7 @@ pub fn Plain.route(self, thing: Id) -> List<(LinkId, Set<Supply>)> {
   while waiting.pop() is some(supply) {
     (round, link) = credits[supply]
     id = link else continue
-    if route.get_or_insert((round, id), Set()).add(supply) { waiting.append(@way(id).demands()) }
+    if route.get_or_insert((round, id), Set()).add(supply) { waiting.append(@link(id).demands()) }
   }
 
   route.keys().sorted().map(key => (key.1, copy route[key]))

@@ -35,15 +35,15 @@ fn Twins.how_at_hand(self, id: Id) -> AtHand? {
 }
 
 fn Twins.step_of(self, id: LinkId, has_move: Bool, is_said: fn(Fact) -> Bool) -> Step {
-  way = @plain.way(id)
+  link = @plain.link(id)
   var effects = List<Fact>()
-  for effect in way.effects {
+  for effect in link.effects {
     if is_said(effect) { effects.push_unique(effect) }
   }
 
   Step {
-    way: Way { id, label: way.label, from: way.from },
-    to: if has_move { way.to } else { none },
+    way: Way { id, label: link.label, from: link.from },
+    to: if has_move { link.to } else { none },
     effects,
   }
 }
@@ -79,7 +79,7 @@ fn Twins.expect_keepers(self, things: [Id]) {
 
   group = @group_of(asked)
   expect keepers.ways_in == @plain.ways_in(group).map(id => {
-    @step_of(id, group.has(@plain.way(id).to), fact => fact is :has(gift) and group.has(gift))
+    @step_of(id, group.has(@plain.link(id).to), fact => fact is :has(gift) and group.has(gift))
   })
 
   expect keepers.text().lines().size == 1 + keepers.at_hand.size + keepers.ways_in.size
@@ -142,7 +142,7 @@ fn Twins.expect_reasons(self, ids: [Id]) {
 
 fn Twins.route_to(self, thing: Id) -> List<Step> {
   @plain.route(thing).map(((id, credited)) => {
-    to = @plain.way(id).to
+    to = @plain.link(id).to
     @step_of(id, credited.has(:place(to)), fact => {
       credited.has(:fact(fact))
         or (fact is :has(gift) and gift != to and credited.has(:place(gift)))
@@ -166,11 +166,11 @@ test "a route's links alone keep its thing, and each relies only on earlier ones
 fn Twins.expect_in_order(self, steps: [Step], thing: Id) {
   var places = @plain.at_hand(), facts = List<Fact>()
   for step in steps {
-    way = @plain.way(step.way.id)
-    expect places.has(way.from) and way.needs.all(need => @plain.is_true(need) or facts.has(need))
-    expect not places.has(thing) and step.effects.all(effect => way.effects.has(effect))
+    link = @plain.link(step.way.id)
+    expect places.has(link.from) and link.needs.all(need => @plain.is_true(need) or facts.has(need))
+    expect not places.has(thing) and step.effects.all(effect => link.effects.has(effect))
     if step.to is some(to) {
-      expect to == way.to
+      expect to == link.to
       places.push(to)
     }
 

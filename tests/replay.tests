@@ -1,7 +1,7 @@
 import leftbehind { Fact, LinkId, World }
 import random
 import ./helpers { reload }
-import ./plain { Way }
+import ./plain { PlainLink }
 import ./twins { Twins, random_story }
 
 test "the same moves and edits look the same, however often the world is collected" (seed: u32) {
@@ -32,12 +32,12 @@ test "ids still find their things and links once whole pages have been freed" {
   for n in 0..13_000 {
     room = twins.add_thing()
     if n % 1000 == 0 { twins.set_data(last, "longer than it was") }
-    twins.link(Way { from: last, label: "to {room}", to: room })
+    twins.link(PlainLink { from: last, label: "to {room}", to: room })
     last = room
   }
 
   start = each(100, 4096, 8192, 9000)
-  twins.move_to(twins.plain.way(LinkId(start)).from)
+  twins.move_to(twins.plain.link(LinkId(start)).from)
   expect twins.collect().freed_count() == start
   if each(false, true) { reload(edit twins.world) }
   for n in start..13_000 {
@@ -109,7 +109,7 @@ test "a link that no collection has seen is waived as if there had never been on
     _ = twins.collect()
     twins.add_chapter(edit rng, 6, 40)
     for id in twins.plain.link_ids().filter(id => twins.is_unseen(id)) {
-      var Way { from, needs, .. } = twins.plain.way(id)
+      var PlainLink { from, needs, .. } = twins.plain.link(id)
       rng.shuffle(edit needs)
       for need in needs.filter(_ => rng.chance(0.8)) {
         if rng.chance(0.3) { reload(edit twins.world) }

@@ -2,7 +2,7 @@
 
 import leftbehind { EditError, Fact, Id, LinkId, Refusal, Report, World, player }
 import random { Rng }
-import ./plain { Plain, Thing, Way }
+import ./plain { Plain, PlainLink, Thing }
 
 pub data Twins {
   world: World = World.new(),
@@ -72,7 +72,7 @@ pub fn Twins.collect(edit self) -> Report {
   expect @world.unreachable() == doomed
 
   report = @world.collect()
-  @seen_count = @plain.ways.size
+  @seen_count = @plain.links.size
   expect report.freed() == doomed
   for id in @plain.ids() {
     expect @world.has(id) == outlook.things.has(id)
@@ -84,7 +84,7 @@ pub fn Twins.collect(edit self) -> Report {
   }
 
   for id in @plain.link_ids().filter(id => @has_link(id) and not @sealed_by.has(id)) {
-    if @plain.way(id).needs.first_where(need => not outlook.facts.has(need)) is some(need) {
+    if @plain.link(id).needs.first_where(need => not outlook.facts.has(need)) is some(need) {
       @sealed_by[id] = need
     }
   }
@@ -93,16 +93,16 @@ pub fn Twins.collect(edit self) -> Report {
 }
 
 pub fn Twins.has_link(self, id: LinkId) -> Bool {
-  not @plain.state.gone.has(id) and @world.has(@plain.way(id).from)
+  not @plain.state.gone.has(id) and @world.has(@plain.link(id).from)
 }
 
 pub fn Twins.is_unseen(self, id: LinkId) -> Bool { Int(id) >= @seen_count }
 
 // Whether anything is left of what a link leads to or gives.
 pub fn Twins.leads_anywhere(self, id: LinkId) -> Bool {
-  way = @plain.way(id)
-  (way.to != player and @world.has(way.to))
-    or way.effects.any(effect => effect is :has(gift) and @world.has(gift))
+  link = @plain.link(id)
+  (link.to != player and @world.has(link.to))
+    or link.effects.any(effect => effect is :has(gift) and @world.has(gift))
 }
 
 fn Twins.is_ruled_out(self, fact: Fact) -> Bool {
@@ -124,9 +124,9 @@ pub fn Twins.add_thing(edit self) -> Id {
 }
 
 fn Twins.add_link(edit self, edit rng: Rng) {
-  @link(Way {
+  @link(PlainLink {
     from: @any_id(edit rng),
-    label: "link {@plain.ways.size}",
+    label: "link {@plain.links.size}",
     to: if rng.chance(0.2) { player } else { @any_id(edit rng) },
     needs: List.filled_by(rng.weighted([5.0, 3.0, 2.0, 1.0]) else 0, _ => @any_fact(edit rng)),
     effects: List.filled_by(rng.below(3), _ => @any_fact(edit rng)),
@@ -135,20 +135,20 @@ fn Twins.add_link(edit self, edit rng: Rng) {
   })
 }
 
-pub fn Twins.link(edit self, way: Way) {
+pub fn Twins.link(edit self, link: PlainLink) {
   id = @world.link(
-    way.from, way.label, way.to, way.needs, way.effects, way.is_once, way.is_hidden,
+    link.from, link.label, link.to, link.needs, link.effects, link.is_once, link.is_hidden,
   ) catch e {
-    return @expect_fair(e, [way.from, way.to], way.effects)
+    return @expect_fair(e, [link.from, link.to], link.effects)
   }
 
-  expect id == LinkId(@plain.ways.size) and not way.effects.any(effect => @is_ruled_out(effect))
-  @plain.ways.push(way)
+  expect id == LinkId(@plain.links.size) and not link.effects.any(effect => @is_ruled_out(effect))
+  @plain.links.push(link)
   @note_freed_key(id)
 }
 
 fn Twins.note_freed_key(edit self, id: LinkId) {
-  if @plain.way(id).needs.first_where(need => need is :has(key) and not @world.has(key))
+  if @plain.link(id).needs.first_where(need => need is :has(key) and not @world.has(key))
       is some(need) {
     @sealed_by[id] = need
     @too_late.add(id)
@@ -166,7 +166,7 @@ pub fn Twins.unlink(edit self, id: LinkId) {
 
 // It's usually one of the link's needs.
 pub fn Twins.waive_any(edit self, id: LinkId, edit rng: Rng) {
-  own = rng.choice(@plain.way(id).needs)
+  own = rng.choice(@plain.link(id).needs)
   @waive(id, if own is some(need) and rng.chance(0.7) { need } else { @any_fact(edit rng) })
 }
 

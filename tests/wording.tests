@@ -34,8 +34,16 @@ test "a name or a label is escaped in text, and not as data" {
 fn all_told(plain: Plain, names: [Text], labels: [Text]) -> Text {
   var world = World.new(), told = ""
   things = names.map(name => world.add(name))
-  for n, way in plain.ways {
-    _ = world.link(way.from, labels[n], way.to, way.needs, way.effects, way.is_once, way.is_hidden)
+  for n, link in plain.links {
+    _ = world.link(
+      link.from,
+      labels[n],
+      link.to,
+      link.needs,
+      link.effects,
+      link.is_once,
+      link.is_hidden,
+    )
   }
 
   world.move_to(plain.state.here)
