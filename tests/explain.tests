@@ -48,7 +48,7 @@ fn Twins.expect_only_useful_names(self) {
   saved = @world.save()
   for id in @plain.ids().filter(id => not @world.has(id)) {
     expect saved.contains(@plain.things[Int(id)].name) == @sealed_by.any((door, need) => {
-      need == :has(id) and @has_link(door) and not @too_late.has(door) and @leads_anywhere(door)
+      need == :has(id) and @has_link(door) and not @were_late.has(door) and @leads_anywhere(door)
     })
   }
 }
@@ -93,8 +93,8 @@ data Truth {
   outlook: Outlook,
   freed: Set<Id>,
 
-  // The doors that were already sealed, and why.
-  sealed_by: Map<LinkId, Fact>,
+  // The doors that were already sealed or late, and why.
+  sealed_or_late: Map<LinkId, Fact>,
 
   inward: Map<Id, List<LinkId>> = Map(),
   outward: Map<Id, List<LinkId>> = Map(),
@@ -107,9 +107,9 @@ data Truth {
 
 // `spent` has the links that have been dropped so far. Returns how many things were freed.
 fn collect_and_judge(edit twins: Twins, edit spent: Set<LinkId>) -> Int {
-  sealed_by = copy twins.sealed_by
+  sealed_or_late = twins.sealed_or_late()
   report = twins.collect()
-  truth = twins.truth(spent, sealed_by, report.freed())
+  truth = twins.truth(spent, sealed_or_late, report.freed())
   regions = report.regions()
   expect regions.flat_map(region => region.things).sorted() == report.freed()
   for region in regions { twins.expect_true_of(truth, region) }
@@ -132,15 +132,15 @@ fn keys_named(region: Region) -> List<Id> {
     .map(need => need.fact.thing())
 }
 
-fn Twins.truth(self, spent: Set<LinkId>, sealed_by: Map<LinkId, Fact>, freed: [Id]) -> Truth {
-  var truth = Truth { outlook: @plain.outlook(), freed: Set.of(freed), sealed_by }
+fn Twins.truth(self, spent: Set<LinkId>, sealed_or_late: Map<LinkId, Fact>, freed: [Id]) -> Truth {
+  var truth = Truth { outlook: @plain.outlook(), freed: Set.of(freed), sealed_or_late }
   links = @plain.link_ids().filter(id => not spent.has(id))
   for id in links {
     link = @plain.link(id)
     truth.outward.get_or_insert(link.from, []).push(id)
 
-    // A sealed door counts for what it gave, and not for what it took away.
-    for effect in link.effects.filter(effect => effect is :has(_) or not sealed_by.has(id)) {
+    // A sealed or late door counts for what it gave, and not for what it took away.
+    for effect in link.effects.filter(effect => effect is :has(_) or not sealed_or_late.has(id)) {
       truth.sources.get_or_insert(effect, []).push(id)
     }
 
@@ -214,10 +214,10 @@ fn Twins.expect_barred_by(self, truth: Truth, barrier: Barrier) {
   expect @is_gone(barrier.way.id) == (barrier.obstacle is not :locked(_))
   expect @removed.has(barrier.way.id) == (barrier.obstacle is :removed)
   match barrier.obstacle {
-    :locked(missing) if truth.sealed_by.get(barrier.way.id) is some(fact) => {
+    :locked(missing) if truth.sealed_or_late.get(barrier.way.id) is some(fact) => {
       expect not truth.outlook.facts.has(fact)
       expect missing == [
-        Missing { fact, source: if @too_late.has(barrier.way.id) { :freed } else { :ruled_out } },
+        Missing { fact, source: if @were_late.has(barrier.way.id) { :freed } else { :ruled_out } },
       ]
     }
     :locked(missing) => {

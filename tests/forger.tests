@@ -20,8 +20,8 @@ pub fn forge(twins: Twins, seed: u64, lie_chance: F64) -> List<u8> {
     twins.has_link(id) or (could_be_left(twins, id) and forger.rng.chance(0.5))
   })
 
-  doors = links.filter(id => is_stub(twins, id))
-  late = links.filter(id => twins.sealed_by.has(id) and twins.is_unseen(id))
+  doors = links.filter(id => twins.sealed_by.has(id))
+  late = links.filter(id => twins.late_for.has(id))
   keys = doors.map(door => twins.sealed_by[door].thing()).filter(key => twins.world.has(key))
   named = plain.at_hand() + keys + links.map(id => plain.link(id)).flat_map(link => {
     [link.from, link.to] + (link.needs + link.effects).map(fact => fact.thing())
@@ -48,11 +48,9 @@ fn could_be_left(twins: Twins, id: LinkId) -> Bool {
     and not (twins.sealed_by.get(id) is some(:lacks(flag)) and not twins.world.has(flag))
 }
 
-fn is_stub(twins: Twins, id: LinkId) -> Bool { twins.sealed_by.has(id) and not twins.is_unseen(id) }
-
 // A link says nothing of freed things, and a sealed one has no needs and takes nothing away.
 fn as_stored(twins: Twins, id: LinkId) -> PlainLink {
-  (link, is_sealed) = (twins.plain.link(id), is_stub(twins, id))
+  (link, is_sealed) = (twins.plain.link(id), twins.sealed_by.has(id))
   PlainLink {
     ..link,
     to: if twins.world.has(link.to) { link.to } else { player },
@@ -107,12 +105,10 @@ fn Forger.seals(edit self, twins: Twins, doors: [LinkId]) -> List<u8> {
   @number(doors.size)
   var expected = 0, freed_keys = List<Id>()
   for door in doors {
-    (need, is_too_late) = (twins.sealed_by[door], twins.too_late.has(door))
+    (need, was_late) = (twins.sealed_by[door], twins.were_late.has(door))
     @number(Int(door) - expected)
-    @number(3 * Int(need.thing()) + if is_too_late { 2 } else { Int(need is :has(_)) })
-    if not is_too_late and not twins.world.has(need.thing()) {
-      freed_keys.push_unique(need.thing())
-    }
+    @number(3 * Int(need.thing()) + if was_late { 2 } else { Int(need is :has(_)) })
+    if not was_late and not twins.world.has(need.thing()) { freed_keys.push_unique(need.thing()) }
 
     expected = Int(door) + 1
   }

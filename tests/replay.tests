@@ -69,11 +69,11 @@ test "an edit is refused just while it would undo a collection, as sealed doors 
     match rng.below(5) {
       0 => _ = twins.collect()
       1 => reload(edit twins.world)
-      2 => if rng.choice(twins.sealed_by.keys()) is some(door) { twins.unlink(door) }
+      2 => if rng.choice(twins.sealed_or_late().keys()) is some(door) { twins.unlink(door) }
       else => twins.step(edit rng)
     }
 
-    for need in twins.sealed_by.values() {
+    for need in twins.sealed_or_late().values() {
       var tried = copy twins
       tried.make(need)
       tried.expect_same_view()

@@ -11,12 +11,14 @@ pub data Twins {
   // How many links had been added at the last collection.
   seen_count: Int = 0,
 
-  // The need that sealed each door, by the plain world's reckoning. For a door that no collection
-  // has seen, it's the first freed thing that it still needs.
+  // The need that sealed each door, by the plain world's reckoning.
   sealed_by: Map<LinkId, Fact> = Map(),
 
-  // The doors that were added after that key had been freed.
-  too_late: Set<LinkId> = Set(),
+  // Those of the sealed doors that were late first.
+  were_late: Set<LinkId> = Set(),
+
+  // For each door that's late now, the first of its needs that's for a freed key.
+  late_for: Map<LinkId, Fact> = Map(),
 
   // The links that `unlink` took away, as against those that were used up.
   removed: Set<LinkId> = Set(),
@@ -84,12 +86,23 @@ pub fn Twins.collect(edit self) -> Report {
   }
 
   for id in @plain.link_ids().filter(id => @has_link(id) and not @sealed_by.has(id)) {
-    if @plain.link(id).needs.first_where(need => not outlook.facts.has(need)) is some(need) {
+    if @late_for.get(id) is some(need) {
+      @sealed_by[id] = need
+      @were_late.add(id)
+    } else if @plain.link(id).needs.first_where(need => not outlook.facts.has(need)) is some(need) {
       @sealed_by[id] = need
     }
   }
 
+  @late_for.clear()
   report
+}
+
+// The doors that can't open as they stand, each with the need that a report would blame.
+pub fn Twins.sealed_or_late(self) -> Map<LinkId, Fact> {
+  var all = copy @sealed_by
+  for door, need in @late_for { all[door] = need }
+  all
 }
 
 pub fn Twins.has_link(self, id: LinkId) -> Bool {
@@ -107,6 +120,11 @@ pub fn Twins.leads_anywhere(self, id: LinkId) -> Bool {
 
 fn Twins.is_ruled_out(self, fact: Fact) -> Bool {
   @sealed_by.any((door, need) => need == fact and @has_link(door))
+}
+
+// Whether an effect would undo a collection.
+fn Twins.must_refuse(self, effect: Fact) -> Bool {
+  @is_ruled_out(effect) or (effect is :has(gift) and not @world.has(gift))
 }
 
 pub fn Twins.follow(edit self, id: LinkId) {
@@ -142,7 +160,7 @@ pub fn Twins.link(edit self, link: PlainLink) {
     return @expect_fair(e, [link.from, link.to], link.effects)
   }
 
-  expect id == LinkId(@plain.links.size) and not link.effects.any(effect => @is_ruled_out(effect))
+  expect id == LinkId(@plain.links.size) and not link.effects.any(effect => @must_refuse(effect))
   @plain.links.push(link)
   @note_freed_key(id)
 }
@@ -150,11 +168,9 @@ pub fn Twins.link(edit self, link: PlainLink) {
 fn Twins.note_freed_key(edit self, id: LinkId) {
   if @plain.link(id).needs.first_where(need => need is :has(key) and not @world.has(key))
       is some(need) {
-    @sealed_by[id] = need
-    @too_late.add(id)
+    @late_for[id] = need
   } else {
-    @sealed_by.swap_remove(id)
-    @too_late.swap_remove(id)
+    @late_for.swap_remove(id)
   }
 }
 
@@ -186,7 +202,7 @@ pub fn Twins.waive(edit self, id: LinkId, need: Fact) {
 
 pub fn Twins.make(edit self, fact: Fact) {
   @world.make(fact) catch e { return @expect_fair(e, [], [fact]) }
-  expect not @is_ruled_out(fact)
+  expect not @must_refuse(fact)
   @plain.make(fact)
 }
 
