@@ -43,26 +43,6 @@ test "a later chapter can ask about a flag that was freed" {
   world.make(:lacks(medal))
 }
 
-test "a flag that sealed a door can't be cleared afterward, unless that was promised" {
-  var world = World.new()
-  village = world.add("village")
-  burned = world.add("the bridge burned")
-  bridge = world.link(player, "bridge", to: village, needs: [:lacks(burned)])
-  world.make(:has(burned))
-
-  var promised = copy world
-  _ = promised.promise(:lacks(burned))
-  expect promised.collect().freed_count() == 0
-  promised.make(:lacks(burned))
-  promised.follow(bridge)
-
-  expect world.collect().freed() == [village]
-  _ = world.collect()
-  expect world.make(:lacks(burned)) fails :ruled_out(:lacks(burned))
-  expect world.link(player, "rebuild", effects: [:lacks(burned)]) fails :ruled_out(:lacks(burned))
-  world.make(:has(burned))
-}
-
 test "things keep their links as they move across many words of mark bits" {
   var world = World.new()
   rooms = List.filled_by(1000, n => world.add("room {n}"))
@@ -74,19 +54,4 @@ test "things keep their links as they move across many words of mark bits" {
     world.follow(world.exits()[0].id)
     expect world.name(world.here()) == "room {n}"
   }
-}
-
-test "a save doesn't grow with the chapters that are behind the player" {
-  var world = World.new(), sizes = List<Int>()
-  for _ in 0..50 {
-    rooms = List.filled_by(20, _ => world.add("room", "a long description"))
-    for n in 1..20 { _ = world.link(rooms[n - 1], "on", to: rooms[n]) }
-    world.move_to(rooms[0])
-    _ = world.collect()
-    sizes.push(world.save().size)
-  }
-
-  // The next ids and the first link's id each take a second byte, and it takes six to say that the
-  // rooms' ids don't follow on from the player's.
-  expect sizes[49] == sizes[0] + 9
 }

@@ -1,4 +1,4 @@
-// A door that's added after its key was freed, and that no collection has seen yet.
+// A door that's added after its key was freed is late, until the next collection seals it.
 
 import leftbehind { Exit, Fact, Id, LinkId, World, player }
 import ./helpers { reload }
@@ -131,4 +131,45 @@ test "a late door doesn't supply its key's name, and one that's removed is repor
       [crypt door] at "hall" was removed.
 
     """
+}
+
+test "nor if the door was added after its key was freed, once a collection has seen it" {
+  var world = World.new()
+  (key, spare) = (world.add("key"), world.add("spare"))
+  _ = world.collect()
+  crypt = world.add("crypt")
+  door = world.link(player, "door", to: crypt, needs: [:has(key), :has(spare)])
+  pin = world.pin(crypt)
+  _ = world.collect()
+  world.waive(door, :has(spare))
+  expect world.waive(door, :has(key)) fails :ruled_out(:has(key))
+  world.unlink(pin)
+  expect world.collect().text().contains("It needs thing 1, which an earlier collection freed.")
+}
+
+test "a door that was added after its keys were freed gives the id of the first" {
+  var world = World.new()
+  hall = world.add("hall")
+  key = world.add("key")
+  needs: List<Fact> = if each(false, true) {
+    [:has(hall), :lacks(key), :has(key), :has(world.add("spare"))]
+  } else {
+    [:has(key)]
+  }
+
+  world.move_to(hall)
+  _ = world.collect()
+  crypt = world.add("crypt")
+  bones = world.add("bones")
+  _ = world.link(hall, "crypt door", to: crypt, needs: needs)
+  _ = world.link(crypt, "dig", effects: [:has(bones)])
+  if each(false, true) { reload(edit world) }
+  expect world.collect().text() == """
+    Freed 2 of 4 things.
+    - "crypt", "bones"
+      [crypt door] at "hall" is locked for good.
+        It needs thing 2, which an earlier collection freed.
+
+    """
+  world.make(:has(hall))
 }

@@ -1,4 +1,8 @@
-import leftbehind { World, player }
+// What a report says sealed off each region. explain.tests judges the reports of random stories.
+
+import leftbehind { Exit, World, player }
+import ./helpers { reload }
+import ./stories { Heist, heist }
 
 test "a key behind its own door is named as the cause" {
   var world = World.new()
@@ -190,4 +194,108 @@ test "a later report names a door that an earlier collection sealed among the ot
       [window] at "hall" was removed.
 
     """
+}
+
+test "a report names a door that was sealed before its room was freed" {
+  var Heist { world, key, door, climb_out, .. } = heist()
+  for _ in 0..each(1, 2) { _ = world.collect() }
+  expect world.size() == 3 and world.name(key) is none
+  reload(edit world)
+  world.follow(climb_out)
+  expect world.collect().text() == """
+    Freed 1 of 3 things.
+    - "vault"
+      [iron door] at "hall" is locked for good.
+        It needs "key", which an earlier collection ruled out.
+
+    """
+  expect world.exits() == [Exit { id: door, label: "iron door", is_open: false }]
+}
+
+test "or says that it was removed, until a collection has dropped it" {
+  var Heist { world, door, climb_out, .. } = heist()
+  expect world.collect().freed_count() == 1
+  var later = copy world
+  world.follow(climb_out)
+  world.unlink(door)
+  if each(false, true) { reload(edit world) }
+  expect world.collect().text() == """
+    Freed 1 of 3 things.
+    - "vault"
+      [iron door] at "hall" was removed.
+
+    """
+
+  later.unlink(door)
+  _ = later.collect()
+  later.follow(climb_out)
+  expect later.collect().regions()[0].cause is :one_way(way) and way.id == climb_out
+}
+
+test "a sealed link is named for what it gave" {
+  var world = World.new()
+  hall = world.add("hall")
+  lamp = world.add("lamp")
+  coin = world.add("coin")
+  buy = world.link(hall, "buy lamp", needs: [:has(coin)], effects: [:lacks(coin), :has(lamp)])
+  world.move_to(hall)
+  world.make(:has(coin))
+  world.follow(buy)
+  expect world.collect().freed() == [coin]
+  world.make(:lacks(lamp))
+  expect world.collect().text() == """
+    Freed 1 of 3 things.
+    - "lamp"
+      [buy lamp] at "hall" is locked for good.
+        It needs "coin", which an earlier collection ruled out.
+
+    """
+}
+
+test "a door that a flag sealed is named, and goes on ruling that out" {
+  var world = World.new()
+  hall = world.add("hall")
+  shop = world.add("shop")
+  night = world.add("night")
+  _ = world.link(hall, "shop door", to: shop, needs: [:lacks(night)])
+  leave = world.link(shop, "leave", to: hall)
+  world.move_to(shop)
+  world.make(:has(night))
+  expect world.collect().freed_count() == 0
+  world.follow(leave)
+  expect world.collect().text() == """
+    Freed 1 of 4 things.
+    - "shop"
+      [shop door] at "hall" is locked for good.
+        It needs the player to be rid of "night", which an earlier collection ruled out.
+
+    """
+  expect world.make(:lacks(night)) fails :ruled_out(:lacks(night))
+}
+
+test "a key's name is given even if the key outlasted the collection that sealed its door" {
+  var world = World.new()
+  vault = world.add("vault")
+  key = world.add("key")
+  _ = world.link(player, "iron door", to: vault, needs: [:has(key)])
+  for pin in [world.pin(key), world.pin(vault)] {
+    _ = world.collect()
+    world.unlink(pin)
+  }
+
+  reload(edit world)
+  expect world.collect().text().contains(`It needs "key", which an earlier collection ruled out.`)
+}
+
+// Nothing on the sealed link's page changes in the second collection.
+test "a sealed link is named as what would have given another door's key" {
+  var world = World.new()
+  lamp = world.add("lamp")
+  coin = world.add("coin")
+  _ = world.link(player, "buy lamp", needs: [:has(coin)], effects: [:has(lamp)])
+  for _ in 0..4096 { _ = world.link(player, "admire", to: lamp) }
+  expect world.collect().freed() == [coin]
+
+  _ = world.link(player, "go down", to: world.add("cellar"), needs: [:has(lamp)])
+  expect world.collect().text().contains(`It needs "lamp", but [buy lamp] is out of reach.`)
 }

@@ -1,7 +1,8 @@
 // What a save holds. core/save.tests has the format, part by part.
 
-import leftbehind { Exit, Id, LinkId, World }
-import ./helpers { from_hex }
+import leftbehind { Exit, Id, LinkId, World, player }
+import ./helpers { from_hex, reload }
+import ./stories { Heist, heist }
 
 // Three doors need a key that was freed. The iron door was sealed as that happened. The crypt door
 // was added later, and has been sealed since. The hatch is still late.
@@ -63,4 +64,46 @@ test "a save says which doors were late, and drops their key's name once none le
   }
 
   expect world.save().size == 112 and not world.save().contains("brass key")
+}
+
+test "a save has a freed key's name only while its door leads somewhere" {
+  var Heist { world, climb_out, .. } = heist("k".repeat(10_000))
+  if each(false, true) {
+    _ = world.collect()
+    expect world.save().size > 10_000
+    reload(edit world)
+  }
+
+  world.follow(climb_out)
+  _ = world.collect()
+  expect world.save().size < 1000
+}
+
+test "it has that name once, however many doors needed the key" {
+  var Heist { world, vault, key, .. } = heist("k".repeat(10_000))
+  doors = List.filled_by(100, _ => world.link(player, "door", to: vault, needs: [:has(key)]))
+  _ = world.collect()
+  expect 10_000 < world.save().size < 12_000
+
+  for door in doors { world.unlink(door) }
+  _ = world.collect()
+  expect world.save().size > 10_000
+  world.unlink(LinkId(0))
+  _ = world.collect()
+  expect world.save().size < 1000
+}
+
+test "a save doesn't grow with the chapters that are behind the player" {
+  var world = World.new(), sizes = List<Int>()
+  for _ in 0..50 {
+    rooms = List.filled_by(20, _ => world.add("room", "a long description"))
+    for n in 1..20 { _ = world.link(rooms[n - 1], "on", to: rooms[n]) }
+    world.move_to(rooms[0])
+    _ = world.collect()
+    sizes.push(world.save().size)
+  }
+
+  // The next ids and the first link's id each take a second byte, and it takes six to say that the
+  // rooms' ids don't follow on from the player's.
+  expect sizes[49] == sizes[0] + 9
 }

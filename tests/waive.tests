@@ -1,7 +1,8 @@
-// Taking a lock off a door. sealed.tests has the doors that a collection sealed first.
+// Taking a lock off a door. late.tests has the doors that were added after their keys were freed.
 
 import leftbehind { Exit, Fact, Id, LinkId, World, player }
 import ./helpers { reload }
+import ./stories { Evening, evening }
 
 data Palace { world: World, palace: Id, pass: Id, guard_post: LinkId, walk: LinkId }
 
@@ -171,6 +172,65 @@ test "a need about a freed thing isn't taken for one about the thing that has it
   expect world.follow(sneak) fails :locked
   world.waive(sneak, :lacks(alarm))
   world.follow(sneak)
+}
+
+test "the need that sealed a door can't be waived, though any other can" {
+  var Evening { world, garden, night, .. } = evening()
+  rain = world.add("rain")
+  world.make(:has(rain))
+  picnic = world.link(garden, "picnic", needs: [:has(night), :lacks(rain), :lacks(night)])
+  _ = world.collect()
+  if each(false, true) { reload(edit world) }
+  saved = world.save()
+  expect world.waive(picnic, :lacks(rain)) fails :ruled_out(:lacks(rain))
+  for need in [Fact.has(night), :lacks(night), :has(rain)] { world.waive(picnic, need) }
+  expect world.save() == saved
+  expect world.follow(picnic) fails :locked
+
+  world.unlink(picnic)
+  world.waive(picnic, :lacks(rain))
+}
+
+test "nor once its key and its room are freed, unless the key was promised" {
+  var world = World.new()
+  vault = world.add("vault")
+  key = world.add("key")
+  spare = world.add("spare")
+  door = world.link(player, "iron door", to: vault, needs: [:has(key)])
+  var promised = copy world
+  expect world.collect().freed() == [vault, key, spare]
+  if each(false, true) { reload(edit world) }
+  expect world.waive(door, :has(key)) fails :ruled_out(:has(key))
+  for need in [Fact.has(spare), :lacks(key), :has(player), :has(world.add("pass"))] {
+    world.waive(door, need)
+  }
+
+  expect world.follow(door) fails :locked
+
+  promise = promised.promise(:has(key))
+  _ = promised.collect()
+  promised.waive(door, :has(key))
+  promised.unlink(promise)
+  expect promised.collect().freed() == [key]
+  promised.follow(door)
+  expect promised.here() == vault
+}
+
+test "a sealed door doesn't refuse a need that it never had, though all it knew of was freed" {
+  var world = World.new()
+  hall = world.add("hall")
+  vault = world.add("vault")
+  key = world.add("brass key")
+  feather = world.add("feather")
+  door = world.link(hall, "iron door", to: vault, needs: [:has(key)])
+  world.move_to(hall)
+  expect world.collect().freed() == [vault, key, feather]
+  if each(false, true) { _ = world.collect() }
+  if each(false, true) { reload(edit world) }
+  world.waive(door, :has(feather))
+  expect world.exits() == [Exit { id: door, label: "iron door", is_open: false }]
+  expect world.waive(door, :has(key)) fails :ruled_out(:has(key))
+  expect not world.save().contains("brass key")
 }
 
 test "a need that an older door ruled out can be waived on a new one, until the next collection" {
