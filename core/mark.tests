@@ -57,6 +57,6 @@ test "a scout that guesses wrong changes no answer" {
   expect not mark(heap).kept.has(skipped)
 }
 
-test "nor does it matter which stretch the player is in" {
+test "scouts change no answer, whichever stretch the player is in" {
   _ = expect_same_as_one_marker(corridor(each(5_000, 10_000, 25_000, 39_999), [], 4))
 }

@@ -138,7 +138,7 @@ fn sections_with_a_stub(seals: [u8]) -> List<List<u8>> {
 // Both doors were sealed for want of a freed key, and the second came too late.
 const two_seals: List<u8> = concat([[2, 1, 4, 0, 8, 4], "coin"])
 
-test "so is a freed key's name, and a stub that leads somewhere" {
+test "a freed key's name and a stub that leads somewhere are read and written as they're laid out" {
   saved = framed(sections_with_a_stub(two_seals + [0]), 4)
   heap = decode(each(saved, framed(sections_with_a_stub(two_seals), 3)))
   expect heap.seals.of_door(LinkId(1)) == Seal { door: LinkId(1), need: :has(Id(1)) }
@@ -148,14 +148,14 @@ test "so is a freed key's name, and a stub that leads somewhere" {
   expect encode(heap) == saved
 }
 
-test "a seal without its key's name is a dead end's if the door leads nowhere" {
+test "a seal without its key's name is read as a dead end if its door leads nowhere" {
   saved = framed(sections_with([1, 1, 5, 0]), 4)
   heap = decode(saved)
   expect heap.seals.all == [Seal { door: LinkId(1), need: :has(Id(1)), kind: :dead_end }]
   expect encode(heap) == saved
 }
 
-test "such a stub is refused unless it has a seal" {
+test "a stub that leads somewhere is refused unless it has a seal" {
   expect decode(framed(sections_with_a_stub(one_seal), 3)) fails :damaged
   expect decode(framed(sections_with_a_stub([]), 2)) fails :damaged
 }
@@ -208,7 +208,7 @@ test "a late door that isn't true of the world is refused" {
   expect decode(framed(sections_with_a_late_door(ending), 4)) fails :damaged
 }
 
-test "so is one that's listed in another's place, is sealed too, or is in an older save" {
+test "a late door is refused if it's listed twice, is sealed too, or is in an older save" {
   var twice = sections_with_a_late_door([0, 2, 2, 1, 7, 2, 1, 7])
   twice[2][10] |= links.late_flag
   var sealed = sections_with([0, 1, 1, 1, 7])
@@ -243,7 +243,7 @@ test "a save that's cut short, made longer or has a flipped bit is refused" {
   }
 }
 
-test "a forged save with a good checksum is refused, or is a heap that can be collected" {
+test "a forged save of version 1 is refused, or is a heap that can be collected" {
   body = sample_body()
   for at in 5..body.size {
     for byte in 0..256 {
@@ -254,7 +254,7 @@ test "a forged save with a good checksum is refused, or is a heap that can be co
   }
 }
 
-test "so is one of a later version" {
+test "a forged save of version 2, 3 or 4 is refused, or is a heap that can be collected" {
   var (forged, found) = each(
     (sample_sections(), u8(2)),
     (sections_with(one_seal), u8(3)),

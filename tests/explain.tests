@@ -16,7 +16,9 @@ test "each freed thing has one explanation, and it's true" (seed: u32) {
   }
 }
 
-test "so it is in later collections, as the story goes on" (seed: u32) {
+test "each freed thing has one true explanation in later collections, as the story goes on" (
+  seed: u32,
+) {
   var rng = random.new(seed)
   var twins = random_story(edit rng, 12, 36), spent = Set<LinkId>()
   for _ in 0..6 {
@@ -26,7 +28,7 @@ test "so it is in later collections, as the story goes on" (seed: u32) {
   }
 }
 
-test "so it is when the player is led away from doors that were sealed earlier" (seed: u32) {
+test "each freed thing has one true explanation when its doors were sealed earlier" (seed: u32) {
   var rng = random.new(seed), spent = Set<LinkId>()
   var twins = random_story(edit rng, 10, 30)
   pins = twins.plain.ids().map(id => {
@@ -53,7 +55,7 @@ fn Twins.expect_only_useful_names(self) {
   }
 }
 
-test "so it is in a world of several pages, some of which lose nothing" {
+test "each freed thing has one true explanation in a world of pages, some of which lose nothing" {
   set_time_limit(120s)
   var rng = random.new(each(1, 2)), twins = Twins {}, spent = Set<LinkId>(), gates = List<LinkId>()
 

@@ -41,12 +41,12 @@ test "a save that lies is refused, or is a world that keeps every rule" (seed: u
   _ = try_lies(seed, 20, is_collected: each(false, true))
 }
 
-test "so it is for thousands of lies, hundreds of which are believed" {
+test "of thousands of saves that lie, hundreds load, and each of those keeps every rule" {
   set_time_limit(120s)
   expect try_lies(each(1, 2), 3000, is_collected: each(false, true)) > 200
 }
 
-test "so it is when a waiver meets a door that was sealed in the save, and is freed since" {
+test "a save that lies keeps every rule when a waiver meets a sealed door that's been freed since" {
   _ = try_lies(3072, 20, is_collected: true)
 }
 

@@ -52,7 +52,7 @@ fn checkpoint() -> Checkpoint {
   Checkpoint { world, pass, ring, night, palace, stamp, guard_post, wait }
 }
 
-test "once it needs no freed thing, it has its other needs and all its effects" {
+test "a late door whose freed keys are all waived has its other needs and all its effects" {
   var Checkpoint { world, pass, ring, palace, stamp, guard_post, wait, .. } = checkpoint()
   world.waive(guard_post, :has(pass))
   expect world.why_kept(palace).text() == """
@@ -71,7 +71,7 @@ test "once it needs no freed thing, it has its other needs and all its effects" 
   expect world.here() == palace and world.inventory() == [stamp]
 }
 
-test "its other needs can be waived first" {
+test "a late door's other needs can be waived before its freed keys" {
   var Checkpoint { world, pass, ring, night, palace, guard_post, .. } = checkpoint()
   for need in [Fact.lacks(night), :has(ring), :lacks(pass)] { world.waive(guard_post, need) }
   expect world.follow(guard_post) fails :locked
@@ -81,7 +81,7 @@ test "its other needs can be waived first" {
   expect world.here() == palace and world.holds(night)
 }
 
-test "the next collection seals it for the first freed thing that it still needs" {
+test "the next collection seals a late door for the first freed key that it still needs" {
   var Checkpoint { world, pass, ring, palace, stamp, guard_post, wait, .. } = checkpoint()
   world.waive(guard_post, :has(pass))
   expect world.collect().freed() == [palace, stamp]
@@ -92,7 +92,7 @@ test "the next collection seals it for the first freed thing that it still needs
   expect world.follow(guard_post) fails :locked
 }
 
-test "until then a report counts it for what it gives, and not for what it takes away" {
+test "a report counts a late door for what it gives, and not for what it takes away" {
   var world = World.new()
   (key, curse) = (world.add("key"), world.add("curse"))
   world.make(:has(curse))
@@ -133,7 +133,7 @@ test "a late door doesn't supply its key's name, and one that's removed is repor
     """
 }
 
-test "nor if the door was added after its key was freed, once a collection has seen it" {
+test "a late door's freed key can't be waived once a collection has sealed the door" {
   var world = World.new()
   (key, spare) = (world.add("key"), world.add("spare"))
   _ = world.collect()
@@ -147,7 +147,7 @@ test "nor if the door was added after its key was freed, once a collection has s
   expect world.collect().text().contains("It needs thing 1, which an earlier collection freed.")
 }
 
-test "a door that was added after its keys were freed gives the id of the first" {
+test "a report gives the id of a late door's first freed key" {
   var world = World.new()
   hall = world.add("hall")
   key = world.add("key")

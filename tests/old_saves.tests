@@ -61,7 +61,7 @@ test "a door that a save of version 3 had sealed as it was added stays sealed" {
   expect world.exits() == [Exit { id: guard_post, label: "guard post", is_open: false }]
 }
 
-test "one that had forgotten its key goes on refusing any thing that was freed" {
+test "a door whose key a save of version 3 had forgotten refuses a waiver of any freed thing" {
   // That release saved an iron door, just after its vault, its key and a feather were freed.
   var world = World.load(from_hex([
     "4c454654030307a96dd4811635fb8e3817079fcd8caebdc38d0501010100000002010000310004706c61796572",

@@ -183,7 +183,7 @@ fn Twins.expect_in_order(self, steps: [Step], thing: Id) {
   expect places.has(thing)
 }
 
-test "both answers are right in a world of several pages" {
+test "what_keeps and why_kept are right in a world of several pages" {
   set_time_limit(120s)
   var rng = random.new(each(1, 2)), twins = Twins {}
   twins.add_chapter(edit rng, 4500, 13_000)

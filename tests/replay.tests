@@ -15,7 +15,7 @@ test "the same moves and edits look the same, however often the world is collect
   }
 }
 
-test "so they do in worlds of a few hundred things" {
+test "the same moves and edits look the same in collected worlds of a few hundred things" {
   var rng = random.new(each(0..6))
   var twins = random_story(edit rng, 200, 600)
   for _ in 0..4 {
@@ -62,7 +62,9 @@ test "saving and loading at any moment changes nothing" (seed: u32) {
   }
 }
 
-test "an edit is refused just while it would undo a collection, as sealed doors go" (seed: u32) {
+test "an edit is refused just while it would undo a collection, as sealed doors come and go" (
+  seed: u32,
+) {
   var rng = random.new(seed)
   var twins = random_story(edit rng, 6, 24)
   for _ in 0..20 {

@@ -23,7 +23,7 @@ test "a key behind its own door is named as the cause" {
     """
 }
 
-test "another door that needs that key isn't said to have the key behind it" {
+test "a key is said to be behind its own door only, and is out of reach for any other" {
   var world = World.new()
   hall = world.add("hall")
   vault = world.add("vault")
@@ -99,8 +99,9 @@ test "a mention in a room's data isn't taken for the room's way out" {
   expect world.collect().regions()[0].cause is :one_way(way) and way.id == gate
 }
 
-// A collection can't tell this door from the window, whose rope was spent in climbing through it.
-test "a report doesn't say that the player left by a door that never opened" {
+// A collection can't tell the front door from the window, whose rope was spent in climbing through
+// it.
+test "of two ways out that are locked now, a report names the older, even if it never opened" {
   var world = World.new()
   hall = world.add("hall")
   garden = world.add("garden")
@@ -212,7 +213,7 @@ test "a report names a door that was sealed before its room was freed" {
   expect world.exits() == [Exit { id: door, label: "iron door", is_open: false }]
 }
 
-test "or says that it was removed, until a collection has dropped it" {
+test "a report says that a sealed door was removed, until a collection has dropped it" {
   var Heist { world, door, climb_out, .. } = heist()
   expect world.collect().freed_count() == 1
   var later = copy world

@@ -37,7 +37,7 @@ test "a fact is ruled out only until the door that was sealed on its account is 
   expect world.inventory().is_empty()
 }
 
-test "or until the last such door is removed" {
+test "a fact is ruled out only until the last door that was sealed on its account is removed" {
   var Evening { world, garden, night, sunbathe, .. } = evening()
   swim = world.link(garden, "swim", needs: [:lacks(night)])
   _ = world.collect()

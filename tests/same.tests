@@ -37,7 +37,7 @@ test "small worlds give the original's answers, whatever is done to them" (seed:
 // The collector's speed depends on the order of the links, and its answers mustn't.
 type Order = gates_first | gates_after_each | gates_last | backward | shuffled
 
-test "so do adventures of thousands of things, in whatever order they were linked" {
+test "adventures of thousands of things give the original's answers, however they were linked" {
   set_time_limit(120s)
   order = each(Order.all)
   var rng = random.new(7), pair = Pair {}
@@ -59,7 +59,7 @@ test "so do adventures of thousands of things, in whatever order they were linke
   }
 }
 
-test "so does one that's large enough to be marked on several cores" {
+test "an adventure that's large enough to be marked on several cores gives the original's answers" {
   set_time_limit(120s)
   var rng = random.new(8), pair = Pair {}
   chapters = List.filled_by(24, _ => List.filled_by(2000, _ => pair.add(edit rng)))

@@ -79,7 +79,7 @@ test "a save has a freed key's name only while its door leads somewhere" {
   expect world.save().size < 1000
 }
 
-test "it has that name once, however many doors needed the key" {
+test "a save has a freed key's name once, however many doors needed the key" {
   var Heist { world, vault, key, .. } = heist("k".repeat(10_000))
   doors = List.filled_by(100, _ => world.link(player, "door", to: vault, needs: [:has(key)]))
   _ = world.collect()

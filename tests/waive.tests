@@ -35,7 +35,7 @@ test "a link whose need is waived opens, and keeps its id and its position" {
   expect world.here() == palace and world.inventory().is_empty()
 }
 
-test "every copy of the fact goes, and having isn't lacking" {
+test "a waiver takes every copy of its fact, and having isn't lacking" {
   var world = World.new()
   hall = world.add("hall")
   tower = world.add("tower")
@@ -55,7 +55,7 @@ test "every copy of the fact goes, and having isn't lacking" {
   expect locks(world) == [("gate", true)]
 }
 
-test "the link needn't be at hand, keeps its effects and is still once only" {
+test "a waived link needn't be at hand, keeps its effects and is still once only" {
   var world = World.new()
   bank = world.add("bank")
   town = world.add("town")
@@ -77,7 +77,7 @@ test "the link needn't be at hand, keeps its effects and is still once only" {
   expect locks(world) == [("toll road", false)]
 }
 
-test "a route goes by the needs that are left, a hidden link stays hidden, and a save keeps both" {
+test "a waived link stays hidden, a route goes by its other needs, and a save keeps both" {
   var world = World.new()
   hall = world.add("hall")
   cellar = world.add("cellar")
@@ -102,7 +102,7 @@ test "a route goes by the needs that are left, a hidden link stays hidden, and a
   expect world.here() == vault and not world.holds(key)
 }
 
-test "a key behind its own door is kept once the door doesn't need it" {
+test "a key behind its own door is kept once the door's need for it is waived" {
   var world = World.new()
   hall = world.add("hall")
   vault = world.add("vault")
@@ -119,7 +119,7 @@ test "a key behind its own door is kept once the door doesn't need it" {
   expect world.collect().freed_count() == 0 and locks(world) == [("iron door", true)]
 }
 
-test "the other needs stay in their order" {
+test "a waiver leaves a link's other needs in their order" {
   var world = World.new()
   hall = world.add("hall")
   vault = world.add("vault")
@@ -136,7 +136,7 @@ test "the other needs stay in their order" {
     """
 }
 
-test "an unknown link is refused before an unknown thing, and that changes nothing" {
+test "a waiver is refused for an unknown link before an unknown thing, and that changes nothing" {
   var Palace { world, pass, guard_post, .. } = guarded_palace()
   saved = world.save()
   expect world.waive(LinkId(2), :has(pass)) fails :unknown_link(LinkId(2))
@@ -145,7 +145,7 @@ test "an unknown link is refused before an unknown thing, and that changes nothi
   expect world.save() == saved
 }
 
-test "nothing happens to a link that's removed or freed, but an unknown thing is still refused" {
+test "a waiver does nothing to a link that's removed or freed, but still refuses an unknown thing" {
   var Palace { world, pass, guard_post, walk, .. } = guarded_palace()
   if each(false, true) {
     world.unlink(guard_post)
@@ -161,7 +161,7 @@ test "nothing happens to a link that's removed or freed, but an unknown thing is
   expect world.save() == saved
 }
 
-test "a need about a freed thing isn't taken for one about the thing that has its slot now" {
+test "a waiver about a freed thing isn't taken for one about the thing that has its slot now" {
   var world = World.new()
   medal = world.add("medal")
   alarm = world.add("alarm")
@@ -191,7 +191,7 @@ test "the need that sealed a door can't be waived, though any other can" {
   world.waive(picnic, :lacks(rain))
 }
 
-test "nor once its key and its room are freed, unless the key was promised" {
+test "a door's key can't be waived once it's freed with the room, unless it was promised" {
   var world = World.new()
   vault = world.add("vault")
   key = world.add("key")
@@ -216,7 +216,7 @@ test "nor once its key and its room are freed, unless the key was promised" {
   expect promised.here() == vault
 }
 
-test "a sealed door doesn't refuse a need that it never had, though all it knew of was freed" {
+test "a sealed door accepts a waiver of a need that it never had, though all it knew of was freed" {
   var world = World.new()
   hall = world.add("hall")
   vault = world.add("vault")

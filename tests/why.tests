@@ -156,7 +156,7 @@ test "a cause names the links that are sealed, used up or removed" {
   expect world.why_kept(vault).name(key) == "key"
 }
 
-test "a thing behind no barrier has its cause too" {
+test "a thing that would be freed has a cause even if it's behind no barrier" {
   var world = World.new()
   garden = world.add("garden")
   hall = world.add("hall")
