@@ -1,10 +1,24 @@
 # What the Player Left Behind
 
-`leftbehind` is a heap for a story game's world, with a garbage collector that understands locks. It
-frees the rooms, characters and keys that the player can never reach again, says what sealed them
-off, and keeps saved games small.
+A long adventure game carries every abandoned room and character in its saved games. `leftbehind` is
+a Stet package that keeps those saves small. It holds a story game's world, and has a garbage
+collector that understands locks. A *collection* frees the rooms, characters and keys that the
+player can never reach again, and its *report* says what cut them off. The player sees no
+difference.
 
-Add it to a Stet project with `stet add PATH/TO/THIS/FOLDER story/leftbehind`.
+## From a new project to a report
+
+Create a project and add the package to it. In place of `PATH/TO/THIS/FOLDER`, give the full path of
+the folder that has this file.
+
+```sh
+stet new game tool empty
+cd game
+stet add PATH/TO/THIS/FOLDER story/leftbehind
+```
+
+Replace all of src/main.stet with this program. It builds a small world, makes one move, collects,
+and then saves and loads.
 
 ```stet
 import story/leftbehind { World }
@@ -33,6 +47,8 @@ fn main() {
 }
 ```
 
+Run it with `stet run`. It prints the report, and then the one exit that the player has left:
+
 ```text
 Freed 3 of 5 things.
 - "vault", "brass key"
@@ -44,17 +60,33 @@ Freed 3 of 5 things.
 iron door: locked
 ```
 
-demo/main.stet plays a longer story, with and without collection. Build it with
-`stet build demo/main.stet -o tmp/demo`, and run tmp/demo.
+The vault and its key were freed because the key is locked behind its own door. The garden was freed
+because nothing leads back to it. The player still finds the iron door, locked as before.
+
+That's the main job. You build the world, play it, and call `collect` and `save` as each chapter
+ends. If your game has cutscenes or adds chapters, read
+[what the collector can't see](#what-the-collector-cant-see). The rest of this page is detail, and
+includes [what's proved](#whats-proved-and-whats-only-tested).
+
+For a longer story, played with and without collection, go to this package's folder, run
+`stet build demo/main.stet -o tmp/demo`, and then run `tmp/demo`.
 
 ## The world
 
-Rooms, characters, keys and story flags are all *things*. The player is at one thing and holds
-others, and to hold a flag means that it's set. A *fact* is `:has(thing)` or `:lacks(thing)`.
+Rooms, characters, keys and story flags are all *things*, and so is the `player`. The player is at
+one thing and holds others, and to hold a flag means that it's set. The player, where they are and
+what they hold are *at hand*. A *fact* is `:has(thing)` or `:lacks(thing)`.
 
-A *link* is a door, an action or a line of dialogue. The player can follow it while they're at its
-thing or hold it, if all its `needs` are true. That makes its `effects` true, and moves them if it
-has a `to`. A link from `player` works anywhere. For "this key or that one", add two links.
+A *link* is a door, an action or a line of dialogue, and this page often calls any of them a door.
+It belongs to one thing, which is its *place*. The player can follow it while that place is at hand,
+if all the facts that it `needs` are true. That makes its `effects` true in turn, and moves the
+player if it has a `to`. So a link from `player` works anywhere. For "this key or that one", add two
+links.
+
+A link's *keys* are the things that it needs the player to have, and it *gives* those that its
+effects make them have. It's *gone* once `unlink` has removed it, or after its first use if it has
+`is_once`. The player's *exits* are the links at hand, open or locked, that aren't gone and don't
+have `is_hidden`.
 
 | To | Call |
 |-|-|
@@ -67,30 +99,80 @@ has a `to`. A link from `player` works anywhere. For "this key or that one", add
 | Ask why things are kept | `what_keeps`, `why_kept` |
 | Save | `save`, `World.load` |
 
-Ids never change and are never reused, so a game can store them. A report holds on to the old names,
-and some of the old links, until it's dropped.
+leftbehind.stet describes each of a world's calls. The ids of things and links never change and are
+never reused, so a game can store them.
 
-**The collector sees only links.** It doesn't look inside a thing's data, or at the game's code. So
-tell it about these before you collect:
+## What the collector can't see
+
+The collector sees only links. It doesn't look inside a thing's data, or at the game's code. So
+before you collect, *pin* each thing that your code will use, and *promise* each fact that it may
+make true:
 
 | If | Call |
 |-|-|
 | A cutscene or a later chapter will use a thing | `world.pin(thing)` |
 | It may give, take, set or clear something | `world.promise(:has(key))`, or `:lacks(flag)` |
-| It may waive a link's need | `world.promise(need)` |
+| It may take a lock off a door with `waive` | `world.promise(need)` |
 | A room's data mentions another thing | `world.link(room, "", to: other, is_hidden: true)` |
 
-Each returns a link, which you `unlink` when it no longer applies. If you forget to tell the
-collector, the later edit fails with `:freed` or `:ruled_out`, and reading a freed thing's name or
-data gives none.
+Each of those returns a hidden link, which you `unlink` when it no longer applies. If you forget to
+tell the collector, the later edit fails with `:freed` or `:ruled_out`. A freed thing stays freed,
+and reading its name or its data gives none.
 
-These links are hidden from `exits`, but `follow` takes them like any other. So don't pass it an id
+**`follow` takes a hidden link like any other,** even a pin or a promise. So don't pass it an id
 that the player chose unless `exits` lists it.
+
+## What a collection keeps
+
+A collection starts from what's at hand, and *marks* each thing that the player might reach. A fact
+is *obtainable* if it's true now, or if a link that might open makes it true. A link might open once
+its place is marked and all its needs are obtainable, and until then it waits. When nothing more
+opens, the things that aren't marked are freed.
+
+Marking doesn't ask whether two facts can be true together, or in what order. If one coin could pay
+either of two tolls, both roads are kept until it's spent. A link that gives a key and then takes it
+away still counts as giving it, so the room behind that key's door is kept, though the door never
+opens.
+
+A report sorts the freed things into *regions*, each of which has one cause. If nothing leads back
+into a region, the report names one link that "led out". A visible link comes before a hidden one.
+After that, one that's used up, or whose needs are all true now, comes before one that's locked or
+removed. **The link named needn't be the one that the player took, or one that ever opened.** A
+report holds on to the old names, and some of the old links, until it's dropped.
+
+## Sealed doors and late doors
+
+A collection *seals* a door that can never open, and cuts it down to a *stub*. A stub has the door's
+label, so the player still finds it locked. It remembers what it led to or gave, though that keeps
+nothing from being freed, and the first of its needs that can never be true. That's the need that
+*sealed* it. It forgets its other needs, and what it took away.
+
+The need that sealed a door is *ruled out*. An edit that would make it true fails with `:ruled_out`,
+until the last door that was sealed on its account is removed or freed. If the key itself was freed,
+the edit fails with `:freed` instead. If a sealed door's room is freed later, that report names the
+door, and gives just that need:
+
+```text
+- "vault"
+  [iron door] at "hall" is locked for good.
+    It needs "key", which an earlier collection ruled out.
+```
+
+In `regions` each missing need has a `source`, which says why it can't be met. Here that's
+`:ruled_out`, and the report's `name` knows the key even if it was freed earlier.
+
+A door that's added after its key was freed is *late*. It's locked, but it isn't sealed until the
+next collection, which seals it for the first freed key that it still needs. Such a door never had
+its key's name, and supplies none to `name`. So before and after it's sealed, the need's source is
+`:freed`, and the text gives the key's id.
 
 ## Taking a lock off a door
 
-`world.waive(link, fact)` makes a link stop needing a fact, as when a guard is bribed or a storm
+To *waive* a need is to make a link stop needing that fact, as when a guard is bribed or a storm
 breaks a bolt. The link needn't be at hand, and the player doesn't move, gain or lose anything.
+
+To try it, add this function to the end of src/main.stet, replace the body of `main` with
+`bribe_the_guard()`, and run `stet run` again.
 
 ```stet
 pub fn bribe_the_guard() {
@@ -108,89 +190,46 @@ pub fn bribe_the_guard() {
   world.waive(guard_post, :has(pass))
   world.unlink(promise)
   world.follow(guard_post)
+  if world.here() == palace { Console.print("The player is in the palace.") }
 }
 ```
 
-- Every copy of the fact goes. `:has(thing)` and `:lacks(thing)` are different facts.
-- The rest of the link stays: its id, its position among the exits, its label, where it leads, its
-  other needs in their order, its effects, and whether it's hidden or once only.
-- Exits, moves, collections, reports and both questions go by the needs that are left, and a save
-  keeps the change.
-- Nothing happens if the link doesn't need the fact, or is used up, removed or freed.
-- It fails with `:unknown_link` for a link that the world never had, and then with `:unknown` for
-  such a thing.
-- **It can't open a [sealed door](#sealed-doors).** Waiving the need that sealed one fails with
-  `:ruled_out`, so promise each fact that you may waive before you collect.
-- **Where it's too late to promise the fact, the waiver has to come before the next collection.**
-  It's too late if the key was freed before the door was added, or an older door has ruled the fact
-  out. Any need of a link that no collection has seen can be waived, also after saving and loading.
-
-## How it collects
-
-It marks from the player. A link whose place isn't marked yet, or with a need that isn't obtainable
-yet, is parked there, and is resumed when a marked link provides it. When nothing more opens, the
-rest is freed and the gaps are closed.
-
-Marking doesn't ask whether two facts can be true together, or in what order. If one coin could pay
-either of two tolls, both roads are kept until it's spent.
-
-If nothing leads back into a region, its report names one link that "led out". A visible link comes
-before a hidden one. After that, one that's used up, or whose needs are all true now, comes before
-one that's locked, sealed or removed. **The link named needn't be the one that the player took, or
-one that ever opened.**
-
-## Sealed doors
-
-A collection *seals* a door that can never open. The door keeps its label, so the player still finds
-it locked. It also remembers what it led to or gave, though that keeps nothing from being freed, and
-the first of its needs that can never be true. If its room is freed later, that report names it:
-
 ```text
-- "vault"
-  [iron door] at "hall" is locked for good.
-    It needs "key", which an earlier collection ruled out.
+The player is in the palace.
 ```
 
-In `regions` that need's source is `:ruled_out`, and the report's `name` knows the key even if it
-was freed earlier. Saves carry that name until nothing that the door led to or gave is left.
+A waiver takes every copy of the fact, and `:has(thing)` and `:lacks(thing)` are different facts.
+The link keeps its id, its position among the exits, its label, where it leads, its other needs in
+their order, its effects, and whether it's hidden or once only. From then on everything goes by the
+needs that are left, and a save keeps the change. A late door whose freed keys are all waived is an
+ordinary link.
 
-An edit that would make that need true fails with `:ruled_out`, until the last door that was sealed
-on its account is removed or freed. A freed thing stays freed.
+Nothing happens if the link doesn't need the fact, or is gone or freed. A waiver fails with
+`:unknown_link` for a link that the world never had, and then with `:unknown` for such a thing.
 
-Waiving that need fails with `:ruled_out` too, even if the door's room is still there, since the
-door has forgotten its other needs and what it took away. Waiving any other fact is accepted, and
-leaves it locked. Both hold for as long as the door is there, which costs a save a few bytes.
+**A waiver can't open a sealed door.** Waiving the need that sealed it fails with `:ruled_out` for
+as long as the door is there, even if its room is still there too. Waiving any other fact is
+accepted, and leaves the door locked. So promise each fact that you may waive before you collect.
 
-A door that's added after its key was freed is locked, but only the next collection seals it, for
-the first freed key that it still needs. Before that and after, the source is `:freed`, and the text
-gives the key's id. If all its freed keys are waived in time, it's an ordinary link.
-
-**An older save (version 1 or 2) doesn't say why its doors were sealed.** So no report names those
-doors, and what it ruled out stays ruled out for the rest of that game. Each of those doors refuses
-a waiver of any such fact, or of having any freed thing.
-
-In a save of version 3, a door that was added after its key was freed is sealed already. And a door
-that had lost its key, and all that it led to or gave, doesn't say which key that was. It refuses a
-waiver of having any freed thing.
+You can't promise a key that's been freed, or a fact that an older door has ruled out. **Then the
+waiver has to come before the next collection.** Any need of a link that no collection has seen can
+be waived, even after saving and loading.
 
 ## Asking why things are kept
 
 A game can ask two questions at any time, and asking changes nothing. Both see the world as a
-collection would now: hidden links, pins and promises count, and links that are used up, removed or
-sealed keep nothing. Both fail with `:unknown` for an id that the world never had.
+collection would now: hidden links count, and links that are gone or sealed keep nothing. Both fail
+with `:unknown` for an id that the world never had.
 
-| Question | Its answer has `text()`, and as data |
-|-|-|
-| `what_keeps(things)` | `kept_count` of `asked_count`, those `at_hand`, and the `ways_in` to the others |
-| `why_kept(thing)` | a `reason`, which is `:at_hand`, `:route`, `:would_be_freed` with the cause that a report would give, or `:freed_earlier` |
+**To track down a stray link,** ask `what_keeps` about a finished chapter's things. A *way in* is a
+link that leads to or gives one of them that isn't at hand, and could open if every other such link
+were removed. Remove all the ways in, and the next collection frees every one that isn't at hand.
 
-*At hand* means the player, where they are, and what they hold. Like a report, an answer holds on to
-the world's names until it's dropped, and the `name` of a `why_kept` knows a freed key in its cause,
-unless the door was added after that key was freed.
+**To see what a thing depends on,** such as the ending, ask `why_kept`. It answers with a *route*,
+which is a list of links that together keep the thing.
 
-**To track down a stray link,** ask what keeps a finished chapter's things. A *way in* is a link
-that leads to or gives one of them that isn't at hand, and could open if every other such link were
-removed. Remove all the ways in, and the next collection frees every one that isn't at hand.
+This function asks both. Add it to the end of src/main.stet, replace the body of `main` with
+`track_down_a_stray_link()`, and run `stet run`.
 
 ```stet
 pub fn track_down_a_stray_link() {
@@ -227,13 +266,20 @@ Freed 2 of 5 things.
   [travel back] at "map" was removed.
 ```
 
-**To see what a thing depends on,** such as the ending, ask why it's kept. Its *route* is chosen in
-rounds. Round 0 supplies each place at hand, and each fact that's true now. A link opens in the
-round after its place and its needs have been supplied, and then supplies its effects, and as
-places, whatever it leads to or gives. Each place or fact is credited to the link that supplies it
-in the earliest round, or the oldest of those. The route has the link credited with the thing, the
-links credited with that link's place and needs, and so on, by round and then oldest first. Each
-line says only what the route credits its link with.
+| Question | Its answer has `text()`, and as data |
+|-|-|
+| `what_keeps(things)` | `kept_count` of `asked_count`, those `at_hand`, and the `ways_in` to the others |
+| `why_kept(thing)` | a `reason`, which is `:at_hand`, `:route`, `:would_be_freed` with the cause that a report would give, or `:freed_earlier` |
+
+An answer holds on to the world's names until it's dropped. The answer to `why_kept` has a `name`,
+which knows the same freed keys as a report's would.
+
+A route is chosen in rounds. Round 0 supplies each place at hand, and each fact that's true now. A
+link opens in the round after its place and its needs have been supplied, and then supplies its
+effects, and as places, whatever it leads to or gives. Each place or fact is credited to the link
+that supplies it in the earliest round, or the oldest of those. The route has the link credited with
+the thing, the links credited with that link's place and needs, and so on, by round and then oldest
+first. Each line says only what the route credits its link with.
 
 **A route is the collector's reason, and may not be playable,** since one coin may seem to pay two
 tolls. It's also just one reason, so removing one of its links may leave the thing kept by another.
@@ -245,19 +291,32 @@ newline `\n` and its carriage return `\r`. A name's `"` is written `\"`, and a l
 written `\]`. Other characters stay. Names and labels that are given as data, as in `exits`,
 `regions` and `name`, are never escaped.
 
+## Saves
+
+A save has the whole world. It takes a few bytes for the need that sealed each door, for as long as
+that door is there. It has a freed key's name until nothing is left that the key's doors led to or
+gave.
+
+Saves are version 4. Older ones still load, but the releases that wrote them can't read the new
+ones. An older save says less about its sealed doors:
+- **A save of version 1 or 2 doesn't say why its doors were sealed.** So no report names those
+  doors, and what it ruled out stays ruled out for the rest of that game. Each of those doors
+  refuses a waiver of any such fact, or of having any freed thing.
+- **A save of version 3 has no late doors,** since such a door was sealed as it was added. And a
+  door that had lost its key, and all that it led to or gave, doesn't say which key that was. It
+  refuses a waiver of having any freed thing.
+
 ## Speed and size
 
-Things and links are packed into pages of 4,096, and a collection rebuilds only the pages that lose
-something, or that have a sealed link which would have given what can't be had. A save is those same
-pages, so saving and loading are mostly copying. Saves are version 4. Older ones still load, but the
-releases that wrote them can't read the new ones.
+Things and links are packed into *pages* of 4,096, and a collection rebuilds only the pages that
+lose something, or that have a stub which would have given what can't be had. A save is those same
+pages, so saving and loading are mostly copying. Collecting, explaining, saving and loading use
+several cores if there are any, and the answers don't depend on how many. `STET_CORES=1` keeps them
+to one.
 
-Collecting, explaining, saving and loading use several cores if there are any, and the answers don't
-depend on how many. `STET_CORES=1` keeps them to one.
-
-test/adventure.stet plays 50 chapters of 10,000 things and 20,000 links each. In each it makes 2,000
-moves, and then collects, reads the report, saves and loads. On four cores that takes 0.6 s in all,
-and on one two or three times as long:
+The package is tuned for a long game like test/adventure.stet, which plays 50 chapters of 10,000
+things and 20,000 links each. In each it makes 2,000 moves, and then collects, reads the report,
+saves and loads. On four cores that takes 0.6 s in all, and on one two or three times as long:
 
 | Build | Play | Collect | Explain | Save | Load |
 |-|-|-|-|-|-|
@@ -287,8 +346,7 @@ a million things a thousand of them take 1 to 10 ms, or 0.25 s if one door has a
 
 Exits are indexed as the player comes near them. If a large world's links were added in no order, a
 few of the first moves after a collection or a load each take a pass over them all. Until the next
-collection, `exits` also steps over the links at hand that were used up or removed, which takes
-0.3 ms for 100,000.
+collection, `exits` also steps over the links at hand that are gone, which takes 0.3 ms for 100,000.
 
 A report or a list of exits can be far larger than the save. A report repeats a door's missing needs
 for each region that it leads to, and each exit has its own copy of its label.
@@ -296,17 +354,15 @@ for each region that it leads to, and each exit has its own copy of its label.
 Over its life a world can be given 2^31 things and 2^32 - 1 links, and its links can have 2^32 - 1
 needs and effects at once. Past that, an edit fails with `:full`.
 
-## What's proved, checked and tested
+## What's proved and what's only tested
 
 The proofs hold for worlds of any size, on any number of cores. Unless they say otherwise they're
 about calls that return, so they rule out a wrong answer and not a panic. They speak of things and
-links by where they're stored. Finding that place from an id is only tested, and so are the ids,
-names and words that a report or a question gives back.
+links by where they're stored. Finding them there by their ids is only tested, and so are the ids,
+names and words that a report or a question gives back. Below, a *move* is a call of `follow`.
 
-Below, a *move* is a call of `follow`, and a link is *gone* if it's used up or removed.
-
-**Checked on every collection:** no link that might open leads out of what was marked to be kept. If
-that failed, `collect` would panic before it freed anything.
+**Checked on every collection:** no link that might open leads out of what was marked. If that check
+failed, `collect` would panic before it freed anything.
 
 **Proved:**
 - *Nothing in reach is freed.* If the marks pass that check, no series of moves in the uncollected
@@ -320,8 +376,8 @@ that failed, `collect` would panic before it freed anything.
 - *A collection loses nothing else.* It leaves just the marked things, in order, with their ids,
   names and data, and the player where they were, holding what they held. Of those things' links it
   drops only the ones that are gone. Each of the others does what it did, with the same id and
-  label, except that one which can never open, or still needs a freed key, is sealed
-  (core/swept.stet). That a sealed door remembers the need that sealed it is only tested.
+  label, except that one which can never open, or is late, is sealed (core/swept.stet). That a
+  sealed door remembers the need that sealed it is only tested.
 - *A move ends alike with and without collection.* A link that the collection kept is refused for
   the same reason in both worlds, or leaves the player in the same place with the same things
   (proved.stet). That's proved of one move at a time. Whole games, and trying a link that was freed,
@@ -338,21 +394,21 @@ that failed, `collect` would panic before it freed anything.
   the thing (core/route.stet). That a kept thing has a route, which route is chosen and what each of
   its lines says are only tested.
 - *A waiver changes only that need.* If the link isn't gone or sealed, and both ids are known, the
-  waiver is accepted. The link loses every copy of the fact, and keeps its other needs in order. One
-  that needed freed keys becomes ordinary just when the last is waived. Nothing else changes, in
-  that link or in the rest of the world. Waiving a need of a link that's gone or sealed changes
-  nothing. No link that was open becomes locked (leftbehind.stet). That only a collection seals a
-  door, and which waivers a sealed one refuses, are only tested.
-- *A forged save can't name what isn't there.* If a save of any version loads, it has every thing
-  that its links mention, other than freed keys, and that the player is at or holds. No bytes can
-  cause a panic as a save of version 2 or later is split into pages and those are read. The rest of
-  loading is only tested for panics: joining the pages, reading why doors were sealed and which
-  freed keys they need, and all of version 1. Nothing is proved about the memory or time that a save
-  costs.
+  waiver is accepted. The link loses every copy of the fact, and keeps its other needs in order. A
+  late door becomes ordinary just when its last freed key is waived. Nothing else changes, in that
+  link or in the rest of the world. Waiving a need of a link that's gone or sealed changes nothing.
+  No link that was open becomes locked (core/waived.stet). That only a collection seals a door, and
+  which waivers a sealed one refuses, are only tested.
+- *A forged save can't name what isn't there.* To forge a save is to edit it and mend its checksums.
+  If a save of any version loads, it has every thing that its links mention, other than freed keys,
+  and that the player is at or holds. No bytes can cause a panic as a save of version 2 or later is
+  split into pages and those are read. The rest of loading is only tested for panics: joining the
+  pages, reading the sealed and the late doors, and all of version 1. Nothing is proved about the
+  memory or time that a save costs.
 - *A refusal changes nothing.* That covers `follow`, `add`, `link`, `unlink`, `waive`, `set_data`,
   `move_to`, `make`, `pin` and `promise`.
 
-**Only tested,** mostly on random stories, against a plain world that never frees anything:
+**Only tested,** mostly on random stories, against a slow *plain world* that never frees anything:
 - A collection ends, passes its check and doesn't panic, and `unreachable` lists what it would free.
 - An id finds its own thing or link, and an edit stores what it was given.
 - Whole games show the same places, data, inventory, exits and refusals however often they're
@@ -362,9 +418,9 @@ that failed, `collect` would panic before it freed anything.
   the need that sealed it, or those that could have if an older save doesn't say.
 - Waiving a need of a link that no collection has seen does just what it would in a world that's
   never collected.
-- Each freed thing has one explanation, and it's true. That's judged in first and later
-  collections, and in a world of several pages. That includes doors that were sealed earlier, and
-  which link is said to have led out. The wording is tested by examples.
+- Each freed thing has one explanation, and it's true. That's judged in first and later collections,
+  and in a world of several pages. That includes doors that were sealed earlier, and which link is
+  said to have led out. The wording is tested by examples.
 - Both questions give the counts, the things at hand, the ways in and the route that the plain world
   does, in the same order and saying the same of each link, before and after collecting, saving and
   loading. A thing that would be freed has the cause that a real report gives. Asking leaves the
@@ -375,11 +431,16 @@ that failed, `collect` would panic before it freed anything.
 - A forged save is refused, or plays, collects and saves by the same rules as any world. The tests
   forge whole saves of about 20 things, cut into many pages, with odd layouts, sealed doors and
   false numbers.
-- Every answer is the one that an untuned version gives (tests/original), down to the words of a
-  report. Only a save's bytes differ. That version doesn't have the two questions.
+- Every answer is the one that the package's untuned original gives (tests/original), down to the
+  words of a report. Only a save's bytes differ. The original doesn't have the two questions.
 
-About 290 indexes and sums are guarded at run time. The proofs above rule out some of those, and
-the rest would panic if the package had a bug.
+About 300 indexes and sums are checked at run time. The proofs above rule out some of those
+failures, and the rest would panic if the package had a bug. A project that adds this package proves
+some of these claims again, so its first `stet prove` takes about half a minute.
 
-A project that adds this package proves some of these claims again, so its first `stet prove` takes
-about half a minute. After changing a proof here, run slow/importer.sh to see that they still can.
+## Changing this package
+
+leftbehind.stet has the public calls, and core/ has how they work. In this folder, `stet prove`
+proves the claims, and `stet test --scripts` runs the tests and the timings. After changing a proof
+or an example on this page, run `sh slow/importer.sh`. It checks that a project which adds the
+package can still prove its claims, and that each example prints what's shown.
