@@ -13,8 +13,8 @@ None.
 5. A saved game loads as the game that was saved, and a damaged one is refused. A forged one is
    refused, or loads as a world that keeps these rules.
 6. A move or an edit that's refused changes nothing.
-7. An edit that's accepted does just what it would in a world that's never collected. No collection
-   causes a waiver to be refused on a link that it hasn't seen.
+7. An edit that's accepted does just what it would in a world that's never collected. If no
+   collection has seen a link, a waiver on it is refused only where that world would refuse it too.
 8. Waiving a need changes no other link and nothing else about its own, and never locks a way that
    was open.
 9. Once a collection has sealed a door, the need that sealed it can't be waived. The door refuses no
