@@ -45,8 +45,12 @@ pub proof fn joins_earned(heap: Heap, slot: Size, state: u8, bits: u8) {
 
   // Taking one bit at a time keeps the search short.
   prove ((state | bits) & kept_bit == 0) == (state & kept_bit == 0 and bits & kept_bit == 0) by bits
+
+  // The same goes for being able to lack the thing.
   prove ((state | bits) & can_lack_bit == 0)
     == (state & can_lack_bit == 0 and bits & can_lack_bit == 0) by bits
+
+  // And for being able to hold it.
   prove ((state | bits) & can_hold_bit == 0)
     == (state & can_hold_bit == 0 and bits & can_hold_bit == 0) by bits
 }

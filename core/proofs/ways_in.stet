@@ -74,6 +74,7 @@ proof fn ways_in_decide(heap: Heap, group: BitSet, cut: Heap, outside: Marks, wa
       are_closed(later, outside)
     }
   } by {
+    // Each link that could still open was there when those marks were made.
     none_left(heap, group, cut, outside, ways, later)
   }
 
